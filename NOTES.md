@@ -1,0 +1,17 @@
+# Notes
+
+## Open questions
+- **Which trace format?** SPEC.md names none, so the program reads a plain text format of its own,
+  which README.md describes. A profiler's output has to be converted to it.
+- **What if the two peaks fall at different points of the job?** Blocks that didn't change can then
+  be at one peak and not at the other. Their net bytes are listed as one line, `timing`, so that they
+  aren't blamed on a change and the account still adds up.
+
+## Rules that must always hold
+1. Traces that differ only in addresses show no change.
+2. No block is matched twice.
+3. A block is only matched to a block from the same call path.
+4. The listed gains and losses add up exactly to the difference between the two peaks.
+5. The peak that's reported is the most memory that the trace ever held at once.
+6. A line that can't be understood stops the run. It never becomes a wrong account.
+7. Millions of events take seconds: the work never grows with the number of pairs of blocks.
