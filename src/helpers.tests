@@ -1,0 +1,49 @@
+// Short ways to write a trace in a test.
+import ./parse { Parser }
+import ./trace { Trace }
+
+pub fn parse_text(text: Str) -> Trace {
+  var parser = Parser.new()
+  for line in text.lines() { parser.add_line(line.bytes) }
+  parser.finish()
+}
+
+// One step of a generated trace. There are few threads, paths and sizes, so that they often recur.
+pub type Step = allocate(thread: Few, path: Few, size: Few) | free(choice: u8)
+pub type Few = Int where 0 <= it <= 3
+
+// Writes the steps as a valid trace, whose addresses start at `base`. If `reuses_addresses`, a
+// block gets the lowest address that's free, and otherwise one that has never been used.
+pub fn trace_text(steps: [Step], base: Int = 16, reuses_addresses: Bool = true) -> Text {
+  var text = "", live = List<Int>()
+  for number, step in steps {
+    match step {
+      :allocate(thread, path, size) => {
+        var address = if reuses_addresses { base } else { base + number }
+        while live.has(address) { address += 1 }
+        live.push(address)
+        text.add("alloc t{thread} 0x{address.hex(1)} {size * 10} main;f{path}\n")
+      }
+      :free(choice) => if not live.is_empty() {
+        text.add("free t0 0x{live.remove(Int(choice) % live.size).hex(1)}\n")
+      }
+    }
+  }
+
+  text
+}
+
+// Works out the peak from the steps alone, by adding up the live blocks after each one.
+pub fn plain_peak(steps: [Step]) -> Int {
+  var sizes = List<Int>(), peak = 0
+  for step in steps {
+    match step {
+      :allocate(_, _, size) => sizes.push(size * 10)
+      :free(choice) => if not sizes.is_empty() { sizes.remove(Int(choice) % sizes.size) }
+    }
+
+    peak = max(peak, sizes.sum())
+  }
+
+  peak
+}

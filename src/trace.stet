@@ -1,0 +1,33 @@
+// One run's blocks, with their addresses left behind.
+
+pub type BlockId = u32  // A block's position in the order of allocation.
+pub type PathId = u32
+pub type ThreadId = u32
+pub type ByteCount = Int where it >= 0
+
+// A point in a trace, given as the number of blocks that have been allocated so far.
+pub type Point = u32
+
+// This is later than any real point.
+pub const never_freed: Point = 0xffff_ffff
+
+pub data Block { size: ByteCount, path: PathId, thread: ThreadId, freed: Point = never_freed }
+
+pub data Trace {
+  blocks: List<Block> = [],
+  paths: List<Text> = [],  // Indexed by PathId.
+  thread_count: Size = 0,
+  peak: Point = 0,  // Just after the allocation that first reached the highest use.
+  unknown_frees: Size = 0,
+}
+
+pub fn Trace.is_at_peak(self, id: Int) -> Bool { id < @peak <= @blocks[id].freed }
+
+pub fn Trace.peak_bytes(self) -> Int {
+  var total = 0
+  for id, block in @blocks {
+    if @is_at_peak(id) { total += block.size }
+  }
+
+  total
+}

@@ -1,0 +1,39 @@
+#!/bin/sh
+# Tests the output and exit codes of the built program, $PROGRAM. It runs in an empty folder.
+set -eu
+
+# Runs a command, saves what it prints in the files out and err, and checks its exit code.
+expect_exit() {
+  expected_code=$1
+  shift
+  code=0
+  "$@" > out 2> err || code=$?
+  if [ "$code" != "$expected_code" ]; then
+    echo "$*: expected exit code $expected_code, but got $code: $(cat err)"
+    exit 1
+  fi
+}
+
+expect_text() {
+  grep -qF -- "$2" "$1" || { echo "expected '$2' in $1, but got: $(cat "$1")"; exit 1; }
+}
+
+printf 'alloc t 0x10 100 main;load\n' > old
+printf 'alloc t 0x20 164 main;load\n' > new
+expect_exit 0 "$PROGRAM" old new
+expect_text out 164
+
+# A trace can come through a pipe, as it does from a decompressor.
+mv out expected
+cat new | "$PROGRAM" old /dev/stdin > out
+diff expected out
+
+echo 'alloc t 0x10' > bad
+expect_exit 1 "$PROGRAM" old bad
+expect_text err 'bad:1: expected a size'
+
+expect_exit 2 "$PROGRAM" old missing
+expect_text err 'no such file or folder'
+
+expect_exit 0 "$PROGRAM" --help
+expect_text out usage
