@@ -13,7 +13,8 @@ pub type Step = allocate(thread: Few, path: Few, size: Few) | free(choice: u8)
 pub type Few = Int where 0 <= it <= 3
 
 // Writes the steps as a valid trace, whose addresses start at `base`. If `reuses_addresses`, a
-// block gets the lowest address that's free, and otherwise one that has never been used.
+// block gets the lowest address that's free, and otherwise one that has never been used. Each
+// call path has a code offset that varies in the same way.
 pub fn trace_text(steps: [Step], base: Int = 16, reuses_addresses: Bool = true) -> Text {
   var text = "", live = List<Int>()
   for number, step in steps {
@@ -22,7 +23,7 @@ pub fn trace_text(steps: [Step], base: Int = 16, reuses_addresses: Bool = true) 
         var address = if reuses_addresses { base } else { base + number }
         while live.has(address) { address += 1 }
         live.push(address)
-        text.add("alloc t{thread} 0x{address.hex(1)} {size * 10} main;f{path}\n")
+        text.add("alloc t{thread} 0x{address.hex(1)} {size * 10} main;f{path}+0x{address.hex(1)}\n")
       }
       :free(choice) => if not live.is_empty() {
         text.add("free t0 0x{live.remove(Int(choice) % live.size).hex(1)}\n")

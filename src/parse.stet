@@ -3,6 +3,7 @@
 //     alloc THREAD ADDRESS SIZE CALL-PATH
 //     realloc THREAD OLD-ADDRESS NEW-ADDRESS SIZE CALL-PATH
 //     free THREAD ADDRESS
+import ./call_paths
 import ./trace { Block, BlockId, ByteCount, PathId, Point, ThreadId, Trace, never_freed }
 
 pub table Problem | message: Str {
@@ -23,13 +24,15 @@ pub type Parser {
   bytes_in_use: Int = 0,
   most_bytes: Int = 0,
   thread_ids: Map<List<u8>, ThreadId> = Map(),
-  path_ids: Map<List<u8>, PathId> = Map(),
+  path_ids: Map<Text, PathId> = Map(),
+  path_ids_by_spelling: Map<List<u8>, PathId> = Map(),  // Saves removing the addresses each time.
 }
 
 pub fn Parser.new() -> Parser { Parser {} }
 
 pub fn Parser.finish(take self) -> Trace {
   var trace = take @trace
+  trace.paths = @path_ids.keys()
   trace.thread_count = @thread_ids.size
   trace
 }
@@ -82,13 +85,12 @@ fn Parser.free(edit self, address: u64) {
 }
 
 fn Parser.path_id(edit self, spelling: [u8]) -> PathId {
-  if @path_ids.get(spelling) is some(known) { return known }
+  if @path_ids_by_spelling.get(spelling) is some(known) { return known }
   if spelling.is_empty() { fail Problem.no_path }
 
   text = spelling.utf8() else fail Problem.path_not_utf8
-  id = PathId(@trace.paths.size)
-  @trace.paths.push(text)
-  @path_ids[spelling] = id
+  id = @path_ids.get_or_insert(call_paths.without_addresses(text), PathId(@path_ids.size))
+  @path_ids_by_spelling[spelling] = id
   id
 }
 

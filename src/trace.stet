@@ -31,3 +31,14 @@ pub fn Trace.peak_bytes(self) -> Int {
 
   total
 }
+
+// Gives both traces the same list of call paths, so that their PathIds can be compared.
+pub fn share_paths(edit before: Trace, edit after: Trace) {
+  var ids = Map<Text, PathId>()
+  for id, path in before.paths { ids[path] = PathId(id) }
+
+  shared_ids = after.paths.map(path => ids.get_or_insert(path, PathId(ids.size)))
+  for edit block in after.blocks { block.path = shared_ids[block.path] }
+  before.paths = ids.keys()
+  after.paths = before.paths
+}
