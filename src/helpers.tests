@@ -48,3 +48,23 @@ pub fn plain_peak(steps: [Step]) -> Int {
 
   peak
 }
+
+// Reads a trace in which `a8` allocates 8 bytes from the call path a, `-a` frees the oldest block
+// that's left from a, and `@2` switches to thread 2.
+pub fn sketch(events: Str) -> Trace {
+  var text = "", thread = "@1", live = List<(Str, Int)>(), address = 0
+  for event in events.words() {
+    if event.starts_with("@") {
+      thread = event
+    } else if event.strip_prefix("-") is some(path) {
+      at = live.find_where(block => block.0 == path) else panic("there's no {path} to free")
+      text.add("free {thread} {live.remove(at).1}\n")
+    } else {
+      address += 1
+      live.push((event[..1], address))
+      text.add("alloc {thread} {address} {event[1..]} {event[..1]}\n")
+    }
+  }
+
+  parse_text(text)
+}

@@ -1,0 +1,45 @@
+import ./helpers { parse_text, sketch, trace_text }
+
+// Lists the position in `before` of the partner of each block in `after`, or a dot if it has none.
+fn partners(before: Str, after: Str) -> Text {
+  side = align(sketch(before), sketch(after)).after
+  List
+    .filled_by(side.trace.blocks.size, id => side.partner(id).map(at => "{at}") else ".")
+    .join(" ")
+}
+
+test "blocks are matched by call path and order" {
+  expect partners("a1 b1 a1", "b2 c1 a3 a1 a1") == "1 . 0 2 ."
+  expect partners("", "a1") == "." and partners("a1", "") == ""
+}
+
+test "threads needn't be the same" { expect partners("a1 b1 a1", "@2 a1 @3 b1 @4 a1") == "0 1 2" }
+
+test "each block is matched at most once, to its own call path, and no pair is missed" (
+  first: List<helpers.Step>,
+  second: List<helpers.Step>,
+) {
+  before = parse_text(trace_text(first))
+  after = parse_text(trace_text(second))
+  matching = align(before, after)
+  var taken = Set<BlockId>(), spare_paths = Set<Text>()
+  for id, block in after.blocks {
+    if matching.after.partner(id) is some(partner) {
+      expect not taken.has(partner)
+      expect before.paths[before.blocks[partner].path] == after.paths[block.path]
+      taken.add(partner)
+    } else {
+      spare_paths.add(after.paths[block.path])
+    }
+  }
+
+  for id, block in before.blocks {
+    expect taken.has(BlockId(id)) or not spare_paths.has(before.paths[block.path])
+  }
+}
+
+test "a trace is matched with itself block for block" (events: List<helpers.Step>) {
+  trace = parse_text(trace_text(events))
+  side = align(trace, trace).after
+  for id in 0..trace.blocks.size { expect side.partner(id) == BlockId(id) }
+}

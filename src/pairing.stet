@@ -1,0 +1,50 @@
+// Pairs the items of two lists by a key, without comparing every item with every other.
+
+// Pairs the first item that has a given key in `before` with the first in `after`, the second with
+// the second, and so on. The items that are left over stay in their lists, sorted by key.
+pub fn pair_by_key<T: Plain>(
+  edit before: List<T>,
+  edit after: List<T>,
+  key: fn(T) -> Int,
+  on_pair: fn(T, T),
+) {
+  if before.is_empty() or after.is_empty() { return }
+
+  before.sort_by_int(key)
+  after.sort_by_int(key)
+  var i = 0, j = 0, kept_before = 0, kept_after = 0
+  while i < before.size and j < after.size {
+    if key(before[i]) < key(after[j]) {
+      before[kept_before] = before[i]
+      kept_before += 1
+      i += 1
+    } else if key(after[j]) < key(before[i]) {
+      after[kept_after] = after[j]
+      kept_after += 1
+      j += 1
+    } else {
+      on_pair(before[i], after[j])
+      i += 1
+      j += 1
+    }
+  }
+
+  before.remove_range(kept_before, i)
+  after.remove_range(kept_after, j)
+}
+
+test "agrees with a search of every pair" (first: List<u8>, second: List<u8>) {
+  var expected = List<(u8, u8)>(), rest_of_first = List<u8>(), rest_of_second = copy second
+  for item in first {
+    if rest_of_second.find_where(other => other % 4 == item % 4) is some(at) {
+      expected.push((item, rest_of_second.remove(at)))
+    } else {
+      rest_of_first.push(item)
+    }
+  }
+
+  var before = copy first, after = copy second, pairs = List<(u8, u8)>()
+  pair_by_key(edit before, edit after, item => item % 4, (a, b) => pairs.push((a, b)))
+  expect pairs == expected.sorted_by(pair => pair.0 % 4)
+  expect before.sorted() == rest_of_first.sorted() and after.sorted() == rest_of_second.sorted()
+}
