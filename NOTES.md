@@ -15,3 +15,9 @@
 5. The peak that's reported is the most memory that the trace ever held at once.
 6. A line that can't be understood stops the run. It never becomes a wrong account.
 7. Millions of events take seconds: the work never grows with the number of pairs of blocks.
+
+## Other rules
+- Of two equal peaks in one trace, the first counts.
+- Lines are ranked by the size of their effect, up or down. Ties go to a gain, then to the line with
+  more blocks, and then by call path.
+- A call path's larger and smaller blocks share one line, which is named for their net effect.

@@ -5,7 +5,9 @@ import cli
 import cores
 import io
 import system
+import ./align { align }
 import ./parse { Parser, Problem }
+import ./report { report }
 import ./trace { Trace }
 
 // Explains why one build's memory use peaks higher or lower than another's.
@@ -37,9 +39,10 @@ fn read_trace(file: cli.File) -> Trace {
 }
 
 fn run(options: Options) {
-  traces = cores.map([options.before, options.after], read_trace)
-  output = "Peak before: {traces[0].peak_bytes()}\nPeak after: {traces[1].peak_bytes()}\n"
-  io.write_stdout(output) catch e {
+  var traces = cores.map([options.before, options.after], read_trace)
+  after = traces.remove(1)
+  matching = align(traces.remove(0), after)
+  io.write_stdout(report(matching)) catch e {
     fail Failure { exit_code: 3, message: "the output is incomplete: {e.unquoted()}" }
   }
 }

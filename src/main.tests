@@ -5,9 +5,23 @@ fn with_traces(before: Str, after: Str, scene: fn()) {
   scenarios.run(main, autostart: false, files: [("old", before), ("new", after)], scene)
 }
 
-test "prints both peaks" with scenarios {
-  with_traces("alloc t 1 8 a\n", "alloc t 1 9 a\r\n", () => {
-    expect run_command("old new") == CommandResult { stdout: "Peak before: 8\nPeak after: 9\n" }
+test "traces that differ only in addresses show no change" with scenarios {
+  with_traces("alloc t 0x10 8 a+0x1\nfree t 0x10\n", "alloc u 0x99 8 a+0x2\r\nfree u 0x99", () => {
+    stdout = """
+      Before: 1 block on 1 thread, with a peak of 8 bytes in a
+      After: 1 block on 1 thread, with a peak of 8 bytes in a
+
+      No change.
+
+      """
+    expect run_command("old new") == CommandResult { stdout }
+  })
+}
+
+test "the first trace is the old one" with scenarios {
+  with_traces("alloc t 1 8 a\n", "alloc t 1 9 a\n", () => {
+    expect run_command("old new").stdout.contains("+1  larger")
+    expect run_command("new old").stdout.contains("-1  smaller")
   })
 }
 

@@ -32,6 +32,13 @@ pub fn Trace.peak_bytes(self) -> Int {
   total
 }
 
+// Returns the number of blocks for each PathId.
+pub fn Trace.block_counts(self) -> List<Int> {
+  var counts = List.filled(@paths.size, 0)
+  for block in @blocks { counts[block.path] += 1 }
+  counts
+}
+
 // Gives both traces the same list of call paths, so that their PathIds can be compared.
 pub fn share_paths(edit before: Trace, edit after: Trace) {
   var ids = Map<Text, PathId>()

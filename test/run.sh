@@ -21,7 +21,7 @@ expect_text() {
 printf 'alloc t 0x10 100 main;load\n' > old
 printf 'alloc t 0x20 164 main;load\n' > new
 expect_exit 0 "$PROGRAM" old new
-expect_text out 164
+expect_text out '+64  larger'
 
 # A trace can come through a pipe, as it does from a decompressor.
 mv out expected

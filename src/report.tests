@@ -1,0 +1,45 @@
+import ./align { align }
+import ./helpers { Step, parse_text, plain_peak, sketch, trace_text }
+
+test "the whole report" {
+  before = sketch("a9000 -a b10 b10 c70 d1")
+  after = sketch("a9000 -a @2 b8000 b5 c70 c70 e2000")
+  expected = """
+    Before: 5 blocks on 1 thread, with a peak of 9,000 bytes in a
+    After: 6 blocks on 2 threads, with a peak of 10,145 bytes in e
+
+     Bytes  Cause          At peak  In the whole run                                Call path
+    -8,915  timing                                                                  a
+    +7,990  larger               1  1 larger, 1 smaller, such as 10 -> 8,000 bytes  b
+    +2,000  new                  1  0 -> 1 block                                    e
+       +70  more frequent        1  1 -> 2 blocks                                   c
+         0  gone                 0  1 -> 0 blocks                                   d
+    +1,145  in all
+
+    {timing_note}
+
+    """
+  expect report(align(before, after)) == expected
+}
+
+test "unknown frees are mentioned, and a path can't control the terminal" {
+  text = report(align(parse_text("free t 1"), parse_text("alloc t 1 8 a\u{1b}[2J")))
+  expect text.contains("0 bytes\n  Ignored 1 free where there was no block.\n")
+  expect not text.contains("\u{1b}")
+}
+
+// Reads the first column of the table, which ends with the total.
+fn printed_bytes(text: Str) -> List<Int> {
+  text.lines().filter_map(line => (try line.words().first()).replace(",", "").to_int())
+}
+
+test "the printed lines add up to the change in the peak" (first: List<Step>, second: List<Step>) {
+  text = report(align(parse_text(trace_text(first)), parse_text(trace_text(second))))
+  change = plain_peak(second) - plain_peak(first)
+  var amounts = printed_bytes(text)
+  if amounts.pop() is some(total) {
+    expect total == change and amounts.sum() == change
+  } else {
+    expect change == 0 and text.ends_with("\nNo change.\n")
+  }
+}
