@@ -20,4 +20,9 @@
 - Of two equal peaks in one trace, the first counts.
 - Lines are ranked by the size of their effect, up or down. Ties go to a gain, then to the line with
   more blocks, and then by call path.
-- A call path's larger and smaller blocks share one line, which is named for their net effect.
+- A call path's larger and smaller blocks share one line, which is named for their net effect. So do
+  its blocks that are freed later and earlier.
+- Lifetimes are measured in allocations of matched blocks. A block that's never freed is freed later
+  than one that is.
+- If a block at the peak is both larger and freed later, its growth counts as `larger`, and the rest
+  as `freed later`.

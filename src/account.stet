@@ -4,13 +4,15 @@
 // common to both. The first kind is a gain at the new peak, and a loss at the old one. If the peaks
 // fall at different points of the job, their common bytes differ too, and that's put down to
 // timing.
-import ./matching { Matching, Side }
+import ./lifetimes { Timeline }
+import ./matching { Matching }
 import ./trace { BlockId, PathId }
 
 pub table Cause | gain: Str       | loss: Str {
   presence      | "new"           | "gone"
   frequency     | "more frequent" | "less frequent"
   size          | "larger"        | "smaller"
+  lifetime      | "freed later"   | "freed earlier"
   timing        | "timing"        | "timing"
 }
 
@@ -40,14 +42,17 @@ pub fn Entry.label(self) -> Str {
 
 // Returns the changes, with those that affect the peak most coming first.
 pub fn explain(matching: Matching) -> List<Entry> {
-  gains = tally_paths(matching.after, matching.before)
-  losses = tally_paths(matching.before, matching.after)
+  before = Timeline(matching.before)
+  after = Timeline(matching.after)
+  gains = tally_paths(after, before)
+  losses = tally_paths(before, after)
   var entries = List<Entry>()
   for path, gain in gains {
     loss = losses[path]
     count_cause: Cause = if gain.matched == 0 { :presence } else { :frequency }
     add_entry(edit entries, count_cause, PathId(path), gain.unmatched, loss.unmatched)
     add_entry(edit entries, :size, PathId(path), gain.larger, loss.larger)
+    add_entry(edit entries, :lifetime, PathId(path), gain.longer_lived, loss.longer_lived)
   }
 
   if timing_entry(gains, losses) is some(entry) { entries.push(entry) }
@@ -85,29 +90,35 @@ data Tally {
   matched: Size = 0,
   unmatched: Excess = Excess {},
   larger: Excess = Excess {},
+  longer_lived: Excess = Excess {},
   common_bytes: Int = 0,  // At the peak.
 }
 
 // Returns a Tally for each PathId.
-fn tally_paths(side: Side, other: Side) -> List<Tally> {
-  var tallies = List.filled(side.trace.paths.size, Tally {})
-  for id, block in side.trace.blocks {
-    partner_size = side.partner(id).map(partner => other.trace.blocks[partner].size)
-    tallies[block.path].add(BlockId(id), block.size, partner_size, side.trace.is_at_peak(id))
-  }
-
+fn tally_paths(own: Timeline, other: Timeline) -> List<Tally> {
+  var tallies = List.filled(own.side.trace.paths.size, Tally {})
+  for id, block in own.side.trace.blocks { tallies[block.path].add(BlockId(id), own, other) }
   tallies
 }
 
-fn Tally.add(edit self, id: BlockId, size: Int, partner_size: Int?, is_at_peak: Bool) {
-  other_size = partner_size else {
+fn Tally.add(edit self, id: BlockId, own: Timeline, other: Timeline) {
+  size = own.side.trace.blocks[id].size
+  is_at_peak = own.side.trace.is_at_peak(id)
+  partner = own.side.partner(id) else {
     @unmatched.add(id, size, is_at_peak)
     return
   }
 
   @matched += 1
-  if size > other_size { @larger.add(id, size - other_size, is_at_peak) }
-  if is_at_peak { @common_bytes += min(size, other_size) }
+  common_size = min(size, other.side.trace.blocks[partner].size)
+  if size > common_size { @larger.add(id, size - common_size, is_at_peak) }
+  if is_at_peak and own.outlives_at_peak(id, other, partner) {
+    @longer_lived.add(id, common_size, true)
+    return
+  }
+
+  if own.outlives(id, other, partner) { @longer_lived.add(id, common_size, false) }
+  if is_at_peak { @common_bytes += common_size }
 }
 
 fn Excess.add(edit self, id: BlockId, bytes: Int, is_at_peak: Bool) {

@@ -35,6 +35,37 @@ test "when the peak moves, the blocks that it leaves behind aren't blamed" {
   expect summary("a90 -a b10 c30", "a90 -a b10 c200") == "larger c 170, timing a -50"
 }
 
+test "blocks that pile up are freed later" {
+  before = "a10 -a a10 -a a10 -a"
+  after = "a10 a10 a10 -a -a -a"
+  expect summary(before, after) == "freed later a 20"
+  expect summary(after, before) == "freed earlier a -20"
+}
+
+test "a block that's kept into the next phase is freed later, even from another thread" {
+  expect summary("a10 -a b90 -b", "a10 b90 -a -b") == "freed later a 10"
+  expect summary("a10 -a @2 b90 -b", "a10 @2 b90 -b @1 -a") == "freed later a 10"
+  expect summary("a90 -a b10 -b", "a90 b10 -a -b") == "freed later a 90, timing a -80"
+}
+
+test "a block that's larger and freed later is split between the two" {
+  expect summary("a10 -a b90", "a15 b90 -a") == "freed later a 10, larger a 5"
+}
+
+test "a longer life away from the peak is listed with no bytes" {
+  expect summary("z90 -z a1 -a b1 -b", "z90 -z a1 b1 -a -b") == "freed later a 0"
+  expect summary("a10 -a", "a10") == "freed later a 0"
+}
+
+test "new blocks don't make the others seem to live longer" {
+  expect summary("a10 b10 -b -a", "a10 n1 -n n1 -n b10 -b -a") == "new n 0"
+}
+
+test "a thread that just runs later changes nothing" {
+  expect summary("a90 b1 -b -a @2 c1 -c c1 -c", "@2 c1 -c c1 -c @1 a90 b1 -b -a") == ""
+  expect summary("a1 @2 c90 @1 b1 -a -b -c", "@2 c90 @1 a1 b1 -a -b -c") == ""
+}
+
 test "empty traces, empty blocks and the largest sizes" {
   expect summary("", "") == "" and summary("", "a0") == "new a 0"
   most = Int.max_value()
@@ -49,4 +80,11 @@ test "the entries add up to the change in the peak" (first: List<Step>, second: 
 
 test "traces that differ only in addresses show no change" (steps: List<Step>, base: u32) {
   expect explain_texts(trace_text(steps), trace_text(steps, Int(base) + 1, false)).is_empty()
+}
+
+test "swapping the traces turns each gain into a loss" (first: List<Step>, second: List<Step>) {
+  forward = explain_texts(trace_text(first), trace_text(second))
+  backward = explain_texts(trace_text(second), trace_text(first))
+  expect forward.map(entry => (entry.cause.name, entry.bytes, entry.gain.blocks)).sorted()
+    == backward.map(entry => (entry.cause.name, -entry.bytes, entry.loss.blocks)).sorted()
 }

@@ -46,6 +46,7 @@ fn account_table(matching: Matching, entries: [Entry]) -> Text {
     whole_run = match entry.cause {
       :presence | :frequency => from_to(old_counts[path], new_counts[path], "block")
       :size => "{both_ways(entry)}, such as {example_sizes(matching, entry)}"
+      :lifetime => both_ways(entry)
       :timing => ""
     }
 
