@@ -62,7 +62,7 @@ pub fn explain(matching: Matching) -> List<Entry> {
       -entry.bytes.abs(),
       -entry.bytes,
       -(entry.gain.blocks + entry.loss.blocks),
-      matching.paths()[entry.path][..],
+      entry.path,
     )
   )
 

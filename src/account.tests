@@ -66,6 +66,10 @@ test "a thread that just runs later changes nothing" {
   expect summary("a1 @2 c90 @1 b1 -a -b -c", "@2 c90 @1 a1 b1 -a -b -c") == ""
 }
 
+test "an inner loop's extra blocks don't shift the sizes of the rest" {
+  expect summary("a1 x10 a1 x20 a1 x30", "a1 x10 x5 a1 x20 x5 a1 x30 x5") == "more frequent x 15"
+}
+
 test "empty traces, empty blocks and the largest sizes" {
   expect summary("", "") == "" and summary("", "a0") == "new a 0"
   most = Int.max_value()

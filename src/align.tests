@@ -15,6 +15,37 @@ test "blocks are matched by call path and order" {
 
 test "threads needn't be the same" { expect partners("a1 b1 a1", "@2 a1 @3 b1 @4 a1") == "0 1 2" }
 
+test "an inner loop's extra rounds stay in their own outer round" {
+  expect partners("a1 x1 b1 a1 x1 b1", "a1 x1 x1 x1 b1 a1 x1 x1 b1") == "0 1 . . 2 3 4 . 5"
+}
+
+test "a new call path at the start of each round doesn't hide the loop" {
+  expect partners("a1 x1 a1 x1", "n1 a1 x1 x1 n1 a1 x1") == ". 0 1 . . 2 3"
+}
+
+test "what follows a loop is matched when the loop runs for longer" {
+  expect partners("a1 b1 a1 b1 z1", "a1 b1 a1 b1 a1 b1 z1") == "0 1 2 3 . . 4"
+}
+
+test "rounds are paired when they move to other threads, and interleave" {
+  expect partners("a1 x1 a1 x1", "@1 a1 @2 a1 x1 x1 @1 x1") == "0 2 3 . 1"
+  expect partners("@1 a1 x1 @2 a1 x1", "@3 a1 x1 x1 @4 a1 x1") == "0 1 . 2 3"
+}
+
+test "a block that moves to another round is still matched" {
+  expect partners("a1 x1 a1 a1", "a1 a1 a1 x1") == "0 2 3 1"
+}
+
+test "loops that nest past the limit are still matched" {
+  var before = "z1", after = "z1 z1"
+  for letter in "abcdefghijklmnopqrst".chars {
+    before = "{letter}1 {before} {letter}1"
+    after = "{letter}1 {after} {letter}1"
+  }
+
+  expect partners(before, after).count(".") == 1
+}
+
 test "each block is matched at most once, to its own call path, and no pair is missed" (
   first: List<helpers.Step>,
   second: List<helpers.Step>,

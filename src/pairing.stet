@@ -2,7 +2,7 @@
 
 // Pairs the first item that has a given key in `before` with the first in `after`, the second with
 // the second, and so on. The items that are left over stay in their lists, sorted by key.
-pub fn pair_by_key<T: Plain>(
+pub fn pair_by_key<T: Copy>(
   edit before: List<T>,
   edit after: List<T>,
   key: fn(T) -> Int,

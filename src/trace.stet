@@ -39,13 +39,16 @@ pub fn Trace.block_counts(self) -> List<Int> {
   counts
 }
 
-// Gives both traces the same list of call paths, so that their PathIds can be compared.
+// Gives both traces the same sorted list of call paths, so that their PathIds can be compared.
 pub fn share_paths(edit before: Trace, edit after: Trace) {
-  var ids = Map<Text, PathId>()
-  for id, path in before.paths { ids[path] = PathId(id) }
+  var paths = (before.paths + after.paths).sorted()
+  paths.dedup()
+  before.renumber_paths(paths)
+  after.renumber_paths(paths)
+}
 
-  shared_ids = after.paths.map(path => ids.get_or_insert(path, PathId(ids.size)))
-  for edit block in after.blocks { block.path = shared_ids[block.path] }
-  before.paths = ids.keys()
-  after.paths = before.paths
+fn Trace.renumber_paths(edit self, sorted_paths: [Text]) {
+  new_ids = @paths.map(path => PathId(sorted_paths.partition_point(other => other < path)))
+  for edit block in @blocks { block.path = new_ids[block.path] }
+  @paths = sorted_paths
 }
