@@ -5,9 +5,10 @@
 // call path and order, so a block's partner comes from the innermost pair of rounds that has one to
 // spare. A level takes a few passes and sorts of its steps, and no step is compared with all the
 // others.
+import ./landmarks { Landmarks }
 import ./loops { Folder, Round, Step }
 import ./matching { Matching, Side }
-import ./pairing { pair_by_key }
+import ./pairing { pair_up }
 import ./trace { BlockId, Trace }
 
 // Each level is another pass over the steps. Loops that nest deeper are matched by order alone.
@@ -15,20 +16,22 @@ const max_loop_depth = 16
 
 pub fn align(take before: Trace, take after: Trace) -> Matching {
   var matching = Matching(before, after)
-  old_steps = steps_by_thread(matching.before.trace, matching.after.trace)
-  new_steps = steps_by_thread(matching.after.trace, matching.before.trace)
+  landmarks = Landmarks(matching.before.trace, matching.after.trace)
+  old_steps = steps_by_thread(matching.before.trace, matching.after.trace, landmarks)
+  new_steps = steps_by_thread(matching.after.trace, matching.before.trace, landmarks)
   var aligner = Aligner { folder: Folder(matching.paths().size), matching }
   aligner.align_threads(old_steps.map(steps => steps[..]), new_steps.map(steps => steps[..]))
   aligner.matching
 }
 
 // Leaves out the call paths that the other trace lacks, since their blocks can't be matched.
-fn steps_by_thread(trace: Trace, other: Trace) -> List<List<Step>> {
+fn steps_by_thread(trace: Trace, other: Trace, landmarks: Landmarks) -> List<List<Step>> {
   other_counts = other.block_counts()
   var threads = List.filled(trace.thread_count, List<Step>())
   for id, block in trace.blocks {
     if other_counts[block.path] > 0 {
-      threads[block.thread].push(Step { block: BlockId(id), path: block.path })
+      signature = landmarks.signature(block)
+      threads[block.thread].push(Step { block: BlockId(id), path: block.path, signature })
     }
   }
 
@@ -45,19 +48,15 @@ fn Aligner.align_threads(edit self, before: [[Step]], after: [[Step]]) {
 
 // Pairs the rounds of the loops that were just found.
 fn Aligner.pair_rounds(edit self, before: [[Step]], after: [[Step]], depth: Int) {
-  var old_rounds = @folder.rounds(before), new_rounds = @folder.rounds(after)
-  pair_by_key(
-    edit old_rounds,
-    edit new_rounds,
-    round => round.head.path,
-    (a, b) => {
-      @matching.link(a.head.block, b.head.block)
-      @align_bodies(a.body, b.body, depth)
-    },
-  )
+  old_rounds = @folder.rounds(before)
+  new_rounds = @folder.rounds(after)
+  pair_up(old_rounds, new_rounds, round => round.head, (a, b) => @align_rounds(a, b, depth))
 }
 
-fn Aligner.align_bodies(edit self, before: [Step], after: [Step], depth: Int) {
+fn Aligner.align_rounds(edit self, old_round: Round, new_round: Round, depth: Int) {
+  @matching.link(old_round.head.block, new_round.head.block)
+  before = old_round.body
+  after = new_round.body
   if before.is_empty() or after.is_empty() { return }
 
   // Most rounds are the same in both builds.
@@ -84,14 +83,9 @@ fn have_same_paths(before: [Step], after: [Step]) -> Bool {
 }
 
 fn Aligner.pair_leftovers(edit self, before: [[Step]], after: [[Step]]) {
-  var old_steps = unmatched_steps(@matching.before, before)
-  var new_steps = unmatched_steps(@matching.after, after)
-  pair_by_key(
-    edit old_steps,
-    edit new_steps,
-    step => step.path,
-    (a, b) => @matching.link(a.block, b.block),
-  )
+  old_steps = unmatched_steps(@matching.before, before)
+  new_steps = unmatched_steps(@matching.after, after)
+  pair_up(old_steps, new_steps, step => step, (a, b) => @matching.link(a.block, b.block))
 }
 
 // Returns them in the order that they were allocated.

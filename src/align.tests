@@ -9,7 +9,7 @@ fn partners(before: Str, after: Str) -> Text {
 }
 
 test "blocks are matched by call path and order" {
-  expect partners("a1 b1 a1", "b2 c1 a3 a1 a1") == "1 . 0 2 ."
+  expect partners("a1 b1 a1", "b2 c1 a1 a1 a1") == "1 . 0 2 ."
   expect partners("", "a1") == "." and partners("a1", "") == ""
 }
 
@@ -44,6 +44,21 @@ test "loops that nest past the limit are still matched" {
   }
 
   expect partners(before, after).count(".") == 1
+}
+
+test "an inserted block or round is found by its size" {
+  expect partners("a1 b1 a1", "b2 c1 a3 a1 a1") == "1 . . 0 2"
+  expect partners("a10 a20 a30", "a10 a99 a20 a30") == "0 . 1 2"
+  expect partners("a1 x10 a1 x20", "a1 x99 a1 x10 a1 x20") == ". . 0 1 2 3"
+}
+
+test "threads that race are told apart by their sizes" {
+  expect partners("@1 a1 x10 @2 a1 x20", "@3 a1 x20 @4 a1 x10") == "2 3 0 1"
+}
+
+test "blocks that were resized are matched by order, even where sizes coincide" {
+  expect partners("a1 a2 a4 a8", "a2 a4 a8 a16") == "0 1 2 3"
+  expect partners("a10 a20", "a20 a10") == "0 1"
 }
 
 test "each block is matched at most once, to its own call path, and no pair is missed" (

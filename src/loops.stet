@@ -6,9 +6,11 @@
 import ./trace { BlockId, PathId }
 
 // One allocation. A slice of steps is always from one thread, and in order.
-pub data Step { block: BlockId, path: PathId }
+// Its signature is 0 unless it's a landmark.
+pub data Step { block: BlockId, path: PathId, signature: u32 = 0 }
 
 // A round lasts until the next head of any loop, so a loop's last round includes what follows it.
+// The head's signature is the sum of the whole round's.
 pub data Round { head: Step, body: [Step] }
 
 // A job that starts a thread for each round has no loop on any one of them. So this appends each
@@ -110,7 +112,12 @@ pub fn Folder.rounds(self, threads: [[Step]]) -> List<Round> {
     var start = @next_head(steps, 0)
     while start < steps.size {
       end = @next_head(steps, start + 1)
-      rounds.push(Round { head: steps[start], body: steps[start + 1..end] })
+      var round = Round { head: steps[start], body: steps[start + 1..end] }
+      for step in round.body {
+        round.head.signature = round.head.signature +% step.signature
+      }
+
+      rounds.push(round)
       start = end
     }
   }
