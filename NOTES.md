@@ -26,3 +26,5 @@
   than one that is.
 - If a block at the peak is both larger and freed later, its growth counts as `larger`, and the rest
   as `freed later`.
+- A `realloc` is a free and then a new block. If a buffer is reallocated more often in one build, the
+  blocks that it has at the two peaks are matched, so that it shows as `larger`.

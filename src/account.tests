@@ -70,6 +70,22 @@ test "an inner loop's extra blocks don't shift the sizes of the rest" {
   expect summary("a1 x10 a1 x20 a1 x30", "a1 x10 x5 a1 x20 x5 a1 x30 x5") == "more frequent x 15"
 }
 
+test "a buffer that doubles twice more is larger" {
+  before = "a1 -a a2 b1"
+  after = "a1 -a a2 b1 -a a4 -a a8"
+  expect summary(before, after) == "larger a 6, more frequent a 0"
+  expect summary(after, before) == "smaller a -6, less frequent a 0"
+}
+
+test "an extra block that replaces none is more frequent" {
+  expect summary("a90 -a b50", "a90 -a b50 a90") == "more frequent a 90, timing a -40"
+}
+
+test "one block can't replace two" {
+  before = "a1 a1 -a -a"
+  expect summary(before, "{before} a8 -a") == "larger a 7, timing a -1, more frequent a 0"
+}
+
 test "empty traces, empty blocks and the largest sizes" {
   expect summary("", "") == "" and summary("", "a0") == "new a 0"
   most = Int.max_value()

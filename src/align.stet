@@ -9,6 +9,7 @@ import ./landmarks { Landmarks }
 import ./loops { Folder, Round, Step }
 import ./matching { Matching, Side }
 import ./pairing { pair_up }
+import ./regrowth { follow_regrown_blocks }
 import ./trace { BlockId, Trace }
 
 // Each level is another pass over the steps. Loops that nest deeper are matched by order alone.
@@ -21,6 +22,7 @@ pub fn align(take before: Trace, take after: Trace) -> Matching {
   new_steps = steps_by_thread(matching.after.trace, matching.before.trace, landmarks)
   var aligner = Aligner { folder: Folder(matching.paths().size), matching }
   aligner.align_threads(old_steps.map(steps => steps[..]), new_steps.map(steps => steps[..]))
+  follow_regrown_blocks(edit aligner.matching)
   aligner.matching
 }
 

@@ -48,3 +48,16 @@ pub fn Matching.link(edit self, before: BlockId, after: BlockId) {
   @before.partners[before] = after
   @after.partners[after] = before
 }
+
+// Links two blocks, and leaves any partners that they had unmatched.
+pub fn Matching.relink(edit self, before: BlockId, after: BlockId) {
+  if @after.partner(after) is some(rival) { @unlink(rival) }
+  @unlink(before)
+  @link(before, after)
+}
+
+fn Matching.unlink(edit self, before: BlockId) {
+  after = @before.partner(before) else return
+  @before.partners[before] = unmatched
+  @after.partners[after] = unmatched
+}
