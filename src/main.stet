@@ -14,9 +14,10 @@ import ./trace { Trace }
 data Options {
   before: cli.File,  // the old build's trace
   after: cli.File,   // the new build's trace of the same job
+  top: Size = 20,    // how many changes to list before the rest are added up
 }
 
-Options is cli.Cli { before as "BEFORE", after as "AFTER" }
+Options is cli.Cli { before as "BEFORE", after as "AFTER", top as "-n --top N" }
 
 data Failure { exit_code: u8, message: Text }
 
@@ -42,7 +43,7 @@ fn run(options: Options) {
   var traces = cores.map([options.before, options.after], read_trace)
   after = traces.remove(1)
   matching = align(traces.remove(0), after)
-  io.write_stdout(report(matching)) catch e {
+  io.write_stdout(report(matching, options.top)) catch e {
     fail Failure { exit_code: 3, message: "the output is incomplete: {e.unquoted()}" }
   }
 }

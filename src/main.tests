@@ -25,6 +25,13 @@ test "the first trace is the old one" with scenarios {
   })
 }
 
+test "--top adds up the changes that it leaves out" with scenarios {
+  with_traces("", "alloc t 1 1 a\nalloc t 2 20 b\nalloc t 3 4 c\n", () => {
+    expect run_command("old new --top 1").stdout.ends_with("b\n   +5  2 others\n  +25  in all\n")
+    expect run_command("old new --top -1").exit_code == 2
+  })
+}
+
 test "a bad line is named by its file and number" with scenarios {
   with_traces("", "# recorded today\nalloc t 1 8\n", () => {
     expect run_command("old new") == CommandResult {

@@ -10,14 +10,16 @@ const timing_note = """
   Its call path is the one that contributes most.
   """
 
-pub fn report(matching: Matching) -> Text {
+// Lists the `top` largest changes, and adds up the rest in one line.
+pub fn report(matching: Matching, top: Size) -> Text {
   var text = describe_trace("Before", matching.before.trace)
   text.add(describe_trace("After", matching.after.trace))
   entries = account.explain(matching)
   if entries.is_empty() { return text + "\nNo change.\n" }
 
-  text.add("\n{account_table(matching, entries)}")
-  if entries.any(entry => entry.cause is :timing) { text.add("\n{timing_note}\n") }
+  listed = entries.first_items(top)
+  text.add("\n{account_table(matching, listed, entries[listed.size..])}")
+  if listed.any(entry => entry.cause is :timing) { text.add("\n{timing_note}\n") }
   text
 }
 
@@ -37,11 +39,11 @@ fn describe_trace(name: Str, trace: Trace) -> Text {
   text + "\n"
 }
 
-fn account_table(matching: Matching, entries: [Entry]) -> Text {
+fn account_table(matching: Matching, listed: [Entry], rest: [Entry]) -> Text {
   var rows: List<List<Text>> = [["Bytes", "Cause", "At peak", "In the whole run", "Call path"]]
   old_counts = matching.before.trace.block_counts()
   new_counts = matching.after.trace.block_counts()
-  for entry in entries {
+  for entry in listed {
     path = entry.path
     whole_run = match entry.cause {
       :presence | :frequency => from_to(old_counts[path], new_counts[path], "block")
@@ -53,6 +55,10 @@ fn account_table(matching: Matching, entries: [Entry]) -> Text {
     peak_blocks = entry.gain.peak_blocks + entry.loss.peak_blocks
     at_peak = if entry.cause is :timing { "" } else { peak_blocks.with_commas() }
     rows.push([signed(entry.bytes), entry.label(), at_peak, whole_run, matching.paths()[path]])
+  }
+
+  if not rest.is_empty() {
+    rows.push([signed(rest.sum(entry => entry.bytes)), rest.size.with_noun("other")])
   }
 
   change = matching.after.trace.peak_bytes() - matching.before.trace.peak_bytes()

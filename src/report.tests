@@ -1,5 +1,5 @@
 import ./align { align }
-import ./helpers { Step, parse_text, plain_peak, sketch, trace_text }
+import ./helpers { Few, Step, parse_text, plain_peak, sketch, trace_text }
 
 test "the whole report" {
   before = sketch("a9000 -a b10 b10 c70 d1")
@@ -19,11 +19,11 @@ test "the whole report" {
     {timing_note}
 
     """
-  expect report(align(before, after)) == expected
+  expect report(align(before, after), 5) == expected
 }
 
 test "unknown frees are mentioned, and a path can't control the terminal" {
-  text = report(align(parse_text("free t 1"), parse_text("alloc t 1 8 a\u{1b}[2J")))
+  text = report(align(parse_text("free t 1"), parse_text("alloc t 1 8 a\u{1b}[2J")), 5)
   expect text.contains("0 bytes\n  Ignored 1 free where there was no block.\n")
   expect not text.contains("\u{1b}")
 }
@@ -33,8 +33,12 @@ fn printed_bytes(text: Str) -> List<Int> {
   text.lines().filter_map(line => (try line.words().first()).replace(",", "").to_int())
 }
 
-test "the printed lines add up to the change in the peak" (first: List<Step>, second: List<Step>) {
-  text = report(align(parse_text(trace_text(first)), parse_text(trace_text(second))))
+test "the printed lines add up to the change in the peak" (
+  first: List<Step>,
+  second: List<Step>,
+  top: Few,
+) {
+  text = report(align(parse_text(trace_text(first)), parse_text(trace_text(second))), top * top)
   change = plain_peak(second) - plain_peak(first)
   var amounts = printed_bytes(text)
   if amounts.pop() is some(total) {
