@@ -1,0 +1,50 @@
+#!/bin/sh
+# Runs $PROGRAM on millions of events. Work that grew with the number of pairs would never finish.
+set -eu
+here=$(dirname "$0")
+
+# Prints the bytes and the cause of each line of the account, and fails if they don't add up.
+account() {
+  "$PROGRAM" "$@" > report
+  tr -d , < report | awk -F '  +' '
+    { sub(/^ +/, "") }
+    $1 !~ /^[-+]?[0-9]+$/ { next }
+    { print $1, $2 }
+    $2 == "in all" { exit sum != $1 }
+    { sum += $1 }
+  '
+}
+
+# The donation site has 4.6 million events in all, and its new build has twice the threads.
+awk -v build=old -v donations=250000 -v workers=4 -f "$here/donations.awk" > old
+awk -v build=new -v donations=250000 -v workers=8 -f "$here/donations.awk" > new
+account old new > out
+diff - out <<END
++50000000 freed later
++24000000 more frequent
++8000000 larger
++6000000 new
++88000000 in all
+END
+
+# The same build shows no change on other threads.
+awk -v build=old -v donations=250000 -v workers=7 -f "$here/donations.awk" > new
+"$PROGRAM" old new | grep -qx 'No change.'
+
+# Writes a million blocks with no pattern, given a seed and the numbers of threads and call paths.
+noise() {
+  awk -v seed="$1" -v threads="$2" -v paths="$3" 'BEGIN {
+    srand(seed)
+    for (block = 1; block <= 1000000; block++) {
+      printf "alloc t%d %x %d f%d\n", rand() * threads, block, rand() * 5000, rand() * paths
+      if (block > 100 && rand() < 0.5) printf "free t0 %x\n", block - 100
+    }
+  }'
+}
+
+for shape in '1 1' '1 1000' '200000 20' '4 500000'; do
+  noise 1 $shape > old
+  noise 2 $shape > new
+  account old new > out
+  grep -q 'in all' out
+done
