@@ -42,12 +42,19 @@ pub fn Entry.label(self) -> Str {
 
 // Returns the changes, with those that affect the peak most coming first.
 pub fn explain(matching: Matching) -> List<Entry> {
+  // The gains and losses add up exactly to the difference between the two peaks.
+  claim result.sum(entry => entry.bytes)
+    == matching.after.trace.peak_bytes() - matching.before.trace.peak_bytes()
+
   before = Timeline(matching.before)
   after = Timeline(matching.after)
   gains = tally_paths(after, before)
   losses = tally_paths(before, after)
   var entries = List<Entry>()
   for path, gain in gains {
+    invariant entries.sum(entry => entry.bytes)
+      == explained(gains[..path]) - explained(losses[..path])
+
     loss = losses[path]
     count_cause: Cause = if gain.matched == 0 { :presence } else { :frequency }
     add_entry(edit entries, count_cause, PathId(path), gain.unmatched, loss.unmatched)
@@ -94,14 +101,35 @@ data Tally {
   common_bytes: Int = 0,  // At the peak.
 }
 
+spec fn Tally.explained_bytes(self) -> Int {
+  @unmatched.peak_bytes + @larger.peak_bytes + @longer_lived.peak_bytes
+}
+
+spec fn explained(tallies: [Tally]) -> Int { tallies.sum(tally => tally.explained_bytes()) }
+spec fn common(tallies: [Tally]) -> Int { tallies.sum(tally => tally.common_bytes) }
+
 // Returns a Tally for each PathId.
 fn tally_paths(own: Timeline, other: Timeline) -> List<Tally> {
+  // Each byte at the peak is counted once.
+  claim explained(result) + common(result)
+    == own.side.trace.peak_bytes_of_first(own.side.trace.blocks.size)
+  claim result.size == own.side.trace.paths.size
+
   var tallies = List.filled(own.side.trace.paths.size, Tally {})
-  for id, block in own.side.trace.blocks { tallies[block.path].add(BlockId(id), own, other) }
+  for id, block in own.side.trace.blocks {
+    invariant explained(tallies) + common(tallies) == own.side.trace.peak_bytes_of_first(id)
+
+    tallies[block.path].add(BlockId(id), own, other)
+  }
+
   tallies
 }
 
 fn Tally.add(edit self, id: BlockId, own: Timeline, other: Timeline) {
+  // No block is blamed for more than it holds at the peak, or for less than nothing.
+  spec held = if own.side.trace.is_at_peak(id) { own.side.trace.blocks[id].size } else { 0 }
+  claim 0 <= @explained_bytes() - (old self).explained_bytes() <= held
+
   size = own.side.trace.blocks[id].size
   is_at_peak = own.side.trace.is_at_peak(id)
   partner = own.side.partner(id) else {

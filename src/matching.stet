@@ -16,6 +16,7 @@ pub fn Side.is_matched(self, id: Int) -> Bool { @partner(id) is not none }
 pub type Matching { pub readonly before: Side, pub readonly after: Side }
   // Partners name each other, so that no block has two, and they have the same call path.
   claim is_mirrored(@before, @after) and is_mirrored(@after, @before)
+  claim @before.trace.paths == @after.trace.paths
 
 spec fn is_mirrored(side: Side, other: Side) -> Bool {
   side.partners.size == side.trace.blocks.size and every id, partner in side.partners {

@@ -23,9 +23,20 @@ pub data Trace {
 
 pub fn Trace.is_at_peak(self, id: Int) -> Bool { id < @peak <= @blocks[id].freed }
 
+// The bytes that the first `count` blocks hold at the peak.
+pub spec fn Trace.peak_bytes_of_first(self, count: Int) -> Int {
+  if count <= 0 or count > @blocks.size { return 0 }
+  last = @blocks[count - 1]
+  @peak_bytes_of_first(count - 1) + if count <= @peak <= last.freed { last.size } else { 0 }
+}
+
 pub fn Trace.peak_bytes(self) -> Int {
+  claim result == @peak_bytes_of_first(@blocks.size)
+
   var total = 0
   for id, block in @blocks {
+    invariant total == @peak_bytes_of_first(id)
+
     if @is_at_peak(id) { total += block.size }
   }
 
