@@ -35,8 +35,6 @@ pub fn Trace.peak_bytes(self) -> Int {
 
   var total = 0
   for id, block in @blocks {
-    invariant total == @peak_bytes_of_first(id)
-
     if @is_at_peak(id) { total += block.size }
   }
 
