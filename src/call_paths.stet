@@ -25,12 +25,14 @@ pub fn without_addresses(path: Str) -> Text {
 
 fn is_in_name(byte: u8) -> Bool { byte.is_letter() or byte.is_digit() or byte == '_' }
 
-// A number after any other character is part of a name, as in `grid_0x10` or `Pool<0x10>`.
+// Otherwise the number is part of a name, as in `grid_0x10` or `Pool<0x10>`.
 fn starts_word(preceding: Str) -> Bool {
-  preceding.bytes.last() is none | some(';' | ' ' | '\t' | '[' | '(' | '@')
+  last = preceding.bytes.last() else return true
+  not is_in_name(last) and last != '<'
 }
 
 expect without_addresses("main+0x1f;load+0xAB") == "main;load"
 expect without_addresses("0x4005d0;app(load+0x1f) [0x7f00]") == "?;app(load) [?]"
 expect without_addresses("grid_0x10;Pool<0x10>;0x;0x1g") == "grid_0x10;Pool<0x10>;0x;0x1g"
 expect without_addresses("operator++0x8;größe+0x8") == "operator+;größe"
+expect without_addresses("app.so!0x12;app.so:0x34") == "app.so!?;app.so:?"
