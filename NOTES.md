@@ -28,3 +28,6 @@
   as `freed later`.
 - A `realloc` is a free and then a new block. If a buffer is reallocated more often in one build, the
   blocks that it has at the two peaks are matched, so that it shows as `larger`.
+- Away from the peak, a block only counts as freed later if it also lives through more of its own
+  thread's allocations, so that a different interleaving of threads isn't reported as a change.
+- Of a call path's blocks or a loop's rounds that look alike, the last ones are the extra ones.

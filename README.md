@@ -1,3 +1,78 @@
 # allocdiff
 
-Compares allocation traces of the same job from two builds, and explains the change in peak use.
+Explains why a new build needs more memory. It reads allocation traces of the same job from two
+builds, matches their blocks without looking at addresses, and ranks the changes by their effect on
+the peak.
+
+Build it, and try it on two made-up traces of a donation site:
+
+    stet build -o tmp/allocdiff
+    awk -v build=old -v donations=1000 -v workers=4 -f test/donations.awk > tmp/old.trace
+    awk -v build=new -v donations=1000 -v workers=8 -f test/donations.awk > tmp/new.trace
+    tmp/allocdiff tmp/old.trace tmp/new.trace
+
+```
+Before: 6,501 blocks on 5 threads, with a peak of 2,556,036 bytes in main;write_summary
+After: 9,501 blocks on 9 threads, with a peak of 2,908,036 bytes in main;write_summary
+
+   Bytes  Cause          At peak  In the whole run                        Call path
++200,000  freed later      1,000  1,000 freed later                       main;serve;open_session
+ +96,000  more frequent    2,000  3,000 -> 5,000 blocks                   main;serve;donate;audit
+ +32,000  larger           1,000  1,000 larger, such as 193 -> 225 bytes  main;serve;donate;receipt
+ +24,000  new              1,000  0 -> 1,000 blocks                       main;serve;donate;score_fraud
++352,000  in all
+```
+
+It lists 20 changes and adds up the rest in one line. `--top N` lists more or fewer. It exits with 0
+whether or not anything changed, 1 for a bad line in a trace, 2 for a wrong option or a file that
+can't be read, and 3 if the output couldn't be written.
+
+## Reading the account
+Gains are measured at the new peak, and losses at the old one. "At peak" counts the blocks behind a
+line's bytes. A change that didn't move the peak is listed last, with 0 bytes.
+
+| Gain | Loss | Meaning |
+|-|-|-|
+| new | gone | Only one build allocates from this call path. |
+| more frequent | less frequent | Both do, and these are the blocks that were left over. |
+| larger | smaller | Matched blocks differ in size. |
+| freed later | freed earlier | Matched blocks differ in lifetime. |
+| timing | timing | The rest: blocks that both builds allocate, but hold at only one of the peaks. The peak moved to another part of the job, threads overlapped differently, or a block was allocated sooner. |
+
+## The trace format
+A trace is a text file or a pipe, with one event on each line, in the order that they happened:
+
+    # EVENT  THREAD  ADDRESS        SIZE  CALL PATH
+    alloc    main    0x1000         64    main+0x1f;load_config+0x80
+    realloc  main    0x1000 0x2000  128   main+0x1f;load_config+0x9c
+    free     worker  0x2000
+
+- A thread is any word, an address is hexadecimal, and a size is decimal. Blank lines and lines that
+  start with `#` are skipped. Leave out allocations that failed.
+- The call path is the rest of the line, and is compared as text. Offsets such as `+0x1f` are
+  dropped, and other `0x` addresses become `?`. So give it function names, and leave out line numbers,
+  which move between builds too.
+- A free of an address that holds no block is ignored, and counted in the report unless the address
+  is 0. An allocation at an address that's in use is an error, since a free must have been lost.
+- A trace has to have fewer than 2^32 - 1 blocks, and hold less than 2^63 bytes at once.
+
+## How blocks are matched
+Each thread's allocations are folded into loops, where a call path that comes up again starts a new
+round. Rounds are paired in order, whichever threads ran them, and then so are the loops inside each
+pair, up to 16 deep. What's left is matched by call path and order. Where threads race or a block is
+inserted, sizes that are the same in both traces decide. This is a heuristic: among blocks that look
+alike, it can pair the wrong ones, which moves bytes between lines but doesn't change the total.
+
+Two traces with 18 million events between them (930 MB) took 4 seconds and 700 MB of memory.
+
+## What's proved
+- No block has two partners, and partners have the same entry in the list of call paths. Each new pair
+  is checked for that as the program runs, and it's proved that nothing gets around the check. Turning
+  a call path's text into its entry is only tested.
+- The computed gains and losses add up exactly to the difference between the bytes held at the two
+  peaks. Finding when each peak happens, and printing the lines, are only tested.
+- Outside the timing line, no block is blamed for more bytes than it holds at its peak.
+
+The rest is only tested: that traces which differ only in addresses show no change, that each change
+gets the right cause and rank, that a bad line is refused, and that millions of events are handled.
+Indexes and arithmetic are checked at run time where the compiler can't prove them safe.
