@@ -1,4 +1,6 @@
 import ./helpers { parse_text, sketch, trace_text }
+import ./jobs { job_traces }
+import ./plain/program as plain
 
 // Lists the position in `before` of the partner of each block in `after`, or a dot if it has none.
 fn partners(before: Str, after: Str) -> Text {
@@ -88,4 +90,23 @@ test "a trace is matched with itself block for block" (events: List<helpers.Step
   trace = parse_text(trace_text(events))
   side = align(trace, trace).after
   for id in 0..trace.blocks.size { expect side.partner(id) == BlockId(id) }
+}
+
+fn expect_plain_partners(before: Str, after: Str) {
+  side = align(parse_text(before), parse_text(after)).before
+  expect List.filled_by(side.trace.blocks.size, id => side.partner(id))
+    == plain.partners(before, after)
+}
+
+test "a job's blocks get the partners that the plain version gives them" (seed: u32) {
+  (before, after) = job_traces(seed, 60)
+  expect_plain_partners(before, after)
+  expect_plain_partners(after, before)
+}
+
+test "any blocks get the partners that the plain version gives them" (
+  first: List<helpers.Step>,
+  second: List<helpers.Step>,
+) {
+  expect_plain_partners(trace_text(first), trace_text(second))
 }

@@ -1,5 +1,7 @@
 import ./align { align }
 import ./helpers { Few, Step, parse_text, plain_peak, sketch, trace_text }
+import ./jobs { job_traces }
+import ./plain/program as plain
 
 test "the whole report" {
   before = sketch("a9000 -a b10 b10 c70 d1")
@@ -46,4 +48,19 @@ test "the printed lines add up to the change in the peak" (
   } else {
     expect change == 0 and text.ends_with("\nNo change.\n")
   }
+}
+
+fn expect_plain_report(before: Str, after: Str) {
+  expect report(align(parse_text(before), parse_text(after)), 1000)
+    == plain.output(before, after, 1000)
+}
+
+test "a job's report is the plain version's" (seed: u32) {
+  (before, after) = job_traces(seed, 60)
+  expect_plain_report(before, after)
+  expect_plain_report(after, before)
+}
+
+test "any two traces' report is the plain version's" (first: List<Step>, second: List<Step>) {
+  expect_plain_report(trace_text(first), trace_text(second))
 }

@@ -1,0 +1,32 @@
+// Code moves from one build to the next, so call paths are compared without their code addresses.
+
+const hex_digits = ascii_set("0123456789abcdefABCDEF")
+
+// Drops each offset, as in `load+0x1f`, and turns each bare address into `?`.
+pub fn without_addresses(path: Str) -> Text {
+  var result = "", rest = path
+  while rest.find_bytes("0x") is some(start) {
+    end = rest.skip(start + 2, hex_digits)
+    result.add(rest[..start])
+    is_number = end > start + 2 and not (rest.get(end) is some(next) and is_in_name(next))
+    if is_number and result.ends_with("+") {
+      _ = result.pop()
+    } else if is_number and starts_word(result) {
+      result.add("?")
+    } else {
+      result.add(rest[start..end])
+    }
+
+    rest = rest[end..]
+  }
+
+  result + rest
+}
+
+fn is_in_name(byte: u8) -> Bool { byte.is_letter() or byte.is_digit() or byte == '_' }
+
+// Otherwise the number is part of a name, as in `grid_0x10` or `Pool<0x10>`.
+fn starts_word(preceding: Str) -> Bool {
+  last = preceding.bytes.last() else return true
+  not is_in_name(last) and last != '<'
+}

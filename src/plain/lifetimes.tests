@@ -1,0 +1,56 @@
+// Compares the lifetimes of matched blocks.
+//
+// A trace has no clock, and its own count of events would be thrown off by every block that the
+// other trace lacks. So time is counted in ticks, one for each allocation of a matched block, which
+// both traces have the same number of.
+import ./matching { Side }
+import ./trace { BlockId, never_freed }
+
+pub type Timeline {
+  pub readonly side: read Side,
+  ticks: List<u32>,                   // By Point.
+  thread_ticks: List<List<BlockId>>,  // Each thread's matched blocks, in order.
+}
+
+pub fn Timeline.new(side: Side) -> Timeline {
+  var ticks: List<u32> = [0], tick: u32 = 0
+  var thread_ticks = List.filled(side.trace.thread_count, List<BlockId>())
+  for id, block in side.trace.blocks {
+    if side.is_matched(id) {
+      tick += 1
+      thread_ticks[block.thread].push(BlockId(id))
+    }
+
+    ticks.push(tick)
+  }
+
+  Timeline { side, ticks, thread_ticks }
+}
+
+// Whether a block that's at its peak is there because it lives longer than its partner: by that
+// tick the partner had been freed, and had never grown as old. The second test leaves out a block
+// that's just allocated and freed later as a whole, as when its thread runs later.
+pub fn Timeline.outlives_at_peak(self, id: BlockId, other: Timeline, partner: BlockId) -> Bool {
+  peak = Int(@ticks[@side.trace.peak])
+  partner_freed = other.freed_tick(partner) else return false
+  partner_freed < peak and partner_freed - other.ticks[partner] < peak - @ticks[id]
+}
+
+// Whether a block is freed at a later tick than its partner, and also lives through more of its own
+// thread's work. Either test alone is met by chance whenever threads interleave differently.
+pub fn Timeline.outlives(self, id: BlockId, other: Timeline, partner: BlockId) -> Bool {
+  partner_freed = other.freed_tick(partner) else return false
+  freed = @freed_tick(id) else return true
+  freed > partner_freed and @lifetime_on_thread(id) > other.lifetime_on_thread(partner)
+}
+
+fn Timeline.freed_tick(self, id: BlockId) -> Int? {
+  freed = @side.trace.blocks[id].freed
+  if freed == never_freed { none } else { Int(@ticks[freed]) }
+}
+
+fn Timeline.lifetime_on_thread(self, id: BlockId) -> Int {
+  block = @side.trace.blocks[id]
+  allocations = @thread_ticks[block.thread]
+  allocations.partition_point(at => at < block.freed) - allocations.partition_point(at => at < id)
+}

@@ -1,0 +1,49 @@
+// Which block of one trace stands for which block of the other. The search in align.stet can only
+// change that through this module, so however it goes wrong, it can't break the rules here.
+import ./trace { BlockId, Trace, share_paths }
+
+const unmatched: BlockId = 0xffff_ffff  // The parser refuses a trace long enough to use this id.
+
+// A trace, and the partner in the other trace of each of its blocks.
+pub type Side { pub readonly trace: Trace, partners: List<BlockId> }
+
+pub fn Side.partner(self, id: Int) -> BlockId? {
+  if @partners[id] == unmatched { none } else { @partners[id] }
+}
+
+pub fn Side.is_matched(self, id: Int) -> Bool { @partner(id) is not none }
+
+pub type Matching { pub readonly before: Side, pub readonly after: Side }
+
+// Starts with no block matched.
+pub fn Matching.new(take before: Trace, take after: Trace) -> Matching {
+  share_paths(edit before, edit after)
+  Matching {
+    before: Side { partners: List.filled(before.blocks.size, unmatched), trace: before },
+    after: Side { partners: List.filled(after.blocks.size, unmatched), trace: after },
+  }
+}
+
+pub fn Matching.paths(self) -> [Text] { @before.trace.paths }
+
+pub fn Matching.link(edit self, before: BlockId, after: BlockId) {
+  require before != unmatched, after != unmatched
+  require not @before.is_matched(before), not @after.is_matched(after)
+  require @before.trace.blocks[before].path == @after.trace.blocks[after].path
+
+  @before.partners[before] = after
+  @after.partners[after] = before
+}
+
+// Links two blocks, and leaves any partners that they had unmatched.
+pub fn Matching.relink(edit self, before: BlockId, after: BlockId) {
+  if @after.partner(after) is some(rival) { @unlink(rival) }
+  @unlink(before)
+  @link(before, after)
+}
+
+fn Matching.unlink(edit self, before: BlockId) {
+  after = @before.partner(before) else return
+  @before.partners[before] = unmatched
+  @after.partners[after] = unmatched
+}

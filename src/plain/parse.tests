@@ -1,0 +1,117 @@
+// Reads a trace's text, a line at a time. This is the only module that sees a block's address.
+//
+//     alloc THREAD ADDRESS SIZE CALL-PATH
+//     realloc THREAD OLD-ADDRESS NEW-ADDRESS SIZE CALL-PATH
+//     free THREAD ADDRESS
+import ./call_paths
+import ./trace { Block, BlockId, ByteCount, PathId, Point, ThreadId, Trace, never_freed }
+
+pub table Problem | message: Str {
+  unknown_event   | "expected alloc, realloc or free"
+  bad_address     | "expected a thread, and then an address of up to 64 bits in hexadecimal"
+  bad_size        | "expected a size in decimal, below 2^63"
+  no_path         | "expected a call path after the size"
+  path_not_utf8   | "the call path isn't UTF-8"
+  extra_text      | "expected nothing after the freed address"
+  address_in_use  | "the block that was last allocated at this address hasn't been freed"
+  too_many_bytes  | "2^63 bytes or more are in use"
+  too_many_blocks | "the trace has 2^32 - 1 blocks or more"
+}
+
+pub type Parser {
+  trace: Trace = Trace {},
+  live: Map<u64, BlockId> = Map(),  // By address.
+  bytes_in_use: Int = 0,
+  most_bytes: Int = 0,
+  thread_ids: Map<List<u8>, ThreadId> = Map(),
+  path_ids: Map<Text, PathId> = Map(),
+  path_ids_by_spelling: Map<List<u8>, PathId> = Map(),  // Saves removing the addresses each time.
+}
+
+pub fn Parser.new() -> Parser { Parser {} }
+
+pub fn Parser.finish(take self) -> Trace {
+  var trace = take @trace
+  trace.paths = @path_ids.keys()
+  trace.thread_count = @thread_ids.size
+  trace
+}
+
+pub fn Parser.add_line(edit self, line: [u8]) {
+  var fields = Fields { line }
+  event = fields.word()
+  if event.is_empty() or event[0] == '#' { return }
+
+  thread = fields.word()
+  if event == "free" {
+    address = fields.address()
+    if not fields.rest().is_empty() { fail Problem.extra_text }
+    @free(address)
+  } else if event == "alloc" {
+    @allocate(thread, edit fields)
+  } else if event == "realloc" {
+    @free(fields.address())
+    @allocate(thread, edit fields)
+  } else {
+    fail Problem.unknown_event
+  }
+}
+
+fn Parser.allocate(edit self, thread_name: [u8], edit fields: Fields) {
+  address = fields.address()
+  size = fields.size()
+  if @trace.blocks.size + 1 >= never_freed { fail Problem.too_many_blocks }
+  path = @path_id(fields.rest())
+  thread = @thread_ids.get_or_insert(thread_name, ThreadId(@thread_ids.size))
+  if @live.put(address, BlockId(@trace.blocks.size)) is not none { fail Problem.address_in_use }
+
+  @bytes_in_use = @bytes_in_use.checked_add(size) else fail Problem.too_many_bytes
+  @trace.blocks.push(Block { size, path, thread })
+  if @bytes_in_use > @most_bytes {
+    @most_bytes = @bytes_in_use
+    @trace.peak = Point(@trace.blocks.size)
+  }
+}
+
+fn Parser.free(edit self, address: u64) {
+  id = @live.swap_remove(address) else {
+    // A recording that starts late sees the frees of older blocks. Freeing null does nothing.
+    if address != 0 { @trace.unknown_frees += 1 }
+    return
+  }
+
+  @trace.blocks[id].freed = Point(@trace.blocks.size)
+  @bytes_in_use -= @trace.blocks[id].size
+}
+
+fn Parser.path_id(edit self, spelling: [u8]) -> PathId {
+  if @path_ids_by_spelling.get(spelling) is some(known) { return known }
+  if spelling.is_empty() { fail Problem.no_path }
+
+  text = spelling.utf8() else fail Problem.path_not_utf8
+  id = @path_ids.get_or_insert(call_paths.without_addresses(text), PathId(@path_ids.size))
+  @path_ids_by_spelling[spelling] = id
+  id
+}
+
+const blank = ascii_set(" \t")
+
+// A cursor over the words of one line.
+type Fields { line: [u8], at: Size = 0 }
+
+// Returns an empty word at the end of the line.
+fn Fields.word(edit self) -> [u8] {
+  start = @line.skip(@at, blank)
+  @at = start + @line[start..].find_in_or_end(blank)
+  @line[start..@at]
+}
+
+fn Fields.address(edit self) -> u64 {
+  word = @word()
+  digits = word.strip_prefix("0x") else word
+  digits.parse_digits_u64(16) else fail Problem.bad_address
+}
+
+fn Fields.size(edit self) -> ByteCount { @word().parse_digits(10) else fail Problem.bad_size }
+
+fn Fields.rest(self) -> [u8] { @line[@at..].trim() }
