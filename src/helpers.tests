@@ -1,11 +1,13 @@
 // Short ways to write a trace in a test.
 import ./parse { Parser }
+import ./recorder { Recorder }
 import ./trace { Trace }
 
-pub fn parse_text(text: Str) -> Trace {
-  var parser = Parser.new()
-  for line in text.lines() { parser.add_line(line.bytes) }
-  parser.finish()
+pub fn parse_text(text: [u8]) -> Trace {
+  var parser = Parser.new(), recorder = Recorder.new()
+  parser.add_lines(text)
+  recorder.add(parser.take_batch(), 0) catch line { fail line.problem }
+  recorder.finish()
 }
 
 // One step of a generated trace. There are few threads, paths and sizes, so that they often recur.

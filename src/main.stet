@@ -6,7 +6,8 @@ import cores
 import io
 import system
 import ./align { align }
-import ./parse { Parser, Problem }
+import ./reading
+import ./recorder { BadLine }
 import ./report { report }
 import ./trace { Trace }
 
@@ -22,21 +23,15 @@ Options is cli.Cli { before as "BEFORE", after as "AFTER", top as "-n --top N" }
 data Failure { exit_code: u8, message: Text }
 
 fn read_trace(file: cli.File) -> Trace {
-  var parser = Parser.new(), line_number = 0
-  io.reader(file.path()).each_line(line => {
-    line_number += 1
-    parser.add_line(line)
-  }) catch e {
+  reading.read_stream(io.reader(file.path())) catch e {
     fail match e {
-      Problem(problem) => Failure {
+      BadLine(line) => Failure {
         exit_code: 1,
-        message: "{file}:{line_number}: {problem.message}",
+        message: "{file}:{line.number}: {line.problem.message}",
       }
       io.Error(error) => Failure { exit_code: 2, message: error.unquoted() }
     }
   }
-
-  parser.finish()
 }
 
 fn run(options: Options) {

@@ -1,10 +1,11 @@
-// Reads a trace's text, a line at a time. This is the only module that sees a block's address.
+// Turns stretches of a trace's text into batches of events. A stretch needs nothing from the ones
+// before it, so several can be parsed at once.
 //
 //     alloc THREAD ADDRESS SIZE CALL-PATH
 //     realloc THREAD OLD-ADDRESS NEW-ADDRESS SIZE CALL-PATH
 //     free THREAD ADDRESS
 import ./call_paths
-import ./trace { Block, BlockId, ByteCount, PathId, Point, ThreadId, Trace, never_freed }
+import ./trace { ByteCount }
 
 pub table Problem | message: Str {
   unknown_event   | "expected alloc, realloc or free"
@@ -18,26 +19,46 @@ pub table Problem | message: Str {
   too_many_blocks | "the trace has 2^32 - 1 blocks or more"
 }
 
+// An allocation or a free. A realloc is one of each. Lines count from 0 in each batch.
+pub data Event { address: u64, line: u32, is_alloc: Bool }
+
+// A parser numbers the call paths and threads in the order that it meets them.
+pub data Allocation { size: ByteCount, path: u32, thread: u32 }
+
+pub data Batch {
+  events: List<Event> = [],
+  allocations: List<Allocation> = [],  // One for each event that allocates.
+  new_paths: List<Text> = [],          // Those that the parser's earlier batches didn't have.
+  new_threads: List<List<u8>> = [],
+  line_count: u32 = 0,
+  problem: Problem? = none,  // What's wrong with the next line, where parsing stopped.
+}
+
 pub type Parser {
-  trace: Trace = Trace {},
-  live: Map<u64, BlockId> = Map(),  // By address.
-  bytes_in_use: Int = 0,
-  most_bytes: Int = 0,
-  thread_ids: Map<List<u8>, ThreadId> = Map(),
-  path_ids: Map<Text, PathId> = Map(),
-  path_ids_by_spelling: Map<List<u8>, PathId> = Map(),  // Saves removing the addresses each time.
+  batch: Batch = Batch {},
+  threads: Set<List<u8>> = Set(),
+  spellings: Set<List<u8>> = Set(),  // Call paths with their addresses still in them.
 }
 
 pub fn Parser.new() -> Parser { Parser {} }
 
-pub fn Parser.finish(take self) -> Trace {
-  var trace = take @trace
-  trace.paths = @path_ids.keys()
-  trace.thread_count = @thread_ids.size
-  trace
+pub fn Parser.take_batch(edit self) -> Batch { replace(edit @batch, Batch {}) }
+
+// Adds whole lines to the batch. Only a trace's last line can go without its ending.
+pub fn Parser.add_lines(edit self, text: [u8]) {
+  if @batch.problem is not none { return }
+
+  for line in text.lines() {
+    @add_line(line) catch problem {
+      @batch.problem = problem
+      return
+    }
+
+    @batch.line_count += 1
+  }
 }
 
-pub fn Parser.add_line(edit self, line: [u8]) {
+fn Parser.add_line(edit self, line: [u8]) {
   var fields = Fields { line }
   event = fields.word()
   if event.is_empty() or event[0] == '#' { return }
@@ -47,51 +68,44 @@ pub fn Parser.add_line(edit self, line: [u8]) {
     address = fields.address()
     if not fields.rest().is_empty() { fail Problem.extra_text }
     @free(address)
-  } else if event == "alloc" {
-    @allocate(thread, edit fields)
-  } else if event == "realloc" {
-    @free(fields.address())
-    @allocate(thread, edit fields)
-  } else {
-    fail Problem.unknown_event
-  }
-}
-
-fn Parser.allocate(edit self, thread_name: [u8], edit fields: Fields) {
-  address = fields.address()
-  size = fields.size()
-  if @trace.blocks.size + 1 >= never_freed { fail Problem.too_many_blocks }
-  path = @path_id(fields.rest())
-  thread = @thread_ids.get_or_insert(thread_name, ThreadId(@thread_ids.size))
-  if @live.put(address, BlockId(@trace.blocks.size)) is not none { fail Problem.address_in_use }
-
-  @bytes_in_use = @bytes_in_use.checked_add(size) else fail Problem.too_many_bytes
-  @trace.blocks.push(Block { size, path, thread })
-  if @bytes_in_use > @most_bytes {
-    @most_bytes = @bytes_in_use
-    @trace.peak = Point(@trace.blocks.size)
-  }
-}
-
-fn Parser.free(edit self, address: u64) {
-  id = @live.swap_remove(address) else {
-    // A recording that starts late sees the frees of older blocks. Freeing null does nothing.
-    if address != 0 { @trace.unknown_frees += 1 }
     return
   }
 
-  @trace.blocks[id].freed = Point(@trace.blocks.size)
-  @bytes_in_use -= @trace.blocks[id].size
+  if event == "realloc" {
+    @free(fields.address())
+  } else if event != "alloc" {
+    fail Problem.unknown_event
+  }
+
+  address = fields.address()
+  size = fields.size()
+  @allocate(thread, address, size, fields.rest())
 }
 
-fn Parser.path_id(edit self, spelling: [u8]) -> PathId {
-  if @path_ids_by_spelling.get(spelling) is some(known) { return known }
+fn Parser.free(edit self, address: u64) {
+  @batch.events.push(Event { address, line: @batch.line_count, is_alloc: false })
+}
+
+fn Parser.allocate(edit self, thread_name: [u8], address: u64, size: ByteCount, spelling: [u8]) {
+  path = @spellings.position(spelling) else @add_spelling(spelling)
+  thread = @threads.position(thread_name) else @add_thread(thread_name)
+  @batch.events.push(Event { address, line: @batch.line_count, is_alloc: true })
+  @batch.allocations.push(Allocation { size, path: u32(path), thread: u32(thread) })
+}
+
+fn Parser.add_spelling(edit self, spelling: [u8]) -> Int {
   if spelling.is_empty() { fail Problem.no_path }
 
   text = spelling.utf8() else fail Problem.path_not_utf8
-  id = @path_ids.get_or_insert(call_paths.without_addresses(text), PathId(@path_ids.size))
-  @path_ids_by_spelling[spelling] = id
-  id
+  @batch.new_paths.push(call_paths.without_addresses(text))
+  @spellings.add(spelling)
+  @spellings.size - 1
+}
+
+fn Parser.add_thread(edit self, name: [u8]) -> Int {
+  @batch.new_threads.push(name)
+  @threads.add(name)
+  @threads.size - 1
 }
 
 const blank = ascii_set(" \t")

@@ -1,4 +1,5 @@
 import ./helpers { Step, parse_text, plain_peak, trace_text }
+import ./trace { Block }
 
 test "reads each kind of line" {
   trace = parse_text("""
@@ -38,9 +39,7 @@ test "refuses a line that it can't understand" {
   expect parse_text("free t 1 8") fails :extra_text
   expect parse_text("alloc t 1 8 a\nalloc t 0x01 8 a") fails :address_in_use
   expect parse_text("alloc t 1 9223372036854775807 a\nalloc t 2 1 a") fails :too_many_bytes
-
-  var parser = Parser.new()
-  expect parser.add_line(concat(["alloc t 1 8 ", [0xff]])) fails :path_not_utf8
+  expect parse_text(concat(["alloc t 1 8 ", [0xff]])) fails :path_not_utf8
 }
 
 test "the peak is the most that was ever held" (steps: List<Step>) {
@@ -55,10 +54,6 @@ test "damaged input doesn't cause a panic" (position: u16, new_byte: u8?) {
   var input = copy "# c\nalloc t 0x10 8 a+0x1f;b\nrealloc t 10 20 9 0x4\nfree t 20\n".bytes
   index = Int(position) % input.size
   if new_byte is some(byte) { input[index] = byte } else { input.truncate(index) }
-  var parser = Parser.new()
-  for line in input.lines() {
-    parser.add_line(line) catch _ { return }
-  }
-
-  expect parser.finish().blocks.size <= 2
+  trace = parse_text(input) catch _ { return }
+  expect trace.blocks.size <= 2
 }

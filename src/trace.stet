@@ -5,6 +5,8 @@ pub type PathId = u32
 pub type ThreadId = u32
 pub type ByteCount = Int where it >= 0
 
+pub const no_block: BlockId = 0xffff_ffff  // A trace long enough to use this id is refused.
+
 // A point in a trace, given as the number of blocks that have been allocated so far.
 pub type Point = u32
 
