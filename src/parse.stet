@@ -4,7 +4,10 @@
 //     alloc THREAD ADDRESS SIZE CALL-PATH
 //     realloc THREAD OLD-ADDRESS NEW-ADDRESS SIZE CALL-PATH
 //     free THREAD ADDRESS
+import hint
 import ./call_paths
+import ./names { Names }
+import ./scanning { Head, find_newlines, head_margin, keyword }
 import ./trace { ByteCount }
 
 pub table Problem | message: Str {
@@ -36,9 +39,13 @@ pub data Batch {
 
 pub type Parser {
   batch: Batch = Batch {},
-  threads: Set<List<u8>> = Set(),
-  spellings: Set<List<u8>> = Set(),  // Call paths with their addresses still in them.
+  threads: Names = Names(),
+  spellings: Names = Names(),  // Call paths with their addresses still in them.
+  newlines: List<u16> = List.filled(window_bytes + 3, 0),  // Scratch space for one window.
 }
+
+// This much text is searched for newlines at a time, and is still in the nearest cache afterward.
+const window_bytes = 8192
 
 pub fn Parser.new() -> Parser { Parser {} }
 
@@ -48,17 +55,63 @@ pub fn Parser.take_batch(edit self) -> Batch { replace(edit @batch, Batch {}) }
 pub fn Parser.add_lines(edit self, text: [u8]) {
   if @batch.problem is not none { return }
 
-  for line in text.lines() {
-    @add_line(line) catch problem {
-      @batch.problem = problem
-      return
-    }
+  (@add_text(text)) catch problem { @batch.problem = problem }
+}
 
+simd fn Parser.add_text(edit self, text: [u8]) {
+  var start: Size = 0
+  limit = text.size - head_margin
+  for window in 0..limit by window_bytes {
+    count = find_newlines(text[window..min(window + window_bytes, limit)], edit @newlines)
+    for index in 0..count {
+      newline = window + @newlines[index]
+      line = text[start..newline - Int(newline > start and text[newline - 1] == '\r')]
+      if not @add_usual_line(line, text[start..start + head_margin]) { @add_line(line) }
+      @batch.line_count += 1
+      start = newline + 1
+    }
+  }
+
+  for line in text[start..].lines() {
+    @add_line(line)
     @batch.line_count += 1
   }
 }
 
+const free_keyword = keyword("free")
+const alloc_keyword = keyword("alloc")
+const realloc_keyword = keyword("realloc")
+
+// Does what add_line would, for a line whose numbers are short and near its start. For any other,
+// it does nothing and returns false.
+inline fn Parser.add_usual_line(edit self, line: [u8], first_bytes: [u8]) -> Bool {
+  require first_bytes.size == head_margin
+
+  var head = Head(first_bytes, line.size)
+  event = head.keyword()
+  (thread_start, thread_end) = head.word()
+  first_address = head.hex()
+  if event == free_keyword {
+    if not (head.is_usual & (head.next_start() == 64) & (line.size < 64)) { return false }
+    @free(first_address)
+    return true
+  }
+
+  is_realloc = event == realloc_keyword
+  address = if is_realloc { head.hex() } else { first_address }
+  size = head.decimal()
+  path_start = head.next_start()
+  if not (head.is_usual & (path_start < 64) & (is_realloc | (event == alloc_keyword))) {
+    return false
+  }
+
+  if is_realloc { @free(first_address) }
+  @allocate(line[thread_start..thread_end], address, size, line[path_start..])
+  true
+}
+
 fn Parser.add_line(edit self, line: [u8]) {
+  hint.no_inline()
   var fields = Fields { line }
   event = fields.word()
   if event.is_empty() or event[0] == '#' { return }
@@ -86,26 +139,32 @@ fn Parser.free(edit self, address: u64) {
   @batch.events.push(Event { address, line: @batch.line_count, is_alloc: false })
 }
 
-fn Parser.allocate(edit self, thread_name: [u8], address: u64, size: ByteCount, spelling: [u8]) {
-  path = @spellings.position(spelling) else @add_spelling(spelling)
-  thread = @threads.position(thread_name) else @add_thread(thread_name)
+inline fn Parser.allocate(
+  edit self,
+  thread_name: [u8],
+  address: u64,
+  size: ByteCount,
+  spelling: [u8],
+) {
+  path = @spellings.find(spelling) else @add_spelling(spelling)
+  thread = @threads.find(thread_name) else @add_thread(thread_name)
   @batch.events.push(Event { address, line: @batch.line_count, is_alloc: true })
-  @batch.allocations.push(Allocation { size, path: u32(path), thread: u32(thread) })
+  @batch.allocations.push(Allocation { size, path, thread })
 }
 
-fn Parser.add_spelling(edit self, spelling: [u8]) -> Int {
-  if spelling.is_empty() { fail Problem.no_path }
+fn Parser.add_spelling(edit self, spelling: [u8]) -> u32 {
+  hint.no_inline()
+  text = spelling.trim().utf8() else fail Problem.path_not_utf8
+  if text.is_empty() { fail Problem.no_path }
 
-  text = spelling.utf8() else fail Problem.path_not_utf8
   @batch.new_paths.push(call_paths.without_addresses(text))
   @spellings.add(spelling)
-  @spellings.size - 1
 }
 
-fn Parser.add_thread(edit self, name: [u8]) -> Int {
+fn Parser.add_thread(edit self, name: [u8]) -> u32 {
+  hint.no_inline()
   @batch.new_threads.push(name)
   @threads.add(name)
-  @threads.size - 1
 }
 
 const blank = ascii_set(" \t")

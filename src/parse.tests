@@ -1,4 +1,6 @@
+import random { Rng }
 import ./helpers { Step, parse_text, plain_peak, trace_text }
+import ./plain/parse as plain
 import ./trace { Block }
 
 test "reads each kind of line" {
@@ -56,4 +58,87 @@ test "damaged input doesn't cause a panic" (position: u16, new_byte: u8?) {
   if new_byte is some(byte) { input[index] = byte } else { input.truncate(index) }
   trace = parse_text(input) catch _ { return }
   expect trace.blocks.size <= 2
+}
+
+// Returns the first choice, except by `chance`.
+fn usually(edit rng: Rng, chance: F64, choices: [Str]) -> Text {
+  choices[if rng.chance(chance) { rng.below(choices.size) } else { 0 }]
+}
+
+fn any_digits(edit rng: Rng, digits: Str, most: Int) -> Text {
+  List.filled_by(1 + rng.below(most), _ => "{Char(digits[rng.below(digits.size)])}").join("")
+}
+
+fn any_address(edit rng: Rng) -> Text {
+  usually(edit rng, 0.4, ["0x", "", "0x000", ""])
+    + any_digits(edit rng, "0123456789abcdefABCDEF", 17)
+}
+
+// Returns a line that's often valid, and often just past what the quick way can read.
+fn any_line(edit rng: Rng) -> List<u8> {
+  event = usually(edit rng, 0.8, ["alloc", "free", "free", "realloc", "#", "allocate", "free\0"])
+  var words = [event, "t".repeat(1 + rng.below(1 + rng.below(60))), any_address(edit rng)].list()
+  if event == "realloc" { words.push(any_address(edit rng)) }
+  if event != "free" {
+    words.push(any_digits(edit rng, "0123456789", if rng.chance(0.2) { 20 } else { 9 }))
+    words.push(usually(edit rng, 0.5, ["a+0x1;b", "new (long)", "\r", "\u{c}a", "0x1;".repeat(30)]))
+  }
+
+  if rng.chance(0.1) { words.truncate(rng.below(words.size)) }
+  if rng.chance(0.1) { words.push("x") }
+  var line = copy usually(edit rng, 0.1, ["", " "]).bytes
+  for index, word in words {
+    if index > 0 {
+      line.extend(usually(edit rng, 0.2, [" ", "\t", " \t ", " ".repeat(40)]))
+    }
+
+    line.extend(word)
+  }
+
+  line.extend(usually(edit rng, 0.3, ["", " ", "\r", "\r\r", " \r"]))
+  if not line.is_empty() and rng.chance(0.3) { line[rng.below(line.size)] = u8(rng.below(256)) }
+  line
+}
+
+// Returns the batch's events, with the sizes and names that they refer to.
+fn described(batch: Batch) -> Text {
+  allocations = batch.allocations.map(
+    each_one => (each_one.size, batch.new_paths[each_one.path], batch.new_threads[each_one.thread])
+  )
+  "{batch.events} {allocations} {batch.problem?.message else ""}"
+}
+
+test "a line means the same wherever it is, and what it means to the plain version" (seed: u32) {
+  var rng = random.new(seed)
+  for _ in 0..50 {
+    line = any_line(edit rng)
+    var quick = Parser.new(), slow = Parser.new(), model = plain.Parser.new()
+    quick.add_lines(concat([line, "\n", "\n".repeat(200)]))
+    for part in concat([line, "\n"]).lines() {
+      slow.add_line(part) catch problem { slow.batch.problem = problem }
+      if slow.batch.problem is not none { break }
+      slow.batch.line_count += 1
+    }
+
+    expect described(quick.batch) == described(slow.batch)
+    var message = ""
+    for part in concat([line, "\n"]).lines() {
+      model.add_line(part) catch problem {
+        message = problem.message
+        break
+      }
+    }
+
+    expect (quick.batch.problem?.message else "") == message
+    expect quick.batch.new_paths == model.finish().paths
+  }
+}
+
+test "lines are counted across windows, however short or long they are" {
+  size = each(0, 1, 20, 63, 64, window_bytes, 3 * window_bytes)
+  count = 3 * window_bytes / (size + 1) + 2
+  var parser = Parser.new()
+  parser.add_lines("{"#".repeat(size)}\n".repeat(count) + "free t 1\nwrong\n" + "\n".repeat(200))
+  expect parser.batch.events == [Event { address: 1, line: u32(count), is_alloc: false }]
+  expect parser.batch.line_count == count + 1 and parser.batch.problem == :unknown_event
 }
