@@ -22,8 +22,24 @@ Options is cli.Cli { before as "BEFORE", after as "AFTER", top as "-n --top N" }
 
 data Failure { exit_code: u8, message: Text }
 
-fn read_trace(file: cli.File) -> Trace {
-  reading.read_stream(io.reader(file.path())) catch e {
+// A regular file can keep every core busy. A pipe can't, so then the two are read side by side.
+fn read_traces(files: [cli.File]) -> List<Trace> {
+  if files.all(is_regular) {
+    files.map(file => named(file, () => reading.read_file(io.open(file.path()))))
+  } else {
+    cores.map(files, file => named(file, () => reading.read_stream(io.reader(file.path()))))
+  }
+}
+
+// What's wrong with a file is left for its reading to report. Those in /proc claim to be empty.
+fn is_regular(file: cli.File) -> Bool {
+  stat = io.stat(file.path()) catch _ { return false }
+  stat is some(found) and found.kind is :file and found.size > 0
+}
+
+// Says which file a failure is about.
+fn named(file: cli.File, read: fn() -> Trace fails BadLine | io.Error) -> Trace {
+  read() catch e {
     fail match e {
       BadLine(line) => Failure {
         exit_code: 1,
@@ -35,7 +51,7 @@ fn read_trace(file: cli.File) -> Trace {
 }
 
 fn run(options: Options) {
-  var traces = cores.map([options.before, options.after], read_trace)
+  var traces = read_traces([options.before, options.after])
   after = traces.remove(1)
   matching = align(traces.remove(0), after)
   io.write_stdout(report(matching, options.top)) catch e {
