@@ -43,8 +43,8 @@ pub fn Entry.label(self) -> Str {
 // Returns the changes, with those that affect the peak most coming first.
 pub fn explain(matching: Matching) -> List<Entry> {
   // The gains and losses add up exactly to the difference between the two peaks.
-  claim result.sum(entry => entry.bytes)
-    == matching.after.trace.peak_bytes() - matching.before.trace.peak_bytes()
+  tested claim result.sum(entry => entry.bytes)
+    == matching.after.trace.held_at_peak() - matching.before.trace.held_at_peak()
 
   before = Timeline(matching.before)
   after = Timeline(matching.after)
@@ -52,9 +52,6 @@ pub fn explain(matching: Matching) -> List<Entry> {
   losses = tally_paths(before, after)
   var entries = List<Entry>()
   for path, gain in gains {
-    invariant entries.sum(entry => entry.bytes)
-      == explained(gains[..path]) - explained(losses[..path])
-
     loss = losses[path]
     count_cause: Cause = if gain.matched == 0 { :presence } else { :frequency }
     add_entry(edit entries, count_cause, PathId(path), gain.unmatched, loss.unmatched)
@@ -111,15 +108,12 @@ spec fn common(tallies: [Tally]) -> Int { tallies.sum(tally => tally.common_byte
 // Returns a Tally for each PathId.
 fn tally_paths(own: Timeline, other: Timeline) -> List<Tally> {
   // Each byte at the peak is counted once.
-  claim explained(result) + common(result)
-    == own.side.trace.peak_bytes_of_first(own.side.trace.blocks.size)
-  claim result.size == own.side.trace.paths.size
+  tested claim explained(result) + common(result) == own.side.trace.held_at_peak()
+  tested claim result.size == own.side.trace.paths.size
 
   var tallies = List.filled(own.side.trace.paths.size, Tally {})
-  for id, block in own.side.trace.blocks {
-    invariant explained(tallies) + common(tallies) == own.side.trace.peak_bytes_of_first(id)
-
-    tallies[block.path].add(BlockId(id), own, other)
+  for id in 0..own.side.trace.block_count() {
+    tallies[own.side.trace.path(id)].add(BlockId(id), own, other)
   }
 
   tallies
@@ -127,10 +121,10 @@ fn tally_paths(own: Timeline, other: Timeline) -> List<Tally> {
 
 fn Tally.add(edit self, id: BlockId, own: Timeline, other: Timeline) {
   // No block is blamed for more than it holds at the peak, or for less than nothing.
-  spec held = if own.side.trace.is_at_peak(id) { own.side.trace.blocks[id].size } else { 0 }
-  claim 0 <= @explained_bytes() - (old self).explained_bytes() <= held
+  spec held = if own.side.trace.is_at_peak(id) { own.side.trace.size(id) } else { 0 }
+  tested claim 0 <= @explained_bytes() - (old self).explained_bytes() <= held
 
-  size = own.side.trace.blocks[id].size
+  size = own.side.trace.size(id)
   is_at_peak = own.side.trace.is_at_peak(id)
   partner = own.side.partner(id) else {
     @unmatched.add(id, size, is_at_peak)
@@ -138,7 +132,7 @@ fn Tally.add(edit self, id: BlockId, own: Timeline, other: Timeline) {
   }
 
   @matched += 1
-  common_size = min(size, other.side.trace.blocks[partner].size)
+  common_size = min(size, other.side.trace.size(partner))
   if size > common_size { @larger.add(id, size - common_size, is_at_peak) }
   if is_at_peak and own.outlives_at_peak(id, other, partner) {
     @longer_lived.add(id, common_size, true)

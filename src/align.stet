@@ -30,10 +30,10 @@ pub fn align(take before: Trace, take after: Trace) -> Matching {
 fn steps_by_thread(trace: Trace, other: Trace, landmarks: Landmarks) -> List<List<Step>> {
   other_counts = other.block_counts()
   var threads = List.filled(trace.thread_count, List<Step>())
-  for id, block in trace.blocks {
-    if other_counts[block.path] > 0 {
-      signature = landmarks.signature(block)
-      threads[block.thread].push(Step { block: BlockId(id), path: block.path, signature })
+  for id in 0..trace.block_count() {
+    if other_counts[trace.path(id)] > 0 {
+      signature = landmarks.signature(trace.path(id), trace.size(id))
+      threads[trace.thread(id)].push(Step { block: BlockId(id), path: trace.path(id), signature })
     }
   }
 

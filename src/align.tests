@@ -6,7 +6,7 @@ import ./plain/program as plain
 fn partners(before: Str, after: Str) -> Text {
   side = align(sketch(before), sketch(after)).after
   List
-    .filled_by(side.trace.blocks.size, id => side.partner(id).map(at => "{at}") else ".")
+    .filled_by(side.trace.block_count(), id => side.partner(id).map(at => "{at}") else ".")
     .join(" ")
 }
 
@@ -71,30 +71,30 @@ test "each block is matched at most once, to its own call path, and no pair is m
   after = parse_text(trace_text(second))
   matching = align(before, after)
   var taken = Set<BlockId>(), spare_paths = Set<Text>()
-  for id, block in after.blocks {
+  for id in 0..after.block_count() {
     if matching.after.partner(id) is some(partner) {
       expect not taken.has(partner)
-      expect before.paths[before.blocks[partner].path] == after.paths[block.path]
+      expect before.paths[before.path(partner)] == after.paths[after.path(id)]
       taken.add(partner)
     } else {
-      spare_paths.add(after.paths[block.path])
+      spare_paths.add(after.paths[after.path(id)])
     }
   }
 
-  for id, block in before.blocks {
-    expect taken.has(BlockId(id)) or not spare_paths.has(before.paths[block.path])
+  for id in 0..before.block_count() {
+    expect taken.has(BlockId(id)) or not spare_paths.has(before.paths[before.path(id)])
   }
 }
 
 test "a trace is matched with itself block for block" (events: List<helpers.Step>) {
   trace = parse_text(trace_text(events))
   side = align(trace, trace).after
-  for id in 0..trace.blocks.size { expect side.partner(id) == BlockId(id) }
+  for id in 0..trace.block_count() { expect side.partner(id) == BlockId(id) }
 }
 
 fn expect_plain_partners(before: Str, after: Str) {
   side = align(parse_text(before), parse_text(after)).before
-  expect List.filled_by(side.trace.blocks.size, id => side.partner(id))
+  expect List.filled_by(side.trace.block_count(), id => side.partner(id))
     == plain.partners(before, after)
 }
 

@@ -4,7 +4,7 @@
 // there, a size that a call path asks for equally often in both traces is a landmark. But if a call
 // path has both gained and lost sizes, its blocks were resized, and equal sizes may be chance.
 import splitmix
-import ./trace { Block, PathId, Trace }
+import ./trace { PathId, Trace }
 
 pub type Landmarks {
   added: Map<(PathId, Int), Int>,  // How many more blocks the new trace has, by call path and size.
@@ -29,23 +29,24 @@ pub fn Landmarks.new(before: Trace, after: Trace) -> Landmarks {
 
 fn Landmarks.count(edit self, trace: Trace, sign: Int) {
   var last_thread = List<u32?>.filled(@paths.size, none)
-  for block in trace.blocks {
-    @added.get_or_insert((block.path, block.size), 0) += sign
-    if last_thread[block.path] is some(thread) and thread != block.thread {
-      @paths[block.path].has_threads = true
+  for id in 0..trace.block_count() {
+    (path, size, own_thread) = (trace.path(id), trace.size(id), trace.thread(id))
+    @added.get_or_insert((path, size), 0) += sign
+    if last_thread[path] is some(thread) and thread != own_thread {
+      @paths[path].has_threads = true
     }
 
-    last_thread[block.path] = block.thread
+    last_thread[path] = own_thread
   }
 }
 
 // Returns a hash of a landmark's call path and size, or 0 for any other block. Two hashes that
 // collide only leave their blocks to be paired by order.
-pub fn Landmarks.signature(self, block: Block) -> u32 {
-  facts = @paths[block.path]
+pub fn Landmarks.signature(self, path: PathId, size: Int) -> u32 {
+  facts = @paths[path]
   is_order_in_doubt = facts.has_threads or facts.has_gained or facts.has_lost
   is_resized = facts.has_gained and facts.has_lost
-  if is_resized or not is_order_in_doubt or @added[(block.path, block.size)] != 0 { return 0 }
+  if is_resized or not is_order_in_doubt or @added[(path, size)] != 0 { return 0 }
 
-  u32.wrap(splitmix.mix(splitmix.mix(u64(block.path) + 1) +% u64(block.size)))
+  u32.wrap(splitmix.mix(splitmix.mix(u64(path) + 1) +% u64(size)))
 }

@@ -15,10 +15,10 @@ pub type Timeline {
 pub fn Timeline.new(side: Side) -> Timeline {
   var ticks: List<u32> = [0], tick: u32 = 0
   var thread_ticks = List.filled(side.trace.thread_count, List<BlockId>())
-  for id, block in side.trace.blocks {
+  for id in 0..side.trace.block_count() {
     if side.is_matched(id) {
       tick += 1
-      thread_ticks[block.thread].push(BlockId(id))
+      thread_ticks[side.trace.thread(id)].push(BlockId(id))
     }
 
     ticks.push(tick)
@@ -45,12 +45,12 @@ pub fn Timeline.outlives(self, id: BlockId, other: Timeline, partner: BlockId) -
 }
 
 fn Timeline.freed_tick(self, id: BlockId) -> Int? {
-  freed = @side.trace.blocks[id].freed
+  freed = @side.trace.freed[id]
   if freed == never_freed { none } else { Int(@ticks[freed]) }
 }
 
 fn Timeline.lifetime_on_thread(self, id: BlockId) -> Int {
-  block = @side.trace.blocks[id]
-  allocations = @thread_ticks[block.thread]
-  allocations.partition_point(at => at < block.freed) - allocations.partition_point(at => at < id)
+  freed = @side.trace.freed[id]
+  allocations = @thread_ticks[@side.trace.thread(id)]
+  allocations.partition_point(at => at < freed) - allocations.partition_point(at => at < id)
 }

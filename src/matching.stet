@@ -19,13 +19,13 @@ pub type Matching { pub readonly before: Side, pub readonly after: Side }
   claim @before.trace.paths == @after.trace.paths
 
 spec fn is_mirrored(side: Side, other: Side) -> Bool {
-  side.partners.size == side.trace.blocks.size and every id, partner in side.partners {
+  side.partners.size == side.trace.block_count() and every id, partner in side.partners {
     if partner != unmatched {
       id < unmatched
         and partner < other.partners.size
-        and partner < other.trace.blocks.size
+        and partner < other.trace.block_count()
         and other.partners[partner] == id
-        and other.trace.blocks[partner].path == side.trace.blocks[id].path
+        and other.trace.path(partner) == side.trace.path(id)
     }
   }
 }
@@ -34,8 +34,8 @@ spec fn is_mirrored(side: Side, other: Side) -> Bool {
 pub fn Matching.new(take before: Trace, take after: Trace) -> Matching {
   share_paths(edit before, edit after)
   Matching {
-    before: Side { partners: List.filled(before.blocks.size, unmatched), trace: before },
-    after: Side { partners: List.filled(after.blocks.size, unmatched), trace: after },
+    before: Side { partners: List.filled(before.block_count(), unmatched), trace: before },
+    after: Side { partners: List.filled(after.block_count(), unmatched), trace: after },
   }
 }
 
@@ -44,7 +44,7 @@ pub fn Matching.paths(self) -> [Text] { @before.trace.paths }
 pub fn Matching.link(edit self, before: BlockId, after: BlockId) {
   require before != unmatched, after != unmatched
   require not @before.is_matched(before), not @after.is_matched(after)
-  require @before.trace.blocks[before].path == @after.trace.blocks[after].path
+  require @before.trace.path(before) == @after.trace.path(after)
 
   @before.partners[before] = after
   @after.partners[after] = before

@@ -1,7 +1,7 @@
 import random { Rng }
 import ./helpers { Step, parse_text, plain_peak, trace_text }
 import ./plain/parse as plain
-import ./trace { Block }
+import ./trace { never_freed }
 
 test "reads each kind of line" {
   trace = parse_text("""
@@ -13,12 +13,12 @@ test "reads each kind of line" {
     free worker 10
     """)
   expect trace.paths == ["main;operator new(unsigned long)", "main;g"]
-  expect trace.blocks == [
-    Block { size: 100, path: 0, thread: 0, freed: 3 },
-    Block { size: 5, path: 1, thread: 1, freed: 2 },
-    Block { size: 7, path: 1, thread: 1 },
-  ]
-  expect trace.thread_count == 2 and trace.peak_bytes() == 107
+  expect List.filled_by(
+    trace.block_count(),
+    id => (trace.size(id), trace.path(id), trace.thread(id)),
+  ) == [(100, 0, 0), (5, 1, 1), (7, 1, 1)]
+  expect trace.freed == [3, 2, never_freed]
+  expect trace.thread_count == 2 and trace.peak_bytes == 107
 }
 
 test "of two equal peaks, the first counts" {
@@ -27,7 +27,7 @@ test "of two equal peaks, the first counts" {
 
 test "a free of an unknown block is counted, unless it's null" {
   trace = parse_text("free t 0\nfree t 1\nrealloc t 0 1 8 a\nfree t 1\nfree t 1")
-  expect trace.unknown_frees == 2 and trace.peak_bytes() == 8
+  expect trace.unknown_frees == 2 and trace.peak_bytes == 8
 }
 
 test "refuses a line that it can't understand" {
@@ -45,7 +45,7 @@ test "refuses a line that it can't understand" {
 }
 
 test "the peak is the most that was ever held" (steps: List<Step>) {
-  expect parse_text(trace_text(steps)).peak_bytes() == plain_peak(steps)
+  expect parse_text(trace_text(steps)).peak_bytes == plain_peak(steps)
 }
 
 test "addresses leave no mark on a trace" (steps: List<Step>, base: u32) {
@@ -57,7 +57,7 @@ test "damaged input doesn't cause a panic" (position: u16, new_byte: u8?) {
   index = Int(position) % input.size
   if new_byte is some(byte) { input[index] = byte } else { input.truncate(index) }
   trace = parse_text(input) catch _ { return }
-  expect trace.blocks.size <= 2
+  expect trace.block_count() <= 2
 }
 
 // Returns the first choice, except by `chance`.

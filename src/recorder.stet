@@ -1,7 +1,8 @@
 // Builds a trace from its batches of events, in order. No address gets past this module.
 import ./live_blocks { LiveBlocks }
 import ./parse { Batch, Event, Problem }
-import ./trace { Block, BlockId, PathId, Point, ThreadId, Trace, never_freed, no_block }
+import ./sites { Sites }
+import ./trace { BlockId, PathId, Point, ThreadId, Trace, never_freed, no_block }
 
 const lookahead = 24  // How many events ahead a block is fetched.
 
@@ -13,9 +14,9 @@ data Glossary { paths: List<PathId> = [], threads: List<ThreadId> = [] }
 pub type Recorder {
   trace: Trace = Trace {},
   live: LiveBlocks,
+  sites: Sites = Sites(),
   line_count: Int = 0,
   bytes_in_use: Int = 0,
-  most_bytes: Int = 0,
   thread_ids: Map<List<u8>, ThreadId> = Map(),
   path_ids: Map<Text, PathId> = Map(),
   glossaries: List<Glossary> = [],
@@ -25,6 +26,7 @@ pub fn Recorder.new() -> Recorder { Recorder { live: LiveBlocks() } }
 
 pub fn Recorder.finish(take self) -> Trace {
   var trace = take @trace
+  trace.sites = @sites.list
   trace.paths = @path_ids.keys()
   trace.thread_count = @thread_ids.size
   trace
@@ -33,10 +35,11 @@ pub fn Recorder.finish(take self) -> Trace {
 // Adds the trace's next batch, given the number of the parser that made it. Fails with the first
 // line that's wrong in any way.
 pub fn Recorder.add(edit self, batch: Batch, parser: Size) {
-  first_id = BlockId(@trace.blocks.size)
-  events = events_within(batch, Int(never_freed) - 1 - first_id)
+  first_id = BlockId(@trace.block_count())
+  room = Int(no_block) - 1 - first_id
+  events = events_within(batch, room)
   ids = @live.apply(events, first_id)
-  @add_blocks(batch, parser)
+  @add_blocks(batch, min(batch.allocations.size, room), parser)
   @follow_use(events[..ids.size], ids, first_id)
   if ids.size < events.size { fail @bad_line(events[ids.size].line, :address_in_use) }
   if events.size < batch.events.size {
@@ -64,7 +67,7 @@ fn events_within(batch: Batch, room: Int) -> [Event] {
   batch.events
 }
 
-fn Recorder.add_blocks(edit self, batch: Batch, parser: Size) {
+fn Recorder.add_blocks(edit self, batch: Batch, count: Size, parser: Size) {
   @glossaries.grow_to(parser + 1, Glossary {})
   edit glossary = @glossaries[parser]
   for path in batch.new_paths {
@@ -75,14 +78,14 @@ fn Recorder.add_blocks(edit self, batch: Batch, parser: Size) {
     glossary.threads.push(@thread_ids.get_or_insert(name, ThreadId(@thread_ids.size)))
   }
 
-  for allocation in batch.allocations {
-    path = glossary.paths[allocation.path]
-    @trace.blocks.push(Block {
-      size: allocation.size,
-      path,
-      thread: glossary.threads[allocation.thread],
-    })
-  }
+  allocations = batch.allocations[..count]
+  first_id = @trace.block_count()
+  @trace.freed.grow_by(count, 0)  // follow_use sets these.
+  @trace.sizes.extend_by(count, index => allocations[index].size)
+  @trace.site_ids.extend_by(count, index => {
+    path = glossary.paths[allocations[index].path]
+    @sites.add(BlockId(first_id + index), path, glossary.threads[allocations[index].thread])
+  })
 }
 
 // Notes when each block is freed, and when the most bytes are in use.
@@ -91,7 +94,10 @@ fn Recorder.follow_use(edit self, events: [Event], ids: [BlockId], first_id: Blo
 
   var now: Point = first_id, in_use = @bytes_in_use
   for at, id in ids {
-    if at + lookahead < ids.size { @trace.blocks.prefetch(ids[at + lookahead]) }
+    if at + lookahead < ids.size {
+      @trace.freed.prefetch(ids[at + lookahead])
+      @trace.sizes.narrow.prefetch(ids[at + lookahead])
+    }
 
     event = events[at]
     if id == no_block {
@@ -101,13 +107,12 @@ fn Recorder.follow_use(edit self, events: [Event], ids: [BlockId], first_id: Blo
     }
 
     // A branch on the kind of event would often be mispredicted.
-    edit block = @trace.blocks[id]
     now += u32(event.is_alloc)
-    block.freed = now | (never_freed * u32(event.is_alloc))
-    change = block.size * (2 * Int(event.is_alloc) - 1)
+    @trace.freed[id] = now | (never_freed * u32(event.is_alloc))
+    change = @trace.size(id) * (2 * Int(event.is_alloc) - 1)
     in_use = in_use.checked_add(change) else fail @bad_line(event.line, :too_many_bytes)
-    if in_use > @most_bytes {
-      @most_bytes = in_use
+    if in_use > @trace.peak_bytes {
+      @trace.peak_bytes = in_use
       @trace.peak = now
     }
   }

@@ -11,8 +11,8 @@ pub fn follow_regrown_blocks(edit matching: Matching) {
 // Returns pairs of an unmatched block at this side's peak, and a block at the other's.
 fn regrown(side: Side, other: Side) -> List<(BlockId, BlockId)> {
   var pairs = List<(BlockId, BlockId)>()
-  var is_followed = List.filled(side.trace.blocks.size, false)  // Keeps the work linear.
-  for first in 0..side.trace.blocks.size {
+  var is_followed = List.filled(side.trace.block_count(), false)  // Keeps the work linear.
+  for first in 0..side.trace.block_count() {
     partner = side.partner(first) else continue
     if not other.trace.is_at_peak(partner) { continue }
 
@@ -30,7 +30,7 @@ fn regrown(side: Side, other: Side) -> List<(BlockId, BlockId)> {
 // Returns the block that's allocated straight after this one is freed, if it's unmatched and from
 // the same call path.
 fn replacement(side: Side, id: BlockId) -> BlockId? {
-  block = side.trace.blocks[id]
-  next = try side.trace.blocks.get(block.freed)
-  if next.path == block.path and not side.is_matched(block.freed) { block.freed } else { none }
+  next = side.trace.freed[id]
+  if next >= side.trace.block_count() or side.is_matched(next) { return none }
+  if side.trace.path(next) == side.trace.path(id) { next } else { none }
 }

@@ -24,11 +24,11 @@ pub fn report(matching: Matching, top: Size) -> Text {
 }
 
 fn describe_trace(name: Str, trace: Trace) -> Text {
-  blocks = trace.blocks.size.with_noun("block")
+  blocks = trace.block_count().with_noun("block")
   threads = trace.thread_count.with_noun("thread")
-  var text = "{name}: {blocks} on {threads}, with a peak of {trace.peak_bytes().with_noun("byte")}"
+  var text = "{name}: {blocks} on {threads}, with a peak of {trace.peak_bytes.with_noun("byte")}"
   if trace.peak > 0 {
-    path = trace.paths[trace.blocks[trace.peak - 1].path]
+    path = trace.paths[trace.path(trace.peak - 1)]
     text.add(" in {printf.replace_control_chars(path)}")
   }
 
@@ -61,7 +61,7 @@ fn account_table(matching: Matching, listed: [Entry], rest: [Entry]) -> Text {
     rows.push([signed(rest.sum(entry => entry.bytes)), rest.size.with_noun("other")])
   }
 
-  change = matching.after.trace.peak_bytes() - matching.before.trace.peak_bytes()
+  change = matching.after.trace.peak_bytes - matching.before.trace.peak_bytes
   rows.push([signed(change), "in all"])
   unicode.format_table(rows, [:right, :left, :right])
 }
@@ -89,11 +89,7 @@ fn example_sizes(matching: Matching, entry: Entry) -> Text {
     (id, matching.before.partner(id) else panic("a smaller block has a partner"))
   }
 
-  from_to(
-    matching.before.trace.blocks[before].size,
-    matching.after.trace.blocks[after].size,
-    "byte",
-  )
+  from_to(matching.before.trace.size(before), matching.after.trace.size(after), "byte")
 }
 
 fn from_to(before: Int, after: Int, noun: Str) -> Text {

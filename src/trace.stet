@@ -1,4 +1,5 @@
-// One run's blocks, with their addresses left behind.
+// One run's blocks, with their addresses left behind. A block usually takes 8 bytes.
+import ./packed { Packed }
 
 pub type BlockId = u32  // A block's position in the order of allocation.
 pub type PathId = u32
@@ -13,40 +14,43 @@ pub type Point = u32
 // This is later than any real point.
 pub const never_freed: Point = 0xffff_ffff
 
-pub data Block { size: ByteCount, path: PathId, thread: ThreadId, freed: Point = never_freed }
+// The blocks that one thread allocates from one call path. Much of what the alignment needs to know
+// about a trace can be read from these, without a pass over the blocks.
+pub data Site { path: PathId, thread: ThreadId, count: u32, first: BlockId, last: BlockId }
 
 pub data Trace {
-  blocks: List<Block> = [],
+  // These three are indexed by BlockId.
+  sizes: Packed<u16> = Packed.new(),
+  site_ids: Packed<u16> = Packed.new(),
+  freed: List<Point> = [],
+
+  sites: List<Site> = [],  // In the order of their first blocks.
   paths: List<Text> = [],  // Indexed by PathId.
   thread_count: Size = 0,
   peak: Point = 0,  // Just after the allocation that first reached the highest use.
+  peak_bytes: Int = 0,
   unknown_frees: Size = 0,
 }
 
-pub fn Trace.is_at_peak(self, id: Int) -> Bool { id < @peak <= @blocks[id].freed }
+pub fn Trace.block_count(self) -> Size { @freed.size }
 
-// The bytes that the first `count` blocks hold at the peak.
-pub spec fn Trace.peak_bytes_of_first(self, count: Int) -> Int {
-  if count <= 0 or count > @blocks.size { return 0 }
-  last = @blocks[count - 1]
-  @peak_bytes_of_first(count - 1) + if count <= @peak <= last.freed { last.size } else { 0 }
-}
+pub inline fn Trace.size(self, id: Int) -> Int { @sizes.get(id) }
 
-pub fn Trace.peak_bytes(self) -> Int {
-  claim result == @peak_bytes_of_first(@blocks.size)
+pub inline fn Trace.path(self, id: Int) -> PathId { @sites[@site_ids.get(id)].path }
 
-  var total = 0
-  for id, block in @blocks {
-    if @is_at_peak(id) { total += block.size }
-  }
+pub inline fn Trace.thread(self, id: Int) -> ThreadId { @sites[@site_ids.get(id)].thread }
 
-  total
+pub inline fn Trace.is_at_peak(self, id: Int) -> Bool { (id < @peak) & (@peak <= @freed[id]) }
+
+// The bytes that the blocks hold at the peak, one by one.
+pub spec fn Trace.held_at_peak(self) -> Int {
+  range_list(0, @block_count()).sum(id => if id < @peak <= @freed[id] { @size(id) } else { 0 })
 }
 
 // Returns the number of blocks for each PathId.
 pub fn Trace.block_counts(self) -> List<Int> {
   var counts = List.filled(@paths.size, 0)
-  for block in @blocks { counts[block.path] += 1 }
+  for site in @sites { counts[site.path] += site.count }
   counts
 }
 
@@ -60,6 +64,6 @@ pub fn share_paths(edit before: Trace, edit after: Trace) {
 
 fn Trace.renumber_paths(edit self, sorted_paths: [Text]) {
   new_ids = @paths.map(path => PathId(sorted_paths.partition_point(other => other < path)))
-  for edit block in @blocks { block.path = new_ids[block.path] }
+  for edit site in @sites { site.path = new_ids[site.path] }
   @paths = sorted_paths
 }

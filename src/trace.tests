@@ -1,6 +1,8 @@
 import ./helpers { Step, parse_text, trace_text }
 
-fn path_names(trace: Trace) -> List<Text> { trace.blocks.map(block => trace.paths[block.path]) }
+fn path_names(trace: Trace) -> List<Text> {
+  List.filled_by(trace.block_count(), id => trace.paths[trace.path(id)])
+}
 
 test "sharing the paths leaves each block with its own" (first: List<Step>, second: List<Step>) {
   var before = parse_text(trace_text(first)), after = parse_text(trace_text(second))
