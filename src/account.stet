@@ -4,9 +4,9 @@
 // common to both. The first kind is a gain at the new peak, and a loss at the old one. If the peaks
 // fall at different points of the job, their common bytes differ too, and that's put down to
 // timing.
-import ./lifetimes { Timeline }
 import ./matching { Matching }
-import ./trace { BlockId, PathId }
+import ./tally { Example, Excess, Tallies }
+import ./trace { PathId }
 
 pub table Cause | gain: Str       | loss: Str {
   presence      | "new"           | "gone"
@@ -16,20 +16,13 @@ pub table Cause | gain: Str       | loss: Str {
   timing        | "timing"        | "timing"
 }
 
-// The blocks of one call path that exceed the other build's in one way.
-pub data Excess {
-  blocks: Size = 0,
-  peak_blocks: Size = 0,
-  peak_bytes: Int = 0,
-  example: BlockId? = none,  // The first of them at the peak, or else the first of all.
-}
-
 pub data Entry {
   cause: Cause,
-  path: PathId,              // For timing, this is just the path that contributes most.
-  bytes: Int,                // The effect on the peak.
-  gain: Excess = Excess {},  // In the new build.
-  loss: Excess = Excess {},  // In the old one.
+  path: PathId,                // For timing, this is just the path that contributes most.
+  bytes: Int,                  // The effect on the peak.
+  gain: Excess = Excess {},    // In the new build.
+  loss: Excess = Excess {},    // In the old one.
+  sizes: (Int, Int) = (0, 0),  // For a change in size, an example's in the old build and the new.
 }
 
 pub fn Entry.is_gain(self) -> Bool {
@@ -43,29 +36,20 @@ pub fn Entry.label(self) -> Str {
 // Returns the changes, with those that affect the peak most coming first.
 pub fn explain(matching: Matching) -> List<Entry> {
   // The gains and losses add up exactly to the difference between the two peaks.
-  tested claim result.sum(entry => entry.bytes)
-    == matching.after.trace.held_at_peak() - matching.before.trace.held_at_peak()
+  claim result.sum(entry => entry.bytes) == matching.after.peak_bytes - matching.before.peak_bytes
 
-  before = Timeline(matching.before)
-  after = Timeline(matching.after)
-  gains = tally_paths(after, before)
-  losses = tally_paths(before, after)
-  var entries = List<Entry>()
-  for path, gain in gains {
-    loss = losses[path]
-    count_cause: Cause = if gain.matched == 0 { :presence } else { :frequency }
-    add_entry(edit entries, count_cause, PathId(path), gain.unmatched, loss.unmatched)
-    add_entry(edit entries, :size, PathId(path), gain.larger, loss.larger)
-    add_entry(edit entries, :lifetime, PathId(path), gain.longer_lived, loss.longer_lived)
+  tallies = tally.tally_paths(matching)
+  var entries = changes(matching, tallies)
+  rest = matching.after.peak_bytes - matching.before.peak_bytes - entries.sum(entry => entry.bytes)
+  if rest != 0 {
+    entries.push(Entry { cause: :timing, path: most_shifted(tallies, rest.sign()), bytes: rest })
   }
-
-  if timing_entry(gains, losses) is some(entry) { entries.push(entry) }
 
   entries.sort_by(
     entry => (
       -entry.bytes.abs(),
       -entry.bytes,
-      -(entry.gain.blocks + entry.loss.blocks),
+      -(Int(entry.gain.blocks) + entry.loss.blocks),
       entry.path,
     )
   )
@@ -73,81 +57,44 @@ pub fn explain(matching: Matching) -> List<Entry> {
   entries
 }
 
-fn add_entry(edit entries: List<Entry>, cause: Cause, path: PathId, gain: Excess, loss: Excess) {
-  bytes = gain.peak_bytes - loss.peak_bytes
-  if bytes != 0 or gain.blocks > 0 or loss.blocks > 0 {
-    entries.push(Entry { cause, path, bytes, gain, loss })
-  }
-}
+fn changes(matching: Matching, tallies: Tallies) -> List<Entry> {
+  var entries = List<Entry>()
+  for path, count in matching.after.block_counts() {
+    (gain, loss) = (tallies.gains[path], tallies.losses[path])
+    count_cause: Cause = if gain.unmatched.blocks == count { :presence } else { :frequency }
+    if change(count_cause, path, gain.unmatched, loss.unmatched) is some(entry) {
+      entries.push(entry)
+    }
 
-fn timing_entry(gains: [Tally], losses: [Tally]) -> Entry? {
-  bytes = gains.sum(tally => tally.common_bytes) - losses.sum(tally => tally.common_bytes)
-  if bytes == 0 { return none }
+    if change(:size, path, gain.larger, loss.larger) is some(entry) {
+      sizes = example_sizes(matching, entry.is_gain(), gain.example, loss.example)
+      entries.push(Entry { ..entry, sizes })
+    }
 
-  shifts = List.filled_by(gains.size, path => gains[path].common_bytes - losses[path].common_bytes)
-  path = shifts.find_max_by(shift => shift * bytes.sign()) else panic("some path holds the bytes")
-  Entry { cause: :timing, path: PathId(path), bytes }
-}
-
-// How one call path's blocks in one build compare with their partners.
-data Tally {
-  matched: Size = 0,
-  unmatched: Excess = Excess {},
-  larger: Excess = Excess {},
-  longer_lived: Excess = Excess {},
-  common_bytes: Int = 0,  // At the peak.
-}
-
-spec fn Tally.explained_bytes(self) -> Int {
-  @unmatched.peak_bytes + @larger.peak_bytes + @longer_lived.peak_bytes
-}
-
-spec fn explained(tallies: [Tally]) -> Int { tallies.sum(tally => tally.explained_bytes()) }
-spec fn common(tallies: [Tally]) -> Int { tallies.sum(tally => tally.common_bytes) }
-
-// Returns a Tally for each PathId.
-fn tally_paths(own: Timeline, other: Timeline) -> List<Tally> {
-  // Each byte at the peak is counted once.
-  tested claim explained(result) + common(result) == own.side.trace.held_at_peak()
-  tested claim result.size == own.side.trace.paths.size
-
-  var tallies = List.filled(own.side.trace.paths.size, Tally {})
-  for id in 0..own.side.trace.block_count() {
-    tallies[own.side.trace.path(id)].add(BlockId(id), own, other)
+    if change(:lifetime, path, gain.longer_lived, loss.longer_lived) is some(entry) {
+      entries.push(entry)
+    }
   }
 
-  tallies
+  entries
 }
 
-fn Tally.add(edit self, id: BlockId, own: Timeline, other: Timeline) {
-  // No block is blamed for more than it holds at the peak, or for less than nothing.
-  spec held = if own.side.trace.is_at_peak(id) { own.side.trace.size(id) } else { 0 }
-  tested claim 0 <= @explained_bytes() - (old self).explained_bytes() <= held
-
-  size = own.side.trace.size(id)
-  is_at_peak = own.side.trace.is_at_peak(id)
-  partner = own.side.partner(id) else {
-    @unmatched.add(id, size, is_at_peak)
-    return
-  }
-
-  @matched += 1
-  common_size = min(size, other.side.trace.size(partner))
-  if size > common_size { @larger.add(id, size - common_size, is_at_peak) }
-  if is_at_peak and own.outlives_at_peak(id, other, partner) {
-    @longer_lived.add(id, common_size, true)
-    return
-  }
-
-  if own.outlives(id, other, partner) { @longer_lived.add(id, common_size, false) }
-  if is_at_peak { @common_bytes += common_size }
+fn change(cause: Cause, path: Int, gain: Excess, loss: Excess) -> Entry? {
+  if gain.blocks == 0 and loss.blocks == 0 { return none }
+  Entry { cause, path: PathId(path), bytes: gain.peak_bytes - loss.peak_bytes, gain, loss }
 }
 
-fn Excess.add(edit self, id: BlockId, bytes: Int, is_at_peak: Bool) {
-  if @blocks == 0 or (is_at_peak and @peak_blocks == 0) { @example = id }
-  @blocks += 1
-  if is_at_peak {
-    @peak_blocks += 1
-    @peak_bytes += bytes
-  }
+fn example_sizes(matching: Matching, is_gain: Bool, gain: Example, loss: Example) -> (Int, Int) {
+  (before, after) = if is_gain { (gain.partner, gain.id) } else { (loss.id, loss.partner) }
+  (matching.before.size(before), matching.after.size(after))
+}
+
+// Returns the call path whose unexplained bytes go furthest in the direction of `sign`.
+fn most_shifted(tallies: Tallies, sign: Int) -> PathId {
+  shifts = List.filled_by(tallies.growth.size, path => {
+    tallies.growth[path]
+      - (tallies.gains[path].explained_bytes() - tallies.losses[path].explained_bytes())
+  })
+
+  PathId(shifts.find_max_by(shift => shift * sign) else panic("some path holds the bytes"))
 }

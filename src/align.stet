@@ -7,7 +7,7 @@
 // others.
 import ./landmarks { Landmarks }
 import ./loops { Folder, Round, Step }
-import ./matching { Matching, Side }
+import ./matching { Matching }
 import ./pairing { pair_up }
 import ./regrowth { follow_regrown_blocks }
 import ./trace { BlockId, Trace }
@@ -17,9 +17,9 @@ const max_loop_depth = 16
 
 pub fn align(take before: Trace, take after: Trace) -> Matching {
   var matching = Matching(before, after)
-  landmarks = Landmarks(matching.before.trace, matching.after.trace)
-  old_steps = steps_by_thread(matching.before.trace, matching.after.trace, landmarks)
-  new_steps = steps_by_thread(matching.after.trace, matching.before.trace, landmarks)
+  landmarks = Landmarks(matching.before, matching.after)
+  old_steps = steps_by_thread(matching.before, matching.after, landmarks)
+  new_steps = steps_by_thread(matching.after, matching.before, landmarks)
   var aligner = Aligner { folder: Folder(matching.paths().size), matching }
   aligner.align_threads(old_steps.map(steps => steps[..]), new_steps.map(steps => steps[..]))
   follow_regrown_blocks(edit aligner.matching)
@@ -85,17 +85,17 @@ fn have_same_paths(before: [Step], after: [Step]) -> Bool {
 }
 
 fn Aligner.pair_leftovers(edit self, before: [[Step]], after: [[Step]]) {
-  old_steps = unmatched_steps(@matching.before, before)
-  new_steps = unmatched_steps(@matching.after, after)
+  old_steps = unmatched_steps(before, id => @matching.partner(id) is not none)
+  new_steps = unmatched_steps(after, id => @matching.taken.has(id))
   pair_up(old_steps, new_steps, step => step, (a, b) => @matching.link(a.block, b.block))
 }
 
 // Returns them in the order that they were allocated.
-fn unmatched_steps(side: Side, threads: [[Step]]) -> List<Step> {
+fn unmatched_steps(threads: [[Step]], is_matched: fn(BlockId) -> Bool) -> List<Step> {
   var unmatched = List<Step>()
   for steps in threads {
     for step in steps {
-      if not side.is_matched(step.block) { unmatched.push(step) }
+      if not is_matched(step.block) { unmatched.push(step) }
     }
   }
 

@@ -4,10 +4,18 @@ import ./plain/program as plain
 
 // Lists the position in `before` of the partner of each block in `after`, or a dot if it has none.
 fn partners(before: Str, after: Str) -> Text {
-  side = align(sketch(before), sketch(after)).after
+  matching = align(sketch(before), sketch(after))
   List
-    .filled_by(side.trace.block_count(), id => side.partner(id).map(at => "{at}") else ".")
+    .filled_by(
+      matching.after.block_count(),
+      id => old_partner(matching, id).map(at => "{at}") else ".",
+    )
     .join(" ")
+}
+
+fn old_partner(matching: Matching, id: Int) -> Int? {
+  expect matching.partners.count(partner => partner == id) == Int(matching.taken.has(id))
+  matching.partners.find(BlockId(id))
 }
 
 test "blocks are matched by call path and order" {
@@ -70,9 +78,9 @@ test "each block is matched at most once, to its own call path, and no pair is m
   before = parse_text(trace_text(first))
   after = parse_text(trace_text(second))
   matching = align(before, after)
-  var taken = Set<BlockId>(), spare_paths = Set<Text>()
+  var taken = Set<Int>(), spare_paths = Set<Text>()
   for id in 0..after.block_count() {
-    if matching.after.partner(id) is some(partner) {
+    if old_partner(matching, id) is some(partner) {
       expect not taken.has(partner)
       expect before.paths[before.path(partner)] == after.paths[after.path(id)]
       taken.add(partner)
@@ -82,19 +90,19 @@ test "each block is matched at most once, to its own call path, and no pair is m
   }
 
   for id in 0..before.block_count() {
-    expect taken.has(BlockId(id)) or not spare_paths.has(before.paths[before.path(id)])
+    expect taken.has(id) or not spare_paths.has(before.paths[before.path(id)])
   }
 }
 
 test "a trace is matched with itself block for block" (events: List<helpers.Step>) {
   trace = parse_text(trace_text(events))
-  side = align(trace, trace).after
-  for id in 0..trace.block_count() { expect side.partner(id) == BlockId(id) }
+  matching = align(trace, trace)
+  for id in 0..trace.block_count() { expect matching.partner(id) == BlockId(id) }
 }
 
 fn expect_plain_partners(before: Str, after: Str) {
-  side = align(parse_text(before), parse_text(after)).before
-  expect List.filled_by(side.trace.block_count(), id => side.partner(id))
+  matching = align(parse_text(before), parse_text(after))
+  expect List.filled_by(matching.before.block_count(), id => matching.partner(id))
     == plain.partners(before, after)
 }
 

@@ -1,56 +1,145 @@
-// Compares the lifetimes of matched blocks.
+// Measures the lifetimes of matched blocks.
 //
 // A trace has no clock, and its own count of events would be thrown off by every block that the
 // other trace lacks. So time is counted in ticks, one for each allocation of a matched block, which
 // both traces have the same number of.
-import ./matching { Side }
-import ./trace { BlockId, never_freed }
+import masks
+import parallel
+import ./matching { Matching }
+import ./trace { BlockId, Point, Trace, never_freed, no_block }
 
-pub type Timeline {
-  pub readonly side: read Side,
-  ticks: List<u32>,                   // By Point.
-  thread_ticks: List<List<BlockId>>,  // Each thread's matched blocks, in order.
+// A bit for each of 64 blocks, and how many are set for all the blocks before them.
+data Group { bits: u64 = 0, earlier: u32 = 0 }
+
+inline fn Group.count_before(self, point: Point) -> Int {
+  Int(@earlier) + (@bits & ((u64(1) << (point % 64)) - 1)).count_ones()
 }
 
-pub fn Timeline.new(side: Side) -> Timeline {
-  var ticks: List<u32> = [0], tick: u32 = 0
-  var thread_ticks = List.filled(side.trace.thread_count, List<BlockId>())
-  for id in 0..side.trace.block_count() {
-    if side.is_matched(id) {
-      tick += 1
-      thread_ticks[side.trace.thread(id)].push(BlockId(id))
-    }
+// Past this, a Group for each thread would take more memory than lists of the blocks.
+const max_grouped_threads = 24
 
-    ticks.push(tick)
+pub type Timeline {
+  ticks: List<Group>,
+  pub readonly peak_tick: Int,
+
+  // Each thread's own ticks are in one of these, and the other is empty.
+  thread_groups: List<Group> = [],         // For each 64 blocks, one for each thread.
+  thread_lists: List<List<BlockId>> = [],  // Each thread's matched blocks, in order.
+}
+
+// Returns the old trace's and the new one's.
+pub fn timelines(matching: Matching) -> (Timeline, Timeline) {
+  taken = matching.taken.key()
+  parallel.both_complete(
+    () => Timeline(matching.before, group => matched_bits(matching.partners, group)),
+    () => Timeline(matching.after, group => taken.get(group) else 0),
+  )
+}
+
+simd fn matched_bits(partners: [BlockId], group: Size) -> u64 {
+  rest = partners[64 * group..]
+  if rest.size >= 64 { return masks.bitmask_x64(k => rest[k] != no_block) }
+  masks.bitmask_x64(k => k < rest.size and rest[k] != no_block)
+}
+
+// There's a group for each point, including the one after the last block.
+inline fn Timeline.new(trace: Trace, matched_in: pure fn(Size) -> u64) -> Timeline {
+  var ticks =
+    List.filled_by(trace.block_count() / 64 + 1, group => Group { bits: matched_in(group) })
+  count_earlier(edit ticks, 1)
+  peak_tick = ticks[trace.peak / 64].count_before(trace.peak)
+  if trace.thread_count <= max_grouped_threads {
+    Timeline { thread_groups: group_by_thread(trace, ticks), ticks, peak_tick }
+  } else {
+    Timeline { thread_lists: list_by_thread(trace, ticks), ticks, peak_tick }
+  }
+}
+
+// Each group follows on from the one that's `stride` before it.
+simd fn count_earlier(edit groups: [Group], stride: Size) {
+  for at in stride..groups.size {
+    previous = groups[at - stride]
+    groups[at].earlier = previous.earlier + u32(previous.bits.count_ones())
+  }
+}
+
+fn group_by_thread(trace: Trace, ticks: [Group]) -> List<Group> {
+  threads = trace.thread_count
+  if threads == 0 { return [] }
+
+  var groups = List.filled(ticks.size * threads, Group {})
+  groups.parallel_chunks(1024 * threads, (start, edit chunk) => {
+    for row in 0..chunk.size / threads {
+      group = start / threads + row
+      split_by_thread(trace, 64 * group, ticks[group].bits, edit chunk.chunk(row, threads))
+    }
+  })
+
+  count_earlier(edit groups, threads)
+  groups
+}
+
+simd fn split_by_thread(trace: Trace, first: Size, matched: u64, edit row: [Group]) {
+  var threads = [u8(0); 64]
+  for k in 0..min(64, trace.block_count() - first) { threads[k] = u8(trace.thread(first + k)) }
+  for thread, edit group in row {
+    wanted = u8(thread)
+    group.bits = masks.bitmask_x64(k => threads[k] == wanted) & matched
+  }
+}
+
+fn list_by_thread(trace: Trace, ticks: [Group]) -> List<List<BlockId>> {
+  var lists = List.filled(trace.thread_count, List<BlockId>())
+  for id in 0..trace.block_count() {
+    if (ticks[id / 64].bits >> (id % 64)) & 1 == 1 { lists[trace.thread(id)].push(BlockId(id)) }
   }
 
-  Timeline { side, ticks, thread_ticks }
+  lists
+}
+
+// A block's life. One that's never freed has an end and a span that are later than any other's.
+pub data Life {
+  end: Int,          // The tick when it's freed.
+  thread_span: Int,  // How many of its own thread's ticks it lives through.
+}
+
+pub inline fn Timeline.tick(self, point: Point) -> Int { @ticks[point / 64].count_before(point) }
+
+// The trace has to be the one that this was made from.
+pub inline fn Timeline.life(self, trace: Trace, id: BlockId, thread: u32) -> Life {
+  freed = trace.freed[id]
+  point = min(freed, Point(trace.block_count()))
+  span = if @thread_lists.is_empty() {
+    @thread_groups[Int(point / 64) * trace.thread_count + thread].count_before(point)
+      - @thread_groups[Int(id / 64) * trace.thread_count + thread].count_before(id)
+  } else {
+    count_between(@thread_lists[thread], id, point)
+  }
+
+  // A branch on this would often be mispredicted.
+  endless = -Int(freed == never_freed) & never_freed
+  Life { end: @tick(point) | endless, thread_span: span | endless }
+}
+
+fn count_between(ids: [BlockId], from: Point, to: Point) -> Int {
+  ids.partition_point(id => id < to) - ids.partition_point(id => id < from)
+}
+
+// Whether a block is freed at a later tick than its partner, and also lives through more of its own
+// thread's work. Either test alone is met by chance whenever threads interleave differently.
+pub inline fn Life.outlives(self, partner: Life) -> Bool {
+  (@end > partner.end) & (@thread_span > partner.thread_span)
 }
 
 // Whether a block that's at its peak is there because it lives longer than its partner: by that
 // tick the partner had been freed, and had never grown as old. The second test leaves out a block
 // that's just allocated and freed later as a whole, as when its thread runs later.
-pub fn Timeline.outlives_at_peak(self, id: BlockId, other: Timeline, partner: BlockId) -> Bool {
-  peak = Int(@ticks[@side.trace.peak])
-  partner_freed = other.freed_tick(partner) else return false
-  partner_freed < peak and partner_freed - other.ticks[partner] < peak - @ticks[id]
-}
-
-// Whether a block is freed at a later tick than its partner, and also lives through more of its own
-// thread's work. Either test alone is met by chance whenever threads interleave differently.
-pub fn Timeline.outlives(self, id: BlockId, other: Timeline, partner: BlockId) -> Bool {
-  partner_freed = other.freed_tick(partner) else return false
-  freed = @freed_tick(id) else return true
-  freed > partner_freed and @lifetime_on_thread(id) > other.lifetime_on_thread(partner)
-}
-
-fn Timeline.freed_tick(self, id: BlockId) -> Int? {
-  freed = @side.trace.freed[id]
-  if freed == never_freed { none } else { Int(@ticks[freed]) }
-}
-
-fn Timeline.lifetime_on_thread(self, id: BlockId) -> Int {
-  freed = @side.trace.freed[id]
-  allocations = @thread_ticks[@side.trace.thread(id)]
-  allocations.partition_point(at => at < freed) - allocations.partition_point(at => at < id)
+pub inline fn Timeline.outlives_at_peak(
+  self,
+  id: BlockId,
+  other: Timeline,
+  partner: BlockId,
+  partner_end: Int,
+) -> Bool {
+  partner_end < @peak_tick and partner_end - other.tick(partner) < @peak_tick - @tick(id)
 }

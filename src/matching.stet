@@ -1,64 +1,66 @@
 // Which block of one trace stands for which block of the other. The search in align.stet can only
 // change that through this module, so however it goes wrong, it can't break the rules here.
-import ./trace { BlockId, Trace, share_paths }
+import bitset { BitSet }
+import ./trace { BlockId, Trace, no_block, share_paths }
 
-const unmatched: BlockId = 0xffff_ffff  // The parser refuses a trace long enough to use this id.
-
-// A trace, and the partner in the other trace of each of its blocks.
-pub type Side { pub readonly trace: Trace, partners: List<BlockId> }
-
-pub fn Side.partner(self, id: Int) -> BlockId? {
-  if @partners[id] == unmatched { none } else { @partners[id] }
+// The traces are Frozen so that other cores can read them while one links their blocks.
+pub type Matching {
+  pub readonly before: Frozen<Trace>,
+  pub readonly after: Frozen<Trace>,
+  pub readonly partners: List<BlockId>,  // For each old block, a new one or no_block.
+  pub readonly taken: BitSet,            // The new blocks that have partners.
 }
-
-pub fn Side.is_matched(self, id: Int) -> Bool { @partner(id) is not none }
-
-pub type Matching { pub readonly before: Side, pub readonly after: Side }
-  // Partners name each other, so that no block has two, and they have the same call path.
-  claim is_mirrored(@before, @after) and is_mirrored(@after, @before)
-  claim @before.trace.paths == @after.trace.paths
-
-spec fn is_mirrored(side: Side, other: Side) -> Bool {
-  side.partners.size == side.trace.block_count() and every id, partner in side.partners {
-    if partner != unmatched {
-      id < unmatched
-        and partner < other.partners.size
-        and partner < other.trace.block_count()
-        and other.partners[partner] == id
-        and other.trace.path(partner) == side.trace.path(id)
+  // No new block is the partner of two old ones, and partners have the same call path.
+  claim every id, partner in @partners {
+    if partner != no_block {
+      @taken.has(partner) and @before.path(id) == @after.path(partner)
     }
   }
-}
+  claim every id, partner in @partners {
+    every other in 0..id { partner == no_block or @partners[other] != partner }
+  }
+  claim @before.paths == @after.paths
 
 // Starts with no block matched.
 pub fn Matching.new(take before: Trace, take after: Trace) -> Matching {
   share_paths(edit before, edit after)
   Matching {
-    before: Side { partners: List.filled(before.block_count(), unmatched), trace: before },
-    after: Side { partners: List.filled(after.block_count(), unmatched), trace: after },
+    partners: List.filled(before.block_count(), no_block),
+    taken: BitSet(),
+    before: Frozen.of(before),
+    after: Frozen.of(after),
   }
 }
 
-pub fn Matching.paths(self) -> [Text] { @before.trace.paths }
+pub fn Matching.paths(self) -> [Text] { @before.paths }
 
-pub fn Matching.link(edit self, before: BlockId, after: BlockId) {
-  require before != unmatched, after != unmatched
-  require not @before.is_matched(before), not @after.is_matched(after)
-  require @before.trace.path(before) == @after.trace.path(after)
-
-  @before.partners[before] = after
-  @after.partners[after] = before
+pub fn Matching.partner(self, before: Int) -> BlockId? {
+  if @partners[before] == no_block { none } else { @partners[before] }
 }
 
-// Links two blocks, and leaves any partners that they had unmatched.
-pub fn Matching.relink(edit self, before: BlockId, after: BlockId) {
-  if @after.partner(after) is some(rival) { @unlink(rival) }
-  @unlink(before)
-  @link(before, after)
+pub inline fn Matching.link(edit self, before: BlockId, after: BlockId) {
+  require after != no_block, @partners[before] == no_block, not @taken.has(after)
+  require @before.path(before) == @after.path(after)
+
+  @partners[before] = after
+  @taken.add(after)
 }
 
-fn Matching.unlink(edit self, before: BlockId) {
-  after = @before.partner(before) else return
-  @before.partners[before] = unmatched
-  @after.partners[after] = unmatched
+pub fn Matching.unlink(edit self, before: BlockId) {
+  after = @partner(before) else return
+  @partners[before] = no_block
+  @taken.remove(after)
+}
+
+// Visits the new blocks in `from..to` that have no partner, in order.
+pub inline fn Matching.each_untaken(self, from: Size, to: Size, visit: fn(BlockId)) {
+  words = @taken.key()
+  for word in from / 64..to.ceil_div(64) {
+    var untaken = ~(words.get(word) else 0)
+    while untaken != 0 {
+      id = 64 * word + untaken.trailing_zeros()
+      if from <= id < to { visit(BlockId(id)) }
+      untaken &= untaken - 1
+    }
+  }
 }

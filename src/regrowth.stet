@@ -1,36 +1,89 @@
 // A buffer that's reallocated once more than in the other build ends in a block with no partner. To
 // its owner it's the same buffer, only larger, so that block takes over its forerunner's partner.
-import ./matching { Matching, Side }
-import ./trace { BlockId }
+import bitset { BitSet }
+import parallel
+import ./matching { Matching }
+import ./trace { BlockId, Trace, no_block }
+
+const part_size = 1 << 16
+
+// A matched block that isn't at its peak, though its partner is at the other's.
+data Forerunner { id: BlockId, partner: BlockId }
 
 pub fn follow_regrown_blocks(edit matching: Matching) {
-  for (own, other) in regrown(matching.after, matching.before) { matching.relink(other, own) }
-  for (own, other) in regrown(matching.before, matching.after) { matching.relink(own, other) }
+  // Only the trace with more blocks from a call path has any left over, so the two can't interfere.
+  (old_starts, new_starts) = forerunners(matching)
+  old_ends = regrown(matching.before, old_starts, id => matching.partners[id] != no_block)
+  new_ends = regrown(matching.after, new_starts, id => matching.taken.has(id))
+  for (start, end) in old_ends {
+    matching.unlink(start.id)
+    matching.link(end, start.partner)
+  }
+
+  for (start, end) in new_ends {
+    matching.unlink(start.partner)
+    matching.link(start.partner, end)
+  }
 }
 
-// Returns pairs of an unmatched block at this side's peak, and a block at the other's.
-fn regrown(side: Side, other: Side) -> List<(BlockId, BlockId)> {
-  var pairs = List<(BlockId, BlockId)>()
-  var is_followed = List.filled(side.trace.block_count(), false)  // Keeps the work linear.
-  for first in 0..side.trace.block_count() {
-    partner = side.partner(first) else continue
-    if not other.trace.is_at_peak(partner) { continue }
+// Returns those of the old trace and of the new one, each in order.
+fn forerunners(matching: Matching) -> (List<Forerunner>, List<Forerunner>) {
+  count = matching.partners.size
+  parts = parallel.filled_by(count.ceil_div(part_size), part => {
+    forerunners_in(matching.before, matching.after, matching.partners, part * part_size)
+  })
 
-    var id = BlockId(first)
-    while not side.trace.is_at_peak(id) {
-      id = replacement(side, id) else break
-      if replace(edit is_followed[id], true) { break }
-      if side.trace.is_at_peak(id) { pairs.push((id, partner)) }
+  new_starts = parts.flat_map(part => part.1)
+  (parts.flat_map(part => part.0), new_starts.sorted_by(start => start.id))
+}
+
+fn forerunners_in(
+  before: Trace,
+  after: Trace,
+  partners: [BlockId],
+  first: Size,
+) -> (List<Forerunner>, List<Forerunner>) {
+  var old_starts = List<Forerunner>(), new_starts = List<Forerunner>()
+  for id in first..min(first + part_size, partners.size) {
+    partner = partners[id]
+    if partner == no_block or before.is_at_peak(id) == after.is_at_peak(partner) { continue }
+
+    if after.is_at_peak(partner) {
+      if replacement(before, id) is not none {
+        old_starts.push(Forerunner { id: BlockId(id), partner })
+      }
+    } else if replacement(after, partner) is not none {
+      new_starts.push(Forerunner { id: partner, partner: BlockId(id) })
     }
   }
 
-  pairs
+  (old_starts, new_starts)
 }
 
-// Returns the block that's allocated straight after this one is freed, if it's unmatched and from
-// the same call path.
-fn replacement(side: Side, id: BlockId) -> BlockId? {
-  next = side.trace.freed[id]
-  if next >= side.trace.block_count() or side.is_matched(next) { return none }
-  if side.trace.path(next) == side.trace.path(id) { next } else { none }
+// Returns the forerunners that lead through unmatched blocks to one at the peak, each with that
+// one.
+fn regrown(
+  trace: Trace,
+  starts: [Forerunner],
+  is_matched: fn(BlockId) -> Bool,
+) -> List<(Forerunner, BlockId)> {
+  var ends = List<(Forerunner, BlockId)>()
+  var followed = BitSet()  // Keeps the work linear.
+  for start in starts {
+    var id = start.id
+    while not trace.is_at_peak(id) {
+      id = replacement(trace, id) else break
+      if is_matched(id) or not followed.add(id) { break }
+      if trace.is_at_peak(id) { ends.push((start, id)) }
+    }
+  }
+
+  ends
+}
+
+// Returns the block that's allocated straight after this one is freed, if it's from the same call
+// path.
+fn replacement(trace: Trace, id: Int) -> BlockId? {
+  next = trace.freed[id]
+  if next < trace.block_count() and trace.path(next) == trace.path(id) { next } else { none }
 }

@@ -12,8 +12,8 @@ const timing_note = """
 
 // Lists the `top` largest changes, and adds up the rest in one line.
 pub fn report(matching: Matching, top: Size) -> Text {
-  var text = describe_trace("Before", matching.before.trace)
-  text.add(describe_trace("After", matching.after.trace))
+  var text = describe_trace("Before", matching.before)
+  text.add(describe_trace("After", matching.after))
   entries = account.explain(matching)
   if entries.is_empty() { return text + "\nNo change.\n" }
 
@@ -41,18 +41,18 @@ fn describe_trace(name: Str, trace: Trace) -> Text {
 
 fn account_table(matching: Matching, listed: [Entry], rest: [Entry]) -> Text {
   var rows: List<List<Text>> = [["Bytes", "Cause", "At peak", "In the whole run", "Call path"]]
-  old_counts = matching.before.trace.block_counts()
-  new_counts = matching.after.trace.block_counts()
+  old_counts = matching.before.block_counts()
+  new_counts = matching.after.block_counts()
   for entry in listed {
     path = entry.path
     whole_run = match entry.cause {
       :presence | :frequency => from_to(old_counts[path], new_counts[path], "block")
-      :size => "{both_ways(entry)}, such as {example_sizes(matching, entry)}"
+      :size => "{both_ways(entry)}, such as {from_to(entry.sizes.0, entry.sizes.1, "byte")}"
       :lifetime => both_ways(entry)
       :timing => ""
     }
 
-    peak_blocks = entry.gain.peak_blocks + entry.loss.peak_blocks
+    peak_blocks = Int(entry.gain.peak_blocks) + entry.loss.peak_blocks
     at_peak = if entry.cause is :timing { "" } else { peak_blocks.with_commas() }
     rows.push([signed(entry.bytes), entry.label(), at_peak, whole_run, matching.paths()[path]])
   }
@@ -61,7 +61,7 @@ fn account_table(matching: Matching, listed: [Entry], rest: [Entry]) -> Text {
     rows.push([signed(rest.sum(entry => entry.bytes)), rest.size.with_noun("other")])
   }
 
-  change = matching.after.trace.peak_bytes - matching.before.trace.peak_bytes
+  change = matching.after.peak_bytes - matching.before.peak_bytes
   rows.push([signed(change), "in all"])
   unicode.format_table(rows, [:right, :left, :right])
 }
@@ -70,26 +70,14 @@ fn account_table(matching: Matching, listed: [Entry], rest: [Entry]) -> Text {
 fn both_ways(entry: Entry) -> Text {
   var parts = List<Text>()
   if entry.gain.blocks > 0 {
-    parts.push("{entry.gain.blocks.with_commas()} {entry.cause.gain}")
+    parts.push("{Int(entry.gain.blocks).with_commas()} {entry.cause.gain}")
   }
 
   if entry.loss.blocks > 0 {
-    parts.push("{entry.loss.blocks.with_commas()} {entry.cause.loss}")
+    parts.push("{Int(entry.loss.blocks).with_commas()} {entry.cause.loss}")
   }
 
   parts.join(", ")
-}
-
-fn example_sizes(matching: Matching, entry: Entry) -> Text {
-  (before, after) = if entry.is_gain() {
-    id = entry.gain.example else panic("a gain has a block")
-    (matching.after.partner(id) else panic("a larger block has a partner"), id)
-  } else {
-    id = entry.loss.example else panic("a loss has a block")
-    (id, matching.before.partner(id) else panic("a smaller block has a partner"))
-  }
-
-  from_to(matching.before.trace.size(before), matching.after.trace.size(after), "byte")
 }
 
 fn from_to(before: Int, after: Int, noun: Str) -> Text {

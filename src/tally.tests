@@ -1,0 +1,9 @@
+import ./align { align }
+import ./helpers { parse_text }
+import ./jobs { job_traces }
+
+test "the tallies are the same in any number of parts" (seed: u32, parts: u8) {
+  (before, after) = job_traces(seed, 40)
+  matching = align(parse_text(before), parse_text(after))
+  expect tally_in_parts(matching, 2 + Int(parts) % 15) == tally_paths(matching)
+}
