@@ -3,50 +3,84 @@
 // Order alone pairs the wrong blocks when threads race, or when one is inserted among others. So
 // there, a size that a call path asks for equally often in both traces is a landmark. But if a call
 // path has both gained and lost sizes, its blocks were resized, and equal sizes may be chance.
+import hint
 import splitmix
+import ./size_changes { SizeChange }
 import ./trace { PathId, Trace }
 
 pub type Landmarks {
-  added: Map<(PathId, Int), Int>,  // How many more blocks the new trace has, by call path and size.
   paths: List<PathFacts>,
+
+  // The sizes that aren't landmarks, of a call path that has some. The smaller ones have a bit.
+  changed_bits: List<u64> = [],
+  changed_others: Set<(PathId, Int)> = Set(),
 }
 
-data PathFacts { has_gained: Bool = false, has_lost: Bool = false, has_threads: Bool = false }
+data PathFacts {
+  seed: u64,
+  mask: u32 = 0,  // All ones if the path has landmarks.
+  has_exceptions: Bool = false,
+  first_word: Size = 0,  // In changed_bits.
+  word_count: u16 = 0,
+}
 
 // The traces have to share their paths.
 pub fn Landmarks.new(before: Trace, after: Trace) -> Landmarks {
-  var landmarks = Landmarks { added: Map(), paths: List.filled(before.paths.size, PathFacts {}) }
-  landmarks.count(before, -1)
-  landmarks.count(after, 1)
-  var paths = take landmarks.paths
-  for (path, _), count in landmarks.added {
-    if count > 0 { paths[path].has_gained = true }
-    if count < 0 { paths[path].has_lost = true }
+  var landmarks = Landmarks {
+    paths: List.filled_by(before.paths.size, path => PathFacts {
+      seed: splitmix.mix(u64(path) + 1),
+    }),
   }
 
-  Landmarks { added: take landmarks.added, paths }
+  landmarks.note_races(before)
+  landmarks.note_races(after)
+  for changes in size_changes.by_path(before, after) { landmarks.note_changes(changes) }
+
+  landmarks
 }
 
-fn Landmarks.count(edit self, trace: Trace, sign: Int) {
-  var last_thread = List<u32?>.filled(@paths.size, none)
-  for id in 0..trace.block_count() {
-    (path, size, own_thread) = (trace.path(id), trace.size(id), trace.thread(id))
-    @added.get_or_insert((path, size), 0) += sign
-    if last_thread[path] is some(thread) and thread != own_thread {
-      @paths[path].has_threads = true
-    }
+// A call path with two sites in a trace is on two threads.
+fn Landmarks.note_races(edit self, trace: Trace) {
+  var is_seen = List.filled(@paths.size, false)
+  for site in trace.sites {
+    if replace(edit is_seen[site.path], true) { @paths[site.path].mask = u32.max_value() }
+  }
+}
 
-    last_thread[path] = own_thread
+fn Landmarks.note_changes(edit self, change: SizeChange) {
+  edit facts = @paths[change.path]
+  if change.is_resized {
+    facts.mask = 0
+    return
+  }
+
+  // The bits never take much more room than a list of the sizes would.
+  words = min(min((change.sizes.max() else 0) / 64 + 1, 16 * change.sizes.size), 1024)
+  facts.mask = u32.max_value()
+  facts.has_exceptions = true
+  facts.first_word = @changed_bits.size
+  facts.word_count = u16(words)
+  @changed_bits.grow_by(words, 0)
+  for size in change.sizes {
+    if size / 64 < words {
+      @changed_bits[facts.first_word + size / 64] |= u64(1) << (size % 64)
+    } else {
+      @changed_others.add((change.path, size))
+    }
   }
 }
 
 // Returns a hash of a landmark's call path and size, or 0 for any other block. Two hashes that
 // collide only leave their blocks to be paired by order.
-pub fn Landmarks.signature(self, path: PathId, size: Int) -> u32 {
+pub inline fn Landmarks.signature(self, path: PathId, size: Int) -> u32 {
   facts = @paths[path]
-  is_order_in_doubt = facts.has_threads or facts.has_gained or facts.has_lost
-  is_resized = facts.has_gained and facts.has_lost
-  if is_resized or not is_order_in_doubt or @added[(path, size)] != 0 { return 0 }
+  if facts.has_exceptions and @is_changed(path, size) { return 0 }
+  u32.wrap(splitmix.mix(facts.seed +% u64(size))) & facts.mask
+}
 
-  u32.wrap(splitmix.mix(splitmix.mix(u64(path) + 1) +% u64(size)))
+fn Landmarks.is_changed(self, path: PathId, size: Int) -> Bool {
+  hint.no_inline()
+  facts = @paths[path]
+  if size / 64 >= facts.word_count { return @changed_others.has((path, size)) }
+  (@changed_bits[facts.first_word + size / 64] >> (size % 64)) & 1 == 1
 }

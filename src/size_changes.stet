@@ -1,0 +1,121 @@
+// Finds the sizes that a call path asks for more often in one trace than in the other.
+//
+// Each trace's sizes are first put in order of call path. One path's can then be counted in a small
+// table that's indexed by size, with no hashing.
+import hint
+import parallel
+import ./trace { ByteCount, PathId, Trace }
+
+pub data SizeChange {
+  path: PathId,
+  is_resized: Bool,        // Some sizes are more common in the new trace, and others in the old.
+  sizes: List<ByteCount>,  // Those that changed, unless it's resized.
+}
+
+// A size that's too large for the table.
+const large = 0xffff
+
+data LargeSize { path: PathId, size: ByteCount }
+
+type Grouped {
+  sizes: List<u16>,
+  ends: List<u32>,               // Where each path's sizes end.
+  large_sizes: List<LargeSize>,  // In order of path too.
+}
+
+simd fn Grouped.new(trace: Trace) -> Grouped {
+  var cursors = List<u32>(), total: u32 = 0
+  for count in trace.block_counts() {
+    cursors.push(total)
+    total += u32(count)
+  }
+
+  var sizes = List.filled(total, u16(0)), large_sizes = List<LargeSize>()
+  site_paths = trace.sites.map(site => site.path)
+  for id, size in trace.sizes.narrow {
+    path = site_paths[trace.site_ids.get(id)]
+    sizes[cursors[path]] = size
+    cursors[path] += 1
+    if size == large {
+      hint.cold_path()
+      large_sizes.push(LargeSize { path, size: trace.size(id) })
+    }
+  }
+
+  large_sizes.sort_by_int(item => item.path)
+  Grouped { sizes, ends: cursors, large_sizes }
+}
+
+fn Grouped.sizes_of(self, path: Int) -> [u16] {
+  @sizes[(if path == 0 { 0 } else { @ends[path - 1] })..@ends[path]]
+}
+
+fn Grouped.large_sizes_of(self, path: Int) -> [LargeSize] {
+  rest = @large_sizes[@large_sizes.partition_point(item => item.path < path)..]
+  rest[..rest.partition_point(item => item.path == path)]
+}
+
+// Leaves out the paths that didn't change, and those that only one trace has.
+pub fn by_path(before: Trace, after: Trace) -> List<SizeChange> {
+  (old_sizes, new_sizes) = parallel.both_complete(() => Grouped(before), () => Grouped(after))
+  part_count = (before.block_count() / 100_000).clamp(1, 32)
+  parts = parallel.filled_by(part_count, part => {
+    var changes = List<SizeChange>(), table = List<Int>()
+    for path in part..before.paths.size by part_count {
+      if compare(old_sizes, new_sizes, PathId(path), edit table) is some(change) {
+        changes.push(change)
+      }
+    }
+
+    changes
+  })
+
+  parts.flatten()
+}
+
+// `table` is scratch space, and is all zeros before and after.
+simd fn compare(
+  before: Grouped,
+  after: Grouped,
+  path: PathId,
+  edit table: List<Int>,
+) -> SizeChange? {
+  (old_sizes, new_sizes) = (before.sizes_of(path), after.sizes_of(path))
+  if old_sizes.is_empty() or new_sizes.is_empty() { return none }
+
+  var largest: u16 = 0
+  for size in old_sizes { largest = max(largest, size) }
+  for size in new_sizes { largest = max(largest, size) }
+  table.grow_to(Int(largest) + 1, 0)
+  for size in old_sizes { table[size] -= 1 }
+  for size in new_sizes { table[size] += 1 }
+
+  var found = Found {}
+  if largest == large {
+    table[large] = 0
+    var added = Map<Int, Int>()
+    for item in before.large_sizes_of(path) { added.get_or_insert(item.size, 0) -= 1 }
+    for item in after.large_sizes_of(path) { added.get_or_insert(item.size, 0) += 1 }
+    for size, count in added { found.note(size, count) }
+  }
+
+  if largest < old_sizes.size + new_sizes.size {
+    for size in 0..=Int(largest) { found.note(size, replace(edit table[size], 0)) }
+  } else {
+    for size in old_sizes { found.note(size, replace(edit table[size], 0)) }
+    for size in new_sizes { found.note(size, replace(edit table[size], 0)) }
+  }
+
+  if found.sizes.is_empty() { return none }
+  is_resized = found.has_gained and found.has_lost
+  SizeChange { path, is_resized, sizes: if is_resized { [] } else { take found.sizes } }
+}
+
+type Found { sizes: List<ByteCount> = [], has_gained: Bool = false, has_lost: Bool = false }
+
+inline fn Found.note(edit self, size: ByteCount, added: Int) {
+  if added == 0 { return }
+  @sizes.push(size)
+  @has_gained |= added > 0
+  @has_lost |= added < 0
+}
