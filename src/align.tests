@@ -1,3 +1,4 @@
+import sim
 import ./helpers { parse_text, sketch, trace_text }
 import ./jobs { job_traces }
 import ./plain/program as plain
@@ -101,7 +102,7 @@ test "a trace is matched with itself block for block" (events: List<helpers.Step
 }
 
 fn expect_plain_partners(before: Str, after: Str) {
-  matching = align(parse_text(before), parse_text(after))
+  matching = align(parse_text(before), parse_text(after), part_size: 1 + Sim.below(200))
   expect List.filled_by(matching.before.block_count(), id => matching.partner(id))
     == plain.partners(before, after)
 }

@@ -2,51 +2,21 @@
 //
 // A loop's head is a call path that comes up again, and each of its blocks starts a round. Rounds
 // needn't be alike, so a loop with branches or inner loops still folds. Each call folds only the
-// outermost loops, and the inner ones are found by folding the body of a round.
+// outermost loops, and the inner ones are found by folding the body of a round. A round lasts until
+// the next head of any loop, so a loop's last round includes what follows it.
 import ./trace { BlockId, PathId }
 
 // One allocation. A slice of steps is always from one thread, and in order.
 // Its signature is 0 unless it's a landmark.
-pub data Step { block: BlockId, path: PathId, signature: u32 = 0 }
-
-// A round lasts until the next head of any loop, so a loop's last round includes what follows it.
-// The head's signature is the sum of the whole round's.
-pub data Round { head: Step, body: [Step] }
-
-// A job that starts a thread for each round has no loop on any one of them. So this appends each
-// thread to an earlier one that began at the same call path and has already finished, if there is
-// one.
-pub fn join_successive_threads(take threads: List<List<Step>>) -> List<List<Step>> {
-  threads.retain(steps => not steps.is_empty())
-  threads.sort_by_int(steps => steps[0].block)
-  var joined = List<List<Step>>(), endings = Map<PathId, Heap<Ending>>()
-  for steps in take threads {
-    edit candidates = endings.get_or_insert(steps[0].path, Heap<Ending>())
-    last_block = steps[steps.size - 1].block
-    if candidates.peek() is some(earliest) and earliest.block < steps[0].block {
-      joined[earliest.thread].append(steps)
-      candidates.replace_first(Ending { block: last_block, thread: earliest.thread }, is_earlier)
-    } else {
-      candidates.push(Ending { block: last_block, thread: joined.size }, is_earlier)
-      joined.push(steps)
-    }
-  }
-
-  joined
-}
-
-data Ending { block: BlockId, thread: Size }
-
-fn is_earlier(a: Ending, b: Ending) -> Bool { a.block < b.block }
+pub data Step { block: BlockId, path: PathId, signature: u32 = 0, is_linked: Bool = false }
 
 // Scratch space for each call path. A mark is the number of the fold that set it, so that no fold
 // has to clear the table, and its cost depends only on its own steps.
 data Marks {
-  in_before: Int = 0,
-  in_after: Int = 0,
+  seen: [Int; 2] = [0, 0],  // On each side.
   in_loop: Int = 0,
   head: Int = 0,
-  last_position: Size = 0,
+  last_position: [u32; 2] = [0, 0],
 }
 
 pub type Folder { marks: List<Marks>, fold_number: Int = 0 }
@@ -55,26 +25,35 @@ pub fn Folder.new(path_count: Size) -> Folder {
   Folder { marks: List.filled(path_count, Marks {}) }
 }
 
-// Chooses heads for the two sides together, so that both are cut into rounds at the same call
-// paths, even where a loop ran just once on one side or on one thread.
-pub fn Folder.find_loops(edit self, before: [[Step]], after: [[Step]]) {
+pub inline fn Folder.is_head(self, path: PathId) -> Bool { @marks[path].head == @fold_number }
+
+// Chooses heads for both traces' threads together, so that all are cut into rounds at the same call
+// paths, even where a loop ran just once on one side or on one thread. Each call path has to be in
+// both traces. The longest threads should go first, since one that holds a single round would take
+// an inner loop for the outer one.
+pub fn Folder.find_outer_loops(edit self, threads: [[Step]]) {
   @fold_number += 1
-  for steps in before {
-    for step in steps { @marks[step.path].in_before = @fold_number }
+  for steps in threads {
+    @note(steps, 0)
+    @note(steps, 1)
+    _ = @mark_heads(steps, 0)
   }
+}
 
-  for steps in after {
-    for step in steps { @marks[step.path].in_after = @fold_number }
+// Does the same for the bodies of two rounds, and returns whether there's any loop.
+pub inline fn Folder.find_inner_loops(edit self, before: [Step], after: [Step]) -> Bool {
+  @fold_number += 1
+  @note(before, 0)
+  @note(after, 1)
+  if goes_first(after, before) {
+    @mark_heads(after, 1) | @mark_heads(before, 0)
+  } else {
+    @mark_heads(before, 0) | @mark_heads(after, 1)
   }
-
-  // The longest go first. One that holds a single round would take an inner loop for the outer one.
-  var threads = before + after
-  threads.sort_with(goes_first)
-  for steps in threads { @mark_heads(steps) }
 }
 
 // A tie goes by call path, so that the loops don't depend on which trace is the old one.
-fn goes_first(a: [Step], b: [Step]) -> Bool {
+pub fn goes_first(a: [Step], b: [Step]) -> Bool {
   if a.size != b.size { return a.size > b.size }
   for position, step in a {
     if step.path != b[position].path { return step.path < b[position].path }
@@ -83,54 +62,35 @@ fn goes_first(a: [Step], b: [Step]) -> Bool {
   false
 }
 
-fn Folder.mark_heads(edit self, steps: [Step]) {
-  for position, step in steps { @marks[step.path].last_position = position }
-
-  // A loop goes on for as long as any of the call paths in it will come up again.
-  var loop_end = 0
+inline fn Folder.note(edit self, steps: [Step], side: Int) {
+  fold = @fold_number
   for position, step in steps {
     edit marks = @marks[step.path]
-    if marks.in_before != @fold_number or marks.in_after != @fold_number { continue }
+    marks.seen[side] = fold
+    marks.last_position[side] = u32(position)
+  }
+}
 
+// Returns whether it found a head.
+inline fn Folder.mark_heads(edit self, steps: [Step], side: Int) -> Bool {
+  fold = @fold_number
+
+  // A loop goes on for as long as any of the call paths in it will come up again.
+  var loop_end = 0, has_head = false
+  for position, step in steps {
+    edit marks = @marks[step.path]
+    if marks.seen[1 - side] != fold { continue }
+
+    last = Int(marks.last_position[side])
     if position < loop_end {
-      marks.in_loop = @fold_number
-    } else if marks.last_position > position and marks.in_loop != @fold_number {
-      marks.head = @fold_number
+      marks.in_loop = fold
+    } else if last > position and marks.in_loop != fold {
+      marks.head = fold
+      has_head = true
     }
 
-    loop_end = max(loop_end, marks.last_position + 1)
-  }
-}
-
-// Cuts the steps at the heads that were last found, and returns the rounds in the order that they
-// began. Steps before a thread's first head are in no round.
-pub fn Folder.rounds(self, threads: [[Step]]) -> List<Round> {
-  from threads
-
-  var rounds = List<Round>()
-  for steps in threads {
-    var start = @next_head(steps, 0)
-    while start < steps.size {
-      end = @next_head(steps, start + 1)
-      var round = Round { head: steps[start], body: steps[start + 1..end] }
-      for step in round.body {
-        round.head.signature = round.head.signature +% step.signature
-      }
-
-      rounds.push(round)
-      start = end
-    }
+    loop_end = max(loop_end, last + 1)
   }
 
-  if threads.size > 1 { rounds.sort_by_int(round => round.head.block) }
-  rounds
-}
-
-fn Folder.next_head(self, steps: [Step], from: Size) -> Size {
-  var position = from
-  while position < steps.size and @marks[steps[position].path].head != @fold_number {
-    position += 1
-  }
-
-  position
+  has_head
 }

@@ -64,3 +64,10 @@ pub inline fn Matching.each_untaken(self, from: Size, to: Size, visit: fn(BlockI
     }
   }
 }
+
+// Does the same for the old blocks.
+pub inline fn Matching.each_unpartnered(self, from: Size, to: Size, visit: fn(BlockId)) {
+  for index, partner in @partners[from..to] {
+    if partner == no_block { visit(BlockId(from + index)) }
+  }
+}

@@ -1,69 +1,116 @@
 // Pairs the items of two lists by a key, without comparing every item with every other.
-import ./loops { Step }
+import masks
+import splitmix
+import ./trace { PathId }
+
+// What a block or a round is paired by. Its signature is 0 unless it has a landmark.
+pub data Key { path: PathId, signature: u32 }
+
+const few = 16  // This many keys can be compared at once.
+const no_item: u32 = 0xffff_ffff
+
+// Scratch space: a hash table of the items in `after` that are still free.
+pub type Pairer {
+  salt: u64,  // It's random, so that no trace can be made to crowd the table.
+  slots: List<u32> = [],  // The first free item with a key, or the last one if none is free.
+  next: List<u32> = [],  // For each item, the next with the same key, or itself once it's paired.
+  unpaired: List<u32> = [],  // Of `before`.
+}
+
+pub fn Pairer.new(salt: u64) -> Pairer { Pairer { salt } }
 
 // Pairs items of the same call path in order: first those whose signatures agree, and then the
-// rest. Both lists have to be in the order of their steps.
-pub fn pair_up<T: Copy>(
-  take before: List<T>,
-  take after: List<T>,
-  step_of: fn(T) -> Step,
-  on_pair: fn(T, T),
-) {
-  pair_by_key(edit before, edit after, item => path_and_signature(step_of(item)), on_pair)
-  if before.is_empty() or after.is_empty() { return }
+// rest. It passes their positions to `on_pair`.
+pub inline fn Pairer.pair_up(edit self, before: [Key], after: [Key], on_pair: fn(u32, u32)) {
+  if before.size <= 64 and after.size <= few {
+    pair_few(before, after, on_pair)
+    return
+  }
 
-  before.sort_by_int(item => step_of(item).block)
-  after.sort_by_int(item => step_of(item).block)
-  pair_by_key(edit before, edit after, item => step_of(item).path, on_pair)
-}
-
-fn path_and_signature(step: Step) -> Int { Int.wrap((u64(step.path) << 32) | u64(step.signature)) }
-
-// Pairs the first item that has a given key in `before` with the first in `after`, the second with
-// the second, and so on. The items that are left over stay in their lists, sorted by key.
-fn pair_by_key<T: Copy>(
-  edit before: List<T>,
-  edit after: List<T>,
-  key: fn(T) -> Int,
-  on_pair: fn(T, T),
-) {
-  if before.is_empty() or after.is_empty() { return }
-
-  before.sort_by_int(key)
-  after.sort_by_int(key)
-  var i = 0, j = 0, kept_before = 0, kept_after = 0
-  while i < before.size and j < after.size {
-    if key(before[i]) < key(after[j]) {
-      before[kept_before] = before[i]
-      kept_before += 1
-      i += 1
-    } else if key(after[j]) < key(before[i]) {
-      after[kept_after] = after[j]
-      kept_after += 1
-      j += 1
-    } else {
-      on_pair(before[i], after[j])
-      i += 1
-      j += 1
+  @unpaired.clear()
+  @next.clear()
+  @next.grow_by(after.size, no_item)
+  @index(after, u32.max_value())
+  for position, key in before {
+    match @claim_first(after, key, u32.max_value()) {
+      some(partner) => on_pair(u32(position), partner)
+      none => @unpaired.push(u32(position))
     }
   }
 
-  before.remove_range(kept_before, i)
-  after.remove_range(kept_after, j)
+  if @unpaired.is_empty() or before.size - @unpaired.size == after.size { return }
+
+  @index(after, 0)
+  for index in 0..@unpaired.size {
+    position = @unpaired[index]
+    if @claim_first(after, before[position], 0) is some(partner) { on_pair(position, partner) }
+  }
 }
 
-test "agrees with a search of every pair" (first: List<u8>, second: List<u8>) {
-  var expected = List<(u8, u8)>(), rest_of_first = List<u8>(), rest_of_second = copy second
-  for item in first {
-    if rest_of_second.find_where(other => other % 4 == item % 4) is some(at) {
-      expected.push((item, rest_of_second.remove(at)))
+inline fn pair_few(before: [Key], after: [Key], on_pair: fn(u32, u32)) {
+  require before.size <= 64, after.size <= few
+
+  var paths = [u32(0); few], signatures = [u32(0); few]
+  for position, key in after {
+    paths[position] = key.path
+    signatures[position] = key.signature
+  }
+
+  var free = u16((u32(1) << after.size) - 1), unpaired: u64 = 0
+  for position, key in before {
+    found = free
+      & masks.bitmask_x16(k => paths[k] == key.path)
+      & masks.bitmask_x16(k => signatures[k] == key.signature)
+    if found == 0 {
+      unpaired |= u64(1) << position
     } else {
-      rest_of_first.push(item)
+      free ^= u16(1) << found.trailing_zeros()
+      on_pair(u32(position), u32(found.trailing_zeros()))
     }
   }
 
-  var before = copy first, after = copy second, pairs = List<(u8, u8)>()
-  pair_by_key(edit before, edit after, item => item % 4, (a, b) => pairs.push((a, b)))
-  expect pairs == expected.sorted_by(pair => pair.0 % 4)
-  expect before.sorted() == rest_of_first.sorted() and after.sorted() == rest_of_second.sorted()
+  while unpaired != 0 and free != 0 {
+    position = unpaired.trailing_zeros()
+    unpaired &= unpaired - 1
+    path = before[position].path
+    found = free & masks.bitmask_x16(k => paths[k] == path)
+    if found != 0 {
+      free ^= u16(1) << found.trailing_zeros()
+      on_pair(u32(position), u32(found.trailing_zeros()))
+    }
+  }
+}
+
+// Puts the free items in the table. `mask` has the bits of a signature that count.
+simd fn Pairer.index(edit self, items: [Key], mask: u32) {
+  @slots.clear()
+  @slots.grow_by(3 * items.size + 1, no_item)
+  for position, key in reverse items {
+    if @next[position] != position {
+      @next[position] = replace(edit @slots[@slot_of(items, key, mask)], u32(position))
+    }
+  }
+}
+
+inline fn Pairer.claim_first(edit self, items: [Key], key: Key, mask: u32) -> u32? {
+  slot = @slot_of(items, key, mask)
+  first = @slots[slot]
+  if first == no_item or @next[first] == first { return none }
+
+  next = replace(edit @next[first], first)
+  if next != no_item { @slots[slot] = next }
+  first
+}
+
+// Returns the key's slot, or the empty one where it would go.
+inline fn Pairer.slot_of(self, items: [Key], key: Key, mask: u32) -> Int {
+  bits = ((u64(key.path) << 32) | (key.signature & mask)) ^ @salt
+  var slot = Int(splitmix.mix(bits).mul_high(u64(@slots.size)))
+  while @slots[slot] != no_item {
+    other = items[@slots[slot]]
+    if ((other.path ^ key.path) | ((other.signature ^ key.signature) & mask)) == 0 { break }
+    slot = if slot + 1 == @slots.size { 0 } else { slot + 1 }
+  }
+
+  slot
 }

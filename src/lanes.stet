@@ -1,0 +1,95 @@
+// Follows each thread through a trace, passing over the call paths that the other trace lacks,
+// since their blocks can't be matched.
+//
+// A job that starts a thread for each round has no loop on any one of them. So each thread is
+// appended to an earlier one that began at the same call path and has already finished, if there is
+// one. The result is a lane.
+import ./loops { Step }
+import ./packed { Packed }
+import ./trace { BlockId, PathId, Site, Trace, no_block }
+
+pub data Lane {
+  size: Size,
+
+  // The first and last step of each site, in order. These decide where the lane's loops are.
+  outline: List<Step>,
+}
+
+pub type Lanes {
+  pub readonly list: List<Lane>,
+  gaps: Packed<u8>,  // How far each block is from the next in its lane, or 0. The last comes first.
+}
+
+pub fn Lanes.new(trace: Trace, is_shared: [Bool]) -> Lanes {
+  lane_of_thread = join_successive_threads(trace, is_shared)
+  lane_count = (lane_of_thread.max() else -1) + 1
+  var list = List.filled(lane_count, Lane { size: 0, outline: [] })
+  for site in trace.sites {
+    if not is_shared[site.path] { continue }
+
+    edit lane = list[lane_of_thread[site.thread]]
+    lane.size += site.count
+    lane.outline.push(Step { block: site.first, path: site.path })
+    if site.count > 1 {
+      lane.outline.push(Step { block: site.last, path: site.path })
+    }
+  }
+
+  for edit lane in list { lane.outline.sort_by_int(step => step.block) }
+
+  // The blocks that are passed over get a lane of their own, which nothing follows.
+  lane_of_site = trace.sites.map(site => {
+    u32(if is_shared[site.path] { lane_of_thread[site.thread] } else { lane_count })
+  })
+
+  Lanes { gaps: gaps(trace, lane_of_site, lane_count + 1), list }
+}
+
+simd fn gaps(trace: Trace, lane_of_site: [u32], lane_count: Size) -> Packed<u8> {
+  var result = Packed<u8>.new(), upcoming = List.filled(lane_count, BlockId(0))
+  count = trace.block_count()
+  result.extend_by(count, index => {
+    id = count - 1 - index
+    max(replace(edit upcoming[lane_of_site[trace.site_ids.get(id)]], BlockId(id)) - id, 0)
+  })
+
+  result
+}
+
+// Returns the next block in the same lane, or no_block.
+pub inline fn Lanes.next(self, id: BlockId) -> BlockId {
+  gap = @gaps.get(@gaps.size() - 1 - id)
+  if gap == 0 { no_block } else { BlockId(id + gap) }
+}
+
+data Ending { block: BlockId, lane: Size }
+
+fn is_earlier(a: Ending, b: Ending) -> Bool { a.block < b.block }
+
+// Returns each thread's lane, or -1 if it has no steps.
+fn join_successive_threads(trace: Trace, is_shared: [Bool]) -> List<Int> {
+  sites: List<Site> = trace.sites.filter(site => is_shared[site.path])
+  var last_blocks = List.filled(trace.thread_count, BlockId(0))
+  for site in sites {
+    last_blocks[site.thread] = max(last_blocks[site.thread], site.last)
+  }
+
+  var lanes = List.filled(trace.thread_count, -1), lane_count = 0
+  var endings = Map<PathId, Heap<Ending>>()
+  for site in sites {
+    if lanes[site.thread] >= 0 { continue }
+
+    edit candidates = endings.get_or_insert(site.path, Heap<Ending>())
+    block = last_blocks[site.thread]
+    if candidates.peek() is some(earliest) and earliest.block < site.first {
+      lanes[site.thread] = earliest.lane
+      candidates.replace_first(Ending { block, lane: earliest.lane }, is_earlier)
+    } else {
+      lanes[site.thread] = lane_count
+      candidates.push(Ending { block, lane: lane_count }, is_earlier)
+      lane_count += 1
+    }
+  }
+
+  lanes
+}

@@ -1,0 +1,150 @@
+// Aligns the steps of one pair of rounds, by folding and pairing the loops inside them.
+import ./loops { Folder, Step }
+import ./pairing { Key, Pairer }
+import ./trace { BlockId }
+
+// Each level is another pass over the steps. Loops that nest deeper are matched by order alone.
+const max_loop_depth = 16
+
+pub data Link { before: BlockId, after: BlockId }
+
+// The steps from `start` up to `end`. For a round, the first is its head.
+data Span { start: u32, end: u32 }
+
+// One trace's round, and the inner rounds or single steps that are about to be paired.
+pub type Side { pub steps: List<Step> = [], keys: List<Key> = [], spans: List<Span> = [] }
+
+// One of these aligns many pairs in turn, so that its lists are only allocated once.
+pub type RoundAligner {
+  pub before: Side = Side {},
+  pub after: Side = Side {},
+  pub links: List<Link> = [],
+  folder: Folder,
+  pairer: Pairer,
+  waiting: List<(Span, Span)> = [],  // A stack of the paired rounds at each level.
+}
+
+pub fn RoundAligner.new(path_count: Size, salt: u64) -> RoundAligner {
+  RoundAligner { folder: Folder(path_count), pairer: Pairer(salt) }
+}
+
+// Adds links for the steps that have been put in each side, which begin with the same head.
+pub fn RoundAligner.align(edit self) {
+  @align_rounds(
+    Span { start: 0, end: u32(@before.steps.size) },
+    Span { start: 0, end: u32(@after.steps.size) },
+    1,
+  )
+}
+
+inline fn RoundAligner.align_rounds(edit self, old_round: Span, new_round: Span, depth: Int) {
+  @link(old_round.start, new_round.start)
+  before = Span { ..old_round, start: old_round.start + 1 }
+  after = Span { ..new_round, start: new_round.start + 1 }
+  if before.start == before.end or after.start == after.end { return }
+
+  if have_same_paths(@before.part(before), @after.part(after)) {
+    for offset in 0..before.end - before.start {
+      @link(before.start + offset, after.start + offset)
+    }
+  } else {
+    @align_bodies(before, after, depth)
+  }
+}
+
+simd fn RoundAligner.align_bodies(edit self, before: Span, after: Span, depth: Int) {
+  enough = @links.size + min(before.end - before.start, after.end - after.start)
+  if depth < max_loop_depth and @folder.find_inner_loops(@before.part(before), @after.part(after)) {
+    @before.list_rounds(before, @folder)
+    @after.list_rounds(after, @folder)
+    first = @waiting.size
+    @pairer.pair_up(@before.keys, @after.keys, (i, j) => {
+      @waiting.push((@before.spans[i], @after.spans[j]))
+    })
+
+    for index in first..@waiting.size {
+      (old_round, new_round) = @waiting[index]
+      @align_rounds(old_round, new_round, depth + 1)
+    }
+
+    @waiting.truncate(first)
+    if @links.size == enough { return }
+  }
+
+  @before.list_leftovers(before)
+  @after.list_leftovers(after)
+  @pairer.pair_up(@before.keys, @after.keys, (i, j) => {
+    link(
+      edit @before.steps[@before.spans[i].start],
+      edit @after.steps[@after.spans[j].start],
+      edit @links,
+    )
+  })
+}
+
+inline fn RoundAligner.link(edit self, before: u32, after: u32) {
+  link(edit @before.steps[before], edit @after.steps[after], edit @links)
+}
+
+inline fn link(edit before: Step, edit after: Step, edit links: List<Link>) {
+  before.is_linked = true
+  after.is_linked = true
+  links.push(Link { before: before.block, after: after.block })
+}
+
+inline fn have_same_paths(before: [Step], after: [Step]) -> Bool {
+  if before.size != after.size { return false }
+  for position, step in before {
+    if step.path != after[position].path { return false }
+  }
+
+  true
+}
+
+inline fn Side.part(self, span: Span) -> [Step] { @steps[span.start..span.end] }
+
+// Cuts the steps at the heads that were last found. Steps before the first head are in no round. A
+// round's signature is the sum of its steps'.
+inline fn Side.list_rounds(edit self, span: Span, folder: Folder) {
+  @make_room(span)
+
+  // It goes backward, and writes a round at every step, so that it doesn't have to branch.
+  var count = 0, end = span.end, signature: u32 = 0
+  for position in reverse span.start..span.end {
+    step = @steps[position]
+    signature +%= step.signature
+    @keys[count] = Key { path: step.path, signature }
+    @spans[count] = Span { start: position, end }
+    is_head = folder.is_head(step.path)
+    count += Int(is_head)
+    signature *= u32(not is_head)
+    end -= (end - position) * u32(is_head)
+  }
+
+  @keep(count)
+  @keys.reverse()
+  @spans.reverse()
+}
+
+inline fn Side.list_leftovers(edit self, span: Span) {
+  @make_room(span)
+  var count = 0
+  for position in span.start..span.end {
+    step = @steps[position]
+    @keys[count] = Key { path: step.path, signature: step.signature }
+    @spans[count] = Span { start: position, end: position + 1 }
+    count += Int(not step.is_linked)
+  }
+
+  @keep(count)
+}
+
+inline fn Side.make_room(edit self, span: Span) {
+  @keys.grow_to(span.end - span.start, Key { path: 0, signature: 0 })
+  @spans.grow_to(span.end - span.start, Span { start: 0, end: 0 })
+}
+
+inline fn Side.keep(edit self, count: Size) {
+  @keys.truncate(count)
+  @spans.truncate(count)
+}
