@@ -1,12 +1,13 @@
 // Short ways to write a trace in a test.
+import ./batch { Batch }
 import ./parse { Parser }
 import ./recorder { Recorder }
 import ./trace { Trace }
 
 pub fn parse_text(text: [u8]) -> Trace {
-  var parser = Parser.new(), recorder = Recorder.new()
-  parser.add_lines(text)
-  recorder.add(parser.take_batch(), 0) catch line { fail line.problem }
+  var parser = Parser.new(), recorder = Recorder.new(), events = Batch {}
+  parser.add_lines(text, edit events)
+  recorder.add(events, 0) catch line { fail line.problem }
   recorder.finish()
 }
 

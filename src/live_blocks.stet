@@ -3,7 +3,7 @@
 // It's a hash table whose buckets are a cache line each. Allocations and frees come in no pattern
 // that a processor could predict, so the usual case does both with the same instructions.
 import splitmix
-import ./parse { Event }
+import ./batch { Kind }
 import ./trace { BlockId, no_block }
 
 const slot_count = 5
@@ -27,41 +27,48 @@ inline fn Bucket.slots_with(self, key: u64) -> u8 {
 pub type LiveBlocks {
   buckets: List<Bucket> = List.filled(1, Bucket {}),
   count: Int = 0,
-  salt: u64,  // It's random, so that no trace can be made to crowd one bucket.
+  salt: u64,             // It's random, so that no trace can be made to crowd one bucket.
+  keys: List<u64> = [],  // Scratch space, as `ids` is.
+  ids: List<BlockId> = [],
 }
 
 pub fn LiveBlocks.new() -> LiveBlocks { LiveBlocks { salt: u64(Random.below(Int.max_value())) } }
 
 // Returns the block that each event allocates or frees, or no_block for a free where there's none.
 // New blocks are numbered from `first_id`. It stops short at an allocation whose address is in use.
-pub fn LiveBlocks.apply(edit self, events: [Event], first_id: BlockId) -> List<BlockId> {
-  while @count + events.size > max_blocks_per_bucket * @buckets.size { @grow() }
+pub simd fn LiveBlocks.apply(
+  edit self,
+  kinds: [Kind],
+  addresses: [u64],
+  first_id: BlockId,
+) -> edit [BlockId] {
+  while @count + kinds.size > max_blocks_per_bucket * @buckets.size { @grow() }
 
   // The mix is one to one, so equal keys mean equal addresses.
   salt = @salt
-  keys = events.map(event => splitmix.mix(event.address ^ salt))
-  var ids = List.filled(events.size, no_block)
-  (done, gain) = apply_keys(edit @buckets, events, keys, edit ids, first_id)
+  @keys.clear()
+  for address in addresses { @keys.push(splitmix.mix(address ^ salt)) }
+  @ids.grow_to(kinds.size, no_block)
+  (done, gain) = apply_keys(edit @buckets, kinds, @keys, edit @ids[..kinds.size], first_id)
   @count += gain
-  ids.truncate(done)
-  ids
+  @ids[..done]
 }
 
 // Returns how many events were done, and how many more blocks the table has.
 simd fn apply_keys(
   edit buckets: [Bucket],
-  events: [Event],
+  kinds: [Kind],
   keys: [u64],
   edit ids: [BlockId],
   first_id: BlockId,
 ) -> (Size, Int) {
-  require keys.size == events.size, ids.size == events.size
+  require keys.size == kinds.size, ids.size == kinds.size
 
-  var next_id = first_id, misses = 0, done = events.size
+  var next_id = first_id, misses = 0, done = kinds.size
   for at, key in keys {
     if at + lookahead < keys.size { buckets.prefetch(home(keys[at + lookahead], buckets.size)) }
 
-    is_alloc = events[at].is_alloc
+    is_alloc = kinds[at] & 1 == 1
     if_alloc = u32(0) -% u32(is_alloc)  // All ones or all zeros.
     edit bucket = buckets[home(key, buckets.size)]
     found = u32(bucket.slots_with(key))

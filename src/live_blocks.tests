@@ -3,12 +3,13 @@ import random
 test "agrees with a Map, in batches of any size" (seed: u32) {
   var rng = random.new(seed), live = LiveBlocks(), model = Map<u64, BlockId>(), next_id: BlockId = 0
   for _ in 0..200 {
-    var events = List<Event>(), expected = List<BlockId>()
+    var kinds = List<Kind>(), addresses = List<u64>(), expected = List<BlockId>()
     first_id = next_id
     for _ in 0..rng.below(12) {
       address = u64(rng.below(300)) << (8 * (seed % 7))
       is_alloc = rng.chance(if model.has(address) { 0.02 } else { 0.9 })
-      events.push(Event { address, line: 0, is_alloc })
+      kinds.push(if is_alloc { batch.alloc } else { 2 * u8(rng.below(2)) })
+      addresses.push(address)
       if is_alloc and model.has(address) { break }
 
       if is_alloc {
@@ -20,7 +21,7 @@ test "agrees with a Map, in batches of any size" (seed: u32) {
       }
     }
 
-    expect live.apply(events, first_id) == expected
+    expect live.apply(kinds, addresses, first_id) == expected
     expect live.count == model.size
   }
 }

@@ -1,6 +1,7 @@
 import random { Rng }
 import ./helpers { Step, parse_text, plain_peak, trace_text }
-import ./plain/parse as plain
+import ./jobs { job_traces }
+import ./plain/program as plain
 import ./trace { never_freed }
 
 test "reads each kind of line" {
@@ -101,44 +102,67 @@ fn any_line(edit rng: Rng) -> List<u8> {
 }
 
 // Returns the batch's events, with the sizes and names that they refer to.
-fn described(batch: Batch) -> Text {
-  allocations = batch.allocations.map(
-    each_one => (each_one.size, batch.new_paths[each_one.path], batch.new_threads[each_one.thread])
-  )
-  "{batch.events} {allocations} {batch.problem?.message else ""}"
+fn described(events: Batch) -> Text {
+  paths = events.paths.map(path => events.new_paths[path])
+  threads = events.threads.map(thread => events.new_threads[thread].map(byte => Int(byte)))
+  kinds = events.kinds.map(kind => Int(kind))
+  problem = events.problem?.message else ""
+  "{kinds} {events.addresses} {events.sizes} {paths} {threads} {events.skipped} {problem}"
 }
 
-test "a line means the same wherever it is, and what it means to the plain version" (seed: u32) {
+fn line_by_line(text: [u8]) -> Batch {
+  var parser = Parser.new(), events = Batch {}
+  for line in text.lines() {
+    parser.add_line(line, edit events) catch problem { return Batch { ..events, problem } }
+  }
+
+  events
+}
+
+fn plain_problem(text: [u8]) -> Text {
+  _ = plain.read_trace(text) catch line { return line.message }
+  ""
+}
+
+// Its lines are usual, and fill the margins.
+const padding = "free t 1\n".repeat(20)
+
+test "a line among usual ones means what it does alone, and is refused as it used to be" (
+  seed: u32,
+) {
   var rng = random.new(seed)
-  for _ in 0..50 {
-    line = any_line(edit rng)
-    var quick = Parser.new(), slow = Parser.new(), model = plain.Parser.new()
-    quick.add_lines(concat([line, "\n", "\n".repeat(200)]))
-    for part in concat([line, "\n"]).lines() {
-      slow.add_line(part) catch problem { slow.batch.problem = problem }
-      if slow.batch.problem is not none { break }
-      slow.batch.line_count += 1
-    }
-
-    expect described(quick.batch) == described(slow.batch)
-    var message = ""
-    for part in concat([line, "\n"]).lines() {
-      model.add_line(part) catch problem {
-        message = problem.message
-        break
-      }
-    }
-
-    expect (quick.batch.problem?.message else "") == message
-    expect quick.batch.new_paths == model.finish().paths
+  for _ in 0..30 {
+    text = concat([padding, any_line(edit rng), "\n", padding])
+    var parser = Parser.new(), events = Batch {}
+    parser.add_lines(text, edit events)
+    expect described(events) == described(line_by_line(text))
+    expect (events.problem?.message else "") == plain_problem(text)
   }
 }
 
+test "a job's lines mean what they do alone" (seed: u32) {
+  text = padding + job_traces(seed, 60).1.replace("a-thread-with-a-long-name-", "thread-") + padding
+  var parser = Parser.new(), events = Batch {}
+  parser.add_lines(text, edit events)
+  expect described(events) == described(line_by_line(text))
+}
+
+test "the scanner takes each usual form of line" {
+  line =
+    each("free t 0", "alloc\tt\t0xFF\t12345678\ta\r", "realloc t 0xffffffffffffffff 2 0 new (long)")
+  text = " ".repeat(margin_before) + "{line}\n".repeat(20) + " ".repeat(margin_after + 64)
+  var scanner = Scanner(), events = Batch {}
+  expect scanner.find_lines(text) == margin_before + 20 * (line.size + 1)
+  expect scanner.scan(text, edit events)
+  expect events.addresses == line_by_line(text).addresses
+    and events.sizes == line_by_line(text).sizes
+}
+
 test "lines are counted across windows, however short or long they are" {
-  size = each(0, 1, 20, 63, 64, window_bytes, 3 * window_bytes)
-  count = 3 * window_bytes / (size + 1) + 2
-  var parser = Parser.new()
-  parser.add_lines("{"#".repeat(size)}\n".repeat(count) + "free t 1\nwrong\n" + "\n".repeat(200))
-  expect parser.batch.events == [Event { address: 1, line: u32(count), is_alloc: false }]
-  expect parser.batch.line_count == count + 1 and parser.batch.problem == :unknown_event
+  line = each("", "#", "free t 0", "realloc t 0 0 1 a", "#".repeat(64), "#".repeat(3 * window_size))
+  count = 2 * window_size / (line.size + 1) + 2
+  var parser = Parser.new(), events = Batch {}
+  parser.add_lines("{line}\n".repeat(count) + "free t 1\nwrong\n" + padding, edit events)
+  expect events.addresses.last() == 1 and events.lines_before(events.kinds.size - 1) == count
+  expect events.lines_before(events.kinds.size) == count + 1 and events.problem == :unknown_event
 }

@@ -4,7 +4,8 @@
 // at recording the batches in order.
 import cores
 import io
-import ./parse { Batch, Parser }
+import ./batch { Batch }
+import ./parse { Parser }
 import ./recorder { Recorder }
 import ./trace { Trace }
 
@@ -12,7 +13,8 @@ const byte_order_mark = "\u{feff}"
 
 // Reads a pipe, or a file on just one core.
 pub fn read_stream(take input: io.Reader) -> Trace {
-  var parser = Parser.new(), recorder = Recorder.new(), wanted = byte_order_mark.size
+  var parser = Parser.new(), recorder = Recorder.new(), events = Batch {}
+  var wanted = byte_order_mark.size
   _ = input.fill(wanted)
   if input.buffered().starts_with(byte_order_mark) { input.skip(wanted) }
 
@@ -21,8 +23,9 @@ pub fn read_stream(take input: io.Reader) -> Trace {
     text = input.buffered()
     end = if is_last { text.size } else { whole_lines(text).size }
     wanted = 2 * (text.size - end) + 1  // Doubling keeps the work on a very long line linear.
-    parser.add_lines(text[..end])
-    recorder.add(parser.take_batch(), 0)
+    events.clear()
+    parser.add_lines(text[..end], edit events)
+    recorder.add(events, 0)
     if is_last { return recorder.finish() }
     input.skip(end)
   }
@@ -36,9 +39,9 @@ data Sizes { part: Size = 2 << 20, piece: Size = 128 << 10 }
 // What a core needs for a part. It's used again, since its parser has learned the call paths.
 type Worker { number: Size, parser: Parser = Parser.new(), buffer: List<u8> = [] }
 
-type Pool { idle: List<Worker> = [], count: Size = 0 }
+type Pool { idle: List<Worker> = [], count: Size = 0, spare_batches: List<Batch> = [] }
 
-locked port Workers = Pool { lend, give_back }
+locked port Workers = Pool { lend, give_back, spare_batch, recycle }
 
 fn Pool.lend(edit self) -> Worker {
   @idle.pop() else {
@@ -48,6 +51,10 @@ fn Pool.lend(edit self) -> Worker {
 }
 
 fn Pool.give_back(edit self, take worker: Worker) { @idle.push(worker) }
+
+fn Pool.spare_batch(edit self) -> Batch { @spare_batches.pop() else Batch {} }
+
+fn Pool.recycle(edit self, take events: Batch) { @spare_batches.push(events) }
 
 // Reads as much of a regular file as there is now.
 pub fn read_file(file: io.File) -> Trace { read_parts(file, file.size(), Sizes {}) }
@@ -70,12 +77,17 @@ fn read_parts(file: io.File, size: Size, sizes: Sizes) -> Trace {
         var worker = take job.1
         end = min(job.0 + sizes.part, size)
         start = if job.0 == first { first } else { worker.next_line(file, job.0 - 1, end, sizes) }
-        worker.parse_lines(file, size, start, end, sizes)
-        parsed = (worker.parser.take_batch(), worker.number)
+        var events = Workers.spare_batch()
+        events.clear()
+        worker.parse_lines(file, size, start, end, sizes, edit events)
+        parsed = (events, worker.number)
         Workers.give_back(worker)
         parsed
       },
-      (edit recorder, take parsed) => recorder.add(parsed.0, parsed.1),
+      (edit recorder, take parsed) => {
+        recorder.add(parsed.0, parsed.1)
+        Workers.recycle(take parsed.0)
+      },
     )
 
     recorder.finish()
@@ -83,7 +95,15 @@ fn read_parts(file: io.File, size: Size, sizes: Sizes) -> Trace {
 }
 
 // Parses the lines that begin in `start..end`, and reads on to the end of the last of them.
-fn Worker.parse_lines(edit self, file: io.File, size: Size, start: Size, end: Size, sizes: Sizes) {
+fn Worker.parse_lines(
+  edit self,
+  file: io.File,
+  size: Size,
+  start: Size,
+  end: Size,
+  sizes: Sizes,
+  edit into: Batch,
+) {
   var at = start, wanted = sizes.piece
   while at < end {
     count = min(min(wanted, end - at + wanted / 64), size - at)
@@ -99,7 +119,7 @@ fn Worker.parse_lines(edit self, file: io.File, size: Size, start: Size, end: Si
       whole_lines(text)
     }
 
-    @parser.add_lines(lines)
+    @parser.add_lines(lines, edit into)
     at += lines.size
     wanted = if lines.is_empty() { 2 * wanted } else { sizes.piece }
   }

@@ -1,6 +1,6 @@
 // Builds a trace from its batches of events, in order. No address gets past this module.
+import ./batch { Batch, Problem }
 import ./live_blocks { LiveBlocks }
-import ./parse { Batch, Event, Problem }
 import ./sites { Sites }
 import ./trace { BlockId, PathId, Point, ThreadId, Trace, never_freed, no_block }
 
@@ -34,88 +34,93 @@ pub fn Recorder.finish(take self) -> Trace {
 
 // Adds the trace's next batch, given the number of the parser that made it. Fails with the first
 // line that's wrong in any way.
-pub fn Recorder.add(edit self, batch: Batch, parser: Size) {
+pub fn Recorder.add(edit self, events: Batch, parser: Size) {
   first_id = BlockId(@trace.block_count())
   room = Int(no_block) - 1 - first_id
-  events = events_within(batch, room)
-  ids = @live.apply(events, first_id)
-  @add_blocks(batch, min(batch.allocations.size, room), parser)
-  @follow_use(events[..ids.size], ids, first_id)
-  if ids.size < events.size { fail @bad_line(events[ids.size].line, :address_in_use) }
-  if events.size < batch.events.size {
-    fail @bad_line(batch.events[events.size].line, :too_many_blocks)
+  count = events_within(events, room)
+  @add_blocks(events, min(events.sizes.size, room), parser)
+  ids = @live.apply(events.kinds[..count], events.addresses[..count], first_id)
+  done = follow_use(edit @trace, edit @bytes_in_use, events, ids, first_id)
+  problem: Problem? = if done < ids.size {
+    :too_many_bytes
+  } else if done < count {
+    :address_in_use
+  } else if done < events.kinds.size {
+    :too_many_blocks
+  } else {
+    events.problem
   }
 
-  if batch.problem is some(problem) { fail @bad_line(batch.line_count, problem) }
-  @line_count += batch.line_count
+  @line_count += events.lines_before(done)
+  if problem is some(found) { fail BadLine { number: @line_count + 1, problem: found } }
 }
 
-fn Recorder.bad_line(self, line_in_batch: u32, problem: Problem) -> BadLine {
-  BadLine { number: @line_count + line_in_batch + 1, problem }
-}
-
-// Returns as many events as there's room for the blocks of.
-fn events_within(batch: Batch, room: Int) -> [Event] {
-  if batch.allocations.size <= room { return batch.events }
+// Returns how many events there's room for the blocks of.
+fn events_within(events: Batch, room: Int) -> Size {
+  if events.sizes.size <= room { return events.kinds.size }
 
   var blocks = 0
-  for at, event in batch.events {
-    blocks += Int(event.is_alloc)
-    if blocks > room { return batch.events[..at] }
+  for at, kind in events.kinds {
+    blocks += Int(kind == batch.alloc)
+    if blocks > room { return at }
   }
 
-  batch.events
+  events.kinds.size
 }
 
-fn Recorder.add_blocks(edit self, batch: Batch, count: Size, parser: Size) {
+simd fn Recorder.add_blocks(edit self, events: Batch, count: Size, parser: Size) {
   @glossaries.grow_to(parser + 1, Glossary {})
   edit glossary = @glossaries[parser]
-  for path in batch.new_paths {
+  for path in events.new_paths {
     glossary.paths.push(@path_ids.get_or_insert(path, PathId(@path_ids.size)))
   }
 
-  for name in batch.new_threads {
+  for name in events.new_threads {
     glossary.threads.push(@thread_ids.get_or_insert(name, ThreadId(@thread_ids.size)))
   }
 
-  allocations = batch.allocations[..count]
   first_id = @trace.block_count()
   @trace.freed.grow_by(count, 0)  // follow_use sets these.
-  @trace.sizes.extend_by(count, index => allocations[index].size)
+  @trace.sizes.extend_by(count, index => events.sizes[index])
   @trace.site_ids.extend_by(count, index => {
-    path = glossary.paths[allocations[index].path]
-    @sites.add(BlockId(first_id + index), path, glossary.threads[allocations[index].thread])
+    path = glossary.paths[events.paths[index]]
+    @sites.add(BlockId(first_id + index), path, glossary.threads[events.threads[index]])
   })
 }
 
-// Notes when each block is freed, and when the most bytes are in use.
-fn Recorder.follow_use(edit self, events: [Event], ids: [BlockId], first_id: BlockId) {
-  require events.size == ids.size
-
-  var now: Point = first_id, in_use = @bytes_in_use
+// Notes when each block is freed, and when the most bytes are in use. Returns how many events it
+// followed, which is fewer than the ids if there came to be too many bytes.
+simd fn follow_use(
+  edit trace: Trace,
+  edit bytes_in_use: Int,
+  events: Batch,
+  ids: [BlockId],
+  first_id: BlockId,
+) -> Size {
+  kinds = events.kinds[..ids.size]
+  var now: Point = first_id, in_use = bytes_in_use
   for at, id in ids {
     if at + lookahead < ids.size {
-      @trace.freed.prefetch(ids[at + lookahead])
-      @trace.sizes.narrow.prefetch(ids[at + lookahead])
+      trace.freed.prefetch(ids[at + lookahead])
+      trace.sizes.narrow.prefetch(ids[at + lookahead])
     }
 
-    event = events[at]
     if id == no_block {
       // A recording that starts late sees the frees of older blocks. Freeing null does nothing.
-      if event.address != 0 { @trace.unknown_frees += 1 }
+      if events.addresses[at] != 0 { trace.unknown_frees += 1 }
       continue
     }
 
-    // A branch on the kind of event would often be mispredicted.
-    now += u32(event.is_alloc)
-    @trace.freed[id] = now | (never_freed * u32(event.is_alloc))
-    change = @trace.size(id) * (2 * Int(event.is_alloc) - 1)
-    in_use = in_use.checked_add(change) else fail @bad_line(event.line, :too_many_bytes)
-    if in_use > @trace.peak_bytes {
-      @trace.peak_bytes = in_use
-      @trace.peak = now
+    allocations = u32(kinds[at] & 1)
+    now += allocations
+    trace.freed[id] = now | (never_freed * allocations)
+    in_use = in_use.checked_add(trace.size(id) * (2 * Int(allocations) - 1)) else return at
+    if in_use > trace.peak_bytes {
+      trace.peak_bytes = in_use
+      trace.peak = now
     }
   }
 
-  @bytes_in_use = in_use
+  bytes_in_use = in_use
+  ids.size
 }

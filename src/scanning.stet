@@ -1,19 +1,116 @@
-// Finds lines, words and numbers many bytes at a time, without branching on what they hold.
+// Reads a window of lines that are all in the usual form, in several passes. Each pass does one
+// thing to every line without branching on what it holds, and most are vectorized.
+//
+// A usual line is an event, with one blank between its words. Its call path starts in its first 64
+// bytes, its addresses have at most 16 digits, and its size has at most 8.
+import hint
 import masks
+import ./batch { Batch, Kind }
 
-// Notes where each newline is, and returns how many there are. Any bytes after the last whole 64
-// are left out. `positions` needs a few spare items, which are overwritten.
-pub simd fn find_newlines(text: [u8], edit positions: [u16]) -> Size {
-  require text.size < 1 << 15, positions.size >= text.size + 3
+// This much text stays in the nearest cache from one pass to the next.
+pub const window_size = 16 << 10
 
-  var count: Size = 0, at: Size = 0
-  while at + 64 <= text.size {
-    var newlines = masks.bitmask_x64(k => text[at + k] == '\n')
+// Loads go this far before a line's start, and after it.
+pub const margin_before = 16
+pub const margin_after = 96
+
+// A position in a window and its margins.
+pub data Span { start: u16 = 0, end: u16 = 0 }
+
+// An allocating line, as far as the first pass read it.
+data Rest {
+  blanks: u64 = 0,
+  line: Span = Span {},
+  event: u16 = 0,
+  thread_start: u8 = 0,
+  thread_end: u8 = 0,
+}
+
+// "free t 0" and its newline.
+const max_lines = window_size / 9
+const max_events = 2 * max_lines
+
+pub type Scanner {
+  newlines: List<u16> = List.filled(window_size + 4, 0),
+  line_count: Size = 0,
+  rests: List<Rest> = List.filled(max_lines, Rest {}),
+  kinds: List<Kind> = List.filled(max_events, 0),
+  hex_digits: List<u8> = List.filled(16 * max_events, 0),  // Each address's, padded with zeros.
+  address_bytes: List<u8> = List.filled(8 * max_events, 0),
+  size_digits: List<u64> = List.filled(max_lines, 0),
+
+  // For each allocation that `scan` found.
+  pub readonly paths: List<Span> = [],
+  pub readonly threads: List<Span> = [],
+}
+
+pub fn Scanner.new() -> Scanner { Scanner {} }
+
+// Finds the whole lines in a window, which `text` has with its margins. Returns where they end.
+pub fn Scanner.find_lines(edit self, text: [u8]) -> Size {
+  @line_count = find_newlines(text[..text.size - margin_after], edit @newlines)
+  if @line_count == 0 { margin_before } else { @newlines[@line_count - 1] + 1 }
+}
+
+// Adds those lines' events and sizes to the batch. If any isn't usual, it returns false instead.
+pub fn Scanner.scan(edit self, text: [u8], edit into: Batch) -> Bool {
+  if @line_count > max_lines { return false }
+
+  (events, allocations) = try_starts(
+    text,
+    @newlines[..@line_count],
+    edit @kinds,
+    edit @hex_digits,
+    edit @rests,
+  ) else return false
+  @paths.grow_to(allocations, Span {})
+  @paths.truncate(allocations)
+  @threads.grow_to(allocations, Span {})
+  @threads.truncate(allocations)
+  edit sizes = @size_digits[..allocations]
+  is_usual = read_rests(
+    text,
+    @rests[..allocations],
+    edit @hex_digits,
+    edit sizes,
+    edit @paths,
+    edit @threads,
+  )
+    and convert_hex(edit @hex_digits[..16 * events], edit @address_bytes[..8 * events])
+    and convert_decimal(edit sizes)
+  if is_usual {
+    append(@kinds[..events], @address_bytes[..8 * events], sizes, edit into)
+  }
+
+  is_usual
+}
+
+// Looks from the end of the first margin, and leaves out any bytes after the last whole 64.
+simd fn find_newlines(text: [u8], edit positions: [u16]) -> Size {
+  require margin_before <= text.size <= margin_before + window_size
+
+  hint.no_inline()
+
+  // Most blocks are all call path, so it first lists those that have a newline.
+  var found = [u64(0); window_size / 64 + 1]
+  var starts = [u16(0); window_size / 64 + 1]
+  var block_count = 0
+  for block in 0..(text.size - margin_before) / 64 {
+    start = margin_before + 64 * block
+    newlines = masks.bitmask_x64(k => text[start + k] == '\n')
+    found[block_count] = newlines
+    starts[block_count] = u16(start)
+    block_count += Int(newlines != 0)
+  }
+
+  var count: Size = 0
+  for block in 0..block_count {
+    var newlines = found[block]
     end = count + newlines.count_ones()
     loop {
       edit next = positions[count..count + 3]
       for k in 0..3 {
-        next[k] = u16(at + masks.first_set_bit(newlines))
+        next[k] = starts[block] +% u16(masks.first_set_bit(newlines))
         newlines = masks.clear_first_set_bit(newlines)
       }
 
@@ -22,97 +119,184 @@ pub simd fn find_newlines(text: [u8], edit positions: [u16]) -> Size {
     }
 
     count = end
-    at += 64
   }
 
   count
 }
 
-// A number's digits are loaded 16 at a time, so a Head needs this much text from a line's start.
-pub const head_margin = 96
+// These are indexed by the size of a line's first word. No word is as large as the spare keywords.
+const keywords: [u64; 8] = [
+  1 << 63,
+  1 << 63,
+  1 << 63,
+  1 << 63,
+  word("free"),
+  word("alloc"),
+  1 << 63,
+  word("realloc"),
+]
+
+const first_kinds: [Kind; 8] = [0, 0, 0, 0, batch.free, batch.alloc, 0, batch.release]
+const event_counts: [u8; 8] = [0, 0, 0, 0, 1, 1, 0, 2]
+
+fn word(text: Str) -> u64 { text.bytes.load_le64_padded() }
+
+// A line's start, with its margins.
+inline fn head_of(text: [u8], start: u16) -> [u8] {
+  text[start - margin_before..Int(start) + margin_after]
+}
+
+// Reads each line as far as its first address. Returns the numbers of events and allocations.
+simd fn try_starts(
+  text: [u8],
+  newlines: [u16],
+  edit kinds: [Kind],
+  edit digits: [u8],
+  edit rests: [Rest],
+) -> (Size, Size)? {
+  hint.no_inline()
+  var start: u16 = margin_before, event = 0, allocation = 0
+  for newline in newlines {
+    head = head_of(text, start)
+    end = newline - u16(text[newline - 1] == '\r')
+    size = Int(end) - start
+    var blanks = masks.bitmask_x64(k => head[margin_before + k] == ' ')
+      | masks.bitmask_x64(k => head[margin_before + k] == '\t')
+    word_size = pop(edit blanks)
+    thread_end = pop(edit blanks)
+    address_end = min(masks.first_set_bit(blanks), size)
+    if word_size > 7 or thread_end == word_size + 1 or address_end == 64 { return none }
+
+    is_free = word_size == 4
+    first_word = head.load_le64(margin_before) & ((u64(1) << (8 * word_size)) - 1)
+    if first_word != keywords[word_size] or is_free != (address_end == size) { return none }
+    if not copy_digits(head, thread_end, address_end, edit digits[16 * event..16 * event + 16]) {
+      return none
+    }
+
+    edit next_kinds = kinds[event..event + 2]
+    next_kinds[0] = first_kinds[word_size]
+    next_kinds[1] = batch.alloc
+    rests[allocation] = Rest {
+      blanks,
+      line: Span { start, end },
+      event: u16.wrap(event),
+      thread_start: u8(word_size + 1),
+      thread_end: u8(thread_end),
+    }
+
+    event += event_counts[word_size]
+    allocation += Int(not is_free)
+    start = newline +% 1
+  }
+
+  (event, allocation)
+}
 
 type Column = Int where 0 <= it <= 64
 
-// A cursor over the words in a line's first 64 bytes. Each mask has a bit for each of those bytes.
-pub type Head {
-  bytes: [u8],
-  starts: u64,  // Of the words that are left.
-  ends: u64,
-  not_hex: u64,
-  not_decimal: u64,
-  // Whether each word so far was all there, and each number was short and well formed. If not, what
-  // the methods returned means nothing.
-  pub readonly is_usual: Bool = true,
-} where bytes.size == head_margin
+// Removes the first blank, and returns where it is, or 64 if there's none.
+inline fn pop(edit blanks: u64) -> Column {
+  first = masks.first_set_bit(blanks)
+  blanks = masks.clear_first_set_bit(blanks)
+  first
+}
 
-pub inline fn Head.new(bytes: [u8], line_size: Size) -> Head {
-  require bytes.size == head_margin
+// Copies the word between two blanks without its 0x, if that leaves 1 to 16 bytes.
+inline fn copy_digits(head: [u8], before: Column, end: Int, edit digits: [u8]) -> Bool {
+  require head.size == margin_before + margin_after, digits.size == 16
 
-  in_line = if line_size < 64 { (u64(1) << line_size) - 1 } else { u64.max_value() }
-  blanks = masks.bitmask_x64(k => bytes[k] == ' ') | masks.bitmask_x64(k => bytes[k] == '\t')
-  in_word = in_line & ~blanks
-  digits = masks.bitmask_x64(k => bytes[k] -% '0' < 10)
-  letters = masks.bitmask_x64(k => (bytes[k] | 0x20) -% 'a' < 6)
-  Head {
-    bytes,
-    starts: in_word & ~(in_word <<% 1),
-    ends: ~in_word & (in_word <<% 1),
-    not_hex: ~(digits | letters),
-    not_decimal: ~digits,
+  has_prefix = head.load_le16(margin_before + before + 1) == word("0x")
+  count = end - before - 1 - 2 * Int(has_prefix)
+  if not (1 <= count <= 16) { return false }
+
+  padding = i8(16 - count)
+  var row = [u8(0); 16]
+  for k in 0..16 { row[k] = head[end + k] }
+  for k in 0..16 {
+    row[k] = if i8(k) < padding { '0' } else { row[k] }
   }
+
+  for k in 0..16 { digits[k] = row[k] }
+  true
 }
 
-// Returns where the next word starts, or 64 if there's none.
-pub inline fn Head.next_start(self) -> Column { masks.first_set_bit(@starts) }
+const zero_digits: u64 = 0x3030_3030_3030_3030
 
-// Returns where the next word starts and ends.
-pub inline fn Head.word(edit self) -> (Column, Column) {
-  (start, end) = (masks.first_set_bit(@starts), masks.first_set_bit(@ends))
-  @is_usual &= @ends != 0
-  @starts = masks.clear_first_set_bit(@starts)
-  @ends = masks.clear_first_set_bit(@ends)
-  (start, end)
+simd fn read_rests(
+  text: [u8],
+  rests: [Rest],
+  edit digits: [u8],
+  edit sizes: [u64],
+  edit paths: [Span],
+  edit threads: [Span],
+) -> Bool {
+  require sizes.size == rests.size, paths.size == rests.size, threads.size == rests.size
+
+  hint.no_inline()
+
+  for index, rest in rests {
+    start = rest.line.start
+    head = head_of(text, start)
+    var blanks = rest.blanks, before_size = pop(edit blanks)
+    if rest.thread_start == "realloc ".size {
+      address_end = pop(edit blanks)
+      at = 16 * (Int(rest.event) + 1)
+      if not copy_digits(head, before_size, address_end, edit digits[at..at + 16]) { return false }
+      before_size = address_end
+    }
+
+    size_end = pop(edit blanks)
+    count = size_end - before_size - 1
+    path_start = start +% u16(size_end + 1)
+    if not (1 <= count <= 8) or size_end == 64 or path_start >= rest.line.end { return false }
+
+    // Turning the bytes before the size into zeros leaves 0 in a digit's place.
+    sizes[index] = (head.load_le64(margin_before + size_end - 8) ^ zero_digits)
+      & (u64.max_value() <<% (64 - 8 * count))
+    paths[index] = Span { start: path_start, end: rest.line.end }
+    threads[index] = Span { start: start +% rest.thread_start, end: start +% rest.thread_end }
+  }
+
+  true
 }
 
-// Returns the next word's bytes as a little-endian number, with its size in the top byte.
-pub inline fn Head.keyword(edit self) -> u64 {
-  (start, end) = @word()
-  size = (end - start) & 7
-  @is_usual &= size == end - start
-  (@bytes.load_le64(start) & ((u64(1) << (8 * size)) - 1)) | (u64(size) << 56)
+// Packs each two digits into a byte, and returns whether they were all digits.
+simd fn convert_hex(edit digits: [u8], edit bytes: [u8]) -> Bool {
+  require digits.size == 2 * bytes.size
+
+  hint.no_inline()
+
+  var worst: u8 = 0
+  for edit digit in digits {
+    decimal = digit -% '0'
+    letter = min((digit | 0x20) -% 'a', 6) + 10
+    digit = if decimal < 10 { decimal } else { letter }
+    worst |= digit
+  }
+
+  for index, edit byte in bytes { byte = (digits[2 * index] <<% 4) | digits[2 * index + 1] }
+  worst < 16
 }
 
-pub fn keyword(word: Str) -> u64 { word.bytes.load_le64_padded() | (u64(word.size) << 56) }
+// Turns each eight digits, one to a byte, into their number. Returns whether they were all digits.
+simd fn convert_decimal(edit numbers: [u64]) -> Bool {
+  hint.no_inline()
+  var faults: u64 = 0
+  for edit number in numbers {
+    faults |= number | (number +% 0x0606_0606_0606_0606)
+    pairs = ((number *% 10) +% (number >> 8)) & 0x00ff_00ff_00ff_00ff
+    fours = ((pairs *% 100) +% (pairs >> 16)) & 0x0000_ffff_0000_ffff
+    number = (fours & 0xffff) * 10_000 + (fours >> 32)
+  }
 
-// Reads up to 16 digits, which may follow a 0x.
-pub inline fn Head.hex(edit self) -> u64 {
-  (word_start, end) = @word()
-  start = word_start + 2 * Int(@bytes.load_be16(word_start) == 0x3078)
-  count = end - start
-  @is_usual &= (count >= 1) & (count <= 16) & (run_length(@not_hex, start) >= count)
-  digits = (eight_hex(@bytes.load_be64(start)) << 32) | eight_hex(@bytes.load_be64(start + 8))
-  digits >> ((64 - 4 * count) & 63)
+  faults & 0xf0f0_f0f0_f0f0_f0f0 == 0
 }
 
-// Reads up to 8 digits.
-pub inline fn Head.decimal(edit self) -> u32 {
-  (start, end) = @word()
-  count = end - start
-  @is_usual &= (count <= 8) & (run_length(@not_decimal, start) >= count)
-  digits = (@bytes.load_le64(start) <<% ((64 - 8 * count) & 63)) & 0x0f0f_0f0f_0f0f_0f0f
-  pairs = ((digits *% (10 * 0x100 + 1)) >> 8) & 0x00ff_00ff_00ff_00ff
-  fours = ((pairs *% (100 * 0x1_0000 + 1)) >> 16) & 0x0000_ffff_0000_ffff
-  u32((fours *% (10_000 * 0x1_0000_0000 + 1)) >> 32)
-}
+simd fn append(kinds: [Kind], address_bytes: [u8], sizes: [u64], edit into: Batch) {
+  require address_bytes.size == 8 * kinds.size
 
-// A start of 64 or more only comes with a word that's already been found unusual.
-inline fn run_length(stops: u64, start: Size) -> Int { (stops >> (start & 63)).trailing_zeros() }
-
-// A byte that isn't a digit spoils only its own place.
-inline fn eight_hex(text: u64) -> u64 {
-  letters = (text >> 6) & 0x0101_0101_0101_0101
-  digits = ((text & 0x0f0f_0f0f_0f0f_0f0f) + 9 * letters) & 0x0f0f_0f0f_0f0f_0f0f
-  pairs = (digits | (digits >> 4)) & 0x00ff_00ff_00ff_00ff
-  fours = (pairs | (pairs >> 8)) & 0x0000_ffff_0000_ffff
-  (fours | (fours >> 16)) & 0xffff_ffff
+  into.kinds.extend(kinds)
+  for index in 0..kinds.size { into.addresses.push(address_bytes.load_be64(8 * index)) }
+  for size in sizes { into.sizes.push(u32.wrap(size)) }
 }
