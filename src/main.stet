@@ -6,9 +6,10 @@ import cores
 import io
 import system
 import ./align { align }
-import ./reading
+import ./reading { Source }
 import ./recorder { BadLine }
 import ./report { report }
+import ./schedule { Fault }
 import ./trace { Trace }
 
 // Explains why one build's memory use peaks higher or lower than another's.
@@ -22,31 +23,38 @@ Options is cli.Cli { before as "BEFORE", after as "AFTER", top as "-n --top N" }
 
 data Failure { exit_code: u8, message: Text }
 
-// A regular file can keep every core busy. A pipe can't, so then the two are read side by side.
 fn read_traces(files: [cli.File]) -> List<Trace> {
-  if files.all(is_regular) {
-    files.map(file => named(file, () => reading.read_file(io.open(file.path()))))
-  } else {
-    cores.map(files, file => named(file, () => reading.read_stream(io.reader(file.path()))))
+  sources = files.filter_map(open_regular)
+  if sources.size == files.size {
+    return reading.read_files(sources) catch bad { fail failure(files[bad.index], bad.fault) }
+  }
+
+  cores.map(files, file => reading.read_stream(io.reader(file.path())) catch e {
+    fail match e {
+      BadLine(line) => failure(file, :bad_line(line))
+      io.Error(error) => failure(file, :unreadable(error))
+    }
+  })
+}
+
+// Returns none for what has to be read in order, such as a pipe, or a file in /proc that claims to
+// be empty. If the file can't be opened, that's left for its reading in order to report.
+fn open_regular(file: cli.File) -> Source? {
+  {
+    stat = try io.stat(file.path())
+    if stat.kind is :file and stat.size > 0 { Source(io.open(file.path())) } else { none }
+  } catch _ {
+    none
   }
 }
 
-// What's wrong with a file is left for its reading to report. Those in /proc claim to be empty.
-fn is_regular(file: cli.File) -> Bool {
-  stat = io.stat(file.path()) catch _ { return false }
-  stat is some(found) and found.kind is :file and found.size > 0
-}
-
-// Says which file a failure is about.
-fn named(file: cli.File, read: fn() -> Trace fails BadLine | io.Error) -> Trace {
-  read() catch e {
-    fail match e {
-      BadLine(line) => Failure {
-        exit_code: 1,
-        message: "{file}:{line.number}: {line.problem.message}",
-      }
-      io.Error(error) => Failure { exit_code: 2, message: error.unquoted() }
+fn failure(file: cli.File, fault: Fault) -> Failure {
+  match fault {
+    :bad_line(line) => Failure {
+      exit_code: 1,
+      message: "{file}:{line.number}: {line.problem.message}",
     }
+    :unreadable(error) => Failure { exit_code: 2, message: error.unquoted() }
   }
 }
 

@@ -1,12 +1,11 @@
-// Reads a trace from a file or a pipe.
-//
-// A file is cut into parts. Each core reads and parses a part at a time, and the cores take turns
-// at recording the batches in order.
+// Reads traces from pipes, or from regular files on all cores.
 import cores
 import io
+import tasks
 import ./batch { Batch }
 import ./parse { Parser }
 import ./recorder { Recorder }
+import ./schedule { Fault, Jobs, Part, Run, Schedule }
 import ./trace { Trace }
 
 const byte_order_mark = "\u{feff}"
@@ -34,116 +33,136 @@ pub fn read_stream(take input: io.Reader) -> Trace {
 fn whole_lines(text: [u8]) -> [u8] { text[..(text.find_last('\n') else -1) + 1] }
 
 // A part is one core's job, and is read in pieces that stay in that core's cache.
-data Sizes { part: Size = 2 << 20, piece: Size = 128 << 10 }
+data Sizes { part: Size = 1 << 20, piece: Size = 128 << 10 }
 
-// What a core needs for a part. It's used again, since its parser has learned the call paths.
-type Worker { number: Size, parser: Parser = Parser.new(), buffer: List<u8> = [] }
+// A regular file, whose text is in `start..end`.
+pub type Source { file: io.File, start: Size, end: Size }
 
-type Pool { idle: List<Worker> = [], count: Size = 0, spare_batches: List<Batch> = [] }
-
-locked port Workers = Pool { lend, give_back, spare_batch, recycle }
-
-fn Pool.lend(edit self) -> Worker {
-  @idle.pop() else {
-    @count += 1
-    return Worker { number: @count - 1 }
+// Takes in as much of the file as there is now.
+pub fn Source.new(take file: io.File) -> Source {
+  end = file.size()
+  first_bytes = file.read_exact(0, min(end, byte_order_mark.size)) else fail file.error(:busy)
+  Source {
+    file,
+    start: if first_bytes == byte_order_mark.bytes { first_bytes.size } else { 0 },
+    end,
   }
 }
 
-fn Pool.give_back(edit self, take worker: Worker) { @idle.push(worker) }
+// What's wrong with the first file that has a fault.
+pub data BadFile { index: Size, fault: Fault }
 
-fn Pool.spare_batch(edit self) -> Batch { @spare_batches.pop() else Batch {} }
+pub fn read_files(sources: [Source]) -> List<Trace> {
+  sizes = Sizes {}
+  read_parts(sources, min(cores.count(), sources.sum(source => source.end) / sizes.part + 1), sizes)
+}
 
-fn Pool.recycle(edit self, take events: Batch) { @spare_batches.push(events) }
-
-// Reads as much of a regular file as there is now.
-pub fn read_file(file: io.File) -> Trace { read_parts(file, file.size(), Sizes {}) }
-
-fn read_parts(file: io.File, size: Size, sizes: Sizes) -> Trace {
-  first = text_start(file, size)
-  with Workers = Pool {} {
-    (recorder, _) = cores.fold_stream(
-      first,
-      (edit next_start) => {
-        if next_start >= size { return none }
-
-        // Workers are lent in the order of the parts, so each one's batches stay in order too.
-        start = replace(edit next_start, next_start + sizes.part)
-        (start, Workers.lend())
-      },
-      :in_order,
-      Recorder.new(),
-      (take job) => {
-        var worker = take job.1
-        end = min(job.0 + sizes.part, size)
-        start = if job.0 == first { first } else { worker.next_line(file, job.0 - 1, end, sizes) }
-        var events = Workers.spare_batch()
-        events.clear()
-        worker.parse_lines(file, size, start, end, sizes, edit events)
-        parsed = (events, worker.number)
-        Workers.give_back(worker)
-        parsed
-      },
-      (edit recorder, take parsed) => {
-        recorder.add(parsed.0, parsed.1)
-        Workers.recycle(take parsed.0)
-      },
-    )
-
-    recorder.finish()
+fn read_parts(sources: [Source], core_count: Size, sizes: Sizes) -> List<Trace> {
+  part_counts: List<Size> =
+    sources.map(source => max((source.end - source.start).ceil_div(sizes.part), 1))
+  with Jobs = Schedule(part_counts, core_count) {
+    cores.each(core_count, core => work(sources, core, sizes))
+    List.filled_by(sources.size, index => match Jobs.take_outcome(index) {
+      :finished(trace) => trace
+      :failed(fault) => fail BadFile { index, fault }
+      :pending => panic("a file is only given up after an earlier one has failed")
+    })
   }
 }
 
-// Parses the lines that begin in `start..end`, and reads on to the end of the last of them.
-fn Worker.parse_lines(
-  edit self,
-  file: io.File,
-  size: Size,
-  start: Size,
-  end: Size,
+fn work(sources: [Source], core: Size, sizes: Sizes) {
+  var parsers = List.filled_by(sources.size, _ => Parser.new()), buffer = List<u8>()
+  loop {
+    match Jobs.next_job(core) {
+      :parse(job) => {
+        var part = job
+        part.events.clear()
+        sources[part.file].parse_part(
+          part.number,
+          sizes,
+          edit parsers[part.file],
+          edit buffer,
+          edit part.events,
+        ) catch e {
+          part.error = e
+        }
+
+        Jobs.add_part(part)
+      }
+      :record(run) => record(run)
+      :wait => { _ = tasks.sleep(100us) }
+      :stop => return
+    }
+  }
+}
+
+fn record(take run: Run) {
+  for part in run.parts {
+    run.recorder.add(part.events, part.core) catch line {
+      Jobs.end(run.file, :failed(:bad_line(line)))
+      return
+    }
+
+    if part.error is some(error) {
+      Jobs.end(run.file, :failed(:unreadable(error)))
+      return
+    }
+  }
+
+  if run.is_last {
+    Jobs.end(run.file, :finished((take run.recorder).finish()))
+  } else {
+    Jobs.return_run(run)
+  }
+}
+
+// Parses the lines that begin in a part, and reads on to the end of the last of them.
+fn Source.parse_part(
+  self,
+  number: Size,
   sizes: Sizes,
+  edit parser: Parser,
+  edit buffer: List<u8>,
   edit into: Batch,
 ) {
-  var at = start, wanted = sizes.piece
+  start = @start + number * sizes.part
+  end = min(start + sizes.part, @end)
+  var at = if number == 0 { start } else { @next_line(start - 1, end, sizes, edit buffer) }
+  var wanted = sizes.piece
   while at < end {
-    count = min(min(wanted, end - at + wanted / 64), size - at)
-    @read(file, at, count)
-    text = @buffer[..count]
+    count = min(min(wanted, end - at + wanted / 64), @end - at)
+    @read(at, count, edit buffer)
+    text = buffer[..count]
     lines = if at + count < end {
       whole_lines(text)
     } else if text[end - at - 1..].find('\n') is some(extra) {
       text[..end - at + extra]
-    } else if at + count == size {
+    } else if at + count == @end {
       text
     } else {
       whole_lines(text)
     }
 
-    @parser.add_lines(lines, edit into)
+    parser.add_lines(lines, edit into)
     at += lines.size
     wanted = if lines.is_empty() { 2 * wanted } else { sizes.piece }
   }
 }
 
-fn text_start(file: io.File, size: Size) -> Size {
-  first_bytes = file.read_exact(0, min(size, byte_order_mark.size)) else fail file.error(:busy)
-  if first_bytes == byte_order_mark.bytes { first_bytes.size } else { 0 }
-}
-
 // Returns the position after the first newline in `from..end`, or `end` if there's none.
-fn Worker.next_line(edit self, file: io.File, from: Size, end: Size, sizes: Sizes) -> Size {
+fn Source.next_line(self, from: Size, end: Size, sizes: Sizes, edit buffer: List<u8>) -> Size {
   step = sizes.piece.ceil_div(64)
   for at in from..end by step {
     count = min(step, end - at)
-    @read(file, at, count)
-    if @buffer[..count].find('\n') is some(newline) { return at + newline + 1 }
+    @read(at, count, edit buffer)
+    if buffer[..count].find('\n') is some(newline) { return at + newline + 1 }
   }
 
   end
 }
 
 // Fails as a Reader does if the file has become shorter.
-fn Worker.read(edit self, file: io.File, at: Size, count: Size) {
-  @buffer.grow_to(count, 0)
-  if file.read_at(at, edit @buffer[..count]) < count { fail file.error(:busy) }
+fn Source.read(self, at: Size, count: Size, edit buffer: List<u8>) {
+  buffer.grow_to(count, 0)
+  if @file.read_at(at, edit buffer[..count]) < count { fail @file.error(:busy) }
 }

@@ -2,15 +2,18 @@ import system { FakeDisk }
 import ./helpers { parse_text }
 import ./jobs { job_traces }
 import ./plain/program as plain
-import ./recorder { BadLine }
 
 with Fs, Disk, FileInfo, FileControl = FakeDisk.new()
 
 type Few = Int where 1 <= it <= 200
 
 fn read_in_parts(text: [u8], sizes: Sizes) -> Trace {
-  io.save("trace", text)
-  read_parts(io.open("trace"), text.size, sizes)
+  read_parts([source("trace", text)], 3, sizes)[0]
+}
+
+fn source(name: Str, text: [u8]) -> Source {
+  io.save("./{name}", text)
+  Source(io.open("./{name}"))
 }
 
 fn read_in_order(text: [u8]) -> Trace {
@@ -47,7 +50,10 @@ test "the first bad line is the plain version's" (seed: u32, part: Few, places: 
   }
 
   damaged = lines.join("\n")
-  _ = read_in_parts(damaged, Sizes { part: 5 * part, piece: 400 }) catch BadLine(line) {
+  _ = read_in_parts(damaged, Sizes {
+    part: 5 * part,
+    piece: 400,
+  }) catch BadFile { fault: :bad_line(line), .. } {
     expected = plain.BadLine { number: line.number, message: line.problem.message }
     _ = plain.read_trace(damaged) catch found {
       expect found == expected
@@ -59,16 +65,31 @@ test "the first bad line is the plain version's" (seed: u32, part: Few, places: 
 }
 
 test "a file that becomes shorter isn't taken for a whole trace" {
-  io.save("trace", "alloc t 1 8 a\n")
-  expect read_parts(io.open("trace"), 20, Sizes {}) fails io.Error { reason: :busy, .. }
+  sources = [Source { ..source("trace", "alloc t 1 8 a\n"), end: 20 }]
+  expect read_files(sources) fails BadFile {
+    fault: :unreadable(io.Error { reason: :busy, .. }),
+    ..,
+  }
 }
 
-test "cores that parse parts at the same time build the same trace" {
-  text = job_traces(3, 10).1
-  io.save("trace", text)
-  file = io.open("trace")
-  expected = parse_text(text)
+test "cores that read two files at the same time build the same traces" {
+  (before, after) = job_traces(3, 10)
+  sources = [source("old", before), source("new", after)]
+  expected = [parse_text(before), parse_text(after)].list()
   simulate(only: [], () => {
-    expect read_parts(file, text.size, Sizes { part: text.size / 12 + 1, piece: 500 }) == expected
+    expect read_parts(sources, 3, Sizes { part: after.size / 20 + 1, piece: 500 }) == expected
+  })
+}
+
+test "the first file's fault is the one that's reported, even if it's found later" {
+  good = "free t 1\n".repeat(30)
+  late = source("late", good + "wrong")
+  early = source("early", "wrong\n" + good)
+  sources = [source("good", good), late, early]
+  simulate(only: [], () => {
+    expect read_parts(sources, 3, Sizes { part: 10, piece: 10 }) fails BadFile {
+      index: 1,
+      fault: :bad_line(recorder.BadLine { number: 31, .. }),
+    }
   })
 }
