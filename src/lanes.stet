@@ -48,7 +48,7 @@ pub fn Lanes.new(trace: Trace, is_shared: [Bool]) -> Lanes {
 simd fn gaps(trace: Trace, lane_of_site: [u32], lane_count: Size) -> Packed<u8> {
   var result = Packed<u8>.new(), upcoming = List.filled(lane_count, BlockId(0))
   count = trace.block_count()
-  result.extend_by(count, index => {
+  result.extend_in_turn(count, index => {
     id = count - 1 - index
     max(replace(edit upcoming[lane_of_site[trace.site_ids.get(id)]], BlockId(id)) - id, 0)
   })

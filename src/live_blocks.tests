@@ -21,6 +21,7 @@ test "agrees with a Map, in batches of any size" (seed: u32) {
       }
     }
 
+    live.make_room(kinds.count(kind => kind == batch.alloc), rng.float())
     expect live.apply(kinds, addresses, first_id) == expected
     expect live.count == model.size
   }

@@ -22,7 +22,7 @@ pub u16 is Narrow {
   fn as_int(self) -> Int { self }
 }
 
-pub type Packed<T: Narrow + Plain> {
+pub type Packed<T: Narrow + Plain + Equal> {
   pub readonly narrow: List<T> = [],  // T's largest value stands for the next one in `wide`.
   wide: List<Int> = [],
   // For each group of items that has any, where they start in `wide`.
@@ -33,23 +33,33 @@ pub fn Packed.new() -> Packed<T> { Packed {} }
 
 pub fn Packed.size(self) -> Size { @narrow.size }
 
-pub fn Packed.reserve(edit self, more: Size) { @narrow.reserve_exact(more) }
-
 // Adds `value(0)` to `value(count - 1)`, none of which may be negative.
 pub inline fn Packed.extend_by(edit self, count: Size, value: fn(Int) -> Int) {
   start = @narrow.size
   @narrow.grow_by(count, T.from_int(0))
-  for index, edit item in @narrow[start..] {
-    number = value(index)
-    if number < T.largest() {
-      item = T.from_int(number)
-    } else {
-      hint.cold_path()
-      item = T.from_int(T.largest())
-      @wide_starts.grow_to((start + index) / group_size + 1, @wide.size)
-      @wide.push(number)
-    }
+  for index, edit item in @narrow[start..] { item = T.from_int(min(value(index), T.largest())) }
+  if not @narrow[start..].has(T.from_int(T.largest())) { return }
+
+  for index in 0..count {
+    if @narrow[start + index].as_int() == T.largest() { @push_wide(start + index, value(index)) }
   }
+}
+
+// The same, for a `value` that can only be called once for each index, in order.
+pub inline fn Packed.extend_in_turn(edit self, count: Size, value: fn(Int) -> Int) {
+  start = @narrow.size
+  @narrow.grow_by(count, T.from_int(0))
+  for index in 0..count {
+    number = value(index)
+    @narrow[start + index] = T.from_int(min(number, T.largest()))
+    if number >= T.largest() { @push_wide(start + index, number) }
+  }
+}
+
+fn Packed.push_wide(edit self, index: Size, number: Int) {
+  hint.no_inline()
+  @wide_starts.grow_to(index / group_size + 1, @wide.size)
+  @wide.push(number)
 }
 
 pub inline fn Packed.get(self, index: Int) -> Int {
@@ -74,7 +84,12 @@ test "gives back what was put in" (runs: List<(u8, u16)>, shift: u8) {
       254 + at % 2
     })
 
-    packed.extend_by(count, at => values[at])
+    if number % 2 == 0 {
+      packed.extend_by(count, at => values[at])
+    } else {
+      packed.extend_in_turn(count, at => values[at])
+    }
+
     model.extend(values)
   }
 

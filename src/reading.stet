@@ -52,9 +52,14 @@ pub fn Source.new(take file: io.File) -> Source {
 // What's wrong with the first file that has a fault.
 pub data BadFile { index: Size, fault: Fault }
 
+// For less text than this, huge pages would cost more than they save.
+const huge_page_bytes = 256 << 20
+
 pub fn read_files(sources: [Source]) -> List<Trace> {
   sizes = Sizes {}
-  read_parts(sources, min(cores.count(), sources.sum(source => source.end) / sizes.part + 1), sizes)
+  bytes = sources.sum(source => source.end)
+  if bytes > huge_page_bytes { cores.use_huge_pages() }
+  read_parts(sources, min(cores.count(), bytes / sizes.part + 1), sizes)
 }
 
 fn read_parts(sources: [Source], core_count: Size, sizes: Sizes) -> List<Trace> {
@@ -98,7 +103,7 @@ fn work(sources: [Source], core: Size, sizes: Sizes) {
 
 fn record(take run: Run) {
   for part in run.parts {
-    run.recorder.add(part.events, part.core) catch line {
+    run.recorder.add(part.events, part.core, part.progress) catch line {
       Jobs.end(run.file, :failed(:bad_line(line)))
       return
     }

@@ -20,6 +20,11 @@ pub type Recorder {
   thread_ids: Map<List<u8>, ThreadId> = Map(),
   path_ids: Map<Text, PathId> = Map(),
   glossaries: List<Glossary> = [],
+
+  // Scratch space, for one batch's blocks.
+  paths: List<PathId> = [],
+  threads: List<ThreadId> = [],
+  site_ids: List<u32> = [],
 }
 
 pub fn Recorder.new() -> Recorder { Recorder { live: LiveBlocks() } }
@@ -33,12 +38,13 @@ pub fn Recorder.finish(take self) -> Trace {
 }
 
 // Adds the trace's next batch, given the number of the parser that made it. Fails with the first
-// line that's wrong in any way.
-pub fn Recorder.add(edit self, events: Batch, parser: Size) {
+// line that's wrong in any way. `progress` is about how much of the trace this batch completes.
+pub fn Recorder.add(edit self, events: Batch, parser: Size, progress: F64 = 0.5) {
   first_id = BlockId(@trace.block_count())
   room = Int(no_block) - 1 - first_id
   count = events_within(events, room)
   @add_blocks(events, min(events.sizes.size, room), parser)
+  @live.make_room(events.sizes.size, progress)
   ids = @live.apply(events.kinds[..count], events.addresses[..count], first_id)
   done = follow_use(edit @trace, edit @bytes_in_use, events, ids, first_id)
   problem: Problem? = if done < ids.size {
@@ -79,13 +85,19 @@ simd fn Recorder.add_blocks(edit self, events: Batch, count: Size, parser: Size)
     glossary.threads.push(@thread_ids.get_or_insert(name, ThreadId(@thread_ids.size)))
   }
 
-  first_id = @trace.block_count()
+  @paths.clear()
+  for number in events.paths[..count] { @paths.push(glossary.paths[number]) }
+  @threads.clear()
+  for number in events.threads[..count] { @threads.push(glossary.threads[number]) }
+  @site_ids.grow_to(count, 0)
+  edit site_ids = @site_ids[..count]
+  @sites.make_room(@path_ids.size, @thread_ids.size)
+  @sites.add(BlockId(@trace.block_count()), @paths, @threads, edit site_ids)
+
+  sizes = events.sizes[..count]
+  @trace.site_ids.extend_by(count, index => site_ids[index])
+  @trace.sizes.extend_by(count, index => sizes[index])
   @trace.freed.grow_by(count, 0)  // follow_use sets these.
-  @trace.sizes.extend_by(count, index => events.sizes[index])
-  @trace.site_ids.extend_by(count, index => {
-    path = glossary.paths[events.paths[index]]
-    @sites.add(BlockId(first_id + index), path, glossary.threads[events.threads[index]])
-  })
 }
 
 // Notes when each block is freed, and when the most bytes are in use. Returns how many events it

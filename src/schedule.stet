@@ -15,7 +15,8 @@ pub type Fault = bad_line(BadLine) | unreadable(io.Error)
 pub data Part {
   file: Size,
   number: Size,
-  core: Size,  // The one that parses it.
+  progress: F64,  // How much of the file it completes.
+  core: Size,     // The one that parses it.
   events: Batch,
   error: io.Error? = none,
 }
@@ -84,7 +85,14 @@ fn Schedule.start_part(edit self, file: Size, core: Size) -> Job {
   edit queue = @queues[file]
   queue.parts.push_back(none)
   queue.started += 1
-  :parse(Part { file, number: queue.started - 1, core, events: @spare_batches.pop() else Batch {} })
+  progress = F64(queue.started) / F64(queue.part_count)
+  :parse(Part {
+    file,
+    number: queue.started - 1,
+    progress,
+    core,
+    events: @spare_batches.pop() else Batch {},
+  })
 }
 
 fn Schedule.lend_run(edit self, file: Size) -> Job {

@@ -2,30 +2,55 @@
 import hint
 import ./trace { BlockId, PathId, Site, ThreadId }
 
-const guess_bits = 16
+const max_grid_size = 1 << 20
+const unknown: u32 = 0xffff_ffff
 
 pub type Sites {
   pub readonly list: List<Site> = [],
   numbers: Map<(PathId, ThreadId), u32> = Map(),
-  guesses: List<u32> = List.filled(1 << guess_bits, 0),  // These save most lookups in the Map.
+
+  // This saves a lookup in the Map, for as many call paths as it has room for. Each has a row, with
+  // a column for each thread.
+  grid: List<u32> = [],
+  columns: Size = 1,
 }
 
 pub fn Sites.new() -> Sites { Sites {} }
 
-// Returns the position of the block's site in the list.
-pub inline fn Sites.add(edit self, id: BlockId, path: PathId, thread: ThreadId) -> u32 {
-  // A call path's threads are side by side.
-  slot = ((path *% 0x9e37_79b9) >> (32 - guess_bits)) ^ u16.wrap(thread)
-  var number = @guesses[slot]
-  if not (@list.get(number) is some(guess) and guess.path == path and guess.thread == thread) {
-    number = @look_up(id, path, thread)
-    @guesses[slot] = number
+// Call this before `add` is given a new call path or thread.
+pub fn Sites.make_room(edit self, path_count: Size, thread_count: Size) {
+  while @columns < thread_count {
+    @columns *= 2
+    @grid.clear()
   }
 
-  edit site = @list[number]
-  site.count += 1
-  site.last = id
-  number
+  @grid.grow_to(min(path_count * @columns, max_grid_size), unknown)
+}
+
+// Adds blocks that are numbered from `first_id`, and puts their sites' positions in `numbers`.
+pub simd fn Sites.add(
+  edit self,
+  first_id: BlockId,
+  paths: [PathId],
+  threads: [ThreadId],
+  edit numbers: [u32],
+) {
+  require paths.size == numbers.size, threads.size == numbers.size
+
+  // A rare site misses the cache in each loop. Short loops let the processor overlap those misses.
+  columns = u32(@columns)
+  for index, edit number in numbers {
+    cell = u64(paths[index]) * columns + threads[index]
+    number = if cell < @grid.size { @grid[Int(cell)] } else { unknown }
+  }
+
+  for index, edit number in numbers {
+    id = BlockId(first_id + index)
+    if number == unknown { number = @look_up(id, paths[index], threads[index]) }
+    edit site = @list[number]
+    site.count += 1
+    site.last = id
+  }
 }
 
 fn Sites.look_up(edit self, id: BlockId, path: PathId, thread: ThreadId) -> u32 {
@@ -35,12 +60,19 @@ fn Sites.look_up(edit self, id: BlockId, path: PathId, thread: ThreadId) -> u32 
     @list.push(Site { path, thread, count: 0, first: id, last: id })
   }
 
+  if edit @grid.get(path * @columns + thread) is some(cell) { cell = number }
   number
 }
 
-test "sites that share a guess stay apart" {
-  var sites = Sites()
-  threads: [ThreadId; 4] = [1, 1 + (1 << guess_bits), 1, 1]
-  expect List.filled_by(4, id => sites.add(BlockId(id), 7, threads[id])) == [0, 1, 0, 0]
-  expect sites.list[0] == Site { path: 7, thread: 1, count: 3, first: 0, last: 3 }
+test "a site is found again as the grid widens, and beyond its end" {
+  var sites = Sites(), id: BlockId = 0
+  for thread_count in [2, 2, 3, max_grid_size / 2, max_grid_size / 2] {
+    var numbers = [u32(9); 4]
+    sites.make_room(8, thread_count)
+    sites.add(id, [7, 0, 7, 7], [1, 1, 0, 1], edit numbers)
+    expect numbers == [0, 1, 2, 0]
+    id += 4
+  }
+
+  expect sites.list[0] == Site { path: 7, thread: 1, count: 10, first: 0, last: 19 }
 }
