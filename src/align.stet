@@ -5,16 +5,18 @@
 // call path and order, so a block's partner comes from the innermost pair of rounds that has one to
 // spare. A level takes a few passes over its steps, and no step is compared with all the others.
 //
-// This module does the outermost level, and rounds.stet the rest.
+// This module does the outermost rounds, rounds.stet does what's inside them, and leftovers.stet
+// the rest.
 import cores
 import parallel
 import ./landmarks { Landmarks }
 import ./lanes { Lane, Lanes }
+import ./leftovers { link_leftovers }
 import ./loops { Folder, Step }
-import ./matching { Matching }
-import ./pairing { Key, Pairer }
+import ./matching { Link, Matching }
+import ./pairing { Key }
 import ./regrowth { follow_regrown_blocks }
-import ./rounds { Link, RoundAligner }
+import ./rounds { RoundAligner }
 import ./trace { BlockId, PathId, Trace, no_block }
 
 // About how many blocks a core takes at a time.
@@ -33,7 +35,7 @@ pub fn align(take before: Trace, take after: Trace, part_size: Size = usual_part
   )
 
   matching = link_rounds(matching, old_lanes, new_lanes, landmarks, salt, part_size)
-  link_leftovers(edit matching, landmarks, salt, part_size)
+  matching = link_leftovers(matching, is_shared, landmarks, salt, part_size)
   follow_regrown_blocks(edit matching)
   matching
 }
@@ -80,6 +82,9 @@ data Route { trace: read Trace, lanes: read Lanes, lane: read Lane }
 // Orders lanes as loops.goes_first does lists of steps.
 fn goes_first(a: Route, b: Route) -> Bool {
   if a.lane.size != b.lane.size { return a.lane.size > b.lane.size }
+  if a.lane.outline.size == a.lane.size and b.lane.outline.size == b.lane.size {
+    return loops.goes_first(a.lane.outline, b.lane.outline)
+  }
 
   var in_a = a.lane.outline[0].block, in_b = b.lane.outline[0].block
   while in_a != no_block {
@@ -104,27 +109,18 @@ inline fn Folded.each_step(self, head: BlockId, visit: fn(BlockId, PathId)) {
   }
 }
 
-// Rounds or single blocks, in order, with the key of each.
-data Listing { blocks: List<BlockId> = [], keys: List<Key> = [] }
+// Rounds in the order that they began, with the key of each.
+data Rounds { heads: List<BlockId> = [], keys: List<Key> = [] }
 
-fn Listing.add(edit self, block: BlockId, key: Key) {
-  @blocks.push(block)
-  @keys.push(key)
-}
-
-// Lists each part of a trace's blocks on any core, and joins the listings.
-inline fn list_parts(
-  count: Size,
-  part_size: Size,
-  list: pure fn(BlockId, BlockId) -> Listing,
-) -> Listing {
+fn Folded.rounds(self, landmarks: Landmarks, part_size: Size) -> Rounds {
+  count = @trace.block_count()
   parts = parallel.filled_by(count.ceil_div(part_size), part => {
-    list(BlockId(part * part_size), BlockId(min((part + 1) * part_size, count)))
+    @rounds_in(BlockId(part * part_size), BlockId(min((part + 1) * part_size, count)), landmarks)
   })
 
-  var all = Listing {}
+  var all = Rounds {}
   for part in parts {
-    all.blocks.extend(part.blocks)
+    all.heads.extend(part.heads)
     all.keys.extend(part.keys)
   }
 
@@ -132,48 +128,23 @@ inline fn list_parts(
 }
 
 // Lists the heads in `from..to`. A round's signature is the sum of its steps'.
-simd fn Folded.rounds_in(self, from: BlockId, to: BlockId, landmarks: Landmarks) -> Listing {
-  var rounds = Listing {}
+simd fn Folded.rounds_in(self, from: BlockId, to: BlockId, landmarks: Landmarks) -> Rounds {
+  var rounds = Rounds {}
   for head in from..to {
     role = @role(head)
     if not role.is_head { continue }
 
     var signature: u32 = 0
     @each_step(head, (id, path) => { signature +%= landmarks.signature(path, @trace.size(id)) })
-    rounds.add(head, Key { path: role.path, signature })
+    rounds.heads.push(head)
+    rounds.keys.push(Key { path: role.path, signature })
   }
 
   rounds
 }
 
-// Returns the heads of each pair of rounds.
-fn pair_rounds(
-  before: Folded,
-  after: Folded,
-  landmarks: Landmarks,
-  salt: u64,
-  part_size: Size,
-) -> List<Link> {
-  old_rounds = list_parts(
-    before.trace.block_count(),
-    part_size,
-    (from, to) => before.rounds_in(from, to, landmarks),
-  )
-  new_rounds = list_parts(
-    after.trace.block_count(),
-    part_size,
-    (from, to) => after.rounds_in(from, to, landmarks),
-  )
-  pair(old_rounds, new_rounds, salt)
-}
-
-simd fn pair(before: Listing, after: Listing, salt: u64) -> List<Link> {
-  var pairer = Pairer(salt), links = List<Link>()
-  pairer.pair_up(before.keys, after.keys, (i, j) => {
-    links.push(Link { before: before.blocks[i], after: after.blocks[j] })
-  })
-
-  links
+fn pair_heads(take before: Rounds, take after: Rounds, salt: u64) -> List<Link> {
+  pairing.links(before.heads, before.keys, after.heads, after.keys, salt)
 }
 
 fn link_rounds(
@@ -185,7 +156,7 @@ fn link_rounds(
   part_size: Size,
 ) -> Matching {
   (before, after) = fold(matching, old_lanes, new_lanes)
-  heads = pair_rounds(before, after, landmarks, salt, part_size)
+  heads = pair_heads(before.rounds(landmarks, part_size), after.rounds(landmarks, part_size), salt)
 
   // Each part needs scratch space for every call path, so it has more blocks than there are paths.
   blocks_per_part = max(part_size, 2 * matching.paths().size)
@@ -195,12 +166,8 @@ fn link_rounds(
     :any_order,
     matching,
     part => align_rounds(before, after, part, landmarks, salt),
-    (edit linked, take links) => link_all(edit linked, links),
+    (edit linked, take links) => linked.link_all(links),
   )
-}
-
-simd fn link_all(edit matching: Matching, links: [Link]) {
-  for link in links { matching.link(link.before, link.after) }
 }
 
 simd fn align_rounds(
@@ -255,57 +222,4 @@ inline fn Folded.copy_round(self, head: BlockId, landmarks: Landmarks, edit step
   @each_step(head, (block, path) => {
     steps.push(Step { block, path, signature: landmarks.signature(path, @trace.size(block)) })
   })
-}
-
-// Blocks of different call paths never compete, so the paths are dealt out to this many jobs.
-const leftover_jobs = 4
-
-fn link_leftovers(edit matching: Matching, landmarks: Landmarks, salt: u64, part_size: Size) {
-  is_shared = shared_paths(matching)
-  before = list_parts(matching.before.block_count(), part_size, (from, to) => {
-    var leftovers = Listing {}
-    matching.each_unpartnered(
-      from,
-      to,
-      id => leftovers.add_block(matching.before, id, is_shared, landmarks),
-    )
-    leftovers
-  })
-
-  var is_wanted = List.filled(is_shared.size, false)
-  for key in before.keys { is_wanted[key.path] = true }
-  after = list_parts(matching.after.block_count(), part_size, (from, to) => {
-    var leftovers = Listing {}
-    matching.each_untaken(
-      from,
-      to,
-      id => leftovers.add_block(matching.after, id, is_wanted, landmarks),
-    )
-    leftovers
-  })
-
-  jobs = parallel.filled_by(leftover_jobs, job => pair(before.share(job), after.share(job), salt))
-  for links in jobs { link_all(edit matching, links) }
-}
-
-inline fn Listing.add_block(
-  edit self,
-  trace: Trace,
-  id: BlockId,
-  is_wanted: [Bool],
-  landmarks: Landmarks,
-) {
-  path = trace.path(id)
-  if is_wanted[path] {
-    @add(id, Key { path, signature: landmarks.signature(path, trace.size(id)) })
-  }
-}
-
-fn Listing.share(self, job: Int) -> Listing {
-  var result = Listing {}
-  for index, key in @keys {
-    if key.path % leftover_jobs == job { result.add(@blocks[index], key) }
-  }
-
-  result
 }

@@ -21,6 +21,8 @@ const max_grouped_threads = 24
 pub type Timeline {
   ticks: List<Group>,
   pub readonly peak_tick: Int,
+  thread_count: u32,
+  end: Point,
 
   // Each thread's own ticks are in one of these, and the other is empty.
   thread_groups: List<Group> = [],         // For each 64 blocks, one for each thread.
@@ -48,10 +50,11 @@ inline fn Timeline.new(trace: Trace, matched_in: pure fn(Size) -> u64) -> Timeli
     List.filled_by(trace.block_count() / 64 + 1, group => Group { bits: matched_in(group) })
   count_earlier(edit ticks, 1)
   peak_tick = ticks[trace.peak / 64].count_before(trace.peak)
+  (thread_count, end) = (u32(trace.thread_count), Point(trace.block_count()))
   if trace.thread_count <= max_grouped_threads {
-    Timeline { thread_groups: group_by_thread(trace, ticks), ticks, peak_tick }
+    Timeline { thread_groups: group_by_thread(trace, ticks), ticks, peak_tick, thread_count, end }
   } else {
-    Timeline { thread_lists: list_by_thread(trace, ticks), ticks, peak_tick }
+    Timeline { thread_lists: list_by_thread(trace, ticks), ticks, peak_tick, thread_count, end }
   }
 }
 
@@ -105,13 +108,20 @@ pub data Life {
 
 pub inline fn Timeline.tick(self, point: Point) -> Int { @ticks[point / 64].count_before(point) }
 
+pub inline fn Timeline.prefetch(self, id: BlockId) {
+  row = Int(id / 64) * @thread_count
+  @ticks.prefetch(id / 64)
+  @thread_groups.prefetch(row)
+  @thread_groups.prefetch(row + @thread_count - 1)
+}
+
 // The trace has to be the one that this was made from.
 pub inline fn Timeline.life(self, trace: Trace, id: BlockId, thread: u32) -> Life {
   freed = trace.freed[id]
-  point = min(freed, Point(trace.block_count()))
+  point = min(freed, @end)
   span = if @thread_lists.is_empty() {
-    @thread_groups[Int(point / 64) * trace.thread_count + thread].count_before(point)
-      - @thread_groups[Int(id / 64) * trace.thread_count + thread].count_before(id)
+    @thread_groups[Int(point / 64) * @thread_count + thread].count_before(point)
+      - @thread_groups[Int(id / 64) * @thread_count + thread].count_before(id)
   } else {
     count_between(@thread_lists[thread], id, point)
   }

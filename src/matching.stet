@@ -46,6 +46,20 @@ pub inline fn Matching.link(edit self, before: BlockId, after: BlockId) {
   @taken.add(after)
 }
 
+pub data Link { before: BlockId, after: BlockId }
+
+const lookahead = 16  // How many links ahead their blocks are fetched.
+
+pub simd fn Matching.link_all(edit self, links: [Link]) {
+  for index, link in links {
+    ahead = links[min(index + lookahead, links.size - 1)]
+    @partners.prefetch(ahead.before)
+    @before.site_ids.narrow.prefetch(ahead.before)
+    @after.site_ids.narrow.prefetch(ahead.after)
+    @link(link.before, link.after)
+  }
+}
+
 pub fn Matching.unlink(edit self, before: BlockId) {
   after = @partner(before) else return
   @partners[before] = no_block

@@ -1,7 +1,8 @@
 // Pairs the items of two lists by a key, without comparing every item with every other.
 import masks
 import splitmix
-import ./trace { PathId }
+import ./matching { Link }
+import ./trace { BlockId, PathId }
 
 // What a block or a round is paired by. Its signature is 0 unless it has a landmark.
 pub data Key { path: PathId, signature: u32 }
@@ -45,6 +46,23 @@ pub inline fn Pairer.pair_up(edit self, before: [Key], after: [Key], on_pair: fn
     position = @unpaired[index]
     if @claim_first(after, before[position], 0) is some(partner) { on_pair(position, partner) }
   }
+}
+
+// Pairs up two lists of blocks, given the key of each.
+pub simd fn links(
+  before: [BlockId],
+  old_keys: [Key],
+  after: [BlockId],
+  new_keys: [Key],
+  salt: u64,
+) -> List<Link> {
+  var pairer = Pairer(salt), result = List<Link>()
+  pairer.pair_up(old_keys, new_keys, (i, j) => result.push(Link {
+    before: before[i],
+    after: after[j],
+  }))
+
+  result
 }
 
 inline fn pair_few(before: [Key], after: [Key], on_pair: fn(u32, u32)) {

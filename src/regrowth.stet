@@ -28,9 +28,17 @@ pub fn follow_regrown_blocks(edit matching: Matching) {
 
 // Returns those of the old trace and of the new one, each in order.
 fn forerunners(matching: Matching) -> (List<Forerunner>, List<Forerunner>) {
+  (old_counts, new_counts) = (matching.before.block_counts(), matching.after.block_counts())
+  has_leftovers = matching.before.sites.map(site => old_counts[site.path] != new_counts[site.path])
   count = matching.partners.size
   parts = parallel.filled_by(count.ceil_div(part_size), part => {
-    forerunners_in(matching.before, matching.after, matching.partners, part * part_size)
+    forerunners_in(
+      matching.before,
+      matching.after,
+      matching.partners,
+      has_leftovers,
+      part * part_size,
+    )
   })
 
   new_starts = parts.flat_map(part => part.1)
@@ -41,10 +49,13 @@ fn forerunners_in(
   before: Trace,
   after: Trace,
   partners: [BlockId],
+  has_leftovers: [Bool],  // For each of the old trace's sites, whether its call path has any.
   first: Size,
 ) -> (List<Forerunner>, List<Forerunner>) {
   var old_starts = List<Forerunner>(), new_starts = List<Forerunner>()
   for id in first..min(first + part_size, partners.size) {
+    if not has_leftovers[before.site_ids.get(id)] { continue }
+
     partner = partners[id]
     if partner == no_block or before.is_at_peak(id) == after.is_at_peak(partner) { continue }
 

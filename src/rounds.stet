@@ -1,12 +1,10 @@
 // Aligns the steps of one pair of rounds, by folding and pairing the loops inside them.
 import ./loops { Folder, Step }
+import ./matching { Link }
 import ./pairing { Key, Pairer }
-import ./trace { BlockId }
 
 // Each level is another pass over the steps. Loops that nest deeper are matched by order alone.
 const max_loop_depth = 16
-
-pub data Link { before: BlockId, after: BlockId }
 
 // The steps from `start` up to `end`. For a round, the first is its head.
 data Span { start: u32, end: u32 }

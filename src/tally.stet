@@ -120,6 +120,8 @@ fn share(trace: Trace, part: Size, part_count: Size) -> (BlockId, BlockId) {
   (BlockId(count * part / part_count), BlockId(count * (part + 1) / part_count))
 }
 
+const lookahead = 12  // How many blocks ahead a partner is fetched, as it may be anywhere.
+
 // Also adds their partners.
 simd fn Tallies.add_old_blocks(
   edit self,
@@ -132,6 +134,9 @@ simd fn Tallies.add_old_blocks(
   to: BlockId,
 ) {
   for id in from..to {
+    ahead = partners[min(id + lookahead, partners.size - 1)]
+    after.prefetch(ahead)
+    new_times.prefetch(ahead)
     site = before.sites[before.site_ids.get(id)]
     partner = partners[id]
     if partner == no_block {

@@ -42,6 +42,12 @@ pub inline fn Trace.thread(self, id: Int) -> ThreadId { @sites[@site_ids.get(id)
 
 pub inline fn Trace.is_at_peak(self, id: Int) -> Bool { (id < @peak) & (@peak <= @freed[id]) }
 
+pub inline fn Trace.prefetch(self, id: BlockId) {
+  @sizes.narrow.prefetch(id)
+  @site_ids.narrow.prefetch(id)
+  @freed.prefetch(id)
+}
+
 // The bytes that the blocks hold at the peak, one by one.
 pub spec fn Trace.held_at_peak(self) -> Int {
   range_list(0, @block_count()).sum(id => if id < @peak <= @freed[id] { @size(id) } else { 0 })

@@ -1,0 +1,89 @@
+// Matches the blocks that no pair of rounds had a partner for, by call path and order.
+import cores
+import parallel
+import ./landmarks { Landmarks }
+import ./matching { Link, Matching }
+import ./pairing { Key }
+import ./trace { BlockId, Trace }
+
+// Blocks of different call paths never compete, so the paths are dealt into groups. Each group is
+// paired on its own, on any core, and in much less memory than all would take.
+const group_count = 64
+
+// Some blocks of each group, in order.
+type Groups { blocks: List<List<BlockId>> = List.filled(group_count, List<BlockId>()) }
+
+inline fn Groups.add_if_wanted(edit self, trace: Trace, id: BlockId, is_wanted: [Bool]) {
+  path = trace.path(id)
+  if is_wanted[path] { @blocks[path % group_count].push(id) }
+}
+
+pub fn link_leftovers(
+  take matching: Matching,
+  is_shared: [Bool],
+  landmarks: Landmarks,
+  salt: u64,
+  part_size: Size,
+) -> Matching {
+  before = copy matching.before
+  after = copy matching.after
+  old_parts = in_parts(before, part_size, (from, to, edit groups) => {
+    matching.each_unpartnered(from, to, id => groups.add_if_wanted(before, id, is_shared))
+  })
+
+  busy = List
+    .filled_by(group_count, group => group)
+    .filter(group => old_parts.any(part => not part.blocks[group].is_empty()))
+  if busy.is_empty() { return matching }
+
+  new_parts = in_parts(after, part_size, (from, to, edit groups) => {
+    matching.each_untaken(from, to, id => groups.add_if_wanted(after, id, is_shared))
+  })
+
+  cores.fold(
+    busy,
+    :any_order,
+    matching,
+    group => {
+      (old_blocks, old_keys) = gather(before, old_parts, group, landmarks)
+      (new_blocks, new_keys) = gather(after, new_parts, group, landmarks)
+      pairing.links(old_blocks, old_keys, new_blocks, new_keys, salt)
+    },
+    (edit linked, take links) => linked.link_all(links),
+  )
+}
+
+// Has `list` put each part of a trace's blocks into groups, on any core.
+inline fn in_parts(
+  trace: Trace,
+  part_size: Size,
+  list: pure fn(Size, Size, edit Groups),
+) -> List<Groups> {
+  count = trace.block_count()
+  parallel.filled_by(count.ceil_div(part_size), part => {
+    var groups = Groups {}
+    list(part * part_size, min((part + 1) * part_size, count), edit groups)
+    groups
+  })
+}
+
+// Returns a group's blocks, and their keys.
+simd fn gather(
+  trace: Trace,
+  parts: [Groups],
+  group: Int,
+  landmarks: Landmarks,
+) -> (List<BlockId>, List<Key>) {
+  var blocks = List<BlockId>()
+  for part in parts { blocks.extend(part.blocks[group]) }
+
+  keys = List.filled_by(blocks.size, index => {
+    ahead = blocks[min(index + 16, blocks.size - 1)]
+    trace.site_ids.narrow.prefetch(ahead)
+    trace.sizes.narrow.prefetch(ahead)
+    path = trace.path(blocks[index])
+    Key { path, signature: landmarks.signature(path, trace.size(blocks[index])) }
+  })
+
+  (blocks, keys)
+}
