@@ -2,8 +2,6 @@
 // take a little longer to get.
 import hint
 
-const group_size = 64
-
 pub trait Narrow {
   largest() -> Int
   from_int(number: Int) -> Self
@@ -25,9 +23,11 @@ pub u16 is Narrow {
 pub type Packed<T: Narrow + Plain + Equal> {
   pub readonly narrow: List<T> = [],  // T's largest value stands for the next one in `wide`.
   wide: List<Int> = [],
-  // For each group of items that has any, where they start in `wide`.
-  wide_starts: List<Size> = [],
+  groups: List<Group> = [],  // As far as the last wide item.
 }
+
+// A bit for each of 64 items that says if it's wide, and where those start in `wide`.
+data Group { bits: u64, start: Size }
 
 pub fn Packed.new() -> Packed<T> { Packed {} }
 
@@ -58,7 +58,8 @@ pub inline fn Packed.extend_in_turn(edit self, count: Size, value: fn(Int) -> In
 
 fn Packed.push_wide(edit self, index: Size, number: Int) {
   hint.no_inline()
-  @wide_starts.grow_to(index / group_size + 1, @wide.size)
+  @groups.grow_to(index / 64 + 1, Group { bits: 0, start: @wide.size })
+  @groups[index / 64].bits |= u64(1) << (index % 64)
   @wide.push(number)
 }
 
@@ -69,10 +70,8 @@ pub inline fn Packed.get(self, index: Int) -> Int {
 
 simd fn Packed.get_wide(self, index: Size) -> Int {
   hint.no_inline()
-  group = index / group_size
-  var earlier: u8 = 0
-  for item in @narrow[group * group_size..index] { earlier +%= u8(item.as_int() == T.largest()) }
-  @wide[@wide_starts[group] + earlier]
+  group = @groups[index / 64]
+  @wide[group.start + (group.bits & ((u64(1) << (index % 64)) - 1)).count_ones()]
 }
 
 test "gives back what was put in" (runs: List<(u8, u16)>, shift: u8) {

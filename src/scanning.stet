@@ -56,7 +56,7 @@ pub fn Scanner.find_lines(edit self, text: [u8]) -> Size {
 pub fn Scanner.scan(edit self, text: [u8], edit into: Batch) -> Bool {
   if @line_count > max_lines { return false }
 
-  (events, allocations) = try_starts(
+  (events, allocations) = read_starts(
     text,
     @newlines[..@line_count],
     edit @kinds,
@@ -137,31 +137,42 @@ const keywords: [u64; 8] = [
 ]
 
 const first_kinds: [Kind; 8] = [0, 0, 0, 0, batch.free, batch.alloc, 0, batch.release]
-const event_counts: [u8; 8] = [0, 0, 0, 0, 1, 1, 0, 2]
 
 fn word(text: Str) -> u64 { text.bytes.load_le64_padded() }
 
 // A line's start, with its margins.
-inline fn head_of(text: [u8], start: u16) -> [u8] {
-  text[start - margin_before..Int(start) + margin_after]
+inline fn head_of(text: [u8], start: Int) -> [u8] {
+  text[start - margin_before..start + margin_after]
+}
+
+inline fn blanks_in(head: [u8]) -> u64 {
+  require head.size == margin_before + margin_after
+
+  masks.bitmask_x64(k => head[margin_before + k] == ' ')
+    | masks.bitmask_x64(k => head[margin_before + k] == '\t')
 }
 
 // Reads each line as far as its first address. Returns the numbers of events and allocations.
-simd fn try_starts(
+simd fn read_starts(
   text: [u8],
   newlines: [u16],
   edit kinds: [Kind],
   edit digits: [u8],
   edit rests: [Rest],
 ) -> (Size, Size)? {
+  require kinds.size == max_events, digits.size == 16 * max_events, rests.size == max_lines
+  require newlines.size <= max_lines
+
   hint.no_inline()
-  var start: u16 = margin_before, event = 0, allocation = 0
-  for newline in newlines {
+
+  var start = margin_before, event = 0, allocation = 0
+  for line, newline in newlines {
+    invariant margin_before <= start <= 1 << 16, 0 <= event <= 2 * line, 0 <= allocation <= line
+
     head = head_of(text, start)
-    end = newline - u16(text[newline - 1] == '\r')
-    size = Int(end) - start
-    var blanks = masks.bitmask_x64(k => head[margin_before + k] == ' ')
-      | masks.bitmask_x64(k => head[margin_before + k] == '\t')
+    end = newline - Int(text[Int(newline) - 1] == '\r')
+    size = end - start
+    var blanks = blanks_in(head)
     word_size = pop(edit blanks)
     thread_end = pop(edit blanks)
     address_end = min(masks.first_set_bit(blanks), size)
@@ -179,15 +190,15 @@ simd fn try_starts(
     next_kinds[1] = batch.alloc
     rests[allocation] = Rest {
       blanks,
-      line: Span { start, end },
-      event: u16.wrap(event),
+      line: Span { start: u16(start), end: u16(end) },
+      event: u16(event),
       thread_start: u8(word_size + 1),
       thread_end: u8(thread_end),
     }
 
-    event += event_counts[word_size]
+    event += 1 + Int(word_size == "realloc".size)
     allocation += Int(not is_free)
-    start = newline +% 1
+    start = Int(newline) + 1
   }
 
   (event, allocation)
@@ -202,7 +213,11 @@ inline fn pop(edit blanks: u64) -> Column {
   first
 }
 
-// Copies the word between two blanks without its 0x, if that leaves 1 to 16 bytes.
+// From `count`, it has a mask for the last `count` of 16 bytes.
+const ramp = List.filled(16, u8(0)) + List.filled(16, u8(0xff))
+
+// Copies the word between two blanks without its 0x, if that leaves 1 to 16 bytes. Each is xored
+// with '0', which turns a decimal digit into its value.
 inline fn copy_digits(head: [u8], before: Column, end: Int, edit digits: [u8]) -> Bool {
   require head.size == margin_before + margin_after, digits.size == 16
 
@@ -210,13 +225,8 @@ inline fn copy_digits(head: [u8], before: Column, end: Int, edit digits: [u8]) -
   count = end - before - 1 - 2 * Int(has_prefix)
   if not (1 <= count <= 16) { return false }
 
-  padding = i8(16 - count)
   var row = [u8(0); 16]
-  for k in 0..16 { row[k] = head[end + k] }
-  for k in 0..16 {
-    row[k] = if i8(k) < padding { '0' } else { row[k] }
-  }
-
+  for k in 0..16 { row[k] = (head[end + k] ^ '0') & ramp[count + k] }
   for k in 0..16 { digits[k] = row[k] }
   true
 }
@@ -269,9 +279,8 @@ simd fn convert_hex(edit digits: [u8], edit bytes: [u8]) -> Bool {
 
   var worst: u8 = 0
   for edit digit in digits {
-    decimal = digit -% '0'
-    letter = min((digit | 0x20) -% 'a', 6) + 10
-    digit = if decimal < 10 { decimal } else { letter }
+    letter = min(((digit ^ '0') | 0x20) -% 'a', 6) + 10
+    digit = if digit < 10 { digit } else { letter }
     worst |= digit
   }
 

@@ -62,14 +62,30 @@ pub fn Trace.block_counts(self) -> List<Int> {
 
 // Gives both traces the same sorted list of call paths, so that their PathIds can be compared.
 pub fn share_paths(edit before: Trace, edit after: Trace) {
-  var paths = (before.paths + after.paths).sorted()
-  paths.dedup()
-  before.renumber_paths(paths)
-  after.renumber_paths(paths)
+  (paths, new_ids) = merged(before.paths.take(), after.paths.take())
+  for edit site in before.sites { site.path = new_ids.0[site.path] }
+  for edit site in after.sites { site.path = new_ids.1[site.path] }
+  before.paths = paths
+  after.paths = paths
 }
 
-fn Trace.renumber_paths(edit self, sorted_paths: [Text]) {
-  new_ids = @paths.map(path => PathId(sorted_paths.partition_point(other => other < path)))
-  for edit site in @sites { site.path = new_ids[site.path] }
-  @paths = sorted_paths
+// Returns the distinct paths in order, and where each list's paths are among them.
+fn merged(
+  take first: List<Text>,
+  take second: List<Text>,
+) -> (List<Text>, (List<PathId>, List<PathId>)) {
+  first_count = first.size
+  var all = List<(Text, Size)>()
+  for path in take first { all.push((path, all.size)) }
+  for path in take second { all.push((path, all.size)) }
+  all.sort_by(item => item.0[..])
+
+  var paths = List<Text>(), ids = List.filled(all.size, PathId(0))
+  for (path, origin) in take all {
+    if paths.is_empty() or paths[paths.size - 1] != path { paths.push(path) }
+    ids[origin] = PathId(paths.size - 1)
+  }
+
+  second_ids = ids.split_off(first_count)
+  (paths, (ids, second_ids))
 }
