@@ -59,7 +59,10 @@ pub fn read_files(sources: [Source]) -> List<Trace> {
   sizes = Sizes {}
   bytes = sources.sum(source => source.end)
   if bytes > huge_page_bytes { cores.use_huge_pages() }
-  read_parts(sources, min(cores.count(), bytes / sizes.part + 1), sizes)
+
+  // Starting threads would take longer than a small job does, here or later.
+  cores.at_most(bytes / sizes.part + 1)
+  read_parts(sources, cores.count(), sizes)
 }
 
 fn read_parts(sources: [Source], core_count: Size, sizes: Sizes) -> List<Trace> {
