@@ -38,9 +38,11 @@ data Sizes { part: Size = 1 << 20, piece: Size = 128 << 10 }
 // A regular file, whose text is in `start..end`.
 pub type Source { file: io.File, start: Size, end: Size }
 
-// Takes in as much of the file as there is now.
+// Takes in as much of the file as there is now. Fails if that's less than its size, as in /sys.
 pub fn Source.new(take file: io.File) -> Source {
   end = file.size()
+  if end > 0 and file.read_exact(end - 1, 1) is none { fail file.error(:busy) }
+
   first_bytes = file.read_exact(0, min(end, byte_order_mark.size)) else fail file.error(:busy)
   Source {
     file,

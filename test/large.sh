@@ -27,6 +27,13 @@ diff - out <<END
 +88000000 in all
 END
 
+# All the cores reading parts of the files come to the same report as one reading a pipe.
+cat new | STET_CORES=1 "$PROGRAM" old /dev/stdin | diff report -
+
+# They agree on which line is the first bad one, too.
+sed '1234567s/^/x/; 1300000s/^/x/' new > bad
+"$PROGRAM" old bad 2>&1 | grep -q 'bad:1234567: expected alloc'
+
 # The same build shows no change on other threads.
 awk -v build=old -v donations=250000 -v workers=7 -f "$here/donations.awk" > new
 "$PROGRAM" old new | grep -qx 'No change.'

@@ -32,6 +32,13 @@ echo 'alloc t 0x10' > bad
 expect_exit 1 "$PROGRAM" old bad
 expect_text err 'bad:1: expected a size'
 
+# This file holds less than its size says, so it has to be read in order too.
+short=/sys/devices/system/cpu/online
+if [ -r "$short" ]; then
+  expect_exit 1 "$PROGRAM" old "$short"
+  expect_text err 'online:1: expected alloc'
+fi
+
 expect_exit 2 "$PROGRAM" old missing
 expect_text err 'no such file or folder'
 
