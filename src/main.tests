@@ -41,6 +41,13 @@ test "a bad line is named by its file and number" with scenarios {
   })
 }
 
+test "if both files have a bad line, the old one's is named" with scenarios {
+  with_traces("free t 1\nfree\n", "wrong\n", () => {
+    expect run_command("old new").stderr.starts_with("allocdiff: old:2: expected a thread")
+    expect run_command("new old").stderr.starts_with("allocdiff: new:1: expected alloc")
+  })
+}
+
 test "a missing file or operand exits with 2" with scenarios {
   with_traces("", "", () => {
     expect run_command("old x")

@@ -136,3 +136,12 @@ simd fn follow_use(
   bytes_in_use = in_use
   ids.size
 }
+
+test "the events stop at the first block that there's no room for" {
+  events = Batch {
+    kinds: [batch.alloc, batch.free, batch.release, batch.alloc, batch.free],
+    sizes: [1, 1],
+  }
+
+  expect [0, 1, 2].map(room => events_within(events, room)) == [0, 3, 5]
+}

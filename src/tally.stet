@@ -51,6 +51,13 @@ fn Tally.join(edit self, other: Tally) {
   @offer(other.example)
 }
 
+inline fn Tally.add_unmatched(edit self, size: ByteCount, is_at_peak: Bool) {
+  // A block with no partner is blamed for just what it holds at the peak.
+  claim @explained_bytes() - (old self).explained_bytes() == if is_at_peak { size } else { 0 }
+
+  @unmatched.add(size, is_at_peak)
+}
+
 // One block of a matched pair.
 data Block { id: BlockId, size: ByteCount, is_at_peak: Bool, life: Life }
 
@@ -140,7 +147,7 @@ simd fn Tallies.add_old_blocks(
     site = before.sites[before.site_ids.get(id)]
     partner = partners[id]
     if partner == no_block {
-      @losses[site.path].unmatched.add(before.size(id), before.is_at_peak(id))
+      @losses[site.path].add_unmatched(before.size(id), before.is_at_peak(id))
       @growth[site.path] -= before.size(id) * Int(before.is_at_peak(id))
       continue
     }
@@ -179,7 +186,7 @@ inline fn block(trace: Trace, times: Timeline, id: BlockId, thread: u32) -> Bloc
 fn Tallies.add_unmatched_new_blocks(edit self, matching: Matching, range: (BlockId, BlockId)) {
   after = matching.after
   matching.each_untaken(range.0, range.1, id => {
-    @gains[after.path(id)].unmatched.add(after.size(id), after.is_at_peak(id))
+    @gains[after.path(id)].add_unmatched(after.size(id), after.is_at_peak(id))
     @growth[after.path(id)] += after.size(id) * Int(after.is_at_peak(id))
   })
 }
