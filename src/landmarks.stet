@@ -3,7 +3,6 @@
 // Order alone pairs the wrong blocks when threads race, or when one is inserted among others. So
 // there, a size that a call path asks for equally often in both traces is a landmark. But if a call
 // path has both gained and lost sizes, its blocks were resized, and equal sizes may be chance.
-import hint
 import splitmix
 import ./size_changes { SizeChange }
 import ./trace { PathId, Trace }
@@ -79,7 +78,6 @@ pub inline fn Landmarks.signature(self, path: PathId, size: Int) -> u32 {
 }
 
 fn Landmarks.is_changed(self, path: PathId, size: Int) -> Bool {
-  hint.no_inline()
   facts = @paths[path]
   if size / 64 >= facts.word_count { return @changed_others.has((path, size)) }
   (@changed_bits[facts.first_word + size / 64] >> (size % 64)) & 1 == 1

@@ -2,7 +2,6 @@
 //
 // It's a hash table whose buckets are a cache line each. Allocations and frees come in no pattern
 // that a processor could predict, so the usual case does both with the same instructions.
-import hint
 import splitmix
 import ./batch { Kind }
 import ./trace { BlockId, no_block }
@@ -101,11 +100,9 @@ simd fn apply_keys(
       bucket.used ^= u8(1) << slot
       ids[at] = id
     } else if kind != batch.alloc {
-      hint.cold_path()
       ids[at] = remove(edit buckets, key)
       misses += Int(ids[at] == no_block)
     } else if find(buckets, key) is none {
-      hint.cold_path()
       insert(edit buckets, key, next_id)
       ids[at] = next_id
     } else {

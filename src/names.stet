@@ -2,7 +2,6 @@
 //
 // A call path is hundreds of bytes long, and hashing all of it would take as long as the rest of
 // its line. So a few of its bytes make a guess, and it's only hashed if the guess is wrong.
-import hint
 import masks
 import ./scanning { Span }
 
@@ -23,10 +22,7 @@ data ShortName { low: u64 = 0, high: u64 = 0, number: u32 = unknown }
 
 pub fn Names.new() -> Names { Names {} }
 
-pub fn Names.find(self, name: [u8]) -> u32 {
-  hint.no_inline()
-  u32(@numbers.position(name) else unknown)
-}
+pub fn Names.find(self, name: [u8]) -> u32 { u32(@numbers.position(name) else unknown) }
 
 pub fn Names.add(edit self, name: [u8]) -> u32 { u32(@numbers.position_or_insert(name, ())) }
 
@@ -50,7 +46,6 @@ pub simd fn Names.find_short(edit self, text: [u8], spans: [Span], edit numbers:
     if known.low == low and known.high == high {
       numbers[index] = known.number
     } else {
-      hint.cold_path()
       numbers[index] = @find(text[span.start..span.end])
       if numbers[index] != unknown {
         @short_names[Int(slot)] = ShortName { low, high, number: numbers[index] }
@@ -95,7 +90,6 @@ pub simd fn Names.find_long(edit self, text: [u8], spans: [Span], edit numbers: 
     name = text[span.start..span.end]
     if is_same(@numbers.key_at(numbers[index]), name) { continue }
 
-    hint.cold_path()
     numbers[index] = u32(@numbers.position(name) else unknown)
     if numbers[index] != unknown { guesses[slots[index]] = numbers[index] }
   }

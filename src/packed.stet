@@ -1,6 +1,5 @@
 // A list of numbers that nearly all fit in a narrow type, T. The rest are kept on the side, and
 // take a little longer to get.
-import hint
 
 pub trait Narrow {
   largest() -> Int
@@ -57,7 +56,6 @@ pub inline fn Packed.extend_in_turn(edit self, count: Size, value: fn(Int) -> In
 }
 
 fn Packed.push_wide(edit self, index: Size, number: Int) {
-  hint.no_inline()
   @groups.grow_to(index / 64 + 1, Group { bits: 0, start: @wide.size })
   @groups[index / 64].bits |= u64(1) << (index % 64)
   @wide.push(number)
@@ -69,7 +67,6 @@ pub inline fn Packed.get(self, index: Int) -> Int {
 }
 
 simd fn Packed.get_wide(self, index: Size) -> Int {
-  hint.no_inline()
   group = @groups[index / 64]
   @wide[group.start + (group.bits & ((u64(1) << (index % 64)) - 1)).count_ones()]
 }

@@ -3,7 +3,6 @@
 //
 // A usual line is an event, with one blank between its words. Its call path starts in its first 64
 // bytes, its addresses have at most 16 digits, and its size has at most 8.
-import hint
 import masks
 import ./batch { Batch, Kind }
 
@@ -89,8 +88,6 @@ pub fn Scanner.scan(edit self, text: [u8], edit into: Batch) -> Bool {
 simd fn find_newlines(text: [u8], edit positions: [u16]) -> Size {
   require margin_before <= text.size <= margin_before + window_size
 
-  hint.no_inline()
-
   // Most blocks are all call path, so it first lists those that have a newline.
   var found = [u64(0); window_size / 64 + 1]
   var starts = [u16(0); window_size / 64 + 1]
@@ -162,8 +159,6 @@ simd fn read_starts(
 ) -> (Size, Size)? {
   require kinds.size == max_events, digits.size == 16 * max_events, rests.size == max_lines
   require newlines.size <= max_lines
-
-  hint.no_inline()
 
   var start = margin_before, event = 0, allocation = 0
   for line, newline in newlines {
@@ -243,8 +238,6 @@ simd fn read_rests(
 ) -> Bool {
   require sizes.size == rests.size, paths.size == rests.size, threads.size == rests.size
 
-  hint.no_inline()
-
   for index, rest in rests {
     start = rest.line.start
     head = head_of(text, start)
@@ -275,8 +268,6 @@ simd fn read_rests(
 simd fn convert_hex(edit digits: [u8], edit bytes: [u8]) -> Bool {
   require digits.size == 2 * bytes.size
 
-  hint.no_inline()
-
   var worst: u8 = 0
   for edit digit in digits {
     letter = min(((digit ^ '0') | 0x20) -% 'a', 6) + 10
@@ -290,7 +281,6 @@ simd fn convert_hex(edit digits: [u8], edit bytes: [u8]) -> Bool {
 
 // Turns each eight digits, one to a byte, into their number. Returns whether they were all digits.
 simd fn convert_decimal(edit numbers: [u64]) -> Bool {
-  hint.no_inline()
   var faults: u64 = 0
   for edit number in numbers {
     faults |= number | (number +% 0x0606_0606_0606_0606)

@@ -1,5 +1,4 @@
 // Sorts a trace's blocks into sites as they're allocated.
-import hint
 import ./trace { BlockId, PathId, Site, ThreadId }
 
 const max_grid_size = 1 << 20
@@ -54,7 +53,6 @@ pub simd fn Sites.add(
 }
 
 fn Sites.look_up(edit self, id: BlockId, path: PathId, thread: ThreadId) -> u32 {
-  hint.no_inline()
   number = @numbers.get_or_insert((path, thread), u32(@list.size))
   if number == @list.size {
     @list.push(Site { path, thread, count: 0, first: id, last: id })

@@ -2,7 +2,6 @@
 //
 // Each trace's sizes are first put in order of call path. One path's can then be counted in a small
 // table that's indexed by size, with no hashing.
-import hint
 import parallel
 import ./trace { ByteCount, PathId, Trace }
 
@@ -36,10 +35,7 @@ simd fn Grouped.new(trace: Trace) -> Grouped {
     path = site_paths[trace.site_ids.get(id)]
     sizes[cursors[path]] = size
     cursors[path] += 1
-    if size == large {
-      hint.cold_path()
-      large_sizes.push(LargeSize { path, size: trace.size(id) })
-    }
+    if size == large { large_sizes.push(LargeSize { path, size: trace.size(id) }) }
   }
 
   large_sizes.sort_by_int(item => item.path)

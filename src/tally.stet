@@ -1,5 +1,4 @@
 // Compares each block with its partner, and adds up the differences by call path.
-import hint
 import parallel
 import ./lifetimes { Life, Timeline }
 import ./matching { Matching }
@@ -163,7 +162,6 @@ simd fn Tallies.add_old_blocks(
       | (now.is_at_peak & (was.life.end < new_times.peak_tick))
       | (was.is_at_peak & (now.life.end < old_times.peak_tick))
     if may_differ {
-      hint.cold_path()
       @gains[site.path].add(
         now,
         was,
