@@ -15,8 +15,11 @@
 5. The peak that's reported is the most memory that the trace ever held at once.
 6. A line that can't be understood stops the run. It never becomes a wrong account.
 7. Millions of events take seconds: the work never grows with the number of pairs of blocks.
+8. The report is the same on any number of cores, and from a file or a pipe.
 
 ## Other rules
+- If both traces are regular files and both have a bad line, the old one's is reported. With a pipe,
+  it's whichever is found first.
 - Of two equal peaks in one trace, the first counts.
 - Lines are ranked by the size of their effect, up or down. Ties go to a gain, then to the line with
   more blocks, and then by call path.

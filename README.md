@@ -63,16 +63,27 @@ pair, up to 16 deep. What's left is matched by call path and order. Where thread
 inserted, sizes that are the same in both traces decide. This is a heuristic: among blocks that look
 alike, it can pair the wrong ones, which moves bytes between lines but doesn't change the total.
 
-Two traces with 18 million events between them (930 MB) took 4 seconds and 700 MB of memory.
+## Speed
+Two traces of a server job, with 20 million events between them (4 GB, already in the page cache),
+took 0.9 seconds and 175 MB of memory on four cores. `slow/server_job.py` writes them.
+
+It's fastest on regular files, which all the cores read at once. If either trace is a pipe, each is
+read on one core. Lines are parsed fastest if they have one space or tab between their words, a size
+of at most 8 digits, and a call path that starts in the first 64 bytes. Any other line, even a
+comment, sends the 16 KB around it through slower code.
 
 ## What's proved
 - No block has two partners, and partners have the same entry in the list of call paths. Each new pair
   is checked for that as the program runs, and it's proved that nothing gets around the check. Turning
-  a call path's text into its entry is only tested.
-- The computed gains and losses add up exactly to the difference between the bytes held at the two
-  peaks. Finding when each peak happens, and printing the lines, are only tested.
-- Outside the timing line, no block is blamed for more bytes than it holds at its peak.
+  a call path's text into its entry, and storing each block's entry, are only tested.
+- The computed gains and losses add up exactly to the difference between the two peaks that were
+  found. That holds because the timing line is worked out as the rest. Finding the peaks, counting
+  each of their blocks just once, and printing the lines are only tested.
+- Outside the timing line, adding a block to the account never blames it for more bytes than it
+  holds at its peak. Looking up its size, and whether it's at the peak, are only tested.
 
 The rest is only tested: that traces which differ only in addresses show no change, that each change
 gets the right cause and rank, that a bad line is refused, and that millions of events are handled.
-Indexes and arithmetic are checked at run time where the compiler can't prove them safe.
+The tests also compare the partners, the report and the refusals with those of the plain program in
+src/plain, on generated jobs. Indexes and arithmetic are checked at run time where the compiler can't
+prove them safe.

@@ -162,6 +162,7 @@ simd fn read_starts(
 
   var start = margin_before, event = 0, allocation = 0
   for line, newline in newlines {
+    // No claim needs this, but it takes the guards off the writes below.
     invariant margin_before <= start <= 1 << 16, 0 <= event <= 2 * line, 0 <= allocation <= line
 
     head = head_of(text, start)
