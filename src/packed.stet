@@ -1,5 +1,6 @@
 // A list of numbers that nearly all fit in a narrow type, T. The rest are kept on the side, and
 // take a little longer to get.
+import ./sparse { Sparse }
 
 pub trait Narrow {
   largest() -> Int
@@ -20,27 +21,48 @@ pub u16 is Narrow {
 }
 
 pub type Packed<T: Narrow + Plain + Equal> {
-  pub readonly narrow: List<T> = [],  // T's largest value stands for the next one in `wide`.
-  wide: List<Int> = [],
-  groups: List<Group> = [],  // As far as the last wide item.
+  pub readonly narrow: List<T> = [],  // T's largest value stands for a number that's in `wide`.
+  wide: Sparse = Sparse(),
 }
-
-// A bit for each of 64 items that says if it's wide, and where those start in `wide`.
-data Group { bits: u64, start: Size }
+  claim every index in 0..@narrow.size {
+    @wide.has(index) == (@narrow[index].as_int() == T.largest())
+  }
+  claim @wide.is_below(@narrow.size)
 
 pub fn Packed.new() -> Packed<T> { Packed {} }
 
 pub fn Packed.size(self) -> Size { @narrow.size }
 
+// What `get` returns, or 0 if the index is out of range.
+pub spec fn Packed.at(self, index: Int) -> Int {
+  opaque
+
+  claim result >= 0
+
+  item = @narrow.get(index) else return 0
+  if item.as_int() == T.largest() { @wide.at(index) } else { item.as_int() }
+}
+
 // Adds `value(0)` to `value(count - 1)`, none of which may be negative.
 pub inline fn Packed.extend_by(edit self, count: Size, value: fn(Int) -> Int) {
+  claim @size() == (old self).size() + count
+  claim every index in 0..(old self).size() { @at(index) == (old self).at(index) }
+  claim every index in (old self).size()..@size() { @at(index) == value(index - (old self).size()) }
+
   start = @narrow.size
   @narrow.grow_by(count, T.from_int(0))
   for index, edit item in @narrow[start..] { item = T.from_int(min(value(index), T.largest())) }
   if not @narrow[start..].has(T.from_int(T.largest())) { return }
 
   for index in 0..count {
-    if @narrow[start + index].as_int() == T.largest() { @push_wide(start + index, value(index)) }
+    invariant @wide.is_below(start + index)
+    invariant every i in 0..start + index { @wide.has(i) == (@narrow[i].as_int() == T.largest()) }
+    invariant every i in 0..start { @wide.at(i) == (old @wide).at(i) }
+    invariant every i in start..start + index {
+      if @wide.has(i) { @wide.at(i) == value(i - start) }
+    }
+
+    if @narrow[start + index].as_int() == T.largest() { @wide.push(start + index, value(index)) }
   }
 }
 
@@ -49,26 +71,20 @@ pub inline fn Packed.extend_in_turn(edit self, count: Size, value: fn(Int) -> In
   start = @narrow.size
   @narrow.grow_by(count, T.from_int(0))
   for index in 0..count {
+    invariant @wide.is_below(start + index)
+    invariant every i in 0..@narrow.size { @wide.has(i) == (@narrow[i].as_int() == T.largest()) }
+
     number = value(index)
     @narrow[start + index] = T.from_int(min(number, T.largest()))
-    if number >= T.largest() { @push_wide(start + index, number) }
+    if number >= T.largest() { @wide.push(start + index, number) }
   }
 }
 
-fn Packed.push_wide(edit self, index: Size, number: Int) {
-  @groups.grow_to(index / 64 + 1, Group { bits: 0, start: @wide.size })
-  @groups[index / 64].bits |= u64(1) << (index % 64)
-  @wide.push(number)
-}
-
 pub inline fn Packed.get(self, index: Int) -> Int {
-  item = @narrow[index].as_int()
-  if item != T.largest() { item } else { @get_wide(index) }
-}
+  claim 0 <= index < @size() and result == @at(index)
 
-simd fn Packed.get_wide(self, index: Size) -> Int {
-  group = @groups[index / 64]
-  @wide[group.start + (group.bits & ((u64(1) << (index % 64)) - 1)).count_ones()]
+  item = @narrow[index].as_int()
+  if item != T.largest() { item } else { @wide.get(index) }
 }
 
 test "gives back what was put in" (runs: List<(u8, u16)>, shift: u8) {
