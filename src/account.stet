@@ -36,11 +36,14 @@ pub fn Entry.label(self) -> Str {
 // Returns the changes, with those that affect the peak most coming first.
 pub fn explain(matching: Matching) -> List<Entry> {
   // The gains and losses add up exactly to the difference between the two peaks.
-  claim result.sum(entry => entry.bytes) == matching.after.peak_bytes - matching.before.peak_bytes
+  claim result.sum(entry => entry.bytes)
+    == matching.after.usage.peak_bytes - matching.before.usage.peak_bytes
 
   tallies = tally.tally_paths(matching)
   var entries = changes(matching, tallies)
-  rest = matching.after.peak_bytes - matching.before.peak_bytes - entries.sum(entry => entry.bytes)
+  rest = matching.after.usage.peak_bytes
+    - matching.before.usage.peak_bytes
+    - entries.sum(entry => entry.bytes)
   if rest != 0 {
     entries.push(Entry { cause: :timing, path: most_shifted(tallies, rest.sign()), bytes: rest })
   }

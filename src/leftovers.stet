@@ -80,7 +80,7 @@ simd fn gather(
   keys = List.filled_by(blocks.size, index => {
     ahead = blocks[min(index + 16, blocks.size - 1)]
     trace.site_ids.narrow.prefetch(ahead)
-    trace.sizes.narrow.prefetch(ahead)
+    trace.usage.sizes.narrow.prefetch(ahead)
     path = trace.path(blocks[index])
     Key { path, signature: landmarks.signature(path, trace.size(blocks[index])) }
   })

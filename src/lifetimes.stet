@@ -49,7 +49,7 @@ inline fn Timeline.new(trace: Trace, matched_in: pure fn(Size) -> u64) -> Timeli
   var ticks =
     List.filled_by(trace.block_count() / 64 + 1, group => Group { bits: matched_in(group) })
   count_earlier(edit ticks, 1)
-  peak_tick = ticks[trace.peak / 64].count_before(trace.peak)
+  peak_tick = ticks[trace.usage.peak / 64].count_before(trace.usage.peak)
   (thread_count, end) = (u32(trace.thread_count), Point(trace.block_count()))
   if trace.thread_count <= max_grouped_threads {
     Timeline { thread_groups: group_by_thread(trace, ticks), ticks, peak_tick, thread_count, end }
@@ -117,7 +117,7 @@ pub inline fn Timeline.prefetch(self, id: BlockId) {
 
 // The trace has to be the one that this was made from.
 pub inline fn Timeline.life(self, trace: Trace, id: BlockId, thread: u32) -> Life {
-  freed = trace.freed[id]
+  freed = trace.usage.freed[id]
   point = min(freed, @end)
   span = if @thread_lists.is_empty() {
     @thread_groups[Int(point / 64) * @thread_count + thread].count_before(point)

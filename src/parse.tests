@@ -18,17 +18,17 @@ test "reads each kind of line" {
     trace.block_count(),
     id => (trace.size(id), trace.path(id), trace.thread(id)),
   ) == [(100, 0, 0), (5, 1, 1), (7, 1, 1)]
-  expect trace.freed == [3, 2, never_freed]
-  expect trace.thread_count == 2 and trace.peak_bytes == 107
+  expect trace.usage.freed == [3, 2, never_freed]
+  expect trace.thread_count == 2 and trace.usage.peak_bytes == 107
 }
 
 test "of two equal peaks, the first counts" {
-  expect parse_text("alloc t 1 8 a\nfree t 1\nalloc t 1 8 b").peak == 1
+  expect parse_text("alloc t 1 8 a\nfree t 1\nalloc t 1 8 b").usage.peak == 1
 }
 
 test "a free of an unknown block is counted, unless it's null" {
   trace = parse_text("free t 0\nfree t 1\nrealloc t 0 1 8 a\nfree t 1\nfree t 1")
-  expect trace.unknown_frees == 2 and trace.peak_bytes == 8
+  expect trace.unknown_frees == 2 and trace.usage.peak_bytes == 8
 }
 
 test "refuses a line that it can't understand" {
@@ -46,7 +46,7 @@ test "refuses a line that it can't understand" {
 }
 
 test "the peak is the most that was ever held" (steps: List<Step>) {
-  expect parse_text(trace_text(steps)).peak_bytes == plain_peak(steps)
+  expect parse_text(trace_text(steps)).usage.peak_bytes == plain_peak(steps)
 }
 
 test "addresses leave no mark on a trace" (steps: List<Step>, base: u32) {

@@ -2,9 +2,7 @@
 import ./batch { Batch, Problem }
 import ./live_blocks { LiveBlocks }
 import ./sites { Sites }
-import ./trace { BlockId, PathId, Point, ThreadId, Trace, never_freed, no_block }
-
-const lookahead = 24  // How many events ahead a block is fetched.
+import ./trace { BlockId, PathId, ThreadId, Trace, no_block }
 
 pub data BadLine { number: Int, problem: Problem }
 
@@ -16,7 +14,6 @@ pub type Recorder {
   live: LiveBlocks,
   sites: Sites = Sites(),
   line_count: Int = 0,
-  bytes_in_use: Int = 0,
   thread_ids: Map<List<u8>, ThreadId> = Map(),
   path_ids: Map<Text, PathId> = Map(),
   glossaries: List<Glossary> = [],
@@ -43,10 +40,12 @@ pub fn Recorder.add(edit self, events: Batch, parser: Size, progress: F64 = 0.5)
   first_id = BlockId(@trace.block_count())
   room = Int(no_block) - 1 - first_id
   count = events_within(events, room)
-  @add_blocks(events, min(events.sizes.size, room), parser)
+  sizes = events.sizes.first_items(room)
+  @add_sites(events, sizes.size, parser)
   @live.make_room(events.sizes.size, progress)
   ids = @live.apply(events.kinds[..count], events.addresses[..count], first_id)
-  done = follow_use(edit @trace, edit @bytes_in_use, events, ids, first_id)
+  done = @trace.usage.follow(events.kinds[..ids.size], ids, sizes)
+  @trace.unknown_frees += unknown_frees(ids, events.addresses[..ids.size])
   problem: Problem? = if done < ids.size {
     :too_many_bytes
   } else if done < count {
@@ -74,7 +73,7 @@ fn events_within(events: Batch, room: Int) -> Size {
   events.kinds.size
 }
 
-simd fn Recorder.add_blocks(edit self, events: Batch, count: Size, parser: Size) {
+simd fn Recorder.add_sites(edit self, events: Batch, count: Size, parser: Size) {
   @glossaries.grow_to(parser + 1, Glossary {})
   edit glossary = @glossaries[parser]
   for path in events.new_paths {
@@ -93,48 +92,17 @@ simd fn Recorder.add_blocks(edit self, events: Batch, count: Size, parser: Size)
   edit site_ids = @site_ids[..count]
   @sites.make_room(@path_ids.size, @thread_ids.size)
   @sites.add(BlockId(@trace.block_count()), @paths, @threads, edit site_ids)
-
-  sizes = events.sizes[..count]
   @trace.site_ids.extend_by(count, index => site_ids[index])
-  @trace.sizes.extend_by(count, index => sizes[index])
-  @trace.freed.grow_by(count, 0)  // follow_use sets these.
 }
 
-// Notes when each block is freed, and when the most bytes are in use. Returns how many events it
-// followed, which is fewer than the ids if there came to be too many bytes.
-simd fn follow_use(
-  edit trace: Trace,
-  edit bytes_in_use: Int,
-  events: Batch,
-  ids: [BlockId],
-  first_id: BlockId,
-) -> Size {
-  kinds = events.kinds[..ids.size]
-  var now: Point = first_id, in_use = bytes_in_use
-  for at, id in ids {
-    if at + lookahead < ids.size {
-      trace.freed.prefetch(ids[at + lookahead])
-      trace.sizes.narrow.prefetch(ids[at + lookahead])
-    }
+// A recording that starts late sees the frees of older blocks. Freeing null does nothing.
+simd fn unknown_frees(ids: [BlockId], addresses: [u64]) -> Size {
+  require ids.size == addresses.size
 
-    if id == no_block {
-      // A recording that starts late sees the frees of older blocks. Freeing null does nothing.
-      if events.addresses[at] != 0 { trace.unknown_frees += 1 }
-      continue
-    }
-
-    allocations = u32(kinds[at] & 1)
-    now += allocations
-    trace.freed[id] = now | (never_freed * allocations)
-    in_use = in_use.checked_add(trace.size(id) * (2 * Int(allocations) - 1)) else return at
-    if in_use > trace.peak_bytes {
-      trace.peak_bytes = in_use
-      trace.peak = now
-    }
-  }
-
-  bytes_in_use = in_use
-  ids.size
+  if not ids.has(no_block) { return 0 }
+  var count: Size = 0
+  for at, id in ids { count += Int((id == no_block) & (addresses[at] != 0)) }
+  count
 }
 
 test "the events stop at the first block that there's no room for" {

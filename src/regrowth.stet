@@ -95,6 +95,6 @@ fn regrown(
 // Returns the block that's allocated straight after this one is freed, if it's from the same call
 // path.
 fn replacement(trace: Trace, id: Int) -> BlockId? {
-  next = trace.freed[id]
+  next = trace.usage.freed[id]
   if next < trace.block_count() and trace.path(next) == trace.path(id) { next } else { none }
 }

@@ -26,9 +26,10 @@ pub fn report(matching: Matching, top: Size) -> Text {
 fn describe_trace(name: Str, trace: Trace) -> Text {
   blocks = trace.block_count().with_noun("block")
   threads = trace.thread_count.with_noun("thread")
-  var text = "{name}: {blocks} on {threads}, with a peak of {trace.peak_bytes.with_noun("byte")}"
-  if trace.peak > 0 {
-    path = trace.paths[trace.path(trace.peak - 1)]
+  var text =
+    "{name}: {blocks} on {threads}, with a peak of {trace.usage.peak_bytes.with_noun("byte")}"
+  if trace.usage.peak > 0 {
+    path = trace.paths[trace.path(trace.usage.peak - 1)]
     text.add(" in {printf.replace_control_chars(path)}")
   }
 
@@ -61,7 +62,7 @@ fn account_table(matching: Matching, listed: [Entry], rest: [Entry]) -> Text {
     rows.push([signed(rest.sum(entry => entry.bytes)), rest.size.with_noun("other")])
   }
 
-  change = matching.after.peak_bytes - matching.before.peak_bytes
+  change = matching.after.usage.peak_bytes - matching.before.usage.peak_bytes
   rows.push([signed(change), "in all"])
   unicode.format_table(rows, [:right, :left, :right])
 }

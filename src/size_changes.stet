@@ -31,7 +31,7 @@ simd fn Grouped.new(trace: Trace) -> Grouped {
 
   var sizes = List.filled(total, u16(0)), large_sizes = List<LargeSize>()
   site_paths = trace.sites.map(site => site.path)
-  for id, size in trace.sizes.narrow {
+  for id, size in trace.usage.sizes.narrow {
     path = site_paths[trace.site_ids.get(id)]
     sizes[cursors[path]] = size
     cursors[path] += 1

@@ -1,5 +1,6 @@
 // One run's blocks, with their addresses left behind. A block usually takes 8 bytes.
 import ./packed { Packed }
+import ./usage { Usage }
 
 pub type BlockId = u32  // A block's position in the order of allocation.
 pub type PathId = u32
@@ -19,38 +20,35 @@ pub const never_freed: Point = 0xffff_ffff
 pub data Site { path: PathId, thread: ThreadId, count: u32, first: BlockId, last: BlockId }
 
 pub data Trace {
-  // These three are indexed by BlockId.
-  sizes: Packed<u16> = Packed.new(),
-  site_ids: Packed<u16> = Packed.new(),
-  freed: List<Point> = [],
-
-  sites: List<Site> = [],  // In the order of their first blocks.
-  paths: List<Text> = [],  // Indexed by PathId.
+  usage: Usage = Usage(),
+  site_ids: Packed<u16> = Packed.new(),  // Indexed by BlockId.
+  sites: List<Site> = [],                // In the order of their first blocks.
+  paths: List<Text> = [],                // Indexed by PathId.
   thread_count: Size = 0,
-  peak: Point = 0,  // Just after the allocation that first reached the highest use.
-  peak_bytes: Int = 0,
   unknown_frees: Size = 0,
 }
 
-pub fn Trace.block_count(self) -> Size { @freed.size }
+pub fn Trace.block_count(self) -> Size { @usage.freed.size }
 
-pub inline fn Trace.size(self, id: Int) -> Int { @sizes.get(id) }
+pub inline fn Trace.size(self, id: Int) -> Int { @usage.sizes.get(id) }
 
 pub inline fn Trace.path(self, id: Int) -> PathId { @sites[@site_ids.get(id)].path }
 
 pub inline fn Trace.thread(self, id: Int) -> ThreadId { @sites[@site_ids.get(id)].thread }
 
-pub inline fn Trace.is_at_peak(self, id: Int) -> Bool { (id < @peak) & (@peak <= @freed[id]) }
+pub inline fn Trace.is_at_peak(self, id: Int) -> Bool {
+  (id < @usage.peak) & (@usage.peak <= @usage.freed[id])
+}
 
 pub inline fn Trace.prefetch(self, id: BlockId) {
-  @sizes.narrow.prefetch(id)
+  @usage.sizes.narrow.prefetch(id)
   @site_ids.narrow.prefetch(id)
-  @freed.prefetch(id)
+  @usage.freed.prefetch(id)
 }
 
 // The bytes that the blocks hold at the peak, one by one.
 pub spec fn Trace.held_at_peak(self) -> Int {
-  range_list(0, @block_count()).sum(id => if id < @peak <= @freed[id] { @size(id) } else { 0 })
+  usage.held_at(@usage.sizes, @usage.freed, @usage.peak)
 }
 
 // Returns the number of blocks for each PathId.
