@@ -10,11 +10,13 @@ pub type Matching {
   pub readonly partners: List<BlockId>,  // For each old block, a new one or no_block.
   pub readonly taken: BitSet,            // The new blocks that have partners.
 }
-  // No new block is the partner of two old ones, and partners have the same call path.
+  claim @partners.size == @before.usage.freed.size
+  claim every id: Int {
+    @taken.has(id) == (id != no_block and any partner in @partners { partner == id })
+  }
+  // Partners have the same call path, and no new block is the partner of two old ones.
   claim every id, partner in @partners {
-    if partner != no_block {
-      @taken.has(partner) and @before.path(id) == @after.path(partner)
-    }
+    partner == no_block or (@before.path_of(id) is some(path) and @after.path_of(partner) == path)
   }
   claim every id, partner in @partners {
     every other in 0..id { partner == no_block or @partners[other] != partner }
