@@ -5,6 +5,7 @@
 // fall at different points of the job, their common bytes differ too, and that's put down to
 // timing.
 import ./matching { Matching }
+import ./shares { Share }
 import ./tally { Example, Excess, Tallies }
 import ./trace { PathId }
 
@@ -33,21 +34,33 @@ pub fn Entry.label(self) -> Str {
   if @is_gain() { @cause.gain } else { @cause.loss }
 }
 
+// The bytes of the entries that have a cause and a call path.
+pub spec fn listed(entries: [Entry], cause: Cause, path: Int) -> Int {
+  entries.sum(entry => if entry.cause == cause and entry.path == path { entry.bytes } else { 0 })
+}
+
 // Returns the changes, with those that affect the peak most coming first.
 pub fn explain(matching: Matching) -> List<Entry> {
-  // The gains and losses add up exactly to the difference between the two peaks.
+  // The gains and losses add up exactly to the difference between the bytes held at the two peaks.
   claim result.sum(entry => entry.bytes)
     == matching.after.usage.peak_bytes - matching.before.usage.peak_bytes
 
-  tallies = tally.tally_paths(matching)
-  var entries = changes(matching, tallies)
-  rest = matching.after.usage.peak_bytes
-    - matching.before.usage.peak_bytes
-    - entries.sum(entry => entry.bytes)
-  if rest != 0 {
-    entries.push(Entry { cause: :timing, path: most_shifted(tallies, rest.sign()), bytes: rest })
+  // A call path's lines for the number and the size of its blocks have exactly those blocks' bytes,
+  // so none of them can pass as timing.
+  claim every path: PathId {
+    listed(result, :presence, path) + listed(result, :frequency, path)
+      == Share.unmatched(path).bytes(matching)
   }
 
+  claim every path: PathId {
+    listed(result, :size, path) == Share.resized(path).bytes(matching)
+  }
+
+  // They're ranked by the size of their effect.
+  claim every at in 1..result.size { result[at - 1].bytes.abs() >= result[at].bytes.abs() }
+
+  var entries = changes(matching, tally.tally_paths(matching))
+  proof shares.the_whole_is_the_difference(matching)
   entries.sort_by(
     entry => (
       -entry.bytes.abs(),
@@ -61,30 +74,76 @@ pub fn explain(matching: Matching) -> List<Entry> {
 }
 
 fn changes(matching: Matching, tallies: Tallies) -> List<Entry> {
+  proved require tallies.gains.size == matching.after.paths.size
+
+  // Each line has its own tally's bytes. None is worked out from the others.
+  claim result.sum(entry => entry.bytes) == tallies.bytes(:whole)
+  claim every path: PathId { lists_path(result, tallies, path) }
+
   var entries = List<Entry>()
   for path, count in matching.after.block_counts() {
+    invariant entries.sum(entry => entry.bytes)
+      == tally.explained(tallies.gains[..path]) - tally.explained(tallies.losses[..path])
+    invariant every other: PathId {
+      if other < path { lists_path(entries, tallies, other) } else { is_unlisted(entries, other) }
+    }
+
     (gain, loss) = (tallies.gains[path], tallies.losses[path])
     count_cause: Cause = if gain.unmatched.blocks == count { :presence } else { :frequency }
-    if change(count_cause, path, gain.unmatched, loss.unmatched) is some(entry) {
-      entries.push(entry)
+    add_change(edit entries, change(count_cause, path, gain.unmatched, loss.unmatched))
+
+    var resized = change(:size, path, gain.larger, loss.larger)
+    if resized.is_change() {
+      resized.sizes = example_sizes(matching, resized.is_gain(), gain.example, loss.example)
     }
 
-    if change(:size, path, gain.larger, loss.larger) is some(entry) {
-      sizes = example_sizes(matching, entry.is_gain(), gain.example, loss.example)
-      entries.push(Entry { ..entry, sizes })
-    }
+    add_change(edit entries, resized)
+    add_change(edit entries, change(:lifetime, path, gain.longer_lived, loss.longer_lived))
+  }
 
-    if change(:lifetime, path, gain.longer_lived, loss.longer_lived) is some(entry) {
-      entries.push(entry)
-    }
+  timing = tallies.timing.sum()
+  if timing != 0 {
+    add_change(edit entries, Entry {
+      cause: :timing,
+      path: most_shifted(tallies, timing.sign()),
+      bytes: timing,
+    })
   }
 
   entries
 }
 
-fn change(cause: Cause, path: Int, gain: Excess, loss: Excess) -> Entry? {
-  if gain.blocks == 0 and loss.blocks == 0 { return none }
+spec fn lists_path(entries: [Entry], tallies: Tallies, path: PathId) -> Bool {
+  listed(entries, :presence, path) + listed(entries, :frequency, path)
+      == tallies.bytes(:unmatched(path))
+    and listed(entries, :size, path) == tallies.bytes(:resized(path))
+    and listed(entries, :lifetime, path)
+      == tallies.bytes(:common(path)) - (tallies.timing.get(path) else 0)
+}
+
+spec fn is_unlisted(entries: [Entry], path: PathId) -> Bool {
+  listed(entries, :presence, path) == 0
+    and listed(entries, :frequency, path) == 0
+    and listed(entries, :size, path) == 0
+    and listed(entries, :lifetime, path) == 0
+}
+
+fn change(cause: Cause, path: Int, gain: Excess, loss: Excess) -> Entry {
   Entry { cause, path: PathId(path), bytes: gain.peak_bytes - loss.peak_bytes, gain, loss }
+}
+
+fn Entry.is_change(self) -> Bool { @bytes != 0 or @gain.blocks > 0 or @loss.blocks > 0 }
+
+fn add_change(edit entries: List<Entry>, entry: Entry) {
+  claim entries.sum(each => each.bytes) == (old entries).sum(each => each.bytes) + entry.bytes
+  claim every cause: Cause {
+    every path: PathId {
+      listed(entries, cause, path) - listed(old entries, cause, path)
+        == if entry.cause == cause and entry.path == path { entry.bytes } else { 0 }
+    }
+  }
+
+  if entry.is_change() { entries.push(entry) }
 }
 
 fn example_sizes(matching: Matching, is_gain: Bool, gain: Example, loss: Example) -> (Int, Int) {
@@ -94,10 +153,5 @@ fn example_sizes(matching: Matching, is_gain: Bool, gain: Example, loss: Example
 
 // Returns the call path whose unexplained bytes go furthest in the direction of `sign`.
 fn most_shifted(tallies: Tallies, sign: Int) -> PathId {
-  shifts = List.filled_by(tallies.growth.size, path => {
-    tallies.growth[path]
-      - (tallies.gains[path].explained_bytes() - tallies.losses[path].explained_bytes())
-  })
-
-  PathId(shifts.find_max_by(shift => shift * sign) else panic("some path holds the bytes"))
+  PathId(tallies.timing.find_max_by(shift => shift * sign) else panic("some path holds the bytes"))
 }

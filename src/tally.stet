@@ -2,7 +2,8 @@
 import parallel
 import ./lifetimes { Life, Timeline }
 import ./matching { Matching }
-import ./trace { BlockId, ByteCount, Trace, no_block }
+import ./shares { Share }
+import ./trace { BlockId, ByteCount, PathId, Trace, no_block }
 
 // The blocks of one call path that exceed the other build's in one way.
 pub data Excess { blocks: u32 = 0, peak_blocks: u32 = 0, peak_bytes: Int = 0 }
@@ -29,7 +30,7 @@ pub data Tally {
   example: Example = Example {},  // The first larger block at the peak, or else the first of all.
 }
 
-pub fn Tally.explained_bytes(self) -> Int {
+pub spec fn Tally.explained_bytes(self) -> Int {
   @unmatched.peak_bytes + @larger.peak_bytes + @longer_lived.peak_bytes
 }
 
@@ -50,21 +51,11 @@ fn Tally.join(edit self, other: Tally) {
   @offer(other.example)
 }
 
-inline fn Tally.add_unmatched(edit self, size: ByteCount, is_at_peak: Bool) {
-  // A block with no partner is blamed for just what it holds at the peak.
-  claim @explained_bytes() - (old self).explained_bytes() == if is_at_peak { size } else { 0 }
-
-  @unmatched.add(size, is_at_peak)
-}
-
 // One block of a matched pair.
 data Block { id: BlockId, size: ByteCount, is_at_peak: Bool, life: Life }
 
-inline fn Tally.add(edit self, block: Block, partner: Block, outlives_at_peak: Bool) {
-  // No block is blamed for more than it holds at the peak, or for less than nothing.
-  spec held = if block.is_at_peak { block.size } else { 0 }
-  claim 0 <= @explained_bytes() - (old self).explained_bytes() <= held
-
+// Returns the bytes that the block holds at the peak and isn't blamed for.
+inline fn Tally.add(edit self, block: Block, partner: Block, outlives_at_peak: Bool) -> Int {
   common_size = min(block.size, partner.size)
   if block.size > common_size {
     @larger.add(block.size - common_size, block.is_at_peak)
@@ -73,18 +64,90 @@ inline fn Tally.add(edit self, block: Block, partner: Block, outlives_at_peak: B
 
   is_blamed = block.is_at_peak & outlives_at_peak
   if is_blamed | block.life.outlives(partner.life) { @longer_lived.add(common_size, is_blamed) }
+  common_size * Int(block.is_at_peak & (not is_blamed))
 }
 
 // Each list is indexed by PathId.
-pub data Tallies {
-  gains: List<Tally>,   // In the new build.
-  losses: List<Tally>,  // In the old one.
-  growth: List<Int>,    // How many more bytes the path holds at the new peak than at the old.
+pub type Tallies {
+  pub readonly gains: List<Tally>,   // In the new build.
+  pub readonly losses: List<Tally>,  // In the old one.
+
+  // Of the bytes that no block is blamed for, how many more are at the new peak than at the old.
+  pub readonly timing: List<Int>,
+}
+  claim @gains.size == @losses.size == @timing.size
+
+pub spec fn explained(tallies: [Tally]) -> Int { tallies.sum(tally => tally.explained_bytes()) }
+
+// How many bytes the tallies have for a share.
+pub spec fn Tallies.bytes(self, share: Share) -> Int {
+  opaque
+
+  match share {
+    :whole => explained(@gains) - explained(@losses) + @timing.sum()
+    :unmatched(path) if path < @gains.size =>
+      @gains[path].unmatched.peak_bytes - @losses[path].unmatched.peak_bytes
+    :resized(path) if path < @gains.size =>
+      @gains[path].larger.peak_bytes - @losses[path].larger.peak_bytes
+    :common(path) if path < @gains.size =>
+      @gains[path].longer_lived.peak_bytes - @losses[path].longer_lived.peak_bytes + @timing[path]
+    else => 0
+  }
+}
+
+fn Tallies.new(path_count: Size) -> Tallies {
+  claim result.gains.size == path_count
+  claim every share: Share { result.bytes(share) == 0 }
+
+  Tallies {
+    gains: List.filled(path_count, Tally {}),
+    losses: List.filled(path_count, Tally {}),
+    timing: List.filled(path_count, 0),
+  }
+}
+
+fn Tallies.join(edit self, other: Tallies) {
+  proved require other.gains.size == @gains.size
+  claim @gains.size == other.gains.size
+  claim every share: Share {
+    @bytes(share) == (old self).bytes(share) + other.bytes(share)
+  }
+
+  for path in 0..@gains.size {
+    invariant @gains.size == other.gains.size
+      and @losses.size == other.gains.size
+      and @timing.size == other.gains.size
+    invariant explained(@gains) == explained(old @gains) + explained(other.gains[..path])
+    invariant explained(@losses) == explained(old @losses) + explained(other.losses[..path])
+    invariant @timing.sum() == (old @timing).sum() + other.timing[..path].sum()
+    invariant every done in 0..path {
+      is_sum(@gains[done], (old @gains)[done], other.gains[done])
+        and is_sum(@losses[done], (old @losses)[done], other.losses[done])
+        and @timing[done] == (old @timing)[done] + other.timing[done]
+    }
+
+    invariant every left in path..@gains.size {
+      @gains[left] == (old @gains)[left]
+        and @losses[left] == (old @losses)[left]
+        and @timing[left] == (old @timing)[left]
+    }
+
+    @gains[path].join(other.gains[path])
+    @losses[path].join(other.losses[path])
+    @timing[path] += other.timing[path]
+  }
+}
+
+spec fn is_sum(total: Tally, a: Tally, b: Tally) -> Bool {
+  total.unmatched.peak_bytes == a.unmatched.peak_bytes + b.unmatched.peak_bytes
+    and total.larger.peak_bytes == a.larger.peak_bytes + b.larger.peak_bytes
+    and total.longer_lived.peak_bytes == a.longer_lived.peak_bytes + b.longer_lived.peak_bytes
 }
 
 pub fn tally_paths(matching: Matching) -> Tallies {
-  // Each byte at a peak is counted once.
-  tested claim result.growth.sum() == matching.after.held_at_peak() - matching.before.held_at_peak()
+  // Each byte at a peak is counted once, under its own call path and cause.
+  claim every share: Share { result.bytes(share) == share.bytes(matching) }
+  claim result.gains.size == matching.before.paths.size
 
   // Each part has tallies of its own, so there are few parts if there are many call paths.
   path_count = matching.paths().size
@@ -92,36 +155,74 @@ pub fn tally_paths(matching: Matching) -> Tallies {
 }
 
 fn tally_in_parts(matching: Matching, part_count: Size) -> Tallies {
-  (old_times, new_times) = lifetimes.timelines(matching)
-  path_count = matching.paths().size
-  var parts = parallel.filled_by(part_count, part => {
-    var tallies = Tallies {
-      gains: List.filled(path_count, Tally {}),
-      losses: List.filled(path_count, Tally {}),
-      growth: List.filled(path_count, 0),
-    }
+  require part_count > 0
+  claim every share: Share { result.bytes(share) == share.bytes(matching) }
+  claim result.gains.size == matching.before.paths.size
 
-    (from, to) = share(matching.before, part, part_count)
-    tallies.add_old_blocks(
-      matching.before, matching.after, matching.partners, old_times, new_times, from, to,
-    )
-    tallies.add_unmatched_new_blocks(matching, share(matching.after, part, part_count))
-    tallies
+  (old_times, new_times) = lifetimes.timelines(matching)
+  var parts = parallel.filled_by(part_count, part => {
+    tally_part(matching, old_times, new_times, part, part_count)
   })
 
+  spec all = parts
+  prove every part, tallies in all { is_part(tallies, matching, part, part_count) }
   var total = parts.remove(0)
-  for part in parts {
-    for path in 0..path_count {
-      total.gains[path].join(part.gains[path])
-      total.losses[path].join(part.losses[path])
-      total.growth[path] += part.growth[path]
+  prove every share: Share { share.of_first(matching, 0, 0) == 0 }
+  for done, part in parts {
+    invariant total.gains.size == matching.before.paths.size
+    invariant every share: Share {
+      total.bytes(share) == before_part(share, matching, done + 1, part_count)
     }
+
+    prove is_part(part, matching, done + 1, part_count) by { prove identical(part, all[done + 1]) }
+    total.join(part)
   }
 
   total
 }
 
-fn share(trace: Trace, part: Size, part_count: Size) -> (BlockId, BlockId) {
+// A share's bytes in all the parts before this one.
+spec fn before_part(share: Share, matching: Matching, part: Int, part_count: Int) -> Int {
+  require part_count > 0
+
+  share.of_first(
+    matching,
+    matching.before.block_count() * part / part_count,
+    matching.after.block_count() * part / part_count,
+  )
+}
+
+spec fn is_part(tallies: Tallies, matching: Matching, part: Int, part_count: Int) -> Bool {
+  require part_count > 0
+
+  tallies.gains.size == matching.before.paths.size and every share: Share {
+    tallies.bytes(share)
+      == before_part(share, matching, part + 1, part_count)
+        - before_part(share, matching, part, part_count)
+  }
+}
+
+fn tally_part(
+  matching: Matching,
+  old_times: Timeline,
+  new_times: Timeline,
+  part: Size,
+  part_count: Size,
+) -> Tallies {
+  require part < part_count
+  claim is_part(result, matching, part, part_count)
+
+  var tallies = Tallies(matching.paths().size)
+  (from, to) = part_of(matching.before, part, part_count)
+  tallies.add_old_blocks(
+    matching.before, matching.after, matching.partners, old_times, new_times, from, to,
+  )
+  (first, end) = part_of(matching.after, part, part_count)
+  tallies.add_unmatched_new_blocks(matching, first, end)
+  tallies
+}
+
+fn part_of(trace: Trace, part: Size, part_count: Size) -> (BlockId, BlockId) {
   count = trace.block_count()
   (BlockId(count * part / part_count), BlockId(count * (part + 1) / part_count))
 }
@@ -139,52 +240,116 @@ simd fn Tallies.add_old_blocks(
   from: BlockId,
   to: BlockId,
 ) {
+  require from <= to
+  claim @gains.size == (old @gains).size
+  claim every share: Share {
+    @bytes(share) - (old self).bytes(share)
+      == share.of_old_blocks(before, after, partners, to)
+        - share.of_old_blocks(before, after, partners, from)
+  }
+
   for id in from..to {
+    invariant @gains.size == (old @gains).size
+    invariant every share: Share {
+      @bytes(share) - (old self).bytes(share)
+        == share.of_old_blocks(before, after, partners, id)
+          - share.of_old_blocks(before, after, partners, from)
+    }
+
     ahead = partners[min(id + lookahead, partners.size - 1)]
     after.prefetch(ahead)
     new_times.prefetch(ahead)
-    site = before.sites[before.site_ids.get(id)]
-    partner = partners[id]
-    if partner == no_block {
-      @losses[site.path].add_unmatched(before.size(id), before.is_at_peak(id))
-      @growth[site.path] -= before.size(id) * Int(before.is_at_peak(id))
-      continue
-    }
-
-    was = block(before, old_times, id, site.thread)
-    now = block(after, new_times, partner, after.thread(partner))
-    @growth[site.path] += now.size * Int(now.is_at_peak) - was.size * Int(was.is_at_peak)
-
-    // Most pairs are alike, and take just this one branch.
-    may_differ = (now.size != was.size)
-      | now.life.outlives(was.life)
-      | was.life.outlives(now.life)
-      | (now.is_at_peak & (was.life.end < new_times.peak_tick))
-      | (was.is_at_peak & (now.life.end < old_times.peak_tick))
-    if may_differ {
-      @gains[site.path].add(
-        now,
-        was,
-        new_times.outlives_at_peak(partner, old_times, id, was.life.end),
-      )
-      @losses[site.path].add(
-        was,
-        now,
-        old_times.outlives_at_peak(id, new_times, partner, now.life.end),
-      )
-    }
+    @add_old_block(before, after, old_times, new_times, id, partners[id])
   }
 }
 
+// Whether a call path's blame has risen by at most `bytes`, and no other's has changed.
+spec fn is_blamed_within(was: [Tally], now: [Tally], path: PathId?, bytes: Int) -> Bool {
+  was.size == now.size and every at in 0..now.size {
+    0
+      <= now[at].explained_bytes() - was[at].explained_bytes()
+      <= if path is some(own) and own == at { bytes } else { 0 }
+  }
+}
+
+inline fn Tallies.add_old_block(
+  edit self,
+  before: Trace,
+  after: Trace,
+  old_times: Timeline,
+  new_times: Timeline,
+  id: BlockId,
+  partner: BlockId,
+) {
+  // Neither block is blamed for more than it holds at its peak, or for less than nothing.
+  claim is_blamed_within(old @losses, @losses, before.path_of(id), before.held(id))
+  claim is_blamed_within(old @gains, @gains, before.path_of(id), after.held(partner))
+  claim every share: Share {
+    @bytes(share) == (old self).bytes(share) + share.of_old_block(before, after, id, partner)
+  }
+
+  site = before.sites[before.site_ids.get(id)]
+  if partner == no_block {
+    @losses[site.path].unmatched.add(before.size(id), before.is_at_peak(id))
+    return
+  }
+
+  was = block(before, old_times, id, site.thread)
+  now = block(after, new_times, partner, after.thread(partner))
+
+  // Most pairs are alike, and take just this one branch.
+  may_differ = (now.size != was.size)
+    | now.life.outlives(was.life)
+    | was.life.outlives(now.life)
+    | (now.is_at_peak & (was.life.end < new_times.peak_tick))
+    | (was.is_at_peak & (now.life.end < old_times.peak_tick))
+  if not may_differ {
+    @timing[site.path] += now.size * (Int(now.is_at_peak) - Int(was.is_at_peak))
+    return
+  }
+
+  is_kept_longer = new_times.outlives_at_peak(partner, old_times, id, was.life.end)
+  was_kept_longer = old_times.outlives_at_peak(id, new_times, partner, now.life.end)
+  new_bytes = @gains[site.path].add(now, was, is_kept_longer)
+  old_bytes = @losses[site.path].add(was, now, was_kept_longer)
+  @timing[site.path] += new_bytes - old_bytes
+}
+
 inline fn block(trace: Trace, times: Timeline, id: BlockId, thread: u32) -> Block {
+  claim result.size == trace.usage.sizes.at(id)
+  claim trace.held(id) == if result.is_at_peak { result.size } else { 0 }
+
   life = times.life(trace, id, thread)
   Block { id, size: trace.size(id), is_at_peak: trace.is_at_peak(id), life }
 }
 
-fn Tallies.add_unmatched_new_blocks(edit self, matching: Matching, range: (BlockId, BlockId)) {
-  after = matching.after
-  matching.each_untaken(range.0, range.1, id => {
-    @gains[after.path(id)].add_unmatched(after.size(id), after.is_at_peak(id))
-    @growth[after.path(id)] += after.size(id) * Int(after.is_at_peak(id))
-  })
+fn Tallies.add_unmatched_new_blocks(edit self, matching: Matching, from: BlockId, to: BlockId) {
+  require from <= to
+  claim @gains.size == (old @gains).size
+  claim every share: Share {
+    @bytes(share) - (old self).bytes(share)
+      == share.of_new_blocks(matching, to) - share.of_new_blocks(matching, from)
+  }
+
+  for id in from..to {
+    invariant @gains.size == (old @gains).size
+    invariant every share: Share {
+      @bytes(share) - (old self).bytes(share)
+        == share.of_new_blocks(matching, id) - share.of_new_blocks(matching, from)
+    }
+
+    @add_new_block(matching, id)
+  }
+}
+
+inline fn Tallies.add_new_block(edit self, matching: Matching, id: BlockId) {
+  spec after = matching.after
+  claim is_blamed_within(old @gains, @gains, after.path_of(id), after.held(id))
+  claim every share: Share {
+    @bytes(share) == (old self).bytes(share) + share.of_new_block(matching, id)
+  }
+
+  if matching.taken.has(id) { return }
+  trace = matching.after
+  @gains[trace.path(id)].unmatched.add(trace.size(id), trace.is_at_peak(id))
 }

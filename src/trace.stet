@@ -51,10 +51,6 @@ pub spec fn Trace.held(self, id: Int) -> Int {
   usage.block_held_at(@usage.sizes, @usage.freed, id, @usage.peak)
 }
 
-pub spec fn Trace.held_at_peak(self) -> Int {
-  usage.held_at(@usage.sizes, @usage.freed, @usage.peak)
-}
-
 // What `path` returns, in a form that can't panic.
 pub spec fn Trace.path_of(self, id: Int) -> PathId? {
   if 0 <= id < @site_ids.narrow.size { @sites.get(@site_ids.at(id))?.path } else { none }
