@@ -10,8 +10,29 @@ const timing_note = """
   Its call path is the one that contributes most.
   """
 
+// The number in a row's first cell, as a person would read it.
+spec fn amount(cells: List<Text>) -> Int {
+  opaque
+
+  cell = cells.first() else return 0
+  parsed_int(cell.bytes.filter(byte => byte != ',')) else 0
+}
+
+// Whether the last row shows the total, and those between it and the headings add up to that.
+spec fn adds_up(rows: [List<Text>], total: Int) -> Bool {
+  rows.size >= 2
+    and amount(rows[rows.size - 1]) == total
+    and rows[1..rows.size - 1].sum(cells => amount(cells)) == total
+}
+
 // Lists the `top` largest changes, and adds up the rest in one line.
 pub fn report(matching: Matching, top: Size) -> Text {
+  // The rows, with "others", add up to the total, and that's the difference between the peaks. If
+  // those differ, there's always a table.
+  spec change = matching.after.usage.peak_bytes - matching.before.usage.peak_bytes
+  claim before unicode.format_table(rows, _) { adds_up(rows, change) }
+  claim change == 0 or unicode.format_table called
+
   var text = describe_trace("Before", matching.before)
   text.add(describe_trace("After", matching.after))
   entries = account.explain(matching)
@@ -41,10 +62,18 @@ fn describe_trace(name: Str, trace: Trace) -> Text {
 }
 
 fn account_table(matching: Matching, listed: [Entry], rest: [Entry]) -> Text {
+  spec total = matching.after.usage.peak_bytes - matching.before.usage.peak_bytes
+  proved require listed.sum(entry => entry.bytes) + rest.sum(entry => entry.bytes) == total
+  claim before unicode.format_table(table, _) { adds_up(table, total) }
+  claim unicode.format_table called
+
   var rows: List<List<Text>> = [["Bytes", "Cause", "At peak", "In the whole run", "Call path"]]
   old_counts = matching.before.block_counts()
   new_counts = matching.after.block_counts()
-  for entry in listed {
+  for done, entry in listed {
+    invariant rows.size > 0
+      and rows[1..].sum(cells => amount(cells)) == listed[..done].sum(each => each.bytes)
+
     path = entry.path
     whole_run = match entry.cause {
       :presence | :frequency => from_to(old_counts[path], new_counts[path], "block")
@@ -55,15 +84,15 @@ fn account_table(matching: Matching, listed: [Entry], rest: [Entry]) -> Text {
 
     peak_blocks = Int(entry.gain.peak_blocks) + entry.loss.peak_blocks
     at_peak = if entry.cause is :timing { "" } else { peak_blocks.with_commas() }
-    rows.push([signed(entry.bytes), entry.label(), at_peak, whole_run, matching.paths()[path]])
+    rows.push(row(entry.bytes, [entry.label(), at_peak, whole_run, matching.paths()[path]]))
   }
 
   if not rest.is_empty() {
-    rows.push([signed(rest.sum(entry => entry.bytes)), rest.size.with_noun("other")])
+    rows.push(row(rest.sum(entry => entry.bytes), [rest.size.with_noun("other")]))
   }
 
   change = matching.after.usage.peak_bytes - matching.before.usage.peak_bytes
-  rows.push([signed(change), "in all"])
+  rows.push(row(change, ["in all"]))
   unicode.format_table(rows, [:right, :left, :right])
 }
 
@@ -85,6 +114,16 @@ fn from_to(before: Int, after: Int, noun: Str) -> Text {
   "{before.with_commas()} -> {after.with_noun(noun)}"
 }
 
+fn row(bytes: Int, other_cells: List<Text>) -> List<Text> {
+  claim amount(result) == bytes
+
+  [signed(bytes)] + other_cells
+}
+
 fn signed(bytes: Int) -> Text {
+  claim parsed_int(result.bytes.filter(byte => byte != ',')) == bytes
+
+  proof decimal_without_commas(bytes)
+  proof int_reads_back(bytes, 0)
   if bytes > 0 { "+{bytes.with_commas()}" } else { bytes.with_commas() }
 }
