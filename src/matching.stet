@@ -25,6 +25,9 @@ pub type Matching {
 
 // Starts with no block matched.
 pub fn Matching.new(take before: Trace, take after: Trace) -> Matching {
+  claim identical(result.before.usage, before.usage) and trace.has_same_paths(before, result.before)
+  claim identical(result.after.usage, after.usage) and trace.has_same_paths(after, result.after)
+
   share_paths(edit before, edit after)
   Matching {
     partners: List.filled(before.block_count(), no_block),

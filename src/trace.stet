@@ -63,8 +63,21 @@ pub fn Trace.block_counts(self) -> List<Int> {
   counts
 }
 
+// Whether each site has the call path that it had, in words.
+pub spec fn has_same_paths(was: Trace, now: Trace) -> Bool {
+  now.sites.size == was.sites.size and every at, site in was.sites {
+    if was.paths.get(site.path) is some(path) { now.paths.get(now.sites[at].path) == path }
+  }
+}
+
 // Gives both traces the same sorted list of call paths, so that their PathIds can be compared.
 pub fn share_paths(edit before: Trace, edit after: Trace) {
+  // No block gets another call path, so two with the same PathId had the same text.
+  claim before.paths == after.paths
+  claim has_same_paths(old before, before) and has_same_paths(old after, after)
+  claim identical(before.site_ids, old before.site_ids)
+    and identical(after.site_ids, old after.site_ids)
+
   (paths, new_ids) = merged(before.paths.take(), after.paths.take())
   for edit site in before.sites { site.path = new_ids.0[site.path] }
   for edit site in after.sites { site.path = new_ids.1[site.path] }
@@ -77,18 +90,46 @@ fn merged(
   take first: List<Text>,
   take second: List<Text>,
 ) -> (List<Text>, (List<PathId>, List<PathId>)) {
+  claim result.1.0.size == first.size and result.1.1.size == second.size
+  claim every at, path in first { result.0.get(result.1.0[at]) == path }
+  claim every at, path in second { result.0.get(result.1.1[at]) == path }
+
+  spec given = first + second
   first_count = first.size
   var all = List<(Text, Size)>()
-  for path in take first { all.push((path, all.size)) }
-  for path in take second { all.push((path, all.size)) }
+  for at, path in take first {
+    invariant all.size == at and every i, item in all { item.0 == given[i] and item.1 == i }
+
+    all.push((path, all.size))
+  }
+
+  for at, path in take second {
+    invariant all.size == first_count + at
+      and every i, item in all { item.0 == given[i] and item.1 == i }
+
+    all.push((path, all.size))
+  }
+
+  spec unsorted = all
   all.sort_by(item => item.0[..])
+  spec sorted = all
+  prove every item in sorted { given.get(item.1) == item.0 }
+  prove every i in 0..given.size {
+    any item in sorted { item.1 == i }
+  } by {
+    prove sorted.has(unsorted[i])
+  }
 
   var paths = List<Text>(), ids = List.filled(all.size, PathId(0))
-  for (path, origin) in take all {
+  for at, (path, origin) in take all {
+    invariant ids.size == given.size
+    invariant every i in 0..at { paths.get(ids[sorted[i].1]) == given[sorted[i].1] }
+
     if paths.is_empty() or paths[paths.size - 1] != path { paths.push(path) }
     ids[origin] = PathId(paths.size - 1)
   }
 
+  prove every i in 0..given.size { paths.get(ids[i]) == given[i] }
   second_ids = ids.split_off(first_count)
   (paths, (ids, second_ids))
 }
