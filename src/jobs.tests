@@ -32,7 +32,7 @@ pub fn job_traces(seed: u32, max_requests: Int) -> (Text, Text) {
   (before, run(job, true, edit rng))
 }
 
-fn pick<T: Copy>(edit rng: Rng, items: [T]) -> T { items[rng.below(items.size)] }
+pub fn pick<T: Copy>(edit rng: Rng, items: [T]) -> T { items[rng.below(items.size)] }
 
 fn any_site(edit rng: Rng, number: Int) -> Site {
   // Some paths differ only in a byte in the middle.
@@ -127,5 +127,44 @@ fn run(job: Job, is_new: Bool, edit rng: Rng) -> Text {
 
   rng.shuffle(edit kept)
   for address in kept[..rng.below(kept.size + 1)] { text.add("free main 0x{address.hex(1)}\n") }
+  text
+}
+
+// Each way that a profiler writes a frame, with and without an address.
+const frames = [
+  "main",
+  "load+0x1f",
+  "0x4005d0",
+  "app(load+0x1f) [0x7f00]",
+  "app.so!0x12",
+  "0x10+0x2",
+]
+
+// Writes events with no pattern. There are so few addresses that a free or a realloc is often of a
+// block that has been freed, of one that there never was, or of null.
+pub fn untidy_trace(edit rng: Rng) -> Text {
+  paths = List.filled_by(1 + rng.below(4), _ => {
+    List.filled_by(1 + rng.below(2), _ => pick(edit rng, frames)).join(";")
+  })
+
+  address_count = 2 + rng.below(30)
+  var text = "", live = Set<Int>()
+  for _ in 0..rng.below(200) {
+    (thread, freed) = (rng.below(3), rng.below(address_count))
+    event = pick(edit rng, ["alloc", "realloc", "free"])
+    if event != "alloc" { _ = live.swap_remove(freed) }
+    if event == "free" {
+      text.add("free t{thread} {freed.hex(1)}\n")
+      continue
+    }
+
+    var address = 1 + rng.below(address_count)
+    while live.has(address) { address += 1 }
+    live.add(address)
+    size = if rng.chance(0.02) { pick(edit rng, odd_sizes) } else { 8 * rng.below(5) }
+    from = if event == "realloc" { " {freed.hex(1)}" } else { "" }
+    text.add("{event} t{thread}{from} {address.hex(1)} {size} {pick(edit rng, paths)}\n")
+  }
+
   text
 }

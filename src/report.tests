@@ -1,6 +1,7 @@
+import random
 import ./align { align }
 import ./helpers { Few, Step, parse_text, plain_peak, sketch, trace_text }
-import ./jobs { job_traces }
+import ./jobs { job_traces, untidy_trace }
 import ./plain/program as plain
 
 test "the whole report" {
@@ -63,4 +64,10 @@ test "a job's report is the plain version's" (seed: u32) {
 
 test "any two traces' report is the plain version's" (first: List<Step>, second: List<Step>) {
   expect_plain_report(trace_text(first), trace_text(second))
+}
+
+test "with reallocs, stray frees and bare frames, the report is the plain version's" (seed: u32) {
+  var rng = random.new(seed)
+  before = untidy_trace(edit rng)
+  expect_plain_report(before, untidy_trace(edit rng))
 }
