@@ -36,7 +36,7 @@ pub fn align(take before: Trace, take after: Trace, part_size: Size = usual_part
 
   matching = link_rounds(matching, old_lanes, new_lanes, landmarks, salt, part_size)
   matching = link_leftovers(matching, is_shared, landmarks, salt, part_size)
-  follow_regrown_blocks(edit matching)
+  follow_regrown_blocks(edit matching, part_size)
   matching
 }
 

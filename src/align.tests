@@ -1,6 +1,7 @@
+import random
 import sim
 import ./helpers { parse_text, sketch, trace_text }
-import ./jobs { job_traces }
+import ./jobs { job_traces, sized_job_traces, untidy_trace }
 import ./plain/program as plain
 
 // Lists the position in `before` of the partner of each block in `after`, or a dot if it has none.
@@ -101,8 +102,8 @@ test "a trace is matched with itself block for block" (events: List<helpers.Step
   for id in 0..trace.block_count() { expect matching.partner(id) == BlockId(id) }
 }
 
-fn expect_plain_partners(before: Str, after: Str) {
-  matching = align(parse_text(before), parse_text(after), part_size: 1 + Sim.below(200))
+fn expect_plain_partners(before: Str, after: Str, max_part_size: Int = 200) {
+  matching = align(parse_text(before), parse_text(after), part_size: 1 + Sim.below(max_part_size))
   expect List.filled_by(matching.before.block_count(), id => matching.partner(id))
     == plain.partners(before, after)
 }
@@ -118,4 +119,15 @@ test "any blocks get the partners that the plain version gives them" (
   second: List<helpers.Step>,
 ) {
   expect_plain_partners(trace_text(first), trace_text(second))
+}
+
+test "with hundreds of call paths, blocks get the plain version's partners" (seed: u32) {
+  (before, after) = sized_job_traces(seed, 150, 300, seed % 2 == 0)
+  expect_plain_partners(before, after)
+}
+
+test "reallocated blocks get the plain version's partners, wherever the parts end" (seed: u32) {
+  var rng = random.new(seed)
+  before = untidy_trace(edit rng)
+  expect_plain_partners(before, untidy_trace(edit rng), 8)
 }

@@ -12,7 +12,8 @@ data Job {
   sites: List<Site>,
   request_count: Int,
   has_common_start: Bool,
-  starts_threads: Bool,  // Whether each request has a thread of its own.
+  starts_threads: Bool,                         // Whether each request has a thread of its own.
+  worker_counts: List<Int> = [1, 2, 4, 8, 50],  // Each run has one of these.
 }
 
 // `block` numbers the blocks of one request.
@@ -26,6 +27,28 @@ pub fn job_traces(seed: u32, max_requests: Int) -> (Text, Text) {
     request_count: 1 + rng.below(max_requests),
     has_common_start: rng.chance(0.5),
     starts_threads: rng.chance(0.2),
+  }
+
+  before = run(job, false, edit rng)
+  (before, run(job, true, edit rng))
+}
+
+// The same, with just so many requests and call paths, and a few workers.
+pub fn sized_job_traces(
+  seed: u32,
+  request_count: Int,
+  path_count: Int,
+  starts_threads: Bool,
+) -> (Text, Text) {
+  var rng = random.new(seed)
+  sites = List.filled_by(path_count, number => any_site(edit rng, number))
+  job = Job {
+    seed,
+    sites,
+    request_count,
+    has_common_start: rng.chance(0.5),
+    starts_threads,
+    worker_counts: [4, 8],
   }
 
   before = run(job, false, edit rng)
@@ -86,7 +109,7 @@ data Worker {
 fn run(job: Job, is_new: Bool, edit rng: Rng) -> Text {
   prefix = pick(edit rng, ["t", "worker-", "a-thread-with-a-long-name-"])
   var workers =
-    List.filled_by(pick(edit rng, [1, 2, 4, 8, 50]), n => Worker { name: "{prefix}{n}" })
+    List.filled_by(pick(edit rng, job.worker_counts), n => Worker { name: "{prefix}{n}" })
   var text = "", started = 0, top = 1 + rng.below(1 << 48), spare = List<Int>(), kept = List<Int>()
   var turn = 0, chance_of_switch = pick(edit rng, [1.0, 0.3, 0.01])
   while not workers.is_empty() {

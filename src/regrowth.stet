@@ -5,14 +5,12 @@ import parallel
 import ./matching { Matching }
 import ./trace { BlockId, Trace, no_block }
 
-const part_size = 1 << 16
-
 // A matched block that isn't at its peak, though its partner is at the other's.
 data Forerunner { id: BlockId, partner: BlockId }
 
-pub fn follow_regrown_blocks(edit matching: Matching) {
+pub fn follow_regrown_blocks(edit matching: Matching, part_size: Size) {
   // Only the trace with more blocks from a call path has any left over, so the two can't interfere.
-  (old_starts, new_starts) = forerunners(matching)
+  (old_starts, new_starts) = forerunners(matching, part_size)
   old_ends = regrown(matching.before, old_starts, id => matching.partners[id] != no_block)
   new_ends = regrown(matching.after, new_starts, id => matching.taken.has(id))
   for (start, end) in old_ends {
@@ -27,7 +25,7 @@ pub fn follow_regrown_blocks(edit matching: Matching) {
 }
 
 // Returns those of the old trace and of the new one, each in order.
-fn forerunners(matching: Matching) -> (List<Forerunner>, List<Forerunner>) {
+fn forerunners(matching: Matching, part_size: Size) -> (List<Forerunner>, List<Forerunner>) {
   (old_counts, new_counts) = (matching.before.block_counts(), matching.after.block_counts())
   has_leftovers = matching.before.sites.map(site => old_counts[site.path] != new_counts[site.path])
   count = matching.partners.size
@@ -38,6 +36,7 @@ fn forerunners(matching: Matching) -> (List<Forerunner>, List<Forerunner>) {
       matching.partners,
       has_leftovers,
       part * part_size,
+      min((part + 1) * part_size, count),
     )
   })
 
@@ -50,10 +49,11 @@ fn forerunners_in(
   after: Trace,
   partners: [BlockId],
   has_leftovers: [Bool],  // For each of the old trace's sites, whether its call path has any.
-  first: Size,
+  from: Size,
+  to: Size,
 ) -> (List<Forerunner>, List<Forerunner>) {
   var old_starts = List<Forerunner>(), new_starts = List<Forerunner>()
-  for id in first..min(first + part_size, partners.size) {
+  for id in from..to {
     if not has_leftovers[before.site_ids.get(id)] { continue }
 
     partner = partners[id]

@@ -1,7 +1,7 @@
 import random
 import ./align { align }
 import ./helpers { Few, Step, parse_text, plain_peak, sketch, trace_text }
-import ./jobs { job_traces, untidy_trace }
+import ./jobs { job_traces, sized_job_traces, untidy_trace }
 import ./plain/program as plain
 
 test "the whole report" {
@@ -70,4 +70,21 @@ test "with reallocs, stray frees and bare frames, the report is the plain versio
   var rng = random.new(seed)
   before = untidy_trace(edit rng)
   expect_plain_report(before, untidy_trace(edit rng))
+}
+
+// Every stage splits a job of this size into parts. With a thread for each request, it also has too
+// many sites for their ids to fit in 16 bits.
+test "a large job's report is the plain version's" {
+  set_time_limit(300s)
+  starts_threads = each(false, true)
+  (before, after) = sized_job_traces(1, 30_000, 200, starts_threads)
+  matching = align(parse_text(before), parse_text(after))
+  expect matching.before.block_count() > 200_000 and after.count("realloc") > 1000
+  expect if starts_threads {
+    matching.before.sites.size > 1 << 16
+  } else {
+    1 < matching.before.thread_count <= 8
+  }
+
+  expect report(matching, 1000) == plain.output(before, after, 1000)
 }

@@ -38,6 +38,34 @@ sed '1234567s/^/x/; 1300000s/^/x/' new > bad
 awk -v build=old -v donations=250000 -v workers=7 -f "$here/donations.awk" > new
 "$PROGRAM" old new | grep -qx 'No change.'
 
+# Each of 200,000 buffers is reallocated twice more, from 32 bytes to 128, so each shows as larger.
+buffers() {
+  awk -v requests=200000 -v doublings="$1" -v seed="$2" -f "$here/buffers.awk"
+}
+
+buffers 1 1 > old
+buffers 3 2 > new
+account old new > out
+diff - out <<END
++19200000 larger
+0 more frequent
++19200000 in all
+END
+grep -q '^Before: 600,000 blocks on 3 threads, with a peak of 6,400,000 bytes in ?;grow$' report
+grep -q '^After: 1,000,000 blocks on 3 threads, with a peak of 25,600,000 bytes in ?;grow$' report
+test "$(grep -c 'Ignored 200,000 frees' report)" = 2
+cat new | STET_CORES=1 "$PROGRAM" old /dev/stdin | diff report -
+account new old > out
+diff - out <<END
+-19200000 smaller
+0 less frequent
+-19200000 in all
+END
+
+# The same buffers at other addresses show no change.
+buffers 3 3 > old
+"$PROGRAM" old new | grep -qx 'No change.'
+
 # Writes a million blocks with no pattern, given a seed and the numbers of threads and call paths.
 noise() {
   awk -v seed="$1" -v threads="$2" -v paths="$3" 'BEGIN {
