@@ -73,6 +73,11 @@ test "blocks that were resized are matched by order, even where sizes coincide" 
   expect partners("a10 a20", "a20 a10") == "0 1"
 }
 
+test "a block that could replace two takes the partner of the first" {
+  expect partners("@1 a1 @2 a2", "@1 a2 @2 a1 -a -a a8") == ". 0 1"
+  expect partners("@1 a2 @2 a1 -a -a a8", "@1 a1 @2 a2") == "1 2"
+}
+
 test "each block is matched at most once, to its own call path, and no pair is missed" (
   first: List<helpers.Step>,
   second: List<helpers.Step>,

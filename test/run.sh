@@ -39,6 +39,12 @@ if [ -r "$short" ]; then
   expect_text err 'online:1: expected alloc'
 fi
 
+# A report that's lost isn't a success.
+if [ -w /dev/full ]; then
+  expect_exit 3 sh -c '"$PROGRAM" old new > /dev/full'
+  expect_text err 'the output is incomplete'
+fi
+
 expect_exit 2 "$PROGRAM" old missing
 expect_text err 'no such file or folder'
 
