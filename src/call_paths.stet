@@ -27,8 +27,8 @@ fn is_in_name(byte: u8) -> Bool { byte.is_letter() or byte.is_digit() or byte ==
 
 // Otherwise the number is part of a name, as in `grid_0x10` or `Pool<0x10>`.
 fn starts_word(preceding: Str) -> Bool {
-  last = preceding.bytes.last() else return true
-  not is_in_name(last) and last != '<'
+  last = preceding.trim_suffix("<").bytes.last() else return true
+  not is_in_name(last)
 }
 
 expect without_addresses("main+0x1f;load+0xAB") == "main;load"
@@ -36,3 +36,4 @@ expect without_addresses("0x4005d0;app(load+0x1f) [0x7f00]") == "?;app(load) [?]
 expect without_addresses("grid_0x10;Pool<0x10>;0x;0x1g") == "grid_0x10;Pool<0x10>;0x;0x1g"
 expect without_addresses("operator++0x8;größe+0x8") == "operator+;größe"
 expect without_addresses("app.so!0x12;app.so:0x34") == "app.so!?;app.so:?"
+expect without_addresses("<0x4005d0>;<0x12>;load() <0x34>") == "<?>;<?>;load() <?>"

@@ -161,6 +161,7 @@ const frames = [
   "app(load+0x1f) [0x7f00]",
   "app.so!0x12",
   "0x10+0x2",
+  "<0x4005d0>",
 ]
 
 // Writes events with no pattern. There are so few addresses that a free or a realloc is often of a

@@ -27,6 +27,6 @@ fn is_in_name(byte: u8) -> Bool { byte.is_letter() or byte.is_digit() or byte ==
 
 // Otherwise the number is part of a name, as in `grid_0x10` or `Pool<0x10>`.
 fn starts_word(preceding: Str) -> Bool {
-  last = preceding.bytes.last() else return true
-  not is_in_name(last) and last != '<'
+  last = preceding.trim_suffix("<").bytes.last() else return true
+  not is_in_name(last)
 }
