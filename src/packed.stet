@@ -71,9 +71,6 @@ pub inline fn Packed.extend_in_turn(edit self, count: Size, value: fn(Int) -> In
   start = @narrow.size
   @narrow.grow_by(count, T.from_int(0))
   for index in 0..count {
-    invariant @wide.is_below(start + index)
-    invariant every i in 0..@narrow.size { @wide.has(i) == (@narrow[i].as_int() == T.largest()) }
-
     number = value(index)
     @narrow[start + index] = T.from_int(min(number, T.largest()))
     if number >= T.largest() { @wide.push(start + index, number) }

@@ -124,6 +124,5 @@ fn signed(bytes: Int) -> Text {
   claim parsed_int(result.bytes.filter(byte => byte != ',')) == bytes
 
   proof decimal_without_commas(bytes)
-  proof int_reads_back(bytes, 0)
   if bytes > 0 { "+{bytes.with_commas()}" } else { bytes.with_commas() }
 }

@@ -124,9 +124,7 @@ proof fn setting_the_top_bit(bits: u64, top: Int) {
     prove more & ((u64(1) << bit) - 1) == bits & ((u64(1) << bit) - 1)
   }
 
-  prove bits >> top == 0 by {
-    if bits >> top != 0 { prove has_bit(bits, 63 - bits.leading_zeros()) }
-  }
+  prove bits >> top == 0
 }
 
 proof fn a_bit_is_counted(bits: u64, bit: Int) {

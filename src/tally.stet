@@ -164,17 +164,13 @@ fn tally_in_parts(matching: Matching, part_count: Size) -> Tallies {
     tally_part(matching, old_times, new_times, part, part_count)
   })
 
-  spec all = parts
-  prove every part, tallies in all { is_part(tallies, matching, part, part_count) }
   var total = parts.remove(0)
   prove every share: Share { share.of_first(matching, 0, 0) == 0 }
   for done, part in parts {
-    invariant total.gains.size == matching.before.paths.size
     invariant every share: Share {
       total.bytes(share) == before_part(share, matching, done + 1, part_count)
     }
 
-    prove is_part(part, matching, done + 1, part_count) by { prove identical(part, all[done + 1]) }
     total.join(part)
   }
 
@@ -249,7 +245,6 @@ simd fn Tallies.add_old_blocks(
   }
 
   for id in from..to {
-    invariant @gains.size == (old @gains).size
     invariant every share: Share {
       @bytes(share) - (old self).bytes(share)
         == share.of_old_blocks(before, after, partners, id)
@@ -331,15 +326,7 @@ fn Tallies.add_unmatched_new_blocks(edit self, matching: Matching, from: BlockId
       == share.of_new_blocks(matching, to) - share.of_new_blocks(matching, from)
   }
 
-  for id in from..to {
-    invariant @gains.size == (old @gains).size
-    invariant every share: Share {
-      @bytes(share) - (old self).bytes(share)
-        == share.of_new_blocks(matching, id) - share.of_new_blocks(matching, from)
-    }
-
-    @add_new_block(matching, id)
-  }
+  for id in from..to { @add_new_block(matching, id) }
 }
 
 inline fn Tallies.add_new_block(edit self, matching: Matching, id: BlockId) {

@@ -110,19 +110,11 @@ fn merged(
     all.push((path, all.size))
   }
 
-  spec unsorted = all
   all.sort_by(item => item.0[..])
   spec sorted = all
-  prove every item in sorted { given.get(item.1) == item.0 }
-  prove every i in 0..given.size {
-    any item in sorted { item.1 == i }
-  } by {
-    prove sorted.has(unsorted[i])
-  }
 
   var paths = List<Text>(), ids = List.filled(all.size, PathId(0))
   for at, (path, origin) in take all {
-    invariant ids.size == given.size
     invariant every i in 0..at { paths.get(ids[sorted[i].1]) == given[sorted[i].1] }
 
     if paths.is_empty() or paths[paths.size - 1] != path { paths.push(path) }

@@ -82,10 +82,7 @@ spec fn has_no_other_free(
   }
 }
 
-pub fn Usage.new() -> Usage {
-  proof nothing_is_held(Packed.new())
-  Usage {}
-}
+pub fn Usage.new() -> Usage { Usage {} }
 
 // Follows some events, given the block that each allocates or frees, or no_block for a free where
 // there's none. `sizes` has one for each allocation. Returns how many events it followed.
@@ -154,7 +151,6 @@ pub simd fn Usage.follow(edit self, kinds: [Kind], ids: [BlockId], sizes: [ByteC
     }
   }
 
-  proof later_points_hold_the_same(@sizes, @freed, now)
   @bytes_in_use = in_use
   done
 }

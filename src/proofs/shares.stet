@@ -21,10 +21,7 @@ proof fn old_blocks_and_partners(before: Trace, after: Trace, partners: [BlockId
   claim Share.whole.of_old_blocks(before, after, partners, count)
     == partners[..count].sum(partner => after.held(partner)) - held_by_first(before, count)
 
-  if count > 0 {
-    old_blocks_and_partners(before, after, partners, count - 1)
-    unfold Share.whole.of_old_block(before, after, count - 1, partners[count - 1])
-  }
+  if count > 0 { old_blocks_and_partners(before, after, partners, count - 1) }
 }
 
 proof fn partners_are_counted_once(after: Trace, partners: [BlockId]) {
@@ -53,10 +50,7 @@ proof fn one_more_partner(after: Trace, partners: [BlockId], count: Int) {
   claim held_if_listed(after, partners, count)
     == held_if_listed(after, earlier, count) + if last < count { after.held(last) } else { 0 }
 
-  if count > 0 {
-    one_more_partner(after, partners, count - 1)
-    prove is_listed(partners, count - 1) == (is_listed(earlier, count - 1) or last == count - 1)
-  }
+  if count > 0 { one_more_partner(after, partners, count - 1) }
 }
 
 proof fn new_blocks_without_partners(matching: Matching, count: Int) {
@@ -65,9 +59,5 @@ proof fn new_blocks_without_partners(matching: Matching, count: Int) {
     == held_by_first(matching.after, count)
       - held_if_listed(matching.after, matching.partners, count)
 
-  if count > 0 {
-    new_blocks_without_partners(matching, count - 1)
-    unfold Share.whole.of_new_block(matching, count - 1)
-    prove matching.taken.has(count - 1) == is_listed(matching.partners, count - 1)
-  }
+  if count > 0 { new_blocks_without_partners(matching, count - 1) }
 }

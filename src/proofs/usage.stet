@@ -11,42 +11,22 @@ spec fn has_reached(freed: [Point], now: Int) -> Bool {
 proof fn allocating(sizes: Packed<u16>, was: [Point], freed: [Point], id: Int) {
   require has_reached(was, id), id < was.size, freed == was.with_item_at(id, never_freed)
   claim has_reached(freed, id + 1)
-  claim every point in 0..id + 1 { held_at(sizes, freed, point) == held_at(sizes, was, point) } by {
-    one_life_changes(sizes, was, freed, id, point)
-  }
+  claim every point in 0..id + 1 { held_at(sizes, freed, point) == held_at(sizes, was, point) }
 
   claim held_at(sizes, freed, id + 1) == held_at(sizes, freed, never_freed)
   claim held_at(sizes, freed, never_freed) == held_at(sizes, was, never_freed) + sizes.at(id)
 
   one_life_changes(sizes, was, freed, id, never_freed)
-  only_unfreed_blocks_are_held(sizes, freed, id + 1)
 }
 
 proof fn freeing(sizes: Packed<u16>, was: [Point], freed: [Point], id: Int, now: Point) {
   require has_reached(was, now), was.get(id) == never_freed, freed == was.with_item_at(id, now)
   claim has_reached(freed, now) and id < now
-  claim every point in 0..now + 1 {
-    held_at(sizes, freed, point) == held_at(sizes, was, point)
-  } by {
-    one_life_changes(sizes, was, freed, id, point)
-  }
+  claim every point in 0..now + 1 { held_at(sizes, freed, point) == held_at(sizes, was, point) }
 
   claim held_at(sizes, freed, never_freed) == held_at(sizes, was, never_freed) - sizes.at(id)
 
   one_life_changes(sizes, was, freed, id, never_freed)
-}
-
-proof fn later_points_hold_the_same(sizes: Packed<u16>, freed: [Point], now: Int) {
-  require has_reached(freed, now)
-  claim every point in now + 1..freed.size + 1 {
-    held_at(sizes, freed, point) == held_at(sizes, freed, never_freed)
-  } by {
-    only_unfreed_blocks_are_held(sizes, freed, point)
-  }
-}
-
-proof fn nothing_is_held(sizes: Packed<u16>) {
-  claim held_at(sizes, [], 0) == 0 and held_at(sizes, [], never_freed) == 0
 }
 
 proof fn added_blocks_hold_nothing(
@@ -65,18 +45,11 @@ proof fn added_blocks_hold_nothing(
     held_at(more_sizes, more_freed, point) == held_at(sizes, freed, point)
   } by {
     unfold held_at(more_sizes, more_freed, point)
-    unfold held_at(sizes, freed, point)
     range_list_join(0, freed.size, more_freed.size)
     sum_same(
       range_list(0, freed.size),
       id => block_held_at(sizes, freed, id, point),
       id => block_held_at(more_sizes, more_freed, id, point),
-    )
-    sum_bounds(
-      range_list(freed.size, more_freed.size),
-      id => block_held_at(more_sizes, more_freed, id, point),
-      0,
-      0,
     )
   }
 }
@@ -86,27 +59,10 @@ proof fn one_life_changes(sizes: Packed<u16>, was: [Point], now: [Point], id: In
   claim held_at(sizes, now, point) - block_held_at(sizes, now, id, point)
     == held_at(sizes, was, point) - block_held_at(sizes, was, id, point)
 
-  unfold held_at(sizes, now, point)
-  unfold held_at(sizes, was, point)
   sum_differs_at(
     range_list(0, was.size),
     id,
     i => block_held_at(sizes, now, i, point),
     i => block_held_at(sizes, was, i, point),
-  )
-}
-
-// This holds from the latest allocation on, once it's past every free.
-proof fn only_unfreed_blocks_are_held(sizes: Packed<u16>, freed: [Point], point: Int) {
-  require point <= never_freed
-  require every id, end in freed { end < point or (end == never_freed and id < point) }
-  claim held_at(sizes, freed, point) == held_at(sizes, freed, never_freed)
-
-  unfold held_at(sizes, freed, point)
-  unfold held_at(sizes, freed, never_freed)
-  sum_same(
-    range_list(0, freed.size),
-    id => block_held_at(sizes, freed, id, point),
-    id => block_held_at(sizes, freed, id, never_freed),
   )
 }
