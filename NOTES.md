@@ -11,7 +11,8 @@
 1. Traces that differ only in addresses show no change.
 2. No block is matched twice.
 3. A block is only matched to a block from the same call path.
-4. The listed gains and losses add up exactly to the difference between the two peaks.
+4. The listed gains and losses add up exactly to the difference between the two peaks. Each line is
+   added up from blocks, and none is worked out as what the others leave.
 5. The peak that's reported is the most memory that the trace ever held at once.
 6. A line that can't be understood stops the run. It never becomes a wrong account.
 7. Millions of events take seconds: the work never grows with the number of pairs of blocks.
@@ -20,6 +21,8 @@
 ## Other rules
 - If both traces are regular files and both have a bad line, the old one's is reported. With a pipe,
   it's whichever is found first.
+- A `0x` number that's part of a name, as in `grid_0x10` or `Pool<0x10>`, stays in its call path. One
+  that stands alone in angle brackets, as in `<0x4005d0>`, is an address.
 - Of two equal peaks in one trace, the first counts.
 - Lines are ranked by the size of their effect, up or down. Ties go to a gain, then to the line with
   more blocks, and then by call path.
@@ -29,6 +32,8 @@
   than one that is.
 - If a block at the peak is both larger and freed later, its growth counts as `larger`, and the rest
   as `freed later`.
+- If the peak moves to a point by which the other build had freed a block, the block can count as
+  `freed later` even though both peaks hold it. Its bytes at the other peak then come off `timing`.
 - A `realloc` is a free and then a new block. If a buffer is reallocated more often in one build, the
   blocks that it has at the two peaks are matched, so that it shows as `larger`.
 - Away from the peak, a block only counts as freed later if it also lives through more of its own

@@ -73,17 +73,41 @@ of at most 8 digits, and a call path that starts in the first 64 bytes. Any othe
 comment, sends the 16 KB around it through slower code.
 
 ## What's proved
-- No block has two partners, and partners have the same entry in the list of call paths. Each new pair
-  is checked for that as the program runs, and it's proved that nothing gets around the check. Turning
-  a call path's text into its entry, and storing each block's entry, are only tested.
-- The computed gains and losses add up exactly to the difference between the two peaks that were
-  found. That holds because the timing line is worked out as the rest. Finding the peaks, counting
-  each of their blocks just once, and printing the lines are only tested.
-- Outside the timing line, adding a block to the account never blames it for more bytes than it
-  holds at its peak. Looking up its size, and whether it's at the peak, are only tested.
+Each of these holds for every run that finishes. Indexes and arithmetic are checked at run time where
+the compiler can't prove them safe.
 
-The rest is only tested: that traces which differ only in addresses show no change, that each change
-gets the right cause and rank, that a bad line is refused, and that millions of events are handled.
-The tests also compare the partners, the report and the refusals with those of the plain program in
-src/plain, on generated jobs. Indexes and arithmetic are checked at run time where the compiler can't
-prove them safe.
+- **The peak** is the first point at which a trace's live blocks hold the most, and its bytes are the
+  sum of their sizes. Each block keeps the size that it was recorded with, and lives until its free.
+  The proof starts from events whose blocks have been found. Parsing the lines, passing them on in
+  order and finding the block at an address are only tested. That a block is allocated in its turn
+  and freed at most once is checked as the program runs. (src/usage.stet)
+- **No block has two partners, and partners have the same call path.** Each new pair is checked for
+  that as the program runs, and it's proved that nothing gets around the check, and that merging the
+  two traces' lists of call paths changes no block's. Reading and storing each block's call path are
+  only tested. So is the choice of partners, including that none is missed. (src/matching.stet)
+- **The gains and losses add up exactly to the difference between the two peaks,** however the blocks
+  were matched. Every line is added up from blocks, the timing line included, and each byte at either
+  peak is counted once. (src/account.stet, src/shares.stet)
+- **A call path's lines have its own blocks' bytes.** Its new, gone, more frequent or less frequent
+  line has exactly what its unmatched blocks hold at the peaks, and its larger or smaller line
+  exactly what its matched blocks hold there beyond their partners' sizes. The rest goes to its freed
+  later or earlier line, or to timing. Which of those two it goes to is only tested, as are the word
+  for each cause, the counts of blocks, the example sizes and the timing line's call path.
+- **Outside the timing line, no block is blamed for more bytes than it holds at its peak,** or for
+  fewer than none. (src/tally.stet)
+- **The lines are ranked by the size of their effect.** The order of ties is only tested.
+- **The numbers in the Bytes column, with "others", add up to "in all",** which is the difference
+  between the peaks, and a table is made whenever the peaks differ. That's proved of the cells' text.
+  Lining them up, the other columns, the two lines above the table and writing it all out are only
+  tested. (src/report.stet)
+
+## What's only tested
+- Traces that differ only in addresses show no change. The tests move the blocks, frames and threads
+  of generated traces to any 64-bit addresses, with reallocs, stray frees and bare frames among them.
+- A bad line is refused, and the report is the same on any number of cores, from a file or a pipe.
+- The partners, the report and the refusals are those of the plain program in src/plain, on generated
+  jobs. The reports are also compared on two jobs of over 200,000 blocks and 200 call paths.
+- Millions of events are handled, which the scripts in test/ try on the built program.
+
+No test has a trace long enough to reach the limit of 2^32 - 1 blocks. Only finding the event where
+such a trace has to stop is tested.
