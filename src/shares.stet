@@ -43,6 +43,8 @@ pub spec fn Share.of_old_block(
 pub spec fn Share.of_new_block(self, matching: Matching, id: Int) -> Int {
   opaque
 
+  if not (0 <= id < matching.after.block_count()) { return 0 }
+
   is_own = self is :whole or (self is :unmatched(path) and matching.after.path_of(id) == path)
   if is_own and not matching.taken.has(id) { matching.after.held(id) } else { 0 }
 }
