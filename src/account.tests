@@ -48,6 +48,11 @@ test "a block that's kept into the next phase is freed later, even from another 
   expect summary("a90 -a b10 -b", "a90 b10 -a -b") == "freed later a 90, timing a -80"
 }
 
+test "a leak is freed later, even if the call path at the peak was renamed" {
+  expect summary("a10 -a b90", "a10 c90") == "new c 90, gone b -90, freed later a 10"
+  expect summary("a10 c90", "a10 -a b90") == "new b 90, gone c -90, freed earlier a -10"
+}
+
 test "a block that's larger and freed later is split between the two" {
   expect summary("a10 -a b90", "a15 b90 -a") == "freed later a 10, larger a 5"
 }
