@@ -1,5 +1,5 @@
 import ./align { align }
-import ./helpers { Step, parse_text, plain_peak, sketch, trace_text }
+import ./helpers { Few, Step, parse_text, plain_peak, sketch, trace_text }
 
 fn summary(before: Str, after: Str) -> Text {
   matching = align(sketch(before), sketch(after))
@@ -112,4 +112,41 @@ test "swapping the traces turns each gain into a loss" (first: List<Step>, secon
   backward = explain_texts(trace_text(second), trace_text(first))
   expect forward.map(entry => (entry.cause.name, entry.bytes, entry.gain.blocks)).sorted()
     == backward.map(entry => (entry.cause.name, -entry.bytes, entry.loss.blocks)).sorted()
+}
+
+// Each of the first frees is left out if its bit is set.
+fn without_frees(text: Str, leaks: u64) -> Text {
+  var result = "", bits = leaks
+  for line in text.lines() {
+    if line.starts_with("free") and replace(edit bits, bits >> 1) & 1 == 1 { continue }
+    result.add("{line}\n")
+  }
+
+  result
+}
+
+fn expect_only_lifetime(entries: [Entry], bytes: Int) {
+  expect entries.sum(entry => if entry.cause is :lifetime { entry.bytes } else { 0 }) == bytes
+  expect not entries.any(entry => entry.cause is :timing)
+}
+
+test "what leaks before the peak is all freed later, whatever call path reaches the peak" (
+  steps: List<Step>,
+  leaks: u64,
+) {
+  text = trace_text(steps, reuses_addresses: false)
+  before = text + "alloc t0 1 1000000 summary\n"
+  after = without_frees(text, leaks) + "alloc t0 1 1000000 {each("summary", "report;summary")}\n"
+  leaked = parse_text(after).usage.peak_bytes - parse_text(before).usage.peak_bytes
+  expect_only_lifetime(explain_texts(before, after), leaked)
+  expect_only_lifetime(explain_texts(after, before), -leaked)
+}
+
+test "renaming and resizing a call path changes no other's lifetime" (
+  steps: List<Step>,
+  size: Few,
+) {
+  before = trace_text(steps)
+  after = before.replace("main;f0", "main;g").replace(" {size * 10} main;g", " 99 main;g")
+  expect not explain_texts(before, after).any(entry => entry.cause is :lifetime)
 }
