@@ -30,6 +30,9 @@
   its blocks that are freed later and earlier.
 - Lifetimes are measured in allocations of matched blocks. A block that's never freed is freed later
   than one that is.
+- If no matched block is allocated between a block's free and either peak, as when the call path at
+  the peak was renamed, the block is only blamed if it lives through more matched blocks, or is never
+  freed. Otherwise its bytes go to `timing`, as they do if the peak also moved.
 - If a block at the peak is both larger and freed later, its growth counts as `larger`, and the rest
   as `freed later`.
 - If the peak moves to a point by which the other build had freed a block, the block can count as

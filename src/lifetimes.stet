@@ -21,6 +21,7 @@ const max_grouped_threads = 24
 pub type Timeline {
   ticks: List<Group>,
   pub readonly peak_tick: Int,
+  is_peak_matched: Bool,  // Whether the block that reaches the peak has a partner.
   thread_count: u32,
   end: Point,
 
@@ -49,12 +50,28 @@ inline fn Timeline.new(trace: Trace, matched_in: pure fn(Size) -> u64) -> Timeli
   var ticks =
     List.filled_by(trace.block_count() / 64 + 1, group => Group { bits: matched_in(group) })
   count_earlier(edit ticks, 1)
-  peak_tick = ticks[trace.usage.peak / 64].count_before(trace.usage.peak)
+  peak = trace.usage.peak
+  peak_tick = ticks[peak / 64].count_before(peak)
+  is_peak_matched = peak > 0 and ticks[(peak - 1) / 64].count_before(peak - 1) < peak_tick
   (thread_count, end) = (u32(trace.thread_count), Point(trace.block_count()))
   if trace.thread_count <= max_grouped_threads {
-    Timeline { thread_groups: group_by_thread(trace, ticks), ticks, peak_tick, thread_count, end }
+    Timeline {
+      thread_groups: group_by_thread(trace, ticks),
+      ticks,
+      peak_tick,
+      is_peak_matched,
+      thread_count,
+      end,
+    }
   } else {
-    Timeline { thread_lists: list_by_thread(trace, ticks), ticks, peak_tick, thread_count, end }
+    Timeline {
+      thread_lists: list_by_thread(trace, ticks),
+      ticks,
+      peak_tick,
+      is_peak_matched,
+      thread_count,
+      end,
+    }
   }
 }
 
@@ -152,4 +169,10 @@ pub inline fn Timeline.outlives_at_peak(
   partner_end: Int,
 ) -> Bool {
   partner_end < @peak_tick and partner_end - other.tick(partner) < @peak_tick - @tick(id)
+}
+
+// Whether a partner is freed at the tick of both peaks, and an unmatched block reaches this one, as
+// when the call path at the peak was renamed. Ticks can't then tell if the free came first.
+pub inline fn Timeline.is_tied_with_peaks(self, other: Timeline, partner_end: Int) -> Bool {
+  not @is_peak_matched and partner_end == @peak_tick and partner_end == other.peak_tick
 }

@@ -303,11 +303,18 @@ inline fn Tallies.add_old_block(
     return
   }
 
-  is_kept_longer = new_times.outlives_at_peak(partner, old_times, id, was.life.end)
-  was_kept_longer = old_times.outlives_at_peak(id, new_times, partner, now.life.end)
-  new_bytes = @gains[site.path].add(now, was, is_kept_longer)
-  old_bytes = @losses[site.path].add(was, now, was_kept_longer)
+  new_bytes = @gains[site.path].add(now, was, is_kept_longer(now, new_times, was, old_times))
+  old_bytes = @losses[site.path].add(was, now, is_kept_longer(was, old_times, now, new_times))
   @timing[site.path] += new_bytes - old_bytes
+}
+
+// Whether a block that's at its peak is there because it lives longer than its partner.
+inline fn is_kept_longer(block: Block, times: Timeline, partner: Block, other: Timeline) -> Bool {
+  if times.is_tied_with_peaks(other, partner.life.end) {
+    not partner.is_at_peak and block.life.outlives(partner.life)
+  } else {
+    times.outlives_at_peak(block.id, other, partner.id, partner.life.end)
+  }
 }
 
 inline fn block(trace: Trace, times: Timeline, id: BlockId, thread: u32) -> Block {

@@ -33,6 +33,13 @@ pub fn Timeline.new(side: Side) -> Timeline {
 pub fn Timeline.outlives_at_peak(self, id: BlockId, other: Timeline, partner: BlockId) -> Bool {
   peak = Int(@ticks[@side.trace.peak])
   partner_freed = other.freed_tick(partner) else return false
+
+  // If the call path at the peak was renamed, no tick may come between the free and the peaks.
+  is_tied = partner_freed == peak and other.ticks[other.side.trace.peak] == peak
+  if is_tied and not @side.is_matched(@side.trace.peak - 1) {
+    return not other.side.trace.is_at_peak(partner) and @outlives(id, other, partner)
+  }
+
   partner_freed < peak and partner_freed - other.ticks[partner] < peak - @ticks[id]
 }
 
