@@ -28,6 +28,19 @@ mv out expected
 cat new | "$PROGRAM" old /dev/stdin > out
 diff expected out
 
+# Two readers of one pipe would each get a part of it, whatever names it goes by.
+for name in /dev/stdin /dev/fd/0; do
+  expect_exit 2 sh -c 'cat old | "$PROGRAM" /dev/stdin "$0"' "$name"
+  expect_text err 'the same pipe'
+done
+
+# A file can be read twice, even an empty one.
+: > empty
+for name in old empty; do
+  expect_exit 0 "$PROGRAM" "$name" "$name"
+  expect_text out 'No change.'
+done
+
 echo 'alloc t 0x10' > bad
 expect_exit 1 "$PROGRAM" old bad
 expect_text err 'bad:1: expected a size'
