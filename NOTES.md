@@ -21,6 +21,7 @@
 ## Other rules
 - If both traces are regular files and both have a bad line, the old one's is reported. With a pipe,
   it's whichever is found first.
+- One pipe can't be both traces. That's refused, with exit code 2.
 - A `0x` number that's part of a name, as in `grid_0x10` or `Pool<0x10>`, stays in its call path. One
   that stands alone in angle brackets, as in `<0x4005d0>`, is an address.
 - Of two equal peaks in one trace, the first counts.

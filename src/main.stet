@@ -58,7 +58,22 @@ fn failure(file: cli.File, fault: Fault) -> Failure {
   }
 }
 
+// Two readers would each get a part of it. A file that can't be looked at is left for its reading
+// to report.
+fn is_one_pipe(before: cli.File, after: cli.File) -> Bool {
+  {
+    (some(first), some(second)) = (io.stat(before.path()), io.stat(after.path())) else return false
+    first.kind is :pipe and first.is_same_file(second)
+  } catch _ {
+    false
+  }
+}
+
 fn run(options: Options) {
+  if is_one_pipe(options.before, options.after) {
+    fail Failure { exit_code: 2, message: "BEFORE and AFTER are the same pipe" }
+  }
+
   var traces = read_traces([options.before, options.after])
   after = traces.remove(1)
   matching = align(traces.remove(0), after)
