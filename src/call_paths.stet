@@ -37,3 +37,5 @@ expect without_addresses("grid_0x10;Pool<0x10>;0x;0x1g") == "grid_0x10;Pool<0x10
 expect without_addresses("operator++0x8;größe+0x8") == "operator+;größe"
 expect without_addresses("app.so!0x12;app.so:0x34") == "app.so!?;app.so:?"
 expect without_addresses("<0x4005d0>;<0x12>;load() <0x34>") == "<?>;<?>;load() <?>"
+expect without_addresses("Maß<0x10>;größ0x10;0x10é;main→0x10") == "Maß<0x10>;größ0x10;0x10é;main→?"
+expect without_addresses("load+0x1f<0x4005d0>") == "load<?>"
