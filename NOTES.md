@@ -23,7 +23,8 @@
   it's whichever is found first.
 - One pipe can't be both traces. That's refused, with exit code 2.
 - A `0x` number that's part of a name, as in `grid_0x10` or `Pool<0x10>`, stays in its call path. One
-  that stands alone in angle brackets, as in `<0x4005d0>`, is an address.
+  that stands alone in angle brackets, as in `<0x4005d0>` or `load+0x1f<0x4005d0>`, is an address. A
+  name is made of `_` and the letters, marks and digits of any script.
 - Of two equal peaks in one trace, the first counts.
 - Lines are ranked by the size of their effect, up or down. Ties go to a gain, then to the line with
   more blocks, and then by call path.

@@ -1,17 +1,20 @@
 // Code moves from one build to the next, so call paths are compared without their code addresses.
+import unicode
 
 const hex_digits = ascii_set("0123456789abcdefABCDEF")
 
 // Drops each offset, as in `load+0x1f`, and turns each bare address into `?`.
 pub fn without_addresses(path: Str) -> Text {
-  var result = "", rest = path
+  var result = "", rest = path, name_start = 0  // No name goes back past an offset.
   while rest.find_bytes("0x") is some(start) {
     end = rest.skip(start + 2, hex_digits)
     result.add(rest[..start])
-    is_number = end > start + 2 and not (rest.get(end) is some(next) and is_in_name(next))
+    is_number =
+      end > start + 2 and not (rest.decode_char(end) is some((next, _)) and is_in_name(next))
     if is_number and result.ends_with("+") {
       _ = result.pop()
-    } else if is_number and starts_word(result) {
+      name_start = result.size
+    } else if is_number and starts_word(result[name_start..]) {
       result.add("?")
     } else {
       result.add(rest[start..end])
@@ -23,11 +26,15 @@ pub fn without_addresses(path: Str) -> Text {
   result + rest
 }
 
-fn is_in_name(byte: u8) -> Bool { byte.is_letter() or byte.is_digit() or byte == '_' }
+fn is_in_name(char: Char) -> Bool {
+  unicode.is_letter(char)
+    or char == '_'
+    or unicode.category(char) is :decimal_number | :nonspacing_mark | :spacing_mark
+}
 
 // Otherwise the number is part of a name, as in `grid_0x10` or `Pool<0x10>`.
 fn starts_word(preceding: Str) -> Bool {
-  last = preceding.trim_suffix("<").bytes.last() else return true
+  last = preceding.trim_suffix("<").last_bytes(4).char_list().last() else return true
   not is_in_name(last)
 }
 
