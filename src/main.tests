@@ -41,6 +41,13 @@ test "a bad line is named by its file and number" with scenarios {
   })
 }
 
+test "lines that end in just a CR aren't taken for one line" with scenarios {
+  with_traces("# old\ralloc t 1 8 a\r", "alloc t 1 8 a\ralloc t 2 900 b\r", () => {
+    expect run_command("old new").stderr.starts_with("allocdiff: old:1: ")
+    expect run_command("new new").exit_code == 1
+  })
+}
+
 test "if both files have a bad line, the old one's is named" with scenarios {
   with_traces("free t 1\nfree\n", "wrong\n", () => {
     expect run_command("old new").stderr.starts_with("allocdiff: old:2: expected a thread")
