@@ -61,6 +61,16 @@ test "damaged input doesn't cause a panic" (position: u16, new_byte: u8?) {
   expect trace.block_count() <= 2
 }
 
+test "no event is lost in the line before it" (seed: u32, place: u16) {
+  text = job_traces(seed, 5).1
+  lines = text.lines()
+  at = Int(place) % lines.size
+  start = lines[..at + 1].join("\n") + each("", "\n# a comment")
+  damaged = start + each("\r", "\0", "\0".repeat(100)) + "free t 1\n" + padding
+  _ = parse_text(damaged) catch _ { return }
+  panic("the trace should have been refused")
+}
+
 // Returns the first choice, except by `chance`.
 fn usually(edit rng: Rng, chance: F64, choices: [Str]) -> Text {
   choices[if rng.chance(chance) { rng.below(choices.size) } else { 0 }]
