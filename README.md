@@ -52,6 +52,8 @@ A trace is a text file or a pipe, with one event on each line, in the order that
 - The call path is the rest of the line, and is compared as text. Offsets such as `+0x1f` are
   dropped, and other `0x` addresses become `?`. So give it function names, and leave out line numbers,
   which move between builds too.
+- Lines end in LF or CR LF. A NUL or a CR inside a call path or a comment is an error, since events
+  may have been lost in it.
 - A free of an address that holds no block is ignored, and counted in the report unless the address
   is 0. An allocation at an address that's in use is an error, since a free must have been lost.
 - A trace has to have fewer than 2^32 - 1 blocks, and hold less than 2^63 bytes at once.

@@ -7,6 +7,7 @@ pub table Problem | message: Str {
   bad_size        | "expected a size in decimal, below 2^63"
   no_path         | "expected a call path after the size"
   path_not_utf8   | "the call path isn't UTF-8"
+  bad_ending      | "expected the line to end in LF or CR LF, but found a NUL or a lone CR"
   extra_text      | "expected nothing after the freed address"
   address_in_use  | "the block that was last allocated at this address hasn't been freed"
   too_many_bytes  | "2^63 bytes or more are in use"

@@ -88,6 +88,7 @@ fn Parser.add_line(edit self, line: [u8], edit into: Batch) {
   var fields = Fields { line }
   event = fields.word()
   if event.is_empty() or event[0] == '#' {
+    if has_bad_ending(line.trim()) { fail Problem.bad_ending }
     into.skipped.push(u32(into.kinds.size))
     return
   }
@@ -121,6 +122,7 @@ fn Parser.path_number(edit self, spelling: [u8], edit into: Batch) -> u32 {
 
   text = spelling.trim().utf8() else fail Problem.path_not_utf8
   if text.is_empty() { fail Problem.no_path }
+  if has_bad_ending(text) { fail Problem.bad_ending }
   into.new_paths.push(call_paths.without_addresses(text))
   @spellings.add(spelling)
 }
@@ -132,6 +134,9 @@ fn Parser.thread_number(edit self, name: [u8], edit into: Batch) -> u32 {
   into.new_threads.push(name)
   @threads.add(name)
 }
+
+// Either byte means that a line's ending was damaged, and that more events may be hiding after it.
+fn has_bad_ending(text: [u8]) -> Bool { text.has('\0') or text.has('\r') }
 
 const blank = ascii_set(" \t")
 

@@ -39,6 +39,7 @@ test "refuses a line that it can't understand" {
   expect parse_text("alloc t 1 -8 a") fails :bad_size
   expect parse_text("alloc t 1 9223372036854775808 a") fails :bad_size
   expect parse_text("alloc t 1 8 ") fails :no_path
+  expect parse_text("alloc t 1 8 a\rfree t 1") fails :bad_ending
   expect parse_text("free t 1 8") fails :extra_text
   expect parse_text("alloc t 1 8 a\nalloc t 0x01 8 a") fails :address_in_use
   expect parse_text("alloc t 1 9223372036854775807 a\nalloc t 2 1 a") fails :too_many_bytes

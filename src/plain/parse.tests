@@ -12,6 +12,7 @@ pub table Problem | message: Str {
   bad_size        | "expected a size in decimal, below 2^63"
   no_path         | "expected a call path after the size"
   path_not_utf8   | "the call path isn't UTF-8"
+  bad_ending      | "expected the line to end in LF or CR LF, but found a NUL or a lone CR"
   extra_text      | "expected nothing after the freed address"
   address_in_use  | "the block that was last allocated at this address hasn't been freed"
   too_many_bytes  | "2^63 bytes or more are in use"
@@ -40,7 +41,10 @@ pub fn Parser.finish(take self) -> Trace {
 pub fn Parser.add_line(edit self, line: [u8]) {
   var fields = Fields { line }
   event = fields.word()
-  if event.is_empty() or event[0] == '#' { return }
+  if event.is_empty() or event[0] == '#' {
+    if has_bad_ending(line.trim()) { fail Problem.bad_ending }
+    return
+  }
 
   thread = fields.word()
   if event == "free" {
@@ -89,10 +93,14 @@ fn Parser.path_id(edit self, spelling: [u8]) -> PathId {
   if spelling.is_empty() { fail Problem.no_path }
 
   text = spelling.utf8() else fail Problem.path_not_utf8
+  if has_bad_ending(text) { fail Problem.bad_ending }
   id = @path_ids.get_or_insert(call_paths.without_addresses(text), PathId(@path_ids.size))
   @path_ids_by_spelling[spelling] = id
   id
 }
+
+// Either byte means that a line's ending was damaged, and that more events may be hiding after it.
+fn has_bad_ending(text: [u8]) -> Bool { text.has('\0') or text.has('\r') }
 
 const blank = ascii_set(" \t")
 
