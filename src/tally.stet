@@ -251,7 +251,7 @@ simd fn Tallies.add_old_blocks(
           - share.of_old_blocks(before, after, partners, from)
     }
 
-    ahead = partners[min(id + lookahead, partners.size - 1)]
+    ahead = partners[min(Int(id) + lookahead, partners.size - 1)]
     after.prefetch(ahead)
     new_times.prefetch(ahead)
     @add_old_block(before, after, old_times, new_times, id, partners[id])
