@@ -111,5 +111,5 @@ the compiler can't prove them safe.
   jobs. The reports are also compared on two jobs of over 200,000 blocks and 200 call paths.
 - Millions of events are handled, which the scripts in test/ try on the built program.
 
-No test has a trace long enough to reach the limit of 2^32 - 1 blocks. Only finding the event where
-such a trace has to stop is tested.
+No test has a trace long enough to reach the limit of 2^32 - 1 blocks. Refusing one is tested with a
+lower limit, and comparing two that come close to it isn't tested.

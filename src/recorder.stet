@@ -11,6 +11,7 @@ data Glossary { paths: List<PathId> = [], threads: List<ThreadId> = [] }
 
 pub type Recorder {
   trace: Trace = Trace {},
+  max_blocks: Size = Int(no_block) - 1,  // A test can lower this.
   live: LiveBlocks,
   sites: Sites = Sites(),
   line_count: Int = 0,
@@ -38,7 +39,7 @@ pub fn Recorder.finish(take self) -> Trace {
 // line that's wrong in any way. `progress` is about how much of the trace this batch completes.
 pub fn Recorder.add(edit self, events: Batch, parser: Size, progress: F64 = 0.5) {
   first_id = BlockId(@trace.block_count())
-  room = Int(no_block) - 1 - first_id
+  room = @max_blocks - first_id
   count = events_within(events, room)
   sizes = events.sizes.first_items(room)
   @add_sites(events, sizes.size, parser)
