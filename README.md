@@ -37,7 +37,7 @@ line's bytes. A change that didn't move the peak is listed last, with 0 bytes.
 | more frequent | less frequent | Both do, and these are the blocks that were left over. |
 | larger | smaller | Matched blocks differ in size. |
 | freed later | freed earlier | Matched blocks differ in lifetime. |
-| timing | timing | The rest: blocks that both builds allocate, but hold at only one of the peaks. The peak moved to another part of the job, threads overlapped differently, or a block was allocated sooner. |
+| timing | timing | The rest: the bytes at the new peak that no other line explains, less those at the old one. The peak moved to another part of the job, threads overlapped differently, or a block was allocated sooner. |
 
 ## The trace format
 A trace is a text file or a pipe, with one event on each line, in the order that they happened:

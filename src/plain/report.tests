@@ -6,7 +6,7 @@ import ./matching { Matching }
 import ./trace { Trace }
 
 const timing_note = """
-  Timing is the net bytes of blocks that both builds allocate, but hold at only one of the peaks.
+  Timing is the bytes at the new peak that no other line explains, less those at the old peak.
   Its call path is the one that contributes most.
   """
 
