@@ -97,7 +97,8 @@ the compiler can't prove them safe.
   for each cause, the counts of blocks, the example sizes and the timing line's call path.
 - **Outside the timing line, no block is blamed for more bytes than it holds at its peak,** or for
   fewer than none. (src/tally.stet)
-- **The lines are ranked by the size of their effect.** The order of ties is only tested.
+- **The table's lines are ranked by the size of their effect,** and none that's added up in "others"
+  is larger than one that's listed. The order of ties, and how many are listed, are only tested.
 - **The numbers in the Bytes column, with "others", add up to "in all",** which is the difference
   between the peaks, and a table is made whenever the peaks differ. That's proved of the cells' text.
   Lining them up, the other columns, the two lines above the table and writing it all out are only

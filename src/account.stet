@@ -57,7 +57,9 @@ pub fn explain(matching: Matching) -> List<Entry> {
   }
 
   // They're ranked by the size of their effect.
-  claim every at in 1..result.size { result[at - 1].bytes.abs() >= result[at].bytes.abs() }
+  claim every at, entry in result {
+    every earlier in 0..at { result[earlier].bytes.abs() >= entry.bytes.abs() }
+  }
 
   var entries = changes(matching, tally.tally_paths(matching))
   proof shares.the_whole_is_the_difference(matching)

@@ -25,6 +25,13 @@ spec fn adds_up(rows: [List<Text>], total: Int) -> Bool {
     and rows[1..rows.size - 1].sum(cells => amount(cells)) == total
 }
 
+// Whether the first `count` rows under the headings are ranked by the size of their effect.
+spec fn is_ranked(rows: [List<Text>], count: Int) -> Bool {
+  every at in 2..min(count + 1, rows.size - 1) {
+    amount(rows[at - 1]).abs() >= amount(rows[at]).abs()
+  }
+}
+
 // Lists the `top` largest changes, and adds up the rest in one line.
 pub fn report(matching: Matching, top: Size) -> Text {
   // The rows, with "others", add up to the total, and that's the difference between the peaks. If
@@ -32,6 +39,14 @@ pub fn report(matching: Matching, top: Size) -> Text {
   spec change = matching.after.usage.peak_bytes - matching.before.usage.peak_bytes
   claim before unicode.format_table(rows, _) { adds_up(rows, change) }
   claim change == 0 or unicode.format_table called
+
+  // The rows are ranked, and none of the "others" has a larger effect than one of them.
+  claim before unicode.format_table(rows, _) { is_ranked(rows, top) }
+  claim before account_table(_, shown, others) {
+    every entry in shown {
+      every other in others { other.bytes.abs() <= entry.bytes.abs() }
+    }
+  }
 
   var text = describe_trace("Before", matching.before)
   text.add(describe_trace("After", matching.after))
@@ -65,6 +80,11 @@ fn account_table(matching: Matching, listed: [Entry], rest: [Entry]) -> Text {
   spec total = matching.after.usage.peak_bytes - matching.before.usage.peak_bytes
   proved require listed.sum(entry => entry.bytes) + rest.sum(entry => entry.bytes) == total
   claim before unicode.format_table(table, _) { adds_up(table, total) }
+  claim before unicode.format_table(table, _) {
+    table.size == listed.size + Int(not rest.is_empty()) + 2
+      and every at, entry in listed { amount(table[at + 1]) == entry.bytes }
+  }
+
   claim unicode.format_table called
 
   var rows: List<List<Text>> = [["Bytes", "Cause", "At peak", "In the whole run", "Call path"]]
@@ -73,6 +93,8 @@ fn account_table(matching: Matching, listed: [Entry], rest: [Entry]) -> Text {
   for done, entry in listed {
     invariant rows.size > 0
       and rows[1..].sum(cells => amount(cells)) == listed[..done].sum(each => each.bytes)
+    invariant rows.size == done + 1
+      and every at in 0..done { amount(rows[at + 1]) == listed[at].bytes }
 
     path = entry.path
     whole_run = match entry.cause {
