@@ -58,6 +58,11 @@ test "a leak isn't blamed for a peak that would have held the block anyway" {
   expect summary("a10 b90 -a", "a10 c90") == "new c 90, gone b -90, freed later a 0"
 }
 
+test "a block isn't blamed where a new call path may just have moved the peak" {
+  expect summary("a10 b5 -b -a b50", "a10 c90 -c -a c50") == "new c 90, gone b -50, timing a 10"
+  expect summary("a10 -a b50", "a10 c90 -c b50") == "new c 90, timing b -40, freed later a 0"
+}
+
 test "a block that's larger and freed later is split between the two" {
   expect summary("a10 -a b90", "a15 b90 -a") == "freed later a 10, larger a 5"
 }
