@@ -6,6 +6,24 @@
 - **What if the two peaks fall at different points of the job?** Blocks that didn't change can then
   be at one peak and not at the other. Their net bytes are listed as one line, `timing`, so that they
   aren't blamed on a change and the account still adds up.
+- **Should a buffer's reallocs count as one block?** Each is a block of its own, matched by order. So
+  if buffers grow one after another from one call path, with no other allocation between them, and
+  both their sizes and their number of steps change, steps of different buffers get matched. With
+  1,000 buffers that grew 16, 32, 64 and now start at 100, the total is right, but it's split into
+  `larger`, `less frequent` and a false `freed later`. Following each realloc would show just `larger`,
+  but the traces would have to keep which blocks are reallocs, and loops be folded around them.
+- **Is a block freed later if its thread just shares the time with more threads?** At the peak it can
+  be, since that looks the same as a block that's kept while another thread works. So the same build
+  on more workers shows some `freed later` beside `timing`. Asking for more work on the block's own
+  thread would end that, but would miss blocks that an idle thread keeps.
+- **Is address 0 a block, or null?** An allocation there is a block, which suits offsets into an arena,
+  and the next free of 0 ends it. So a failed allocation that's left in the trace counts toward the
+  peak, and a second `realloc` to size 0 that returned null is refused. It could be ignored instead.
+- **Should a last line with no ending be refused?** It's accepted, as editors write them. But a trace
+  that was cut short then passes as whole, and a cut call path shows as a new one.
+- **Which other numbers in a call path are addresses?** A template's later argument, as in
+  `Pool<int, 0x10>`, is taken for one, so it merges with `Pool<int, 0x20>`. `0X1F` and the decimal
+  `load + 31` aren't, so they show a change when the code moves.
 
 ## Rules that must always hold
 1. Traces that differ only in addresses show no change.
@@ -21,6 +39,7 @@
 ## Other rules
 - If both traces are regular files and both have a bad line, the old one's is reported. With a pipe,
   it's whichever is found first.
+- On one core, the old trace is read to its end before a pipe for the new one is opened.
 - One pipe can't be both traces. That's refused, with exit code 2.
 - A `0x` number that's part of a name, as in `grid_0x10` or `Pool<0x10>`, stays in its call path. One
   that stands alone in angle brackets, as in `<0x4005d0>` or `load+0x1f<0x4005d0>`, is an address. A
@@ -32,15 +51,16 @@
   its blocks that are freed later and earlier.
 - Lifetimes are measured in allocations of matched blocks. A block that's never freed is freed later
   than one that is.
-- If no matched block is allocated between a block's free and either peak, as when the call path at
-  the peak was renamed, the block is only blamed if it lives through more matched blocks, or is never
-  freed. Otherwise its bytes go to `timing`, as they do if the peak also moved.
+- If only unmatched blocks come between a block's free in one build and the peak in the other, as when
+  the call path at the peak was renamed, it may or may not have been freed by then. It's blamed only
+  if the first build peaks among those blocks too, after the free, and the block would count as freed
+  later away from the peak. Otherwise it's left to `timing`.
 - If a block at the peak is both larger and freed later, its growth counts as `larger`, and the rest
   as `freed later`.
 - If the peak moves to a point by which the other build had freed a block, the block can count as
   `freed later` even though both peaks hold it. Its bytes at the other peak then come off `timing`.
-- A `realloc` is a free and then a new block. If a buffer is reallocated more often in one build, the
-  blocks that it has at the two peaks are matched, so that it shows as `larger`.
+- A `realloc` is a free and then a new block. If a buffer's extra reallocs in one build are left
+  unmatched, the blocks that it has at the two peaks are matched, so that it shows as `larger`.
 - Away from the peak, a block only counts as freed later if it also lives through more of its own
   thread's allocations, so that a different interleaving of threads isn't reported as a change.
 - Of a call path's blocks or a loop's rounds that look alike, the last ones are the extra ones.

@@ -1,4 +1,4 @@
-"""Writes a trace of the server job that TICKET.md describes, for timing.
+"""Writes a trace of a server job, for timing.
 
     python3 slow/server_job.py old 4 > old.trace
     python3 slow/server_job.py new 8 > new.trace
