@@ -108,7 +108,8 @@ the compiler can't prove them safe.
 - Traces that differ only in addresses show no change. The tests move the blocks, frames and threads
   of generated traces to any 64-bit addresses, with reallocs, stray frees and bare frames among them.
   They move no block to address 0, where a free of null would end it.
-- What leaks before the peak is listed as freed later, even if the call path at the peak was renamed.
+- If both builds peak at their last block, what leaks before it is listed as freed later, even if that
+  block's call path was renamed.
 - A bad line is refused, and the report is the same on any number of cores, from a file or a pipe.
 - The partners, the report and the refusals are those of the plain program in src/plain, on generated
   jobs. The reports are also compared on two jobs of over 200,000 blocks and 200 call paths.
