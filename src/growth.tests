@@ -1,7 +1,11 @@
 // A buffer is compared with its counterpart, however many steps either took to grow.
+import random { Rng }
+import ./account { Entry, explain }
 import ./align { align }
 import ./helpers { parse_text }
+import ./jobs { pick }
 import ./report { report }
+import ./trace { Trace }
 
 // Writes the lines that grow a buffer from `main;grow`. Each step moves it to the next address.
 fn step_lines(sizes: [Int], address: Int) -> List<Text> {
@@ -77,4 +81,123 @@ test "each buffer can take its own number of steps" {
       +28  in all
 
     """
+}
+
+fn explain_texts(before: Str, after: Str) -> List<Entry> {
+  explain(align(parse_text(before), parse_text(after)))
+}
+
+// There are so few sizes that the two builds' often coincide.
+fn any_steps(edit rng: Rng, only_grows: Bool) -> List<Int> {
+  sizes = List.filled_by(1 + rng.below(4), _ => 16 << rng.below(4))
+  if only_grows { sizes.sorted() } else { sizes }
+}
+
+// For each buffer, the other events between its first step and the next buffer's. They allocate
+// from other call paths, and free those blocks and the earlier buffers.
+fn any_surroundings(edit rng: Rng) -> List<List<Text>> {
+  var live = List<Int>(), most_events = pick(edit rng, [0, 1, 4])
+  List.filled_by(1 + rng.below(8), buffer => {
+    events = List.filled_by(rng.below(most_events + 1), event => {
+      if not live.is_empty() and rng.chance(0.6) {
+        return "free t {live.remove(rng.below(live.size))}\n"
+      }
+
+      address = 100 * buffer + 10 + event
+      live.push(address)
+      "alloc t {address} {8 << rng.below(5)} f{rng.below(3)}\n"
+    })
+
+    live.push(100 * buffer + 9)
+    events
+  })
+}
+
+// Gives each buffer any steps, which come at any time before the next buffer starts.
+fn with_any_steps(surroundings: [List<Text>], edit rng: Rng) -> Text {
+  var text = ""
+  for buffer, events in surroundings {
+    sizes = any_steps(edit rng, rng.chance(0.7))
+    var steps = step_lines(sizes, 100 * buffer + 10 - sizes.size), others = copy events
+    text.add(steps.remove(0))
+    while not (steps.is_empty() and others.is_empty()) {
+      is_step = rng.below(steps.size + others.size) < steps.size
+      text.add(if is_step { steps.remove(0) } else { others.remove(0) })
+    }
+  }
+
+  text
+}
+
+test "changing only the buffers' steps lists nothing as freed later or earlier" (seed: u32) {
+  var rng = random.new(seed)
+  for _ in 0..10 {
+    surroundings = any_surroundings(edit rng)
+    before = with_any_steps(surroundings, edit rng)
+    after = with_any_steps(surroundings, edit rng)
+
+    // With the same steps, it's the other events that have moved.
+    if steps_in(before) == steps_in(after) { continue }
+
+    expect not explain_texts(before, after).any(entry => entry.cause is :lifetime)
+  }
+}
+
+fn steps_in(text: Str) -> List<Str> { text.lines().filter(line => line.ends_with("main;grow")) }
+
+fn any_buffers(edit rng: Rng, count: Int) -> List<List<Int>> {
+  List.filled_by(count, _ => any_steps(edit rng, true))
+}
+
+fn last_sizes(buffers: [List<Int>]) -> Int { buffers.sum(sizes => sizes[sizes.size - 1]) }
+
+test "buffers that are kept are larger by just what their last steps are" (seed: u32) {
+  var rng = random.new(seed)
+  count = 1 + rng.below(8)
+  before = any_buffers(edit rng, count)
+  after = any_buffers(edit rng, count)
+  summary = "alloc t 999 1 summary\n"
+  entries = explain_texts(grown(before) + summary, grown(after) + summary)
+  for entry in entries {
+    expect entry.bytes
+      == if entry.cause is :size { last_sizes(after) - last_sizes(before) } else { 0 }
+  }
+}
+
+test "an allocation between the buffers changes no line" (seed: u32) {
+  var rng = random.new(seed)
+  count = 1 + rng.below(8)
+  before = grown(any_buffers(edit rng, count), rng.chance(0.5))
+  after = grown(any_buffers(edit rng, count), rng.chance(0.5))
+  expect table_of(before, after) == table_of(with_headers(before), with_headers(after))
+}
+
+fn table_of(before: Str, after: Str) -> Text { report_on(before, after).lines()[3..].join("\n") }
+
+fn with_headers(text: Str) -> Text {
+  "\n{text}".replace("\nalloc", "\nalloc t fff 0 header\nfree t fff\nalloc")
+}
+
+test "a leak beside the buffers is freed later, whatever their steps" (seed: u32) {
+  var rng = random.new(seed)
+  surroundings = any_surroundings(edit rng)
+  leaky = surroundings.map(events => events.filter(event => not is_other_free(event)))
+  summary = "alloc t 999 100000 summary\n"
+  before = with_any_steps(surroundings, edit rng) + summary
+  after = with_any_steps(leaky, edit rng) + summary
+  matching = align(parse_text(before), parse_text(after))
+  leaked = other_bytes_at_peak(matching.after) - other_bytes_at_peak(matching.before)
+  entries = explain(matching).filter(entry => entry.cause is :lifetime)
+  expect entries.sum(entry => entry.bytes) == leaked
+  expect not entries.any(entry => matching.paths()[entry.path] == "main;grow")
+}
+
+// A buffer's last address ends in 9.
+fn is_other_free(line: Str) -> Bool { line.starts_with("free") and not line.ends_with("9\n") }
+
+fn other_bytes_at_peak(trace: Trace) -> Int {
+  List
+    .filled_by(trace.block_count(), id => id)
+    .filter(id => trace.is_at_peak(id) and trace.paths[trace.path(id)] != "main;grow")
+    .sum(id => trace.size(id))
 }
