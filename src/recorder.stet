@@ -1,8 +1,8 @@
 // Builds a trace from its batches of events, in order. No address gets past this module.
-import ./batch { Batch, Problem }
+import ./batch { Batch, Kind, Problem }
 import ./live_blocks { LiveBlocks }
 import ./sites { Sites }
-import ./trace { BlockId, PathId, ThreadId, Trace, no_block }
+import ./trace { BlockId, PathId, Site, ThreadId, Trace, no_block }
 
 pub data BadLine { number: Int, problem: Problem }
 
@@ -47,6 +47,7 @@ pub fn Recorder.add(edit self, events: Batch, parser: Size, progress: F64 = 0.5)
   ids = @live.apply(events.kinds[..count], events.addresses[..count], first_id)
   done = @trace.usage.follow(events.kinds[..ids.size], ids, sizes)
   @trace.unknown_frees += unknown_frees(ids, events.addresses[..ids.size])
+  add_steps(edit @trace, @sites.list, events.kinds[..done], ids[..done])
   problem: Problem? = if done < ids.size {
     :too_many_bytes
   } else if done < count {
@@ -94,6 +95,22 @@ simd fn Recorder.add_sites(edit self, events: Batch, count: Size, parser: Size) 
   @sites.make_room(@path_ids.size, @thread_ids.size)
   @sites.add(BlockId(@trace.block_count()), @paths, @threads, edit site_ids)
   @trace.site_ids.extend_by(count, index => site_ids[index])
+}
+
+// Notes each realloc that's from the same call path as the block that it frees.
+simd fn add_steps(edit trace: Trace, sites: [Site], kinds: [Kind], ids: [BlockId]) {
+  var at = 0
+  loop {
+    at += kinds[at..].find_or_end(batch.release) + 2
+    if at > kinds.size { return }
+
+    (freed, id) = (ids[at - 2], ids[at - 1])
+    if freed == no_block { continue }
+    if sites[trace.site_ids.get(freed)].path == sites[trace.site_ids.get(id)].path {
+      trace.earlier_steps.add(freed)
+      trace.later_steps.add(id)
+    }
+  }
 }
 
 // A recording that starts late sees the frees of older blocks. Freeing null does nothing.

@@ -1,4 +1,5 @@
 // One run's blocks, with their addresses left behind. A block usually takes 8 bytes.
+import bitset { BitSet }
 import ./packed { Packed }
 import ./usage { Usage }
 
@@ -26,6 +27,11 @@ pub data Trace {
   paths: List<Text> = [],                // Indexed by PathId.
   thread_count: Size = 0,
   unknown_frees: Size = 0,
+
+  // A buffer is a block and the reallocs that follow from it at the same call path. Those blocks
+  // are its steps. Most buffers have just one, which is in neither set.
+  earlier_steps: BitSet = BitSet(),  // All but each buffer's last.
+  later_steps: BitSet = BitSet(),    // All but its first.
 }
 
 pub fn Trace.block_count(self) -> Size { @usage.freed.size }
@@ -38,6 +44,16 @@ pub inline fn Trace.thread(self, id: Int) -> ThreadId { @sites[@site_ids.get(id)
 
 pub inline fn Trace.is_at_peak(self, id: Int) -> Bool {
   (id < @usage.peak) & (@usage.peak <= @usage.freed[id])
+}
+
+// Visits a buffer's steps in order, given its first.
+pub inline fn Trace.each_step(self, first: BlockId, visit: fn(BlockId)) {
+  var id = first
+  loop {
+    visit(id)
+    if not @earlier_steps.has(id) { return }
+    id = @usage.freed[id]  // A realloc frees one block just as it allocates the next.
+  }
 }
 
 pub inline fn Trace.prefetch(self, id: BlockId) {
