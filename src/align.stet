@@ -5,8 +5,10 @@
 // call path and order, so a block's partner comes from the innermost pair of rounds that has one to
 // spare. A level takes a few passes over its steps, and no step is compared with all the others.
 //
+// A buffer takes part in all that as one block, its first, however often it's reallocated.
+//
 // This module does the outermost rounds, rounds.stet does what's inside them, and leftovers.stet
-// the rest.
+// the rest. Then steps.stet follows each pair of buffers through their reallocs.
 import cores
 import parallel
 import ./landmarks { Landmarks }
@@ -17,6 +19,7 @@ import ./matching { Link, Matching }
 import ./pairing { Key }
 import ./regrowth { follow_regrown_blocks }
 import ./rounds { RoundAligner }
+import ./steps { link_steps }
 import ./trace { BlockId, PathId, Trace, no_block }
 
 // About how many blocks a core takes at a time.
@@ -36,6 +39,7 @@ pub fn align(take before: Trace, take after: Trace, part_size: Size = usual_part
 
   matching = link_rounds(matching, old_lanes, new_lanes, landmarks, salt, part_size)
   matching = link_leftovers(matching, is_shared, landmarks, salt, part_size)
+  link_steps(edit matching, landmarks, salt, part_size)
   follow_regrown_blocks(edit matching, part_size)
   matching
 }
@@ -132,10 +136,10 @@ simd fn Folded.rounds_in(self, from: BlockId, to: BlockId, landmarks: Landmarks)
   var rounds = Rounds {}
   for head in from..to {
     role = @role(head)
-    if not role.is_head { continue }
+    if not role.is_head or @trace.later_steps.has(head) { continue }
 
     var signature: u32 = 0
-    @each_step(head, (id, path) => { signature +%= landmarks.signature(path, @trace.size(id)) })
+    @each_step(head, (id, path) => { signature +%= landmarks.of_buffer(@trace, id, path) })
     rounds.heads.push(head)
     rounds.keys.push(Key { path: role.path, signature })
   }
@@ -220,6 +224,6 @@ inline fn Folded.role_or_end(self, id: BlockId) -> Role {
 inline fn Folded.copy_round(self, head: BlockId, landmarks: Landmarks, edit steps: List<Step>) {
   steps.clear()
   @each_step(head, (block, path) => {
-    steps.push(Step { block, path, signature: landmarks.signature(path, @trace.size(block)) })
+    steps.push(Step { block, path, signature: landmarks.of_buffer(@trace, block, path) })
   })
 }

@@ -5,7 +5,7 @@
 // path has both gained and lost sizes, its blocks were resized, and equal sizes may be chance.
 import splitmix
 import ./size_changes { SizeChange }
-import ./trace { PathId, Trace }
+import ./trace { BlockId, PathId, Trace }
 
 pub type Landmarks {
   paths: List<PathFacts>,
@@ -19,15 +19,18 @@ data PathFacts {
   seed: u64,
   mask: u32 = 0,  // All ones if the path has landmarks.
   has_exceptions: Bool = false,
-  first_word: Size = 0,  // In changed_bits.
+  is_in_order: Bool = false,  // Whether one thread starts the same number of buffers in each trace.
+  first_word: Size = 0,       // In changed_bits.
   word_count: u16 = 0,
 }
 
 // The traces have to share their paths.
 pub fn Landmarks.new(before: Trace, after: Trace) -> Landmarks {
+  (old_counts, new_counts) = (before.buffer_counts(), after.buffer_counts())
   var landmarks = Landmarks {
     paths: List.filled_by(before.paths.size, path => PathFacts {
       seed: splitmix.mix(u64(path) + 1),
+      is_in_order: old_counts[path] == new_counts[path],
     }),
   }
 
@@ -42,7 +45,10 @@ pub fn Landmarks.new(before: Trace, after: Trace) -> Landmarks {
 fn Landmarks.note_races(edit self, trace: Trace) {
   var is_seen = List.filled(@paths.size, false)
   for site in trace.sites {
-    if replace(edit is_seen[site.path], true) { @paths[site.path].mask = u32.max_value() }
+    if replace(edit is_seen[site.path], true) {
+      @paths[site.path].mask = u32.max_value()
+      @paths[site.path].is_in_order = false
+    }
   }
 }
 
@@ -75,6 +81,16 @@ pub inline fn Landmarks.signature(self, path: PathId, size: Int) -> u32 {
   facts = @paths[path]
   if facts.has_exceptions and @is_changed(path, size) { return 0 }
   u32.wrap(splitmix.mix(facts.seed +% u64(size))) & facts.mask
+}
+
+// Returns the sum of a buffer's steps' signatures, given its first. Where no buffer can have raced
+// or been inserted, it's 0, since a change of steps could make one look like another.
+pub inline fn Landmarks.of_buffer(self, trace: Trace, first: BlockId, path: PathId) -> u32 {
+  if @paths[path].is_in_order { return 0 }
+
+  var sum: u32 = 0
+  trace.each_step(first, id => { sum +%= @signature(path, trace.size(id)) })
+  sum
 }
 
 fn Landmarks.is_changed(self, path: PathId, size: Int) -> Bool {

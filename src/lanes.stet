@@ -1,5 +1,5 @@
 // Follows each thread through a trace, passing over the call paths that the other trace lacks,
-// since their blocks can't be matched.
+// since their blocks can't be matched. It also passes over all but the first step of each buffer.
 //
 // A job that starts a thread for each round has no loop on any one of them. So each thread is
 // appended to an earlier one that began at the same call path and has already finished, if there is
@@ -21,12 +21,11 @@ pub type Lanes {
 }
 
 pub fn Lanes.new(trace: Trace, is_shared: [Bool]) -> Lanes {
-  lane_of_thread = join_successive_threads(trace, is_shared)
+  sites = without_later_steps(trace).filter(site => is_shared[site.path])
+  lane_of_thread = join_successive_threads(sites, trace.thread_count)
   lane_count = (lane_of_thread.max() else -1) + 1
   var list = List.filled(lane_count, Lane { size: 0, outline: [] })
-  for site in trace.sites {
-    if not is_shared[site.path] { continue }
-
+  for site in sites {
     edit lane = list[lane_of_thread[site.thread]]
     lane.size += site.count
     lane.outline.push(Step { block: site.first, path: site.path })
@@ -39,18 +38,39 @@ pub fn Lanes.new(trace: Trace, is_shared: [Bool]) -> Lanes {
 
   // The blocks that are passed over get a lane of their own, which nothing follows.
   lane_of_site = trace.sites.map(site => {
-    u32(if is_shared[site.path] { lane_of_thread[site.thread] } else { lane_count })
+    lane = lane_of_thread[site.thread]
+    u32(if is_shared[site.path] and lane >= 0 { lane } else { lane_count })
   })
 
-  Lanes { gaps: gaps(trace, lane_of_site, lane_count + 1), list }
+  Lanes { gaps: gaps(trace, lane_of_site, lane_count), list }
 }
 
-simd fn gaps(trace: Trace, lane_of_site: [u32], lane_count: Size) -> Packed<u8> {
-  var result = Packed<u8>.new(), upcoming = List.filled(lane_count, BlockId(0))
+// Returns the sites that the trace would have if each buffer were just its first step.
+fn without_later_steps(trace: Trace) -> List<Site> {
+  if trace.later_steps.is_empty() { return trace.sites }
+
+  var sites = trace.sites.map(site => Site { ..site, count: 0, first: no_block })
+  for id in 0..trace.block_count() {
+    if trace.later_steps.has(id) { continue }
+
+    edit site = sites[trace.site_ids.get(id)]
+    site.count += 1
+    site.first = min(site.first, BlockId(id))
+    site.last = BlockId(id)
+  }
+
+  sites.retain(site => site.count > 0)
+  sites.sort_by_int(site => site.first)
+  sites
+}
+
+simd fn gaps(trace: Trace, lane_of_site: [u32], spare_lane: Size) -> Packed<u8> {
+  var result = Packed<u8>.new(), upcoming = List.filled(spare_lane + 1, BlockId(0))
   count = trace.block_count()
   result.extend_in_turn(count, index => {
     id = count - 1 - index
-    max(replace(edit upcoming[lane_of_site[trace.site_ids.get(id)]], BlockId(id)) - id, 0)
+    lane = if trace.later_steps.has(id) { spare_lane } else { lane_of_site[trace.site_ids.get(id)] }
+    max(replace(edit upcoming[lane], BlockId(id)) - id, 0)
   })
 
   result
@@ -67,14 +87,13 @@ data Ending { block: BlockId, lane: Size }
 fn is_earlier(a: Ending, b: Ending) -> Bool { a.block < b.block }
 
 // Returns each thread's lane, or -1 if it has no steps.
-fn join_successive_threads(trace: Trace, is_shared: [Bool]) -> List<Int> {
-  sites: List<Site> = trace.sites.filter(site => is_shared[site.path])
-  var last_blocks = List.filled(trace.thread_count, BlockId(0))
+fn join_successive_threads(sites: [Site], thread_count: Size) -> List<Int> {
+  var last_blocks = List.filled(thread_count, BlockId(0))
   for site in sites {
     last_blocks[site.thread] = max(last_blocks[site.thread], site.last)
   }
 
-  var lanes = List.filled(trace.thread_count, -1), lane_count = 0
+  var lanes = List.filled(thread_count, -1), lane_count = 0
   var endings = Map<PathId, Heap<Ending>>()
   for site in sites {
     if lanes[site.thread] >= 0 { continue }

@@ -15,7 +15,7 @@ type Groups { blocks: List<List<BlockId>> = List.filled(group_count, List<BlockI
 
 inline fn Groups.add_if_wanted(edit self, trace: Trace, id: BlockId, is_wanted: [Bool]) {
   path = trace.path(id)
-  if is_wanted[path] { @blocks[path % group_count].push(id) }
+  if is_wanted[path] and not trace.later_steps.has(id) { @blocks[path % group_count].push(id) }
 }
 
 pub fn link_leftovers(
@@ -82,7 +82,7 @@ simd fn gather(
     trace.site_ids.narrow.prefetch(ahead)
     trace.usage.sizes.narrow.prefetch(ahead)
     path = trace.path(blocks[index])
-    Key { path, signature: landmarks.signature(path, trace.size(blocks[index])) }
+    Key { path, signature: landmarks.of_buffer(trace, blocks[index], path) }
   })
 
   (blocks, keys)

@@ -9,6 +9,9 @@ pub type Matching {
   pub readonly after: Frozen<Trace>,
   pub readonly partners: List<BlockId>,  // For each old block, a new one or no_block.
   pub readonly taken: BitSet,            // The new blocks that have partners.
+
+  // The call paths of the buffers whose steps differ from their counterparts', in number or size.
+  pub reshaped_paths: BitSet = BitSet(),
 }
   claim @partners.size == @before.usage.freed.size
   claim every id: Int {

@@ -9,7 +9,7 @@ import ./trace { BlockId, Trace, no_block }
 data Forerunner { id: BlockId, partner: BlockId }
 
 pub fn follow_regrown_blocks(edit matching: Matching, part_size: Size) {
-  // Only the trace with more blocks from a call path has any left over, so the two can't interfere.
+  // A pair has a forerunner on at most one side, so the two traces can't interfere.
   (old_starts, new_starts) = forerunners(matching, part_size)
   old_ends = regrown(matching.before, old_starts, id => matching.partners[id] != no_block)
   new_ends = regrown(matching.after, new_starts, id => matching.taken.has(id))
@@ -27,7 +27,10 @@ pub fn follow_regrown_blocks(edit matching: Matching, part_size: Size) {
 // Returns those of the old trace and of the new one, each in order.
 fn forerunners(matching: Matching, part_size: Size) -> (List<Forerunner>, List<Forerunner>) {
   (old_counts, new_counts) = (matching.before.block_counts(), matching.after.block_counts())
-  has_leftovers = matching.before.sites.map(site => old_counts[site.path] != new_counts[site.path])
+  has_leftovers = matching.before.sites.map(site => {
+    old_counts[site.path] != new_counts[site.path] or matching.reshaped_paths.has(site.path)
+  })
+
   count = matching.partners.size
   parts = parallel.filled_by(count.ceil_div(part_size), part => {
     forerunners_in(
@@ -48,7 +51,7 @@ fn forerunners_in(
   before: Trace,
   after: Trace,
   partners: [BlockId],
-  has_leftovers: [Bool],  // For each of the old trace's sites, whether its call path has any.
+  has_leftovers: [Bool],  // For each of the old trace's sites, whether its call path may have any.
   from: Size,
   to: Size,
 ) -> (List<Forerunner>, List<Forerunner>) {
@@ -92,9 +95,11 @@ fn regrown(
   ends
 }
 
-// Returns the block that's allocated straight after this one is freed, if it's from the same call
-// path.
+// Returns a buffer's next step. For code that doesn't use realloc, it returns the block that's
+// allocated straight after this one is freed, if it's from the same call path.
 fn replacement(trace: Trace, id: Int) -> BlockId? {
   next = trace.usage.freed[id]
-  if next < trace.block_count() and trace.path(next) == trace.path(id) { next } else { none }
+  if trace.earlier_steps.has(id) { return next }
+  if next >= trace.block_count() or trace.path(next) != trace.path(id) { return none }
+  if trace.has_other_steps(id) or trace.has_other_steps(next) { none } else { next }
 }

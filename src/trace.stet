@@ -46,6 +46,10 @@ pub inline fn Trace.is_at_peak(self, id: Int) -> Bool {
   (id < @usage.peak) & (@usage.peak <= @usage.freed[id])
 }
 
+pub inline fn Trace.has_other_steps(self, id: Int) -> Bool {
+  @earlier_steps.has(id) or @later_steps.has(id)
+}
+
 // Visits a buffer's steps in order, given its first.
 pub inline fn Trace.each_step(self, first: BlockId, visit: fn(BlockId)) {
   var id = first
@@ -76,6 +80,13 @@ pub spec fn Trace.path_of(self, id: Int) -> PathId? {
 pub fn Trace.block_counts(self) -> List<Int> {
   var counts = List.filled(@paths.size, 0)
   for site in @sites { counts[site.path] += site.count }
+  counts
+}
+
+// Returns the number of buffers for each PathId.
+pub fn Trace.buffer_counts(self) -> List<Int> {
+  var counts = @block_counts()
+  for id in @later_steps.iter() { counts[@path(id)] -= 1 }
   counts
 }
 

@@ -5,6 +5,8 @@
 // call path and order, so a block's partner comes from the innermost pair of rounds that has one to
 // spare. A level takes a few passes and sorts of its steps, and no step is compared with all the
 // others.
+//
+// A buffer's first step stands for it until the end, when its steps get its counterpart's.
 import ./landmarks { Landmarks }
 import ./loops { Folder, Round, Step }
 import ./matching { Matching, Side }
@@ -22,8 +24,38 @@ pub fn align(take before: Trace, take after: Trace) -> Matching {
   new_steps = steps_by_thread(matching.after.trace, matching.before.trace, landmarks)
   var aligner = Aligner { folder: Folder(matching.paths().size), matching }
   aligner.align_threads(old_steps.map(steps => steps[..]), new_steps.map(steps => steps[..]))
+  match_steps(edit aligner.matching, landmarks)
   follow_regrown_blocks(edit aligner.matching)
   aligner.matching
+}
+
+fn match_steps(edit matching: Matching, landmarks: Landmarks) {
+  for first in matching.before.trace.buffers.keys() {
+    counterpart = matching.before.partner(first) else continue
+    var old_steps = List<BlockId>(), new_steps = List<BlockId>()
+    pair_up(
+      buffer_steps(matching.before.trace, first, landmarks),
+      buffer_steps(matching.after.trace, counterpart, landmarks),
+      step => step,
+      (a, b) => {
+        old_steps.push(a.block)
+        new_steps.push(b.block)
+      },
+    )
+
+    // The steps that got a partner are matched in order.
+    matching.unlink(first)
+    new_steps.sort()
+    for at, step in old_steps.sorted() { matching.link(step, new_steps[at]) }
+  }
+}
+
+fn buffer_steps(trace: Trace, id: BlockId, landmarks: Landmarks) -> List<Step> {
+  trace.steps(id).map(block => Step {
+    block,
+    path: trace.blocks[block].path,
+    signature: landmarks.signature(trace.blocks[block]),
+  })
 }
 
 // Leaves out the call paths that the other trace lacks, since their blocks can't be matched.
@@ -31,8 +63,8 @@ fn steps_by_thread(trace: Trace, other: Trace, landmarks: Landmarks) -> List<Lis
   other_counts = other.block_counts()
   var threads = List.filled(trace.thread_count, List<Step>())
   for id, block in trace.blocks {
-    if other_counts[block.path] > 0 {
-      signature = landmarks.signature(block)
+    if other_counts[block.path] > 0 and block.buffer == id {
+      signature = landmarks.buffer_signature(trace, id)
       threads[block.thread].push(Step { block: BlockId(id), path: block.path, signature })
     }
   }

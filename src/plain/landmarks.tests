@@ -11,7 +11,12 @@ pub type Landmarks {
   paths: List<PathFacts>,
 }
 
-data PathFacts { has_gained: Bool = false, has_lost: Bool = false, has_threads: Bool = false }
+data PathFacts {
+  has_gained: Bool = false,
+  has_lost: Bool = false,
+  has_threads: Bool = false,
+  added_buffers: Int = 0,
+}
 
 // The traces have to share their paths.
 pub fn Landmarks.new(before: Trace, after: Trace) -> Landmarks {
@@ -29,7 +34,8 @@ pub fn Landmarks.new(before: Trace, after: Trace) -> Landmarks {
 
 fn Landmarks.count(edit self, trace: Trace, sign: Int) {
   var last_thread = List<u32?>.filled(@paths.size, none)
-  for block in trace.blocks {
+  for id, block in trace.blocks {
+    if block.buffer == id { @paths[block.path].added_buffers += sign }
     @added.get_or_insert((block.path, block.size), 0) += sign
     if last_thread[block.path] is some(thread) and thread != block.thread {
       @paths[block.path].has_threads = true
@@ -48,4 +54,12 @@ pub fn Landmarks.signature(self, block: Block) -> u32 {
   if is_resized or not is_order_in_doubt or @added[(block.path, block.size)] != 0 { return 0 }
 
   u32.wrap(splitmix.mix(splitmix.mix(u64(block.path) + 1) +% u64(block.size)))
+}
+
+// A buffer's is the sum of its steps', if the order of its call path's buffers is in doubt.
+pub fn Landmarks.buffer_signature(self, trace: Trace, id: Int) -> u32 {
+  facts = @paths[trace.blocks[id].path]
+  if not facts.has_threads and facts.added_buffers == 0 { return 0 }
+
+  u32.wrap(trace.steps(id).sum(step => Int(@signature(trace.blocks[step]))))
 }

@@ -42,7 +42,7 @@ pub fn Matching.relink(edit self, before: BlockId, after: BlockId) {
   @link(before, after)
 }
 
-fn Matching.unlink(edit self, before: BlockId) {
+pub fn Matching.unlink(edit self, before: BlockId) {
   after = @before.partner(before) else return
   @before.partners[before] = unmatched
   @after.partners[after] = unmatched

@@ -52,16 +52,18 @@ pub fn Parser.add_line(edit self, line: [u8]) {
     if not fields.rest().is_empty() { fail Problem.extra_text }
     @free(address)
   } else if event == "alloc" {
-    @allocate(thread, edit fields)
+    @allocate(thread, none, edit fields)
   } else if event == "realloc" {
-    @free(fields.address())
-    @allocate(thread, edit fields)
+    address = fields.address()
+    forerunner: BlockId? = @live.get(address)
+    @free(address)
+    @allocate(thread, forerunner, edit fields)
   } else {
     fail Problem.unknown_event
   }
 }
 
-fn Parser.allocate(edit self, thread_name: [u8], edit fields: Fields) {
+fn Parser.allocate(edit self, thread_name: [u8], forerunner: BlockId?, edit fields: Fields) {
   address = fields.address()
   size = fields.size()
   if @trace.blocks.size + 1 >= never_freed { fail Problem.too_many_blocks }
@@ -70,7 +72,15 @@ fn Parser.allocate(edit self, thread_name: [u8], edit fields: Fields) {
   if @live.put(address, BlockId(@trace.blocks.size)) is not none { fail Problem.address_in_use }
 
   @bytes_in_use = @bytes_in_use.checked_add(size) else fail Problem.too_many_bytes
-  @trace.blocks.push(Block { size, path, thread })
+  id = BlockId(@trace.blocks.size)
+  buffer = if forerunner is some(freed) and @trace.blocks[freed].path == path {
+    @trace.blocks[freed].buffer
+  } else {
+    id
+  }
+
+  @trace.blocks.push(Block { size, path, thread, buffer })
+  @trace.buffers.get_or_insert(buffer, []).push(id)
   if @bytes_in_use > @most_bytes {
     @most_bytes = @bytes_in_use
     @trace.peak = Point(@trace.blocks.size)

@@ -28,9 +28,11 @@ fn regrown(side: Side, other: Side) -> List<(BlockId, BlockId)> {
 }
 
 // Returns the block that's allocated straight after this one is freed, if it's unmatched and from
-// the same call path.
+// the same call path. It has to be from the same buffer too, unless neither was reallocated.
 fn replacement(side: Side, id: BlockId) -> BlockId? {
   block = side.trace.blocks[id]
   next = try side.trace.blocks.get(block.freed)
+  are_alone = side.trace.steps(id).size == 1 and side.trace.steps(block.freed).size == 1
+  if next.buffer != block.buffer and not are_alone { return none }
   if next.path == block.path and not side.is_matched(block.freed) { block.freed } else { none }
 }

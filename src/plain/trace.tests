@@ -11,10 +11,21 @@ pub type Point = u32
 // This is later than any real point.
 pub const never_freed: Point = 0xffff_ffff
 
-pub data Block { size: ByteCount, path: PathId, thread: ThreadId, freed: Point = never_freed }
+pub data Block {
+  size: ByteCount,
+  path: PathId,
+  thread: ThreadId,
+  buffer: BlockId,  // The first step of its buffer, which is often the block itself.
+  freed: Point = never_freed,
+}
 
 pub data Trace {
   blocks: List<Block> = [],
+
+  // A buffer is a block and the reallocs that follow from it at the same call path. This has the
+  // steps of each, by its first.
+  buffers: Map<BlockId, List<BlockId>> = Map(),
+
   paths: List<Text> = [],  // Indexed by PathId.
   thread_count: Size = 0,
   peak: Point = 0,  // Just after the allocation that first reached the highest use.
@@ -22,6 +33,9 @@ pub data Trace {
 }
 
 pub fn Trace.is_at_peak(self, id: Int) -> Bool { id < @peak <= @blocks[id].freed }
+
+// Returns all the steps of the buffer that a block is in.
+pub fn Trace.steps(self, id: Int) -> [BlockId] { @buffers[@blocks[id].buffer] }
 
 pub fn Trace.peak_bytes(self) -> Int {
   var total = 0

@@ -1,0 +1,115 @@
+// Matches the steps of each buffer with those of its counterpart.
+//
+// Up to here, a buffer's first step has stood for all of it. The steps that one of the two has
+// beyond the other's stay unmatched, so that no step gets a partner in some other buffer.
+import bitset { BitSet }
+import parallel
+import ./landmarks { Landmarks }
+import ./matching { Link, Matching }
+import ./pairing { Key, Pairer }
+import ./trace { BlockId, PathId, Trace, no_block }
+
+pub fn link_steps(edit matching: Matching, landmarks: Landmarks, salt: u64, part_size: Size) {
+  if matching.before.later_steps.is_empty() and matching.after.later_steps.is_empty() { return }
+
+  count = matching.partners.size
+  parts = parallel.filled_by(count.ceil_div(part_size), part => {
+    pair_steps(
+      matching.before,
+      matching.after,
+      matching.partners,
+      landmarks,
+      salt,
+      part * part_size,
+      min((part + 1) * part_size, count),
+    )
+  })
+
+  for part in parts {
+    for first in part.firsts { matching.unlink(first) }
+    matching.link_all(part.links)
+    matching.reshaped_paths.add_all(part.reshaped_paths)
+  }
+}
+
+// The links that replace those of some old buffers' first steps.
+data Part { firsts: List<BlockId> = [], links: List<Link> = [], reshaped_paths: BitSet = BitSet() }
+
+// Does the old buffers that start in `from..to`.
+simd fn pair_steps(
+  before: Trace,
+  after: Trace,
+  partners: [BlockId],
+  landmarks: Landmarks,
+  salt: u64,
+  from: Size,
+  to: Size,
+) -> Part {
+  var part = Part {}, pairer = Pairer(salt), was = Buffer {}, now = Buffer {}
+  for id in from..to {
+    (first, partner) = (BlockId(id), partners[id])
+    if partner == no_block { continue }
+    if not (before.earlier_steps.has(first) or after.earlier_steps.has(partner)) { continue }
+
+    was.load(before, first)
+    now.load(after, partner)
+    if was.sizes != now.sizes { part.reshaped_paths.add(before.path(first)) }
+    if was.steps.size != now.steps.size {
+      drop_extra_steps(edit was, edit now, before.path(first), landmarks, edit pairer)
+    }
+
+    part.firsts.push(first)
+    for at, step in was.steps { part.links.push(Link { before: step, after: now.steps[at] }) }
+  }
+
+  part
+}
+
+// One of these holds many buffers in turn, so that its lists are only allocated once.
+data Buffer {
+  steps: List<BlockId> = [],
+  sizes: List<Int> = [],
+  keys: List<Key> = [],
+  paired: List<BlockId> = [],
+}
+
+inline fn Buffer.load(edit self, trace: Trace, first: BlockId) {
+  @steps.clear()
+  @sizes.clear()
+  trace.each_step(first, id => {
+    @steps.push(id)
+    @sizes.push(trace.size(id))
+  })
+}
+
+// Landmarks only decide which steps are the extra ones. The rest are left in order.
+fn drop_extra_steps(
+  edit was: Buffer,
+  edit now: Buffer,
+  path: PathId,
+  landmarks: Landmarks,
+  edit pairer: Pairer,
+) {
+  was.list_keys(path, landmarks)
+  now.list_keys(path, landmarks)
+  pairer.pair_up(was.keys, now.keys, (i, j) => {
+    was.paired.push(was.steps[i])
+    now.paired.push(now.steps[j])
+  })
+
+  was.keep_paired()
+  now.keep_paired()
+}
+
+inline fn Buffer.list_keys(edit self, path: PathId, landmarks: Landmarks) {
+  @keys.clear()
+  for size in @sizes {
+    @keys.push(Key { path, signature: landmarks.signature(path, size) })
+  }
+}
+
+inline fn Buffer.keep_paired(edit self) {
+  swap(edit @steps, edit @paired)
+  @steps.sort()
+  @paired.clear()
+}
