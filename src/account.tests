@@ -92,6 +92,39 @@ test "a buffer that doubles twice more is larger" {
   expect summary(after, before) == "smaller a -6, less frequent a 0"
 }
 
+test "a buffer that's leaked is freed later, with the same steps or fewer" {
+  expect summary("a16 >a64 -a z900", "a16 >a64 z900") == "freed later a 64"
+  expect summary("a16 >a32 >a64 -a z900", "a64 z900") == "freed later a 64, less frequent a 0"
+}
+
+test "an extra buffer isn't matched with another's extra step" {
+  expect summary("a16 >a32 >a64", "a64 a64") == "more frequent a 64"
+}
+
+test "a block that's kept past a realloc is freed later, unless the steps may have moved instead" {
+  expect summary("a16 x50 -x >a900", "a16 x50 >a900 -x") == "freed later x 50"
+  expect summary("a16 x50 -x >a900", "a24 x50 >a900 -x") == "timing x 50, larger a 0"
+  expect summary("a16 x50 -x >a900", "a24 x50 >a900") == "freed later x 50, larger a 0"
+}
+
+test "a realloc that just comes later isn't a later free" {
+  expect summary("a16 x1 >a32 x1 x1", "a16 x1 x1 x1 >a32") == ""
+}
+
+test "a change to any of a call path's buffers may move the others' steps" {
+  expect summary("a16 a32 >a64 -a z900", "a24 a32 -a >a64 z900") == "larger a 0"
+}
+
+test "a leak is blamed though its partner lived through more of a buffer's steps" {
+  expect summary("a1 x50 >a2 >a3 -x z900", "a2 >a2 >a3 x50 z900") == "freed later x 50, larger a 0"
+}
+
+test "reserving room isn't a longer life when threads race" {
+  before = "@1 a16 x1 >a32 -a @2 a16 x1 >a32 -a z900"
+  after = "@1 a100 x1 @2 a100 x1 @1 -a @2 -a z900"
+  expect summary(before, after) == "less frequent a 0, larger a 0"
+}
+
 test "an extra block that replaces none is more frequent" {
   expect summary("a90 -a b50", "a90 -a b50 a90") == "more frequent a 90, timing a -40"
 }

@@ -4,6 +4,7 @@ import ./account { Entry, explain }
 import ./align { align }
 import ./helpers { parse_text }
 import ./jobs { pick }
+import ./plain/program as plain
 import ./report { report }
 import ./trace { Trace }
 
@@ -185,6 +186,10 @@ test "a leak beside the buffers is freed later, whatever their steps" (seed: u32
   summary = "alloc t 999 100000 summary\n"
   before = with_any_steps(surroundings, edit rng) + summary
   after = with_any_steps(leaky, edit rng) + summary
+
+  // With the same steps, the other events have moved too, so there's more than the leak to list.
+  if steps_in(before) == steps_in(after) { return }
+
   matching = align(parse_text(before), parse_text(after))
   leaked = other_bytes_at_peak(matching.after) - other_bytes_at_peak(matching.before)
   entries = explain(matching).filter(entry => entry.cause is :lifetime)
@@ -200,4 +205,14 @@ fn other_bytes_at_peak(trace: Trace) -> Int {
     .filled_by(trace.block_count(), id => id)
     .filter(id => trace.is_at_peak(id) and trace.paths[trace.path(id)] != "main;grow")
     .sum(id => trace.size(id))
+}
+
+test "any buffers' report is the plain version's" (seed: u32) {
+  var rng = random.new(seed)
+  surroundings = any_surroundings(edit rng)
+  before = with_any_steps(surroundings, edit rng)
+  others = if rng.chance(0.5) { any_surroundings(edit rng) } else { surroundings }
+  text = with_any_steps(others, edit rng)
+  after = if rng.chance(0.3) { text.replace("realloc t", "realloc u") } else { text }
+  expect report_on(before, after) == plain.output(before, after, 20)
 }

@@ -53,7 +53,7 @@ pub fn plain_peak(steps: [Step]) -> Int {
 }
 
 // Reads a trace in which `a8` allocates 8 bytes from the call path a, `-a` frees the oldest block
-// that's left from a, and `@2` switches to thread 2.
+// that's left from a, `>a16` reallocates the newest, and `@2` switches to thread 2.
 pub fn sketch(events: Str) -> Trace {
   var text = "", thread = "@1", live = List<(Str, Int)>(), address = 0
   for event in events.words() {
@@ -62,6 +62,9 @@ pub fn sketch(events: Str) -> Trace {
     } else if event.strip_prefix("-") is some(path) {
       at = live.find_where(block => block.0 == path) else panic("there's no {path} to free")
       text.add("free {thread} {live.remove(at).1}\n")
+    } else if event.strip_prefix(">") is some(step) {
+      latest = live.last_where(block => block.0 == step[..1]) else panic("there's nothing to grow")
+      text.add("realloc {thread} {latest.1} {latest.1} {step[1..]} {step[..1]}\n")
     } else {
       address += 1
       live.push((event[..1], address))

@@ -3,6 +3,10 @@
 // A trace has no clock, and its own count of events would be thrown off by every block that the
 // other trace lacks. So time is counted in ticks, one for each allocation of a matched block, which
 // both traces have the same number of.
+//
+// A buffer's reallocs can fall at other times, though nothing is freed any later. So a longer life
+// is checked on a second timeline, where each buffer lives from its first step to its last free.
+import bitset { BitSet }
 import masks
 import parallel
 import ./matching { Matching }
@@ -28,15 +32,27 @@ pub type Timeline {
   // Each thread's own ticks are in one of these, and the other is empty.
   thread_groups: List<Group> = [],         // For each 64 blocks, one for each thread.
   thread_lists: List<List<BlockId>> = [],  // Each thread's matched blocks, in order.
+
+  buffers: Box<BufferTimeline>? = none,  // None if no buffer in either trace has two steps.
 }
 
 // Returns the old trace's and the new one's.
 pub fn timelines(matching: Matching) -> (Timeline, Timeline) {
   taken = matching.taken.key()
   parallel.both_complete(
-    () => Timeline(matching.before, group => matched_bits(matching.partners, group)),
-    () => Timeline(matching.after, group => taken.get(group) else 0),
+    () => timeline(matching, matching.before, group => matched_bits(matching.partners, group)),
+    () => timeline(matching, matching.after, group => taken.get(group) else 0),
   )
+}
+
+inline fn timeline(matching: Matching, trace: Trace, matched_in: pure fn(Size) -> u64) -> Timeline {
+  var times = Timeline(trace, matched_in)
+  if matching.has_steps() {
+    matched = BitSet.of_words(times.ticks.map(group => group.bits))
+    times.buffers = Box.of(BufferTimeline(trace, matching.reshaped_paths, matched))
+  }
+
+  times
 }
 
 simd fn matched_bits(partners: [BlockId], group: Size) -> u64 {
@@ -46,10 +62,14 @@ simd fn matched_bits(partners: [BlockId], group: Size) -> u64 {
 }
 
 // There's a group for each point, including the one after the last block.
+inline fn groups_of(trace: Trace, bits_in: pure fn(Size) -> u64) -> List<Group> {
+  var groups = List.filled_by(trace.block_count() / 64 + 1, group => Group { bits: bits_in(group) })
+  count_earlier(edit groups, 1)
+  groups
+}
+
 inline fn Timeline.new(trace: Trace, matched_in: pure fn(Size) -> u64) -> Timeline {
-  var ticks =
-    List.filled_by(trace.block_count() / 64 + 1, group => Group { bits: matched_in(group) })
-  count_earlier(edit ticks, 1)
+  ticks = groups_of(trace, matched_in)
   peak = trace.usage.peak
   peak_tick = ticks[peak / 64].count_before(peak)
   is_peak_matched = peak > 0 and ticks[(peak - 1) / 64].count_before(peak - 1) < peak_tick
@@ -132,9 +152,8 @@ pub inline fn Timeline.prefetch(self, id: BlockId) {
   @thread_groups.prefetch(row + @thread_count - 1)
 }
 
-// The trace has to be the one that this was made from.
-pub inline fn Timeline.life(self, trace: Trace, id: BlockId, thread: u32) -> Life {
-  freed = trace.usage.freed[id]
+// The life that starts with a block's allocation, and ends at a point or is never_freed.
+pub inline fn Timeline.life(self, id: BlockId, freed: Point, thread: u32) -> Life {
   point = min(freed, @end)
   span = if @thread_lists.is_empty() {
     @thread_groups[Int(point / 64) * @thread_count + thread].count_before(point)
@@ -175,4 +194,77 @@ pub inline fn Timeline.outlives_at_peak(
 // when the call path at the peak was renamed. Ticks can't then tell if the free came first.
 pub inline fn Timeline.is_tied_with_peaks(self, other: Timeline, partner_end: Int) -> Bool {
   not @is_peak_matched and partner_end == @peak_tick and partner_end == other.peak_tick
+}
+
+// Whether a block lives longer than its partner, and if so, whether that's why it's at its peak.
+pub type Lifetime = no_longer | longer | longer_at_peak
+
+// Compares the whole buffers that a block and its partner are in, or returns none if all are
+// single blocks. The traces have to be those that the timelines were made from.
+pub inline fn Timeline.buffer_lifetime(
+  self,
+  trace: Trace,
+  id: BlockId,
+  other: Timeline,
+  other_trace: Trace,
+  partner: BlockId,
+) -> Lifetime? {
+  (own, others) = (try @buffers, try other.buffers)
+  (buffer, counterpart) = (own.extent(trace, id), others.extent(other_trace, partner))
+  life = own.times.life(buffer.first, buffer.freed, trace.thread(buffer.first))
+  other_life =
+    others.times.life(counterpart.first, counterpart.freed, other_trace.thread(counterpart.first))
+  is_longer = life.outlives(other_life)
+  is_kept_longer = if own.times.is_tied_with_peaks(others.times, other_life.end) {
+    is_longer and not (counterpart.first < other_trace.usage.peak <= counterpart.freed)
+  } else {
+    own.times.outlives_at_peak(buffer.first, others.times, counterpart.first, other_life.end)
+  }
+
+  if is_kept_longer and trace.is_at_peak(id) { return :longer_at_peak }
+  if is_longer { :longer } else { :no_longer }
+}
+
+// A buffer's first step, and the point where its last is freed.
+data Extent { first: BlockId, freed: Point }
+
+// On the call paths whose steps changed, a matched buffer has just one tick, at its first step.
+type BufferTimeline {
+  times: Timeline,
+  steps: List<Group>,     // The blocks whose buffers have other steps.
+  extents: List<Extent>,  // For each of them.
+}
+
+fn BufferTimeline.new(
+  trace: Trace,
+  reshaped_paths: BitSet,
+  take matched: BitSet,
+) -> BufferTimeline {
+  (earlier, later) = (trace.earlier_steps.key(), trace.later_steps.key())
+  steps = groups_of(trace, group => (earlier.get(group) else 0) | (later.get(group) else 0))
+  step_count = steps[steps.size - 1].count_before(Point(trace.block_count()))
+  var extents = List.filled(step_count, Extent { first: 0, freed: 0 })
+  for start in trace.earlier_steps.iter() {
+    if trace.later_steps.has(start) { continue }
+
+    first = BlockId(start)
+    var extent = Extent { first, freed: 0 }
+    trace.each_step(first, id => { extent.freed = trace.usage.freed[id] })
+    trace.each_step(first, id => { extents[steps[id / 64].count_before(id)] = extent })
+    if reshaped_paths.has(trace.path(first)) {
+      trace.each_step(first, id => if matched.remove(id) { matched.add(first) })
+    }
+  }
+
+  BufferTimeline {
+    times: Timeline(trace, group => matched.key().get(group) else 0),
+    steps,
+    extents,
+  }
+}
+
+inline fn BufferTimeline.extent(self, trace: Trace, id: BlockId) -> Extent {
+  group = @steps[id / 64]
+  if (group.bits >> (id % 64)) & 1 == 1 { return @extents[group.count_before(id)] }
+  Extent { first: id, freed: trace.usage.freed[id] }
 }

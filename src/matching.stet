@@ -42,6 +42,11 @@ pub fn Matching.new(take before: Trace, take after: Trace) -> Matching {
 
 pub fn Matching.paths(self) -> [Text] { @before.paths }
 
+// Whether a buffer in either trace has more than one step.
+pub fn Matching.has_steps(self) -> Bool {
+  not (@before.later_steps.is_empty() and @after.later_steps.is_empty())
+}
+
 pub fn Matching.partner(self, before: Int) -> BlockId? {
   if @partners[before] == no_block { none } else { @partners[before] }
 }

@@ -2,7 +2,7 @@
 import ./batch { Batch, Kind, Problem }
 import ./live_blocks { LiveBlocks }
 import ./sites { Sites }
-import ./trace { BlockId, PathId, Site, ThreadId, Trace, no_block }
+import ./trace { BlockId, PathId, ThreadId, Trace, no_block }
 
 pub data BadLine { number: Int, problem: Problem }
 
@@ -47,7 +47,7 @@ pub fn Recorder.add(edit self, events: Batch, parser: Size, progress: F64 = 0.5)
   ids = @live.apply(events.kinds[..count], events.addresses[..count], first_id)
   done = @trace.usage.follow(events.kinds[..ids.size], ids, sizes)
   @trace.unknown_frees += unknown_frees(ids, events.addresses[..ids.size])
-  add_steps(edit @trace, @sites.list, events.kinds[..done], ids[..done])
+  add_steps(edit @trace, edit @sites, events.kinds[..done], ids[..done])
   problem: Problem? = if done < ids.size {
     :too_many_bytes
   } else if done < count {
@@ -98,7 +98,7 @@ simd fn Recorder.add_sites(edit self, events: Batch, count: Size, parser: Size) 
 }
 
 // Notes each realloc that's from the same call path as the block that it frees.
-simd fn add_steps(edit trace: Trace, sites: [Site], kinds: [Kind], ids: [BlockId]) {
+simd fn add_steps(edit trace: Trace, edit sites: Sites, kinds: [Kind], ids: [BlockId]) {
   var at = 0
   loop {
     at += kinds[at..].find_or_end(batch.release) + 2
@@ -106,7 +106,10 @@ simd fn add_steps(edit trace: Trace, sites: [Site], kinds: [Kind], ids: [BlockId
 
     (freed, id) = (ids[at - 2], ids[at - 1])
     if freed == no_block { continue }
-    if sites[trace.site_ids.get(freed)].path == sites[trace.site_ids.get(id)].path {
+
+    site = trace.site_ids.get(id)
+    if sites.list[trace.site_ids.get(freed)].path == sites.list[site].path {
+      sites.count_later_step(site)
       trace.earlier_steps.add(freed)
       trace.later_steps.add(id)
     }

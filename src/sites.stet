@@ -52,6 +52,8 @@ pub simd fn Sites.add(
   }
 }
 
+pub inline fn Sites.count_later_step(edit self, number: Int) { @list[number].later_steps += 1 }
+
 fn Sites.look_up(edit self, id: BlockId, path: PathId, thread: ThreadId) -> u32 {
   number = @numbers.get_or_insert((path, thread), u32(@list.size))
   if number == @list.size {

@@ -10,14 +10,18 @@ import ./pairing { Key, Pairer }
 import ./trace { BlockId, PathId, Trace, no_block }
 
 pub fn link_steps(edit matching: Matching, landmarks: Landmarks, salt: u64, part_size: Size) {
-  if matching.before.later_steps.is_empty() and matching.after.later_steps.is_empty() { return }
+  if not matching.has_steps() { return }
 
+  (old_paths, new_paths) = (matching.before.paths_with_steps(), matching.after.paths_with_steps())
+  has_steps =
+    matching.before.sites.map(site => old_paths.has(site.path) or new_paths.has(site.path))
   count = matching.partners.size
   parts = parallel.filled_by(count.ceil_div(part_size), part => {
     pair_steps(
       matching.before,
       matching.after,
       matching.partners,
+      has_steps,
       landmarks,
       salt,
       part * part_size,
@@ -40,6 +44,7 @@ simd fn pair_steps(
   before: Trace,
   after: Trace,
   partners: [BlockId],
+  has_steps: [Bool],  // For each of the old trace's sites, whether its call path has any reallocs.
   landmarks: Landmarks,
   salt: u64,
   from: Size,
@@ -48,8 +53,7 @@ simd fn pair_steps(
   var part = Part {}, pairer = Pairer(salt), was = Buffer {}, now = Buffer {}
   for id in from..to {
     (first, partner) = (BlockId(id), partners[id])
-    if partner == no_block { continue }
-    if not (before.earlier_steps.has(first) or after.earlier_steps.has(partner)) { continue }
+    if not has_steps[before.site_ids.get(id)] or partner == no_block { continue }
 
     was.load(before, first)
     now.load(after, partner)

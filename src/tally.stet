@@ -1,6 +1,6 @@
 // Compares each block with its partner, and adds up the differences by call path.
 import parallel
-import ./lifetimes { Life, Timeline }
+import ./lifetimes { Life, Lifetime, Timeline }
 import ./matching { Matching }
 import ./shares { Share }
 import ./trace { BlockId, ByteCount, PathId, Trace, no_block }
@@ -55,15 +55,15 @@ fn Tally.join(edit self, other: Tally) {
 data Block { id: BlockId, size: ByteCount, is_at_peak: Bool, life: Life }
 
 // Returns the bytes that the block holds at the peak and isn't blamed for.
-inline fn Tally.add(edit self, block: Block, partner: Block, outlives_at_peak: Bool) -> Int {
+inline fn Tally.add(edit self, block: Block, partner: Block, lifetime: Lifetime) -> Int {
   common_size = min(block.size, partner.size)
   if block.size > common_size {
     @larger.add(block.size - common_size, block.is_at_peak)
     @offer(Example { id: block.id, partner: partner.id, is_at_peak: block.is_at_peak })
   }
 
-  is_blamed = block.is_at_peak & outlives_at_peak
-  if is_blamed | block.life.outlives(partner.life) { @longer_lived.add(common_size, is_blamed) }
+  is_blamed = block.is_at_peak & (lifetime is :longer_at_peak)
+  if lifetime is not :no_longer { @longer_lived.add(common_size, is_blamed) }
   common_size * Int(block.is_at_peak & (not is_blamed))
 }
 
@@ -303,9 +303,27 @@ inline fn Tallies.add_old_block(
     return
   }
 
-  new_bytes = @gains[site.path].add(now, was, is_kept_longer(now, new_times, was, old_times))
-  old_bytes = @losses[site.path].add(was, now, is_kept_longer(was, old_times, now, new_times))
+  new_lifetime = lifetime(after, new_times, now, before, old_times, was)
+  old_lifetime = lifetime(before, old_times, was, after, new_times, now)
+  new_bytes = @gains[site.path].add(now, was, new_lifetime)
+  old_bytes = @losses[site.path].add(was, now, old_lifetime)
   @timing[site.path] += new_bytes - old_bytes
+}
+
+inline fn lifetime(
+  trace: Trace,
+  times: Timeline,
+  block: Block,
+  other_trace: Trace,
+  other: Timeline,
+  partner: Block,
+) -> Lifetime {
+  is_blamed = block.is_at_peak & is_kept_longer(block, times, partner, other)
+  if not (is_blamed | block.life.outlives(partner.life)) { return :no_longer }
+
+  // It has to be longer whatever steps the buffers took. Either view may then explain the peak.
+  of_buffer = times.buffer_lifetime(trace, block.id, other, other_trace, partner.id) else :longer
+  if of_buffer is :longer and is_blamed { :longer_at_peak } else { of_buffer }
 }
 
 // Whether a block that's at its peak is there because it lives longer than its partner.
@@ -321,7 +339,7 @@ inline fn block(trace: Trace, times: Timeline, id: BlockId, thread: u32) -> Bloc
   claim result.size == trace.usage.sizes.at(id)
   claim trace.held(id) == if result.is_at_peak { result.size } else { 0 }
 
-  life = times.life(trace, id, thread)
+  life = times.life(id, trace.usage.freed[id], thread)
   Block { id, size: trace.size(id), is_at_peak: trace.is_at_peak(id), life }
 }
 

@@ -18,7 +18,14 @@ pub const never_freed: Point = 0xffff_ffff
 
 // The blocks that one thread allocates from one call path. Much of what the alignment needs to know
 // about a trace can be read from these, without a pass over the blocks.
-pub data Site { path: PathId, thread: ThreadId, count: u32, first: BlockId, last: BlockId }
+pub data Site {
+  path: PathId,
+  thread: ThreadId,
+  count: u32,
+  first: BlockId,
+  last: BlockId,
+  later_steps: u32 = 0,  // How many of its blocks carry on a buffer, and don't start one.
+}
 
 pub data Trace {
   usage: Usage = Usage(),
@@ -86,8 +93,13 @@ pub fn Trace.block_counts(self) -> List<Int> {
 // Returns the number of buffers for each PathId.
 pub fn Trace.buffer_counts(self) -> List<Int> {
   var counts = @block_counts()
-  for id in @later_steps.iter() { counts[@path(id)] -= 1 }
+  for site in @sites { counts[site.path] -= site.later_steps }
   counts
+}
+
+// Returns the PathIds where some buffer has more than one step.
+pub fn Trace.paths_with_steps(self) -> BitSet {
+  BitSet.of(@sites.filter(site => site.later_steps > 0).map(site => Size(site.path)))
 }
 
 // Whether each site has the call path that it had, in words.

@@ -4,7 +4,7 @@
 // common to both. The first kind is a gain at the new peak, and a loss at the old one. If the peaks
 // fall at different points of the job, their common bytes differ too, and that's put down to
 // timing.
-import ./lifetimes { Timeline }
+import ./lifetimes { Timeline, Views }
 import ./matching { Matching }
 import ./trace { BlockId, PathId }
 
@@ -44,8 +44,12 @@ pub fn Entry.label(self) -> Str {
 pub fn explain(matching: Matching) -> List<Entry> {
   before = Timeline(matching.before)
   after = Timeline(matching.after)
-  gains = tally_paths(after, before)
-  losses = tally_paths(before, after)
+  old_side = matching.before.with_whole_buffers(matching.reshaped_paths)
+  new_side = matching.after.with_whole_buffers(matching.reshaped_paths)
+  old_views = Views { blocks: before, buffers: Timeline(old_side) }
+  new_views = Views { blocks: after, buffers: Timeline(new_side) }
+  gains = tally_paths(new_views, old_views)
+  losses = tally_paths(old_views, new_views)
   var entries = List<Entry>()
   for path, gain in gains {
     loss = losses[path]
@@ -95,30 +99,31 @@ data Tally {
 }
 
 // Returns a Tally for each PathId.
-fn tally_paths(own: Timeline, other: Timeline) -> List<Tally> {
-  var tallies = List.filled(own.side.trace.paths.size, Tally {})
-  for id, block in own.side.trace.blocks { tallies[block.path].add(BlockId(id), own, other) }
+fn tally_paths(own: Views, other: Views) -> List<Tally> {
+  var tallies = List.filled(own.blocks.side.trace.paths.size, Tally {})
+  for id, block in own.blocks.side.trace.blocks { tallies[block.path].add(BlockId(id), own, other) }
 
   tallies
 }
 
-fn Tally.add(edit self, id: BlockId, own: Timeline, other: Timeline) {
-  size = own.side.trace.blocks[id].size
-  is_at_peak = own.side.trace.is_at_peak(id)
-  partner = own.side.partner(id) else {
+fn Tally.add(edit self, id: BlockId, own: Views, other: Views) {
+  size = own.blocks.side.trace.blocks[id].size
+  is_at_peak = own.blocks.side.trace.is_at_peak(id)
+  partner = own.blocks.side.partner(id) else {
     @unmatched.add(id, size, is_at_peak)
     return
   }
 
   @matched += 1
-  common_size = min(size, other.side.trace.blocks[partner].size)
+  common_size = min(size, other.blocks.side.trace.blocks[partner].size)
   if size > common_size { @larger.add(id, size - common_size, is_at_peak) }
-  if is_at_peak and own.outlives_at_peak(id, other, partner) {
+  (is_longer, is_blamed) = own.compare(id, other, partner)
+  if is_blamed {
     @longer_lived.add(id, common_size, true)
     return
   }
 
-  if own.outlives(id, other, partner) { @longer_lived.add(id, common_size, false) }
+  if is_longer { @longer_lived.add(id, common_size, false) }
   if is_at_peak { @common_bytes += common_size }
 }
 

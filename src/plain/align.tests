@@ -32,6 +32,10 @@ pub fn align(take before: Trace, take after: Trace) -> Matching {
 fn match_steps(edit matching: Matching, landmarks: Landmarks) {
   for first in matching.before.trace.buffers.keys() {
     counterpart = matching.before.partner(first) else continue
+    if step_sizes(matching.before.trace, first) != step_sizes(matching.after.trace, counterpart) {
+      matching.reshaped_paths.add(matching.before.trace.blocks[first].path)
+    }
+
     var old_steps = List<BlockId>(), new_steps = List<BlockId>()
     pair_up(
       buffer_steps(matching.before.trace, first, landmarks),
@@ -48,6 +52,10 @@ fn match_steps(edit matching: Matching, landmarks: Landmarks) {
     new_steps.sort()
     for at, step in old_steps.sorted() { matching.link(step, new_steps[at]) }
   }
+}
+
+fn step_sizes(trace: Trace, id: BlockId) -> List<Int> {
+  trace.steps(id).map(step => trace.blocks[step].size)
 }
 
 fn buffer_steps(trace: Trace, id: BlockId, landmarks: Landmarks) -> List<Step> {

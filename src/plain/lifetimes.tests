@@ -61,3 +61,18 @@ fn Timeline.lifetime_on_thread(self, id: BlockId) -> Int {
   allocations = @thread_ticks[block.thread]
   allocations.partition_point(at => at < block.freed) - allocations.partition_point(at => at < id)
 }
+
+// A side's timeline, and that of the same side with whole buffers.
+pub data Views { blocks: Timeline, buffers: Timeline }
+
+// Returns whether a block lives longer than its partner, and whether that's why it's at its peak.
+pub fn Views.compare(self, id: BlockId, other: Views, partner: BlockId) -> (Bool, Bool) {
+  is_at_peak = @blocks.side.trace.is_at_peak(id)
+  is_blamed = is_at_peak and @blocks.outlives_at_peak(id, other.blocks, partner)
+  is_longer = is_blamed or @blocks.outlives(id, other.blocks, partner)
+  own = @blocks.side.trace.blocks[id].buffer
+  theirs = other.blocks.side.trace.blocks[partner].buffer
+  is_buffer_blamed = is_at_peak and @buffers.outlives_at_peak(own, other.buffers, theirs)
+  both_agree = is_longer and (is_buffer_blamed or @buffers.outlives(own, other.buffers, theirs))
+  (both_agree, both_agree and (is_blamed or is_buffer_blamed))
+}

@@ -1,6 +1,6 @@
 // Which block of one trace stands for which block of the other. The search in align.stet can only
 // change that through this module, so however it goes wrong, it can't break the rules here.
-import ./trace { BlockId, Trace, share_paths }
+import ./trace { BlockId, PathId, Trace, share_paths }
 
 const unmatched: BlockId = 0xffff_ffff  // The parser refuses a trace long enough to use this id.
 
@@ -13,7 +13,11 @@ pub fn Side.partner(self, id: Int) -> BlockId? {
 
 pub fn Side.is_matched(self, id: Int) -> Bool { @partner(id) is not none }
 
-pub type Matching { pub readonly before: Side, pub readonly after: Side }
+pub type Matching {
+  pub readonly before: Side,
+  pub readonly after: Side,
+  pub reshaped_paths: Set<PathId> = Set(),
+}
 
 // Starts with no block matched.
 pub fn Matching.new(take before: Trace, take after: Trace) -> Matching {
@@ -46,4 +50,19 @@ pub fn Matching.unlink(edit self, before: BlockId) {
   after = @before.partner(before) else return
   @before.partners[before] = unmatched
   @after.partners[after] = unmatched
+}
+
+// Returns a side in which each buffer's first step lives until its last is freed. On the `reshaped`
+// call paths, only the first is matched, if any of them is.
+pub fn Side.with_whole_buffers(self, reshaped: Set<PathId>) -> Side {
+  var trace = @trace, partners = @partners
+  for first, steps in @trace.buffers {
+    trace.blocks[first].freed = @trace.blocks[steps[steps.size - 1]].freed
+    if not reshaped.has(trace.blocks[first].path) { continue }
+
+    for step in steps { partners[step] = unmatched }
+    partners[first] = steps.filter_map(step => @partner(step)).first() else unmatched
+  }
+
+  Side { trace, partners }
 }
