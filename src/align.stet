@@ -19,15 +19,16 @@ import ./matching { Link, Matching }
 import ./pairing { Key }
 import ./regrowth { follow_regrown_blocks }
 import ./rounds { RoundAligner }
-import ./steps { link_steps }
+import ./steps { link_steps, split_unchanged_buffers }
 import ./trace { BlockId, PathId, Trace, no_block }
 
 // About how many blocks a core takes at a time.
 const usual_part_size = 1 << 15
 
 pub fn align(take before: Trace, take after: Trace, part_size: Size = usual_part_size) -> Matching {
-  var matching = Matching(before, after)
   salt = u64(Random.below(Int.max_value()))
+  split_unchanged_buffers(edit before, edit after, salt)
+  var matching = Matching(before, after)
   is_shared = shared_paths(matching)
   (landmarks, (old_lanes, new_lanes)) = parallel.both_complete(
     () => Landmarks(matching.before, matching.after),

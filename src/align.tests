@@ -31,6 +31,14 @@ test "an inner loop's extra rounds stay in their own outer round" {
   expect partners("a1 x1 b1 a1 x1 b1", "a1 x1 x1 x1 b1 a1 x1 x1 b1") == "0 1 . . 2 3 4 . 5"
 }
 
+test "reallocs that haven't changed mark the rounds of a loop" {
+  expect partners("a1 x1 >a2 x1 >a3 x1", "a1 x1 x1 >a2 x1 x1 >a3 x1") == "0 1 . 2 3 . 4 5"
+}
+
+test "a step is only matched within its buffer's counterpart" {
+  expect partners("a1 >a2 >a3 a1", "a1 a1 >a2 >a3") == "2 . . 3"
+}
+
 test "a new call path at the start of each round doesn't hide the loop" {
   expect partners("a1 x1 a1 x1", "n1 a1 x1 x1 n1 a1 x1") == ". 0 1 . . 2 3"
 }

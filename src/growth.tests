@@ -216,3 +216,15 @@ test "any buffers' report is the plain version's" (seed: u32) {
   after = if rng.chance(0.3) { text.replace("realloc t", "realloc u") } else { text }
   expect report_on(before, after) == plain.output(before, after, 20)
 }
+
+test "with the same steps among other blocks, the report is the plain version's" (seed: u32) {
+  var rng = random.new(seed)
+  before = with_any_steps(any_surroundings(edit rng), edit rng)
+  var after = ""
+  for number, line in before.lines() {
+    if rng.chance(0.3) { after.add("alloc t {10_000 + number} 8 f{rng.below(3)}\n") }
+    after.add("{line}\n")
+  }
+
+  expect report_on(before, after) == plain.output(before, after, 20)
+}

@@ -1,13 +1,68 @@
 // Matches the steps of each buffer with those of its counterpart.
 //
-// Up to here, a buffer's first step has stood for all of it. The steps that one of the two has
-// beyond the other's stay unmatched, so that no step gets a partner in some other buffer.
+// While loops are aligned, a buffer's first step stands for all of it. The steps that one of the
+// two has beyond the other's stay unmatched, so that no step gets a partner in some other buffer.
 import bitset { BitSet }
 import parallel
+import splitmix
 import ./landmarks { Landmarks }
 import ./matching { Link, Matching }
 import ./pairing { Key, Pairer }
 import ./trace { BlockId, PathId, Trace, no_block }
+
+// Where blocks were added or removed, a realloc may be all that tells one round of a loop from the
+// next. It can be relied on if one thread takes just the same steps from its call path in both
+// traces, so this makes each of those steps a buffer of its own.
+pub fn split_unchanged_buffers(edit before: Trace, edit after: Trace, salt: u64) {
+  if before.buffer_counts().sum() == after.buffer_counts().sum() { return }
+
+  (old_hashes, new_hashes) =
+    parallel.both_complete(() => step_hashes(before, salt), () => step_hashes(after, salt))
+  unchanged = Set.of(old_hashes.keys().filter(path => old_hashes.get(path) == new_hashes.get(path)))
+  if unchanged.is_empty() { return }
+
+  split_buffers(edit before, unchanged)
+  split_buffers(edit after, unchanged)
+}
+
+// For each call path that has reallocs and just one thread, this hashes its blocks in order: their
+// sizes, and whether they start or end a buffer.
+simd fn step_hashes(trace: Trace, salt: u64) -> Map<Text, u64> {
+  counts = trace.block_counts()
+  var hashes: List<u64?> = trace.sites.map(site => {
+    if site.later_steps > 0 and site.count == counts[site.path] { salt } else { none }
+  })
+
+  var by_path = Map<Text, u64>()
+  if hashes.all(hash => hash is none) { return by_path }
+
+  for id in 0..trace.block_count() {
+    if edit hashes[trace.site_ids.get(id)] is some(hash) {
+      place = 2 * u64(trace.earlier_steps.has(id)) + u64(trace.later_steps.has(id))
+      hash = splitmix.mix(splitmix.mix(hash ^ place) ^ u64(trace.size(id)))
+    }
+  }
+
+  for at, site in trace.sites {
+    if hashes[at] is some(hash) { by_path[trace.paths[site.path]] = hash }
+  }
+
+  by_path
+}
+
+fn split_buffers(edit trace: Trace, paths: Set<Text>) {
+  is_split = trace.paths.map(path => paths.has(path))
+  for edit site in trace.sites {
+    if is_split[site.path] { site.later_steps = 0 }
+  }
+
+  for id in 0..trace.block_count() {
+    if is_split[trace.path(id)] {
+      trace.earlier_steps.remove(id)
+      trace.later_steps.remove(id)
+    }
+  }
+}
 
 pub fn link_steps(edit matching: Matching, landmarks: Landmarks, salt: u64, part_size: Size) {
   if not matching.has_steps() { return }

@@ -18,6 +18,15 @@ import ./trace { BlockId, Trace }
 const max_loop_depth = 16
 
 pub fn align(take before: Trace, take after: Trace) -> Matching {
+  if before.buffers.size != after.buffers.size {
+    unchanged = before.paths.filter(path => {
+      growth(before, path) is some(steps) and growth(after, path) == steps
+    })
+
+    split_buffers(edit before, unchanged)
+    split_buffers(edit after, unchanged)
+  }
+
   var matching = Matching(before, after)
   landmarks = Landmarks(matching.before.trace, matching.after.trace)
   old_steps = steps_by_thread(matching.before.trace, matching.after.trace, landmarks)
@@ -27,6 +36,32 @@ pub fn align(take before: Trace, take after: Trace) -> Matching {
   match_steps(edit aligner.matching, landmarks)
   follow_regrown_blocks(edit aligner.matching)
   aligner.matching
+}
+
+// If a call path has just one thread, this lists its blocks: their sizes, and whether they start
+// and end a buffer.
+fn growth(trace: Trace, path: Str) -> List<(Int, Bool, Bool)>? {
+  path_id = try trace.paths.find_where(other => other == path)
+  var steps = List<(Int, Bool, Bool)>(), threads = Set<u32>()
+  for id, block in trace.blocks {
+    if block.path != path_id { continue }
+
+    threads.add(block.thread)
+    steps.push((block.size, block.buffer == id, trace.steps(id).last() == BlockId(id)))
+  }
+
+  if threads.size == 1 { steps } else { none }
+}
+
+// Makes each block of these call paths a buffer of its own.
+fn split_buffers(edit trace: Trace, paths: [Text]) {
+  is_split = trace.paths.map(path => paths.has(path))
+  for id, edit block in trace.blocks {
+    if is_split[block.path] {
+      block.buffer = BlockId(id)
+      trace.buffers[BlockId(id)] = [BlockId(id)]
+    }
+  }
 }
 
 fn match_steps(edit matching: Matching, landmarks: Landmarks) {
