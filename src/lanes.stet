@@ -49,27 +49,63 @@ pub fn Lanes.new(trace: Trace, is_shared: [Bool]) -> Lanes {
 fn without_later_steps(trace: Trace) -> List<Site> {
   if trace.later_steps.is_empty() { return trace.sites }
 
-  var sites = trace.sites.map(site => Site { ..site, count: 0, first: no_block })
-  for id in 0..trace.block_count() {
-    if trace.later_steps.has(id) { continue }
+  count = trace.block_count()
+  firsts = nearest_starts(trace, site => site.first, turn => turn)
+  lasts = nearest_starts(trace, site => site.last, turn => count - 1 - turn)
+  var sites = List<Site>()
+  for at, site in trace.sites {
+    if site.count == site.later_steps { continue }
 
-    edit site = sites[trace.site_ids.get(id)]
-    site.count += 1
-    site.first = min(site.first, BlockId(id))
-    site.last = BlockId(id)
+    sites.push(Site {
+      path: site.path,
+      thread: site.thread,
+      count: site.count - site.later_steps,
+      first: firsts[at],
+      last: lasts[at],
+    })
   }
 
-  sites.retain(site => site.count > 0)
   sites.sort_by_int(site => site.first)
   sites
 }
 
+// Returns each site's block that starts a buffer and is nearest to one end of the trace. That's
+// usually the site's own `end`. For the rest, it tries each `block` in turn until it has them all.
+inline fn nearest_starts(
+  trace: Trace,
+  end: fn(Site) -> BlockId,
+  block: fn(Int) -> Int,
+) -> List<BlockId> {
+  var starts = trace.sites.map(site => {
+    if site.count > site.later_steps and trace.later_steps.has(end(site)) {
+      no_block
+    } else {
+      end(site)
+    }
+  })
+
+  var missing = starts.count(start => start == no_block), turn = 0
+  while missing > 0 {
+    id = block(turn)
+    edit start = starts[trace.site_ids.get(id)]
+    if start == no_block and not trace.later_steps.has(id) {
+      start = BlockId(id)
+      missing -= 1
+    }
+
+    turn += 1
+  }
+
+  starts
+}
+
 simd fn gaps(trace: Trace, lane_of_site: [u32], spare_lane: Size) -> Packed<u8> {
   var result = Packed<u8>.new(), upcoming = List.filled(spare_lane + 1, BlockId(0))
-  count = trace.block_count()
+  (count, later) = (trace.block_count(), trace.later_steps.key())
   result.extend_in_turn(count, index => {
     id = count - 1 - index
-    lane = if trace.later_steps.has(id) { spare_lane } else { lane_of_site[trace.site_ids.get(id)] }
+    is_later = ((later.get(id / 64) else 0) >> (id % 64)) & 1
+    lane = max(Int(lane_of_site[trace.site_ids.get(id)]), spare_lane * Int(is_later))
     max(replace(edit upcoming[lane], BlockId(id)) - id, 0)
   })
 

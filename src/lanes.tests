@@ -22,3 +22,8 @@ test "a lane is followed across any number of other blocks" {
   gap = each(254, 255, 256, 700)
   expect blocks_by_lane("a1 {"n1 ".repeat(gap - 1)} a1", [true, false]) == [[0, BlockId(gap)]]
 }
+
+test "a lane has only the first step of each buffer" {
+  events = "@1 a1 @2 >a2 x1 >a3 a1 @1 >a2 @3 >a3 @1 x1"
+  expect blocks_by_lane(events, [true, true]) == [[0, 7], [2, 4]]
+}
