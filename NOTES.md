@@ -6,12 +6,10 @@
 - **What if the two peaks fall at different points of the job?** Blocks that didn't change can then
   be at one peak and not at the other. Their net bytes are listed as one line, `timing`, so that they
   aren't blamed on a change and the account still adds up.
-- **Should a buffer's reallocs count as one block?** Each is a block of its own, matched by order. So
-  if buffers grow one after another from one call path, with no other allocation between them, and
-  both their sizes and their number of steps change, steps of different buffers get matched. With
-  1,000 buffers that grew 16, 32, 64 and now start at 100, the total is right, but it's split into
-  `larger`, `less frequent` and a false `freed later`. Following each realloc would show just `larger`,
-  but the traces would have to keep which blocks are reallocs, and loops be folded around them.
+- **Is a leaked buffer's extra step `more frequent`, or `freed later`?** If a buffer both takes more
+  steps and is kept longer, its last step is an extra one, so its bytes are `more frequent`. That's
+  what an allocation between the buffers always gave, but it can hide the leak. Matching last steps
+  would show it, and would also count far more blocks as `larger`.
 - **Is a block freed later if its thread just shares the time with more threads?** At the peak it can
   be, since that looks the same as a block that's kept while another thread works. So the same build
   on more workers shows some `freed later` beside `timing`. Asking for more work on the block's own
@@ -35,6 +33,8 @@
 6. A line that can't be understood stops the run. It never becomes a wrong account.
 7. Millions of events take seconds: the work never grows with the number of pairs of blocks.
 8. The report is the same on any number of cores, and from a file or a pipe.
+9. Where one thread grows buffers one after another from one call path, changing only their steps
+   never lists anything as freed later or earlier.
 
 ## Other rules
 - If both traces are regular files and both have a bad line, the old one's is reported. With a pipe,
@@ -59,8 +59,18 @@
   as `freed later`.
 - If the peak moves to a point by which the other build had freed a block, the block can count as
   `freed later` even though both peaks hold it. Its bytes at the other peak then come off `timing`.
-- A `realloc` is a free and then a new block. If a buffer's extra reallocs in one build are left
-  unmatched, the blocks that it has at the two peaks are matched, so that it shows as `larger`.
+- Two buffers' steps are matched in order. The extra ones are the last, unless sizes that are in both
+  builds show otherwise. But if an extra step is at its peak, and the step that it grew from has its
+  partner at the other peak, it takes that partner, so that the buffer shows as `larger`.
+- Blocks that are never reallocated do the same, where one is allocated straight after another from
+  its call path is freed. Otherwise a free ends a buffer, so a build that frees and allocates in place
+  of a realloc has more buffers.
+- Both builds can have extra steps at one call path. They share one line, even if the counts are equal.
+- A step is only freed later if its whole buffer is.
+- If any of a call path's buffers takes other steps, in number or size, a free that only moves past
+  its reallocs isn't later or earlier. If they all take the same steps, it is.
+- If the number of buffers changed, a call path whose one thread takes just the same steps in both
+  builds is matched block by block, so that its reallocs can still mark the rounds of a loop.
 - Away from the peak, a block only counts as freed later if it also lives through more of its own
   thread's allocations, so that a different interleaving of threads isn't reported as a change.
 - Of a call path's blocks or a loop's rounds that look alike, the last ones are the extra ones.

@@ -65,6 +65,11 @@ pair, up to 16 deep. What's left is matched by call path and order. Where thread
 inserted, sizes that are the same in both traces decide. This is a heuristic: among blocks that look
 alike, it can pair the wrong ones, which moves bytes between lines but doesn't change the total.
 
+A buffer is a block and the reallocs that follow from it at the same call path. It's matched as a
+whole, however many steps it took, and then its steps are matched with its counterpart's. Each step
+counts as a block, so the extra ones are more or less frequent. A realloc from another call path
+starts a new buffer.
+
 ## Speed
 Two traces of a server job, with 20 million events between them (4 GB, already in the page cache),
 took 0.9 seconds and 175 MB of memory on four cores. `slow/server_job.py` writes them.
@@ -86,7 +91,8 @@ the compiler can't prove them safe.
 - **No block has two partners, and partners have the same call path.** Each new pair is checked for
   that as the program runs, and it's proved that nothing gets around the check, and that merging the
   two traces' lists of call paths changes no block's. Reading and storing each block's call path are
-  only tested. So is the choice of partners, including that none is missed. (src/matching.stet)
+  only tested. So is the choice of partners, including that none is missed but a buffer's extra
+  steps. (src/matching.stet)
 - **The gains and losses add up exactly to the difference between the two peaks,** however the blocks
   were matched. Every line is added up from blocks, the timing line included, and each byte at either
   peak is counted once. (src/account.stet, src/shares.stet)
@@ -110,6 +116,9 @@ the compiler can't prove them safe.
   They move no block to address 0, where a free of null would end it.
 - If both builds peak at their last block, what leaks before it is listed as freed later, even if that
   block's call path was renamed.
+- Where one thread grows buffers one after another from one call path, changing only their steps lists
+  nothing as freed later or earlier, even with other events between the steps. If no step's size
+  changes, a free that comes after a realloc and used to come before it does count as later.
 - A bad line is refused, and the report is the same on any number of cores, from a file or a pipe.
 - The partners, the report and the refusals are those of the plain program in src/plain, on generated
   jobs. The reports are also compared on two jobs of over 200,000 blocks and 200 call paths.

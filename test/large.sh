@@ -66,6 +66,41 @@ END
 buffers 3 3 > old
 "$PROGRAM" old new | grep -qx 'No change.'
 
+# Grows some buffers back to back, each through the given sizes.
+back_to_back() {
+  awk -v buffers="$1" -v sizes="$2" 'BEGIN {
+    steps = split(sizes, size)
+    for (buffer = 1; buffer <= buffers; buffer++) {
+      printf "alloc t %x %d grow\n", buffer, size[1]
+      for (step = 2; step <= steps; step++) printf "realloc t %x %x %d grow\n", buffer, buffer, size[step]
+    }
+  }'
+}
+
+back_to_back 500000 '16 32 64' > old
+back_to_back 500000 100 > new
+account old new > out
+diff - out <<END
++18000000 larger
+0 less frequent
++18000000 in all
+END
+
+# One buffer can take a million steps.
+one_buffer() {
+  awk -v step="$1" 'BEGIN {
+    for (size = step; size <= 3000000; size += step) printf "realloc t %d 1 %d grow\n", (size > step), size
+  }'
+}
+
+one_buffer 3 > old
+one_buffer 6 > new
+account old new > out
+diff - out <<END
+0 less frequent
+0 in all
+END
+
 # Writes a million blocks with no pattern, given a seed and the numbers of threads and call paths.
 noise() {
   awk -v seed="$1" -v threads="$2" -v paths="$3" 'BEGIN {
