@@ -1,6 +1,9 @@
 // Address 0 is null, and never holds a block.
+import random { Rng }
 import ./align { align }
 import ./helpers { parse_text }
+import ./jobs { job_traces, pick, untidy_trace }
+import ./plain/program as plain
 import ./report { report }
 
 fn report_on(before: Str, after: Str) -> Text {
@@ -45,4 +48,80 @@ test "a realloc to null and no bytes is a free" {
     No change.
 
     """
+}
+
+fn any_null(edit rng: Rng) -> Text { pick(edit rng, ["0", "0x0", "(nil)", "0x0000000000000000"]) }
+
+fn any_traces(edit rng: Rng) -> (Text, Text) {
+  if rng.chance(0.5) { return job_traces(u32(rng.below(1 << 32)), 10) }
+
+  before = untidy_trace(edit rng)
+  (before, untidy_trace(edit rng))
+}
+
+// A failure's thread, call path and old block may be those of the line after it, or unknown.
+fn any_failure(next_line: Str, edit rng: Rng) -> Text {
+  words = next_line.words().list()
+  thread = pick(edit rng, [words[1], "stranger"])
+  path = pick(edit rng, [words[words.size - 1], "cache"])
+  size = pick(edit rng, [1, 1_000_000, Int.max_value()])
+  null = any_null(edit rng)
+  if rng.chance(0.5) {
+    return "alloc {thread} {null} {size * rng.below(2)} {path}\n"
+  }
+
+  "realloc {thread} {pick(edit rng, [words[2], "abc", null[..]])} {null} {size} {path}\n"
+}
+
+test "an allocation that failed changes nothing but the count of failures" (seed: u32) {
+  var rng = random.new(seed), text = "", count = 0
+  (before, after) = any_traces(edit rng)
+  chance = pick(edit rng, [0.02, 0.5])
+  for line in after.lines() {
+    while rng.chance(chance) {
+      text.add(any_failure(line, edit rng))
+      count += 1
+    }
+
+    text.add("{line}\n")
+  }
+
+  note = if count == 0 { "" } else { "\n  Ignored {count.with_noun("allocation")} that failed." }
+  (heading, some(rest)) = report_on(before, after).cut_text("\n\n") else panic("it has a heading")
+  expect report_on(before, text) == "{heading}{note}\n\n{rest}"
+  expect report_on(text, before) == plain.output(text, before, 1000)
+}
+
+test "any free can be written as a realloc to null, and null in any way" (seed: u32) {
+  var rng = random.new(seed), text = ""
+  original = any_traces(edit rng).1
+  chance = pick(edit rng, [0.0, 0.5])
+  for line in original.lines() {
+    var words: List<Text> = line.words().map(word => "{word}")
+    if words[2] == "0" { words[2] = any_null(edit rng) }
+    if words[0] == "free" and rng.chance(chance) {
+      words = ["realloc", "stranger", words[2], any_null(edit rng), "0", "release"]
+    }
+
+    text.add("{words.join(" ")}\n")
+  }
+
+  expect parse_text(text) == parse_text(original)
+  expect plain.output(original, text, 1000) == plain.output(original, original, 1000)
+}
+
+test "a line that returns null still has to be well formed" {
+  start = each("alloc t 0", "realloc t 1 (nil)")
+  size = each(0, 8)
+  expect parse_text("{start} -8 a\n") fails :bad_size
+  expect parse_text("{start} {size}\n") fails :no_path
+  expect parse_text("{start} {size} a\rfree t 1\n") fails :bad_ending
+  expect parse_text(concat(["{start} {size} ", [0xff], "\n"])) fails :path_not_utf8
+  expect parse_text("realloc t x 0 {size} a\n") fails :bad_address
+}
+
+test "nothing else passes for (nil)" {
+  padding = "free t 1\n".repeat(each(0, 20))
+  word = each("nil", "(nil", "(NIL)", "0x(nil)", "0(nil)", "(nil)0", "(null)")
+  expect parse_text("{padding}free t {word}\n{padding}") fails :bad_address
 }
