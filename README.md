@@ -48,14 +48,17 @@ A trace is a text file or a pipe, with one event on each line, in the order that
     free     worker  0x2000
 
 - A thread is any word, an address is hexadecimal, and a size is decimal. Blank lines and lines that
-  start with `#` are skipped. Leave out allocations that failed.
+  start with `#` are skipped.
+- Address 0, or `(nil)`, is null, and never holds a block. So offsets into an arena can't start at 0.
+  A realloc to null with a size of 0 is just a free. Any other alloc or realloc that returns null has
+  failed: it's counted in the report, makes no block, and leaves the old block as it was.
 - The call path is the rest of the line, and is compared as text. Offsets such as `+0x1f` are
   dropped, and other `0x` addresses become `?`. So give it function names, and leave out line numbers,
   which move between builds too.
 - Lines end in LF or CR LF. A NUL or a CR inside a call path or a comment is an error, since events
   may have been lost in it.
 - A free of an address that holds no block is ignored, and counted in the report unless the address
-  is 0. An allocation at an address that's in use is an error, since a free must have been lost.
+  is null. An allocation at an address that's in use is an error, since a free must have been lost.
 - A trace has to have fewer than 2^32 - 1 blocks, and hold less than 2^63 bytes at once.
 
 ## How blocks are matched
@@ -77,7 +80,7 @@ took 0.9 seconds and 175 MB of memory on four cores. `slow/server_job.py` writes
 It's fastest on regular files, which all the cores read at once. If either trace is a pipe, each is
 read on one core. Lines are parsed fastest if they have one space or tab between their words, a size
 of at most 8 digits, and a call path that starts in the first 64 bytes. Any other line, even a
-comment, sends the 16 KB around it through slower code.
+comment or an allocation that returns null, sends the 16 KB around it through slower code.
 
 ## What's proved
 Each of these holds for every run that finishes. Indexes and arithmetic are checked at run time where
@@ -112,8 +115,9 @@ the compiler can't prove them safe.
 
 ## What's only tested
 - Traces that differ only in addresses show no change. The tests move the blocks, frames and threads
-  of generated traces to any 64-bit addresses, with reallocs, stray frees and bare frames among them.
-  They move no block to address 0, where a free of null would end it.
+  of generated traces to any 64-bit addresses but null, with reallocs, stray frees and bare frames
+  among them.
+- An allocation that failed changes nothing in the report but the count of failures.
 - If both builds peak at their last block, what leaks before it is listed as freed later, even if that
   block's call path was renamed.
 - Where one thread grows buffers one after another from one call path, changing only their steps lists

@@ -101,7 +101,7 @@ test "in a job with loops and racing threads, only addresses make no change" (se
 }
 
 test "addresses that differ in any one bit hold different blocks" {
-  first = each(u64(0), u64.max_value())
+  first = each(u64(3), u64.max_value())
   second = first ^ (u64(1) << each(0..64))
 
   // The lines around these let the scanner take them.

@@ -21,8 +21,10 @@ pub const free: Kind = 0
 pub const alloc: Kind = 1
 pub const release: Kind = 2
 
+pub const null: u64 = 0
+
 pub data Batch {
-  // One for each event.
+  // One for each event. No alloc's address is null.
   kinds: List<Kind> = [],
   addresses: List<u64> = [],
 
@@ -36,7 +38,10 @@ pub data Batch {
   new_paths: List<Text> = [],
   new_threads: List<List<u8>> = [],
 
-  skipped: List<u32> = [],  // For each blank line or comment, the number of events before it.
+  // For each blank line, comment or failed allocation, the number of events before it.
+  skipped: List<u32> = [],
+  failed_allocations: Size = 0,
+
   // What's wrong with the line after the last event, where parsing stopped.
   problem: Problem? = none,
 }
@@ -51,6 +56,8 @@ pub fn Batch.add_event(edit self, kind: Kind, address: u64) {
   @kinds.push(kind)
   @addresses.push(address)
 }
+
+pub fn Batch.skip_line(edit self) { @skipped.push(u32(@kinds.size)) }
 
 // Keeps the first `events`, of which `allocations` are allocs.
 pub fn Batch.truncate(edit self, events: Size, allocations: Size) {
@@ -67,5 +74,6 @@ pub fn Batch.clear(edit self) {
   @new_paths.clear()
   @new_threads.clear()
   @skipped.clear()
+  @failed_allocations = 0
   @problem = none
 }

@@ -25,7 +25,7 @@ test "a job's signatures are the plain version's" (seed: u32) {
 }
 
 fn one_path(sizes: [Int]) -> Text {
-  List.filled_by(sizes.size, id => "alloc t {id} {sizes[id]} a\n").join("")
+  List.filled_by(sizes.size, id => "alloc t {id + 1} {sizes[id]} a\n").join("")
 }
 
 test "sizes on either side of the table's end are told apart" {

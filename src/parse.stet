@@ -69,7 +69,7 @@ fn Parser.add_usual_lines(edit self, window: [u8], edit into: Batch) -> Bool {
         window[path.start..path.end],
         edit into,
       ) catch problem {
-        into.truncate(event, first + index)
+        into.truncate(event - Int(into.kinds.get(event - 1) == batch.release), first + index)
         fail problem
       }
     }
@@ -89,7 +89,7 @@ fn Parser.add_line(edit self, line: [u8], edit into: Batch) {
   event = fields.word()
   if event.is_empty() or event[0] == '#' {
     if has_bad_ending(line.trim()) { fail Problem.bad_ending }
-    into.skipped.push(u32(into.kinds.size))
+    into.skip_line()
     return
   }
 
@@ -101,30 +101,47 @@ fn Parser.add_line(edit self, line: [u8], edit into: Batch) {
     return
   }
 
-  if event == "realloc" {
-    into.add_event(batch.release, fields.address())
-  } else if event != "alloc" {
-    fail Problem.unknown_event
-  }
-
+  if event != "alloc" and event != "realloc" { fail Problem.unknown_event }
+  released: u64? = if event == "realloc" { fields.address() } else { none }
   address = fields.address()
   size = fields.size()
+  if address == batch.null {
+    _ = path_text(fields.rest())
+    add_null_result(released, size, edit into)
+    return
+  }
+
   path = @path_number(fields.rest(), edit into)
+  if released is some(old_address) { into.add_event(batch.release, old_address) }
   into.threads.push(@thread_number(thread, edit into))
   into.paths.push(path)
   into.sizes.push(size)
   into.add_event(batch.alloc, address)
 }
 
+// A realloc to no bytes has freed its block. Any other call that returns null has failed.
+fn add_null_result(released: u64?, size: ByteCount, edit into: Batch) {
+  if released is some(address) and size == 0 {
+    into.add_event(batch.free, address)
+  } else {
+    into.skip_line()
+    into.failed_allocations += 1
+  }
+}
+
 fn Parser.path_number(edit self, spelling: [u8], edit into: Batch) -> u32 {
   number = @spellings.find(spelling)
   if number != names.unknown { return number }
 
+  into.new_paths.push(call_paths.without_addresses(path_text(spelling)))
+  @spellings.add(spelling)
+}
+
+fn path_text(spelling: [u8]) -> Str {
   text = spelling.trim().utf8() else fail Problem.path_not_utf8
   if text.is_empty() { fail Problem.no_path }
   if has_bad_ending(text) { fail Problem.bad_ending }
-  into.new_paths.push(call_paths.without_addresses(text))
-  @spellings.add(spelling)
+  text
 }
 
 fn Parser.thread_number(edit self, name: [u8], edit into: Batch) -> u32 {
@@ -152,6 +169,7 @@ fn Fields.word(edit self) -> [u8] {
 
 fn Fields.address(edit self) -> u64 {
   word = @word()
+  if word == "(nil)" { return batch.null }
   digits = word.strip_prefix("0x") else word
   digits.parse_digits_u64(16) else fail Problem.bad_address
 }

@@ -82,6 +82,7 @@ fn any_digits(edit rng: Rng, digits: Str, most: Int) -> Text {
 }
 
 fn any_address(edit rng: Rng) -> Text {
+  if rng.chance(0.2) { return usually(edit rng, 0.7, ["(nil)", "0", "0x0"]) }
   usually(edit rng, 0.4, ["0x", "", "0x000", ""])
     + any_digits(edit rng, "0123456789abcdefABCDEF", 17)
 }
@@ -118,7 +119,8 @@ fn described(events: Batch) -> Text {
   threads = events.threads.map(thread => events.new_threads[thread].map(byte => Int(byte)))
   kinds = events.kinds.map(kind => Int(kind))
   problem = events.problem?.message else ""
-  "{kinds} {events.addresses} {events.sizes} {paths} {threads} {events.skipped} {problem}"
+  skipped = "{events.skipped} {events.failed_allocations}"
+  "{kinds} {events.addresses} {events.sizes} {paths} {threads} {skipped} {problem}"
 }
 
 fn line_by_line(text: [u8]) -> Batch {
@@ -159,8 +161,13 @@ test "a job's lines mean what they do alone" (seed: u32) {
 }
 
 test "the scanner takes each usual form of line" {
-  line =
-    each("free t 0", "alloc\tt\t0xFF\t12345678\ta\r", "realloc t 0xffffffffffffffff 2 0 new (long)")
+  line = each(
+    "free t 0",
+    "realloc t (nil) 1 2 a",
+    "free t (nil)",
+    "alloc\tt\t0xFF\t12345678\ta\r",
+    "realloc t 0xffffffffffffffff 2 0 new (long)",
+  )
   text = " ".repeat(margin_before) + "{line}\n".repeat(20) + " ".repeat(margin_after + 64)
   var scanner = Scanner(), events = Batch {}
   expect scanner.find_lines(text) == margin_before + 20 * (line.size + 1)
@@ -170,7 +177,15 @@ test "the scanner takes each usual form of line" {
 }
 
 test "lines are counted across windows, however short or long they are" {
-  line = each("", "#", "free t 0", "realloc t 0 0 1 a", "#".repeat(64), "#".repeat(3 * window_size))
+  line = each(
+    "",
+    "#",
+    "free t 0",
+    "realloc t 0 0 1 a",
+    "realloc t 2 2 1 a",
+    "#".repeat(64),
+    "#".repeat(3 * window_size),
+  )
   count = 2 * window_size / (line.size + 1) + 2
   var parser = Parser.new(), events = Batch {}
   parser.add_lines("{line}\n".repeat(count) + "free t 1\nwrong\n" + padding, edit events)

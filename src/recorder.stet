@@ -47,6 +47,7 @@ pub fn Recorder.add(edit self, events: Batch, parser: Size, progress: F64 = 0.5)
   ids = @live.apply(events.kinds[..count], events.addresses[..count], first_id)
   done = @trace.usage.follow(events.kinds[..ids.size], ids, sizes)
   @trace.unknown_frees += unknown_frees(ids, events.addresses[..ids.size])
+  @trace.failed_allocations += events.failed_allocations
   add_steps(edit @trace, edit @sites, events.kinds[..done], ids[..done])
   problem: Problem? = if done < ids.size {
     :too_many_bytes
@@ -122,7 +123,10 @@ simd fn unknown_frees(ids: [BlockId], addresses: [u64]) -> Size {
 
   if not ids.has(no_block) { return 0 }
   var count: Size = 0
-  for at, id in ids { count += Int((id == no_block) & (addresses[at] != 0)) }
+  for at, id in ids {
+    count += Int((id == no_block) & (addresses[at] != batch.null))
+  }
+
   count
 }
 

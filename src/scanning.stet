@@ -2,7 +2,8 @@
 // thing to every line without branching on what it holds, and most are vectorized.
 //
 // A usual line is an event, with one blank between its words. Its call path starts in its first 64
-// bytes, its addresses have at most 16 digits, and its size has at most 8.
+// bytes, its addresses have at most 16 digits, and its size has at most 8. If it allocates, it
+// doesn't return null.
 import masks
 import ./batch { Batch, Kind }
 
@@ -77,6 +78,7 @@ pub fn Scanner.scan(edit self, text: [u8], edit into: Batch) -> Bool {
   )
     and convert_hex(edit @hex_digits[..16 * events], edit @address_bytes[..8 * events])
     and convert_decimal(edit sizes)
+    and not allocates_null(@kinds[..events], @address_bytes[..8 * events])
   if is_usual {
     append(@kinds[..events], @address_bytes[..8 * events], sizes, edit into)
   }
@@ -213,13 +215,15 @@ inline fn pop(edit blanks: u64) -> Column {
 const ramp = List.filled(16, u8(0)) + List.filled(16, u8(0xff))
 
 // Copies the word between two blanks without its 0x, if that leaves 1 to 16 bytes. Each is xored
-// with '0', which turns a decimal digit into its value.
+// with '0', which turns a decimal digit into its value. (nil) becomes all zeros.
 inline fn copy_digits(head: [u8], before: Column, end: Int, edit digits: [u8]) -> Bool {
   require head.size == margin_before + margin_after, digits.size == 16
 
-  has_prefix = head.load_le16(margin_before + before + 1) == word("0x")
-  count = end - before - 1 - 2 * Int(has_prefix)
+  start = head.load_le64(margin_before + before + 1)
+  has_prefix = start & 0xffff == word("0x")
+  var count = end - before - 1 - 2 * Int(has_prefix)
   if not (1 <= count <= 16) { return false }
+  if start & 0xff_ffff_ffff == word("(nil)") and count == 5 { count = 0 }
 
   var row = [u8(0); 16]
   for k in 0..16 { row[k] = (head[end + k] ^ '0') & ramp[count + k] }
@@ -291,6 +295,17 @@ simd fn convert_decimal(edit numbers: [u64]) -> Bool {
   }
 
   faults & 0xf0f0_f0f0_f0f0_f0f0 == 0
+}
+
+simd fn allocates_null(kinds: [Kind], address_bytes: [u8]) -> Bool {
+  require address_bytes.size == 8 * kinds.size
+
+  var found = false
+  for index, kind in kinds {
+    found |= (kind == batch.alloc) & (address_bytes.load_le64(8 * index) == batch.null)
+  }
+
+  found
 }
 
 simd fn append(kinds: [Kind], address_bytes: [u8], sizes: [u64], edit into: Batch) {

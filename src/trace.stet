@@ -34,6 +34,7 @@ pub data Trace {
   paths: List<Text> = [],                // Indexed by PathId.
   thread_count: Size = 0,
   unknown_frees: Size = 0,
+  failed_allocations: Size = 0,
 
   // A buffer is a block and the reallocs that follow from it at the same call path. Those blocks
   // are its steps. Most buffers have just one, which is in neither set.

@@ -54,18 +54,33 @@ pub fn Parser.add_line(edit self, line: [u8]) {
   } else if event == "alloc" {
     @allocate(thread, none, edit fields)
   } else if event == "realloc" {
-    address = fields.address()
-    forerunner: BlockId? = @live.get(address)
-    @free(address)
-    @allocate(thread, forerunner, edit fields)
+    old_address = fields.address()
+    @allocate(thread, old_address, edit fields)
   } else {
     fail Problem.unknown_event
   }
 }
 
-fn Parser.allocate(edit self, thread_name: [u8], forerunner: BlockId?, edit fields: Fields) {
+fn Parser.allocate(edit self, thread_name: [u8], old_address: u64?, edit fields: Fields) {
   address = fields.address()
   size = fields.size()
+  if address == 0 {
+    _ = checked_path(fields.rest())
+    if old_address is some(freed) and size == 0 {
+      @free(freed)
+    } else {
+      @trace.failed_allocations += 1
+    }
+
+    return
+  }
+
+  var forerunner: BlockId? = none
+  if old_address is some(freed) {
+    forerunner = @live.get(freed)
+    @free(freed)
+  }
+
   if @trace.blocks.size + 1 >= never_freed { fail Problem.too_many_blocks }
   path = @path_id(fields.rest())
   thread = @thread_ids.get_or_insert(thread_name, ThreadId(@thread_ids.size))
@@ -100,13 +115,19 @@ fn Parser.free(edit self, address: u64) {
 
 fn Parser.path_id(edit self, spelling: [u8]) -> PathId {
   if @path_ids_by_spelling.get(spelling) is some(known) { return known }
+
+  text = checked_path(spelling)
+  id = @path_ids.get_or_insert(call_paths.without_addresses(text), PathId(@path_ids.size))
+  @path_ids_by_spelling[spelling] = id
+  id
+}
+
+fn checked_path(spelling: [u8]) -> Str {
   if spelling.is_empty() { fail Problem.no_path }
 
   text = spelling.utf8() else fail Problem.path_not_utf8
   if has_bad_ending(text) { fail Problem.bad_ending }
-  id = @path_ids.get_or_insert(call_paths.without_addresses(text), PathId(@path_ids.size))
-  @path_ids_by_spelling[spelling] = id
-  id
+  text
 }
 
 // Either byte means that a line's ending was damaged, and that more events may be hiding after it.
@@ -126,6 +147,7 @@ fn Fields.word(edit self) -> [u8] {
 
 fn Fields.address(edit self) -> u64 {
   word = @word()
+  if word == "(nil)" { return 0 }
   digits = word.strip_prefix("0x") else word
   digits.parse_digits_u64(16) else fail Problem.bad_address
 }

@@ -36,6 +36,10 @@ fn describe_trace(name: Str, trace: Trace) -> Text {
     text.add("\n  Ignored {trace.unknown_frees.with_noun("free")} where there was no block.")
   }
 
+  if trace.failed_allocations > 0 {
+    text.add("\n  Ignored {trace.failed_allocations.with_noun("allocation")} that failed.")
+  }
+
   text + "\n"
 }
 

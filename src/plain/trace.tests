@@ -30,6 +30,7 @@ pub data Trace {
   thread_count: Size = 0,
   peak: Point = 0,  // Just after the allocation that first reached the highest use.
   unknown_frees: Size = 0,
+  failed_allocations: Size = 0,
 }
 
 pub fn Trace.is_at_peak(self, id: Int) -> Bool { id < @peak <= @blocks[id].freed }
