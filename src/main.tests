@@ -48,6 +48,16 @@ test "lines that end in just a CR aren't taken for one line" with scenarios {
   })
 }
 
+test "a trace that stops in the middle of a line is refused" with scenarios {
+  start = "alloc t 10 40 main;load\nalloc t 20 8 main;sa"
+  with_traces("{start}ve\n", start, () => {
+    expect run_command("old new") == CommandResult {
+      exit_code: 1,
+      stderr: "allocdiff: new:2: the trace was cut short, since its last line doesn't end in LF\n",
+    }
+  })
+}
+
 test "if both files have a bad line, the old one's is named" with scenarios {
   with_traces("free t 1\nfree\n", "wrong\n", () => {
     expect run_command("old new").stderr.starts_with("allocdiff: old:2: expected a thread")

@@ -45,6 +45,14 @@ echo 'alloc t 0x10' > bad
 expect_exit 1 "$PROGRAM" old bad
 expect_text err 'bad:1: expected a size'
 
+# A job that's killed stops in the middle of a line.
+printf 'alloc t 0x10 100 main;lo' > cut
+for command in '"$PROGRAM" old cut' '"$PROGRAM" cut old' 'cat cut | "$PROGRAM" old /dev/stdin'; do
+  expect_exit 1 sh -c "$command"
+  expect_text err ':1: the trace was cut short'
+  test ! -s out
+done
+
 # This file holds less than its size says, so it has to be read in order too.
 short=/sys/devices/system/cpu/online
 if [ -r "$short" ]; then
