@@ -35,6 +35,54 @@ test "a cut can fall anywhere, even in a byte order mark or a CR LF" {
   expect read_in_order(marked) == parse_text(text)
 }
 
+// Returns the line that's refused, which has to be the same however the trace is read.
+fn refusal(text: [u8], sizes: Sizes) -> plain.BadLine? {
+  in_parts: plain.BadLine? = {
+    _ = read_in_parts(text, sizes)
+    none
+  } catch BadFile { fault: :bad_line(line), .. } {
+    plain.BadLine { number: line.number, message: line.problem.message }
+  }
+
+  in_order: plain.BadLine? = {
+    _ = read_in_order(text)
+    none
+  } catch recorder.BadLine(line) {
+    plain.BadLine { number: line.number, message: line.problem.message }
+  }
+
+  expect in_parts == in_order
+  in_parts
+}
+
+test "a trace is refused at its last line wherever it's cut, except between lines" (
+  seed: u32,
+  place: u16,
+  part: Few,
+) {
+  whole = job_traces(seed, 5).1.replace("\nfree", "\n\n # a note\nfree")
+  text = each("", byte_order_mark) + whole.replace("\n", each("\n", "\r\n"))
+  cut = text.bytes[..Int(place) % (text.size + 1)]
+  is_whole = cut.is_empty() or cut.ends_with("\n")
+  expect refusal(cut, Sizes { part: 5 * part, piece: 400 })?.number
+    == if is_whole { none } else { cut.count(byte => byte == '\n') + 1 }
+}
+
+test "a last line with no ending was cut short, unless it has another fault" {
+  start = each("", "alloc t 1 8 a\n" + "free t 9\n".repeat(30))
+  sizes = Sizes { part: each(1, 16, 9999), piece: each(7, 999) }
+  for line in ["alloc t 2 8 a", "alloc t 0 8 a", "free t 1", "free t 1\r", "# a", " ", "\r"] {
+    expect refusal(start + line, sizes)?.message is some(message) and message.contains("cut short")
+  }
+
+  for lines in ["alloc t 2", "fr", "alloc t 2 8 a\nalloc t 2 8 a", "wrong\nfree t 1"] {
+    expect refusal(start + lines, sizes) is some(line)
+      and line == refusal("{start}{lines}\n", sizes)
+  }
+
+  expect refusal(byte_order_mark, sizes)?.message is some(message) and message.contains("cut short")
+}
+
 test "a line can be longer than anything that's read at once" {
   text = "alloc t 1 8 {"f;".repeat(100_000)}\nfree t 1\n"
   expect read_in_parts(text, Sizes { part: 30_000, piece: 4096 }) == parse_text(text)
