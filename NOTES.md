@@ -14,8 +14,6 @@
   be, since that looks the same as a block that's kept while another thread works. So the same build
   on more workers shows some `freed later` beside `timing`. Asking for more work on the block's own
   thread would end that, but would miss blocks that an idle thread keeps.
-- **Should a last line with no ending be refused?** It's accepted, as editors write them. But a trace
-  that was cut short then passes as whole, and a cut call path shows as a new one.
 - **Which other numbers in a call path are addresses?** A template's later argument, as in
   `Pool<int, 0x10>`, is taken for one, so it merges with `Pool<int, 0x20>`. `0X1F` and the decimal
   `load + 31` aren't, so they show a change when the code moves.
@@ -33,6 +31,7 @@
 9. Where one thread grows buffers one after another from one call path, changing only their steps
    never lists anything as freed later or earlier.
 10. An allocation that failed changes nothing in the report but the count of failures.
+11. A trace that stops in the middle of a line never gives an account.
 
 ## Other rules
 - If both traces are regular files and both have a bad line, the old one's is reported. With a pipe,
@@ -40,6 +39,8 @@
 - On one core, the old trace is read to its end before a pipe for the new one is opened.
 - An allocation that failed needs a call path and a size below 2^63, as any other does. So a failed
   `malloc(SIZE_MAX)` is a bad line.
+- A trace that has just a byte order mark isn't empty, so it was cut short. So was one that stops
+  between a CR and its LF, or in a comment.
 - One pipe can't be both traces. That's refused, with exit code 2.
 - A `0x` number that's part of a name, as in `grid_0x10` or `Pool<0x10>`, stays in its call path. One
   that stands alone in angle brackets, as in `<0x4005d0>` or `load+0x1f<0x4005d0>`, is an address. A

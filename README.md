@@ -57,6 +57,8 @@ A trace is a text file or a pipe, with one event on each line, in the order that
   which move between builds too.
 - Lines end in LF or CR LF. A NUL or a CR inside a call path or a comment is an error, since events
   may have been lost in it.
+- The last line needs its ending too, or else the trace was cut short, and is refused. A cut that
+  falls exactly between two lines can't be seen.
 - A free of an address that holds no block is ignored, and counted in the report unless the address
   is null. An allocation at an address that's in use is an error, since a free must have been lost.
 - A trace has to have fewer than 2^32 - 1 blocks, and hold less than 2^63 bytes at once.
@@ -123,7 +125,8 @@ the compiler can't prove them safe.
 - Where one thread grows buffers one after another from one call path, changing only their steps lists
   nothing as freed later or earlier, even with other events between the steps. If no step's size
   changes, a free that comes after a realloc and used to come before it does count as later.
-- A bad line is refused, and the report is the same on any number of cores, from a file or a pipe.
+- A bad line is refused, as is a trace that stops in the middle of a line. The report is the same on
+  any number of cores, from a file or a pipe.
 - The partners, the report and the refusals are those of the plain program in src/plain, on generated
   jobs. The reports are also compared on two jobs of over 200,000 blocks and 200 call paths.
 - Millions of events are handled, which the scripts in test/ try on the built program.

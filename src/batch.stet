@@ -12,6 +12,7 @@ pub table Problem | message: Str {
   address_in_use  | "the block that was last allocated at this address hasn't been freed"
   too_many_bytes  | "2^63 bytes or more are in use"
   too_many_blocks | "the trace has 2^32 - 1 blocks or more"
+  cut_short       | "the trace was cut short, since its last line doesn't end in LF"
 }
 
 // A realloc is two events, a release and then an alloc. Only an alloc is odd, so that the recorder
@@ -42,7 +43,8 @@ pub data Batch {
   skipped: List<u32> = [],
   failed_allocations: Size = 0,
 
-  // What's wrong with the line after the last event, where parsing stopped.
+  // What's wrong with the line after the last event, where parsing stopped. A line that's only
+  // cut short has been added, in case the recorder finds another fault in it.
   problem: Problem? = none,
 }
 

@@ -6,16 +6,20 @@ fn with_traces(before: Str, after: Str, scene: fn()) {
 }
 
 test "traces that differ only in addresses show no change" with scenarios {
-  with_traces("alloc t 0x10 8 a+0x1\nfree t 0x10\n", "alloc u 0x99 8 a+0x2\r\nfree u 0x99", () => {
-    stdout = """
-      Before: 1 block on 1 thread, with a peak of 8 bytes in a
-      After: 1 block on 1 thread, with a peak of 8 bytes in a
+  with_traces(
+    "alloc t 0x10 8 a+0x1\nfree t 0x10\n",
+    "alloc u 0x99 8 a+0x2\r\nfree u 0x99\r\n",
+    () => {
+      stdout = """
+        Before: 1 block on 1 thread, with a peak of 8 bytes in a
+        After: 1 block on 1 thread, with a peak of 8 bytes in a
 
-      No change.
+        No change.
 
-      """
-    expect run_command("old new") == CommandResult { stdout }
-  })
+        """
+      expect run_command("old new") == CommandResult { stdout }
+    },
+  )
 }
 
 test "the first trace is the old one" with scenarios {

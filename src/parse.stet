@@ -18,15 +18,29 @@ pub type Parser {
 
 pub fn Parser.new() -> Parser { Parser {} }
 
-// Adds whole lines to the batch. Only a trace's last line can go without its ending.
+// Adds lines to the batch. If the last has no ending, that's where the trace was cut short.
 pub fn Parser.add_lines(edit self, text: [u8], edit into: Batch) {
+  whole = whole_lines(text)
   var start: Size = 0
-  while start < text.size and into.problem is none {
-    start = @add_some(text, start, edit into) catch problem {
+  while start < whole.size and into.problem is none {
+    start = @add_some(whole, start, edit into) catch problem {
       into.problem = problem
       return
     }
   }
+
+  if whole.size < text.size and into.problem is none {
+    @add_cut_line(text[whole.size..], edit into)
+  }
+}
+
+pub fn whole_lines(text: [u8]) -> [u8] { text[..(text.find_last('\n') else -1) + 1] }
+
+pub fn Parser.add_cut_line(edit self, line: [u8], edit into: Batch) {
+  into.problem = :cut_short
+
+  // The cut may have fallen between a CR and its LF.
+  @add_line(line.strip_suffix("\r") else line, edit into) catch problem { into.problem = problem }
 }
 
 // Adds at least one line, and returns where the next starts.
@@ -38,9 +52,7 @@ fn Parser.add_some(edit self, text: [u8], start: Size, edit into: Batch) -> Size
     if end > start and @add_usual_lines(window, edit into) { return end }
   }
 
-  if end == start {
-    end = min(start + text[start..].find_or_end('\n') + 1, text.size)
-  }
+  if end == start { end += text[start..].find_or_end('\n') + 1 }
 
   for line in text[start..end].lines() { @add_line(line, edit into) }
   end

@@ -12,6 +12,7 @@ test "reads each kind of line" {
       alloc\tworker  FF 5   main;g
     realloc worker ff 0x20 7 main;g
     free worker 10
+
     """)
   expect trace.paths == ["main;operator new(unsigned long)", "main;g"]
   expect List.filled_by(
@@ -23,11 +24,11 @@ test "reads each kind of line" {
 }
 
 test "of two equal peaks, the first counts" {
-  expect parse_text("alloc t 1 8 a\nfree t 1\nalloc t 1 8 b").usage.peak == 1
+  expect parse_text("alloc t 1 8 a\nfree t 1\nalloc t 1 8 b\n").usage.peak == 1
 }
 
 test "a free of an unknown block is counted, unless it's null" {
-  trace = parse_text("free t 0\nfree t 1\nrealloc t 0 1 8 a\nfree t 1\nfree t 1")
+  trace = parse_text("free t 0\nfree t 1\nrealloc t 0 1 8 a\nfree t 1\nfree t 1\n")
   expect trace.unknown_frees == 2 and trace.usage.peak_bytes == 8
 }
 

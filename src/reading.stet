@@ -3,8 +3,8 @@ import cores
 import io
 import tasks
 import ./batch { Batch }
-import ./parse { Parser }
-import ./recorder { Recorder }
+import ./parse { Parser, whole_lines }
+import ./recorder { BadLine, Recorder }
 import ./schedule { Fault, Jobs, Part, Run, Schedule }
 import ./trace { Trace }
 
@@ -15,7 +15,10 @@ pub fn read_stream(take input: io.Reader) -> Trace {
   var parser = Parser.new(), recorder = Recorder.new(), events = Batch {}
   var wanted = byte_order_mark.size
   _ = input.fill(wanted)
-  if input.buffered().starts_with(byte_order_mark) { input.skip(wanted) }
+  if input.buffered().starts_with(byte_order_mark) {
+    input.skip(wanted)
+    if input.fill(1) == 0 { fail BadLine { number: 1, problem: :cut_short } }
+  }
 
   loop {
     is_last = input.fill(wanted) < wanted
@@ -29,8 +32,6 @@ pub fn read_stream(take input: io.Reader) -> Trace {
     input.skip(end)
   }
 }
-
-fn whole_lines(text: [u8]) -> [u8] { text[..(text.find_last('\n') else -1) + 1] }
 
 // A part is one core's job, and is read in pieces that stay in that core's cache.
 data Sizes { part: Size = 1 << 20, piece: Size = 128 << 10 }
@@ -135,6 +136,9 @@ fn Source.parse_part(
   edit buffer: List<u8>,
   edit into: Batch,
 ) {
+  is_just_a_mark = @start > 0 and @start == @end
+  if is_just_a_mark { parser.add_cut_line("", edit into) }
+
   start = @start + number * sizes.part
   end = min(start + sizes.part, @end)
   var at = if number == 0 { start } else { @next_line(start - 1, end, sizes, edit buffer) }

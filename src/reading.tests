@@ -28,11 +28,16 @@ test "a trace is the same however it's cut up" (seed: u32, part: Few, piece: Few
 }
 
 test "a cut can fall anywhere, even in a byte order mark or a CR LF" {
-  text = "alloc t 1 8 a\r\n\n# note\nrealloc u 1 2 9 b\r\nfree t 2" + each("", "\n")
+  text = "alloc t 1 8 a\r\n\n# note\nrealloc u 1 2 9 b\r\nfree t 2" + each("\n", "\r\n")
   marked = each("", byte_order_mark) + text
   sizes = Sizes { part: each(1, 2, 3, 5, 14, 15, 16, 99), piece: each(1, 7, 99) }
   expect read_in_parts(marked, sizes) == parse_text(text)
   expect read_in_order(marked) == parse_text(text)
+}
+
+fn plain_refusal(text: [u8]) -> plain.BadLine? {
+  _ = plain.read_trace(text) catch line { return line }
+  none
 }
 
 // Returns the line that's refused, which has to be the same however the trace is read.
@@ -47,11 +52,12 @@ fn refusal(text: [u8], sizes: Sizes) -> plain.BadLine? {
   in_order: plain.BadLine? = {
     _ = read_in_order(text)
     none
-  } catch recorder.BadLine(line) {
+  } catch BadLine(line) {
     plain.BadLine { number: line.number, message: line.problem.message }
   }
 
   expect in_parts == in_order
+  if not text.starts_with(byte_order_mark) { expect in_parts == plain_refusal(text) }
   in_parts
 }
 
@@ -137,7 +143,7 @@ test "the first file's fault is the one that's reported, even if it's found late
   simulate(only: [], () => {
     expect read_parts(sources, 3, Sizes { part: 10, piece: 10 }) fails BadFile {
       index: 1,
-      fault: :bad_line(recorder.BadLine { number: 31, .. }),
+      fault: :bad_line(BadLine { number: 31, .. }),
     }
   })
 }

@@ -60,7 +60,9 @@ pub fn Recorder.add(edit self, events: Batch, parser: Size, progress: F64 = 0.5)
   }
 
   @line_count += events.lines_before(done)
-  if problem is some(found) { fail BadLine { number: @line_count + 1, problem: found } }
+  if problem is some(found) {
+    fail BadLine { number: @line_count + Int(found is not :cut_short), problem: found }
+  }
 }
 
 // Returns how many events there's room for the blocks of.

@@ -7,7 +7,7 @@ fn refused_line(lines: [Str], batch_size: Size, max_blocks: Size) -> BadLine? {
   var parser = Parser.new(), recorder = Recorder { live: LiveBlocks(), max_blocks }
   for chunk in lines.chunks(batch_size) {
     var events = Batch {}
-    parser.add_lines(chunk.join("\n"), edit events)
+    parser.add_lines(chunk.join("\n") + "\n", edit events)
     recorder.add(events, 0) catch line { return line }
   }
 

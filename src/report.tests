@@ -26,7 +26,7 @@ test "the whole report" {
 }
 
 test "unknown frees are mentioned, and a path can't control the terminal" {
-  text = report(align(parse_text("free t 1"), parse_text("alloc t 1 8 a\u{1b}[2J")), 5)
+  text = report(align(parse_text("free t 1\n"), parse_text("alloc t 1 8 a\u{1b}[2J\n")), 5)
   expect text.contains("0 bytes\n  Ignored 1 free where there was no block.\n")
   expect not text.contains("\u{1b}")
 }

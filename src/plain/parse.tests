@@ -17,6 +17,7 @@ pub table Problem | message: Str {
   address_in_use  | "the block that was last allocated at this address hasn't been freed"
   too_many_bytes  | "2^63 bytes or more are in use"
   too_many_blocks | "the trace has 2^32 - 1 blocks or more"
+  cut_short       | "the trace was cut short, since its last line doesn't end in LF"
 }
 
 pub type Parser {

@@ -1,7 +1,7 @@
 // This folder is the program as it was before it was tuned, for the tests to compare with. It
 // shares no code with the real one. To change an answer, change it in both.
 import ./align { align }
-import ./parse { Parser }
+import ./parse { Parser, Problem }
 import ./report { report }
 import ./trace { Trace }
 
@@ -9,10 +9,17 @@ pub data BadLine { number: Int, message: Text }
 
 pub fn read_trace(text: [u8]) -> Trace {
   var parser = Parser.new()
-  for index, line in text.lines() {
+  is_cut_short = not text.is_empty() and not text.ends_with("\n")
+  ended = if is_cut_short { concat([text, "\n"]) } else { copy text }
+  lines = ended.lines()
+  for index, line in lines {
     parser.add_line(line) catch problem {
       fail BadLine { number: index + 1, message: problem.message }
     }
+  }
+
+  if is_cut_short {
+    fail BadLine { number: lines.size, message: Problem.cut_short.message }
   }
 
   parser.finish()
