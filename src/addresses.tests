@@ -100,6 +100,18 @@ test "in a job with loops and racing threads, only addresses make no change" (se
   expect_no_change(job_traces(seed, 30).1, edit rng)
 }
 
+test "0X is read as 0x, except in a name" {
+  before = parse_text("alloc t 0X10 5 0X4005D0;load+0X1F;grid_0X10\nfree t 0x10\n")
+  after = parse_text("alloc t 0x20 5 0x4006e0;load+0X2F;grid_0X10\nfree t 0X20\n")
+  expect report(align(before, after), 20) == """
+    Before: 1 block on 1 thread, with a peak of 5 bytes in ?;load;grid_0X10
+    After: 1 block on 1 thread, with a peak of 5 bytes in ?;load;grid_0X10
+
+    No change.
+
+    """
+}
+
 test "addresses that differ in any one bit hold different blocks" {
   first = each(u64(3), u64.max_value())
   second = first ^ (u64(1) << each(0..64))
