@@ -32,19 +32,20 @@ fn Layout.spare_address(self, live: Set<u64>, edit rng: Rng) -> u64 {
 // A few are so long that they send their neighbors through the slower parser.
 fn spelled(address: u64, edit rng: Rng) -> Text {
   digits = address.hex(if rng.chance(0.002) { 20 } else { pick(edit rng, [1, 1, 16]) })
-  pick(edit rng, ["0x{digits}", "0x{digits.upper_ascii()}", digits])
+  pick(edit rng, ["0x{digits}", "0x{digits.upper_ascii()}", "0X{digits}", digits])
 }
 
 fn with_moved_code(path: Str, edit rng: Rng) -> Text {
   var pieces = List<Text>()
   for piece in path.split_text("0x") {
     rest = piece.trim_start_chars(ascii_set("0123456789abcdef"))
+    number = "0x" + (any_bits(edit rng) >> rng.below(64)).hex(1)
     pieces.push(
-      if pieces.is_empty() { piece } else { (any_bits(edit rng) >> rng.below(64)).hex(1) + rest }
+      if pieces.is_empty() { piece } else { pick(edit rng, [number, number.upper_ascii()]) + rest }
     )
   }
 
-  pieces.join("0x")
+  pieces.join("")
 }
 
 // Writes the same events with other addresses, for the blocks, the code and the threads. A realloc

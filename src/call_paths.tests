@@ -10,7 +10,9 @@ fn frames(name: Str, number: Str) -> List<Text> {
 
 test "a number in a name is kept, in any script" {
   name = "x" + name_endings[each(0..name_endings.size)]
-  path = ["main", frames(name, "0x10")[each(0..4)]].join(separators[each(0..separators.size)])
+  path = ["main", frames(name, each("0x10", "0X10"))[each(0..4)]].join(
+    separators[each(0..separators.size)]
+  )
   expect without_addresses(path) == path
 }
 
@@ -21,5 +23,6 @@ test "no address is kept, whatever comes before it" {
   name = name_endings[each(0..name_endings.size)]
   before = each("", "{name}{separators[each(0..separators.size)]}", "{name}+@", "{name} @")
   form = address_forms[each(Int(before.ends_with("@"))..address_forms.size)]
-  expect not without_addresses("{before}{form}".replace("@", "0x4005d0")).contains("4005d0")
+  address = each("0x4005d0", "0X4005d0")
+  expect not without_addresses("{before}{form}".replace("@", address)).contains("4005d0")
 }

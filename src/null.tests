@@ -50,7 +50,9 @@ test "a realloc to null and no bytes is a free" {
     """
 }
 
-fn any_null(edit rng: Rng) -> Text { pick(edit rng, ["0", "0x0", "(nil)", "0x0000000000000000"]) }
+fn any_null(edit rng: Rng) -> Text {
+  pick(edit rng, ["0", "0x0", "(nil)", "0x0000000000000000", "0X0"])
+}
 
 fn any_traces(edit rng: Rng) -> (Text, Text) {
   if rng.chance(0.5) { return job_traces(u32(rng.below(1 << 32)), 10) }

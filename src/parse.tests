@@ -84,7 +84,7 @@ fn any_digits(edit rng: Rng, digits: Str, most: Int) -> Text {
 
 fn any_address(edit rng: Rng) -> Text {
   if rng.chance(0.2) { return usually(edit rng, 0.7, ["(nil)", "0", "0x0"]) }
-  usually(edit rng, 0.4, ["0x", "", "0x000", ""])
+  usually(edit rng, 0.4, ["0x", "", "0x000", "", "0X"])
     + any_digits(edit rng, "0123456789abcdefABCDEF", 17)
 }
 
@@ -166,6 +166,7 @@ test "the scanner takes each usual form of line" {
     "free t 0",
     "realloc t (nil) 1 2 a",
     "free t (nil)",
+    "realloc t 0XF 0X1 2 a",
     "alloc\tt\t0xFF\t12345678\ta\r",
     "realloc t 0xffffffffffffffff 2 0 new (long)",
   )
