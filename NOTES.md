@@ -42,7 +42,7 @@
 - A trace that has just a byte order mark isn't empty, so it was cut short. So was one that stops
   between a CR and its LF, or in a comment.
 - One pipe can't be both traces. That's refused, with exit code 2.
-- A `0x` number that's part of a name, as in `grid_0x10` or `Pool<0x10>`, stays in its call path. One
+- A `0x` number that's part of a name, as in `grid_0X10` or `Pool<0x10>`, stays as it's written. One
   that stands alone in angle brackets, as in `<0x4005d0>` or `load+0x1f<0x4005d0>`, is an address. A
   name is made of `_` and the letters, marks and digits of any script.
 - Of two equal peaks in one trace, the first counts.

@@ -54,7 +54,7 @@ A trace is a text file or a pipe, with one event on each line, in the order that
   failed: it's counted in the report, makes no block, and leaves the old block as it was.
 - The call path is the rest of the line, and is compared as text. Offsets such as `+0x1f` are
   dropped, and other `0x` addresses become `?`. So give it function names, and leave out line numbers,
-  which move between builds too.
+  which move between builds too. In any address or offset, `0X` is read as `0x`.
 - Lines end in LF or CR LF. A NUL or a CR inside a call path or a comment is an error, since events
   may have been lost in it.
 - The last line needs its ending too, or else the trace was cut short, and is refused. A cut that

@@ -6,7 +6,8 @@ const hex_digits = ascii_set("0123456789abcdefABCDEF")
 // Drops each offset, as in `load+0x1f`, and turns each bare address into `?`.
 pub fn without_addresses(path: Str) -> Text {
   var result = "", rest = path, name_start = 0  // No name goes back past an offset.
-  while rest.find_bytes("0x") is some(start) {
+  lower = path.lower_ascii()                    // So that 0X is found too.
+  while lower[path.size - rest.size..].find_bytes("0x") is some(start) {
     end = rest.skip(start + 2, hex_digits)
     result.add(rest[..start])
     is_number =

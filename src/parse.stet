@@ -182,7 +182,7 @@ fn Fields.word(edit self) -> [u8] {
 fn Fields.address(edit self) -> u64 {
   word = @word()
   if word == "(nil)" { return batch.null }
-  digits = word.strip_prefix("0x") else word
+  digits = word.strip_prefix("0x") else word.strip_prefix("0X") else word
   digits.parse_digits_u64(16) else fail Problem.bad_address
 }
 

@@ -220,7 +220,7 @@ inline fn copy_digits(head: [u8], before: Column, end: Int, edit digits: [u8]) -
   require head.size == margin_before + margin_after, digits.size == 16
 
   start = head.load_le64(margin_before + before + 1)
-  has_prefix = start & 0xffff == word("0x")
+  has_prefix = (start & 0xffff) | 0x2000 == word("0x")  // The x can be in either case.
   var count = end - before - 1 - 2 * Int(has_prefix)
   if not (1 <= count <= 16) { return false }
   if start & 0xff_ffff_ffff == word("(nil)") and count == 5 { count = 0 }
