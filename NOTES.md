@@ -1,22 +1,10 @@
 # Notes
 
 ## Open questions
-- **Which trace format?** SPEC.md names none, so the program reads a plain text format of its own,
-  which README.md describes. A profiler's output has to be converted to it.
-- **What if the two peaks fall at different points of the job?** Blocks that didn't change can then
-  be at one peak and not at the other. Their net bytes are listed as one line, `timing`, so that they
-  aren't blamed on a change and the account still adds up.
 - **Is a leaked buffer's extra step `more frequent`, or `freed later`?** If a buffer both takes more
   steps and is kept longer, its last step is an extra one, so its bytes are `more frequent`. That's
   what an allocation between the buffers always gave, but it can hide the leak. Matching last steps
   would show it, and would also count far more blocks as `larger`.
-- **Is a block freed later if its thread just shares the time with more threads?** At the peak it can
-  be, since that looks the same as a block that's kept while another thread works. So the same build
-  on more workers shows some `freed later` beside `timing`. Asking for more work on the block's own
-  thread would end that, but would miss blocks that an idle thread keeps.
-- **Which other numbers in a call path are addresses?** A template's later argument, as in
-  `Pool<int, 0x10>`, is taken for one, so it merges with `Pool<int, 0x20>`. `0X1F` and the decimal
-  `load + 31` aren't, so they show a change when the code moves.
 
 ## Rules that must always hold
 1. Traces that differ only in addresses show no change.
@@ -36,7 +24,6 @@
 ## Other rules
 - If both traces are regular files and both have a bad line, the old one's is reported. With a pipe,
   it's whichever is found first.
-- On one core, the old trace is read to its end before a pipe for the new one is opened.
 - An allocation that failed needs a call path and a size below 2^63, as any other does. So a failed
   `malloc(SIZE_MAX)` is a bad line.
 - A trace that has just a byte order mark isn't empty, so it was cut short. So was one that stops

@@ -75,6 +75,14 @@ whole, however many steps it took, and then its steps are matched with its count
 counts as a block, so the extra ones are more or less frequent. A realloc from another call path
 starts a new buffer.
 
+## Limits
+- The same build on more workers may show some "freed later". At the peak, a block whose thread shares
+  the time with more threads looks like one that's kept while another thread works.
+- Decimal offsets, as in `load + 31`, stay in a call path, so they show a change when the code moves.
+  And `Pool<int, 0x10>` loses its number, which is taken for an address.
+- On one core, the old trace's pipe has to be written first, since it's read to its end before the new
+  one's is opened.
+
 ## Speed
 Two traces of a server job, with 20 million events between them (4 GB, already in the page cache),
 took 0.9 seconds and 175 MB of memory on four cores. `slow/server_job.py` writes them.
