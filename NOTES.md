@@ -52,13 +52,14 @@
   partner at the other peak, it takes that partner, so that the buffer shows as `larger`.
 - Blocks that are never reallocated do the same, where one is allocated straight after another from
   its call path is freed. Otherwise a free ends a buffer, so a build that frees and allocates in place
-  of a realloc has more buffers.
+  of a realloc has more buffers, which can be matched with the wrong ones if sizes changed too.
 - Both builds can have extra steps at one call path. They share one line, even if the counts are equal.
 - A step is only freed later if its whole buffer is.
 - If any of a call path's buffers takes other steps, in number or size, a free that only moves past
   its reallocs isn't later or earlier. If they all take the same steps, it is.
 - If the number of buffers changed, a call path whose one thread takes just the same steps in both
-  builds is matched block by block, so that its reallocs can still mark the rounds of a loop.
+  builds is matched block by block. So its reallocs can still mark the rounds of a loop, and a free
+  and an alloc in place of one are no change.
 - Away from the peak, a block only counts as freed later if it also lives through more of its own
   thread's allocations, so that a different interleaving of threads isn't reported as a change.
 - Of a call path's blocks or a loop's rounds that look alike, the last ones are the extra ones.

@@ -115,6 +115,11 @@ test "a change to any of a call path's buffers may move the others' steps" {
   expect summary("a16 a32 >a64 -a z900", "a24 a32 -a >a64 z900") == "larger a 0"
 }
 
+test "freeing and allocating in place of a realloc is no change" {
+  expect summary("a16 >a32 a16 >a32", "a16 -a a32 a16 >a32") == ""
+  expect summary("a16 >a32 b1", "a16 -a a32 b1") == ""
+}
+
 test "a leak is blamed though its partner lived through more of a buffer's steps" {
   expect summary("a1 x50 >a2 >a3 -x z900", "a2 >a2 >a3 x50 z900") == "freed later x 50, larger a 0"
 }

@@ -100,6 +100,6 @@ fn regrown(
 fn replacement(trace: Trace, id: Int) -> BlockId? {
   next = trace.usage.freed[id]
   if trace.earlier_steps.has(id) { return next }
-  if next >= trace.block_count() or trace.path(next) != trace.path(id) { return none }
+  if not trace.is_replaced(id) { return none }
   if trace.has_other_steps(id) or trace.has_other_steps(next) { none } else { next }
 }

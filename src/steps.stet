@@ -10,14 +10,17 @@ import ./matching { Link, Matching }
 import ./pairing { Key, Pairer }
 import ./trace { BlockId, PathId, Trace, no_block }
 
-// Where blocks were added or removed, a realloc may be all that tells one round of a loop from the
-// next. It can be relied on if one thread takes just the same steps from its call path in both
-// traces, so this makes each of those steps a buffer of its own.
+// Where buffers were added or removed, a realloc may be all that tells one round of a loop from the
+// next, or may have become a free and an alloc. So if one thread takes just the same steps from a
+// call path in both traces, by realloc or not, this makes each of them a buffer of its own.
 pub fn split_unchanged_buffers(edit before: Trace, edit after: Trace, salt: u64) {
   if before.buffer_counts().sum() == after.buffer_counts().sum() { return }
 
-  (old_hashes, new_hashes) =
-    parallel.both_complete(() => step_hashes(before, salt), () => step_hashes(after, salt))
+  paths = Set.of(reallocating_paths(before) + reallocating_paths(after))
+  (old_hashes, new_hashes) = parallel.both_complete(
+    () => step_hashes(before, paths, salt),
+    () => step_hashes(after, paths, salt),
+  )
   unchanged = Set.of(old_hashes.keys().filter(path => old_hashes.get(path) == new_hashes.get(path)))
   if unchanged.is_empty() { return }
 
@@ -25,21 +28,26 @@ pub fn split_unchanged_buffers(edit before: Trace, edit after: Trace, salt: u64)
   split_buffers(edit after, unchanged)
 }
 
-// For each call path that has reallocs and just one thread, this hashes its blocks in order: their
-// sizes, and whether they start or end a buffer.
-simd fn step_hashes(trace: Trace, salt: u64) -> Map<Text, u64> {
+fn reallocating_paths(trace: Trace) -> List<Text> {
+  trace.paths_with_steps().list().map(path => trace.paths[path])
+}
+
+// For each of the call paths that has just one thread, this hashes its blocks in order: their
+// sizes, and whether they're replaced.
+simd fn step_hashes(trace: Trace, paths: Set<Text>, salt: u64) -> Map<Text, u64> {
+  var by_path = Map<Text, u64>()
+  if paths.is_empty() { return by_path }
+
   counts = trace.block_counts()
   var hashes: List<u64?> = trace.sites.map(site => {
-    if site.later_steps > 0 and site.count == counts[site.path] { salt } else { none }
+    if site.count == counts[site.path] and paths.has(trace.paths[site.path]) { salt } else { none }
   })
 
-  var by_path = Map<Text, u64>()
   if hashes.all(hash => hash is none) { return by_path }
 
   for id in 0..trace.block_count() {
     if edit hashes[trace.site_ids.get(id)] is some(hash) {
-      place = 2 * u64(trace.earlier_steps.has(id)) + u64(trace.later_steps.has(id))
-      hash = splitmix.mix(splitmix.mix(hash ^ place) ^ u64(trace.size(id)))
+      hash = splitmix.mix(hash ^ (2 * u64(trace.size(id)) + u64(trace.is_replaced(id))))
     }
   }
 

@@ -58,6 +58,12 @@ pub inline fn Trace.has_other_steps(self, id: Int) -> Bool {
   @earlier_steps.has(id) or @later_steps.has(id)
 }
 
+// Whether the next allocation after a block is freed is from its call path, as in a realloc.
+pub inline fn Trace.is_replaced(self, id: Int) -> Bool {
+  next = @usage.freed[id]
+  next < @block_count() and @path(next) == @path(id)
+}
+
 // Visits a buffer's steps in order, given its first.
 pub inline fn Trace.each_step(self, first: BlockId, visit: fn(BlockId)) {
   var id = first

@@ -38,16 +38,16 @@ pub fn align(take before: Trace, take after: Trace) -> Matching {
   aligner.matching
 }
 
-// If a call path has just one thread, this lists its blocks: their sizes, and whether they start
-// and end a buffer.
-fn growth(trace: Trace, path: Str) -> List<(Int, Bool, Bool)>? {
+// If a call path has just one thread, this lists its blocks: their sizes, and whether the next
+// allocation after their frees is from the same call path.
+fn growth(trace: Trace, path: Str) -> List<(Int, Bool)>? {
   path_id = try trace.paths.find_where(other => other == path)
-  var steps = List<(Int, Bool, Bool)>(), threads = Set<u32>()
-  for id, block in trace.blocks {
+  var steps = List<(Int, Bool)>(), threads = Set<u32>()
+  for block in trace.blocks {
     if block.path != path_id { continue }
 
     threads.add(block.thread)
-    steps.push((block.size, block.buffer == id, trace.steps(id).last() == BlockId(id)))
+    steps.push((block.size, trace.blocks.get(block.freed)?.path == block.path))
   }
 
   if threads.size == 1 { steps } else { none }
