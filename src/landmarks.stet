@@ -19,6 +19,7 @@ data PathFacts {
   seed: u64,
   mask: u32 = 0,  // All ones if the path has landmarks.
   has_exceptions: Bool = false,
+  has_steps: Bool = false,    // Whether any of its buffers has more than one.
   is_in_order: Bool = false,  // Whether one thread starts the same number of buffers in each trace.
   first_word: Size = 0,       // In changed_bits.
   word_count: u16 = 0,
@@ -27,9 +28,11 @@ data PathFacts {
 // The traces have to share their paths.
 pub fn Landmarks.new(before: Trace, after: Trace) -> Landmarks {
   (old_counts, new_counts) = (before.buffer_counts(), after.buffer_counts())
+  (old_paths, new_paths) = (before.paths_with_steps(), after.paths_with_steps())
   var landmarks = Landmarks {
     paths: List.filled_by(before.paths.size, path => PathFacts {
       seed: splitmix.mix(u64(path) + 1),
+      has_steps: old_paths.has(path) or new_paths.has(path),
       is_in_order: old_counts[path] == new_counts[path],
     }),
   }
@@ -86,6 +89,14 @@ pub inline fn Landmarks.signature(self, path: PathId, size: Int) -> u32 {
 // Returns the sum of a buffer's steps' signatures, given its first. Where no buffer can have raced
 // or been inserted, it's 0, since a change of steps could make one look like another.
 pub inline fn Landmarks.of_buffer(self, trace: Trace, first: BlockId, path: PathId) -> u32 {
+  if @paths[path].has_steps {
+    @of_steps(trace, first, path)
+  } else {
+    @signature(path, trace.size(first))
+  }
+}
+
+fn Landmarks.of_steps(self, trace: Trace, first: BlockId, path: PathId) -> u32 {
   if @paths[path].is_in_order { return 0 }
 
   var sum: u32 = 0

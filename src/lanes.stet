@@ -104,8 +104,13 @@ simd fn gaps(trace: Trace, lane_of_site: [u32], spare_lane: Size) -> Packed<u8> 
   (count, later) = (trace.block_count(), trace.later_steps.key())
   result.extend_in_turn(count, index => {
     id = count - 1 - index
-    is_later = ((later.get(id / 64) else 0) >> (id % 64)) & 1
-    lane = max(Int(lane_of_site[trace.site_ids.get(id)]), spare_lane * Int(is_later))
+    var lane = Int(lane_of_site[trace.site_ids.get(id)])
+
+    // A branch on the block's own bit would often be mispredicted.
+    if later.get(id / 64) is some(bits) {
+      lane = max(lane, spare_lane * Int((bits >> (id % 64)) & 1))
+    }
+
     max(replace(edit upcoming[lane], BlockId(id)) - id, 0)
   })
 

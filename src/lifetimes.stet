@@ -209,7 +209,17 @@ pub inline fn Timeline.buffer_lifetime(
   other_trace: Trace,
   partner: BlockId,
 ) -> Lifetime? {
-  (own, others) = (try @buffers, try other.buffers)
+  compare_buffers(try @buffers, trace, id, try other.buffers, other_trace, partner)
+}
+
+simd fn compare_buffers(
+  own: BufferTimeline,
+  trace: Trace,
+  id: BlockId,
+  others: BufferTimeline,
+  other_trace: Trace,
+  partner: BlockId,
+) -> Lifetime {
   (buffer, counterpart) = (own.extent(trace, id), others.extent(other_trace, partner))
   life = own.times.life(buffer.first, buffer.freed, trace.thread(buffer.first))
   other_life =
