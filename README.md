@@ -85,7 +85,7 @@ starts a new buffer.
 
 ## Speed
 Two traces of a server job, with 20 million events between them (4 GB, already in the page cache),
-took 0.9 seconds and 175 MB of memory on four cores. `slow/server_job.py` writes them.
+took 0.9 seconds and 195 MB of memory on four cores. `slow/server_job.py` writes them.
 
 It's fastest on regular files, which all the cores read at once. If either trace is a pipe, each is
 read on one core. Lines are parsed fastest if they have one space or tab between their words, a size
@@ -129,7 +129,8 @@ the compiler can't prove them safe.
   among them.
 - An allocation that failed changes nothing in the report but the count of failures.
 - If both builds peak at their last block, what leaks before it is listed as freed later, even if that
-  block's call path was renamed.
+  block's call path was renamed. The exception is a buffer that also takes more steps, since its last
+  step is then an extra block.
 - Where one thread grows buffers one after another from one call path, changing only their steps lists
   nothing as freed later or earlier, even with other events between the steps. If no step's size
   changes, a free that comes after a realloc and used to come before it does count as later.
