@@ -1,17 +1,16 @@
 # Notes
 
 ## Open questions
-- **Is a leaked buffer's extra step `more frequent`, or `freed later`?** If a buffer both takes more
-  steps and is kept longer, its last step is an extra one, so its bytes are `more frequent`. That's
-  what an allocation between the buffers always gave, but it can hide the leak. Matching last steps
-  would show it, and would also count far more blocks as `larger`.
+- **Is `(skipped)` a frame?** `--frames` takes it for one, so it's listed if just one trace has a call
+  path that lost all of its frames. Leaving it out would hide those blocks.
 
 ## Rules that must always hold
-1. Traces that differ only in addresses show no change.
+1. Traces that differ only in addresses, in skipped frames and in renamed names show no change.
 2. No block is matched twice.
-3. A block is only matched to a block from the same call path.
-4. The listed gains and losses add up exactly to the difference between the two peaks. Each line is
-   added up from blocks, and none is worked out as what the others leave.
+3. A block is only matched to a block from the same call path. That's the whole path, after renames
+   and skips.
+4. With any options, the listed gains and losses add up exactly to the difference between the two
+   peaks. Each line is added up from blocks, and none is worked out as what the others leave.
 5. The peak that's reported is the most memory that the trace ever held at once.
 6. A line that can't be understood stops the run. It never becomes a wrong account.
 7. Millions of events take seconds: the work never grows with the number of pairs of blocks.
@@ -20,6 +19,9 @@
    never lists anything as freed later or earlier.
 10. An allocation that failed changes nothing in the report but the count of failures.
 11. A trace that stops in the middle of a line never gives an account.
+12. `--last` never moves a byte to another cause: each cause's total is what it is without the option.
+13. Call paths that renames and skips make alike are one call path in every way: for matching, for
+    buffers and in the report.
 
 ## Other rules
 - If both traces are regular files and both have a bad line, the old one's is reported. With a pipe,
@@ -32,9 +34,14 @@
 - A `0x` number that's part of a name, as in `grid_0X10` or `Pool<0x10>`, stays as it's written. One
   that stands alone in angle brackets, as in `<0x4005d0>` or `load+0x1f<0x4005d0>`, is an address. A
   name is made of `_` and the letters, marks and digits of any script.
+- `--rename` goes by the same meaning of a name. Two names may be given the same new one, but `a=a` is
+  refused, and so is the same rename twice.
+- A frame may be empty, as the last one in `main;` is.
+- The argument after `--skip` is its pattern even if it starts with a dash, as `-[NSView *]` does.
 - Of two equal peaks in one trace, the first counts.
-- Lines are ranked by the size of their effect, up or down. Ties go to a gain, then to the line with
-  more blocks, and then by call path.
+- Lines are ranked by the size of their effect, up or down. Ties go to the line that adds bytes, then
+  to the one with more blocks, then by call path as `--last` leaves it, and then by the order of the
+  causes in README.md's table, with a gain before its loss.
 - A call path's larger and smaller blocks share one line, which is named for their net effect. So do
   its blocks that are freed later and earlier.
 - Lifetimes are measured in allocations of matched blocks. A block that's never freed is freed later
@@ -54,7 +61,8 @@
   its call path is freed. Otherwise a free ends a buffer, so a build that frees and allocates in place
   of a realloc has more buffers, which can be matched with the wrong ones if sizes changed too.
 - Both builds can have extra steps at one call path. They share one line, even if the counts are equal.
-- A step is only freed later if its whole buffer is.
+- A step is only freed later if its whole buffer is. If a buffer both leaks and takes more steps, its
+  last step is an extra one, so its bytes are `more frequent`.
 - If any of a call path's buffers takes other steps, in number or size, a free that only moves past
   its reallocs isn't later or earlier. If they all take the same steps, it is.
 - If the number of buffers changed, a call path whose one thread takes just the same steps in both
