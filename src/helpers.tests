@@ -2,10 +2,11 @@
 import ./batch { Batch }
 import ./parse { Parser }
 import ./recorder { Recorder }
+import ./rewrites { Rewrites, no_rewrites }
 import ./trace { Trace }
 
-pub fn parse_text(text: [u8]) -> Trace {
-  var parser = Parser.new(), recorder = Recorder.new(), events = Batch {}
+pub fn parse_text(text: [u8], rewrites: Rewrites = no_rewrites) -> Trace {
+  var parser = Parser.new(rewrites), recorder = Recorder.new(), events = Batch {}
   parser.add_lines(text, edit events)
   recorder.add(events, 0) catch line { fail line.problem }
   recorder.finish()

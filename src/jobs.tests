@@ -192,3 +192,17 @@ pub fn untidy_trace(edit rng: Rng) -> Text {
 
   text
 }
+
+// Replaces each frame of a trace whose call paths have no blanks in them.
+pub fn with_frames(text: Str, replacement: fn(Str) -> Text) -> Text {
+  var result = ""
+  for line in text.lines() {
+    if line.cut_last(' ') is (start, some(path)) and not line.starts_with("free") {
+      result.add("{start} {path.split(';').map(frame => replacement(frame)).join(";")}\n")
+    } else {
+      result.add("{line}\n")
+    }
+  }
+
+  result
+}

@@ -9,27 +9,33 @@ import ./align { align }
 import ./reading { Source }
 import ./recorder { BadLine }
 import ./report { report }
+import ./rewrites { Rewrites }
 import ./schedule { Fault }
 import ./trace { Trace }
 
 // Explains why one build's memory use peaks higher or lower than another's.
 data Options {
-  before: cli.File,  // the old build's trace
-  after: cli.File,   // the new build's trace of the same job
-  top: Size = 20,    // how many changes to list before the rest are added up
+  before: cli.File,             // the old build's trace
+  after: cli.File,              // the new build's trace of the same job
+  top: Size = 20,               // how many changes to list before the rest are added up
+  renames: List<(Text, Text)>,  // read the name OLD as NEW in both traces
 }
 
-Options is cli.Cli { before as "BEFORE", after as "AFTER", top as "-n --top N" }
+Options is cli.Cli {
+  before as "BEFORE", after as "AFTER", top as "-n --top N", renames as "--rename OLD=NEW"
+}
 
 data Failure { exit_code: u8, message: Text }
 
-fn read_traces(files: [cli.File]) -> List<Trace> {
+fn read_traces(files: [cli.File], rewrites: Rewrites) -> List<Trace> {
   sources = files.filter_map(open_regular)
   if sources.size == files.size {
-    return reading.read_files(sources) catch bad { fail failure(files[bad.index], bad.fault) }
+    return reading.read_files(sources, rewrites) catch bad {
+      fail failure(files[bad.index], bad.fault)
+    }
   }
 
-  cores.map(files, file => reading.read_stream(io.reader(file.path())) catch e {
+  cores.map(files, file => reading.read_stream(io.reader(file.path()), rewrites) catch e {
     fail match e {
       BadLine(line) => failure(file, :bad_line(line))
       io.Error(error) => failure(file, :unreadable(error))
@@ -69,12 +75,12 @@ fn is_one_pipe(before: cli.File, after: cli.File) -> Bool {
   }
 }
 
-fn run(options: Options) {
+fn run(options: Options, rewrites: Rewrites) {
   if is_one_pipe(options.before, options.after) {
     fail Failure { exit_code: 2, message: "BEFORE and AFTER are the same pipe" }
   }
 
-  var traces = read_traces([options.before, options.after])
+  var traces = read_traces([options.before, options.after], rewrites)
   after = traces.remove(1)
   matching = align(traces.remove(0), after)
   io.write_stdout(report(matching, options.top)) catch e {
@@ -84,7 +90,11 @@ fn run(options: Options) {
 
 fn main() -> u8 {
   options = cli.read<Options>("allocdiff") catch e { return cli.report(e) }
-  run(options) catch e {
+  rewrites = Rewrites(options.renames) catch misuse {
+    return cli.report(cli.invalid("allocdiff", misuse.message))
+  }
+
+  run(options, rewrites) catch e {
     return io.report(e.exit_code, "allocdiff: {system.unquoted_line(e.message)}")
   }
 

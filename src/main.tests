@@ -76,3 +76,26 @@ test "a missing file or operand exits with 2" with scenarios {
     expect run_command("old").exit_code == 2
   })
 }
+
+test "--rename applies to both traces, from a file or in order" with scenarios {
+  // If a file is empty, both are read in order.
+  with_traces(each("", "alloc t 1 8 parse(Form&)\n"), "alloc t 1 9 decode(Form&)\n", () => {
+    stdout = run_command("--rename parse=decode old new --rename Form=Page --rename x=y").stdout
+    expect stdout.contains("decode(Page&)") and not stdout.contains("Form")
+    expect not stdout.contains("gone")
+  })
+}
+
+// The traces have bad lines, which would exit with 1 if they were read.
+fn expect_wrong_use(options: Str) {
+  with_traces("wrong\n", "wrong\n", () => {
+    result = run_command("old new {options}")
+    expect result.exit_code == 2 and result.stdout == "" and result.stderr != ""
+  })
+}
+
+test "a wrong --rename exits with 2" with scenarios {
+  renames =
+    each("", "a", "a=", "=b", "a=b=c", "a::b=c", "a=a", "a=b --rename a=c", "a=b --rename b=c")
+  expect_wrong_use("--rename {renames}")
+}

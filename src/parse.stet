@@ -7,16 +7,18 @@
 import ./batch { Batch, Kind, Problem }
 import ./call_paths
 import ./names { Names }
+import ./rewrites { Rewrites, no_rewrites }
 import ./scanning { Scanner, margin_after, margin_before, window_size }
 import ./trace { ByteCount }
 
 pub type Parser {
+  rewrites: Rewrites,
   scanner: Scanner = Scanner(),
   threads: Names = Names(),
   spellings: Names = Names(),  // Call paths with their addresses still in them.
 }
 
-pub fn Parser.new() -> Parser { Parser {} }
+pub fn Parser.new(take rewrites: Rewrites = no_rewrites) -> Parser { Parser { rewrites } }
 
 // Adds lines to the batch. If the last has no ending, that's where the trace was cut short.
 pub fn Parser.add_lines(edit self, text: [u8], edit into: Batch) {
@@ -145,7 +147,7 @@ fn Parser.path_number(edit self, spelling: [u8], edit into: Batch) -> u32 {
   number = @spellings.find(spelling)
   if number != names.unknown { return number }
 
-  into.new_paths.push(call_paths.without_addresses(path_text(spelling)))
+  into.new_paths.push(@rewrites.apply(call_paths.without_addresses(path_text(spelling))))
   @spellings.add(spelling)
 }
 

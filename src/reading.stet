@@ -5,14 +5,15 @@ import tasks
 import ./batch { Batch }
 import ./parse { Parser, whole_lines }
 import ./recorder { BadLine, Recorder }
+import ./rewrites { Rewrites, no_rewrites }
 import ./schedule { Fault, Jobs, Part, Run, Schedule }
 import ./trace { Trace }
 
 const byte_order_mark = "\u{feff}"
 
 // Reads a pipe, or a file on just one core.
-pub fn read_stream(take input: io.Reader) -> Trace {
-  var parser = Parser.new(), recorder = Recorder.new(), events = Batch {}
+pub fn read_stream(take input: io.Reader, rewrites: Rewrites = no_rewrites) -> Trace {
+  var parser = Parser.new(rewrites), recorder = Recorder.new(), events = Batch {}
   var wanted = byte_order_mark.size
   _ = input.fill(wanted)
   if input.buffered().starts_with(byte_order_mark) {
@@ -58,21 +59,26 @@ pub data BadFile { index: Size, fault: Fault }
 // For less text than this, huge pages would cost more than they save.
 const huge_page_bytes = 256 << 20
 
-pub fn read_files(sources: [Source]) -> List<Trace> {
+pub fn read_files(sources: [Source], rewrites: Rewrites = no_rewrites) -> List<Trace> {
   sizes = Sizes {}
   bytes = sources.sum(source => source.end)
   if bytes > huge_page_bytes { cores.use_huge_pages() }
 
   // Starting threads would take longer than a small job does, here or later.
   cores.at_most(bytes / sizes.part + 1)
-  read_parts(sources, cores.count(), sizes)
+  read_parts(sources, cores.count(), sizes, rewrites)
 }
 
-fn read_parts(sources: [Source], core_count: Size, sizes: Sizes) -> List<Trace> {
+fn read_parts(
+  sources: [Source],
+  core_count: Size,
+  sizes: Sizes,
+  rewrites: Rewrites = no_rewrites,
+) -> List<Trace> {
   part_counts: List<Size> =
     sources.map(source => max((source.end - source.start).ceil_div(sizes.part), 1))
   with Jobs = Schedule(part_counts, core_count) {
-    cores.each(core_count, core => work(sources, core, sizes))
+    cores.each(core_count, core => work(sources, core, sizes, rewrites))
     List.filled_by(sources.size, index => match Jobs.take_outcome(index) {
       :finished(trace) => trace
       :failed(fault) => fail BadFile { index, fault }
@@ -81,8 +87,8 @@ fn read_parts(sources: [Source], core_count: Size, sizes: Sizes) -> List<Trace> 
   }
 }
 
-fn work(sources: [Source], core: Size, sizes: Sizes) {
-  var parsers = List.filled_by(sources.size, _ => Parser.new()), buffer = List<u8>()
+fn work(sources: [Source], core: Size, sizes: Sizes, rewrites: Rewrites) {
+  var parsers = List.filled_by(sources.size, _ => Parser.new(rewrites)), buffer = List<u8>()
   loop {
     match Jobs.next_job(core) {
       :parse(job) => {

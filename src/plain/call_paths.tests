@@ -26,7 +26,7 @@ pub fn without_addresses(path: Str) -> Text {
   result + rest
 }
 
-fn is_in_name(char: Char) -> Bool {
+pub fn is_in_name(char: Char) -> Bool {
   unicode.is_letter(char)
     or char == '_'
     or unicode.category(char) is :decimal_number | :nonspacing_mark | :spacing_mark

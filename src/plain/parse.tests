@@ -4,6 +4,7 @@
 //     realloc THREAD OLD-ADDRESS NEW-ADDRESS SIZE CALL-PATH
 //     free THREAD ADDRESS
 import ./call_paths
+import ./options { Options }
 import ./trace { Block, BlockId, ByteCount, PathId, Point, ThreadId, Trace, never_freed }
 
 pub table Problem | message: Str {
@@ -21,6 +22,7 @@ pub table Problem | message: Str {
 }
 
 pub type Parser {
+  options: Options,
   trace: Trace = Trace {},
   live: Map<u64, BlockId> = Map(),  // By address.
   bytes_in_use: Int = 0,
@@ -30,7 +32,7 @@ pub type Parser {
   path_ids_by_spelling: Map<List<u8>, PathId> = Map(),  // Saves removing the addresses each time.
 }
 
-pub fn Parser.new() -> Parser { Parser {} }
+pub fn Parser.new(options: Options) -> Parser { Parser { options } }
 
 pub fn Parser.finish(take self) -> Trace {
   var trace = take @trace
@@ -118,7 +120,8 @@ fn Parser.path_id(edit self, spelling: [u8]) -> PathId {
   if @path_ids_by_spelling.get(spelling) is some(known) { return known }
 
   text = checked_path(spelling)
-  id = @path_ids.get_or_insert(call_paths.without_addresses(text), PathId(@path_ids.size))
+  path = @options.rewritten(call_paths.without_addresses(text))
+  id = @path_ids.get_or_insert(path, PathId(@path_ids.size))
   @path_ids_by_spelling[spelling] = id
   id
 }

@@ -1,14 +1,15 @@
 // This folder is the program as it was before it was tuned, for the tests to compare with. It
 // shares no code with the real one. To change an answer, change it in both.
 import ./align { align }
+import ./options { Options }
 import ./parse { Parser, Problem }
 import ./report { report }
 import ./trace { Trace }
 
 pub data BadLine { number: Int, message: Text }
 
-pub fn read_trace(text: [u8]) -> Trace {
-  var parser = Parser.new()
+pub fn read_trace(text: [u8], options: Options = Options {}) -> Trace {
+  var parser = Parser.new(options)
   is_cut_short = not text.is_empty() and not text.ends_with("\n")
   ended = if is_cut_short { concat([text, "\n"]) } else { copy text }
   lines = ended.lines()
@@ -31,6 +32,6 @@ pub fn partners(before: [u8], after: [u8]) -> List<u32?> {
   List.filled_by(side.trace.blocks.size, id => side.partner(id))
 }
 
-pub fn output(before: [u8], after: [u8], top: Size) -> Text {
-  report(align(read_trace(before), read_trace(after)), top)
+pub fn output(before: [u8], after: [u8], top: Size, options: Options = Options {}) -> Text {
+  report(align(read_trace(before, options), read_trace(after, options)), top)
 }
