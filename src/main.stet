@@ -19,10 +19,15 @@ data Options {
   after: cli.File,              // the new build's trace of the same job
   top: Size = 20,               // how many changes to list before the rest are added up
   renames: List<(Text, Text)>,  // read the name OLD as NEW in both traces
+  skips: List<cli.AnyText>,     // drop each frame that matches, where * is any text
 }
 
 Options is cli.Cli {
-  before as "BEFORE", after as "AFTER", top as "-n --top N", renames as "--rename OLD=NEW"
+  before as "BEFORE",
+  after as "AFTER",
+  top as "-n --top N",
+  renames as "--rename OLD=NEW",
+  skips as "--skip PATTERN"
 }
 
 data Failure { exit_code: u8, message: Text }
@@ -90,7 +95,7 @@ fn run(options: Options, rewrites: Rewrites) {
 
 fn main() -> u8 {
   options = cli.read<Options>("allocdiff") catch e { return cli.report(e) }
-  rewrites = Rewrites(options.renames) catch misuse {
+  rewrites = Rewrites(options.renames, options.skips.map(skip => skip.text())) catch misuse {
     return cli.report(cli.invalid("allocdiff", misuse.message))
   }
 

@@ -1,18 +1,23 @@
 // Rewrites call paths as the user asks, so that a change to the code's shape doesn't hide the
 // changes to its blocks.
+import glob
 import ./call_paths { is_in_name }
 
 pub table Misuse | message: LogLine {
   not_a_name     | "--rename takes OLD=NEW, and each is a name of letters, digits and _"
   old_twice      | "--rename can't have the same name as OLD twice"
   old_and_new    | "--rename can't have a name as both an OLD and a NEW"
+  bad_pattern    | "--skip takes a pattern for one frame, so it can't be empty or hold a semicolon"
 }
 
-pub type Rewrites { new_names: Map<Text, Text> = Map() }
+pub type Rewrites {
+  new_names: Map<Text, Text> = Map(),
+  wildcards: List<Text> = [],  // The patterns to skip, as glob spells them.
+}
 
 pub const no_rewrites = Rewrites {}
 
-pub fn Rewrites.new(renames: [(Text, Text)]) -> Rewrites {
+pub fn Rewrites.new(renames: [(Text, Text)], patterns: [Text] = []) -> Rewrites {
   var new_names = Map<Text, Text>()
   for (old_name, new_name) in renames {
     if not (is_name(old_name) and is_name(new_name)) { fail Misuse.not_a_name }
@@ -20,14 +25,26 @@ pub fn Rewrites.new(renames: [(Text, Text)]) -> Rewrites {
   }
 
   if new_names.any((_, new_name) => new_names.has(new_name)) { fail Misuse.old_and_new }
-  Rewrites { new_names }
+  if patterns.any(pattern => pattern.is_empty() or pattern.has(';')) { fail Misuse.bad_pattern }
+  Rewrites { new_names, wildcards: patterns.map(pattern => as_wildcard(pattern)) }
 }
+
+// Only `*` is special in a pattern, but glob has two more.
+fn as_wildcard(pattern: Str) -> Text { pattern.replace(`\`, `\\`).replace("?", `\?`) }
 
 fn is_name(text: Str) -> Bool { not text.is_empty() and text.chars.all(is_in_name) }
 
 // The call path's offsets and addresses have to be dealt with first.
 pub fn Rewrites.apply(self, take path: Text) -> Text {
-  if @new_names.is_empty() { path } else { @renamed(path) }
+  renamed = if @new_names.is_empty() { path } else { @renamed(path) }
+  if @wildcards.is_empty() { return renamed }
+
+  kept = renamed.split(';').filter(frame => not @is_skipped(frame))
+  if kept.is_empty() { "(skipped)" } else { kept.join(";") }
+}
+
+fn Rewrites.is_skipped(self, frame: Str) -> Bool {
+  @wildcards.any(wildcard => glob.matches_wildcard(wildcard, frame))
 }
 
 fn Rewrites.renamed(self, text: Str) -> Text {

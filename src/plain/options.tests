@@ -1,10 +1,21 @@
 // What the options do to a call path, from the ticket's words.
 import ./call_paths { is_in_name }
 
-pub data Options { renames: List<(Text, Text)> = [] }
+pub data Options { renames: List<(Text, Text)> = [], patterns: List<Text> = [] }
 
 pub fn Options.rewritten(self, path: Str) -> Text {
-  path.split(';').map(frame => @renamed(frame)).join(";")
+  var frames = path.split(';').map(frame => @renamed(frame))
+  for pattern in @patterns { frames.retain(frame => not matches(pattern, frame)) }
+  if frames.is_empty() { "(skipped)" } else { frames.join(";") }
+}
+
+fn matches(pattern: [u8], text: [u8]) -> Bool {
+  first = pattern.first() else return text.is_empty()
+  if first != '*' {
+    return text.first() == first and matches(pattern[1..], text[1..])
+  }
+
+  matches(pattern[1..], text) or (not text.is_empty() and matches(pattern, text[1..]))
 }
 
 // Cuts the frame into names and what's between them.
