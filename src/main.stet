@@ -8,7 +8,7 @@ import system
 import ./align { align }
 import ./reading { Source }
 import ./recorder { BadLine }
-import ./report { report }
+import ./report { frames_report, report }
 import ./rewrites { Rewrites }
 import ./schedule { Fault }
 import ./trace { Trace }
@@ -20,6 +20,7 @@ data Options {
   top: Size = 20,               // how many changes to list before the rest are added up
   renames: List<(Text, Text)>,  // read the name OLD as NEW in both traces
   skips: List<cli.AnyText>,     // drop each frame that matches, where * is any text
+  frames: Bool,                 // list the frames that only one trace has, in place of the changes
 }
 
 Options is cli.Cli {
@@ -87,8 +88,14 @@ fn run(options: Options, rewrites: Rewrites) {
 
   var traces = read_traces([options.before, options.after], rewrites)
   after = traces.remove(1)
-  matching = align(traces.remove(0), after)
-  io.write_stdout(report(matching, options.top)) catch e {
+  before = traces.remove(0)
+  text = if options.frames {
+    frames_report(before, after)
+  } else {
+    report(align(before, after), options.top)
+  }
+
+  io.write_stdout(text) catch e {
     fail Failure { exit_code: 3, message: "the output is incomplete: {e.unquoted()}" }
   }
 }

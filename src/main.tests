@@ -216,3 +216,33 @@ test "a bad line is refused even if its frames are skipped" with scenarios {
     },
   )
 }
+
+test "--frames lists all the frames that one trace has, whatever --top says" with scenarios {
+  stdout = """
+    Before: 3 blocks on 1 thread, with a peak of 600 bytes in main;summary
+    After: 3 blocks on 1 thread, with a peak of 656 bytes in main;summary
+
+    Only before: parse_form(Form&) (1 block)
+    Only after: with_retry (2 blocks)
+    Only after: decode_form(Page&) (1 block)
+
+    """
+  expect_output(form_before, form_after, "--frames --top 1", stdout)
+}
+
+test "--frames comes after renames and skips, and leaves out failures" with scenarios {
+  stdout = """
+    Before: 3 blocks on 1 thread, with a peak of 600 bytes in main;summary
+    After: 3 blocks on 1 thread, with a peak of 656 bytes in main;summary
+      Ignored 1 allocation that failed.
+
+    No frame is in only one trace.
+
+    """
+  expect_output(
+    form_before,
+    "{form_after}alloc t (nil) 64 main;never\n",
+    "--rename parse_form=decode_form --rename Form=Page --rename unused=spare --skip 'with_*' --frames",
+    stdout,
+  )
+}

@@ -2,6 +2,7 @@
 import printf
 import unicode
 import ./account { Entry }
+import ./frames { Frame }
 import ./matching { Matching }
 import ./trace { Trace }
 
@@ -48,8 +49,7 @@ pub fn report(matching: Matching, top: Size) -> Text {
     }
   }
 
-  var text = describe_trace("Before", matching.before)
-  text.add(describe_trace("After", matching.after))
+  var text = heading(matching.before, matching.after)
   entries = account.explain(matching)
   if entries.is_empty() { return text + "\nNo change.\n" }
 
@@ -57,6 +57,28 @@ pub fn report(matching: Matching, top: Size) -> Text {
   text.add("\n{account_table(matching, listed, entries[listed.size..])}")
   if listed.any(entry => entry.cause is :timing) { text.add("\n{timing_note}\n") }
   text
+}
+
+// Lists the frames that only one trace has, in place of the account.
+pub fn frames_report(before: Trace, after: Trace) -> Text {
+  (old_frames, new_frames) = frames.unshared(before, after)
+  lines = frame_lines("before", old_frames) + frame_lines("after", new_frames)
+  listing = if lines.is_empty() { "No frame is in only one trace.\n" } else { lines }
+  "{heading(before, after)}\n{listing}"
+}
+
+fn frame_lines(side: Str, unshared: [Frame]) -> Text {
+  var text = ""
+  for frame in unshared {
+    blocks = frame.blocks.with_noun("block")
+    text.add("Only {side}: {printf.replace_control_chars(frame.text)} ({blocks})\n")
+  }
+
+  text
+}
+
+fn heading(before: Trace, after: Trace) -> Text {
+  describe_trace("Before", before) + describe_trace("After", after)
 }
 
 fn describe_trace(name: Str, trace: Trace) -> Text {

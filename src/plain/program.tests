@@ -3,7 +3,7 @@
 import ./align { align }
 import ./options { Options }
 import ./parse { Parser, Problem }
-import ./report { report }
+import ./report { frames_report, report }
 import ./trace { Trace }
 
 pub data BadLine { number: Int, message: Text }
@@ -34,4 +34,8 @@ pub fn partners(before: [u8], after: [u8]) -> List<u32?> {
 
 pub fn output(before: [u8], after: [u8], top: Size, options: Options = Options {}) -> Text {
   report(align(read_trace(before, options), read_trace(after, options)), top)
+}
+
+pub fn frames_output(before: [u8], after: [u8], options: Options) -> Text {
+  frames_report(read_trace(before, options), read_trace(after, options))
 }

@@ -23,6 +23,27 @@ pub fn report(matching: Matching, top: Size) -> Text {
   text
 }
 
+pub fn frames_report(before: Trace, after: Trace) -> Text {
+  lines = only_in("before", before, after) + only_in("after", after, before)
+  listing = if lines.is_empty() { "No frame is in only one trace." } else { lines.join("\n") }
+  "{describe_trace("Before", before)}{describe_trace("After", after)}\n{listing}\n"
+}
+
+fn only_in(side: Str, own: Trace, other: Trace) -> List<Text> {
+  var frames = own.paths.flat_map(path => path.split(';').map(frame => "{frame}")).sorted()
+  frames.dedup()
+  frames.retain(frame => blocks_with(own, frame) > 0 and blocks_with(other, frame) == 0)
+  frames.sort_by(frame => -blocks_with(own, frame))
+  frames.map(frame => {
+    blocks = blocks_with(own, frame).with_noun("block")
+    "Only {side}: {printf.replace_control_chars(frame)} ({blocks})"
+  })
+}
+
+fn blocks_with(trace: Trace, frame: Str) -> Int {
+  trace.blocks.count(block => trace.paths[block.path].split(';').has(frame))
+}
+
 fn describe_trace(name: Str, trace: Trace) -> Text {
   blocks = trace.blocks.size.with_noun("block")
   threads = trace.thread_count.with_noun("thread")
