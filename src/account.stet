@@ -19,11 +19,12 @@ pub table Cause | gain: Str       | loss: Str {
 
 pub data Entry {
   cause: Cause,
-  path: PathId,                // For timing, this is just the path that contributes most.
-  bytes: Int,                  // The effect on the peak.
-  gain: Excess = Excess {},    // In the new build.
-  loss: Excess = Excess {},    // In the old one.
-  sizes: (Int, Int) = (0, 0),  // For a change in size, an example's in the old build and the new.
+  path: PathId,                 // For timing, this is just the path that contributes most.
+  bytes: Int,                   // The effect on the peak.
+  gain: Excess = Excess {},     // In the new build.
+  loss: Excess = Excess {},     // In the old one.
+  sizes: (Int, Int) = (0, 0),   // For a change in size, an example's in the old build and the new.
+  counts: (Int, Int) = (0, 0),  // For a change in number, all the blocks in each build.
 }
 
 pub fn Entry.is_gain(self) -> Bool {
@@ -83,6 +84,7 @@ fn changes(matching: Matching, tallies: Tallies) -> List<Entry> {
   claim every path: PathId { lists_path(result, tallies, path) }
 
   var entries = List<Entry>()
+  old_counts = matching.before.block_counts()
   for path, count in matching.after.block_counts() {
     invariant entries.sum(entry => entry.bytes)
       == tally.explained(tallies.gains[..path]) - tally.explained(tallies.losses[..path])
@@ -92,7 +94,9 @@ fn changes(matching: Matching, tallies: Tallies) -> List<Entry> {
 
     (gain, loss) = (tallies.gains[path], tallies.losses[path])
     count_cause: Cause = if gain.unmatched.blocks == count { :presence } else { :frequency }
-    add_change(edit entries, change(count_cause, path, gain.unmatched, loss.unmatched))
+    var unmatched = change(count_cause, path, gain.unmatched, loss.unmatched)
+    unmatched.counts = (old_counts[path], count)
+    add_change(edit entries, unmatched)
 
     var resized = change(:size, path, gain.larger, loss.larger)
     if resized.is_change() {

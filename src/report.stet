@@ -114,17 +114,14 @@ fn account_table(matching: Matching, listed: [Entry], rest: [Entry]) -> Text {
   claim unicode.format_table called
 
   var rows: List<List<Text>> = [["Bytes", "Cause", "At peak", "In the whole run", "Call path"]]
-  old_counts = matching.before.block_counts()
-  new_counts = matching.after.block_counts()
   for done, entry in listed {
     invariant rows.size > 0
       and rows[1..].sum(cells => amount(cells)) == listed[..done].sum(each => each.bytes)
     invariant rows.size == done + 1
       and every at in 0..done { amount(rows[at + 1]) == listed[at].bytes }
 
-    path = entry.path
     whole_run = match entry.cause {
-      :presence | :frequency => from_to(old_counts[path], new_counts[path], "block")
+      :presence | :frequency => from_to(entry.counts.0, entry.counts.1, "block")
       :size => "{both_ways(entry)}, such as {from_to(entry.sizes.0, entry.sizes.1, "byte")}"
       :lifetime => both_ways(entry)
       :timing => ""
@@ -132,7 +129,7 @@ fn account_table(matching: Matching, listed: [Entry], rest: [Entry]) -> Text {
 
     peak_blocks = Int(entry.gain.peak_blocks) + entry.loss.peak_blocks
     at_peak = if entry.cause is :timing { "" } else { peak_blocks.with_commas() }
-    rows.push(row(entry.bytes, [entry.label(), at_peak, whole_run, matching.paths()[path]]))
+    rows.push(row(entry.bytes, [entry.label(), at_peak, whole_run, matching.paths()[entry.path]]))
   }
 
   if not rest.is_empty() {
