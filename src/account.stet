@@ -25,6 +25,7 @@ pub data Entry {
   loss: Excess = Excess {},     // In the old one.
   sizes: (Int, Int) = (0, 0),   // For a change in size, an example's in the old build and the new.
   counts: (Int, Int) = (0, 0),  // For a change in number, all the blocks in each build.
+  path_count: Size = 1,         // How many call paths' lines it stands for. `path` is the first's.
 }
 
 pub fn Entry.is_gain(self) -> Bool {
@@ -33,6 +34,19 @@ pub fn Entry.is_gain(self) -> Bool {
 
 pub fn Entry.label(self) -> Str {
   if @is_gain() { @cause.gain } else { @cause.loss }
+}
+
+// The lowest comes first, and ties are left to the call path.
+pub fn Entry.rank(self) -> (Int, Int, Int) {
+  (-@bytes.abs(), -@bytes, -(Int(@gain.blocks) + @loss.blocks))
+}
+
+pub fn Entry.join(edit self, other: Entry) {
+  @bytes += other.bytes
+  @gain.join(other.gain)
+  @loss.join(other.loss)
+  @counts = (@counts.0 + other.counts.0, @counts.1 + other.counts.1)
+  @path_count += other.path_count
 }
 
 // The bytes of the entries that have a cause and a call path.
@@ -64,15 +78,7 @@ pub fn explain(matching: Matching) -> List<Entry> {
 
   var entries = changes(matching, tally.tally_paths(matching))
   proof shares.the_whole_is_the_difference(matching)
-  entries.sort_by(
-    entry => (
-      -entry.bytes.abs(),
-      -entry.bytes,
-      -(Int(entry.gain.blocks) + entry.loss.blocks),
-      entry.path,
-    )
-  )
-
+  entries.sort_by(entry => (entry.rank(), entry.path))
   entries
 }
 

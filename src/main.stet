@@ -6,6 +6,7 @@ import cores
 import io
 import system
 import ./align { align }
+import ./frames { FrameCount }
 import ./reading { Source }
 import ./recorder { BadLine }
 import ./report { frames_report, report }
@@ -15,20 +16,22 @@ import ./trace { Trace }
 
 // Explains why one build's memory use peaks higher or lower than another's.
 data Options {
-  before: cli.File,             // the old build's trace
-  after: cli.File,              // the new build's trace of the same job
-  top: Size = 20,               // how many changes to list before the rest are added up
+  before: cli.File,  // the old build's trace
+  after: cli.File,  // the new build's trace of the same job
+  top: Size = 20,  // how many changes to list before the rest are added up
   renames: List<(Text, Text)>,  // read the name OLD as NEW in both traces
-  skips: List<cli.AnyText>,     // drop each frame that matches, where * is any text
-  frames: Bool,                 // list the frames that only one trace has, in place of the changes
-}
+  skips: List<cli.AnyText>,  // drop each frame that matches, where * is any text
+  last: FrameCount?,  // cut call paths to their last N frames, and add up the changes by those
+  frames: Bool,  // list the frames that only one trace has, in place of the changes
+} where not frames or last is none, "--frames can't be given with --last"
 
 Options is cli.Cli {
   before as "BEFORE",
   after as "AFTER",
   top as "-n --top N",
   renames as "--rename OLD=NEW",
-  skips as "--skip PATTERN"
+  skips as "--skip PATTERN",
+  last as "--last N"
 }
 
 data Failure { exit_code: u8, message: Text }
@@ -92,7 +95,7 @@ fn run(options: Options, rewrites: Rewrites) {
   text = if options.frames {
     frames_report(before, after)
   } else {
-    report(align(before, after), options.top)
+    report(align(before, after), options.top, options.last)
   }
 
   io.write_stdout(text) catch e {

@@ -2,7 +2,8 @@
 import printf
 import unicode
 import ./account { Entry }
-import ./frames { Frame }
+import ./frames { Frame, FrameCount, last_frames }
+import ./functions
 import ./matching { Matching }
 import ./trace { Trace }
 
@@ -33,8 +34,9 @@ spec fn is_ranked(rows: [List<Text>], count: Int) -> Bool {
   }
 }
 
-// Lists the `top` largest changes, and adds up the rest in one line.
-pub fn report(matching: Matching, top: Size) -> Text {
+// Lists the `top` largest changes, and adds up the rest in one line. With `last`, call paths are
+// cut to that many frames, and the lines that are then alike become one.
+pub fn report(matching: Matching, top: Size, last: FrameCount? = none) -> Text {
   // The rows, with "others", add up to the total, and that's the difference between the peaks. If
   // those differ, there's always a table.
   spec change = matching.after.usage.peak_bytes - matching.before.usage.peak_bytes
@@ -43,18 +45,20 @@ pub fn report(matching: Matching, top: Size) -> Text {
 
   // The rows are ranked, and none of the "others" has a larger effect than one of them.
   claim before unicode.format_table(rows, _) { is_ranked(rows, top) }
-  claim before account_table(_, shown, others) {
+  claim before account_table(_, shown, others, _) {
     every entry in shown {
       every other in others { other.bytes.abs() <= entry.bytes.abs() }
     }
   }
 
-  var text = heading(matching.before, matching.after)
-  entries = account.explain(matching)
+  var text = heading(matching.before, matching.after, last)
+  paths = matching.paths().map(path => last_frames(path, last))
+  changes = account.explain(matching)
+  entries = if last is none { changes } else { functions.add_up(changes, paths) }
   if entries.is_empty() { return text + "\nNo change.\n" }
 
   listed = entries.first_items(top)
-  text.add("\n{account_table(matching, listed, entries[listed.size..])}")
+  text.add("\n{account_table(matching, listed, entries[listed.size..], paths)}")
   if listed.any(entry => entry.cause is :timing) { text.add("\n{timing_note}\n") }
   text
 }
@@ -64,7 +68,7 @@ pub fn frames_report(before: Trace, after: Trace) -> Text {
   (old_frames, new_frames) = frames.unshared(before, after)
   lines = frame_lines("before", old_frames) + frame_lines("after", new_frames)
   listing = if lines.is_empty() { "No frame is in only one trace.\n" } else { lines }
-  "{heading(before, after)}\n{listing}"
+  "{heading(before, after, none)}\n{listing}"
 }
 
 fn frame_lines(side: Str, unshared: [Frame]) -> Text {
@@ -77,17 +81,17 @@ fn frame_lines(side: Str, unshared: [Frame]) -> Text {
   text
 }
 
-fn heading(before: Trace, after: Trace) -> Text {
-  describe_trace("Before", before) + describe_trace("After", after)
+fn heading(before: Trace, after: Trace, last: FrameCount?) -> Text {
+  describe_trace("Before", before, last) + describe_trace("After", after, last)
 }
 
-fn describe_trace(name: Str, trace: Trace) -> Text {
+fn describe_trace(name: Str, trace: Trace, last: FrameCount?) -> Text {
   blocks = trace.block_count().with_noun("block")
   threads = trace.thread_count.with_noun("thread")
   var text =
     "{name}: {blocks} on {threads}, with a peak of {trace.usage.peak_bytes.with_noun("byte")}"
   if trace.usage.peak > 0 {
-    path = trace.paths[trace.path(trace.usage.peak - 1)]
+    path = last_frames(trace.paths[trace.path(trace.usage.peak - 1)], last)
     text.add(" in {printf.replace_control_chars(path)}")
   }
 
@@ -102,7 +106,7 @@ fn describe_trace(name: Str, trace: Trace) -> Text {
   text + "\n"
 }
 
-fn account_table(matching: Matching, listed: [Entry], rest: [Entry]) -> Text {
+fn account_table(matching: Matching, listed: [Entry], rest: [Entry], paths: [Str]) -> Text {
   spec total = matching.after.usage.peak_bytes - matching.before.usage.peak_bytes
   proved require listed.sum(entry => entry.bytes) + rest.sum(entry => entry.bytes) == total
   claim before unicode.format_table(table, _) { adds_up(table, total) }
@@ -129,7 +133,7 @@ fn account_table(matching: Matching, listed: [Entry], rest: [Entry]) -> Text {
 
     peak_blocks = Int(entry.gain.peak_blocks) + entry.loss.peak_blocks
     at_peak = if entry.cause is :timing { "" } else { peak_blocks.with_commas() }
-    rows.push(row(entry.bytes, [entry.label(), at_peak, whole_run, matching.paths()[entry.path]]))
+    rows.push(row(entry.bytes, [entry.label(), at_peak, whole_run, path_cell(entry, paths)]))
   }
 
   if not rest.is_empty() {
@@ -139,6 +143,11 @@ fn account_table(matching: Matching, listed: [Entry], rest: [Entry]) -> Text {
   change = matching.after.usage.peak_bytes - matching.before.usage.peak_bytes
   rows.push(row(change, ["in all"]))
   unicode.format_table(rows, [:right, :left, :right])
+}
+
+fn path_cell(entry: Entry, paths: [Str]) -> Text {
+  path = paths[entry.path]
+  if entry.path_count == 1 { path } else { "{path} ({entry.path_count.with_noun("call path")})" }
 }
 
 // Counts the blocks that changed each way, as in "3 larger, 1 smaller".

@@ -14,7 +14,7 @@ fn Excess.add(edit self, bytes: Int, is_at_peak: Bool) {
   @peak_bytes += bytes * Int(is_at_peak)
 }
 
-fn Excess.join(edit self, other: Excess) {
+pub fn Excess.join(edit self, other: Excess) {
   @blocks += other.blocks
   @peak_blocks += other.peak_blocks
   @peak_bytes += other.peak_bytes
