@@ -1,7 +1,12 @@
+import random
 import ./align { align }
 import ./frames { FrameCount, last_frames }
-import ./helpers { parse_text }
+import ./helpers { Few, parse_text }
+import ./jobs { job_traces, pick, untidy_trace, with_frames }
+import ./plain/options { Options }
+import ./plain/program as plain
 import ./report { report }
+import ./rewrites { Rewrites }
 
 test "a call path is cut to its last frames, even empty ones" {
   expect [1, 2, 3, 4, 5].map(count => last_frames(";é;b;", count))
@@ -54,4 +59,58 @@ test "the heading and the timing line are cut too" {
   expect text.contains("90 bytes in load;read\n") and text.contains("99 bytes in save;write\n")
   expect text.lines().any(line => line.contains("timing") and line.ends_with("  load;read"))
   expect not text.contains("main")
+}
+
+// Returns two traces in which many call paths end alike.
+fn any_traces(seed: u32) -> (Text, Text) {
+  var rng = random.new(seed)
+  if rng.chance(0.3) { return (untidy_trace(edit rng), untidy_trace(edit rng)) }
+
+  var callees = Map<Text, Text>()
+  traces = job_traces(seed, 30)
+  texts = [traces.0, traces.1].map(text => with_frames(text, frame => {
+    frame + callees.get_or_insert(frame, pick(edit rng, [";copy", ";grow;copy", ";main"]))
+  }))
+
+  first = rng.below(2)
+  (texts[first], texts[1 - first])
+}
+
+const renames: List<(Text, Text)> = [("f1", "f2"), ("load", "main")]
+
+test "with any options, the report is the plain version's" (seed: u32, last: Few, top: Few) {
+  (before, after) = any_traces(seed)
+  cut: FrameCount? = if last > 0 { last } else { none }
+  options = each(Options { last: cut }, Options { renames, patterns: ["g*", "f3*"], last: cut })
+  rewrites = Rewrites(options.renames, options.patterns)
+  matching = align(parse_text(before, rewrites), parse_text(after, rewrites))
+  expect report(matching, top.pow(4), cut) == plain.output(before, after, top.pow(4), options)
+}
+
+// Adds up the printed bytes for each word under Cause, and for "in all".
+fn totals(text: Str) -> Map<Text, Int> {
+  var sums = Map<Text, Int>()
+  for line in text.lines() {
+    [first, word, ..] = line.trim().split_text("  ").list() else continue
+    if first.replace(",", "").to_int() is some(bytes) { sums.get_or_insert(word, 0) += bytes }
+  }
+
+  sums
+}
+
+test "--last moves no byte to another cause, and the lines still add up" (seed: u32, last: Few) {
+  (before, after) = any_traces(seed)
+  rewrites = each(Rewrites([]), Rewrites(renames, ["s*"]))
+  matching = align(parse_text(before, rewrites), parse_text(after, rewrites))
+  var sums = totals(report(matching, 1000, last + 1))
+  expect sums == totals(report(matching, 1000))
+
+  change = parse_text(after).usage.peak_bytes - parse_text(before).usage.peak_bytes
+  expect (sums.swap_remove("in all") else 0) == change and sums.values().sum() == change
+}
+
+test "if no call path is cut, --last changes nothing" (seed: u32) {
+  (before, after) = any_traces(seed)
+  matching = align(parse_text(before), parse_text(after))
+  expect report(matching, 1000, 1000) == report(matching, 1000)
 }

@@ -33,7 +33,7 @@ pub fn partners(before: [u8], after: [u8]) -> List<u32?> {
 }
 
 pub fn output(before: [u8], after: [u8], top: Size, options: Options = Options {}) -> Text {
-  report(align(read_trace(before, options), read_trace(after, options)), top)
+  report(align(read_trace(before, options), read_trace(after, options)), top, options)
 }
 
 pub fn frames_output(before: [u8], after: [u8], options: Options) -> Text {

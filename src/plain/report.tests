@@ -3,6 +3,7 @@ import printf
 import unicode
 import ./account { Entry }
 import ./matching { Matching }
+import ./options { Options }
 import ./trace { Trace }
 
 const timing_note = """
@@ -10,17 +11,47 @@ const timing_note = """
   Its call path is the one that contributes most.
   """
 
-// Lists the `top` largest changes, and adds up the rest in one line.
-pub fn report(matching: Matching, top: Size) -> Text {
-  var text = describe_trace("Before", matching.before.trace)
-  text.add(describe_trace("After", matching.after.trace))
-  entries = account.explain(matching)
-  if entries.is_empty() { return text + "\nNo change.\n" }
+// The entries that are printed as one, in the order that they ranked.
+data Line { path: Text, entries: List<Entry> }
 
-  listed = entries.first_items(top)
-  text.add("\n{account_table(matching, listed, entries[listed.size..])}")
-  if listed.any(entry => entry.cause is :timing) { text.add("\n{timing_note}\n") }
+fn Line.bytes(self) -> Int { @entries.sum(entry => entry.bytes) }
+
+// Lists the `top` largest changes, and adds up the rest in one line.
+pub fn report(matching: Matching, top: Size, options: Options) -> Text {
+  var text = describe_trace("Before", matching.before.trace, options)
+  text.add(describe_trace("After", matching.after.trace, options))
+  lines = ranked_lines(matching, options)
+  if lines.is_empty() { return text + "\nNo change.\n" }
+
+  listed = lines.first_items(top)
+  text.add("\n{account_table(matching, listed, lines[listed.size..])}")
+  if listed.any(line => line.entries[0].cause is :timing) { text.add("\n{timing_note}\n") }
   text
+}
+
+fn ranked_lines(matching: Matching, options: Options) -> List<Line> {
+  var lines = List<Line>()
+  for entry in account.explain(matching) {
+    path = options.printed(matching.paths()[entry.path])
+    alike = lines.find_where(line => line.path == path and line.entries[0].label() == entry.label())
+    if alike is some(at) {
+      lines[at].entries.push(entry)
+    } else {
+      lines.push(Line { path, entries: [entry] })
+    }
+  }
+
+  if options.last is none { return lines }
+  words = account.Cause.all.flat_map(cause => [cause.gain, cause.loss])
+  lines.sorted_by(
+    line => (
+      -line.bytes().abs(),
+      -line.bytes(),
+      -line.entries.sum(entry => entry.gain.blocks + entry.loss.blocks),
+      line.path[..],
+      words.find(line.entries[0].label()) else panic("it has a cause"),
+    )
+  )
 }
 
 pub fn frames_report(before: Trace, after: Trace) -> Text {
@@ -44,12 +75,12 @@ fn blocks_with(trace: Trace, frame: Str) -> Int {
   trace.blocks.count(block => trace.paths[block.path].split(';').has(frame))
 }
 
-fn describe_trace(name: Str, trace: Trace) -> Text {
+fn describe_trace(name: Str, trace: Trace, options: Options = Options {}) -> Text {
   blocks = trace.blocks.size.with_noun("block")
   threads = trace.thread_count.with_noun("thread")
   var text = "{name}: {blocks} on {threads}, with a peak of {trace.peak_bytes().with_noun("byte")}"
   if trace.peak > 0 {
-    path = trace.paths[trace.blocks[trace.peak - 1].path]
+    path = options.printed(trace.paths[trace.blocks[trace.peak - 1].path])
     text.add(" in {printf.replace_control_chars(path)}")
   }
 
@@ -64,26 +95,31 @@ fn describe_trace(name: Str, trace: Trace) -> Text {
   text + "\n"
 }
 
-fn account_table(matching: Matching, listed: [Entry], rest: [Entry]) -> Text {
+fn account_table(matching: Matching, listed: [Line], rest: [Line]) -> Text {
   var rows: List<List<Text>> = [["Bytes", "Cause", "At peak", "In the whole run", "Call path"]]
   old_counts = matching.before.trace.block_counts()
   new_counts = matching.after.trace.block_counts()
-  for entry in listed {
-    path = entry.path
-    whole_run = match entry.cause {
-      :presence | :frequency => from_to(old_counts[path], new_counts[path], "block")
-      :size => "{both_ways(entry)}, such as {example_sizes(matching, entry)}"
-      :lifetime => both_ways(entry)
+  for line in listed {
+    (entries, first) = (line.entries, line.entries[0])
+    whole_run = match first.cause {
+      :presence | :frequency => from_to(
+        entries.sum(entry => old_counts[entry.path]),
+        entries.sum(entry => new_counts[entry.path]),
+        "block",
+      )
+      :size => "{both_ways(entries)}, such as {example_sizes(matching, first)}"
+      :lifetime => both_ways(entries)
       :timing => ""
     }
 
-    peak_blocks = entry.gain.peak_blocks + entry.loss.peak_blocks
-    at_peak = if entry.cause is :timing { "" } else { peak_blocks.with_commas() }
-    rows.push([signed(entry.bytes), entry.label(), at_peak, whole_run, matching.paths()[path]])
+    peak_blocks = entries.sum(entry => entry.gain.peak_blocks + entry.loss.peak_blocks)
+    at_peak = if first.cause is :timing { "" } else { peak_blocks.with_commas() }
+    number = if entries.size > 1 { " ({entries.size.with_commas()} call paths)" } else { "" }
+    rows.push([signed(line.bytes()), first.label(), at_peak, whole_run, line.path + number])
   }
 
   if not rest.is_empty() {
-    rows.push([signed(rest.sum(entry => entry.bytes)), rest.size.with_noun("other")])
+    rows.push([signed(rest.sum(line => line.bytes())), rest.size.with_noun("other")])
   }
 
   change = matching.after.trace.peak_bytes() - matching.before.trace.peak_bytes()
@@ -92,16 +128,12 @@ fn account_table(matching: Matching, listed: [Entry], rest: [Entry]) -> Text {
 }
 
 // Counts the blocks that changed each way, as in "3 larger, 1 smaller".
-fn both_ways(entry: Entry) -> Text {
+fn both_ways(entries: [Entry]) -> Text {
+  gains = entries.sum(entry => entry.gain.blocks)
+  losses = entries.sum(entry => entry.loss.blocks)
   var parts = List<Text>()
-  if entry.gain.blocks > 0 {
-    parts.push("{entry.gain.blocks.with_commas()} {entry.cause.gain}")
-  }
-
-  if entry.loss.blocks > 0 {
-    parts.push("{entry.loss.blocks.with_commas()} {entry.cause.loss}")
-  }
-
+  if gains > 0 { parts.push("{gains.with_commas()} {entries[0].cause.gain}") }
+  if losses > 0 { parts.push("{losses.with_commas()} {entries[0].cause.loss}") }
   parts.join(", ")
 }
 
