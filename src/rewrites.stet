@@ -13,6 +13,10 @@ pub table Misuse | message: LogLine {
 pub type Rewrites {
   new_names: Map<Text, Text> = Map(),
   wildcards: List<Text> = [],  // The patterns to skip, as glob spells them.
+
+  // What `rewritten` has returned. Many call paths share a frame, and this saves trying every
+  // pattern on it each time.
+  known_frames: Map<Text, Text> = Map(),
 }
 
 pub const no_rewrites = Rewrites {}
@@ -35,16 +39,31 @@ fn as_wildcard(pattern: Str) -> Text { pattern.replace(`\`, `\\`).replace("?", `
 fn is_name(text: Str) -> Bool { not text.is_empty() and text.chars.all(is_in_name) }
 
 // The call path's offsets and addresses have to be dealt with first.
-pub fn Rewrites.apply(self, take path: Text) -> Text {
-  renamed = if @new_names.is_empty() { path } else { @renamed(path) }
-  if @wildcards.is_empty() { return renamed }
+pub fn Rewrites.apply(edit self, take path: Text) -> Text {
+  if @new_names.is_empty() and @wildcards.is_empty() { return path }
 
-  kept = renamed.split(';').filter(frame => not @is_skipped(frame))
-  if kept.is_empty() { "(skipped)" } else { kept.join(";") }
+  var result = ""
+  for frame in path.split(';') {
+    if @known_frames.get(frame) is some(known) {
+      result.add(known)
+    } else {
+      rewritten = @rewritten(frame)
+      result.add(rewritten)
+      @known_frames[frame] = rewritten
+    }
+  }
+
+  if result.pop() is none { "(skipped)" } else { result }
 }
 
-fn Rewrites.is_skipped(self, frame: Str) -> Bool {
-  @wildcards.any(wildcard => glob.matches_wildcard(wildcard, frame))
+// Returns the frame with a semicolon after it, or nothing if it's skipped.
+fn Rewrites.rewritten(self, frame: Str) -> Text {
+  renamed = @renamed(frame)
+  if @wildcards.any(wildcard => glob.matches_wildcard(wildcard, renamed)) {
+    ""
+  } else {
+    renamed + ";"
+  }
 }
 
 fn Rewrites.renamed(self, text: Str) -> Text {

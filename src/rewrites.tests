@@ -7,7 +7,7 @@ import ./plain/program as plain
 import ./report { report }
 
 test "only a whole name is renamed, wherever it is in a frame" {
-  rewrites = Rewrites([("Form", "Page"), ("größe", "size"), ("7", "_")])
+  var rewrites = Rewrites([("Form", "Page"), ("größe", "size"), ("7", "_")])
   expect rewrites.apply("Form;parse(Form&, Form);Form::new→Form")
     == "Page;parse(Page&, Page);Page::new→Page"
   expect rewrites.apply("größe<7>;;") == "size<_>;;"
@@ -94,11 +94,14 @@ test "a call path is rewritten as the plain version does it" (seed: u32) {
   renames: List<(Text, Text)> = [("a", "b"), ("é", "b7"), ("a_", "0x10"), ("7", "ab")]
   patterns = List.filled_by(rng.below(3), _ => any_text(edit rng, pattern_pieces, 4))
   options = Options { renames: renames.filter(_ => rng.chance(0.5)), patterns }
+  var text = ""
   for _ in 0..20 {
-    text = "alloc t 1 8 {any_text(edit rng, pieces, 8)}\n"
-    if text.words().count() == 4 { continue }  // It has no call path.
-
-    expect parse_text(text, Rewrites(options.renames, patterns)).paths
-      == plain.read_trace(text, options).paths
+    path = any_text(edit rng, pieces, 8)
+    if not path.is_blank() { text.add("realloc t 1 1 8 {path}\n") }
   }
+
+  trace = parse_text(text, Rewrites(options.renames, patterns))
+  expected = plain.read_trace(text, options)
+  expect List.filled_by(trace.block_count(), id => trace.paths[trace.path(id)])
+    == expected.blocks.map(block => expected.paths[block.path])
 }
