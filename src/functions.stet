@@ -1,11 +1,40 @@
 // Adds up the account by function, once the blocks have been matched by their whole call paths.
 import ./account { Cause, Entry }
 
+// The bytes that are listed under one word, such as "larger" or "smaller".
+pub spec fn word_total(entries: [Entry], cause: Cause, is_gain: Bool) -> Int {
+  entries.sum(entry => if entry.cause == cause and entry.is_gain() == is_gain {
+    entry.bytes
+  } else {
+    0
+  })
+}
+
 // Makes one line of those that have the same word for their cause and the same text in `paths`,
 // which is indexed by PathId. The entries have to be ranked, since the first gives the example.
 pub fn add_up(entries: [Entry], paths: [Str]) -> List<Entry> {
+  // No byte is lost, or moves to another cause.
+  claim result.sum(line => line.bytes) == entries.sum(entry => entry.bytes)
+  claim every cause: Cause {
+    every is_gain: Bool {
+      word_total(result, cause, is_gain) == word_total(entries, cause, is_gain)
+    }
+  }
+
+  // They're ranked by the size of their effect.
+  claim every at, line in result {
+    every earlier in 0..at { result[earlier].bytes.abs() >= line.bytes.abs() }
+  }
+
   var lines = Map<(Str, Cause, Bool), Entry>()
-  for entry in entries {
+  for done, entry in entries {
+    invariant every key, line in lines { key.1 == line.cause and key.2 == line.is_gain() }
+    invariant every cause: Cause {
+      every is_gain: Bool {
+        word_total(lines.values(), cause, is_gain) == word_total(entries[..done], cause, is_gain)
+      }
+    }
+
     key = (paths[entry.path], entry.cause, entry.is_gain())
     if edit lines.get(key) is some(line) { line.join(entry) } else { lines[key] = entry }
   }

@@ -1,9 +1,9 @@
 // Words the account for a person to read.
 import printf
 import unicode
-import ./account { Entry }
+import ./account { Cause, Entry }
 import ./frames { Frame, FrameCount, last_frames }
-import ./functions
+import ./functions { word_total }
 import ./matching { Matching }
 import ./trace { Trace }
 
@@ -48,6 +48,16 @@ pub fn report(matching: Matching, top: Size, last: FrameCount? = none) -> Text {
   claim before account_table(_, shown, others, _) {
     every entry in shown {
       every other in others { other.bytes.abs() <= entry.bytes.abs() }
+    }
+  }
+
+  // Whatever `last` is, they have the same bytes under each word as the lines for whole call paths.
+  claim before account_table(_, shown, others, _) {
+    every cause: Cause {
+      every is_gain: Bool {
+        word_total(shown, cause, is_gain) + word_total(others, cause, is_gain)
+          == word_total(account.explain(matching), cause, is_gain)
+      }
     }
   }
 
