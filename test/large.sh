@@ -30,7 +30,19 @@ END
 # All the cores reading parts of the files come to the same report as one reading a pipe.
 cat new | STET_CORES=1 "$PROGRAM" old /dev/stdin | diff report -
 
-# They agree on which line is the first bad one, too.
+# A wrapper and a new name hide those changes, until they're skipped and renamed.
+sed 's/serve;/serve;with_retry+0x5;/; s/receipt/make_receipt/' new > noisy
+"$PROGRAM" old noisy --frames | tail -n +4 > out
+diff - out <<END
+Only before: receipt (250,000 blocks)
+Only after: with_retry (2,250,000 blocks)
+Only after: make_receipt (250,000 blocks)
+Only after: score_fraud (250,000 blocks)
+END
+"$PROGRAM" old noisy --skip 'with_*' --rename make_receipt=receipt | diff report -
+cat noisy | "$PROGRAM" old /dev/stdin --skip 'with_*' --rename make_receipt=receipt | diff report -
+
+# Both ways of reading agree on which line is the first bad one.
 sed '1234567s/^/x/; 1300000s/^/x/' new > bad
 "$PROGRAM" old bad 2>&1 | grep -q 'bad:1234567: expected alloc'
 
@@ -118,3 +130,17 @@ for shape in '1 1' '1 1000' '200000 20' '4 500000'; do
   account old new > out
   grep -q 'in all' out
 done
+
+# The last of those has over 400,000 call paths in each trace, and a line for most of them. If they
+# all end in one function, it has one line for each word, with all of that word's bytes.
+sed '/^alloc/s/$/;malloc/' old > old_malloc
+sed '/^alloc/s/$/;malloc/' new > new_malloc
+account old_malloc new_malloc --top 9999999 > lines
+awk '{ bytes = $1; $1 = ""; sums[$0] += bytes } END { for (word in sums) printf "%.0f%s\n", sums[word], word }' lines | sort > expected
+account old_malloc new_malloc --last 1 > out
+tr -d + < out | sort | diff expected -
+
+# Each call path that's new or gone there has a frame of its own.
+"$PROGRAM" old new --frames > out
+test "$(grep -c '^Only before' out)" = "$(grep -c ' gone$' lines)"
+test "$(grep -c '^Only after' out)" = "$(grep -c ' new$' lines)"
