@@ -27,6 +27,66 @@ It lists 20 changes and adds up the rest in one line. `--top N` lists more or fe
 whether or not anything changed, 1 for a bad line in a trace, 2 for a wrong option or a file that
 can't be read, and 3 if the output couldn't be written.
 
+## From a noisy report to a clear one
+Blocks are matched by call path, so a new wrapper or a new name hides what really changed. This gives
+the new build one of each:
+
+    sed 's/serve;/serve;with_retry;/; s/receipt/make_receipt/' tmp/new.trace > tmp/noisy.trace
+    tmp/allocdiff tmp/old.trace tmp/noisy.trace
+
+```
+   Bytes  Cause   At peak  In the whole run   Call path
++330,500  new       1,000  0 -> 1,000 blocks  main;serve;with_retry;donate;make_receipt
+-298,500  gone      1,000  1,000 -> 0 blocks  main;serve;donate;receipt
++240,000  new       5,000  0 -> 5,000 blocks  main;serve;with_retry;donate;audit
++200,000  new       1,000  0 -> 1,000 blocks  main;serve;with_retry;open_session
+-144,000  gone      3,000  3,000 -> 0 blocks  main;serve;donate;audit
+...
+```
+
+First ask which frames are in only one trace:
+
+    tmp/allocdiff tmp/old.trace tmp/noisy.trace --frames
+
+```
+Only before: receipt (1,000 blocks)
+Only after: with_retry (9,000 blocks)
+Only after: make_receipt (1,000 blocks)
+Only after: score_fraud (1,000 blocks)
+```
+
+A frame with a great many blocks may be a wrapper, and two with the same number may be one function.
+Skip the first kind and rename the second, until `--frames` lists only what's really new or gone. Then
+ask for the account, by function if the call paths are long:
+
+    tmp/allocdiff tmp/old.trace tmp/noisy.trace --skip with_retry --rename receipt=make_receipt --last 1
+
+```
+   Bytes  Cause          At peak  In the whole run                        Call path
++200,000  freed later      1,000  1,000 freed later                       open_session
+ +96,000  more frequent    2,000  3,000 -> 5,000 blocks                   audit
+ +32,000  larger           1,000  1,000 larger, such as 193 -> 225 bytes  make_receipt
+ +24,000  new              1,000  0 -> 1,000 blocks                       score_fraud
++352,000  in all
+```
+
+A frame is a part of a call path between semicolons, blanks and all, once its offsets and addresses
+are dealt with. The options go in any order, and the first two may be repeated.
+
+- **`--rename OLD=NEW`** reads the name OLD as NEW in both traces. A name is letters, digits and `_`,
+  and only a whole one is replaced, so `Form=Page` changes `parse(Form&)` but not `FormData`. A name
+  can't be OLD twice, or both an OLD and a NEW.
+- **`--skip PATTERN`** drops each frame that the pattern matches in full, from both traces, after the
+  renames. `*` stands for any text, as in `--skip 'std::*'`, and every other character for itself. A
+  pattern can't be empty or hold a semicolon. A call path that loses every frame becomes `(skipped)`.
+  Call paths that end up alike are one. A rename or a skip that matches nothing is no error.
+- **`--last N`** cuts each printed call path to its last N frames, and adds up the lines that then have
+  the same call path and the same word under Cause, as in `string_new (3 call paths)`. Their "such as"
+  is from the one that ranked first. Blocks are still matched by their whole call paths. If those all
+  end in the allocator, skip it or raise N.
+- **`--frames`** lists all the frames that only one trace's blocks have, after renames and skips, with
+  those that have the most blocks first. It can't be given with `--last`.
+
 ## Reading the account
 Gains are measured at the new peak, and losses at the old one. "At peak" counts the blocks behind a
 line's bytes. A change that didn't move the peak is listed last, with 0 bytes.
@@ -87,6 +147,10 @@ starts a new buffer.
 Two traces of a server job, with 20 million events between them (4 GB, already in the page cache),
 took 0.9 seconds and 195 MB of memory on four cores. `slow/server_job.py` writes them.
 
+They take as long with `--rename`, `--skip` and `--last`, whose work is for each call path and not for
+each event. Where most blocks have a long call path of their own, the three together add about half.
+So does `--skip '*'`, which leaves all the blocks to be matched in one call path, in twice the memory.
+
 It's fastest on regular files, which all the cores read at once. If either trace is a pipe, each is
 read on one core. Lines are parsed fastest if they have one space or tab between their words, a size
 of at most 8 digits, and a call path that starts in the first 64 bytes. Any other line, even a
@@ -103,9 +167,9 @@ the compiler can't prove them safe.
   and freed at most once is checked as the program runs. (src/usage.stet)
 - **No block has two partners, and partners have the same call path.** Each new pair is checked for
   that as the program runs, and it's proved that nothing gets around the check, and that merging the
-  two traces' lists of call paths changes no block's. Reading and storing each block's call path are
-  only tested. So is the choice of partners, including that none is missed but a buffer's extra
-  steps. (src/matching.stet)
+  two traces' lists of call paths changes no block's. Reading each block's call path, renaming and
+  skipping in it, and storing it are only tested. So is the choice of partners, including that none is
+  missed but a buffer's extra steps. (src/matching.stet)
 - **The gains and losses add up exactly to the difference between the two peaks,** however the blocks
   were matched. Every line is added up from blocks, the timing line included, and each byte at either
   peak is counted once. (src/account.stet, src/shares.stet)
@@ -114,19 +178,28 @@ the compiler can't prove them safe.
   exactly what its matched blocks hold there beyond their partners' sizes. The rest goes to its freed
   later or earlier line, or to timing. Which of those two it goes to is only tested, as are the word
   for each cause, the counts of blocks, the example sizes and the timing line's call path.
+  This is about the lines before `--last` adds them up.
+- **`--last` moves no byte to another cause.** The lines that go to the table, with those in "others",
+  have the same total for each cause's gains, and for its losses, as they do without it. Cutting the
+  call paths, which of them a line stands for, and its counts and example are only tested.
+  (src/functions.stet, src/report.stet)
 - **Outside the timing line, no block is blamed for more bytes than it holds at its peak,** or for
   fewer than none. (src/tally.stet)
 - **The table's lines are ranked by the size of their effect,** and none that's added up in "others"
   is larger than one that's listed. The order of ties, and how many are listed, are only tested.
 - **The numbers in the Bytes column, with "others", add up to "in all",** which is the difference
-  between the peaks, and a table is made whenever the peaks differ. That's proved of the cells' text.
-  Lining them up, the other columns, the two lines above the table and writing it all out are only
-  tested. (src/report.stet)
+  between the peaks, and a table is made whenever the peaks differ, with `--last` or without. That's
+  proved of the cells' text. Lining them up, the other columns, the two lines above the table and
+  writing it all out are only tested. `--frames` makes no table. (src/report.stet)
 
 ## What's only tested
 - Traces that differ only in addresses show no change. The tests move the blocks, frames and threads
   of generated traces to any 64-bit addresses but null, with reallocs, stray frees and bare frames
   among them.
+- Nor is there a change if they also differ in skipped frames and renamed names, even from one step
+  of a buffer to the next.
+- What `--rename` and `--skip` make of a call path, and what `--frames` lists, are compared with the
+  plain program's, as is the report with `--last`.
 - An allocation that failed changes nothing in the report but the count of failures.
 - If both builds peak at their last block, what leaks before it is listed as freed later, even if that
   block's call path was renamed. The exception is a buffer that also takes more steps, since its last
