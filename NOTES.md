@@ -1,8 +1,11 @@
 # Notes
 
 ## Open questions
-- **Is `(skipped)` a frame?** `--frames` takes it for one, so it's listed if just one trace has a call
-  path that lost all of its frames. Leaving it out would hide those blocks.
+- **Should the table still add up with `--only`?** The ticket lists only the chosen lines, but SPEC.md
+  and rule 4 have the listed lines add up to the difference between the peaks. They clash when the
+  lines that aren't chosen don't come to 0 bytes, and there the rule is kept: one more row, such as
+  `+500  3 not chosen`, adds those up above "in all". If no line is chosen and the peaks differ, a table
+  of just those two rows follows `No change matches.` To drop the row, rule 4 would have to change.
 
 ## Rules that must always hold
 1. Traces that differ only in addresses, in skipped frames and in renamed names show no change.
@@ -22,6 +25,8 @@
 12. `--last` never moves a byte to another cause: each cause's total is what it is without the option.
 13. Call paths that renames and skips make alike are one call path in every way: for matching, for
     buffers and in the report.
+14. Without `--last`, a line that `--only` chooses has the same bytes, cause, counts and example as it
+    has without `--only`.
 
 ## Other rules
 - If both traces are regular files and both have a bad line, the old one's is reported. With a pipe,
@@ -36,8 +41,12 @@
   name is made of `_` and the letters, marks and digits of any script.
 - `--rename` goes by the same meaning of a name. Two names may be given the same new one, but `a=a` is
   refused, and so is the same rename twice.
-- A frame may be empty, as the last one in `main;` is.
-- The argument after `--skip` is its pattern even if it starts with a dash, as `-[NSView *]` does.
+- A frame may be empty, as the last one in `main;` is. `(skipped)` is a frame too, for `--frames` and
+  for `--only`.
+- The argument after `--skip` or `--only` is its pattern even if it starts with a dash, as
+  `-[NSView *]` does.
+- "Not chosen" counts lines for whole call paths, since `--last` only adds up the chosen ones. Its row
+  comes after "others", whatever its size, and isn't one of `--top`'s lines.
 - Of two equal peaks in one trace, the first counts.
 - Lines are ranked by the size of their effect, up or down. Ties go to the line that adds bytes, then
   to the one with more blocks, then by call path as `--last` leaves it, and then by the order of the
