@@ -1,7 +1,7 @@
 // Rewrites call paths as the user asks, so that a change to the code's shape doesn't hide the
 // changes to its blocks.
-import glob
 import ./call_paths { is_in_name }
+import ./patterns { Patterns, no_patterns }
 
 pub table Misuse | message: LogLine {
   not_a_name     | "--rename takes OLD=NEW, and each is a name of letters, digits and _"
@@ -12,7 +12,7 @@ pub table Misuse | message: LogLine {
 
 pub type Rewrites {
   new_names: Map<Text, Text> = Map(),
-  wildcards: List<Text> = [],  // The patterns to skip, as glob spells them.
+  skips: Patterns = no_patterns,
 
   // What `rewritten` has returned. Many call paths share a frame, and this saves trying every
   // pattern on it each time.
@@ -29,18 +29,14 @@ pub fn Rewrites.new(renames: [(Text, Text)], patterns: [Text] = []) -> Rewrites 
   }
 
   if new_names.any((_, new_name) => new_names.has(new_name)) { fail Misuse.old_and_new }
-  if patterns.any(pattern => pattern.is_empty() or pattern.has(';')) { fail Misuse.bad_pattern }
-  Rewrites { new_names, wildcards: patterns.map(pattern => as_wildcard(pattern)) }
+  Rewrites { new_names, skips: Patterns.parse(patterns) else fail Misuse.bad_pattern }
 }
-
-// Only `*` is special in a pattern, but glob has two more.
-fn as_wildcard(pattern: Str) -> Text { pattern.replace(`\`, `\\`).replace("?", `\?`) }
 
 fn is_name(text: Str) -> Bool { not text.is_empty() and text.chars.all(is_in_name) }
 
 // The call path's offsets and addresses have to be dealt with first.
 pub fn Rewrites.apply(edit self, take path: Text) -> Text {
-  if @new_names.is_empty() and @wildcards.is_empty() { return path }
+  if @new_names.is_empty() and @skips.is_empty() { return path }
 
   var result = ""
   for frame in path.split(';') {
@@ -59,11 +55,7 @@ pub fn Rewrites.apply(edit self, take path: Text) -> Text {
 // Returns the frame with a semicolon after it, or nothing if it's skipped.
 fn Rewrites.rewritten(self, frame: Str) -> Text {
   renamed = @renamed(frame)
-  if @wildcards.any(wildcard => glob.matches_wildcard(wildcard, renamed)) {
-    ""
-  } else {
-    renamed + ";"
-  }
+  if @skips.matches(renamed) { "" } else { renamed + ";" }
 }
 
 fn Rewrites.renamed(self, text: Str) -> Text {
