@@ -7,6 +7,7 @@ import io
 import system
 import ./align { align }
 import ./frames { FrameCount }
+import ./patterns { Patterns }
 import ./reading { Source }
 import ./recorder { BadLine }
 import ./report { frames_report, report }
@@ -21,9 +22,12 @@ data Options {
   top: Size = 20,  // how many changes to list before the rest are added up
   renames: List<(Text, Text)>,  // read the name OLD as NEW in both traces
   skips: List<cli.AnyText>,  // drop each frame that matches, where * is any text
+  only: List<cli.AnyText>,  // list only the changes whose call path has a frame that matches
   last: FrameCount?,  // cut call paths to their last N frames, and add up the changes by those
   frames: Bool,  // list the frames that only one trace has, in place of the changes
-} where not frames or last is none, "--frames can't be given with --last"
+}
+  where not frames or last is none, "--frames can't be given with --last",
+    not frames or only.is_empty(), "--frames can't be given with --only"
 
 Options is cli.Cli {
   before as "BEFORE",
@@ -31,6 +35,7 @@ Options is cli.Cli {
   top as "-n --top N",
   renames as "--rename OLD=NEW",
   skips as "--skip PATTERN",
+  only as "--only PATTERN",
   last as "--last N"
 }
 
@@ -84,7 +89,7 @@ fn is_one_pipe(before: cli.File, after: cli.File) -> Bool {
   }
 }
 
-fn run(options: Options, rewrites: Rewrites) {
+fn run(options: Options, rewrites: Rewrites, only: Patterns) {
   if is_one_pipe(options.before, options.after) {
     fail Failure { exit_code: 2, message: "BEFORE and AFTER are the same pipe" }
   }
@@ -95,7 +100,7 @@ fn run(options: Options, rewrites: Rewrites) {
   text = if options.frames {
     frames_report(before, after)
   } else {
-    report(align(before, after), options.top, options.last)
+    report(align(before, after), options.top, options.last, only)
   }
 
   io.write_stdout(text) catch e {
@@ -109,7 +114,13 @@ fn main() -> u8 {
     return cli.report(cli.invalid("allocdiff", misuse.message))
   }
 
-  run(options, rewrites) catch e {
+  only = Patterns.parse(options.only.map(pattern => pattern.text())) else {
+    message: LogLine =
+      "--only takes a pattern for one frame, so it can't be empty or hold a semicolon"
+    return cli.report(cli.invalid("allocdiff", message))
+  }
+
+  run(options, rewrites, only) catch e {
     return io.report(e.exit_code, "allocdiff: {system.unquoted_line(e.message)}")
   }
 

@@ -2,9 +2,11 @@
 import printf
 import unicode
 import ./account { Cause, Entry }
+import ./choice
 import ./frames { Frame, FrameCount, last_frames }
 import ./functions { word_total }
 import ./matching { Matching }
+import ./patterns { Patterns, no_patterns }
 import ./trace { Trace }
 
 const timing_note = """
@@ -34,25 +36,31 @@ spec fn is_ranked(rows: [List<Text>], count: Int) -> Bool {
   }
 }
 
-// Lists the `top` largest changes, and adds up the rest in one line. With `last`, call paths are
-// cut to that many frames, and the lines that are then alike become one.
-pub fn report(matching: Matching, top: Size, last: FrameCount? = none) -> Text {
-  // The rows, with "others", add up to the total, and that's the difference between the peaks. If
-  // those differ, there's always a table.
+// Lists the `top` largest changes that `only` chooses, and adds up the rest of those in one line.
+// With `last`, their call paths are cut to that many frames, and the lines that are then alike
+// become one.
+pub fn report(
+  matching: Matching,
+  top: Size,
+  last: FrameCount? = none,
+  only: Patterns = no_patterns,
+) -> Text {
+  // The rows, with "others" and "not chosen", add up to the total, and that's the difference
+  // between the peaks. If those differ, there's always a table.
   spec change = matching.after.usage.peak_bytes - matching.before.usage.peak_bytes
   claim before unicode.format_table(rows, _) { adds_up(rows, change) }
   claim change == 0 or unicode.format_table called
 
   // The rows are ranked, and none of the "others" has a larger effect than one of them.
   claim before unicode.format_table(rows, _) { is_ranked(rows, top) }
-  claim before account_table(_, shown, others, _) {
+  claim before account_table(_, shown, others, _, _) {
     every entry in shown {
       every other in others { other.bytes.abs() <= entry.bytes.abs() }
     }
   }
 
   // Whatever `last` is, they have the same bytes under each word as the lines for whole call paths.
-  claim before account_table(_, shown, others, _) {
+  claim before account_table(_, shown, others, _, _) {
     every cause: Cause {
       every is_gain: Bool {
         word_total(shown, cause, is_gain) + word_total(others, cause, is_gain)
@@ -64,11 +72,17 @@ pub fn report(matching: Matching, top: Size, last: FrameCount? = none) -> Text {
   var text = heading(matching.before, matching.after, last)
   paths = matching.paths().map(path => last_frames(path, last))
   changes = account.explain(matching)
-  entries = if last is none { changes } else { functions.add_up(changes, paths) }
-  if entries.is_empty() { return text + "\nNo change.\n" }
+  if changes.is_empty() { return text + "\nNo change.\n" }
 
+  (chosen, unchosen) = choice.split(changes, matching.paths(), only)
+  if chosen.is_empty() {
+    text.add("\nNo change matches.\n")
+    if unchosen.sum(entry => entry.bytes) == 0 { return text }
+  }
+
+  entries = if last is none { chosen } else { functions.add_up(chosen, paths) }
   listed = entries.first_items(top)
-  text.add("\n{account_table(matching, listed, entries[listed.size..], paths)}")
+  text.add("\n{account_table(matching, listed, entries[listed.size..], unchosen, paths)}")
   if listed.any(entry => entry.cause is :timing) { text.add("\n{timing_note}\n") }
   text
 }
@@ -116,12 +130,19 @@ fn describe_trace(name: Str, trace: Trace, last: FrameCount?) -> Text {
   text + "\n"
 }
 
-fn account_table(matching: Matching, listed: [Entry], rest: [Entry], paths: [Str]) -> Text {
+fn account_table(
+  matching: Matching,
+  listed: [Entry],
+  rest: [Entry],
+  unchosen: [Entry],
+  paths: [Str],
+) -> Text {
   spec total = matching.after.usage.peak_bytes - matching.before.usage.peak_bytes
-  proved require listed.sum(entry => entry.bytes) + rest.sum(entry => entry.bytes) == total
+  spec hidden = unchosen.sum(entry => entry.bytes)
+  proved require listed.sum(entry => entry.bytes) + rest.sum(entry => entry.bytes) + hidden == total
   claim before unicode.format_table(table, _) { adds_up(table, total) }
   claim before unicode.format_table(table, _) {
-    table.size == listed.size + Int(not rest.is_empty()) + 2
+    table.size == listed.size + Int(not rest.is_empty()) + Int(hidden != 0) + 2
       and every at, entry in listed { amount(table[at + 1]) == entry.bytes }
   }
 
@@ -148,6 +169,12 @@ fn account_table(matching: Matching, listed: [Entry], rest: [Entry], paths: [Str
 
   if not rest.is_empty() {
     rows.push(row(rest.sum(entry => entry.bytes), [rest.size.with_noun("other")]))
+  }
+
+  // Without this row, the table wouldn't add up to the difference between the peaks.
+  unchosen_bytes = unchosen.sum(entry => entry.bytes)
+  if unchosen_bytes != 0 {
+    rows.push(row(unchosen_bytes, ["{unchosen.size.with_commas()} not chosen"]))
   }
 
   change = matching.after.usage.peak_bytes - matching.before.usage.peak_bytes

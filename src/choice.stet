@@ -1,0 +1,25 @@
+// Chooses the lines of the account that are about one part of the program.
+import ./account { Entry }
+import ./patterns { Patterns }
+
+// Returns the entries that `only` chooses and those that it doesn't, each in the order that they
+// were in. With no patterns, they're all chosen. `paths` has the whole call paths, by PathId.
+pub fn split(
+  take entries: List<Entry>,
+  paths: [Text],
+  only: Patterns,
+) -> (List<Entry>, List<Entry>) {
+  if only.is_empty() { return (entries, []) }
+
+  var chosen = List<Entry>(), unchosen = List<Entry>()
+  for entry in entries {
+    // The timing line belongs to no one call path.
+    if entry.cause is :timing or paths[entry.path].split(';').any(frame => only.matches(frame)) {
+      chosen.push(entry)
+    } else {
+      unchosen.push(entry)
+    }
+  }
+
+  (chosen, unchosen)
+}
