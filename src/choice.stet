@@ -11,10 +11,11 @@ pub fn split(
 ) -> (List<Entry>, List<Entry>) {
   if only.is_empty() { return (entries, []) }
 
+  matches = only.match_paths(paths)
   var chosen = List<Entry>(), unchosen = List<Entry>()
   for entry in entries {
     // The timing line belongs to no one call path.
-    if entry.cause is :timing or paths[entry.path].split(';').any(frame => only.matches(frame)) {
+    if entry.cause is :timing or matches[entry.path] {
       chosen.push(entry)
     } else {
       unchosen.push(entry)

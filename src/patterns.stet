@@ -3,6 +3,8 @@ import glob
 
 pub type Patterns { wildcards: List<Text> }  // As glob spells them.
 
+const paths_per_part = 16_384
+
 pub const no_patterns = Patterns { wildcards: [] }
 
 // Returns none if one of them is empty or holds a semicolon.
@@ -19,4 +21,23 @@ pub fn Patterns.is_empty(self) -> Bool { @wildcards.is_empty() }
 // Whether any of them does.
 pub fn Patterns.matches(self, frame: Str) -> Bool {
   @wildcards.any(wildcard => glob.matches_wildcard(wildcard, frame))
+}
+
+// Returns, for each call path, whether one of its frames matches.
+pub fn Patterns.match_paths(self, paths: [Text]) -> List<Bool> {
+  var found = List.filled(paths.size, false)
+  found.parallel_chunks(paths_per_part, (first, edit part) => {
+    var known = Map<Text, Bool>()  // Many call paths share a frame, so each is tried just once.
+    for at in 0..part.size { part[at] = @matches_path(paths[first + at], edit known) }
+  })
+
+  found
+}
+
+fn Patterns.matches_path(self, path: Str, edit known: Map<Text, Bool>) -> Bool {
+  for frame in path.split(';') {
+    if known.get_or_insert_by(frame, () => @matches(frame)) { return true }
+  }
+
+  false
 }
