@@ -1,8 +1,7 @@
-import random
 import ./align { align }
 import ./frames { FrameCount, last_frames }
 import ./helpers { Few, parse_text }
-import ./jobs { job_traces, pick, untidy_trace, with_frames }
+import ./jobs { any_traces }
 import ./plain/options { Options }
 import ./plain/program as plain
 import ./report { report }
@@ -59,21 +58,6 @@ test "the heading and the timing line are cut too" {
   expect text.contains("90 bytes in load;read\n") and text.contains("99 bytes in save;write\n")
   expect text.lines().any(line => line.contains("timing") and line.ends_with("  load;read"))
   expect not text.contains("main")
-}
-
-// Returns two traces in which many call paths end alike.
-fn any_traces(seed: u32) -> (Text, Text) {
-  var rng = random.new(seed)
-  if rng.chance(0.3) { return (untidy_trace(edit rng), untidy_trace(edit rng)) }
-
-  var callees = Map<Text, Text>()
-  traces = job_traces(seed, 30)
-  texts = [traces.0, traces.1].map(text => with_frames(text, frame => {
-    frame + callees.get_or_insert(frame, pick(edit rng, [";copy", ";grow;copy", ";main"]))
-  }))
-
-  first = rng.below(2)
-  (texts[first], texts[1 - first])
 }
 
 const renames: List<(Text, Text)> = [("f1", "f2"), ("load", "main")]

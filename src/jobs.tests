@@ -206,3 +206,18 @@ pub fn with_frames(text: Str, replacement: fn(Str) -> Text) -> Text {
 
   result
 }
+
+// Returns two traces in which many call paths end alike.
+pub fn any_traces(seed: u32) -> (Text, Text) {
+  var rng = random.new(seed)
+  if rng.chance(0.3) { return (untidy_trace(edit rng), untidy_trace(edit rng)) }
+
+  var callees = Map<Text, Text>()
+  traces = job_traces(seed, 30)
+  texts = [traces.0, traces.1].map(text => with_frames(text, frame => {
+    frame + callees.get_or_insert(frame, pick(edit rng, [";copy", ";grow;copy", ";main"]))
+  }))
+
+  first = rng.below(2)
+  (texts[first], texts[1 - first])
+}

@@ -1,12 +1,21 @@
 // What the options do to a call path, from the ticket's words.
 import ./call_paths { is_in_name }
 
-pub data Options { renames: List<(Text, Text)> = [], patterns: List<Text> = [], last: Int? = none }
+pub data Options {
+  renames: List<(Text, Text)> = [],
+  patterns: List<Text> = [],  // To skip.
+  only: List<Text> = [],
+  last: Int? = none,
+}
 
 pub fn Options.rewritten(self, path: Str) -> Text {
   var frames = path.split(';').map(frame => @renamed(frame))
   for pattern in @patterns { frames.retain(frame => not matches(pattern, frame)) }
   if frames.is_empty() { "(skipped)" } else { frames.join(";") }
+}
+
+pub fn Options.chooses(self, path: Str) -> Bool {
+  @only.is_empty() or @only.any(pattern => path.split(';').any(frame => matches(pattern, frame)))
 }
 
 pub fn Options.printed(self, path: Str) -> Text {

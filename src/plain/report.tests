@@ -20,18 +20,30 @@ fn Line.bytes(self) -> Int { @entries.sum(entry => entry.bytes) }
 pub fn report(matching: Matching, top: Size, options: Options) -> Text {
   var text = describe_trace("Before", matching.before.trace, options)
   text.add(describe_trace("After", matching.after.trace, options))
-  lines = ranked_lines(matching, options)
-  if lines.is_empty() { return text + "\nNo change.\n" }
+  entries = account.explain(matching)
+  if entries.is_empty() { return text + "\nNo change.\n" }
 
+  lines =
+    ranked_lines(matching, entries.filter(entry => is_chosen(matching, entry, options)), options)
+  if lines.is_empty() {
+    text.add("\nNo change matches.\n")
+    if matching.before.trace.peak_bytes() == matching.after.trace.peak_bytes() { return text }
+  }
+
+  unchosen = entries.filter(entry => not is_chosen(matching, entry, options))
   listed = lines.first_items(top)
-  text.add("\n{account_table(matching, listed, lines[listed.size..])}")
+  text.add("\n{account_table(matching, listed, lines[listed.size..], unchosen)}")
   if listed.any(line => line.entries[0].cause is :timing) { text.add("\n{timing_note}\n") }
   text
 }
 
-fn ranked_lines(matching: Matching, options: Options) -> List<Line> {
+fn is_chosen(matching: Matching, entry: Entry, options: Options) -> Bool {
+  entry.cause is :timing or options.chooses(matching.paths()[entry.path])
+}
+
+fn ranked_lines(matching: Matching, entries: [Entry], options: Options) -> List<Line> {
   var lines = List<Line>()
-  for entry in account.explain(matching) {
+  for entry in entries {
     path = options.printed(matching.paths()[entry.path])
     alike = lines.find_where(line => line.path == path and line.entries[0].label() == entry.label())
     if alike is some(at) {
@@ -95,7 +107,7 @@ fn describe_trace(name: Str, trace: Trace, options: Options = Options {}) -> Tex
   text + "\n"
 }
 
-fn account_table(matching: Matching, listed: [Line], rest: [Line]) -> Text {
+fn account_table(matching: Matching, listed: [Line], rest: [Line], unchosen: [Entry]) -> Text {
   var rows: List<List<Text>> = [["Bytes", "Cause", "At peak", "In the whole run", "Call path"]]
   old_counts = matching.before.trace.block_counts()
   new_counts = matching.after.trace.block_counts()
@@ -123,6 +135,11 @@ fn account_table(matching: Matching, listed: [Line], rest: [Line]) -> Text {
   }
 
   change = matching.after.trace.peak_bytes() - matching.before.trace.peak_bytes()
+  if listed.sum(line => line.bytes()) + rest.sum(line => line.bytes()) != change {
+    bytes = unchosen.sum(entry => entry.bytes)
+    rows.push([signed(bytes), "{unchosen.size.with_commas()} not chosen"])
+  }
+
   rows.push([signed(change), "in all"])
   unicode.format_table(rows, [:right, :left, :right])
 }
