@@ -42,6 +42,16 @@ END
 "$PROGRAM" old noisy --skip 'with_*' --rename make_receipt=receipt | diff report -
 cat noisy | "$PROGRAM" old /dev/stdin --skip 'with_*' --rename make_receipt=receipt | diff report -
 
+# Only the lines under donate are listed, and the leak outside it still counts toward the total.
+account old noisy --skip 'with_*' --rename make_receipt=receipt --only donate > out
+diff - out <<END
++24000000 more frequent
++8000000 larger
++6000000 new
++50000000 1 not chosen
++88000000 in all
+END
+
 # Both ways of reading agree on which line is the first bad one.
 sed '1234567s/^/x/; 1300000s/^/x/' new > bad
 "$PROGRAM" old bad 2>&1 | grep -q 'bad:1234567: expected alloc'
@@ -144,3 +154,9 @@ tr -d + < out | sort | diff expected -
 "$PROGRAM" old new --frames > out
 test "$(grep -c '^Only before' out)" = "$(grep -c ' gone$' lines)"
 test "$(grep -c '^Only after' out)" = "$(grep -c ' new$' lines)"
+
+# --only lists just the lines that a search of the whole account finds.
+"$PROGRAM" old_malloc new_malloc --top 9999999 | grep -E ' timing |  f([0-9]*7|12[0-9]*);malloc$' | tr -s ' ' > expected
+account old_malloc new_malloc --top 9999999 --only 'f*7' --only 'f12*' > out
+grep ';malloc$' report | grep -vE '^(Before|After):' | tr -s ' ' | diff -b expected -
+test "$(wc -l < expected)" -gt 50000
