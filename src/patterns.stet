@@ -23,8 +23,16 @@ pub fn Patterns.matches(self, frame: Str) -> Bool {
   @wildcards.any(wildcard => glob.matches_wildcard(wildcard, frame))
 }
 
+pub spec fn Patterns.match_a_frame(self, path: Str) -> Bool {
+  opaque
+
+  any frame in path.split(';').remaining() { @matches(frame) }
+}
+
 // Returns, for each call path, whether one of its frames matches.
 pub fn Patterns.match_paths(self, paths: [Text]) -> List<Bool> {
+  claim result.size == paths.size and every at, path in paths { result[at] == @match_a_frame(path) }
+
   var found = List.filled(paths.size, false)
   found.parallel_chunks(paths_per_part, (first, edit part) => {
     var known = Map<Text, Bool>()  // Many call paths share a frame, so each is tried just once.
@@ -35,6 +43,10 @@ pub fn Patterns.match_paths(self, paths: [Text]) -> List<Bool> {
 }
 
 fn Patterns.matches_path(self, path: Str, edit known: Map<Text, Bool>) -> Bool {
+  proved require every frame, answer in known { answer == @matches(frame) }
+  claim every frame, answer in known { answer == @matches(frame) }
+  claim result == @match_a_frame(path)
+
   for frame in path.split(';') {
     if known.get_or_insert_by(frame, () => @matches(frame)) { return true }
   }

@@ -2,7 +2,7 @@
 import printf
 import unicode
 import ./account { Cause, Entry }
-import ./choice
+import ./choice { is_chosen }
 import ./frames { Frame, FrameCount, last_frames }
 import ./functions { word_total }
 import ./matching { Matching }
@@ -51,12 +51,26 @@ pub fn report(
   claim before unicode.format_table(rows, _) { adds_up(rows, change) }
   claim change == 0 or unicode.format_table called
 
-  // The rows are ranked, and none of the "others" has a larger effect than one of them.
-  claim before unicode.format_table(rows, _) { is_ranked(rows, top) }
+  // The lines that `only` chooses from the whole account. With no patterns, that's all of them.
+  spec wanted = account.explain(matching).filter(entry => is_chosen(entry, matching.paths(), only))
+
+  // The rows are ranked, but for "not chosen", which is only there if the chosen lines don't add up
+  // to the change. None of the "others" has a larger effect than one that's listed.
+  spec has_unchosen_row = wanted.sum(entry => entry.bytes) != change
+  claim before unicode.format_table(rows, _) {
+    is_ranked(rows[..rows.size - Int(has_unchosen_row)], top)
+  }
+
   claim before account_table(_, shown, others, _, _) {
     every entry in shown {
       every other in others { other.bytes.abs() <= entry.bytes.abs() }
     }
+  }
+
+  // If any line is chosen there's a table. Without `last`, it has just those lines, unchanged.
+  claim wanted.is_empty() or unicode.format_table called
+  claim before account_table(_, shown, others, _, _) {
+    last is not none or shown + others == wanted
   }
 
   // Whatever `last` is, they have the same bytes under each word as the lines for whole call paths.
@@ -64,7 +78,7 @@ pub fn report(
     every cause: Cause {
       every is_gain: Bool {
         word_total(shown, cause, is_gain) + word_total(others, cause, is_gain)
-          == word_total(account.explain(matching), cause, is_gain)
+          == word_total(wanted, cause, is_gain)
       }
     }
   }
