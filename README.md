@@ -85,7 +85,35 @@ are dealt with. The options go in any order, and the first two may be repeated.
   is from the one that ranked first. Blocks are still matched by their whole call paths. If those all
   end in the allocator, skip it or raise N.
 - **`--frames`** lists all the frames that only one trace's blocks have, after renames and skips, with
-  those that have the most blocks first. It can't be given with `--last`.
+  those that have the most blocks first. It can't be given with `--last` or `--only`.
+
+## Showing one part of the program
+To see just what changed under one function:
+
+    tmp/allocdiff tmp/old.trace tmp/new.trace --only donate
+
+```
+   Bytes  Cause          At peak  In the whole run                        Call path
+ +96,000  more frequent    2,000  3,000 -> 5,000 blocks                   main;serve;donate;audit
+ +32,000  larger           1,000  1,000 larger, such as 193 -> 225 bytes  main;serve;donate;receipt
+ +24,000  new              1,000  0 -> 1,000 blocks                       main;serve;donate;score_fraud
++200,000  1 not chosen
++352,000  in all
+```
+
+**`--only PATTERN`** chooses the lines whose call path has a frame that the pattern matches. A pattern
+is written as for `--skip`, so `donate` doesn't match `donate_report`. The option may be repeated, and
+a line is chosen if any pattern matches. The heading and the matching of blocks stay as they are.
+
+- It looks at the whole call path, after renames and skips. So a skipped frame never matches, but
+  `(skipped)` does. The timing line belongs to no one call path, so it's always chosen.
+- Lines are chosen before `--last` adds them up, so `--only donate --last 1` gives what changed under
+  `donate` by function. To see what's behind `string_new (6 call paths)`, give `--only string_new`
+  without `--last`. `--top` and "others" count the chosen lines.
+- "In all" is still the difference between the peaks. So unless the lines that aren't chosen come to 0
+  bytes, one row adds them up, as `1 not chosen` does above.
+- If there are changes but none is chosen, the report says `No change matches.` If the peaks differ, a
+  table follows with just "not chosen" and "in all".
 
 ## Reading the account
 Gains are measured at the new peak, and losses at the old one. "At peak" counts the blocks behind a
@@ -151,6 +179,9 @@ They take as long with `--rename`, `--skip` and `--last`, whose work is for each
 each event. Where most blocks have a long call path of their own, the three together add about half.
 So does `--skip '*'`, which leaves all the blocks to be matched in one call path, in twice the memory.
 
+`--only` works on call paths too, and adds no time to the server job. With over 400,000 long call paths
+in each trace it adds about 15%, for one pattern or for ten.
+
 It's fastest on regular files, which all the cores read at once. If either trace is a pipe, each is
 read on one core. Lines are parsed fastest if they have one space or tab between their words, a size
 of at most 8 digits, and a call path that starts in the first 64 bytes. Any other line, even a
@@ -178,7 +209,12 @@ the compiler can't prove them safe.
   exactly what its matched blocks hold there beyond their partners' sizes. The rest goes to its freed
   later or earlier line, or to timing. Which of those two it goes to is only tested, as are the word
   for each cause, the counts of blocks, the example sizes and the timing line's call path.
-  This is about the lines before `--last` adds them up.
+  This is about the lines before `--only` chooses among them and `--last` adds them up.
+- **`--only` changes no line.** Without `--last`, the lines that go to the table, with those in
+  "others", are just the whole account's timing line and its lines with a matching frame. They're in
+  the same order, with the same bytes, causes, counts and examples. Without `--only`, they're all of
+  its lines. Whether a pattern matches a frame, and when the report says `No change matches.`, are only
+  tested. (src/choice.stet, src/patterns.stet, src/report.stet)
 - **`--last` moves no byte to another cause.** The lines that go to the table, with those in "others",
   have the same total for each cause's gains, and for its losses, as they do without it. Cutting the
   call paths, which of them a line stands for, and its counts and example are only tested.
@@ -186,11 +222,13 @@ the compiler can't prove them safe.
 - **Outside the timing line, no block is blamed for more bytes than it holds at its peak,** or for
   fewer than none. (src/tally.stet)
 - **The table's lines are ranked by the size of their effect,** and none that's added up in "others"
-  is larger than one that's listed. The order of ties, and how many are listed, are only tested.
-- **The numbers in the Bytes column, with "others", add up to "in all",** which is the difference
-  between the peaks, and a table is made whenever the peaks differ, with `--last` or without. That's
-  proved of the cells' text. Lining them up, the other columns, the two lines above the table and
-  writing it all out are only tested. `--frames` makes no table. (src/report.stet)
+  is larger than one that's listed. The "not chosen" row isn't ranked. The order of ties, and how many
+  are listed, are only tested.
+- **The numbers in the Bytes column, with "others" and "not chosen", add up to "in all",** which is the
+  difference between the peaks, and a table is made whenever the peaks differ, with `--last` and
+  `--only` or without. That's proved of the cells' text. Lining them up, the other columns, the two
+  lines above the table and writing it all out are only tested. `--frames` makes no table.
+  (src/report.stet)
 
 ## What's only tested
 - Traces that differ only in addresses show no change. The tests move the blocks, frames and threads
@@ -199,7 +237,7 @@ the compiler can't prove them safe.
 - Nor is there a change if they also differ in skipped frames and renamed names, even from one step
   of a buffer to the next.
 - What `--rename` and `--skip` make of a call path, and what `--frames` lists, are compared with the
-  plain program's, as is the report with `--last`.
+  plain program's, as is the report with `--last` and `--only`.
 - An allocation that failed changes nothing in the report but the count of failures.
 - If both builds peak at their last block, what leaks before it is listed as freed later, even if that
   block's call path was renamed. The exception is a buffer that also takes more steps, since its last
