@@ -188,47 +188,50 @@ of at most 8 digits, and a call path that starts in the first 64 bytes. Any othe
 comment or an allocation that returns null, sends the 16 KB around it through slower code.
 
 ## What's proved
-Each of these holds for every run that finishes. Indexes and arithmetic are checked at run time where
-the compiler can't prove them safe.
+The proofs are about the bookkeeping, and hold for every run that finishes. They all leave out three
+jobs, which are only tested:
 
-- **The peak** is the first point at which a trace's live blocks hold the most, and its bytes are the
-  sum of their sizes. Each block keeps the size that it was recorded with, and lives until its free.
-  The proof starts from events whose blocks have been found. Parsing the lines, passing them on in
-  order and finding the block at an address are only tested. That a block is allocated in its turn
-  and freed at most once is checked as the program runs. (src/usage.stet)
-- **No block has two partners, and partners have the same call path.** Each new pair is checked for
-  that as the program runs, and it's proved that nothing gets around the check, and that merging the
-  two traces' lists of call paths changes no block's. Reading each block's call path, renaming and
-  skipping in it, and storing it are only tested. So is the choice of partners, including that none is
-  missed but a buffer's extra steps. (src/matching.stet)
-- **The gains and losses add up exactly to the difference between the two peaks,** however the blocks
-  were matched. Every line is added up from blocks, the timing line included, and each byte at either
-  peak is counted once. (src/account.stet, src/shares.stet)
-- **A call path's lines have its own blocks' bytes.** Its new, gone, more frequent or less frequent
-  line has exactly what its unmatched blocks hold at the peaks, and its larger or smaller line
-  exactly what its matched blocks hold there beyond their partners' sizes. The rest goes to its freed
-  later or earlier line, or to timing. Which of those two it goes to is only tested, as are the word
-  for each cause, the counts of blocks, the example sizes and the timing line's call path.
-  This is about the lines before `--only` chooses among them and `--last` adds them up.
-- **`--only` changes no line.** Without `--last`, the lines that go to the table, with those in
-  "others", are just the whole account's timing line and its lines with a matching frame. They're in
-  the same order, with the same bytes, causes, counts and examples. Without `--only`, they're all of
-  its lines. Whether a pattern matches a frame, and when the report says `No change matches.`, are only
-  tested. (src/choice.stet, src/patterns.stet, src/report.stet)
-- **`--last` moves no byte to another cause.** The lines that go to the table, with those in "others",
-  have the same total for each cause's gains, and for its losses, as they do without it. Cutting the
-  call paths, which of them a line stands for, and its counts and example are only tested.
-  (src/functions.stet, src/report.stet)
+- **Reading.** That's the options, the traces' lines and their order, finding the block at an address,
+  and each block's call path, with its renames and skips.
+- **Choosing which blocks to match,** and making the same choice on every run. The rules below hold
+  even if the wrong blocks are matched, or none are. So they don't show that a listed change is real,
+  and REVIEWS.md has cases where it isn't.
+- **Printing,** apart from the numbers in the Bytes column. That's the heading, the other columns,
+  lining them up, and all of `--frames`.
+
+The rules are:
+
+- **The peak is the most that a trace's blocks ever hold at once,** at the first point where they do.
+  Each block keeps its size, and lives until its free. That it's allocated in its turn and freed at
+  most once is checked as the program runs. (src/usage.stet)
+- **No block is matched twice, or to a block from another call path.** Each pair is checked as the
+  program runs, and it's proved that nothing gets around the check. (src/matching.stet)
+- **The gains and losses add up exactly to the difference between the two peaks.** Every line is added
+  up from blocks, the timing line included, and each byte at either peak is counted once.
+  (src/account.stet, src/shares.stet)
+- **A call path's lines have its own blocks' bytes,** at the new peak less at the old. Its unmatched
+  blocks' bytes go to its new, gone, more frequent or less frequent line. Where a matched block is the
+  larger of its pair, the difference goes to its larger or smaller line. The rest goes to its freed
+  later or earlier line, or to timing. How that rest is divided is only tested, as are a line's word
+  under Cause, its counts and its example, and the timing line's call path. (src/account.stet)
 - **Outside the timing line, no block is blamed for more bytes than it holds at its peak,** or for
-  fewer than none. (src/tally.stet)
-- **The table's lines are ranked by the size of their effect,** and none that's added up in "others"
-  is larger than one that's listed. The "not chosen" row isn't ranked. The order of ties, and how many
-  are listed, are only tested.
-- **The numbers in the Bytes column, with "others" and "not chosen", add up to "in all",** which is the
-  difference between the peaks, and a table is made whenever the peaks differ, with `--last` and
-  `--only` or without. That's proved of the cells' text. Lining them up, the other columns, the two
-  lines above the table and writing it all out are only tested. `--frames` makes no table.
-  (src/report.stet)
+  fewer than none. That's proved of each block as it's counted, but not of the total on a freed later
+  or earlier line. (src/tally.stet)
+- **`--only` changes no line.** Without `--last`, it keeps just the timing line and the lines with a
+  matching frame, in the same order and with the same bytes, causes, counts and examples. With no
+  pattern, every line is kept. Whether a pattern matches a frame, and when the report says
+  `No change matches.`, are only tested. (src/choice.stet, src/patterns.stet, src/report.stet)
+- **`--last` moves no byte to another cause.** Each cause's gains have the same total as without it,
+  and so do its losses, counting the lines in "others". Cutting the call paths, which lines become
+  one, and their counts and examples are only tested. (src/functions.stet, src/report.stet)
+- **The lines are ranked by the size of their effect,** and none in "others" is larger than one that's
+  listed. The "not chosen" row isn't ranked. The order of ties, and how many lines are listed, are
+  only tested. (src/report.stet)
+- **The Bytes column, with "others" and "not chosen", adds up to "in all",** which is the difference
+  between the peaks. If the peaks differ, the account always has a table, even with `--last` or
+  `--only`. (src/report.stet)
+
+Indexes and arithmetic are checked at run time where the compiler can't prove them safe.
 
 ## What's only tested
 - Traces that differ only in addresses show no change. The tests move the blocks, frames and threads
