@@ -104,3 +104,153 @@ I saw each of these. They follow from README.md, NOTES.md or the ticket, but cou
   2^63 - 1, and a file that's cut, replaced or extended while it's read. None gave a wrong account.
 - Twelve large jobs, with up to 1.5 million threads, call paths or steps of one buffer, or a 36 MB
   line. Each took at most about 5 seconds, with the same report on one core, on four and from pipes.
+
+## 2027-01-09, a second review, at 91e7d2c
+
+The program is the same as above. This review looked at two changes at once, reshaped loops, leaks
+among racing threads and traces of real programs. It found four more bugs. In each the total is right,
+but bytes go to the wrong cause, with exit code 0 and no warning.
+
+### Bug 3: a leak is put down to timing if its thread runs later
+The old build frees its sessions before the summary, and the new one never does. Another thread logs
+after the sessions are opened in the old trace, and before in the new.
+
+    cat > leak.awk <<'END'
+    function logs() { for (k = 0; k < 1000; k++) print "alloc b ffff 8 log\nfree b ffff" }
+    BEGIN { if (leak) logs()
+      for (i = 1; i <= 1000; i++) printf "alloc a %x %d session\n", i, 100 + i
+      if (!leak) { logs(); for (i = 1; i <= 1000; i++) printf "free a %x\n", i }
+      print "alloc b ffff 5000000 summary" }
+    END
+    awk -v leak=0 -f leak.awk > old; awk -v leak=1 -f leak.awk > new; tmp/main old new
+
+**The right answer** is `+600,500  freed later  1,000  1,000 freed later  session`. README.md says "If
+both builds peak at their last block, what leaks before it is listed as freed later". They both do, and
+its one exception is for buffers.
+
+**The program** says that the leak didn't move the peak:
+
+       Bytes  Cause        At peak  In the whole run   Call path
+    +600,500  timing                                   session
+           0  freed later        0  1,000 freed later  session
+    +600,500  in all
+
+One session and one log are enough. In a real C program on four threads, one of 2,000 leaked blocks
+went to timing.
+
+### Bug 4: a new batch size, or two swapped statements, shows unchanged blocks as resized
+One thread reads the same 1,000 rows, and frees them after each batch. The batch grows from 10 to 100.
+
+    cat > batch.awk <<'END'
+    BEGIN { for (i = 0; i < 1000; i++) {
+      if (i % n == 0) print "alloc t 1 64 batch"
+      printf "alloc t %x %d row\n", i + 2, 100 + i * 7919 % 9000
+      if (i % n == n - 1) { for (k = i - n + 1; k <= i; k++) printf "free t %x\n", k + 2
+        print "free t 1" } } }
+    END
+    awk -v n=10 -f batch.awk > old; awk -v n=100 -f batch.awk > new; tmp/main old new
+
+**The right answer** has 900 rows freed later, and none larger or smaller. `grep row` gives the same
+lines for both traces, no two rows have the same size, and SPEC.md aligns by call path and order. If
+`batch` is called `batch2` in the new trace, the program does say `+431,595  freed later  90  900 freed
+later  row`.
+
+**The program** calls 900 rows resized, and leaves most of the growth to timing:
+
+       Bytes  Cause          At peak  In the whole run                                       Call path
+    +240,435  timing                                                                         row
+    +168,960  freed later         40  460 freed later                                        row
+      +3,300  larger              98  490 larger, 410 smaller, such as 1,860 -> 8,700 bytes  row
+         +64  freed later          1  10 freed later                                         batch
+         -64  less frequent        1  100 -> 10 blocks                                       batch
+    +412,695  in all
+
+It also happens with no block added or removed, unlike bug 1. Here a loop's two allocations change
+places and nothing is freed, so the right answer is `No change.`
+
+    cat > swap.awk <<'END'
+    BEGIN { for (i = 1; i <= 1000; i++) { a = sprintf("alloc t %x 16 id", 2 * i)
+      b = sprintf("alloc t %x %d name", 2 * i + 1, 100 + i * 7919 % 9000)
+      print (swap ? b "\n" a : a "\n" b) } }
+    END
+    awk -v swap=0 -f swap.awk > old; awk -v swap=1 -f swap.awk > new; tmp/main old new
+
+The program lists `0  smaller  1,000  120 larger, 880 smaller, such as 8,019 -> 6,938 bytes  name`.
+Of 2,121 generated programs with two statements swapped, 657 showed a resize.
+
+### Bug 5: if one block grows by a byte, sizes no longer decide for the rest of its call path
+The new build handles one more request first, and its last body is one byte larger.
+
+    cat > two.awk <<'END'
+    BEGIN { if (extra) print "alloc t ffff 50 body"
+      for (i = 1; i <= 1000; i++) {
+        printf "alloc t %x %d body\n", i, 100 + i * 7919 % 9000 + (i == 1000) * grow
+        if (i % 2) printf "free t %x\n", i } }
+    END
+    awk -f two.awk > old; awk -v extra=1 -v grow=1 -f two.awk > new; tmp/main old new
+
+**The right answer** is `+50 more frequent` and `+1 larger`, which is what each change gives alone.
+README.md says "Where threads race or a block is inserted, sizes that are the same in both traces
+decide", and 999 sizes are the same, all different from each other.
+
+**The program** calls every body resized, and all but one freed at another time:
+
+      Bytes  Cause          At peak  In the whole run                                       Call path
+    +21,015  larger             495  880 larger, 120 smaller, such as 5,857 -> 6,938 bytes  body
+    -20,964  freed earlier      999  500 freed later, 499 freed earlier                     body
+          0  more frequent        0  1,000 -> 1,001 blocks                                  body
+        +51  in all
+
+A race does it too, with no block inserted. Two runs of the real C program gave `No change.` With one
+of its 2,000 bodies a byte larger, it gave `+6,134 freed later` and `-6,133 smaller`.
+
+### Bug 6: a free and an alloc in place of a realloc is a change, if another call path has gone
+The new build replaces each request's realloc, and drops its scratch block.
+
+    cat > grow.awk <<'END'
+    BEGIN { for (i = 1; i <= 1000; i++) { size = 100 + i * 7919 % 9000
+      for (k = 0; k < scratch; k++) print "alloc t ffff 8 scratch\nfree t ffff"
+      printf "alloc t %x %d grow\n", i, size
+      if (anew) printf "free t %x\nalloc t %x %d grow\n", i, i, 2 * size
+      else printf "realloc t %x %x %d grow\n", i, i, 2 * size } }
+    END
+    awk -v scratch=1 -f grow.awk > old; awk -v anew=1 -f grow.awk > new; tmp/main old new
+
+**The right answer** is just the line for `scratch`. NOTES.md says that where one thread takes just the
+same steps, "a free and an alloc in place of one are no change". Its "If the number of buffers changed"
+is met by `grow`, which goes from 1,000 to 2,000. With `scratch=0` or `scratch=2`, `grow` isn't listed.
+
+**The program** lists it twice:
+
+      Bytes  Cause          At peak  In the whole run                                         Call path
+    +34,500  larger             500  503 larger, 496 smaller, such as 13,876 -> 16,038 bytes  grow
+    -34,500  less frequent    1,000  2,000 -> 2,000 blocks                                    grow
+          0  gone                 0  1,000 -> 0 blocks                                        scratch
+          0  in all
+
+### For the owner to decide
+I saw each of these. They follow from README.md or NOTES.md, but could hurt a user.
+- **One more request can be "larger".** The old build allocates and frees 100 bytes. The new one does
+  the same, and then 900 from that call path. That's `+800 larger, such as 100 -> 900 bytes`.
+- **A vector that copies itself to grow isn't "larger".** If it allocates before it frees, as in C++,
+  one more doubling from 200 bytes is `+400 more frequent` and `-200 freed earlier`.
+- **Frames without symbols run together.** `0x4010;0x4020` and `0x5010;0x5020` are both `?;?`, so their
+  blocks can be matched with each other, and nothing warns of it.
+- **Some addresses and hashes stay in a call path.** A frame like `7f3a12c4`, with no `0x`, or Rust's
+  `load::h0123456789abcdef`, is gone and new when it changes. README.md's limits name neither.
+- **Two threads that trade sizes are `No change.`** One's block goes from 100 to 900 bytes, and the
+  other's from 900 to 100, at the same call path.
+
+### What else I tried
+- 18,000 generated one-thread programs with nested loops, branches and reallocs, each with one edit.
+  No leak, resize, removed call or change of steps was listed under another cause or call path. Swaps
+  were (bug 4), and so were 121 of 4,727 that ran a loop or a branch more or less often. Those that I
+  looked at were the first gap above, or had a loop whose first allocation is optional, as in bug 2.
+- Rule 9 of NOTES.md, on 30,000 generated pairs with other threads' events between the steps. It held.
+- Python, traced through a preloaded malloc. Two runs gave `No change.`, and a leak ranked first.
+- Three pairs of 600,000 events, with sizes around 2^16, 10^8 and 2^32. The report was the same on two,
+  three and four cores, and with other addresses, tabs and CR LF, long comments or failed reallocs. Its
+  lines stayed the same with over 24 threads. `--frames` agreed with a model of my own.
+- Loops nested 21 deep, with 9 million events, took a second and gave the right line.
+- A bad or missing trace beside a pipe that's slow or never opened is reported at once. Control
+  characters in a call path don't reach the terminal.
