@@ -1,11 +1,7 @@
 # Notes
 
 ## Open questions
-- **Should the table still add up with `--only`?** The ticket lists only the chosen lines, but SPEC.md
-  and rule 4 have the listed lines add up to the difference between the peaks. They clash when the
-  lines that aren't chosen don't come to 0 bytes, and there the rule is kept: one more row, such as
-  `+500  3 not chosen`, adds those up above "in all". If no line is chosen and the peaks differ, a table
-  of just those two rows follows `No change matches.` To drop the row, rule 4 would have to change.
+None.
 
 ## Rules that must always hold
 1. Traces that differ only in addresses, in skipped frames and in renamed names show no change.
@@ -13,7 +9,8 @@
 3. A block is only matched to a block from the same call path. That's the whole path, after renames
    and skips.
 4. With any options, the listed gains and losses add up exactly to the difference between the two
-   peaks. Each line is added up from blocks, and none is worked out as what the others leave.
+   peaks, counting `--only`'s "not chosen" row. Each line is added up from blocks, and none is worked
+   out as what the others leave.
 5. The peak that's reported is the most memory that the trace ever held at once.
 6. A line that can't be understood stops the run. It never becomes a wrong account.
 7. Millions of events take seconds: the work never grows with the number of pairs of blocks.
