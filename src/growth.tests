@@ -2,7 +2,7 @@
 import random { Rng }
 import ./account { Entry, explain }
 import ./align { align }
-import ./helpers { parse_text }
+import ./helpers { parse_text, table_of }
 import ./jobs { pick }
 import ./plain/program as plain
 import ./report { report }
@@ -172,8 +172,6 @@ test "an allocation between the buffers changes no line" (seed: u32) {
   after = grown(any_buffers(edit rng, count), rng.chance(0.5))
   expect table_of(before, after) == table_of(with_headers(before), with_headers(after))
 }
-
-fn table_of(before: Str, after: Str) -> Text { report_on(before, after).lines()[3..].join("\n") }
 
 fn with_headers(text: Str) -> Text {
   "\n{text}".replace("\nalloc", "\nalloc t fff 0 header\nfree t fff\nalloc")

@@ -1,7 +1,9 @@
 // Short ways to write a trace in a test.
+import ./align { align }
 import ./batch { Batch }
 import ./parse { Parser }
 import ./recorder { Recorder }
+import ./report { report }
 import ./rewrites { Rewrites, no_rewrites }
 import ./trace { Trace }
 
@@ -10,6 +12,13 @@ pub fn parse_text(text: [u8], rewrites: Rewrites = no_rewrites) -> Trace {
   parser.add_lines(text, edit events)
   recorder.add(events, 0) catch line { fail line.problem }
   recorder.finish()
+}
+
+// Returns the report on two traces, without its heading or its note on timing.
+pub fn table_of(before: Str, after: Str) -> Text {
+  text = report(align(parse_text(before), parse_text(after)), 20)
+  parts = text.trim_end().split_text("\n\n").list()
+  parts[1]
 }
 
 // One step of a generated trace. There are few threads, paths and sizes, so that they often recur.
