@@ -1,6 +1,13 @@
 // A call path that didn't change isn't listed as resized, whatever happens around it.
-import random
-import ./helpers { table_of }
+import random { Rng }
+import ./account { explain }
+import ./align { align }
+import ./helpers { parse_text, table_of }
+import ./jobs { pick }
+import ./matching { Matching }
+import ./plain/program as plain
+import ./report { report }
+import ./trace { Trace }
 
 // All of these differ, for numbers below 9,000.
 fn size_of(number: Int) -> Int { 100 + number * 7919 % 9000 }
@@ -71,4 +78,110 @@ fn on_workers(seed: Int) -> Text {
 
 test "other workers taking the requests is no change" {
   expect table_of(on_workers(0), on_workers(each(1..10))) == "No change."
+}
+
+// The sizes of each buffer's steps. They may be all alike, or all different.
+fn any_buffers(edit rng: Rng) -> List<List<Int>> {
+  (least, spread) = (pick(edit rng, [0, 65_533, 1 << 40]), pick(edit rng, [1, 2, 5, 1000]))
+  most_steps = pick(edit rng, [1, 1, 3])
+  List.filled_by(1 + rng.below(30), _ => {
+    List.filled_by(1 + rng.below(most_steps), _ => least + rng.below(spread))
+  })
+}
+
+// A buffer, and which of its steps is taken.
+data Turn { buffer: Int, step: Int }
+
+// The buffers start in order, and several may be growing at once.
+fn any_turns(buffers: [List<Int>], edit rng: Rng) -> List<Turn> {
+  var turns = List<Turn>(), growing = List<Turn>()
+  for buffer in 0..buffers.size {
+    growing.push(Turn { buffer, step: 0 })
+    var at = growing.size - 1
+    loop {
+      turn = growing.remove(at)
+      turns.push(turn)
+      if turn.step + 1 < buffers[turn.buffer].size {
+        growing.push(Turn { ..turn, step: turn.step + 1 })
+      }
+
+      if growing.is_empty() or (buffer + 1 < buffers.size and rng.chance(0.3)) { break }
+      at = rng.below(growing.size)
+    }
+  }
+
+  turns
+}
+
+// Takes the turns from the call path `same`, among any other allocations and frees.
+fn among_others(buffers: [List<Int>], turns: [Turn], threads: Int, edit rng: Rng) -> Text {
+  var text = "", live = List<Text>()
+  (chance, other_threads) = (pick(edit rng, [0.1, 0.4, 0.7]), 1 + rng.below(3))
+  for number, turn in turns {
+    while rng.chance(chance) {
+      live.push("a{text.size}")
+      text.add(
+        "alloc t{rng.below(other_threads)} a{text.size} {8 << rng.below(3)} f{rng.below(3)}\n"
+      )
+    }
+
+    (thread, sizes) =
+      (if number < threads { number } else { rng.below(threads) }, buffers[turn.buffer])
+    event = if turn.step == 0 { "alloc t{thread}" } else { "realloc t{thread} {turn.buffer + 1}" }
+    text.add("{event} {turn.buffer + 1} {sizes[turn.step]} same\n")
+    if turn.step + 1 == sizes.size { live.push("{turn.buffer + 1}") }
+    while not live.is_empty() and rng.chance(chance) {
+      text.add("free t0 {live.remove(rng.below(live.size))}\n")
+    }
+  }
+
+  text
+}
+
+fn in_the_same_order(threads: (Int, Int), edit rng: Rng) -> (Text, Text) {
+  buffers = any_buffers(edit rng)
+  turns = any_turns(buffers, edit rng)
+  before = among_others(buffers, turns, threads.0, edit rng)
+  (before, among_others(buffers, turns, threads.1, edit rng))
+}
+
+fn in_any_order(edit rng: Rng) -> (Text, Text) {
+  var buffers = any_buffers(edit rng)
+  before = among_others(buffers, any_turns(buffers, edit rng), 1 + rng.below(3), edit rng)
+  rng.shuffle(edit buffers)
+  after = among_others(buffers, any_turns(buffers, edit rng), 2 + rng.below(3), edit rng)
+  if rng.chance(0.5) { (before, after) } else { (after, before) }
+}
+
+fn expect_only_lifetimes(before: Str, after: Str) {
+  matching = align(parse_text(before), parse_text(after))
+  for entry in explain(matching) {
+    expect matching.paths()[entry.path] != "same" or entry.cause is :lifetime | :timing
+  }
+
+  expect report(matching, 20) == plain.output(before, after, 20)
+}
+
+test "the same steps in the same order are never resized, or more or less frequent" (seed: u32) {
+  var rng = random.new(seed)
+  (before, after) = in_the_same_order((each(1, 3), each(1, 3)), edit rng)
+  expect_only_lifetimes(before, after)
+}
+
+test "nor are the same buffers in any order, if either trace has several threads" (seed: u32) {
+  var rng = random.new(seed)
+  (before, after) = in_any_order(edit rng)
+  expect_only_lifetimes(before, after)
+}
+
+fn blocks_of_same(trace: Trace) -> List<Int> {
+  List.filled_by(trace.block_count(), id => id).filter(id => trace.paths[trace.path(id)] == "same")
+}
+
+test "one thread's unchanged blocks are matched in order, even if they're all alike" (seed: u32) {
+  var rng = random.new(seed)
+  (before, after) = in_the_same_order((1, 1), edit rng)
+  matching = align(parse_text(before), parse_text(after))
+  expect blocks_of_same(matching.before).map(id => Int(matching.partners[id]))
+    == blocks_of_same(matching.after)
 }

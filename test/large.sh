@@ -123,6 +123,20 @@ diff - out <<END
 0 in all
 END
 
+# A million blocks of different sizes come in another order, on three threads. With so many, some
+# sizes are bound to share a 32-bit hash.
+shuffled() {
+  awk -v stride="$1" 'BEGIN {
+    for (block = 1; block < 1000003; block++) {
+      printf "alloc t%d %x %d row\n", block % 3, block, block * stride % 1000003
+    }
+  }'
+}
+
+shuffled 1 > old
+shuffled 7919 > new
+"$PROGRAM" old new | grep -qx 'No change.'
+
 # Writes a million blocks with no pattern, given a seed and the numbers of threads and call paths.
 noise() {
   awk -v seed="$1" -v threads="$2" -v paths="$3" 'BEGIN {
