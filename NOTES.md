@@ -24,6 +24,9 @@ None.
     buffers and in the report.
 14. Without `--last`, a line that `--only` chooses has the same bytes, cause, counts and example as it
     has without `--only`.
+15. A call path that allocates the same sizes in the same order in both traces, with the same reallocs,
+    is never listed as larger or smaller. If it has several threads in either trace, that holds in any
+    order of its buffers.
 
 ## Other rules
 - If both traces are regular files and both have a bad line, the old one's is reported. With a pipe,

@@ -158,6 +158,11 @@ pair, up to 16 deep. What's left is matched by call path and order. Where thread
 inserted, sizes that are the same in both traces decide. This is a heuristic: among blocks that look
 alike, it can pair the wrong ones, which moves bytes between lines but doesn't change the total.
 
+A call path that didn't change overrules the loops, so it's never larger or smaller, whatever happens
+around it. If one thread allocates the same sizes in the same order, with the same reallocs, its blocks
+are matched in order. If either trace has it on several threads, they may come in any order, and each
+is matched with one of its own size.
+
 A buffer is a block and the reallocs that follow from it at the same call path. It's matched as a
 whole, however many steps it took, and then its steps are matched with its counterpart's. Each step
 counts as a block, so the extra ones are more or less frequent. A realloc from another call path
@@ -241,6 +246,8 @@ Indexes and arithmetic are checked at run time where the compiler can't prove th
   of a buffer to the next.
 - What `--rename` and `--skip` make of a call path, and what `--frames` lists, are compared with the
   plain program's, as is the report with `--last` and `--only`.
+- A call path with the same sizes and reallocs is never larger or smaller, among any other events. On
+  several threads that holds in any order.
 - An allocation that failed changes nothing in the report but the count of failures.
 - If both builds peak at their last block, what leaks before it is listed as freed later, even if that
   block's call path was renamed. The exception is a buffer that also takes more steps, since its last

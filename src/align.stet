@@ -8,7 +8,8 @@
 // A buffer takes part in all that as one block, its first, however often it's reallocated.
 //
 // This module does the outermost rounds, rounds.stet does what's inside them, and leftovers.stet
-// the rest. Then steps.stet follows each pair of buffers through their reallocs.
+// the rest, once unchanged.stet has overruled the rounds for call paths that didn't change. Then
+// steps.stet follows each pair of buffers through their reallocs.
 import cores
 import parallel
 import ./landmarks { Landmarks }
@@ -21,6 +22,7 @@ import ./regrowth { follow_regrown_blocks }
 import ./rounds { RoundAligner }
 import ./steps { link_steps, split_unchanged_buffers }
 import ./trace { BlockId, PathId, Trace, no_block }
+import ./unchanged { link_in_order, unlink_misfits }
 
 // About how many blocks a core takes at a time.
 const usual_part_size = 1 << 15
@@ -39,6 +41,8 @@ pub fn align(take before: Trace, take after: Trace, part_size: Size = usual_part
   )
 
   matching = link_rounds(matching, old_lanes, new_lanes, landmarks, salt, part_size)
+  link_in_order(edit matching, landmarks)
+  unlink_misfits(edit matching, landmarks, part_size)
   matching = link_leftovers(matching, is_shared, landmarks, salt, part_size)
   link_steps(edit matching, landmarks, salt, part_size)
   follow_regrown_blocks(edit matching, part_size)

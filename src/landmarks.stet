@@ -5,7 +5,7 @@
 // path has both gained and lost sizes, its blocks were resized, and equal sizes may be chance.
 import splitmix
 import ./size_changes { SizeChange }
-import ./trace { BlockId, PathId, Trace }
+import ./trace { BlockId, ByteCount, PathId, Trace }
 
 pub type Landmarks {
   paths: List<PathFacts>,
@@ -15,8 +15,16 @@ pub type Landmarks {
   changed_others: Set<(PathId, Int)> = Set(),
 }
 
+// Whether a call path has the same sizes in both traces, and starts the same number of buffers.
+pub type Likeness =
+  | same                  // It does, in the same order, and on one thread in each.
+  | same_on_threads       // It does, in the same order, but either trace has it on several threads.
+  | reordered_on_threads  // Likewise, but in another order.
+  | changed
+
 data PathFacts {
   seed: u64,
+  likeness: Likeness,
   mask: u32 = 0,  // All ones if the path has landmarks.
   has_exceptions: Bool = false,
   has_steps: Bool = false,    // Whether any of its buffers has more than one.
@@ -32,6 +40,7 @@ pub fn Landmarks.new(before: Trace, after: Trace) -> Landmarks {
   var landmarks = Landmarks {
     paths: List.filled_by(before.paths.size, path => PathFacts {
       seed: splitmix.mix(u64(path) + 1),
+      likeness: if old_counts[path] == new_counts[path] { :same } else { :changed },
       has_steps: old_paths.has(path) or new_paths.has(path),
       is_in_order: old_counts[path] == new_counts[path],
     }),
@@ -39,7 +48,7 @@ pub fn Landmarks.new(before: Trace, after: Trace) -> Landmarks {
 
   landmarks.note_races(before)
   landmarks.note_races(after)
-  for changes in size_changes.by_path(before, after) { landmarks.note_changes(changes) }
+  for (path, change) in size_changes.by_path(before, after) { landmarks.note_change(path, change) }
 
   landmarks
 }
@@ -49,33 +58,49 @@ fn Landmarks.note_races(edit self, trace: Trace) {
   var is_seen = List.filled(@paths.size, false)
   for site in trace.sites {
     if replace(edit is_seen[site.path], true) {
-      @paths[site.path].mask = u32.max_value()
-      @paths[site.path].is_in_order = false
+      edit facts = @paths[site.path]
+      facts.mask = u32.max_value()
+      facts.is_in_order = false
+      if facts.likeness is :same { facts.likeness = :same_on_threads }
     }
   }
 }
 
-fn Landmarks.note_changes(edit self, change: SizeChange) {
-  edit facts = @paths[change.path]
-  if change.is_resized {
-    facts.mask = 0
-    return
+fn Landmarks.note_change(edit self, path: PathId, change: SizeChange) {
+  edit facts = @paths[path]
+  is_race = change is :reordered and facts.likeness is :same_on_threads
+  facts.likeness = if is_race { :reordered_on_threads } else { :changed }
+  match change {
+    :reordered => {}
+    :some_sizes(sizes) => @note_exceptions(path, sizes)
+    :resized => facts.mask = 0
   }
+}
+
+fn Landmarks.note_exceptions(edit self, path: PathId, sizes: [ByteCount]) {
+  edit facts = @paths[path]
 
   // The bits never take much more room than a list of the sizes would.
-  words = min(min((change.sizes.max() else 0) / 64 + 1, 16 * change.sizes.size), 1024)
+  words = min(min((sizes.max() else 0) / 64 + 1, 16 * sizes.size), 1024)
   facts.mask = u32.max_value()
   facts.has_exceptions = true
   facts.first_word = @changed_bits.size
   facts.word_count = u16(words)
   @changed_bits.grow_by(words, 0)
-  for size in change.sizes {
+  for size in sizes {
     if size / 64 < words {
       @changed_bits[facts.first_word + size / 64] |= u64(1) << (size % 64)
     } else {
-      @changed_others.add((change.path, size))
+      @changed_others.add((path, size))
     }
   }
+}
+
+pub inline fn Landmarks.likeness(self, path: PathId) -> Likeness { @paths[path].likeness }
+
+// Whether a buffer's counterpart has to have the same sizes, and may be anywhere in the order.
+pub inline fn Landmarks.is_matched_by_size(self, path: PathId) -> Bool {
+  @likeness(path) is :same_on_threads | :reordered_on_threads
 }
 
 // Returns a hash of a landmark's call path and size, or 0 for any other block. Two hashes that

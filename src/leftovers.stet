@@ -5,6 +5,7 @@ import ./landmarks { Landmarks }
 import ./matching { Link, Matching }
 import ./pairing { Key }
 import ./trace { BlockId, Trace }
+import ./unchanged { Shapes }
 
 // Blocks of different call paths never compete, so the paths are dealt into groups. Each group is
 // paired on its own, on any core, and in much less memory than all would take.
@@ -45,8 +46,9 @@ pub fn link_leftovers(
     :any_order,
     matching,
     group => {
-      (old_blocks, old_keys) = gather(before, old_parts, group, landmarks)
-      (new_blocks, new_keys) = gather(after, new_parts, group, landmarks)
+      var shapes = Shapes()
+      (old_blocks, old_keys) = gather(before, old_parts, group, landmarks, edit shapes)
+      (new_blocks, new_keys) = gather(after, new_parts, group, landmarks, edit shapes)
       pairing.links(old_blocks, old_keys, new_blocks, new_keys, salt)
     },
     (edit linked, take links) => linked.link_all(links),
@@ -73,6 +75,7 @@ simd fn gather(
   parts: [Groups],
   group: Int,
   landmarks: Landmarks,
+  edit shapes: Shapes,
 ) -> (List<BlockId>, List<Key>) {
   var blocks = List<BlockId>()
   for part in parts { blocks.extend(part.blocks[group]) }
@@ -82,7 +85,13 @@ simd fn gather(
     trace.site_ids.narrow.prefetch(ahead)
     trace.usage.sizes.narrow.prefetch(ahead)
     path = trace.path(blocks[index])
-    Key { path, signature: landmarks.of_buffer(trace, blocks[index], path) }
+    signature = if landmarks.is_matched_by_size(path) {
+      shapes.number(trace, blocks[index])
+    } else {
+      landmarks.of_buffer(trace, blocks[index], path)
+    }
+
+    Key { path, signature }
   })
 
   (blocks, keys)

@@ -5,11 +5,10 @@
 import parallel
 import ./trace { ByteCount, PathId, Trace }
 
-pub data SizeChange {
-  path: PathId,
-  is_resized: Bool,        // Some sizes are more common in the new trace, and others in the old.
-  sizes: List<ByteCount>,  // Those that changed, unless it's resized.
-}
+pub type SizeChange =
+  | reordered  // Each size is equally common in both traces.
+  | some_sizes(List<ByteCount>)  // All but these are.
+  | resized  // Some sizes are more common in the new trace, and others in the old.
 
 // A size that's too large for the table.
 const large = 0xffff
@@ -51,15 +50,15 @@ fn Grouped.large_sizes_of(self, path: Int) -> [LargeSize] {
   rest[..rest.partition_point(item => item.path == path)]
 }
 
-// Leaves out the paths that didn't change, and those that only one trace has.
-pub fn by_path(before: Trace, after: Trace) -> List<SizeChange> {
+// Leaves out the paths with the same sizes in the same order, and those that only one trace has.
+pub fn by_path(before: Trace, after: Trace) -> List<(PathId, SizeChange)> {
   (old_sizes, new_sizes) = parallel.both_complete(() => Grouped(before), () => Grouped(after))
   part_count = (before.block_count() / 100_000).clamp(1, 32)
   parts = parallel.filled_by(part_count, part => {
-    var changes = List<SizeChange>(), table = List<Int>()
+    var changes = List<(PathId, SizeChange)>(), table = List<Int>()
     for path in part..before.paths.size by part_count {
       if compare(old_sizes, new_sizes, PathId(path), edit table) is some(change) {
-        changes.push(change)
+        changes.push((PathId(path), change))
       }
     }
 
@@ -78,6 +77,9 @@ simd fn compare(
 ) -> SizeChange? {
   (old_sizes, new_sizes) = (before.sizes_of(path), after.sizes_of(path))
   if old_sizes.is_empty() or new_sizes.is_empty() { return none }
+  if old_sizes == new_sizes and before.large_sizes_of(path) == after.large_sizes_of(path) {
+    return none
+  }
 
   var largest: u16 = 0
   for size in old_sizes { largest = max(largest, size) }
@@ -102,9 +104,8 @@ simd fn compare(
     for size in new_sizes { found.note(size, replace(edit table[size], 0)) }
   }
 
-  if found.sizes.is_empty() { return none }
-  is_resized = found.has_gained and found.has_lost
-  SizeChange { path, is_resized, sizes: if is_resized { [] } else { take found.sizes } }
+  if found.sizes.is_empty() { return :reordered }
+  if found.has_gained and found.has_lost { :resized } else { :some_sizes(take found.sizes) }
 }
 
 type Found { sizes: List<ByteCount> = [], has_gained: Bool = false, has_lost: Bool = false }

@@ -104,6 +104,20 @@ pub fn Trace.buffer_counts(self) -> List<Int> {
   counts
 }
 
+// Lists each wanted call path's buffers, by their first steps.
+pub simd fn Trace.buffers_by_path(self, is_wanted: [Bool]) -> List<List<BlockId>> {
+  var lists = List.filled(@paths.size, List<BlockId>())
+  wanted_sites = @sites.filter(site => is_wanted[site.path])
+  from = wanted_sites.map(site => site.first).min() else return lists
+  to = wanted_sites.map(site => site.last).max() else return lists
+  for id in from..=to {
+    path = @path(id)
+    if is_wanted[path] and not @later_steps.has(id) { lists[path].push(id) }
+  }
+
+  lists
+}
+
 // Returns the PathIds where some buffer has more than one step.
 pub fn Trace.paths_with_steps(self) -> BitSet {
   BitSet.of(@sites.filter(site => site.later_steps > 0).map(site => Size(site.path)))

@@ -4,7 +4,6 @@ import ./account { explain }
 import ./align { align }
 import ./helpers { parse_text, table_of }
 import ./jobs { pick }
-import ./matching { Matching }
 import ./plain/program as plain
 import ./report { report }
 import ./trace { Trace }

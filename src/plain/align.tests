@@ -13,6 +13,7 @@ import ./matching { Matching, Side }
 import ./pairing { pair_up }
 import ./regrowth { follow_regrown_blocks }
 import ./trace { BlockId, Trace }
+import ./unchanged { rematch_unchanged }
 
 // Each level is another pass over the steps. Loops that nest deeper are matched by order alone.
 const max_loop_depth = 16
@@ -67,7 +68,7 @@ fn split_buffers(edit trace: Trace, paths: [Text]) {
 fn match_steps(edit matching: Matching, landmarks: Landmarks) {
   for first in matching.before.trace.buffers.keys() {
     counterpart = matching.before.partner(first) else continue
-    if step_sizes(matching.before.trace, first) != step_sizes(matching.after.trace, counterpart) {
+    if matching.before.trace.step_sizes(first) != matching.after.trace.step_sizes(counterpart) {
       matching.reshaped_paths.add(matching.before.trace.blocks[first].path)
     }
 
@@ -87,10 +88,6 @@ fn match_steps(edit matching: Matching, landmarks: Landmarks) {
     new_steps.sort()
     for at, step in old_steps.sorted() { matching.link(step, new_steps[at]) }
   }
-}
-
-fn step_sizes(trace: Trace, id: BlockId) -> List<Int> {
-  trace.steps(id).map(step => trace.blocks[step].size)
 }
 
 fn buffer_steps(trace: Trace, id: BlockId, landmarks: Landmarks) -> List<Step> {
@@ -120,6 +117,7 @@ type Aligner { matching: Matching, folder: Folder }
 fn Aligner.align_threads(edit self, before: [[Step]], after: [[Step]]) {
   @folder.find_loops(before, after)
   @pair_rounds(before, after, 1)
+  rematch_unchanged(edit @matching)
   @pair_leftovers(before, after)
 }
 

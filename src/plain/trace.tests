@@ -38,6 +38,8 @@ pub fn Trace.is_at_peak(self, id: Int) -> Bool { id < @peak <= @blocks[id].freed
 // Returns all the steps of the buffer that a block is in.
 pub fn Trace.steps(self, id: Int) -> [BlockId] { @buffers[@blocks[id].buffer] }
 
+pub fn Trace.step_sizes(self, id: Int) -> List<Int> { @steps(id).map(step => @blocks[step].size) }
+
 pub fn Trace.peak_bytes(self) -> Int {
   var total = 0
   for id, block in @blocks {

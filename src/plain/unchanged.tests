@@ -1,0 +1,60 @@
+// Matches the buffers of a call path that didn't change, where the loops got them wrong.
+import ./matching { Matching, Side }
+import ./trace { BlockId, Trace }
+
+// What one trace allocates from one call path.
+data Allocations { sizes: List<Int> = [], buffers: List<BlockId> = [], threads: Set<u32> = Set() }
+
+fn by_path(trace: Trace) -> List<Allocations> {
+  var all = List.filled(trace.paths.size, Allocations {})
+  for id, block in trace.blocks {
+    edit path = all[block.path]
+    path.sizes.push(block.size)
+    path.threads.add(block.thread)
+    if block.buffer == id { path.buffers.push(BlockId(id)) }
+  }
+
+  all
+}
+
+pub fn rematch_unchanged(edit matching: Matching) {
+  new_paths = by_path(matching.after.trace)
+  for path, was in by_path(matching.before.trace) {
+    now = new_paths[path]
+    if was.buffers.size != now.buffers.size { continue }
+
+    if was.threads.size > 1 or now.threads.size > 1 {
+      if was.sizes.sorted() == now.sizes.sorted() { rematch_by_size(edit matching, was, now) }
+    } else if was.sizes == now.sizes {
+      for at, first in was.buffers { matching.relink(first, now.buffers[at]) }
+    }
+  }
+}
+
+fn rematch_by_size(edit matching: Matching, was: Allocations, now: Allocations) {
+  misfits = was.buffers.filter(first => {
+    matching.before.partner(first) is some(partner)
+      and matching.before.trace.step_sizes(first) != matching.after.trace.step_sizes(partner)
+  })
+
+  is_all_in_doubt = was.sizes == now.sizes and not misfits.is_empty()
+  for first in if is_all_in_doubt { was.buffers } else { misfits } { matching.unlink(first) }
+
+  var spare = Map<List<Int>, Deque<BlockId>>()
+  for first in unmatched(matching.after, now) {
+    spare.get_or_insert(matching.after.trace.step_sizes(first), Deque()).push_back(first)
+  }
+
+  for first in unmatched(matching.before, was) {
+    edit alike = spare.get(matching.before.trace.step_sizes(first)) else continue
+    if alike.pop_front() is some(partner) { matching.link(first, partner) }
+  }
+
+  // Any that are left were reallocated in other ways.
+  rest = unmatched(matching.after, now)
+  for at, first in unmatched(matching.before, was) { matching.link(first, rest[at]) }
+}
+
+fn unmatched(side: Side, path: Allocations) -> List<BlockId> {
+  path.buffers.filter(first => not side.is_matched(first))
+}

@@ -1,0 +1,101 @@
+// Keeps the loops from giving a call path that didn't change the wrong partners.
+//
+// Rounds stop lining up when a loop changes shape, or when other threads run it. So this overrules
+// the pairs that can't be right. It runs while only the first step of each buffer is linked.
+import bitset { BitSet }
+import parallel
+import ./landmarks { Landmarks }
+import ./matching { Link, Matching }
+import ./trace { BlockId, PathId, Trace }
+
+// Matches in order each call path that's the same on one thread.
+pub fn link_in_order(edit matching: Matching, landmarks: Landmarks) {
+  is_same = List.filled_by(matching.paths().size, path => landmarks.likeness(PathId(path)) is :same)
+  (old_buffers, new_buffers) = parallel.both_complete(
+    () => matching.before.buffers_by_path(is_same),
+    () => matching.after.buffers_by_path(is_same),
+  )
+
+  var links = List<Link>()
+  for path, firsts in old_buffers {
+    for at, first in firsts {
+      if matching.partners[first] == new_buffers[path][at] { continue }
+
+      matching.unlink(first)
+      links.push(Link { before: first, after: new_buffers[path][at] })
+    }
+  }
+
+  matching.link_all(links)
+}
+
+// Where threads race, this unlinks the buffers that leftovers.stet has to match again by size.
+pub fn unlink_misfits(edit matching: Matching, landmarks: Landmarks, part_size: Size) {
+  var spoiled = BitSet()
+  for id in misfits(matching, landmarks, part_size) {
+    matching.unlink(id)
+
+    // Its pairs of equal size are in doubt too, and its own order is a better guide.
+    path = matching.before.path(id)
+    if landmarks.likeness(path) is :same_on_threads { spoiled.add(path) }
+  }
+
+  if spoiled.is_empty() { return }
+
+  for id in 0..matching.partners.size {
+    if spoiled.has(matching.before.path(id)) { matching.unlink(BlockId(id)) }
+  }
+}
+
+// Returns the old buffers of racing, unchanged call paths whose counterparts have other sizes.
+fn misfits(matching: Matching, landmarks: Landmarks, part_size: Size) -> List<BlockId> {
+  is_wanted = matching.before.sites.map(site => landmarks.is_matched_by_size(site.path))
+  count = matching.partners.size
+  parts = parallel.filled_by(count.ceil_div(part_size), part => {
+    var found = List<BlockId>()
+    for id in part * part_size..min((part + 1) * part_size, count) {
+      if not is_wanted[matching.before.site_ids.get(id)] { continue }
+
+      partner = matching.partner(id) else continue
+      if not have_same_sizes(matching.before, BlockId(id), matching.after, partner) {
+        found.push(BlockId(id))
+      }
+    }
+
+    found
+  })
+
+  parts.flatten()
+}
+
+inline fn have_same_sizes(before: Trace, first: BlockId, after: Trace, partner: BlockId) -> Bool {
+  var was = first, now = partner
+  while before.size(was) == after.size(now) {
+    (goes_on, other_goes_on) = (before.earlier_steps.has(was), after.earlier_steps.has(now))
+    if not (goes_on and other_goes_on) { return goes_on == other_goes_on }
+    (was, now) = (before.usage.freed[was], after.usage.freed[now])
+  }
+
+  false
+}
+
+// Gives two buffers the same number just if their steps have the same sizes, as a hash can't.
+pub type Shapes { numbers: Map<(u32?, Int), u32> = Map() }  // By the earlier steps' and a size.
+
+const small = 1 << 31  // A lone block that's smaller than this has its size for a number.
+
+pub fn Shapes.new() -> Shapes { Shapes {} }
+
+pub inline fn Shapes.number(edit self, trace: Trace, first: BlockId) -> u32 {
+  var number: u32? = none
+  trace.each_step(first, id => {
+    size = trace.size(id)
+    number = if number is none and size < small {
+      u32(size)
+    } else {
+      @numbers.get_or_insert((number, size), u32(small + @numbers.size))
+    }
+  })
+
+  number else panic("a buffer has a step")
+}
