@@ -33,6 +33,16 @@ test "a larger batch keeps its rows for longer, and resizes none" {
     """
 }
 
+test "a batch that's ten times as large is no matter of timing, however small it was" {
+  expect table_of(batches(1), batches(10)) == """
+      Bytes  Cause          At peak  In the whole run     Call path
+    +48,384  freed later          9  900 freed later      row
+     -1,108  timing                                       row
+          0  less frequent        0  1,000 -> 100 blocks  batch
+    +47,276  in all
+    """
+}
+
 // Writes 1,000 requests, each with a body. Every other body is freed at once.
 fn requests(lines_before: fn(Int) -> Text, thread: fn(Int) -> Int) -> Text {
   var text = ""
