@@ -89,6 +89,35 @@ test "other workers taking the requests is no change" {
   expect table_of(on_workers(0), on_workers(each(1..10))) == "No change."
 }
 
+// Each row lives until so many more have been read, whatever the batches are. A batch starts with a
+// block that has room for its rows. The job may be run several times, by an outer loop.
+fn rows_in_batches(lives: [Int], batch_size: Int, runs: Int) -> Text {
+  var text = "alloc t ffff 8 job\nfree t ffff\n"
+  for row in 0..lives.size {
+    if row % batch_size == 0 { text.add("alloc t ffff {batch_size} batch\nfree t ffff\n") }
+    text.add("alloc t {row + 1} {size_of(row % 7)} row\n")
+    for earlier in 0..=row {
+      if min(earlier + lives[earlier], lives.size - 1) == row { text.add("free t {earlier + 1}\n") }
+    }
+  }
+
+  text.repeat(runs)
+}
+
+test "just the rows that live longer are freed later, whatever the two batch sizes" (seed: u32) {
+  var rng = random.new(seed)
+  lives = List.filled_by(60, _ => rng.below(10))
+  longer = List.filled_by(60, row => lives[row] + rng.below(2) * Int(row < 40 and seed % 2 == 0))
+  runs = 1 + rng.below(2)
+  before = rows_in_batches(lives, 1 + rng.below(8), runs)
+  after = rows_in_batches(longer, 1 + rng.below(8), runs)
+  matching = align(parse_text(before), parse_text(after))
+  lines = explain(matching).filter(entry => matching.paths()[entry.path] == "row")
+  expect lines.sum(entry => Int(entry.gain.blocks)) == runs * (longer.sum() - lives.sum())
+  expect lines.all(entry => entry.loss.blocks == 0)
+  expect report(matching, 20) == plain.output(before, after, 20)
+}
+
 // The sizes of each buffer's steps. They may be all alike, or all different.
 fn any_buffers(edit rng: Rng) -> List<List<Int>> {
   (least, spread) = (pick(edit rng, [0, 65_533, 1 << 40]), pick(edit rng, [1, 2, 5, 1000]))
