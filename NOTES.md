@@ -55,6 +55,8 @@ None.
   its blocks that are freed later and earlier.
 - Lifetimes are measured in allocations of matched blocks. A block that's never freed is freed later
   than one that is.
+- If a loop on one thread takes more or fewer rounds over the same blocks, as with a new batch size, the
+  blocks that come with each round aren't counted in those lifetimes.
 - If only unmatched blocks come between a block's free in one build and the peak in the other, as when
   the call path at the peak was renamed, it may or may not have been freed by then. It's blamed only
   if the first build peaks among those blocks too, after the free, and the block would count as freed

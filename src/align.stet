@@ -12,6 +12,7 @@
 // steps.stet follows each pair of buffers through their reallocs.
 import cores
 import parallel
+import ./drift { drifting_paths }
 import ./landmarks { Landmarks }
 import ./lanes { Lane, Lanes }
 import ./leftovers { link_leftovers }
@@ -41,9 +42,10 @@ pub fn align(take before: Trace, take after: Trace, part_size: Size = usual_part
   )
 
   matching = link_rounds(matching, old_lanes, new_lanes, landmarks, salt, part_size)
-  link_in_order(edit matching, landmarks)
+  mended = link_in_order(edit matching, landmarks)
   unlink_misfits(edit matching, landmarks, part_size)
   matching = link_leftovers(matching, is_shared, landmarks, salt, part_size)
+  matching.untimed_paths = drifting_paths(matching, landmarks, mended)
   link_steps(edit matching, landmarks, salt, part_size)
   follow_regrown_blocks(edit matching, part_size)
   matching

@@ -27,11 +27,15 @@ data PathFacts {
   likeness: Likeness,
   mask: u32 = 0,  // All ones if the path has landmarks.
   has_exceptions: Bool = false,
-  has_steps: Bool = false,    // Whether any of its buffers has more than one.
-  is_in_order: Bool = false,  // Whether one thread starts the same number of buffers in each trace.
-  first_word: Size = 0,       // In changed_bits.
+  has_steps: Bool = false,  // Whether any of its buffers has more than one.
+  is_racing: Bool = false,  // Whether either trace has it on several threads.
+  has_same_count: Bool,     // Of buffers.
+  first_word: Size = 0,     // In changed_bits.
   word_count: u16 = 0,
 }
+
+// Whether no buffer can have raced or been inserted.
+inline fn PathFacts.is_in_order(self) -> Bool { @has_same_count and not @is_racing }
 
 // The traces have to share their paths.
 pub fn Landmarks.new(before: Trace, after: Trace) -> Landmarks {
@@ -42,7 +46,7 @@ pub fn Landmarks.new(before: Trace, after: Trace) -> Landmarks {
       seed: splitmix.mix(u64(path) + 1),
       likeness: if old_counts[path] == new_counts[path] { :same } else { :changed },
       has_steps: old_paths.has(path) or new_paths.has(path),
-      is_in_order: old_counts[path] == new_counts[path],
+      has_same_count: old_counts[path] == new_counts[path],
     }),
   }
 
@@ -60,7 +64,7 @@ fn Landmarks.note_races(edit self, trace: Trace) {
     if replace(edit is_seen[site.path], true) {
       edit facts = @paths[site.path]
       facts.mask = u32.max_value()
-      facts.is_in_order = false
+      facts.is_racing = true
       if facts.likeness is :same { facts.likeness = :same_on_threads }
     }
   }
@@ -98,6 +102,10 @@ fn Landmarks.note_exceptions(edit self, path: PathId, sizes: [ByteCount]) {
 
 pub inline fn Landmarks.likeness(self, path: PathId) -> Likeness { @paths[path].likeness }
 
+pub fn Landmarks.has_other_count_on_one_thread(self, path: PathId) -> Bool {
+  not (@paths[path].has_same_count or @paths[path].is_racing)
+}
+
 // Whether a buffer's counterpart has to have the same sizes, and may be anywhere in the order.
 pub inline fn Landmarks.is_matched_by_size(self, path: PathId) -> Bool {
   @likeness(path) is :same_on_threads | :reordered_on_threads
@@ -122,7 +130,7 @@ pub inline fn Landmarks.of_buffer(self, trace: Trace, first: BlockId, path: Path
 }
 
 fn Landmarks.of_steps(self, trace: Trace, first: BlockId, path: PathId) -> u32 {
-  if @paths[path].is_in_order { return 0 }
+  if @paths[path].is_in_order() { return 0 }
 
   var sum: u32 = 0
   trace.each_step(first, id => { sum +%= @signature(path, trace.size(id)) })

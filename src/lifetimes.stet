@@ -2,7 +2,7 @@
 //
 // A trace has no clock, and its own count of events would be thrown off by every block that the
 // other trace lacks. So time is counted in ticks, one for each allocation of a matched block, which
-// both traces have the same number of.
+// both traces have the same number of. The call paths that drift.stet finds are left out.
 //
 // A buffer's reallocs can fall at other times, though nothing is freed any later. So a longer life
 // is checked on a second timeline, where each buffer lives from its first step to its last free.
@@ -25,7 +25,7 @@ const max_grouped_threads = 24
 pub type Timeline {
   ticks: List<Group>,
   pub readonly peak_tick: Int,
-  is_peak_matched: Bool,  // Whether the block that reaches the peak has a partner.
+  is_peak_matched: Bool,  // Whether the block that reaches the peak has a tick.
   thread_count: u32,
   end: Point,
 
@@ -46,7 +46,8 @@ pub fn timelines(matching: Matching) -> (Timeline, Timeline) {
 }
 
 inline fn timeline(matching: Matching, trace: Trace, matched_in: pure fn(Size) -> u64) -> Timeline {
-  var times = Timeline(trace, matched_in)
+  untimed = trace.blocks_of(matching.untimed_paths)
+  var times = Timeline(trace, group => matched_in(group) & ~(untimed.key().get(group) else 0))
   if matching.has_steps() {
     matched = BitSet.of_words(times.ticks.map(group => group.bits))
     times.buffers = Box.of(BufferTimeline(trace, matching.reshaped_paths, matched))

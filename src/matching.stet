@@ -12,6 +12,9 @@ pub type Matching {
 
   // The call paths of the buffers whose steps differ from their counterparts', in number or size.
   pub reshaped_paths: BitSet = BitSet(),
+
+  // The call paths whose partners are at other points of the job, and so can't measure time.
+  pub untimed_paths: BitSet = BitSet(),
 }
   claim @partners.size == @before.usage.freed.size
   claim every id: Int {

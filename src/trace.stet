@@ -104,6 +104,17 @@ pub fn Trace.buffer_counts(self) -> List<Int> {
   counts
 }
 
+pub fn Trace.blocks_of(self, paths: BitSet) -> BitSet {
+  var blocks = BitSet()
+  if paths.is_empty() { return blocks }
+
+  for id in 0..@block_count() {
+    if paths.has(@path(id)) { blocks.add(id) }
+  }
+
+  blocks
+}
+
 // Lists each wanted call path's buffers, by their first steps.
 pub simd fn Trace.buffers_by_path(self, is_wanted: [Bool]) -> List<List<BlockId>> {
   var lists = List.filled(@paths.size, List<BlockId>())

@@ -8,25 +8,28 @@ import ./landmarks { Landmarks }
 import ./matching { Link, Matching }
 import ./trace { BlockId, PathId, Trace }
 
-// Matches in order each call path that's the same on one thread.
-pub fn link_in_order(edit matching: Matching, landmarks: Landmarks) {
+// Matches in order each call path that's the same on one thread. Returns those that had any wrong
+// partner.
+pub fn link_in_order(edit matching: Matching, landmarks: Landmarks) -> BitSet {
   is_same = List.filled_by(matching.paths().size, path => landmarks.likeness(PathId(path)) is :same)
   (old_buffers, new_buffers) = parallel.both_complete(
     () => matching.before.buffers_by_path(is_same),
     () => matching.after.buffers_by_path(is_same),
   )
 
-  var links = List<Link>()
+  var links = List<Link>(), mended = BitSet()
   for path, firsts in old_buffers {
     for at, first in firsts {
       if matching.partners[first] == new_buffers[path][at] { continue }
 
+      if matching.partner(first) is not none { mended.add(path) }
       matching.unlink(first)
       links.push(Link { before: first, after: new_buffers[path][at] })
     }
   }
 
   matching.link_all(links)
+  mended
 }
 
 // Where threads race, this unlinks the buffers that leftovers.stet has to match again by size.
@@ -40,11 +43,7 @@ pub fn unlink_misfits(edit matching: Matching, landmarks: Landmarks, part_size: 
     if landmarks.likeness(path) is :same_on_threads { spoiled.add(path) }
   }
 
-  if spoiled.is_empty() { return }
-
-  for id in 0..matching.partners.size {
-    if spoiled.has(matching.before.path(id)) { matching.unlink(BlockId(id)) }
-  }
+  for id in matching.before.blocks_of(spoiled).iter() { matching.unlink(BlockId(id)) }
 }
 
 // Returns the old buffers of racing, unchanged call paths whose counterparts have other sizes.

@@ -42,12 +42,12 @@ pub fn Entry.label(self) -> Str {
 
 // Returns the changes, with those that affect the peak most coming first.
 pub fn explain(matching: Matching) -> List<Entry> {
-  before = Timeline(matching.before)
-  after = Timeline(matching.after)
+  before = Timeline(matching.before, matching.untimed_paths)
+  after = Timeline(matching.after, matching.untimed_paths)
   old_side = matching.before.with_whole_buffers(matching.reshaped_paths)
   new_side = matching.after.with_whole_buffers(matching.reshaped_paths)
-  old_views = Views { blocks: before, buffers: Timeline(old_side) }
-  new_views = Views { blocks: after, buffers: Timeline(new_side) }
+  old_views = Views { blocks: before, buffers: Timeline(old_side, matching.untimed_paths) }
+  new_views = Views { blocks: after, buffers: Timeline(new_side, matching.untimed_paths) }
   gains = tally_paths(new_views, old_views)
   losses = tally_paths(old_views, new_views)
   var entries = List<Entry>()

@@ -13,7 +13,7 @@ import ./matching { Matching, Side }
 import ./pairing { pair_up }
 import ./regrowth { follow_regrown_blocks }
 import ./trace { BlockId, Trace }
-import ./unchanged { rematch_unchanged }
+import ./unchanged { drifting_paths, rematch_unchanged }
 
 // Each level is another pass over the steps. Loops that nest deeper are matched by order alone.
 const max_loop_depth = 16
@@ -117,8 +117,9 @@ type Aligner { matching: Matching, folder: Folder }
 fn Aligner.align_threads(edit self, before: [[Step]], after: [[Step]]) {
   @folder.find_loops(before, after)
   @pair_rounds(before, after, 1)
-  rematch_unchanged(edit @matching)
+  mended = rematch_unchanged(edit @matching)
   @pair_leftovers(before, after)
+  @matching.untimed_paths = drifting_paths(@matching, mended)
 }
 
 // Pairs the rounds of the loops that were just found.

@@ -4,7 +4,7 @@
 // other trace lacks. So time is counted in ticks, one for each allocation of a matched block, which
 // both traces have the same number of.
 import ./matching { Side }
-import ./trace { BlockId, never_freed }
+import ./trace { BlockId, PathId, never_freed }
 
 pub type Timeline {
   pub readonly side: read Side,
@@ -12,11 +12,11 @@ pub type Timeline {
   thread_ticks: List<List<BlockId>>,  // Each thread's matched blocks, in order.
 }
 
-pub fn Timeline.new(side: Side) -> Timeline {
+pub fn Timeline.new(side: Side, untimed: Set<PathId>) -> Timeline {
   var ticks: List<u32> = [0], tick: u32 = 0
   var thread_ticks = List.filled(side.trace.thread_count, List<BlockId>())
   for id, block in side.trace.blocks {
-    if side.is_matched(id) {
+    if side.is_matched(id) and not untimed.has(block.path) {
       tick += 1
       thread_ticks[block.thread].push(BlockId(id))
     }
@@ -36,7 +36,7 @@ pub fn Timeline.outlives_at_peak(self, id: BlockId, other: Timeline, partner: Bl
 
   // If the call path at the peak was renamed, no tick may come between the free and the peaks.
   is_tied = partner_freed == peak and other.ticks[other.side.trace.peak] == peak
-  if is_tied and not @side.is_matched(@side.trace.peak - 1) {
+  if is_tied and @ticks[@side.trace.peak - 1] == peak {
     return not other.side.trace.is_at_peak(partner) and @outlives(id, other, partner)
   }
 

@@ -17,6 +17,7 @@ pub type Matching {
   pub readonly before: Side,
   pub readonly after: Side,
   pub reshaped_paths: Set<PathId> = Set(),
+  pub untimed_paths: Set<PathId> = Set(),
 }
 
 // Starts with no block matched.

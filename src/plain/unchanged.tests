@@ -1,6 +1,6 @@
 // Matches the buffers of a call path that didn't change, where the loops got them wrong.
 import ./matching { Matching, Side }
-import ./trace { BlockId, Trace }
+import ./trace { BlockId, PathId, Trace }
 
 // What one trace allocates from one call path.
 data Allocations { sizes: List<Int> = [], buffers: List<BlockId> = [], threads: Set<u32> = Set() }
@@ -17,7 +17,9 @@ fn by_path(trace: Trace) -> List<Allocations> {
   all
 }
 
-pub fn rematch_unchanged(edit matching: Matching) {
+// Returns the call paths of one thread that had any wrong partner.
+pub fn rematch_unchanged(edit matching: Matching) -> Set<PathId> {
+  var mended = Set<PathId>()
   new_paths = by_path(matching.after.trace)
   for path, was in by_path(matching.before.trace) {
     now = new_paths[path]
@@ -26,9 +28,59 @@ pub fn rematch_unchanged(edit matching: Matching) {
     if was.threads.size > 1 or now.threads.size > 1 {
       if was.sizes.sorted() == now.sizes.sorted() { rematch_by_size(edit matching, was, now) }
     } else if was.sizes == now.sizes {
+      for at, first in was.buffers {
+        if matching.before.partner(first) is some(partner) and partner != now.buffers[at] {
+          mended.add(PathId(path))
+        }
+      }
+
       for at, first in was.buffers { matching.relink(first, now.buffers[at]) }
     }
   }
+
+  mended
+}
+
+// Returns the call paths of one thread that are more or less frequent, and are matched out of step
+// with the mended ones, if those are frequent enough to measure time without them.
+pub fn drifting_paths(matching: Matching, mended: Set<PathId>) -> Set<PathId> {
+  var drifting = Set<PathId>()
+  old_places = places(matching.before.trace, mended)
+  new_places = places(matching.after.trace, mended)
+  new_paths = by_path(matching.after.trace)
+  for path, was in by_path(matching.before.trace) {
+    now = new_paths[path]
+    if was.threads.size != 1 or now.threads.size != 1 or was.buffers.size == now.buffers.size {
+      continue
+    }
+
+    fewer = if was.buffers.size < now.buffers.size {
+      was.buffers.map(first => old_places[first])
+    } else {
+      now.buffers.map(first => new_places[first])
+    }
+
+    if fewer.is_empty() or fewer[fewer.size - 1] - fewer[0] < fewer.size - 1 { continue }
+
+    for first in was.buffers {
+      partner = matching.before.partner(first) else continue
+      if old_places[first] != new_places[partner] { drifting.add(PathId(path)) }
+    }
+  }
+
+  drifting
+}
+
+// For each block, how many from the mended call paths its thread has allocated so far.
+fn places(trace: Trace, mended: Set<PathId>) -> List<Int> {
+  var counts = Map<u32, Int>(), result = List<Int>()
+  for block in trace.blocks {
+    edit count = counts.get_or_insert(block.thread, 0)
+    if mended.has(block.path) { count += 1 }
+    result.push(count)
+  }
+
+  result
 }
 
 fn rematch_by_size(edit matching: Matching, was: Allocations, now: Allocations) {

@@ -1,0 +1,61 @@
+// Finds the matched blocks that would throw off the measuring of lifetimes.
+//
+// When a loop takes fewer rounds over the same rows, the blocks that start its rounds are still
+// matched in order, so each is further from its partner than the last. Counting time in those would
+// make the rows seem to be freed earlier and earlier. The rows are a truer clock.
+import bitset { BitSet }
+import parallel
+import ./landmarks { Landmarks }
+import ./matching { Matching }
+import ./trace { BlockId, PathId, Trace }
+
+// Returns the call paths that are out of step with the `clock`'s, which are unchanged ones that the
+// rounds got wrong. Only the first step of each buffer may have been linked.
+pub fn drifting_paths(matching: Matching, landmarks: Landmarks, clock: BitSet) -> BitSet {
+  var drifting = BitSet()
+  if clock.is_empty() { return drifting }
+
+  is_wanted = List.filled_by(matching.paths().size, path => {
+    landmarks.has_other_count_on_one_thread(PathId(path))
+  })
+
+  (was, now) = parallel.both_complete(
+    () => Progress(matching.before, is_wanted, clock),
+    () => Progress(matching.after, is_wanted, clock),
+  )
+
+  for path, firsts in was.buffers {
+    is_out_of_step = firsts.any(first => {
+      matching.partner(first) is some(partner) and was.places[first] != now.places[partner]
+    })
+
+    if not is_out_of_step { continue }
+
+    with_fewer = if firsts.size < now.buffers[path].size { was } else { now }
+    if with_fewer.keeps_up_with(path) { drifting.add(path) }
+  }
+
+  drifting
+}
+
+type Progress {
+  buffers: List<List<BlockId>>,  // For each wanted call path.
+  places: List<u32>,  // For each block, how many of the clock's its thread has allocated so far.
+}
+
+fn Progress.new(trace: Trace, is_wanted: [Bool], clock: BitSet) -> Progress {
+  var counts = List.filled(trace.thread_count, u32(0)), places = List<u32>()
+  for id in 0..trace.block_count() {
+    edit count = counts[trace.thread(id)]
+    count += u32(clock.has(trace.path(id)))
+    places.push(count)
+  }
+
+  Progress { buffers: trace.buffers_by_path(is_wanted), places }
+}
+
+// Whether the clock ticks as often as a call path allocates. A slower one can't stand in for it.
+fn Progress.keeps_up_with(self, path: Int) -> Bool {
+  firsts = @buffers[path]
+  @places[firsts[firsts.size - 1]] - @places[firsts[0]] >= firsts.size - 1
+}
