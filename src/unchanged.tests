@@ -75,6 +75,17 @@ test "requests that log twice change only the log" {
     """
 }
 
+test "one more request and one more byte leave the other bodies alone" {
+  before = requests(_ => "", _ => 0)
+  after = "alloc t0 ffff 50 body\n" + before.replace(" 8100 ", " 8101 ")
+  expect table_of(before, after) == """
+    Bytes  Cause          At peak  In the whole run                        Call path
+      +50  more frequent        1  1,000 -> 1,001 blocks                   body
+       +1  larger               1  1 larger, such as 8,100 -> 8,101 bytes  body
+      +51  in all
+    """
+}
+
 // Every third request starts with a miss. The seed only chooses which worker takes each.
 fn on_workers(seed: Int) -> Text {
   var rng = random.new(u32(seed))
