@@ -1,0 +1,125 @@
+// When equal sizes decide which blocks are matched.
+import random { Rng }
+import ./account { explain }
+import ./align { align }
+import ./helpers { parse_text }
+import ./jobs { pick }
+import ./matching { Matching }
+import ./plain/program as plain
+import ./report { report }
+
+// A request's body, which is freed at once or never.
+data Body { size: Int, is_freed: Bool }
+
+// Some requests start with a miss, if `has_misses`.
+fn served(bodies: [Body], threads: Int, has_misses: Bool, edit rng: Rng) -> Text {
+  var text = ""
+  for number, body in bodies {
+    thread = if number < threads { number } else { rng.below(threads) }
+    if has_misses and body.is_freed { text.add("alloc t{thread} a{number} 8 miss\n") }
+    text.add("alloc t{thread} {number + 1} {body.size} body\n")
+    if body.is_freed { text.add("free t{thread} {number + 1}\n") }
+  }
+
+  text + "alloc t0 ffff 100000000 summary\n"
+}
+
+// Swaps some neighbors, as racing threads do.
+fn raced(take bodies: List<Body>, edit rng: Rng) -> List<Body> {
+  for at in 1..bodies.size by 2 {
+    if rng.chance(0.3) { bodies.swap(at - 1, at) }
+  }
+
+  bodies
+}
+
+fn checked_matching(before: Str, after: Str) -> Matching {
+  matching = align(parse_text(before), parse_text(after))
+  expect report(matching, 20) == plain.output(before, after, 20)
+  matching
+}
+
+fn lines(matching: Matching) -> List<Text> {
+  explain(matching)
+    .map(entry => "{entry.label()} {entry.bytes} {entry.gain.blocks} {entry.loss.blocks}")
+    .sorted()
+}
+
+test "if a few bodies grow and one is added, just those are listed" (seed: u32) {
+  var rng = random.new(seed)
+  least = pick(edit rng, [1000, 60_000])
+  var bodies = List.filled_by(100, at => Body { size: least + 100 * at, is_freed: rng.chance(0.5) })
+  rng.shuffle(edit bodies)
+
+  // Growth at either end of the range could be that of every block, so README.md leaves it out.
+  inner = List.filled_by(100, at => at).filter(at => 500 <= bodies[at].size - least <= 9000)
+  grown = rng.sample(inner.filter(at => at % 4 == 0), 1 + rng.below(3))
+  threads = pick(edit rng, [1, 3])
+  growth = 1 + rng.below(40)
+  var changed = copy bodies
+  for at in grown {
+    bodies[at].is_freed = false
+    changed[at] = Body { size: bodies[at].size + growth, is_freed: false }
+  }
+
+  // Where threads race, a new request that's next to a grown one can pass for it.
+  places = List
+    .filled_by(101, at => at)
+    .filter(at => { threads == 1 or grown.all(other => (at - other).abs() > 2) })
+
+  if threads > 1 { changed = raced(changed, edit rng) }
+  changed.insert(pick(edit rng, places), Body { size: 50, is_freed: false })
+  has_misses = rng.chance(0.5)
+  before = served(bodies, threads, has_misses, edit rng)
+  after = served(changed, threads, has_misses, edit rng)
+  (bytes, count) = (growth * grown.size, grown.size)
+  expect lines(checked_matching(before, after))
+    == ["larger {bytes} {count} 0", "more frequent 50 1 0"]
+  expect lines(checked_matching(after, before))
+    == ["less frequent -50 0 1", "smaller {-bytes} 0 {count}"]
+}
+
+// Many of these coincide with each other once they've grown by 16 bytes.
+fn crowded_sizes(edit rng: Rng) -> List<Int> {
+  (step, kinds) = (pick(edit rng, [1, 8, 16]), pick(edit rng, [5, 50, 400]))
+  var sizes = List.filled_by(400, at => 32 + step * (at % kinds))
+  match rng.below(3) {
+    0 => rng.shuffle(edit sizes)
+    1 => sizes.reverse()
+    else => {}
+  }
+
+  sizes
+}
+
+test "if every body grows, they're matched as if no sizes coincided" (seed: u32) {
+  var rng = random.new(seed)
+  bodies = crowded_sizes(edit rng).map(size => Body { size, is_freed: rng.chance(0.5) })
+  threads = pick(edit rng, [1, 3])
+  var later = if threads > 1 { raced(bodies, edit rng) } else { copy bodies }, earlier = copy bodies
+  edit longer = if rng.chance(0.5) { later } else { earlier }
+  for _ in 0..rng.below(3) {
+    size = pick(edit rng, [0, 16, 32, 48, 100, 432, 448, 9000])
+    longer.insert(rng.below(longer.size + 1), Body { size, is_freed: false })
+  }
+
+  // If the extra requests make up for every size that was lost, no trace could show the growth.
+  sizes = [earlier.map(body => body.size), later.map(body => body.size + 16)]
+  if is_within(sizes[0], sizes[1]) or is_within(sizes[1], sizes[0]) { return }
+
+  before = served(earlier, threads, false, edit rng)
+  partners = [16, 100_000].map(growth => {
+    var same_threads = copy rng
+    grown = later.map(body => Body { ..body, size: body.size + growth })
+    checked_matching(before, served(grown, threads, false, edit same_threads)).partners
+  })
+
+  expect partners[0] == partners[1]
+}
+
+fn is_within(some_sizes: [Int], all: [Int]) -> Bool {
+  var spare = Map<Int, Int>()
+  for size in all { spare.increment(size) }
+  for size in some_sizes { spare.get_or_insert(size, 0) -= 1 }
+  spare.all((_, count) => count >= 0)
+}
