@@ -81,4 +81,8 @@ None.
   and an alloc in place of one are no change.
 - Away from the peak, a block only counts as freed later if it also lives through more of its own
   thread's allocations, so that a different interleaving of threads isn't reported as a change.
+- If one thread allocates as many buffers from a call path in both traces, none can have raced or been
+  inserted, so equal sizes don't decide which are matched.
+- Where a resized block and an inserted one are next to each other, the one that's nearer to the old
+  size is taken for the resized one.
 - Of a call path's blocks or a loop's rounds that look alike, the last ones are the extra ones.

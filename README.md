@@ -158,6 +158,13 @@ pair, up to 16 deep. What's left is matched by call path and order. Where thread
 inserted, sizes that are the same in both traces decide. This is a heuristic: among blocks that look
 alike, it can pair the wrong ones, which moves bytes between lines but doesn't change the total.
 
+Sizes can be equal by chance, as when every block grows by 16 bytes. So if a call path has both lost
+some sizes and gained others, **equal sizes only decide if nine in ten of its blocks have a size that's
+equally common in both traces, and its range of sizes hasn't shifted.** The range has shifted if it lost
+its smallest size and gained its largest, or the other way round, not counting as many blocks at the
+ends as were added or removed. Where sizes do decide, a block that was resized is matched with the one
+that's nearest to its place among the rest.
+
 A call path that didn't change overrules the loops, so it's never larger or smaller, whatever happens
 around it. If one thread allocates the same sizes in the same order, with the same reallocs, its blocks
 are matched in order. If either trace has it on several threads, they may come in any order, and each
@@ -169,6 +176,11 @@ counts as a block, so the extra ones are more or less frequent. A realloc from a
 starts a new buffer.
 
 ## Limits
+- Equal sizes can't always be told from chance. If a block is inserted and over a tenth of its call
+  path's blocks have sizes that changed, or those at both ends of its range do, they're matched by
+  order, so unchanged ones can be listed as resized. And if many blocks grow into each other's sizes,
+  but the range doesn't show it, as when an extra block takes the smallest size, they pass as unchanged.
+- A call path that changed at all can still get the wrong partners if its loop changed shape too.
 - The same build on more workers may show some "freed later". At the peak, a block whose thread shares
   the time with more threads looks like one that's kept while another thread works.
 - Decimal offsets, as in `load + 31`, stay in a call path, so they show a change when the code moves.
@@ -248,6 +260,8 @@ Indexes and arithmetic are checked at run time where the compiler can't prove th
   plain program's, as is the report with `--last` and `--only`.
 - A call path with the same sizes and reallocs is never larger or smaller, among any other events. On
   several threads that holds in any order.
+- If a few of a call path's blocks grow and one is added, no other is listed. If they all grow by 16
+  bytes, they're matched as if no sizes coincided. Both are within the limits above.
 - An allocation that failed changes nothing in the report but the count of failures.
 - If both builds peak at their last block, what leaks before it is listed as freed later, even if that
   block's call path was renamed. The exception is a buffer that also takes more steps, since its last

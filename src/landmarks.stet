@@ -2,7 +2,8 @@
 //
 // Order alone pairs the wrong blocks when threads race, or when one is inserted among others. So
 // there, a size that a call path asks for equally often in both traces is a landmark. But if a call
-// path has both gained and lost sizes, its blocks were resized, and equal sizes may be chance.
+// path has both gained and lost sizes, some blocks were resized, and equal sizes may be chance. It
+// then only has landmarks if resizing.stet finds that those blocks are few.
 import splitmix
 import ./size_changes { SizeChange }
 import ./trace { BlockId, ByteCount, PathId, Trace }
@@ -17,9 +18,10 @@ pub type Landmarks {
 
 // Whether a call path has the same sizes in both traces, and starts the same number of buffers.
 pub type Likeness =
-  | same                  // It does, in the same order, and on one thread in each.
-  | same_on_threads       // It does, in the same order, but either trace has it on several threads.
+  | same  // It does, in the same order, and on one thread in each.
+  | same_on_threads  // It does, in the same order, but either trace has it on several threads.
   | reordered_on_threads  // Likewise, but in another order.
+  | nearly_same  // It doesn't, but just a few of its blocks were resized, and it has landmarks.
   | changed
 
 data PathFacts {
@@ -77,7 +79,11 @@ fn Landmarks.note_change(edit self, path: PathId, change: SizeChange) {
   match change {
     :reordered => {}
     :some_sizes(sizes) => @note_exceptions(path, sizes)
-    :resized => facts.mask = 0
+    :few_resized(sizes) if not facts.is_in_order() => {
+      facts.likeness = :nearly_same
+      @note_exceptions(path, sizes)
+    }
+    :few_resized(_) | :resized => facts.mask = 0
   }
 }
 

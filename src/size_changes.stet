@@ -3,12 +3,14 @@
 // Each trace's sizes are first put in order of call path. One path's can then be counted in a small
 // table that's indexed by size, with no hashing.
 import parallel
+import ./resizing { resized_sizes }
 import ./trace { ByteCount, PathId, Trace }
 
 pub type SizeChange =
-  | reordered  // Each size is equally common in both traces.
-  | some_sizes(List<ByteCount>)  // All but these are.
-  | resized  // Some sizes are more common in the new trace, and others in the old.
+  | reordered                     // Each size is equally common in both traces.
+  | some_sizes(List<ByteCount>)   // All but these are, and one trace has more of each.
+  | few_resized(List<ByteCount>)  // Just a few blocks were resized, from and to these.
+  | resized                       // So many were that equal sizes may be chance.
 
 // A size that's too large for the table.
 const large = 0xffff
@@ -48,6 +50,18 @@ fn Grouped.sizes_of(self, path: Int) -> [u16] {
 fn Grouped.large_sizes_of(self, path: Int) -> [LargeSize] {
   rest = @large_sizes[@large_sizes.partition_point(item => item.path < path)..]
   rest[..rest.partition_point(item => item.path == path)]
+}
+
+// Returns a call path's sizes in order, with the large ones in their places.
+fn Grouped.all_sizes_of(self, path: Int) -> List<ByteCount> {
+  large_sizes = @large_sizes_of(path)
+  var sizes = List<ByteCount>(), large_count = 0
+  for size in @sizes_of(path) {
+    sizes.push(if size == large { large_sizes[large_count].size } else { Int(size) })
+    large_count += Int(size == large)
+  }
+
+  sizes
 }
 
 // Leaves out the paths with the same sizes in the same order, and those that only one trace has.
@@ -104,15 +118,24 @@ simd fn compare(
     for size in new_sizes { found.note(size, replace(edit table[size], 0)) }
   }
 
-  if found.sizes.is_empty() { return :reordered }
-  if found.has_gained and found.has_lost { :resized } else { :some_sizes(take found.sizes) }
+  if found.gained.is_empty() and found.lost.is_empty() { return :reordered }
+  if found.gained.is_empty() or found.lost.is_empty() {
+    return :some_sizes(found.gained + found.lost)
+  }
+
+  // This is often enough to tell, without another look at the blocks.
+  if not resizing.are_few(found.blocks, old_sizes.size + new_sizes.size) { return :resized }
+
+  sizes =
+    resized_sizes(before.all_sizes_of(path), after.all_sizes_of(path), found.lost, found.gained)
+  if sizes is some(few) { :few_resized(few) } else { :resized }
 }
 
-type Found { sizes: List<ByteCount> = [], has_gained: Bool = false, has_lost: Bool = false }
+// The sizes that are more common in the new trace or in the old, and by how many blocks in all.
+type Found { gained: List<ByteCount> = [], lost: List<ByteCount> = [], blocks: Int = 0 }
 
 inline fn Found.note(edit self, size: ByteCount, added: Int) {
   if added == 0 { return }
-  @sizes.push(size)
-  @has_gained |= added > 0
-  @has_lost |= added < 0
+  if added > 0 { @gained.push(size) } else { @lost.push(size) }
+  @blocks += added.abs()
 }

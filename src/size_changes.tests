@@ -1,6 +1,6 @@
 // When equal sizes decide which blocks are matched.
 import random { Rng }
-import ./account { explain }
+import ./account { Cause, explain }
 import ./align { align }
 import ./helpers { parse_text }
 import ./jobs { pick }
@@ -39,12 +39,6 @@ fn checked_matching(before: Str, after: Str) -> Matching {
   matching
 }
 
-fn lines(matching: Matching) -> List<Text> {
-  explain(matching)
-    .map(entry => "{entry.label()} {entry.bytes} {entry.gain.blocks} {entry.loss.blocks}")
-    .sorted()
-}
-
 test "if a few bodies grow and one is added, just those are listed" (seed: u32) {
   var rng = random.new(seed)
   least = pick(edit rng, [1000, 60_000])
@@ -72,11 +66,20 @@ test "if a few bodies grow and one is added, just those are listed" (seed: u32) 
   has_misses = rng.chance(0.5)
   before = served(bodies, threads, has_misses, edit rng)
   after = served(changed, threads, has_misses, edit rng)
-  (bytes, count) = (growth * grown.size, grown.size)
-  expect lines(checked_matching(before, after))
-    == ["larger {bytes} {count} 0", "more frequent 50 1 0"]
-  expect lines(checked_matching(after, before))
-    == ["less frequent -50 0 1", "smaller {-bytes} 0 {count}"]
+  for (sign, matching) in [
+    (1, checked_matching(before, after)),
+    (-1, checked_matching(after, before)),
+  ] {
+    entries = explain(matching).sorted_by(entry => entry.cause.name)
+    expect entries.map(
+      entry => (entry.cause, sign * entry.bytes, Int(entry.gain.blocks + entry.loss.blocks))
+    ) == [(Cause.frequency, 50, 1), (Cause.size, growth * grown.size, grown.size)]
+
+    // If the rounds don't line up, the grown bodies may be matched with each other.
+    if threads == 1 or not has_misses {
+      expect entries.all(entry => Int(entry.gain.blocks) * entry.loss.blocks == 0)
+    }
+  }
 }
 
 // Many of these coincide with each other once they've grown by 16 bytes.

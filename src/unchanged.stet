@@ -32,23 +32,34 @@ pub fn link_in_order(edit matching: Matching, landmarks: Landmarks) -> BitSet {
   mended
 }
 
-// Where threads race, this unlinks the buffers that leftovers.stet has to match again by size.
+// Where order is in doubt, this unlinks the buffers that leftovers.stet has to match again by size.
 pub fn unlink_misfits(edit matching: Matching, landmarks: Landmarks, part_size: Size) {
-  var spoiled = BitSet()
-  for id in misfits(matching, landmarks, part_size) {
-    matching.unlink(id)
-
-    // Its pairs of equal size are in doubt too, and its own order is a better guide.
-    path = matching.before.path(id)
-    if landmarks.likeness(path) is :same_on_threads { spoiled.add(path) }
+  unequal = unequal_pairs(matching, landmarks, part_size)
+  var spoiled = BitSet()  // The call paths where the rounds can't be trusted.
+  for id in unequal {
+    if not may_be_resized(matching, id, landmarks) { spoiled.add(matching.before.path(id)) }
   }
 
-  for id in matching.before.blocks_of(spoiled).iter() { matching.unlink(BlockId(id)) }
+  for id in unequal {
+    if spoiled.has(matching.before.path(id)) { matching.unlink(id) }
+  }
+
+  // Their pairs of equal size are in doubt too, and an order that both traces share is more use.
+  in_order = spoiled.list().filter(path => landmarks.likeness(PathId(path)) is :same_on_threads)
+  for id in matching.before.blocks_of(BitSet.of(in_order)).iter() { matching.unlink(BlockId(id)) }
 }
 
-// Returns the old buffers of racing, unchanged call paths whose counterparts have other sizes.
-fn misfits(matching: Matching, landmarks: Landmarks, part_size: Size) -> List<BlockId> {
-  is_wanted = matching.before.sites.map(site => landmarks.is_matched_by_size(site.path))
+fn may_be_resized(matching: Matching, first: BlockId, landmarks: Landmarks) -> Bool {
+  path = matching.before.path(first)
+  landmarks.likeness(path) is :nearly_same
+    and landmarks.of_buffer(matching.before, first, path)
+      == landmarks.of_buffer(matching.after, matching.partners[first], path)
+}
+
+// Returns the old buffers whose counterparts have other sizes, though sizes should decide.
+fn unequal_pairs(matching: Matching, landmarks: Landmarks, part_size: Size) -> List<BlockId> {
+  is_wanted =
+    matching.before.sites.map(site => landmarks.likeness(site.path) is not :same | :changed)
   count = matching.partners.size
   parts = parallel.filled_by(count.ceil_div(part_size), part => {
     var found = List<BlockId>()

@@ -13,7 +13,7 @@ import ./matching { Matching, Side }
 import ./pairing { pair_up }
 import ./regrowth { follow_regrown_blocks }
 import ./trace { BlockId, Trace }
-import ./unchanged { drifting_paths, rematch_unchanged }
+import ./unchanged { drifting_paths, rematch_unchanged, unlink_misfits }
 
 // Each level is another pass over the steps. Loops that nest deeper are matched by order alone.
 const max_loop_depth = 16
@@ -33,7 +33,11 @@ pub fn align(take before: Trace, take after: Trace) -> Matching {
   old_steps = steps_by_thread(matching.before.trace, matching.after.trace, landmarks)
   new_steps = steps_by_thread(matching.after.trace, matching.before.trace, landmarks)
   var aligner = Aligner { folder: Folder(matching.paths().size), matching }
-  aligner.align_threads(old_steps.map(steps => steps[..]), new_steps.map(steps => steps[..]))
+  aligner.align_threads(
+    old_steps.map(steps => steps[..]),
+    new_steps.map(steps => steps[..]),
+    landmarks,
+  )
   match_steps(edit aligner.matching, landmarks)
   follow_regrown_blocks(edit aligner.matching)
   aligner.matching
@@ -114,10 +118,11 @@ fn steps_by_thread(trace: Trace, other: Trace, landmarks: Landmarks) -> List<Lis
 
 type Aligner { matching: Matching, folder: Folder }
 
-fn Aligner.align_threads(edit self, before: [[Step]], after: [[Step]]) {
+fn Aligner.align_threads(edit self, before: [[Step]], after: [[Step]], landmarks: Landmarks) {
   @folder.find_loops(before, after)
   @pair_rounds(before, after, 1)
   mended = rematch_unchanged(edit @matching)
+  unlink_misfits(edit @matching, landmarks)
   @pair_leftovers(before, after)
   @matching.untimed_paths = drifting_paths(@matching, mended)
 }

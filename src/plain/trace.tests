@@ -56,6 +56,12 @@ pub fn Trace.block_counts(self) -> List<Int> {
   counts
 }
 
+pub fn Trace.sizes_by_path(self) -> List<List<Int>> {
+  var sizes = List.filled(@paths.size, List<Int>())
+  for block in @blocks { sizes[block.path].push(block.size) }
+  sizes
+}
+
 // Gives both traces the same sorted list of call paths, so that their PathIds can be compared.
 pub fn share_paths(edit before: Trace, edit after: Trace) {
   var paths = (before.paths + after.paths).sorted()

@@ -1,4 +1,5 @@
 // Matches the buffers of a call path that didn't change, where the loops got them wrong.
+import ./landmarks { Landmarks }
 import ./matching { Matching, Side }
 import ./trace { BlockId, PathId, Trace }
 
@@ -81,6 +82,27 @@ fn places(trace: Trace, mended: Set<PathId>) -> List<Int> {
   }
 
   result
+}
+
+// Where just a few blocks were resized, each pair's landmarks have to agree. If they don't, none of
+// the call path's pairs of unequal size is trusted.
+pub fn unlink_misfits(edit matching: Matching, landmarks: Landmarks) {
+  (before, after) = (matching.before.trace, matching.after.trace)
+  for path, was in by_path(before) {
+    if not landmarks.has_few_resized(PathId(path)) { continue }
+
+    var unequal = List<BlockId>(), do_all_agree = true
+    for first in was.buffers {
+      partner = matching.before.partner(first) else continue
+      if before.step_sizes(first) != after.step_sizes(partner) { unequal.push(first) }
+      if landmarks.buffer_signature(before, first) != landmarks.buffer_signature(after, partner) {
+        do_all_agree = false
+      }
+    }
+
+    if do_all_agree { continue }
+    for first in unequal { matching.unlink(first) }
+  }
 }
 
 fn rematch_by_size(edit matching: Matching, was: Allocations, now: Allocations) {
