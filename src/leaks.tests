@@ -1,5 +1,11 @@
 // Where both builds peak at the same point of the job, a leak is never a matter of timing.
-import ./helpers { table_of }
+import random { Rng }
+import ./account { Cause, explain }
+import ./align { align }
+import ./helpers { parse_text, table_of }
+import ./jobs { pick }
+import ./plain/program as plain
+import ./report { report }
 
 // Another thread logs after the sessions are opened, or before if they leak.
 fn sessions(do_leak: Bool) -> Text {
@@ -22,4 +28,95 @@ test "a leak is freed later, even if its thread runs later" {
     -600,500  freed earlier    1,000  1,000 freed earlier  session
     -600,500  in all
     """
+}
+
+// A buffer, which the old build frees unless it's kept. Its steps in the new build may be more, or
+// larger, but only if it leaks. No two buffers have the same size.
+data Buffer { path: Int, was: List<Int>, now: List<Int>, fate: Fate }
+type Fate = freed | kept | leaked
+
+fn any_buffer(number: Int, edit rng: Rng) -> Buffer {
+  was = List.filled_by(1 + rng.below(3), step => 1000 * (number + 1) + 100 * step)
+  var buffer = Buffer { path: rng.below(3), was, now: was, fate: pick(edit rng, Fate.all) }
+  if buffer.fate is :leaked and rng.chance(0.3) {
+    buffer.path = 3 + number
+    if rng.chance(0.5) {
+      buffer.now = was.map(size => size + 7)
+    } else {
+      buffer.now.push(was[0] + 900)
+    }
+  }
+
+  buffer
+}
+
+// Runs the buffers on three threads, which take any turns.
+fn interleaved(buffers: [Buffer], is_new: Bool, edit rng: Rng) -> Text {
+  var threads = List.filled(3, List<Text>()), frees = List.filled(3, List<Text>())
+  for number, buffer in buffers {
+    (thread, address) = (number % 3, number + 1)
+    path = if buffer.path == 0 { "shared" } else { "t{thread};f{buffer.path}" }
+    for step, size in if is_new { buffer.now } else { buffer.was } {
+      event = if step == 0 { "alloc t{thread}" } else { "realloc t{thread} {address}" }
+      threads[thread].push("{event} {address} {size} {path}\n")
+    }
+
+    if buffer.fate is :freed or (buffer.fate is :leaked and not is_new) {
+      edit lines = if number % 2 == 0 { threads[thread] } else { frees[thread] }
+      lines.push("free t{thread} {address}\n")
+    }
+  }
+
+  var text = "", turn = 0, chance_of_switch = pick(edit rng, [1.0, 0.2, 0.0])
+  for thread, edit lines in threads { lines.extend(frees[thread]) }
+  loop {
+    threads.retain(lines => not lines.is_empty())
+    if threads.is_empty() { return text }
+    if text.is_empty() or turn >= threads.size or rng.chance(chance_of_switch) {
+      turn = rng.below(threads.size)
+    }
+
+    text.add(threads[turn].remove(0))
+  }
+}
+
+// What the leaks add to the peak, for each cause.
+fn leaked_bytes(buffers: [Buffer], cause: Cause) -> Int {
+  buffers.filter(buffer => buffer.fate is :leaked).sum(buffer => {
+    (was, now) = (buffer.was[buffer.was.size - 1], buffer.now[buffer.now.size - 1])
+    has_extra_step = buffer.now.size > buffer.was.size
+    match cause {
+      :frequency if has_extra_step => now
+      :size if not has_extra_step => now - was
+      :lifetime if not has_extra_step => was
+      else => 0
+    }
+  })
+}
+
+test "no leak goes to timing, however the threads interleave" (seed: u32) {
+  var rng = random.new(seed)
+  buffers = List.filled_by(1 + rng.below(12), number => any_buffer(number, edit rng))
+
+  // Both peak at their last block, whatever its call path, or else at a matched pair.
+  summary = "alloc t0 ffff 1000000 summary\n"
+  more = summary + "free t0 ffff\nalloc t1 ffff 8 bye\n"
+  endings = each(
+    (summary, summary),
+    (summary, summary.replace("summary", "report")),
+    (more, more),
+    (summary, more),
+  )
+  before = interleaved(buffers, false, edit rng) + endings.0
+  after = interleaved(buffers, true, edit rng) + endings.1
+  for (sign, first, second) in [(1, before, after), (-1, after, before)] {
+    matching = align(parse_text(first), parse_text(second))
+    entries = explain(matching)
+    for cause in Cause.all {
+      expect entries.sum(entry => if entry.cause == cause { entry.bytes } else { 0 })
+        == sign * leaked_bytes(buffers, cause)
+    }
+
+    expect report(matching, 20) == plain.output(first, second, 20)
+  }
 }
