@@ -27,6 +27,9 @@ None.
 15. A call path that allocates the same sizes in the same order in both traces, with the same reallocs,
     is never listed as larger or smaller. If it has several threads in either trace, that holds in any
     order of its buffers.
+16. Where both builds peak at their last block, or at a matched pair, and one build leaks a block whose
+    partner is freed before its own peak, none of that block's bytes goes to timing, however the
+    threads interleave.
 
 ## Other rules
 - If both traces are regular files and both have a bad line, the old one's is reported. With a pipe,
@@ -60,7 +63,8 @@ None.
 - If only unmatched blocks come between a block's free in one build and the peak in the other, as when
   the call path at the peak was renamed, it may or may not have been freed by then. It's blamed only
   if the first build peaks among those blocks too, after the free, and the block would count as freed
-  later away from the peak. Otherwise it's left to `timing`.
+  later away from the peak, or if rule 16 applies. Otherwise it's left to `timing`.
+- For rule 16, a buffer that's never freed has leaked, whichever of its steps is at the peak.
 - If a block at the peak is both larger and freed later, its growth counts as `larger`, and the rest
   as `freed later`.
 - If the peak moves to a point by which the other build had freed a block, the block can count as

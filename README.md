@@ -181,6 +181,8 @@ starts a new buffer.
   order, so unchanged ones can be listed as resized. And if many blocks grow into each other's sizes,
   but the range doesn't show it, as when an extra block takes the smallest size, they pass as unchanged.
 - A call path that changed at all can still get the wrong partners if its loop changed shape too.
+- A leak is known by its partner. If racing threads allocate blocks of one size from one call path, and
+  only some of them leak, a leak can get another's partner, and its bytes can go to timing.
 - The same build on more workers may show some "freed later". At the peak, a block whose thread shares
   the time with more threads looks like one that's kept while another thread works.
 - Decimal offsets, as in `load + 31`, stay in a call path, so they show a change when the code moves.
@@ -234,6 +236,10 @@ The rules are:
 - **Outside the timing line, no block is blamed for more bytes than it holds at its peak,** or for
   fewer than none. That's proved of each block as it's counted, but not of the total on a freed later
   or earlier line. (src/tally.stet)
+- **Where the builds peak at the same point of the job, a leak adds nothing to timing.** That's a block
+  that's never freed, whose partner is freed before its own peak. It's proved of each pair as it's
+  counted. Telling that both builds peak at their last block or at a matched pair is only tested.
+  (src/tally.stet)
 - **`--only` changes no line.** Without `--last`, it keeps just the timing line and the lines with a
   matching frame, in the same order and with the same bytes, causes, counts and examples. With no
   pattern, every line is kept. Whether a pattern matches a frame, and when the report says
@@ -263,9 +269,10 @@ Indexes and arithmetic are checked at run time where the compiler can't prove th
 - If a few of a call path's blocks grow and one is added, no other is listed. If they all grow by 16
   bytes, they're matched as if no sizes coincided. Both are within the limits above.
 - An allocation that failed changes nothing in the report but the count of failures.
-- If both builds peak at their last block, what leaks before it is listed as freed later, even if that
-  block's call path was renamed. The exception is a buffer that also takes more steps, since its last
-  step is then an extra block.
+- If both builds peak at their last block or at a matched pair, what leaks before it is listed as freed
+  later, however the threads interleave, and even if that last block's call path was renamed. A leak's
+  growth is still larger. A buffer that also takes more steps is more frequent, since its last step is
+  then an extra block.
 - Where one thread grows buffers one after another from one call path, changing only their steps lists
   nothing as freed later or earlier, even with other events between the steps. If no step's size
   changes, a free that comes after a realloc and used to come before it does count as later.

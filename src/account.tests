@@ -53,8 +53,12 @@ test "a leak is freed later, even if the call path at the peak was renamed" {
   expect summary("a10 c90", "a10 -a b90") == "new b 90, gone c -90, freed earlier a -10"
 }
 
+test "a leak is freed later if both builds peak at their last block, even if it's that block" {
+  expect summary("a10 -a b90", "a10") == "gone b -90, freed later a 10"
+}
+
 test "a leak isn't blamed for a peak that would have held the block anyway" {
-  expect summary("a10 -a b90", "a10") == "gone b -90, timing a 10, freed later a 0"
+  expect summary("a10 -a b90 c0", "a10 c0") == "gone b -90, timing a 10, freed later a 0"
   expect summary("a10 b90 -a", "a10 c90") == "new c 90, gone b -90, freed later a 0"
 }
 

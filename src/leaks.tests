@@ -120,3 +120,13 @@ test "no leak goes to timing, however the threads interleave" (seed: u32) {
     expect report(matching, 20) == plain.output(first, second, 20)
   }
 }
+
+test "a leaked buffer is freed later, even if it takes its last step after the peak" {
+  (log, summary) = ("alloc b 9 8 log\nfree b 9\n", "alloc b 5 5000 summary\nfree b 5\n")
+  (start, grow) = ("alloc a 1 100 session\n", "realloc a 1 1 200 session\n")
+  expect table_of(start + grow + log + "free a 1\n" + summary, log + start + summary + grow) == """
+    Bytes  Cause        At peak  In the whole run  Call path
+     +100  freed later        1  2 freed later     session
+     +100  in all
+    """
+}

@@ -197,6 +197,11 @@ pub inline fn Timeline.is_tied_with_peaks(self, other: Timeline, partner_end: In
   not @is_peak_matched and partner_end == @peak_tick and partner_end == other.peak_tick
 }
 
+// Returns the point where the last step of a block's buffer is freed.
+pub inline fn Timeline.last_free(self, trace: Trace, id: BlockId) -> Point {
+  if @buffers is some(buffers) { buffers.extent(trace, id).freed } else { trace.usage.freed[id] }
+}
+
 // Whether a block lives longer than its partner, and if so, whether that's why it's at its peak.
 pub type Lifetime = no_longer | longer | longer_at_peak
 

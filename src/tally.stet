@@ -3,7 +3,7 @@ import parallel
 import ./lifetimes { Life, Lifetime, Timeline }
 import ./matching { Matching }
 import ./shares { Share }
-import ./trace { BlockId, ByteCount, PathId, Trace, no_block }
+import ./trace { BlockId, ByteCount, PathId, Point, Trace, never_freed, no_block }
 
 // The blocks of one call path that exceed the other build's in one way.
 pub data Excess { blocks: u32 = 0, peak_blocks: u32 = 0, peak_bytes: Int = 0 }
@@ -211,7 +211,14 @@ fn tally_part(
   var tallies = Tallies(matching.paths().size)
   (from, to) = part_of(matching.before, part, part_count)
   tallies.add_old_blocks(
-    matching.before, matching.after, matching.partners, old_times, new_times, from, to,
+    matching.before,
+    matching.after,
+    matching.partners,
+    old_times,
+    new_times,
+    matching.do_peaks_agree(),
+    from,
+    to,
   )
   (first, end) = part_of(matching.after, part, part_count)
   tallies.add_unmatched_new_blocks(matching, first, end)
@@ -233,6 +240,7 @@ simd fn Tallies.add_old_blocks(
   partners: [BlockId],
   old_times: Timeline,
   new_times: Timeline,
+  do_peaks_agree: Bool,
   from: BlockId,
   to: BlockId,
 ) {
@@ -254,7 +262,7 @@ simd fn Tallies.add_old_blocks(
     ahead = partners[min(Int(id) + lookahead, partners.size - 1)]
     after.prefetch(ahead)
     new_times.prefetch(ahead)
-    @add_old_block(before, after, old_times, new_times, id, partners[id])
+    @add_old_block(before, after, old_times, new_times, do_peaks_agree, id, partners[id])
   }
 }
 
@@ -267,18 +275,33 @@ spec fn is_blamed_within(was: [Tally], now: [Tally], path: PathId?, bytes: Int) 
   }
 }
 
+// Whether one build never frees a block, and the other frees its partner before its peak.
+spec fn leaks(trace: Trace, id: BlockId, other: Trace, partner: BlockId) -> Bool {
+  trace.usage.freed.get(id) == never_freed
+    and other.usage.freed.get(partner) is some(point)
+    and point < other.usage.peak
+}
+
 inline fn Tallies.add_old_block(
   edit self,
   before: Trace,
   after: Trace,
   old_times: Timeline,
   new_times: Timeline,
+  do_peaks_agree: Bool,
   id: BlockId,
   partner: BlockId,
 ) {
   // Neither block is blamed for more than it holds at its peak, or for less than nothing.
   claim is_blamed_within(old @losses, @losses, before.path_of(id), before.held(id))
   claim is_blamed_within(old @gains, @gains, before.path_of(id), after.held(partner))
+
+  // If the builds peak at the same point of the job, a leak adds nothing to timing.
+  claim if do_peaks_agree
+      and (leaks(after, partner, before, id) or leaks(before, id, after, partner)) {
+    @timing == old @timing
+  }
+
   claim every share: Share {
     @bytes(share) == (old self).bytes(share) + share.of_old_block(before, after, id, partner)
   }
@@ -298,13 +321,14 @@ inline fn Tallies.add_old_block(
     | was.life.outlives(now.life)
     | (now.is_at_peak & (was.life.end < new_times.peak_tick))
     | (was.is_at_peak & (now.life.end < old_times.peak_tick))
+    | (do_peaks_agree & (now.is_at_peak != was.is_at_peak))
   if not may_differ {
     @timing[site.path] += now.size * (Int(now.is_at_peak) - Int(was.is_at_peak))
     return
   }
 
-  new_lifetime = lifetime(after, new_times, now, before, old_times, was)
-  old_lifetime = lifetime(before, old_times, was, after, new_times, now)
+  new_lifetime = lifetime(after, new_times, now, before, old_times, was, do_peaks_agree)
+  old_lifetime = lifetime(before, old_times, was, after, new_times, now, do_peaks_agree)
   new_bytes = @gains[site.path].add(now, was, new_lifetime)
   old_bytes = @losses[site.path].add(was, now, old_lifetime)
   @timing[site.path] += new_bytes - old_bytes
@@ -317,13 +341,34 @@ inline fn lifetime(
   other_trace: Trace,
   other: Timeline,
   partner: Block,
+  do_peaks_agree: Bool,
 ) -> Lifetime {
+  // Ticks can make a leak look young, if its thread ran later. The peak may find a leaked buffer at
+  // any of its steps.
+  if do_peaks_agree and block.is_at_peak {
+    is_leak = is_leaked(
+      trace.usage.freed[block.id],
+      other_trace.usage.freed[partner.id],
+      other_trace,
+    )
+      or is_leaked(
+        times.last_free(trace, block.id),
+        other.last_free(other_trace, partner.id),
+        other_trace,
+      )
+    if is_leak { return :longer_at_peak }
+  }
+
   is_blamed = block.is_at_peak & is_kept_longer(block, times, partner, other)
   if not (is_blamed | block.life.outlives(partner.life)) { return :no_longer }
 
   // It has to be longer whatever steps the buffers took. Either view may then explain the peak.
   of_buffer = times.buffer_lifetime(trace, block.id, other, other_trace, partner.id) else :longer
   if of_buffer is :longer and is_blamed { :longer_at_peak } else { of_buffer }
+}
+
+inline fn is_leaked(freed: Point, partner_freed: Point, other_trace: Trace) -> Bool {
+  freed == never_freed and partner_freed < other_trace.usage.peak
 }
 
 // Whether a block that's at its peak is there because it lives longer than its partner.

@@ -62,12 +62,25 @@ fn Timeline.lifetime_on_thread(self, id: BlockId) -> Int {
   allocations.partition_point(at => at < block.freed) - allocations.partition_point(at => at < id)
 }
 
+// Whether a block's buffer is never freed, though its partner's is freed before the other peak, and
+// both builds peak at their last block or at a matched pair.
+fn is_leak(side: Side, id: BlockId, other: Side, partner: BlockId) -> Bool {
+  (own, theirs) = (side.trace, other.trace)
+  are_both_last = own.peak == own.blocks.size and theirs.peak == theirs.blocks.size
+  are_matched = side.partner(own.peak - 1) is some(block) and block + 1 == theirs.peak
+  (are_both_last or are_matched)
+    and own.steps(id).any(step => own.blocks[step].freed == never_freed)
+    and theirs.steps(partner).all(step => theirs.blocks[step].freed < theirs.peak)
+}
+
 // A side's timeline, and that of the same side with whole buffers.
 pub data Views { blocks: Timeline, buffers: Timeline }
 
 // Returns whether a block lives longer than its partner, and whether that's why it's at its peak.
 pub fn Views.compare(self, id: BlockId, other: Views, partner: BlockId) -> (Bool, Bool) {
   is_at_peak = @blocks.side.trace.is_at_peak(id)
+  if is_at_peak and is_leak(@blocks.side, id, other.blocks.side, partner) { return (true, true) }
+
   is_blamed = is_at_peak and @blocks.outlives_at_peak(id, other.blocks, partner)
   is_longer = is_blamed or @blocks.outlives(id, other.blocks, partner)
   own = @blocks.side.trace.blocks[id].buffer
