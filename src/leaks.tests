@@ -130,3 +130,31 @@ test "a leaked buffer is freed later, even if it takes its last step after the p
      +100  in all
     """
 }
+
+// Each thread opens a session at some point among the logs. Some are closed before the summary, and
+// some after it.
+fn racing_sessions(fates: [Fate], is_new: Bool, edit rng: Rng) -> Text {
+  var opens = List<Text>.filled(20, "alloc t ffff 8 log\nfree t ffff\n")
+  var early = "", late = ""
+  for thread, fate in fates {
+    opens.push("alloc t{thread} {thread + 1} 200 session\n")
+    close = "free t{thread} {thread + 1}\n"
+    if fate is :kept { late.add(close) } else if fate is :freed or not is_new { early.add(close) }
+  }
+
+  rng.shuffle(edit opens)
+  opens.join("") + early + "alloc t ffff 1000000 summary\n" + late
+}
+
+test "nor does a leak go to timing if it could be taken for another thread's block" (seed: u32) {
+  var rng = random.new(seed)
+  fates = List.filled_by(1 + rng.below(5), _ => pick(edit rng, Fate.all)) + [Fate.leaked]
+  before = racing_sessions(fates, false, edit rng)
+  after = racing_sessions(fates, true, edit rng)
+  for (sign, first, second) in [(1, before, after), (-1, after, before)] {
+    matching = align(parse_text(first), parse_text(second))
+    expect explain(matching).sum(entry => if entry.cause is :lifetime { entry.bytes } else { 0 })
+      == sign * 200 * fates.count(fate => fate is :leaked)
+    expect report(matching, 20) == plain.output(first, second, 20)
+  }
+}
