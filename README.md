@@ -181,8 +181,8 @@ starts a new buffer.
   order, so unchanged ones can be listed as resized. And if many blocks grow into each other's sizes,
   but the range doesn't show it, as when an extra block takes the smallest size, they pass as unchanged.
 - A call path that changed at all can still get the wrong partners if its loop changed shape too.
-- A leak is known by its partner. If racing threads allocate blocks of one size from one call path, and
-  only some of them leak, a leak can get another's partner, and its bytes can go to timing.
+- A leak is known by its partner. Among racing blocks that look alike, it can be matched with one that
+  the other build allocates after its peak, and its bytes then go to timing.
 - The same build on more workers may show some "freed later". At the peak, a block whose thread shares
   the time with more threads looks like one that's kept while another thread works.
 - Decimal offsets, as in `load + 31`, stay in a call path, so they show a change when the code moves.
@@ -239,7 +239,7 @@ The rules are:
 - **Where the builds peak at the same point of the job, a leak adds nothing to timing.** That's a block
   that's never freed, whose partner is freed before its own peak. It's proved of each pair as it's
   counted. Telling that both builds peak at their last block or at a matched pair is only tested.
-  (src/tally.stet)
+  (src/leaks.stet, src/tally.stet)
 - **`--only` changes no line.** Without `--last`, it keeps just the timing line and the lines with a
   matching frame, in the same order and with the same bytes, causes, counts and examples. With no
   pattern, every line is kept. Whether a pattern matches a frame, and when the report says

@@ -50,14 +50,6 @@ pub fn Matching.has_steps(self) -> Bool {
   not (@before.later_steps.is_empty() and @after.later_steps.is_empty())
 }
 
-// Whether both builds peak at the same point of the job: at their last blocks, or at a matched
-// pair.
-pub fn Matching.do_peaks_agree(self) -> Bool {
-  (was, now) = (@before.usage.peak, @after.usage.peak)
-  (was == @before.block_count() and now == @after.block_count())
-    or (was > 0 and now > 0 and @partners[was - 1] == now - 1)
-}
-
 pub fn Matching.partner(self, before: Int) -> BlockId? {
   if @partners[before] == no_block { none } else { @partners[before] }
 }

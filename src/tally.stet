@@ -1,9 +1,10 @@
 // Compares each block with its partner, and adds up the differences by call path.
 import parallel
+import ./leaks { Leaks, is_leak }
 import ./lifetimes { Life, Lifetime, Timeline }
 import ./matching { Matching }
 import ./shares { Share }
-import ./trace { BlockId, ByteCount, PathId, Point, Trace, never_freed, no_block }
+import ./trace { BlockId, ByteCount, PathId, Trace, no_block }
 
 // The blocks of one call path that exceed the other build's in one way.
 pub data Excess { blocks: u32 = 0, peak_blocks: u32 = 0, peak_bytes: Int = 0 }
@@ -160,8 +161,9 @@ fn tally_in_parts(matching: Matching, part_count: Size) -> Tallies {
   claim result.gains.size == matching.before.paths.size
 
   (old_times, new_times) = lifetimes.timelines(matching)
+  leaks = Leaks(matching, old_times, new_times)
   var parts = parallel.filled_by(part_count, part => {
-    tally_part(matching, old_times, new_times, part, part_count)
+    tally_part(matching, old_times, new_times, leaks, part, part_count)
   })
 
   var total = parts.remove(0)
@@ -202,6 +204,7 @@ fn tally_part(
   matching: Matching,
   old_times: Timeline,
   new_times: Timeline,
+  leaks: Leaks,
   part: Size,
   part_count: Size,
 ) -> Tallies {
@@ -211,14 +214,7 @@ fn tally_part(
   var tallies = Tallies(matching.paths().size)
   (from, to) = part_of(matching.before, part, part_count)
   tallies.add_old_blocks(
-    matching.before,
-    matching.after,
-    matching.partners,
-    old_times,
-    new_times,
-    matching.do_peaks_agree(),
-    from,
-    to,
+    matching.before, matching.after, matching.partners, old_times, new_times, leaks, from, to,
   )
   (first, end) = part_of(matching.after, part, part_count)
   tallies.add_unmatched_new_blocks(matching, first, end)
@@ -240,7 +236,7 @@ simd fn Tallies.add_old_blocks(
   partners: [BlockId],
   old_times: Timeline,
   new_times: Timeline,
-  do_peaks_agree: Bool,
+  leaks: Leaks,
   from: BlockId,
   to: BlockId,
 ) {
@@ -262,7 +258,7 @@ simd fn Tallies.add_old_blocks(
     ahead = partners[min(Int(id) + lookahead, partners.size - 1)]
     after.prefetch(ahead)
     new_times.prefetch(ahead)
-    @add_old_block(before, after, old_times, new_times, do_peaks_agree, id, partners[id])
+    @add_old_block(before, after, old_times, new_times, leaks, id, partners[id])
   }
 }
 
@@ -275,20 +271,13 @@ spec fn is_blamed_within(was: [Tally], now: [Tally], path: PathId?, bytes: Int) 
   }
 }
 
-// Whether one build never frees a block, and the other frees its partner before its peak.
-spec fn leaks(trace: Trace, id: BlockId, other: Trace, partner: BlockId) -> Bool {
-  trace.usage.freed.get(id) == never_freed
-    and other.usage.freed.get(partner) is some(point)
-    and point < other.usage.peak
-}
-
 inline fn Tallies.add_old_block(
   edit self,
   before: Trace,
   after: Trace,
   old_times: Timeline,
   new_times: Timeline,
-  do_peaks_agree: Bool,
+  leaks: Leaks,
   id: BlockId,
   partner: BlockId,
 ) {
@@ -297,8 +286,8 @@ inline fn Tallies.add_old_block(
   claim is_blamed_within(old @gains, @gains, before.path_of(id), after.held(partner))
 
   // If the builds peak at the same point of the job, a leak adds nothing to timing.
-  claim if do_peaks_agree
-      and (leaks(after, partner, before, id) or leaks(before, id, after, partner)) {
+  claim if leaks.do_peaks_agree
+      and (is_leak(after, partner, before, id) or is_leak(before, id, after, partner)) {
     @timing == old @timing
   }
 
@@ -321,14 +310,14 @@ inline fn Tallies.add_old_block(
     | was.life.outlives(now.life)
     | (now.is_at_peak & (was.life.end < new_times.peak_tick))
     | (was.is_at_peak & (now.life.end < old_times.peak_tick))
-    | (do_peaks_agree & (now.is_at_peak != was.is_at_peak))
+    | (leaks.do_peaks_agree & (now.is_at_peak != was.is_at_peak))
   if not may_differ {
     @timing[site.path] += now.size * (Int(now.is_at_peak) - Int(was.is_at_peak))
     return
   }
 
-  new_lifetime = lifetime(after, new_times, now, before, old_times, was, do_peaks_agree)
-  old_lifetime = lifetime(before, old_times, was, after, new_times, now, do_peaks_agree)
+  new_lifetime = lifetime(after, new_times, now, before, old_times, was, leaks)
+  old_lifetime = lifetime(before, old_times, was, after, new_times, now, leaks)
   new_bytes = @gains[site.path].add(now, was, new_lifetime)
   old_bytes = @losses[site.path].add(was, now, old_lifetime)
   @timing[site.path] += new_bytes - old_bytes
@@ -341,22 +330,10 @@ inline fn lifetime(
   other_trace: Trace,
   other: Timeline,
   partner: Block,
-  do_peaks_agree: Bool,
+  leaks: Leaks,
 ) -> Lifetime {
-  // Ticks can make a leak look young, if its thread ran later. The peak may find a leaked buffer at
-  // any of its steps.
-  if do_peaks_agree and block.is_at_peak {
-    is_leak = is_leaked(
-      trace.usage.freed[block.id],
-      other_trace.usage.freed[partner.id],
-      other_trace,
-    )
-      or is_leaked(
-        times.last_free(trace, block.id),
-        other.last_free(other_trace, partner.id),
-        other_trace,
-      )
-    if is_leak { return :longer_at_peak }
+  if block.is_at_peak and leaks.explain(trace, times, block.id, other_trace, other, partner.id) {
+    return :longer_at_peak
   }
 
   is_blamed = block.is_at_peak & is_kept_longer(block, times, partner, other)
@@ -365,10 +342,6 @@ inline fn lifetime(
   // It has to be longer whatever steps the buffers took. Either view may then explain the peak.
   of_buffer = times.buffer_lifetime(trace, block.id, other, other_trace, partner.id) else :longer
   if of_buffer is :longer and is_blamed { :longer_at_peak } else { of_buffer }
-}
-
-inline fn is_leaked(freed: Point, partner_freed: Point, other_trace: Trace) -> Bool {
-  freed == never_freed and partner_freed < other_trace.usage.peak
 }
 
 // Whether a block that's at its peak is there because it lives longer than its partner.

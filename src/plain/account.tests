@@ -46,8 +46,19 @@ pub fn explain(matching: Matching) -> List<Entry> {
   after = Timeline(matching.after, matching.untimed_paths)
   old_side = matching.before.with_whole_buffers(matching.reshaped_paths)
   new_side = matching.after.with_whole_buffers(matching.reshaped_paths)
-  old_views = Views { blocks: before, buffers: Timeline(old_side, matching.untimed_paths) }
-  new_views = Views { blocks: after, buffers: Timeline(new_side, matching.untimed_paths) }
+  leak_looks = lifetimes.leak_looks(matching.before, matching.after)
+  old_views = Views {
+    blocks: before,
+    buffers: Timeline(old_side, matching.untimed_paths),
+    leak_looks,
+  }
+
+  new_views = Views {
+    blocks: after,
+    buffers: Timeline(new_side, matching.untimed_paths),
+    leak_looks,
+  }
+
   gains = tally_paths(new_views, old_views)
   losses = tally_paths(old_views, new_views)
   var entries = List<Entry>()

@@ -4,7 +4,7 @@
 // other trace lacks. So time is counted in ticks, one for each allocation of a matched block, which
 // both traces have the same number of.
 import ./matching { Side }
-import ./trace { BlockId, PathId, never_freed }
+import ./trace { BlockId, PathId, Trace, never_freed }
 
 pub type Timeline {
   pub readonly side: read Side,
@@ -62,24 +62,44 @@ fn Timeline.lifetime_on_thread(self, id: BlockId) -> Int {
   allocations.partition_point(at => at < block.freed) - allocations.partition_point(at => at < id)
 }
 
-// Whether a block's buffer is never freed, though its partner's is freed before the other peak, and
-// both builds peak at their last block or at a matched pair.
-fn is_leak(side: Side, id: BlockId, other: Side, partner: BlockId) -> Bool {
-  (own, theirs) = (side.trace, other.trace)
+// Returns the call paths and sizes of the pairs in which one block is never freed, though the
+// other's buffer is.
+pub fn leak_looks(before: Side, after: Side) -> Set<(PathId, Int)> {
+  var looks = Set<(PathId, Int)>()
+  for id, was in before.trace.blocks {
+    partner = before.partner(id) else continue
+    now = after.trace.blocks[partner]
+    if (was.freed == never_freed and not is_kept(after.trace, partner))
+        or (now.freed == never_freed and not is_kept(before.trace, id)) {
+      looks.extend([(was.path, was.size), (now.path, now.size)])
+    }
+  }
+
+  looks
+}
+
+fn is_kept(trace: Trace, id: Int) -> Bool {
+  trace.steps(id).any(step => trace.blocks[step].freed == never_freed)
+}
+
+// Whether a block's buffer is never freed, or it looks like a leak, though its partner's is freed
+// before the other peak, and both builds peak at their last block or at a matched pair.
+fn Views.is_leak(self, id: BlockId, other: Side, partner: BlockId) -> Bool {
+  (own, theirs) = (@blocks.side.trace, other.trace)
   are_both_last = own.peak == own.blocks.size and theirs.peak == theirs.blocks.size
-  are_matched = side.partner(own.peak - 1) is some(block) and block + 1 == theirs.peak
+  are_matched = @blocks.side.partner(own.peak - 1) is some(block) and block + 1 == theirs.peak
   (are_both_last or are_matched)
-    and own.steps(id).any(step => own.blocks[step].freed == never_freed)
+    and (is_kept(own, id) or @leak_looks.has((own.blocks[id].path, own.blocks[id].size)))
     and theirs.steps(partner).all(step => theirs.blocks[step].freed < theirs.peak)
 }
 
 // A side's timeline, and that of the same side with whole buffers.
-pub data Views { blocks: Timeline, buffers: Timeline }
+pub data Views { blocks: Timeline, buffers: Timeline, leak_looks: Set<(PathId, Int)> }
 
 // Returns whether a block lives longer than its partner, and whether that's why it's at its peak.
 pub fn Views.compare(self, id: BlockId, other: Views, partner: BlockId) -> (Bool, Bool) {
   is_at_peak = @blocks.side.trace.is_at_peak(id)
-  if is_at_peak and is_leak(@blocks.side, id, other.blocks.side, partner) { return (true, true) }
+  if is_at_peak and @is_leak(id, other.blocks.side, partner) { return (true, true) }
 
   is_blamed = is_at_peak and @blocks.outlives_at_peak(id, other.blocks, partner)
   is_longer = is_blamed or @blocks.outlives(id, other.blocks, partner)
