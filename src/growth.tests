@@ -226,3 +226,27 @@ test "with the same steps among other blocks, the report is the plain version's"
 
   expect report_on(before, after) == plain.output(before, after, 20)
 }
+
+// Each of 1,000 requests doubles a buffer, by a realloc or by a free and an alloc.
+fn doubled(uses_realloc: Bool, scratch_blocks: Int, is_freed: Bool) -> Text {
+  var text = ""
+  for request in 1..=1000 {
+    size = 100 + request * 7919 % 9000
+    text.add("alloc t ffff 8 scratch\nfree t ffff\n".repeat(scratch_blocks))
+    text.add("alloc t {request} {size} grow\n")
+    text.add(if uses_realloc { "realloc t {request}" } else { "free t {request}\nalloc t" })
+    text.add(" {request} {2 * size} grow\n")
+    if is_freed { text.add("free t {request}\n") }
+  }
+
+  text
+}
+
+test "a free and an alloc in place of a realloc is no change, even if other blocks have gone" {
+  is_freed = each(false, true)
+  expect table_of(doubled(true, 1, is_freed), doubled(false, 0, is_freed)) == """
+    Bytes  Cause   At peak  In the whole run   Call path
+        0  gone          0  1,000 -> 0 blocks  scratch
+        0  in all
+    """
+}
