@@ -250,3 +250,45 @@ test "a free and an alloc in place of a realloc is no change, even if other bloc
         0  in all
     """
 }
+
+// Grows the buffers one after another, and frees some. Each realloc is written as a free and an
+// alloc by `chance`. Another thread allocates so many scratch blocks at any points, which the other
+// trace lacks.
+fn with_any_reallocs(
+  buffers: [List<Int>],
+  chance: F64,
+  scratch_blocks: Int,
+  edit rng: Rng,
+) -> Text {
+  var lines = List<Text>()
+  for number, sizes in buffers {
+    address = number + 1
+    for step, size in sizes {
+      is_realloc = step > 0 and not rng.chance(chance)
+      if step > 0 and not is_realloc { lines.push("free t {address}\n") }
+      lines.push(
+        "{if is_realloc { "realloc t {address}" } else { "alloc t" }} {address} {size} grow\n"
+      )
+    }
+
+    if sizes[0] > 16 { lines.push("free t {address}\n") }
+  }
+
+  for _ in 0..scratch_blocks {
+    lines.insert(rng.below(lines.size + 1), "alloc u ffff 0 scratch{chance}\nfree u ffff\n")
+  }
+
+  lines.join("")
+}
+
+test "nor is it with any of the reallocs, however many other blocks come or go" (seed: u32) {
+  var rng = random.new(seed)
+  buffers = any_buffers(edit rng, 1 + rng.below(4))
+  before = with_any_reallocs(buffers, 0.0, rng.below(8), edit rng)
+  after = with_any_reallocs(buffers, pick(edit rng, [0.5, 1.0]), rng.below(4), edit rng)
+  for (first, second) in [(before, after), (after, before)] {
+    matching = align(parse_text(first), parse_text(second))
+    expect explain(matching).all(entry => matching.paths()[entry.path] != "grow")
+    expect report(matching, 20) == plain.output(first, second, 20)
+  }
+}
