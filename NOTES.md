@@ -81,9 +81,9 @@ None.
   last step is an extra one, so its bytes are `more frequent`.
 - If any of a call path's buffers takes other steps, in number or size, a free that only moves past
   its reallocs isn't later or earlier. If they all take the same steps, it is.
-- If the number of buffers changed, a call path whose one thread takes just the same steps in both
-  builds is matched block by block. So its reallocs can still mark the rounds of a loop, and a free
-  and an alloc in place of one are no change.
+- If its own number of buffers changed, or the whole trace's, a call path whose one thread takes just
+  the same steps in both builds is matched block by block. So its reallocs can still mark the rounds of
+  a loop, and a free and an alloc in place of one are no change, whatever other blocks come or go.
 - Away from the peak, a block only counts as freed later if it also lives through more of its own
   thread's allocations, so that a different interleaving of threads isn't reported as a change.
 - If one thread allocates as many buffers from a call path in both traces, none can have raced or been

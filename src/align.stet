@@ -30,7 +30,7 @@ const usual_part_size = 1 << 15
 
 pub fn align(take before: Trace, take after: Trace, part_size: Size = usual_part_size) -> Matching {
   salt = u64(Random.below(Int.max_value()))
-  split_unchanged_buffers(edit before, edit after, salt)
+  split_unchanged_buffers(edit before, edit after)
   var matching = Matching(before, after)
   is_shared = shared_paths(matching)
   (landmarks, (old_lanes, new_lanes)) = parallel.both_complete(

@@ -4,7 +4,6 @@
 // two has beyond the other's stay unmatched, so that no step gets a partner in some other buffer.
 import bitset { BitSet }
 import parallel
-import splitmix
 import ./landmarks { Landmarks }
 import ./matching { Link, Matching }
 import ./pairing { Key, Pairer }
@@ -13,15 +12,30 @@ import ./trace { BlockId, PathId, Trace, no_block }
 // Where buffers were added or removed, a realloc may be all that tells one round of a loop from the
 // next, or may have become a free and an alloc. So if one thread takes just the same steps from a
 // call path in both traces, by realloc or not, this makes each of them a buffer of its own.
-pub fn split_unchanged_buffers(edit before: Trace, edit after: Trace, salt: u64) {
-  if before.buffer_counts().sum() == after.buffer_counts().sum() { return }
-
+pub fn split_unchanged_buffers(edit before: Trace, edit after: Trace) {
   paths = Set.of(reallocating_paths(before) + reallocating_paths(after))
-  (old_hashes, new_hashes) = parallel.both_complete(
-    () => step_hashes(before, paths, salt),
-    () => step_hashes(after, paths, salt),
+  (old_ids, new_ids) = (on_one_thread(before, paths), on_one_thread(after, paths))
+  (old_counts, new_counts) = (before.buffer_counts(), after.buffer_counts())
+
+  // Changes at two call paths can cancel in the total.
+  has_other_total = old_counts.sum() != new_counts.sum()
+  wanted = Set.of(old_ids.keys().filter(path => {
+    new_ids.get(path) is some(id)
+      and (has_other_total or new_counts[id] != old_counts[old_ids[path]])
+  }))
+
+  if wanted.is_empty() { return }
+
+  (old_blocks, new_blocks) = parallel.both_complete(
+    () => before.blocks_by_path(before.paths.map(path => wanted.has(path))),
+    () => after.blocks_by_path(after.paths.map(path => wanted.has(path))),
   )
-  unchanged = Set.of(old_hashes.keys().filter(path => old_hashes.get(path) == new_hashes.get(path)))
+
+  unchanged = Set.of(wanted.keys().filter(path => {
+    (was, now) = (old_blocks[old_ids[path]], new_blocks[new_ids[path]])
+    was.size == now.size and follows(before, was, after, now) and follows(after, now, before, was)
+  }))
+
   if unchanged.is_empty() { return }
 
   split_buffers(edit before, unchanged)
@@ -32,30 +46,38 @@ fn reallocating_paths(trace: Trace) -> List<Text> {
   trace.paths_with_steps().list().map(path => trace.paths[path])
 }
 
-// For each of the call paths that has just one thread, this hashes its blocks in order: their
-// sizes, and whether they're replaced.
-simd fn step_hashes(trace: Trace, paths: Set<Text>, salt: u64) -> Map<Text, u64> {
-  var by_path = Map<Text, u64>()
-  if paths.is_empty() { return by_path }
+// Returns the ids of those call paths that have just one thread.
+fn on_one_thread(trace: Trace, paths: Set<Text>) -> Map<Text, PathId> {
+  var ids = Map<Text, PathId>()
+  if paths.is_empty() { return ids }
 
   counts = trace.block_counts()
-  var hashes: List<u64?> = trace.sites.map(site => {
-    if site.count == counts[site.path] and paths.has(trace.paths[site.path]) { salt } else { none }
-  })
+  for site in trace.sites {
+    path = trace.paths[site.path]
+    if site.count == counts[site.path] and paths.has(path) { ids[path] = site.path }
+  }
 
-  if hashes.all(hash => hash is none) { return by_path }
+  ids
+}
 
-  for id in 0..trace.block_count() {
-    if edit hashes[trace.site_ids.get(id)] is some(hash) {
-      hash = splitmix.mix(hash ^ (2 * u64(trace.size(id)) + u64(trace.is_replaced(id))))
+// Whether a call path's blocks in the other trace have the sizes of these, and are freed at the
+// same place among them wherever these are reallocated.
+fn follows(trace: Trace, blocks: [BlockId], other: Trace, others: [BlockId]) -> Bool {
+  for at, id in blocks {
+    if trace.size(id) != other.size(others[at]) { return false }
+    if not trace.earlier_steps.has(id) { continue }
+
+    step = trace.usage.freed[id]
+    next = if blocks[at + 1] == step {
+      at + 1
+    } else {
+      blocks.partition_point(block => block < step)
     }
+
+    if not (others[next - 1] < other.usage.freed[others[at]] <= others[next]) { return false }
   }
 
-  for at, site in trace.sites {
-    if hashes[at] is some(hash) { by_path[trace.paths[site.path]] = hash }
-  }
-
-  by_path
+  true
 }
 
 fn split_buffers(edit trace: Trace, paths: Set<Text>) {

@@ -116,14 +116,22 @@ pub fn Trace.blocks_of(self, paths: BitSet) -> BitSet {
 }
 
 // Lists each wanted call path's buffers, by their first steps.
-pub simd fn Trace.buffers_by_path(self, is_wanted: [Bool]) -> List<List<BlockId>> {
+pub fn Trace.buffers_by_path(self, is_wanted: [Bool]) -> List<List<BlockId>> {
+  @blocks_by_path(is_wanted, except: @later_steps)
+}
+
+pub simd fn Trace.blocks_by_path(
+  self,
+  is_wanted: [Bool],
+  except: BitSet = BitSet(),
+) -> List<List<BlockId>> {
   var lists = List.filled(@paths.size, List<BlockId>())
   wanted_sites = @sites.filter(site => is_wanted[site.path])
   from = wanted_sites.map(site => site.first).min() else return lists
   to = wanted_sites.map(site => site.last).max() else return lists
   for id in from..=to {
     path = @path(id)
-    if is_wanted[path] and not @later_steps.has(id) { lists[path].push(id) }
+    if is_wanted[path] and not except.has(id) { lists[path].push(id) }
   }
 
   lists

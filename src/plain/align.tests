@@ -19,15 +19,15 @@ import ./unchanged { drifting_paths, rematch_unchanged, unlink_misfits }
 const max_loop_depth = 16
 
 pub fn align(take before: Trace, take after: Trace) -> Matching {
-  if before.buffers.size != after.buffers.size {
-    unchanged = before.paths.filter(path => {
-      growth(before, path) is some(steps) and growth(after, path) == steps
-    })
+  unchanged = before.paths.filter(path => {
+    (some(was), some(now)) = (growth(before, path), growth(after, path)) else return false
+    has_other_count = before.buffers.size != after.buffers.size
+      or was.count(step => step.is_reallocated) != now.count(step => step.is_reallocated)
+    has_other_count and are_same_steps(was, now)
+  })
 
-    split_buffers(edit before, unchanged)
-    split_buffers(edit after, unchanged)
-  }
-
+  split_buffers(edit before, unchanged)
+  split_buffers(edit after, unchanged)
   var matching = Matching(before, after)
   landmarks = Landmarks(matching.before.trace, matching.after.trace)
   old_steps = steps_by_thread(matching.before.trace, matching.after.trace, landmarks)
@@ -43,19 +43,31 @@ pub fn align(take before: Trace, take after: Trace) -> Matching {
   aligner.matching
 }
 
-// If a call path has just one thread, this lists its blocks: their sizes, and whether the next
-// allocation after their frees is from the same call path.
-fn growth(trace: Trace, path: Str) -> List<(Int, Bool)>? {
-  path_id = try trace.paths.find_where(other => other == path)
-  var steps = List<(Int, Bool)>(), threads = Set<u32>()
-  for block in trace.blocks {
-    if block.path != path_id { continue }
+// `freed` is how many blocks its call path has allocated by then.
+data Growth { size: Int, freed: Int, is_reallocated: Bool }
 
-    threads.add(block.thread)
-    steps.push((block.size, trace.blocks.get(block.freed)?.path == block.path))
+// If a call path has just one thread, this lists its blocks.
+fn growth(trace: Trace, path: Str) -> List<Growth>? {
+  path_id = try trace.paths.find_where(other => other == path)
+  ids = List.filled_by(trace.blocks.size, id => id).filter(id => trace.blocks[id].path == path_id)
+  if Set.of(ids.map(id => trace.blocks[id].thread)).size != 1 { return none }
+
+  ids.map(id => Growth {
+    size: trace.blocks[id].size,
+    freed: ids.partition_point(other => other < trace.blocks[id].freed),
+    is_reallocated: trace.steps(id).last() != BlockId(id),
+  })
+}
+
+fn are_same_steps(before: [Growth], after: [Growth]) -> Bool {
+  if before.size != after.size { return false }
+  for at, was in before {
+    now = after[at]
+    if was.size != now.size { return false }
+    if (was.is_reallocated or now.is_reallocated) and was.freed != now.freed { return false }
   }
 
-  if threads.size == 1 { steps } else { none }
+  true
 }
 
 // Makes each block of these call paths a buffer of its own.
