@@ -31,6 +31,25 @@ test "allocations that failed are only counted" {
     """
 }
 
+test "an allocation that failed may have asked for a negative length" {
+  before = "alloc t 10 40 load\nalloc t 20 8 save\n"
+  after = """
+    alloc t 10 40 load
+    alloc u 0 18446744073709551615 cache
+    realloc t 10 (nil) 9223372036854775808 load
+    alloc t 20 8 save
+
+    """
+  expect report_on(before, after) == """
+    Before: 2 blocks on 1 thread, with a peak of 48 bytes in save
+    After: 2 blocks on 1 thread, with a peak of 48 bytes in save
+      Ignored 2 allocations that failed.
+
+    No change.
+
+    """
+}
+
 test "a realloc to null and no bytes is a free" {
   before = "alloc t 10 5 a\nfree t 10\nalloc t 10 7 a\nfree t 10\n"
   after = """
