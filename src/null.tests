@@ -85,10 +85,10 @@ fn any_failure(next_line: Str, edit rng: Rng) -> Text {
   words = next_line.words().list()
   thread = pick(edit rng, [words[1], "stranger"])
   path = pick(edit rng, [words[words.size - 1], "cache"])
-  size = pick(edit rng, [1, 1_000_000, Int.max_value()])
+  size = pick(edit rng, [1, 1_000_000, u64(Int.max_value()), u64.max_value(), max(rng.next(), 1)])
   null = any_null(edit rng)
   if rng.chance(0.5) {
-    return "alloc {thread} {null} {size * rng.below(2)} {path}\n"
+    return "alloc {thread} {null} {size * u64(rng.below(2))} {path}\n"
   }
 
   "realloc {thread} {pick(edit rng, [words[2], "abc", null[..]])} {null} {size} {path}\n"
@@ -139,6 +139,20 @@ test "a line that returns null still has to be well formed" {
   expect parse_text("{start} {size} a\rfree t 1\n") fails :bad_ending
   expect parse_text(concat(["{start} {size} ", [0xff], "\n"])) fails :path_not_utf8
   expect parse_text("realloc t x 0 {size} a\n") fails :bad_address
+}
+
+test "a size may reach 2^63 only if the call failed, and 2^64 never" (offset: u32) {
+  size = (i128(1) << each(63, 64, 70)) + each(-1, 0, Int(offset), -Int(offset))
+  (start, address) = (each("alloc t", "realloc t 1"), each("0", "(nil)", "2"))
+  padding = "free t 0\n".repeat(each(0, 20))
+  text = "{padding}{start} {address} {size} a\n{padding}"
+  if size < i128(1) << (if address == "2" { 63 } else { 64 }) {
+    expect parse_text(text).failed_allocations == Int(address != "2")
+    expect report_on(text, text) == plain.output(text, text, 1000)
+  } else {
+    expect parse_text(text) fails :bad_size
+    expect plain.read_trace(text) fails plain.BadLine { .. }
+  }
 }
 
 test "nothing else passes for (nil)" {
