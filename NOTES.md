@@ -34,8 +34,7 @@ None.
 ## Other rules
 - If both traces are regular files and both have a bad line, the old one's is reported. With a pipe,
   it's whichever is found first.
-- An allocation that failed needs a call path and a size below 2^63, as any other does. So a failed
-  `malloc(SIZE_MAX)` is a bad line.
+- An allocation that failed needs a call path, as any other does.
 - A trace that has just a byte order mark isn't empty, so it was cut short. So was one that stops
   between a CR and its LF, or in a comment.
 - One pipe can't be both traces. That's refused, with exit code 2.

@@ -4,7 +4,7 @@ import ./trace { ByteCount }
 pub table Problem | message: Str {
   unknown_event   | "expected alloc, realloc or free"
   bad_address     | "expected a thread, and then an address of up to 64 bits in hexadecimal"
-  bad_size        | "expected a size in decimal, below 2^63"
+  bad_size        | "expected a size in decimal, below 2^63, or below 2^64 if the call returned null"
   no_path         | "expected a call path after the size"
   path_not_utf8   | "the call path isn't UTF-8"
   bad_ending      | "expected the line to end in LF or CR LF, but found a NUL or a lone CR"

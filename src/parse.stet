@@ -125,16 +125,17 @@ fn Parser.add_line(edit self, line: [u8], edit into: Batch) {
     return
   }
 
+  bytes = ByteCount.of(size) else fail Problem.bad_size
   path = @path_number(fields.rest(), edit into)
   if released is some(old_address) { into.add_event(batch.release, old_address) }
   into.threads.push(@thread_number(thread, edit into))
   into.paths.push(path)
-  into.sizes.push(size)
+  into.sizes.push(bytes)
   into.add_event(batch.alloc, address)
 }
 
 // A realloc to no bytes has freed its block. Any other call that returns null has failed.
-fn add_null_result(released: u64?, size: ByteCount, edit into: Batch) {
+fn add_null_result(released: u64?, size: u64, edit into: Batch) {
   if released is some(address) and size == 0 {
     into.add_event(batch.free, address)
   } else {
@@ -188,6 +189,6 @@ fn Fields.address(edit self) -> u64 {
   digits.parse_digits_u64(16) else fail Problem.bad_address
 }
 
-fn Fields.size(edit self) -> ByteCount { @word().parse_digits(10) else fail Problem.bad_size }
+fn Fields.size(edit self) -> u64 { @word().parse_digits_u64(10) else fail Problem.bad_size }
 
 fn Fields.rest(self) -> [u8] { @line[@at..].trim() }

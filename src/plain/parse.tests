@@ -10,7 +10,7 @@ import ./trace { Block, BlockId, ByteCount, PathId, Point, ThreadId, Trace, neve
 pub table Problem | message: Str {
   unknown_event   | "expected alloc, realloc or free"
   bad_address     | "expected a thread, and then an address of up to 64 bits in hexadecimal"
-  bad_size        | "expected a size in decimal, below 2^63"
+  bad_size        | "expected a size in decimal, below 2^63, or below 2^64 if the call returned null"
   no_path         | "expected a call path after the size"
   path_not_utf8   | "the call path isn't UTF-8"
   bad_ending      | "expected the line to end in LF or CR LF, but found a NUL or a lone CR"
@@ -66,10 +66,10 @@ pub fn Parser.add_line(edit self, line: [u8]) {
 
 fn Parser.allocate(edit self, thread_name: [u8], old_address: u64?, edit fields: Fields) {
   address = fields.address()
-  size = fields.size()
+  wanted = fields.size()
   if address == 0 {
     _ = checked_path(fields.rest())
-    if old_address is some(freed) and size == 0 {
+    if old_address is some(freed) and wanted == 0 {
       @free(freed)
     } else {
       @trace.failed_allocations += 1
@@ -78,6 +78,8 @@ fn Parser.allocate(edit self, thread_name: [u8], old_address: u64?, edit fields:
     return
   }
 
+  if wanted >= u64(1) << 63 { fail Problem.bad_size }
+  size = Int(wanted)
   var forerunner: BlockId? = none
   if old_address is some(freed) {
     forerunner = @live.get(freed)
@@ -156,6 +158,6 @@ fn Fields.address(edit self) -> u64 {
   digits.parse_digits_u64(16) else fail Problem.bad_address
 }
 
-fn Fields.size(edit self) -> ByteCount { @word().parse_digits(10) else fail Problem.bad_size }
+fn Fields.size(edit self) -> u64 { @word().parse_digits_u64(10) else fail Problem.bad_size }
 
 fn Fields.rest(self) -> [u8] { @line[@at..].trim() }
