@@ -7,7 +7,7 @@ import bitset { BitSet }
 import parallel
 import ./landmarks { Landmarks }
 import ./matching { Matching }
-import ./trace { BlockId, PathId, Trace }
+import ./trace { BlockId, Trace }
 
 // Returns the call paths that are out of step with the `clock`'s, which are unchanged ones that the
 // rounds got wrong. Only the first step of each buffer may have been linked.
@@ -15,13 +15,10 @@ pub fn drifting_paths(matching: Matching, landmarks: Landmarks, clock: BitSet) -
   var drifting = BitSet()
   if clock.is_empty() { return drifting }
 
-  is_wanted = List.filled_by(matching.paths().size, path => {
-    landmarks.has_other_count_on_one_thread(PathId(path))
-  })
-
+  paths = matching.before.paths_where(path => landmarks.has_other_count_on_one_thread(path))
   (was, now) = parallel.both_complete(
-    () => Progress(matching.before, is_wanted, clock),
-    () => Progress(matching.after, is_wanted, clock),
+    () => Progress(matching.before, paths, clock),
+    () => Progress(matching.after, paths, clock),
   )
 
   for path, firsts in was.buffers {
@@ -43,15 +40,17 @@ type Progress {
   places: List<u32>,  // For each block, how many of the clock's its thread has allocated so far.
 }
 
-fn Progress.new(trace: Trace, is_wanted: [Bool], clock: BitSet) -> Progress {
-  var counts = List.filled(trace.thread_count, u32(0)), places = List<u32>()
-  for id in 0..trace.block_count() {
-    edit count = counts[trace.thread(id)]
-    count += u32(clock.has(trace.path(id)))
-    places.push(count)
+fn Progress.new(trace: Trace, paths: BitSet, clock: BitSet) -> Progress {
+  var counts = List.filled(trace.thread_count, u32(0))
+  var places = List.filled(trace.block_count(), u32(0))
+  ticks = trace.sites.map(site => (site.thread, u32(clock.has(site.path))))
+  for id, edit place in places {
+    (thread, tick) = ticks[trace.site_ids.get(id)]
+    counts[thread] += tick
+    place = counts[thread]
   }
 
-  Progress { buffers: trace.buffers_by_path(is_wanted), places }
+  Progress { buffers: trace.by_path(trace.buffers_of(paths)), places }
 }
 
 // Whether the clock ticks as often as a call path allocates. A slower one can't stand in for it.

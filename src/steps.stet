@@ -27,11 +27,11 @@ pub fn split_unchanged_buffers(edit before: Trace, edit after: Trace) {
   if wanted.is_empty() { return }
 
   (old_blocks, new_blocks) = parallel.both_complete(
-    () => before.blocks_by_path(before.paths.map(path => wanted.has(path))),
-    () => after.blocks_by_path(after.paths.map(path => wanted.has(path))),
+    () => before.by_path(blocks_of(before, wanted)),
+    () => after.by_path(blocks_of(after, wanted)),
   )
 
-  unchanged = Set.of(wanted.keys().filter(path => {
+  unchanged = Set.of(parallel.filter(wanted.keys(), path => {
     (was, now) = (old_blocks[old_ids[path]], new_blocks[new_ids[path]])
     was.size == now.size and follows(before, was, after, now) and follows(after, now, before, was)
   }))
@@ -44,6 +44,10 @@ pub fn split_unchanged_buffers(edit before: Trace, edit after: Trace) {
 
 fn reallocating_paths(trace: Trace) -> List<Text> {
   trace.paths_with_steps().list().map(path => trace.paths[path])
+}
+
+fn blocks_of(trace: Trace, paths: Set<Text>) -> BitSet {
+  trace.blocks_of(trace.paths_where(path => paths.has(trace.paths[path])))
 }
 
 // Returns the ids of those call paths that have just one thread.
@@ -86,12 +90,9 @@ fn split_buffers(edit trace: Trace, paths: Set<Text>) {
     if is_split[site.path] { site.later_steps = 0 }
   }
 
-  for id in 0..trace.block_count() {
-    if is_split[trace.path(id)] {
-      trace.earlier_steps.remove(id)
-      trace.later_steps.remove(id)
-    }
-  }
+  blocks = blocks_of(trace, paths)
+  trace.earlier_steps.remove_all(blocks)
+  trace.later_steps.remove_all(blocks)
 }
 
 pub fn link_steps(edit matching: Matching, landmarks: Landmarks, salt: u64, part_size: Size) {

@@ -1,5 +1,6 @@
 // One run's blocks, with their addresses left behind. A block usually takes 8 bytes.
 import bitset { BitSet }
+import parallel
 import ./packed { Packed }
 import ./usage { Usage }
 
@@ -104,36 +105,42 @@ pub fn Trace.buffer_counts(self) -> List<Int> {
   counts
 }
 
-pub fn Trace.blocks_of(self, paths: BitSet) -> BitSet {
-  var blocks = BitSet()
-  if paths.is_empty() { return blocks }
-
-  for id in 0..@block_count() {
-    if paths.has(@path(id)) { blocks.add(id) }
+// Returns the PathIds that pass a test.
+pub inline fn Trace.paths_where(self, is_wanted: fn(PathId) -> Bool) -> BitSet {
+  var paths = BitSet()
+  for path in 0..@paths.size {
+    if is_wanted(PathId(path)) { paths.add(path) }
   }
 
+  paths
+}
+
+pub fn Trace.blocks_of(self, paths: BitSet) -> BitSet {
+  if paths.is_empty() { return BitSet() }
+
+  // A branch for each block would often be mispredicted.
+  site_bits = @sites.map(site => u64(paths.has(site.path)))
+  BitSet.of_words(parallel.filled_by(@block_count().ceil_div(64), word => {
+    var bits: u64 = 0
+    for bit in 0..min(64, @block_count() - 64 * word) {
+      bits |= site_bits[@site_ids.get(64 * word + bit)] << bit
+    }
+
+    bits
+  }))
+}
+
+// Returns the first steps of some call paths' buffers.
+pub fn Trace.buffers_of(self, paths: BitSet) -> BitSet {
+  var blocks = @blocks_of(paths)
+  blocks.remove_all(@later_steps)
   blocks
 }
 
-// Lists each wanted call path's buffers, by their first steps.
-pub fn Trace.buffers_by_path(self, is_wanted: [Bool]) -> List<List<BlockId>> {
-  @blocks_by_path(is_wanted, except: @later_steps)
-}
-
-pub simd fn Trace.blocks_by_path(
-  self,
-  is_wanted: [Bool],
-  except: BitSet = BitSet(),
-) -> List<List<BlockId>> {
+// Lists some blocks in order, for each PathId.
+pub simd fn Trace.by_path(self, blocks: BitSet) -> List<List<BlockId>> {
   var lists = List.filled(@paths.size, List<BlockId>())
-  wanted_sites = @sites.filter(site => is_wanted[site.path])
-  from = wanted_sites.map(site => site.first).min() else return lists
-  to = wanted_sites.map(site => site.last).max() else return lists
-  for id in from..=to {
-    path = @path(id)
-    if is_wanted[path] and not except.has(id) { lists[path].push(id) }
-  }
-
+  blocks.each_in(0, @block_count(), id => lists[@path(id)].push(BlockId(id)))
   lists
 }
 

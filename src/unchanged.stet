@@ -11,10 +11,10 @@ import ./trace { BlockId, PathId, Trace }
 // Matches in order each call path that's the same on one thread. Returns those that had any wrong
 // partner.
 pub fn link_in_order(edit matching: Matching, landmarks: Landmarks) -> BitSet {
-  is_same = List.filled_by(matching.paths().size, path => landmarks.likeness(PathId(path)) is :same)
+  paths = matching.before.paths_where(path => landmarks.likeness(path) is :same)
   (old_buffers, new_buffers) = parallel.both_complete(
-    () => matching.before.buffers_by_path(is_same),
-    () => matching.after.buffers_by_path(is_same),
+    () => matching.before.by_path(matching.before.buffers_of(paths)),
+    () => matching.after.by_path(matching.after.buffers_of(paths)),
   )
 
   var links = List<Link>(), mended = BitSet()
