@@ -137,6 +137,63 @@ shuffled 1 > old
 shuffled 7919 > new
 "$PROGRAM" old new | grep -qx 'No change.'
 
+# Reads a million rows of different sizes, and frees them after each batch.
+batches() {
+  awk -v size="$1" 'BEGIN {
+    for (row = 0; row < 1000000; row++) {
+      if (row % size == 0) print "alloc t 1 64 batch\nfree t 1"
+      printf "alloc t %x %d row\n", row % size + 2, 100 + row * 7919 % 1000003
+      if (row % size == size - 1) for (k = 0; k < size; k++) printf "free t %x\n", k + 2
+    }
+  }'
+}
+
+batches 10 > old
+batches 100 > new
+account old new > out
+grep -q ' 900,000 freed later  *row$' report
+test "$(grep -cE 'larger|smaller|earlier' report)" = 0
+
+# Keeps a million bodies of different sizes. The new build has one more, and one that's larger.
+bodies() {
+  awk -v is_new="$1" 'BEGIN {
+    if (is_new) print "alloc t ffffff 50 body"
+    for (body = 1; body <= 1000000; body++) {
+      printf "alloc t %x %d body\n", body, 100 + 2 * (body * 7919 % 1000003) + (is_new && body == 1000000)
+    }
+  }'
+}
+
+bodies 0 > old
+bodies 1 > new
+account old new > out
+diff - out <<END
++50 more frequent
++1 larger
++51 in all
+END
+grep -q ' 1 larger, such as' report
+
+# Half a million sessions leak, on a thread that now runs after the logging.
+sessions() {
+  awk -v do_leak="$1" '
+    function logs() { for (k = 0; k < 500000; k++) print "alloc b ffffff 8 log\nfree b ffffff" }
+    BEGIN {
+      if (do_leak) logs()
+      for (session = 1; session <= 500000; session++) printf "alloc a %x %d session\n", session, session
+      if (!do_leak) { logs(); while (--session) printf "free a %x\n", session }
+      print "alloc b ffffff 1000000000000 summary"
+    }'
+}
+
+sessions 0 > old
+sessions 1 > new
+account old new > out
+diff - out <<END
++125000250000 freed later
++125000250000 in all
+END
+
 # Writes a million blocks with no pattern, given a seed and the numbers of threads and call paths.
 noise() {
   awk -v seed="$1" -v threads="$2" -v paths="$3" 'BEGIN {
