@@ -161,10 +161,10 @@ alike, it can pair the wrong ones, which moves bytes between lines but doesn't c
 
 Sizes can be equal by chance, as when every block grows by 16 bytes. So if a call path has both lost
 some sizes and gained others, **equal sizes only decide if nine in ten of its blocks have a size that's
-equally common in both traces, and its range of sizes hasn't shifted.** The range has shifted if it lost
-its smallest size and gained its largest, or the other way round, not counting as many blocks at the
-ends as were added or removed. Where sizes do decide, a block that was resized is matched with the one
-that's nearest to its place among the rest.
+equally common in both traces, and its sizes haven't shifted as a whole.** They have if they all moved
+by one amount, or if it lost its smallest size and gained its largest, or the other way round. As many
+blocks as were added or removed are overlooked at those ends. Where sizes do decide, a block that was
+resized is matched with the one that's nearest to its place among the rest.
 
 A call path that didn't change overrules the loops, so it's never larger or smaller, whatever happens
 around it. If one thread allocates the same sizes in the same order, with the same reallocs, its blocks
@@ -177,10 +177,10 @@ counts as a block, so the extra ones are more or less frequent. A realloc from a
 starts a new buffer.
 
 ## Limits
-- Equal sizes can't always be told from chance. If a block is inserted and over a tenth of its call
+- Equal sizes can't always be told from chance. If a block is inserted, and over a tenth of its call
   path's blocks have sizes that changed, or those at both ends of its range do, they're matched by
-  order, so unchanged ones can be listed as resized. And if many blocks grow into each other's sizes,
-  but the range doesn't show it, as when an extra block takes the smallest size, they pass as unchanged.
+  order, so unchanged ones can be listed as resized. And blocks that grow into each other's sizes can
+  pass as unchanged, if just some of them do, or if extra blocks take the sizes that they leave.
 - A call path that changed at all can still get the wrong partners if its loop changed shape too.
 - A leak is known by its partner. Among racing blocks that look alike, it can be matched with one that
   the other build allocates after its peak, and its bytes then go to timing.

@@ -2,7 +2,8 @@
 //
 // They do if just a few of its blocks were resized. But if they all grow, most of their new sizes
 // can be other blocks' old ones. That still shows at the ends of the range, where the smallest
-// sizes are lost and the largest are gained.
+// sizes are lost and the largest are gained. If an extra block hides it there, it shows in that all
+// the sizes have moved by one amount.
 import ./trace { ByteCount }
 
 // Whether so many blocks are few enough for the rest to be recognized by their sizes.
@@ -19,17 +20,21 @@ pub fn resized_sizes(
   lost: [ByteCount],
   gained: [ByteCount],
 ) -> List<ByteCount>? {
-  if may_all_have_grown(before, after, lost, gained) { return none }
-  if may_all_have_grown(after, before, gained, lost) { return none }
+  if has_range_risen(before, after, lost, gained) { return none }
+  if has_range_risen(after, before, gained, lost) { return none }
 
   changed = Set.of(lost + gained)
   (was, now) = (odd_blocks(before, changed), odd_blocks(after, changed))
   if not are_few(was.size + now.size, before.size + after.size) { return none }
-  if was.size <= now.size { unequal_neighbors(was, now) } else { unequal_neighbors(now, was) }
+  if was.size <= now.size {
+    if have_all_moved(before, after) { none } else { unequal_neighbors(was, now) }
+  } else {
+    if have_all_moved(after, before) { none } else { unequal_neighbors(now, was) }
+  }
 }
 
 // Each extra block could make up for one that's missing at either end.
-fn may_all_have_grown(
+fn has_range_risen(
   before: [ByteCount],
   after: [ByteCount],
   lost: [ByteCount],
@@ -38,6 +43,22 @@ fn may_all_have_grown(
   (some(least), some(most)) = (lost.min(), gained.max()) else panic("sizes were lost and gained")
   before.count(size => size < least) + after.count(size => size > most)
     <= (after.size - before.size).abs()
+}
+
+// Whether `more` has all of `fewer`, once those are moved so that the smallest or the largest
+// agree. One extra block can't be at both ends.
+fn have_all_moved(fewer: [ByteCount], more: [ByteCount]) -> Bool {
+  var was = copy fewer, now = copy more
+  was.sort_by_int(size => size)
+  now.sort_by_int(size => size)
+  [now[0] - was[0], now[now.size - 1] - was[was.size - 1]].any(amount => {
+    var found = 0
+    for size in now {
+      found += Int(found < was.size and size - was[found] == amount)
+    }
+
+    found == was.size
+  })
 }
 
 fn odd_blocks(sizes: [ByteCount], changed: Set<ByteCount>) -> List<Odd> {

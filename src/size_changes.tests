@@ -86,6 +86,7 @@ test "if a few bodies grow and one is added, just those are listed" (seed: u32) 
 fn crowded_sizes(edit rng: Rng) -> List<Int> {
   (step, kinds) = (pick(edit rng, [1, 8, 16]), pick(edit rng, [5, 50, 400]))
   var sizes = List.filled_by(400, at => 32 + step * (at % kinds))
+  if rng.chance(0.5) { sizes.remove(rng.below(400)) }
   match rng.below(3) {
     0 => rng.shuffle(edit sizes)
     1 => sizes.reverse()
@@ -125,4 +126,15 @@ fn is_within(some_sizes: [Int], all: [Int]) -> Bool {
   for size in all { spare.increment(size) }
   for size in some_sizes { spare.get_or_insert(size, 0) -= 1 }
   spare.all((_, count) => count >= 0)
+}
+
+test "growth is seen even if an extra body takes the size that the smallest had" {
+  sizes = List.filled_by(100, at => 16 * (1 + at * 37 % 101))
+  var rng = random.new(0)
+  before = served(sizes.map(size => Body { size, is_freed: false }), 1, false, edit rng)
+  grown = sizes.map(size => size + 16) + [16]
+  after = served(grown.map(size => Body { size, is_freed: false }), 1, false, edit rng)
+  for matching in [checked_matching(before, after), checked_matching(after, before)] {
+    expect List.filled_by(100, id => id).all(id => matching.partners[id] == id)
+  }
 }

@@ -17,6 +17,14 @@ pub fn resized_sizes(before: [Int], after: [Int]) -> Set<Int>? {
     if (try old_ends[way]) + (try new_ends[way]) <= (before.size - after.size).abs() { return none }
   }
 
+  (short, long) = if was.size <= now.size { (was, now) } else { (now, was) }
+  for amount in [long[0] - short[0], long[long.size - 1] - short[short.size - 1]] {
+    var spare = Map<i128, Int>()
+    for size in long { spare.increment(size) }
+    for size in short { spare.get_or_insert(i128(size) + amount, 0) -= 1 }
+    if spare.all((_, count) => count >= 0) { return none }
+  }
+
   var fewer = changed_blocks(before, added), more = changed_blocks(after, added)
   if fewer.size > more.size { swap(edit fewer, edit more) }
   var sizes = Set<Int>()
