@@ -1,7 +1,9 @@
 # Notes
 
 ## Open questions
-None.
+- **Among blocks that look alike, which one leaked?** Rule 16 goes by a leak's partner, since a trace
+  doesn't say which of two racing blocks of one size is which. If its partner is one that the other
+  build only allocates after its peak, the leak's bytes are left to timing.
 
 ## Rules that must always hold
 1. Traces that differ only in addresses, in skipped frames and in renamed names show no change.
@@ -63,8 +65,9 @@ None.
   the call path at the peak was renamed, it may or may not have been freed by then. It's blamed only
   if the first build peaks among those blocks too, after the free, and the block would count as freed
   later away from the peak, or if rule 16 applies. Otherwise it's left to `timing`.
-- For rule 16, a buffer that's never freed has leaked, whichever of its steps is at the peak. A block
-  with a leak's call path and size is treated as one too, since it may have been given the leak's partner.
+- For rule 16, a buffer that's never freed has leaked, whichever of its steps is at the peak. A
+  block with a leak's call path and size is treated as one too, since it may have been given the leak's
+  partner.
 - If a block at the peak is both larger and freed later, its growth counts as `larger`, and the rest
   as `freed later`.
 - If the peak moves to a point by which the other build had freed a block, the block can count as

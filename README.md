@@ -215,7 +215,7 @@ jobs, which are only tested:
   and each block's call path, with its renames and skips.
 - **Choosing which blocks to match,** and making the same choice on every run. The rules below hold
   even if the wrong blocks are matched, or none are. So they don't show that a listed change is real,
-  and REVIEWS.md has cases where it isn't.
+  and "Limits" has cases where it isn't.
 - **Printing,** apart from the numbers in the Bytes column. That's the heading, the other columns,
   lining them up, and all of `--frames`.
 

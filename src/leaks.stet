@@ -62,6 +62,7 @@ pub fn Leaks.explain(
 
   if not @do_peaks_agree { return false }
 
+  // The block itself is tested first, so that the claim doesn't depend on how buffers are found.
   other_peak = other_trace.usage.peak
   if trace.usage.freed[id] == never_freed and other_trace.usage.freed[partner] < other_peak {
     return true

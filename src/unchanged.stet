@@ -1,4 +1,4 @@
-// Keeps the loops from giving a call path that didn't change the wrong partners.
+// Keeps the loops from giving wrong partners to a call path that changed little or not at all.
 //
 // Rounds stop lining up when a loop changes shape, or when other threads run it. So this overrules
 // the pairs that can't be right. It runs while only the first step of each buffer is linked.
@@ -92,7 +92,7 @@ inline fn have_same_sizes(before: Trace, first: BlockId, after: Trace, partner: 
 // Gives two buffers the same number just if their steps have the same sizes, as a hash can't.
 pub type Shapes { numbers: Map<(u32?, Int), u32> = Map() }  // By the earlier steps' and a size.
 
-const small = 1 << 31  // A lone block that's smaller than this has its size for a number.
+const small = 1 << 31  // A first step that's smaller than this has its size for a number.
 
 pub fn Shapes.new() -> Shapes { Shapes {} }
 
