@@ -139,8 +139,8 @@ A trace is a text file or a pipe, with one event on each line, in the order that
   start with `#` are skipped.
 - Address 0, or `(nil)`, is null, and never holds a block. So offsets into an arena can't start at 0.
   A realloc to null with a size of 0 is just a free. Any other alloc or realloc that returns null has
-  failed: it's counted in the report, makes no block, and leaves the old block as it was. Its size
-  may be anything below 2^64, where a block's has to be below 2^63.
+  failed: it's counted in the report, makes no block, and leaves the old block as it was. It still
+  needs a call path. Its size may be anything below 2^64, where a block's has to be below 2^63.
 - The call path is the rest of the line, and is compared as text. Offsets such as `+0x1f` are
   dropped, and other `0x` addresses become `?`. So give it function names, and leave out line numbers,
   which move between builds too. In any address or offset, `0X` is read as `0x`.
