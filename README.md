@@ -177,17 +177,43 @@ counts as a block, so the extra ones are more or less frequent. A realloc from a
 starts a new buffer.
 
 ## Limits
+The total is always the difference between the peaks, but some changes get the wrong cause or none.
+
+**Sizes and numbers of blocks**
 - Equal sizes can't always be told from chance. If a block is inserted, and over a tenth of its call
   path's blocks have sizes that changed, or those at both ends of its range do, they're matched by
   order, so unchanged ones can be listed as resized. And blocks that grow into each other's sizes can
   pass as unchanged, if just some of them do, or if extra blocks take the sizes that they leave.
 - A call path that changed at all can still get the wrong partners if its loop changed shape too.
+- One more request can be "larger". If both builds allocate and free 100 bytes, and the new one then
+  allocates 900 from the same call path, it looks like one block that grew.
+- A vector that grows by allocating before it frees, as in C++, isn't "larger". One more doubling is
+  listed as "more frequent" and "freed earlier".
+
+**Threads**
+- Two threads that trade sizes at one call path show no change. Racing buffers that all grew can be
+  "smaller", if another of them now takes the realloc.
+- Overlap alone can be "freed later", on more workers or on the same ones. At the peak, a block whose
+  thread shares the time with others looks like one that's kept while another thread works.
+- Away from the peak, a later free by another thread isn't seen if the block's own thread allocates
+  nothing in the meantime.
 - A leak is known by its partner. Among racing blocks that look alike, it can be matched with one that
   the other build allocates after its peak, and its bytes then go to timing.
-- The same build on more workers may show some "freed later". At the peak, a block whose thread shares
-  the time with more threads looks like one that's kept while another thread works.
+
+**Call paths**
 - Decimal offsets, as in `load + 31`, stay in a call path, so they show a change when the code moves.
-  And `Pool<int, 0x10>` loses its number, which is taken for an address.
+  So do addresses with no `0x`, such as `7f3a12c4`, and Rust's hashes, as in `load::h0123456789abcdef`.
+- Frames without symbols run together, with no warning: `0x4010;0x4020` and `0x5010;0x5020` are both
+  `?;?`. And `Pool<int, 0x10>` loses its number, which is taken for an address.
+- A semicolon in a name splits its frame, as in Rust's `Vec<[u8; 32]>::push`.
+- A mistyped `--only` doesn't say `No change matches.` if there's a timing line, since that line is
+  always chosen.
+
+**Reading traces**
+- A pipe whose writer fails before it writes is an empty trace, so everything is listed as gone or new.
+  Only the heading's "0 blocks" gives it away.
+- Some lost events go unnoticed. If the newline after a call path is lost, the next event becomes part
+  of that path, and NULs in a thread's name are accepted.
 - On one core, the old trace's pipe has to be written first, since it's read to its end before the new
   one's is opened.
 
