@@ -266,7 +266,7 @@ The rules are:
 - **Where the builds peak at the same point of the job, a leak adds nothing to timing.** That's a block
   that's never freed, whose partner is freed before its own peak. It's proved of each pair as it's
   counted. Telling that both builds peak at their last block or at a matched pair is only tested.
-  (src/leaks.stet, src/tally.stet)
+  (src/lifetimes.stet, src/tally.stet)
 - **`--only` changes no line.** Without `--last`, it keeps just the timing line and the lines with a
   matching frame, in the same order and with the same bytes, causes, counts and examples. With no
   pattern, every line is kept. Whether a pattern matches a frame, and when the report says

@@ -1,9 +1,6 @@
-// Finds the blocks that are at their peak because of a leak.
-//
-// Ticks can make a leak look young, if its thread ran later. But where both builds peak at the same
-// point of the job, it's enough that the other had freed the block by then.
-import ./lifetimes { Timeline }
+// Finds what lifetimes.stet has to know about the whole job before it can blame a block as a leak.
 import ./matching { Matching }
+import ./timeline { TimedTrace }
 import ./trace { BlockId, PathId, Trace, never_freed }
 
 pub type Leaks {
@@ -15,7 +12,7 @@ pub type Leaks {
   looks: Set<(PathId, Int)> = Set(),
 }
 
-pub fn Leaks.new(matching: Matching, old_times: Timeline, new_times: Timeline) -> Leaks {
+pub fn Leaks.new(matching: Matching, old_side: TimedTrace, new_side: TimedTrace) -> Leaks {
   (before, after) = (matching.before, matching.after)
   (was, now) = (before.usage.peak, after.usage.peak)
   are_last = was == before.block_count() and now == after.block_count()
@@ -30,8 +27,7 @@ pub fn Leaks.new(matching: Matching, old_times: Timeline, new_times: Timeline) -
     }
 
     // One of the two may just have been reallocated.
-    if min(old_times.last_free(before, BlockId(id)), new_times.last_free(after, partner))
-        != never_freed {
+    if min(old_side.last_free(BlockId(id)), new_side.last_free(partner)) != never_freed {
       leaks.looks.add((before.path(id), before.size(id)))
       leaks.looks.add((before.path(id), after.size(partner)))
     }
@@ -40,34 +36,11 @@ pub fn Leaks.new(matching: Matching, old_times: Timeline, new_times: Timeline) -
   leaks
 }
 
+pub fn Leaks.has_look_alike(self, path: PathId, size: Int) -> Bool { @looks.has((path, size)) }
+
 // Whether one build never frees a block, and the other frees its partner before its peak.
 pub spec fn is_leak(trace: Trace, id: BlockId, other: Trace, partner: BlockId) -> Bool {
   trace.usage.freed.get(id) == never_freed
     and other.usage.freed.get(partner) is some(point)
     and point < other.usage.peak
-}
-
-// Whether a block that's at its peak is there because it leaked, or one that looks like it did. The
-// peak may find a leaked buffer at any of its steps.
-pub fn Leaks.explain(
-  self,
-  trace: Trace,
-  times: Timeline,
-  id: BlockId,
-  other_trace: Trace,
-  other: Timeline,
-  partner: BlockId,
-) -> Bool {
-  claim if @do_peaks_agree and is_leak(trace, id, other_trace, partner) { result }
-
-  if not @do_peaks_agree { return false }
-
-  // The block itself is tested first, so that the claim doesn't depend on how buffers are found.
-  other_peak = other_trace.usage.peak
-  if trace.usage.freed[id] == never_freed and other_trace.usage.freed[partner] < other_peak {
-    return true
-  }
-
-  other.last_free(other_trace, partner) < other_peak
-    and (times.last_free(trace, id) == never_freed or @looks.has((trace.path(id), trace.size(id))))
 }

@@ -1,10 +1,10 @@
-// Compares each block with its partner, and adds up the differences by call path.
+// Adds up, by call path, how each block differs from its partner.
 import parallel
-import ./leaks { Leaks, is_leak }
-import ./lifetimes { Life, Lifetime, Timeline }
+import ./leaks { is_leak }
+import ./lifetimes { Block, Lifetime, Lifetimes }
 import ./matching { Matching }
 import ./shares { Share }
-import ./trace { BlockId, ByteCount, PathId, Trace, no_block }
+import ./trace { BlockId, PathId, Trace, no_block }
 
 // The blocks of one call path that exceed the other build's in one way.
 pub data Excess { blocks: u32 = 0, peak_blocks: u32 = 0, peak_bytes: Int = 0 }
@@ -52,20 +52,17 @@ fn Tally.join(edit self, other: Tally) {
   @offer(other.example)
 }
 
-// One block of a matched pair.
-data Block { id: BlockId, size: ByteCount, is_at_peak: Bool, life: Life }
-
 // Returns the bytes that the block holds at the peak and isn't blamed for.
 inline fn Tally.add(edit self, block: Block, partner: Block, lifetime: Lifetime) -> Int {
-  common_size = min(block.size, partner.size)
+  (common_size, is_at_peak) = (min(block.size, partner.size), block.life.is_at_peak)
   if block.size > common_size {
-    @larger.add(block.size - common_size, block.is_at_peak)
-    @offer(Example { id: block.id, partner: partner.id, is_at_peak: block.is_at_peak })
+    @larger.add(block.size - common_size, is_at_peak)
+    @offer(Example { id: block.id, partner: partner.id, is_at_peak })
   }
 
-  is_blamed = block.is_at_peak & (lifetime is :longer_at_peak)
+  is_blamed = is_at_peak & (lifetime is :longer_at_peak)
   if lifetime is not :no_longer { @longer_lived.add(common_size, is_blamed) }
-  common_size * Int(block.is_at_peak & (not is_blamed))
+  common_size * Int(is_at_peak & (not is_blamed))
 }
 
 // Each list is indexed by PathId.
@@ -160,11 +157,9 @@ fn tally_in_parts(matching: Matching, part_count: Size) -> Tallies {
   claim every share: Share { result.bytes(share) == share.bytes(matching) }
   claim result.gains.size == matching.before.paths.size
 
-  (old_times, new_times) = lifetimes.timelines(matching)
-  leaks = Leaks(matching, old_times, new_times)
-  var parts = parallel.filled_by(part_count, part => {
-    tally_part(matching, old_times, new_times, leaks, part, part_count)
-  })
+  lifetimes = Lifetimes(matching)
+  var parts =
+    parallel.filled_by(part_count, part => tally_part(matching, lifetimes, part, part_count))
 
   var total = parts.remove(0)
   prove every share: Share { share.of_first(matching, 0, 0) == 0 }
@@ -200,22 +195,15 @@ spec fn is_part(tallies: Tallies, matching: Matching, part: Int, part_count: Int
   }
 }
 
-fn tally_part(
-  matching: Matching,
-  old_times: Timeline,
-  new_times: Timeline,
-  leaks: Leaks,
-  part: Size,
-  part_count: Size,
-) -> Tallies {
+fn tally_part(matching: Matching, lifetimes: Lifetimes, part: Size, part_count: Size) -> Tallies {
   require part < part_count
+  proved require identical(lifetimes.before.trace, matching.before)
+    and identical(lifetimes.after.trace, matching.after)
   claim is_part(result, matching, part, part_count)
 
   var tallies = Tallies(matching.paths().size)
   (from, to) = part_of(matching.before, part, part_count)
-  tallies.add_old_blocks(
-    matching.before, matching.after, matching.partners, old_times, new_times, leaks, from, to,
-  )
+  tallies.add_old_blocks(lifetimes, matching.partners, from, to)
   (first, end) = part_of(matching.after, part, part_count)
   tallies.add_unmatched_new_blocks(matching, first, end)
   tallies
@@ -231,15 +219,13 @@ const lookahead = 12  // How many blocks ahead a partner is fetched, as it may b
 // Also adds their partners.
 simd fn Tallies.add_old_blocks(
   edit self,
-  before: Trace,
-  after: Trace,
+  lifetimes: Lifetimes,
   partners: [BlockId],
-  old_times: Timeline,
-  new_times: Timeline,
-  leaks: Leaks,
   from: BlockId,
   to: BlockId,
 ) {
+  spec before = lifetimes.before.trace
+  spec after = lifetimes.after.trace
   require from <= to
   claim @gains.size == (old @gains).size
   claim every share: Share {
@@ -255,10 +241,8 @@ simd fn Tallies.add_old_blocks(
           - share.of_old_blocks(before, after, partners, from)
     }
 
-    ahead = partners[min(Int(id) + lookahead, partners.size - 1)]
-    after.prefetch(ahead)
-    new_times.prefetch(ahead)
-    @add_old_block(before, after, old_times, new_times, leaks, id, partners[id])
+    lifetimes.after.prefetch(partners[min(Int(id) + lookahead, partners.size - 1)])
+    @add_old_block(lifetimes, id, partners[id])
   }
 }
 
@@ -271,22 +255,16 @@ spec fn is_blamed_within(was: [Tally], now: [Tally], path: PathId?, bytes: Int) 
   }
 }
 
-inline fn Tallies.add_old_block(
-  edit self,
-  before: Trace,
-  after: Trace,
-  old_times: Timeline,
-  new_times: Timeline,
-  leaks: Leaks,
-  id: BlockId,
-  partner: BlockId,
-) {
+inline fn Tallies.add_old_block(edit self, lifetimes: Lifetimes, id: BlockId, partner: BlockId) {
+  spec before = lifetimes.before.trace
+  spec after = lifetimes.after.trace
+
   // Neither block is blamed for more than it holds at its peak, or for less than nothing.
   claim is_blamed_within(old @losses, @losses, before.path_of(id), before.held(id))
   claim is_blamed_within(old @gains, @gains, before.path_of(id), after.held(partner))
 
   // If the builds peak at the same point of the job, a leak adds nothing to timing.
-  claim if leaks.do_peaks_agree
+  claim if lifetimes.leaks.do_peaks_agree
       and (is_leak(after, partner, before, id) or is_leak(before, id, after, partner)) {
     @timing == old @timing
   }
@@ -295,70 +273,26 @@ inline fn Tallies.add_old_block(
     @bytes(share) == (old self).bytes(share) + share.of_old_block(before, after, id, partner)
   }
 
-  site = before.sites[before.site_ids.get(id)]
+  trace = lifetimes.before.trace
+  path = trace.path(id)
   if partner == no_block {
-    @losses[site.path].unmatched.add(before.size(id), before.is_at_peak(id))
+    @losses[path].unmatched.add(trace.size(id), trace.is_at_peak(id))
     return
   }
 
-  was = block(before, old_times, id, site.thread)
-  now = block(after, new_times, partner, after.thread(partner))
+  (was, now) = (Block(lifetimes.before, id), Block(lifetimes.after, partner))
 
   // Most pairs are alike, and take just this one branch.
-  may_differ = (now.size != was.size)
-    | now.life.outlives(was.life)
-    | was.life.outlives(now.life)
-    | (now.is_at_peak & (was.life.end < new_times.peak_tick))
-    | (was.is_at_peak & (now.life.end < old_times.peak_tick))
-    | (leaks.do_peaks_agree & (now.is_at_peak != was.is_at_peak))
+  may_differ =
+    (now.size != was.size) | lifetimes.may_be_longer(now, was) | lifetimes.may_be_longer(was, now)
   if not may_differ {
-    @timing[site.path] += now.size * (Int(now.is_at_peak) - Int(was.is_at_peak))
+    @timing[path] += now.size * (Int(now.life.is_at_peak) - Int(was.life.is_at_peak))
     return
   }
 
-  new_lifetime = lifetime(after, new_times, now, before, old_times, was, leaks)
-  old_lifetime = lifetime(before, old_times, was, after, new_times, now, leaks)
-  new_bytes = @gains[site.path].add(now, was, new_lifetime)
-  old_bytes = @losses[site.path].add(was, now, old_lifetime)
-  @timing[site.path] += new_bytes - old_bytes
-}
-
-inline fn lifetime(
-  trace: Trace,
-  times: Timeline,
-  block: Block,
-  other_trace: Trace,
-  other: Timeline,
-  partner: Block,
-  leaks: Leaks,
-) -> Lifetime {
-  if block.is_at_peak and leaks.explain(trace, times, block.id, other_trace, other, partner.id) {
-    return :longer_at_peak
-  }
-
-  is_blamed = block.is_at_peak & is_kept_longer(block, times, partner, other)
-  if not (is_blamed | block.life.outlives(partner.life)) { return :no_longer }
-
-  // It has to be longer whatever steps the buffers took. Either view may then explain the peak.
-  of_buffer = times.buffer_lifetime(trace, block.id, other, other_trace, partner.id) else :longer
-  if of_buffer is :longer and is_blamed { :longer_at_peak } else { of_buffer }
-}
-
-// Whether a block that's at its peak is there because it lives longer than its partner.
-inline fn is_kept_longer(block: Block, times: Timeline, partner: Block, other: Timeline) -> Bool {
-  if times.is_tied_with_peaks(other, partner.life.end) {
-    not partner.is_at_peak and block.life.outlives(partner.life)
-  } else {
-    times.outlives_at_peak(block.id, other, partner.id, partner.life.end)
-  }
-}
-
-inline fn block(trace: Trace, times: Timeline, id: BlockId, thread: u32) -> Block {
-  claim result.size == trace.usage.sizes.at(id)
-  claim trace.held(id) == if result.is_at_peak { result.size } else { 0 }
-
-  life = times.life(id, trace.usage.freed[id], thread)
-  Block { id, size: trace.size(id), is_at_peak: trace.is_at_peak(id), life }
+  new_bytes = @gains[path].add(now, was, lifetimes.compare(now, was))
+  old_bytes = @losses[path].add(was, now, lifetimes.compare(was, now))
+  @timing[path] += new_bytes - old_bytes
 }
 
 fn Tallies.add_unmatched_new_blocks(edit self, matching: Matching, from: BlockId, to: BlockId) {
