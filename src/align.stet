@@ -124,11 +124,8 @@ inline fn Folded.each_step(self, head: BlockId, visit: fn(BlockId, PathId)) {
 data Rounds { heads: List<BlockId> = [], keys: List<Key> = [] }
 
 fn Folded.rounds(self, landmarks: Landmarks, part_size: Size) -> Rounds {
-  count = @trace.block_count()
-  parts = parallel.filled_by(count.ceil_div(part_size), part => {
-    @rounds_in(BlockId(part * part_size), BlockId(min((part + 1) * part_size, count)), landmarks)
-  })
-
+  parts =
+    @trace.map_parts(part_size, (from, to) => @rounds_in(BlockId(from), BlockId(to), landmarks))
   var all = Rounds {}
   for part in parts {
     all.heads.extend(part.heads)

@@ -1,6 +1,5 @@
 // Matches the blocks that no pair of rounds had a partner for, by call path and order.
 import cores
-import parallel
 import ./landmarks { Landmarks }
 import ./matching { Link, Matching }
 import ./pairing { Key }
@@ -28,8 +27,10 @@ pub fn link_leftovers(
 ) -> Matching {
   before = copy matching.before
   after = copy matching.after
-  old_parts = in_parts(before, part_size, (from, to, edit groups) => {
+  old_parts = before.map_parts(part_size, (from, to) => {
+    var groups = Groups {}
     matching.each_unpartnered(from, to, id => groups.add_if_wanted(before, id, is_shared))
+    groups
   })
 
   busy = List
@@ -37,8 +38,10 @@ pub fn link_leftovers(
     .filter(group => old_parts.any(part => not part.blocks[group].is_empty()))
   if busy.is_empty() { return matching }
 
-  new_parts = in_parts(after, part_size, (from, to, edit groups) => {
+  new_parts = after.map_parts(part_size, (from, to) => {
+    var groups = Groups {}
     matching.each_untaken(from, to, id => groups.add_if_wanted(after, id, is_shared))
+    groups
   })
 
   cores.fold(
@@ -53,20 +56,6 @@ pub fn link_leftovers(
     },
     (edit linked, take links) => linked.link_all(links),
   )
-}
-
-// Has `list` put each part of a trace's blocks into groups, on any core.
-inline fn in_parts(
-  trace: Trace,
-  part_size: Size,
-  list: pure fn(Size, Size, edit Groups),
-) -> List<Groups> {
-  count = trace.block_count()
-  parallel.filled_by(count.ceil_div(part_size), part => {
-    var groups = Groups {}
-    list(part * part_size, min((part + 1) * part_size, count), edit groups)
-    groups
-  })
 }
 
 // Returns a group's blocks, and their keys.

@@ -1,7 +1,6 @@
 // A buffer that's reallocated once more than in the other build ends in a block with no partner. To
 // its owner it's the same buffer, only larger, so that block takes over its forerunner's partner.
 import bitset { BitSet }
-import parallel
 import ./matching { Matching }
 import ./trace { BlockId, Trace, no_block }
 
@@ -31,16 +30,8 @@ fn forerunners(matching: Matching, part_size: Size) -> (List<Forerunner>, List<F
     old_counts[site.path] != new_counts[site.path] or matching.reshaped_paths.has(site.path)
   })
 
-  count = matching.partners.size
-  parts = parallel.filled_by(count.ceil_div(part_size), part => {
-    forerunners_in(
-      matching.before,
-      matching.after,
-      matching.partners,
-      has_leftovers,
-      part * part_size,
-      min((part + 1) * part_size, count),
-    )
+  parts = matching.before.map_parts(part_size, (from, to) => {
+    forerunners_in(matching.before, matching.after, matching.partners, has_leftovers, from, to)
   })
 
   new_starts = parts.flat_map(part => part.1)

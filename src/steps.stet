@@ -101,17 +101,9 @@ pub fn link_steps(edit matching: Matching, landmarks: Landmarks, salt: u64, part
   (old_paths, new_paths) = (matching.before.paths_with_steps(), matching.after.paths_with_steps())
   has_steps =
     matching.before.sites.map(site => old_paths.has(site.path) or new_paths.has(site.path))
-  count = matching.partners.size
-  parts = parallel.filled_by(count.ceil_div(part_size), part => {
+  parts = matching.before.map_parts(part_size, (from, to) => {
     pair_steps(
-      matching.before,
-      matching.after,
-      matching.partners,
-      has_steps,
-      landmarks,
-      salt,
-      part * part_size,
-      min((part + 1) * part_size, count),
+      matching.before, matching.after, matching.partners, has_steps, landmarks, salt, from, to,
     )
   })
 

@@ -91,6 +91,15 @@ pub spec fn Trace.path_of(self, id: Int) -> PathId? {
   if 0 <= id < @site_ids.narrow.size { @sites.get(@site_ids.at(id))?.path } else { none }
 }
 
+// Cuts the blocks into parts of `part_size`, and has `work` do each one's `from..to` on any core.
+// Returns the results in order.
+pub inline fn Trace.map_parts<T>(self, part_size: Size, work: pure fn(Size, Size) -> T) -> List<T> {
+  count = @block_count()
+  parallel.filled_by(count.ceil_div(part_size), part => {
+    work(part * part_size, min((part + 1) * part_size, count))
+  })
+}
+
 // Returns the number of blocks for each PathId.
 pub fn Trace.block_counts(self) -> List<Int> {
   var counts = List.filled(@paths.size, 0)

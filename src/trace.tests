@@ -1,4 +1,4 @@
-import ./helpers { Step, parse_text, trace_text }
+import ./helpers { Step, parse_text, sketch, trace_text }
 
 fn path_names(trace: Trace) -> List<Text> {
   List.filled_by(trace.block_count(), id => trace.paths[trace.path(id)])
@@ -28,4 +28,11 @@ test "a buffer is a block and the reallocs that follow from it at the same call 
   trace.each_step(0, id => steps.push(id))
   expect steps == [0, 2, 4]
   expect trace.earlier_steps.list() == [0, 2] and trace.later_steps.list() == [2, 4]
+}
+
+test "the parts have each block once, in order" {
+  trace = sketch("a1 a1 a1 a1 a1")
+  expect trace.map_parts(2, (from, to) => (from, to)) == [(0, 2), (2, 4), (4, 5)]
+  expect trace.map_parts(each(5, 6), (from, to) => (from, to)) == [(0, 5)]
+  expect sketch("").map_parts(2, (from, to) => (from, to)).is_empty()
 }

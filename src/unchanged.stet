@@ -60,10 +60,9 @@ fn may_be_resized(matching: Matching, first: BlockId, landmarks: Landmarks) -> B
 fn unequal_pairs(matching: Matching, landmarks: Landmarks, part_size: Size) -> List<BlockId> {
   is_wanted =
     matching.before.sites.map(site => landmarks.likeness(site.path) is not :same | :changed)
-  count = matching.partners.size
-  parts = parallel.filled_by(count.ceil_div(part_size), part => {
+  parts = matching.before.map_parts(part_size, (from, to) => {
     var found = List<BlockId>()
-    for id in part * part_size..min((part + 1) * part_size, count) {
+    for id in from..to {
       if not is_wanted[matching.before.site_ids.get(id)] { continue }
 
       partner = matching.partner(id) else continue
