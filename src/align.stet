@@ -19,6 +19,7 @@ import ./leftovers { link_leftovers }
 import ./loops { Folder, Step }
 import ./matching { Link, Matching }
 import ./pairing { Key }
+import ./path_changes { compare_paths }
 import ./regrowth { follow_regrown_blocks }
 import ./rounds { RoundAligner }
 import ./steps { link_steps, split_unchanged_buffers }
@@ -33,8 +34,12 @@ pub fn align(take before: Trace, take after: Trace, part_size: Size = usual_part
   split_unchanged_buffers(edit before, edit after)
   var matching = Matching(before, after)
   is_shared = shared_paths(matching)
-  (landmarks, (old_lanes, new_lanes)) = parallel.both_complete(
-    () => Landmarks(matching.before, matching.after),
+  ((changes, landmarks), (old_lanes, new_lanes)) = parallel.both_complete(
+    () => {
+      found = compare_paths(matching)
+      lookup = Landmarks(matching, found)
+      (found, lookup)
+    },
     () => parallel.both_complete(
       () => Lanes(matching.before, is_shared),
       () => Lanes(matching.after, is_shared),
@@ -42,10 +47,10 @@ pub fn align(take before: Trace, take after: Trace, part_size: Size = usual_part
   )
 
   matching = link_rounds(matching, old_lanes, new_lanes, landmarks, salt, part_size)
-  mended = link_in_order(edit matching, landmarks)
-  unlink_misfits(edit matching, landmarks, part_size)
-  matching = link_leftovers(matching, is_shared, landmarks, salt, part_size)
-  matching.untimed_paths = drifting_paths(matching, landmarks, mended)
+  mended = link_in_order(edit matching, changes)
+  unlink_misfits(edit matching, changes, landmarks, part_size)
+  matching = link_leftovers(matching, is_shared, changes, landmarks, salt, part_size)
+  matching.untimed_paths = drifting_paths(matching, changes, mended)
   link_steps(edit matching, landmarks, salt, part_size)
   follow_regrown_blocks(edit matching, part_size)
   matching

@@ -5,17 +5,19 @@
 // make the rows seem to be freed earlier and earlier. The rows are a truer clock.
 import bitset { BitSet }
 import parallel
-import ./landmarks { Landmarks }
 import ./matching { Matching }
+import ./path_changes { PathChange }
 import ./trace { BlockId, Trace }
 
 // Returns the call paths that are out of step with the `clock`'s, which are unchanged ones that the
 // rounds got wrong. Only the first step of each buffer may have been linked.
-pub fn drifting_paths(matching: Matching, landmarks: Landmarks, clock: BitSet) -> BitSet {
+pub fn drifting_paths(matching: Matching, changes: [PathChange], clock: BitSet) -> BitSet {
   var drifting = BitSet()
   if clock.is_empty() { return drifting }
 
-  paths = matching.before.paths_where(path => landmarks.has_other_count_on_one_thread(path))
+  paths = matching.before.paths_where(
+    path => not (changes[path].has_same_count or changes[path].is_racing)
+  )
   (was, now) = parallel.both_complete(
     () => Progress(matching.before, paths, clock),
     () => Progress(matching.after, paths, clock),

@@ -1,17 +1,17 @@
 import ./helpers { parse_text }
 import ./jobs { job_traces }
+import ./path_changes { compare_paths }
 import ./plain/landmarks as plain_landmarks
 import ./plain/program as plain
 import ./plain/trace as plain_trace
 
 fn expect_plain_signatures(old_text: Str, new_text: Str) {
-  var before = parse_text(old_text), after = parse_text(new_text)
+  matching = Matching(parse_text(old_text), parse_text(new_text))
   var plain_before = plain.read_trace(old_text), plain_after = plain.read_trace(new_text)
-  trace.share_paths(edit before, edit after)
   plain_trace.share_paths(edit plain_before, edit plain_after)
-  landmarks = Landmarks(before, after)
+  landmarks = Landmarks(matching, compare_paths(matching))
   expected = plain_landmarks.Landmarks(plain_before, plain_after)
-  (old_counts, new_counts) = (before.block_counts(), after.block_counts())
+  (old_counts, new_counts) = (matching.before.block_counts(), matching.after.block_counts())
   for block in plain_before.blocks + plain_after.blocks {
     if old_counts[block.path] > 0 and new_counts[block.path] > 0 {
       expect landmarks.signature(block.path, block.size) == expected.signature(block)

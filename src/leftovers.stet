@@ -3,8 +3,8 @@ import cores
 import ./landmarks { Landmarks }
 import ./matching { Link, Matching }
 import ./pairing { Key }
+import ./path_changes { PathChange }
 import ./trace { BlockId, Trace }
-import ./unchanged { Shapes }
 
 // Blocks of different call paths never compete, so the paths are dealt into groups. Each group is
 // paired on its own, on any core, and in much less memory than all would take.
@@ -21,6 +21,7 @@ inline fn Groups.add_if_wanted(edit self, trace: Trace, id: BlockId, is_wanted: 
 pub fn link_leftovers(
   take matching: Matching,
   is_shared: [Bool],
+  changes: [PathChange],
   landmarks: Landmarks,
   salt: u64,
   part_size: Size,
@@ -44,14 +45,15 @@ pub fn link_leftovers(
     groups
   })
 
+  is_exact = changes.map(change => change.matched_by() is :exact_sizes)
   cores.fold(
     busy,
     :any_order,
     matching,
     group => {
-      var shapes = Shapes()
-      (old_blocks, old_keys) = gather(before, old_parts, group, landmarks, edit shapes)
-      (new_blocks, new_keys) = gather(after, new_parts, group, landmarks, edit shapes)
+      var shapes = Shapes {}
+      (old_blocks, old_keys) = gather(before, old_parts, group, is_exact, landmarks, edit shapes)
+      (new_blocks, new_keys) = gather(after, new_parts, group, is_exact, landmarks, edit shapes)
       pairing.links(old_blocks, old_keys, new_blocks, new_keys, salt)
     },
     (edit linked, take links) => linked.link_all(links),
@@ -63,6 +65,7 @@ simd fn gather(
   trace: Trace,
   parts: [Groups],
   group: Int,
+  is_exact: [Bool],  // For each call path, whether counterparts have to have the same sizes.
   landmarks: Landmarks,
   edit shapes: Shapes,
 ) -> (List<BlockId>, List<Key>) {
@@ -74,7 +77,7 @@ simd fn gather(
     trace.site_ids.narrow.prefetch(ahead)
     trace.usage.sizes.narrow.prefetch(ahead)
     path = trace.path(blocks[index])
-    signature = if landmarks.is_matched_by_size(path) {
+    signature = if is_exact[path] {
       shapes.number(trace, blocks[index])
     } else {
       landmarks.of_buffer(trace, blocks[index], path)
@@ -84,4 +87,23 @@ simd fn gather(
   })
 
   (blocks, keys)
+}
+
+// Gives two buffers the same number just if their steps have the same sizes, as a hash can't.
+type Shapes { numbers: Map<(u32?, Int), u32> = Map() }  // By the earlier steps' and a size.
+
+const small = 1 << 31  // A first step that's smaller than this has its size for a number.
+
+inline fn Shapes.number(edit self, trace: Trace, first: BlockId) -> u32 {
+  var number: u32? = none
+  trace.each_step(first, id => {
+    size = trace.size(id)
+    number = if number is none and size < small {
+      u32(size)
+    } else {
+      @numbers.get_or_insert((number, size), u32(small + @numbers.size))
+    }
+  })
+
+  number else panic("a buffer has a step")
 }

@@ -50,6 +50,20 @@ pub fn Matching.has_steps(self) -> Bool {
   not (@before.later_steps.is_empty() and @after.later_steps.is_empty())
 }
 
+// Returns the call paths where a buffer in either trace does.
+pub fn Matching.paths_with_steps(self) -> BitSet {
+  var paths = @before.paths_with_steps()
+  paths.add_all(@after.paths_with_steps())
+  paths
+}
+
+// Returns the call paths that either trace has on several threads.
+pub fn Matching.racing_paths(self) -> BitSet {
+  var paths = @before.racing_paths()
+  paths.add_all(@after.racing_paths())
+  paths
+}
+
 pub fn Matching.partner(self, before: Int) -> BlockId? {
   if @partners[before] == no_block { none } else { @partners[before] }
 }

@@ -7,10 +7,17 @@ import ./resizing { resized_sizes }
 import ./trace { ByteCount, PathId, Trace }
 
 pub type SizeChange =
+  | unshared                      // Only one trace has the call path.
+  | same                          // Both have the same sizes in the same order.
   | reordered                     // Each size is equally common in both traces.
   | some_sizes(List<ByteCount>)   // All but these are, and one trace has more of each.
   | few_resized(List<ByteCount>)  // Just a few blocks were resized, from and to these.
   | resized                       // So many were that equal sizes may be chance.
+
+// The sizes that can't be landmarks, of a call path whose other sizes can.
+pub fn SizeChange.exceptions(self) -> [ByteCount] {
+  if self is :some_sizes(sizes) | :few_resized(sizes) { sizes } else { [] }
+}
 
 // A size that's too large for the table.
 const large = 0xffff
@@ -64,22 +71,20 @@ fn Grouped.all_sizes_of(self, path: Int) -> List<ByteCount> {
   sizes
 }
 
-// Leaves out the paths with the same sizes in the same order, and those that only one trace has.
-pub fn by_path(before: Trace, after: Trace) -> List<(PathId, SizeChange)> {
+// Returns the change for each PathId. The traces have to share their paths.
+pub fn compare_sizes(before: Trace, after: Trace) -> List<SizeChange> {
   (old_sizes, new_sizes) = parallel.both_complete(() => Grouped(before), () => Grouped(after))
   part_count = (before.block_count() / 100_000).clamp(1, 32)
   parts = parallel.filled_by(part_count, part => {
-    var changes = List<(PathId, SizeChange)>(), table = List<Int>()
+    var changes = List<SizeChange>(), table = List<Int>()
     for path in part..before.paths.size by part_count {
-      if compare(old_sizes, new_sizes, PathId(path), edit table) is some(change) {
-        changes.push((PathId(path), change))
-      }
+      changes.push(compare(old_sizes, new_sizes, PathId(path), edit table))
     }
 
     changes
   })
 
-  parts.flatten()
+  List.filled_by(before.paths.size, path => parts[path % part_count][path / part_count])
 }
 
 // `table` is scratch space, and is all zeros before and after.
@@ -88,11 +93,11 @@ simd fn compare(
   after: Grouped,
   path: PathId,
   edit table: List<Int>,
-) -> SizeChange? {
+) -> SizeChange {
   (old_sizes, new_sizes) = (before.sizes_of(path), after.sizes_of(path))
-  if old_sizes.is_empty() or new_sizes.is_empty() { return none }
+  if old_sizes.is_empty() or new_sizes.is_empty() { return :unshared }
   if old_sizes == new_sizes and before.large_sizes_of(path) == after.large_sizes_of(path) {
-    return none
+    return :same
   }
 
   var largest: u16 = 0

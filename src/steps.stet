@@ -98,9 +98,8 @@ fn split_buffers(edit trace: Trace, paths: Set<Text>) {
 pub fn link_steps(edit matching: Matching, landmarks: Landmarks, salt: u64, part_size: Size) {
   if not matching.has_steps() { return }
 
-  (old_paths, new_paths) = (matching.before.paths_with_steps(), matching.after.paths_with_steps())
-  has_steps =
-    matching.before.sites.map(site => old_paths.has(site.path) or new_paths.has(site.path))
+  paths = matching.paths_with_steps()
+  has_steps = matching.before.sites.map(site => paths.has(site.path))
   parts = matching.before.map_parts(part_size, (from, to) => {
     pair_steps(
       matching.before, matching.after, matching.partners, has_steps, landmarks, salt, from, to,

@@ -158,6 +158,16 @@ pub fn Trace.paths_with_steps(self) -> BitSet {
   BitSet.of(@sites.filter(site => site.later_steps > 0).map(site => Size(site.path)))
 }
 
+// Returns the PathIds that are on several threads, and so have several sites.
+pub fn Trace.racing_paths(self) -> BitSet {
+  var seen = BitSet(), racing = BitSet()
+  for site in @sites {
+    if not seen.add(site.path) { racing.add(site.path) }
+  }
+
+  racing
+}
+
 // Whether each site has the call path that it had, in words.
 pub spec fn has_same_paths(was: Trace, now: Trace) -> Bool {
   now.sites.size == was.sites.size and every at, site in was.sites {

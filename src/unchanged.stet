@@ -6,12 +6,13 @@ import bitset { BitSet }
 import parallel
 import ./landmarks { Landmarks }
 import ./matching { Link, Matching }
-import ./trace { BlockId, PathId, Trace }
+import ./path_changes { PathChange }
+import ./trace { BlockId, Trace }
 
 // Matches in order each call path that's the same on one thread. Returns those that had any wrong
 // partner.
-pub fn link_in_order(edit matching: Matching, landmarks: Landmarks) -> BitSet {
-  paths = matching.before.paths_where(path => landmarks.likeness(path) is :same)
+pub fn link_in_order(edit matching: Matching, changes: [PathChange]) -> BitSet {
+  paths = matching.before.paths_where(path => changes[path].matched_by() is :order)
   (old_buffers, new_buffers) = parallel.both_complete(
     () => matching.before.by_path(matching.before.buffers_of(paths)),
     () => matching.after.by_path(matching.after.buffers_of(paths)),
@@ -33,11 +34,20 @@ pub fn link_in_order(edit matching: Matching, landmarks: Landmarks) -> BitSet {
 }
 
 // Where order is in doubt, this unlinks the buffers that leftovers.stet has to match again by size.
-pub fn unlink_misfits(edit matching: Matching, landmarks: Landmarks, part_size: Size) {
-  unequal = unequal_pairs(matching, landmarks, part_size)
+pub fn unlink_misfits(
+  edit matching: Matching,
+  changes: [PathChange],
+  landmarks: Landmarks,
+  part_size: Size,
+) {
+  unequal = unequal_pairs(matching, changes, part_size)
   var spoiled = BitSet()  // The call paths where the rounds can't be trusted.
   for id in unequal {
-    if not may_be_resized(matching, id, landmarks) { spoiled.add(matching.before.path(id)) }
+    path = matching.before.path(id)
+    may_be_resized = changes[path].matched_by() is :checked_landmarks
+      and landmarks.of_buffer(matching.before, id, path)
+        == landmarks.of_buffer(matching.after, matching.partners[id], path)
+    if not may_be_resized { spoiled.add(path) }
   }
 
   for id in unequal {
@@ -45,21 +55,16 @@ pub fn unlink_misfits(edit matching: Matching, landmarks: Landmarks, part_size: 
   }
 
   // Their pairs of equal size are in doubt too, and an order that both traces share is more use.
-  in_order = spoiled.list().filter(path => landmarks.likeness(PathId(path)) is :same_on_threads)
+  in_order = spoiled.list().filter(path => changes[path].sizes is :same)
   for id in matching.before.blocks_of(BitSet.of(in_order)).iter() { matching.unlink(BlockId(id)) }
 }
 
-fn may_be_resized(matching: Matching, first: BlockId, landmarks: Landmarks) -> Bool {
-  path = matching.before.path(first)
-  landmarks.likeness(path) is :nearly_same
-    and landmarks.of_buffer(matching.before, first, path)
-      == landmarks.of_buffer(matching.after, matching.partners[first], path)
-}
-
 // Returns the old buffers whose counterparts have other sizes, though sizes should decide.
-fn unequal_pairs(matching: Matching, landmarks: Landmarks, part_size: Size) -> List<BlockId> {
-  is_wanted =
-    matching.before.sites.map(site => landmarks.likeness(site.path) is not :same | :changed)
+fn unequal_pairs(matching: Matching, changes: [PathChange], part_size: Size) -> List<BlockId> {
+  is_wanted = matching.before.sites.map(site => {
+    changes[site.path].matched_by() is :exact_sizes | :checked_landmarks
+  })
+
   parts = matching.before.map_parts(part_size, (from, to) => {
     var found = List<BlockId>()
     for id in from..to {
@@ -86,25 +91,4 @@ inline fn have_same_sizes(before: Trace, first: BlockId, after: Trace, partner: 
   }
 
   false
-}
-
-// Gives two buffers the same number just if their steps have the same sizes, as a hash can't.
-pub type Shapes { numbers: Map<(u32?, Int), u32> = Map() }  // By the earlier steps' and a size.
-
-const small = 1 << 31  // A first step that's smaller than this has its size for a number.
-
-pub fn Shapes.new() -> Shapes { Shapes {} }
-
-pub inline fn Shapes.number(edit self, trace: Trace, first: BlockId) -> u32 {
-  var number: u32? = none
-  trace.each_step(first, id => {
-    size = trace.size(id)
-    number = if number is none and size < small {
-      u32(size)
-    } else {
-      @numbers.get_or_insert((number, size), u32(small + @numbers.size))
-    }
-  })
-
-  number else panic("a buffer has a step")
 }
