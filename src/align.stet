@@ -22,7 +22,8 @@ import ./pairing { Key }
 import ./path_changes { compare_paths }
 import ./regrowth { follow_regrown_blocks }
 import ./rounds { RoundAligner }
-import ./steps { link_steps, split_unchanged_buffers }
+import ./splitting { split_buffers_with_same_steps }
+import ./steps { link_steps }
 import ./trace { BlockId, PathId, Trace, no_block }
 import ./unchanged { link_in_order, unlink_misfits }
 
@@ -31,8 +32,8 @@ const usual_part_size = 1 << 15
 
 pub fn align(take before: Trace, take after: Trace, part_size: Size = usual_part_size) -> Matching {
   salt = u64(Random.below(Int.max_value()))
-  split_unchanged_buffers(edit before, edit after)
   var matching = Matching(before, after)
+  split_buffers_with_same_steps(edit matching)
   is_shared = shared_paths(matching)
   ((changes, landmarks), (old_lanes, new_lanes)) = parallel.both_complete(
     () => {

@@ -64,6 +64,16 @@ pub fn Matching.racing_paths(self) -> BitSet {
   paths
 }
 
+// Makes each block of some call paths a buffer of its own, in both traces. They're changed in
+// place, so long as nothing else holds them yet.
+pub fn Matching.split_buffers(edit self, paths: BitSet) {
+  claim identical(@before.usage, old @before.usage) and trace.has_same_paths(old @before, @before)
+  claim identical(@after.usage, old @after.usage) and trace.has_same_paths(old @after, @after)
+
+  @before.edit_value(before => before.split_buffers(paths))
+  @after.edit_value(after => after.split_buffers(paths))
+}
+
 pub fn Matching.partner(self, before: Int) -> BlockId? {
   if @partners[before] == no_block { none } else { @partners[before] }
 }

@@ -153,6 +153,19 @@ pub simd fn Trace.by_path(self, blocks: BitSet) -> List<List<BlockId>> {
   lists
 }
 
+// Makes each block of some call paths a buffer of its own.
+pub fn Trace.split_buffers(edit self, paths: BitSet) {
+  claim every id: Int { @path_of(id) == (old self).path_of(id) }
+
+  for edit site in @sites {
+    if paths.has(site.path) { site.later_steps = 0 }
+  }
+
+  blocks = @blocks_of(paths)
+  @earlier_steps.remove_all(blocks)
+  @later_steps.remove_all(blocks)
+}
+
 // Returns the PathIds where some buffer has more than one step.
 pub fn Trace.paths_with_steps(self) -> BitSet {
   BitSet.of(@sites.filter(site => site.later_steps > 0).map(site => Size(site.path)))
