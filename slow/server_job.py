@@ -42,10 +42,10 @@ for number, site in enumerate(job.sample([s for k in kinds for s in k[2:]], 8) +
 
 
 def request(number):
-    """Returns the request's steps, as (event, block, site, size)."""
+    """Returns the request's actions, as (event, block, site, size)."""
     choice = random.Random(number)
     sites = choice.choice(kinds)
-    steps, to_free = [], []
+    actions, to_free = [], []
 
     def allocate(site):
         size, fate = site.least + choice.randrange(site.spread), choice.random()
@@ -56,20 +56,20 @@ def request(number):
         if change == "frequent":
             blocks.append((site, size))
         for at, size in blocks:
-            block = len(steps)
-            steps.append(("alloc", block, at, size))
+            block = len(actions)
+            actions.append(("alloc", block, at, size))
             if fate < 0.2 or (change == "later" and fate < 0.6):
-                steps.append(("keep", block, None, 0))
+                actions.append(("keep", block, None, 0))
             elif fate < 0.26:
-                steps.append(("pass", block, None, 0))
+                actions.append(("pass", block, None, 0))
             elif fate < 0.6:
-                steps.append(("free", block, None, 0))
+                actions.append(("free", block, None, 0))
             else:
                 to_free.append(("free", block, None, 0))
 
     allocate(sites[0] if is_mixed else start)
     size = 64 + choice.randrange(192)
-    steps.append(("alloc", -1, sites[1], size))
+    actions.append(("alloc", -1, sites[1], size))
     left = choice.randint(10, 50) - 2
     for loop in range(3):
         count = left if loop == 2 else choice.randint(0, left)
@@ -79,9 +79,9 @@ def request(number):
             allocate(choice.choice(rare) if is_rare else sites[2 + 2 * loop + turn % 2])
             if turn % 8 == 3:
                 size *= 2
-                steps.append(("realloc", -1, sites[1], size))
+                actions.append(("realloc", -1, sites[1], size))
 
-    return steps + to_free[::-1] + [("free", -1, None, 0)]
+    return actions + to_free[::-1] + [("free", -1, None, 0)]
 
 
 class Arena:
@@ -111,9 +111,9 @@ def free(thread, block):
 
 def worker(number):
     thread, arena = f"worker{number}", Arena(number)
-    for steps in map(request, numbers):
+    for actions in map(request, numbers):
         blocks = {}
-        for event, key, site, size in steps:
+        for event, key, site, size in actions:
             if event == "alloc":
                 blocks[key] = arena.allocate(size)
                 write(f"alloc {thread} 0x{blocks[key][0]:x} {size} {site.path}\n")

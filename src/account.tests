@@ -1,5 +1,5 @@
 import ./align { align }
-import ./helpers { Few, Step, parse_text, plain_peak, sketch, trace_text }
+import ./helpers { Event, Few, parse_text, plain_peak, sketch, trace_text }
 
 fn summary(before: Str, after: Str) -> Text {
   matching = align(sketch(before), sketch(after))
@@ -149,17 +149,17 @@ test "empty traces, empty blocks and the largest sizes" {
   expect summary("a{most}", "b{most}") == "new b {most}, gone a -{most}"
 }
 
-test "the entries add up to the change in the peak" (first: List<Step>, second: List<Step>) {
+test "the entries add up to the change in the peak" (first: List<Event>, second: List<Event>) {
   entries = explain_texts(trace_text(first), trace_text(second))
   expect entries.sum(entry => entry.bytes) == plain_peak(second) - plain_peak(first)
   expect entries.is_sorted_by(entry => -entry.bytes.abs())
 }
 
-test "traces that differ only in addresses show no change" (steps: List<Step>, base: u32) {
-  expect explain_texts(trace_text(steps), trace_text(steps, Int(base) + 1, false)).is_empty()
+test "traces that differ only in addresses show no change" (events: List<Event>, base: u32) {
+  expect explain_texts(trace_text(events), trace_text(events, Int(base) + 1, false)).is_empty()
 }
 
-test "swapping the traces turns each gain into a loss" (first: List<Step>, second: List<Step>) {
+test "swapping the traces turns each gain into a loss" (first: List<Event>, second: List<Event>) {
   forward = explain_texts(trace_text(first), trace_text(second))
   backward = explain_texts(trace_text(second), trace_text(first))
   expect forward.map(entry => (entry.cause.name, entry.bytes, entry.gain.blocks)).sorted()
@@ -183,10 +183,10 @@ fn expect_only_lifetime(entries: [Entry], bytes: Int) {
 }
 
 test "what leaks before the peak is all freed later, whatever call path reaches the peak" (
-  steps: List<Step>,
+  events: List<Event>,
   leaks: u64,
 ) {
-  text = trace_text(steps, reuses_addresses: false)
+  text = trace_text(events, reuses_addresses: false)
   before = text + "alloc t0 1 1000000 summary\n"
   after = without_frees(text, leaks) + "alloc t0 1 1000000 {each("summary", "report;summary")}\n"
   leaked = parse_text(after).usage.peak_bytes - parse_text(before).usage.peak_bytes
@@ -195,10 +195,10 @@ test "what leaks before the peak is all freed later, whatever call path reaches 
 }
 
 test "renaming and resizing a call path changes no other's lifetime" (
-  steps: List<Step>,
+  events: List<Event>,
   size: Few,
 ) {
-  before = trace_text(steps)
+  before = trace_text(events)
   after = before.replace("main;f0", "main;g").replace(" {size * 10} main;g", " 99 main;g")
   expect not explain_texts(before, after).any(entry => entry.cause is :lifetime)
 }

@@ -16,7 +16,7 @@ import ./drift { drifting_paths }
 import ./landmarks { Landmarks }
 import ./lanes { Lane, Lanes }
 import ./leftovers { link_leftovers }
-import ./loops { Folder, Step }
+import ./loops { Folder, Allocation }
 import ./matching { Link, Matching }
 import ./pairing { Key }
 import ./path_changes { compare_paths }
@@ -96,7 +96,7 @@ fn roles(trace: Trace, folder: Folder) -> List<Role> {
 // A lane, with what it takes to follow it.
 data Route { trace: read Trace, lanes: read Lanes, lane: read Lane }
 
-// Orders lanes as loops.goes_first does lists of steps.
+// Orders lanes as loops.goes_first does lists of allocations.
 fn goes_first(a: Route, b: Route) -> Bool {
   if a.lane.size != b.lane.size { return a.lane.size > b.lane.size }
   if a.lane.outline.size == a.lane.size and b.lane.outline.size == b.lane.size {
@@ -114,8 +114,8 @@ fn goes_first(a: Route, b: Route) -> Bool {
 
 inline fn Folded.role(self, id: BlockId) -> Role { @roles[@trace.site_ids.get(id)] }
 
-// Visits the steps of the round that begins at `head`.
-inline fn Folded.each_step(self, head: BlockId, visit: fn(BlockId, PathId)) {
+// Visits the allocations of the round that begins at `head`.
+inline fn Folded.each_in_round(self, head: BlockId, visit: fn(BlockId, PathId)) {
   var id = head, role = @role(head)
   loop {
     visit(id, role.path)
@@ -141,7 +141,7 @@ fn Folded.rounds(self, landmarks: Landmarks, part_size: Size) -> Rounds {
   all
 }
 
-// Lists the heads in `from..to`. A round's signature is the sum of its steps'.
+// Lists the heads in `from..to`. A round's signature is the sum of its allocations'.
 simd fn Folded.rounds_in(self, from: BlockId, to: BlockId, landmarks: Landmarks) -> Rounds {
   var rounds = Rounds {}
   for head in from..to {
@@ -149,7 +149,7 @@ simd fn Folded.rounds_in(self, from: BlockId, to: BlockId, landmarks: Landmarks)
     if not role.is_head or @trace.later_steps.has(head) { continue }
 
     var signature: u32 = 0
-    @each_step(head, (id, path) => { signature +%= landmarks.of_buffer(@trace, id, path) })
+    @each_in_round(head, (id, path) => { signature +%= landmarks.of_buffer(@trace, id, path) })
     rounds.heads.push(head)
     rounds.keys.push(Key { path: role.path, signature })
   }
@@ -196,15 +196,15 @@ simd fn align_rounds(
     // Most rounds are the same in both builds.
     if link_if_alike(before, after, pair, edit aligner.links) { continue }
 
-    before.copy_round(pair.before, landmarks, edit aligner.before.steps)
-    after.copy_round(pair.after, landmarks, edit aligner.after.steps)
+    before.copy_round(pair.before, landmarks, edit aligner.before.allocations)
+    after.copy_round(pair.after, landmarks, edit aligner.after.allocations)
     aligner.align()
   }
 
   take aligner.links
 }
 
-// If the two rounds have the same call paths, this links them step by step and returns true.
+// If the two rounds have the same call paths, this links them in order and returns true.
 inline fn link_if_alike(
   before: Folded,
   after: Folded,
@@ -231,9 +231,18 @@ inline fn Folded.role_or_end(self, id: BlockId) -> Role {
   if id == no_block { Role { path: PathId.max_value(), is_head: true } } else { @role(id) }
 }
 
-inline fn Folded.copy_round(self, head: BlockId, landmarks: Landmarks, edit steps: List<Step>) {
-  steps.clear()
-  @each_step(head, (block, path) => {
-    steps.push(Step { block, path, signature: landmarks.of_buffer(@trace, block, path) })
+inline fn Folded.copy_round(
+  self,
+  head: BlockId,
+  landmarks: Landmarks,
+  edit allocations: List<Allocation>,
+) {
+  allocations.clear()
+  @each_in_round(head, (block, path) => {
+    allocations.push(Allocation {
+      block,
+      path,
+      signature: landmarks.of_buffer(@trace, block, path),
+    })
   })
 }

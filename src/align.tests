@@ -87,8 +87,8 @@ test "a block that could replace two takes the partner of the first" {
 }
 
 test "each block is matched at most once, to its own call path, and no pair is missed" (
-  first: List<helpers.Step>,
-  second: List<helpers.Step>,
+  first: List<helpers.Event>,
+  second: List<helpers.Event>,
 ) {
   before = parse_text(trace_text(first))
   after = parse_text(trace_text(second))
@@ -109,7 +109,7 @@ test "each block is matched at most once, to its own call path, and no pair is m
   }
 }
 
-test "a trace is matched with itself block for block" (events: List<helpers.Step>) {
+test "a trace is matched with itself block for block" (events: List<helpers.Event>) {
   trace = parse_text(trace_text(events))
   matching = align(trace, trace)
   for id in 0..trace.block_count() { expect matching.partner(id) == BlockId(id) }
@@ -128,8 +128,8 @@ test "a job's blocks get the partners that the plain version gives them" (seed: 
 }
 
 test "any blocks get the partners that the plain version gives them" (
-  first: List<helpers.Step>,
-  second: List<helpers.Step>,
+  first: List<helpers.Event>,
+  second: List<helpers.Event>,
 ) {
   expect_plain_partners(trace_text(first), trace_text(second))
 }

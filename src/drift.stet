@@ -52,7 +52,7 @@ fn Progress.new(trace: Trace, paths: BitSet, clock: BitSet) -> Progress {
     place = counts[thread]
   }
 
-  Progress { buffers: trace.by_path(trace.buffers_of(paths)), places }
+  Progress { buffers: trace.list_by_path(trace.buffers_of(paths)), places }
 }
 
 // Whether the clock ticks as often as a call path allocates. A slower one can't stand in for it.

@@ -21,17 +21,17 @@ pub fn table_of(before: Str, after: Str) -> Text {
   parts[1]
 }
 
-// One step of a generated trace. There are few threads, paths and sizes, so that they often recur.
-pub type Step = allocate(thread: Few, path: Few, size: Few) | free(choice: u8)
+// One event of a generated trace. There are few threads, paths and sizes, so that they often recur.
+pub type Event = allocate(thread: Few, path: Few, size: Few) | free(choice: u8)
 pub type Few = Int where 0 <= it <= 3
 
-// Writes the steps as a valid trace, whose addresses start at `base`. If `reuses_addresses`, a
+// Writes the events as a valid trace, whose addresses start at `base`. If `reuses_addresses`, a
 // block gets the lowest address that's free, and otherwise one that has never been used. Each
 // call path has a code offset that varies in the same way.
-pub fn trace_text(steps: [Step], base: Int = 16, reuses_addresses: Bool = true) -> Text {
+pub fn trace_text(events: [Event], base: Int = 16, reuses_addresses: Bool = true) -> Text {
   var text = "", live = List<Int>()
-  for number, step in steps {
-    match step {
+  for number, event in events {
+    match event {
       :allocate(thread, path, size) => {
         var address = if reuses_addresses { base } else { base + number }
         while live.has(address) { address += 1 }
@@ -47,11 +47,11 @@ pub fn trace_text(steps: [Step], base: Int = 16, reuses_addresses: Bool = true) 
   text
 }
 
-// Works out the peak from the steps alone, by adding up the live blocks after each one.
-pub fn plain_peak(steps: [Step]) -> Int {
+// Works out the peak from the events alone, by adding up the live blocks after each one.
+pub fn plain_peak(events: [Event]) -> Int {
   var sizes = List<Int>(), peak = 0
-  for step in steps {
-    match step {
+  for event in events {
+    match event {
       :allocate(_, _, size) => sizes.push(size * 10)
       :free(choice) => if not sizes.is_empty() { sizes.remove(Int(choice) % sizes.size) }
     }
@@ -72,9 +72,10 @@ pub fn sketch(events: Str) -> Trace {
     } else if event.strip_prefix("-") is some(path) {
       at = live.find_where(block => block.0 == path) else panic("there's no {path} to free")
       text.add("free {thread} {live.remove(at).1}\n")
-    } else if event.strip_prefix(">") is some(step) {
-      latest = live.last_where(block => block.0 == step[..1]) else panic("there's nothing to grow")
-      text.add("realloc {thread} {latest.1} {latest.1} {step[1..]} {step[..1]}\n")
+    } else if event.strip_prefix(">") is some(growth) {
+      latest =
+        live.last_where(block => block.0 == growth[..1]) else panic("there's nothing to grow")
+      text.add("realloc {thread} {latest.1} {latest.1} {growth[1..]} {growth[..1]}\n")
     } else {
       address += 1
       live.push((event[..1], address))

@@ -4,15 +4,15 @@
 // A job that starts a thread for each round has no loop on any one of them. So each thread is
 // appended to an earlier one that began at the same call path and has already finished, if there is
 // one. The result is a lane.
-import ./loops { Step }
+import ./loops { Allocation }
 import ./packed { Packed }
 import ./trace { BlockId, PathId, Site, Trace, no_block }
 
 pub data Lane {
   size: Size,
 
-  // The first and last step of each site, in order. These decide where the lane's loops are.
-  outline: List<Step>,
+  // The first and last allocation of each site, in order. These decide where the lane's loops are.
+  outline: List<Allocation>,
 }
 
 pub type Lanes {
@@ -28,13 +28,13 @@ pub fn Lanes.new(trace: Trace, is_shared: [Bool]) -> Lanes {
   for site in sites {
     edit lane = list[lane_of_thread[site.thread]]
     lane.size += site.count
-    lane.outline.push(Step { block: site.first, path: site.path })
+    lane.outline.push(Allocation { block: site.first, path: site.path })
     if site.count > 1 {
-      lane.outline.push(Step { block: site.last, path: site.path })
+      lane.outline.push(Allocation { block: site.last, path: site.path })
     }
   }
 
-  for edit lane in list { lane.outline.sort_by_int(step => step.block) }
+  for edit lane in list { lane.outline.sort_by_int(allocation => allocation.block) }
 
   // The blocks that are passed over get a lane of their own, which nothing follows.
   lane_of_site = trace.sites.map(site => {
@@ -127,7 +127,7 @@ data Ending { block: BlockId, lane: Size }
 
 fn is_earlier(a: Ending, b: Ending) -> Bool { a.block < b.block }
 
-// Returns each thread's lane, or -1 if it has no steps.
+// Returns each thread's lane, or -1 if it has none of the sites.
 fn join_successive_threads(sites: [Site], thread_count: Size) -> List<Int> {
   var last_blocks = List.filled(thread_count, BlockId(0))
   for site in sites {

@@ -1,12 +1,12 @@
 // Each letter is a call path.
-fn steps_of(letters: Str) -> List<Step> {
-  List.filled_by(letters.size, at => Step { block: BlockId(at), path: letters[at] })
+fn allocations_of(letters: Str) -> List<Allocation> {
+  List.filled_by(letters.size, at => Allocation { block: BlockId(at), path: letters[at] })
 }
 
 // Returns the rounds of `letters`, when it's folded together with `other`.
 fn folded(letters: Str, other: Str) -> Text {
   var folder = Folder(256), rounds = List<Text>()
-  _ = folder.find_inner_loops(steps_of(letters), steps_of(other))
+  _ = folder.find_inner_loops(allocations_of(letters), allocations_of(other))
   for letter in letters.chars {
     if folder.is_head(u32(Int(letter))) { rounds.push("") }
     if edit rounds.last() is some(round) { round.push_char(letter) }

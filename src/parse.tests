@@ -1,5 +1,5 @@
 import random { Rng }
-import ./helpers { Step, parse_text, plain_peak, trace_text }
+import ./helpers { Event, parse_text, plain_peak, trace_text }
 import ./jobs { job_traces }
 import ./plain/program as plain
 import ./trace { never_freed }
@@ -47,12 +47,12 @@ test "refuses a line that it can't understand" {
   expect parse_text(concat(["alloc t 1 8 ", [0xff]])) fails :path_not_utf8
 }
 
-test "the peak is the most that was ever held" (steps: List<Step>) {
-  expect parse_text(trace_text(steps)).usage.peak_bytes == plain_peak(steps)
+test "the peak is the most that was ever held" (events: List<Event>) {
+  expect parse_text(trace_text(events)).usage.peak_bytes == plain_peak(events)
 }
 
-test "addresses leave no mark on a trace" (steps: List<Step>, base: u32) {
-  expect parse_text(trace_text(steps)) == parse_text(trace_text(steps, Int(base) + 1, false))
+test "addresses leave no mark on a trace" (events: List<Event>, base: u32) {
+  expect parse_text(trace_text(events)) == parse_text(trace_text(events, Int(base) + 1, false))
 }
 
 test "damaged input doesn't cause a panic" (position: u16, new_byte: u8?) {

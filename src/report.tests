@@ -1,6 +1,6 @@
 import random
 import ./align { align }
-import ./helpers { Few, Step, parse_text, plain_peak, sketch, trace_text }
+import ./helpers { Event, Few, parse_text, plain_peak, sketch, trace_text }
 import ./jobs { job_traces, sized_job_traces, untidy_trace }
 import ./plain/program as plain
 
@@ -37,8 +37,8 @@ fn printed_bytes(text: Str) -> List<Int> {
 }
 
 test "the printed lines add up to the change in the peak" (
-  first: List<Step>,
-  second: List<Step>,
+  first: List<Event>,
+  second: List<Event>,
   top: Few,
 ) {
   text = report(align(parse_text(trace_text(first)), parse_text(trace_text(second))), top * top)
@@ -62,7 +62,7 @@ test "a job's report is the plain version's" (seed: u32) {
   expect_plain_report(after, before)
 }
 
-test "any two traces' report is the plain version's" (first: List<Step>, second: List<Step>) {
+test "any two traces' report is the plain version's" (first: List<Event>, second: List<Event>) {
   expect_plain_report(trace_text(first), trace_text(second))
 }
 

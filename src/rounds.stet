@@ -1,16 +1,21 @@
-// Aligns the steps of one pair of rounds, by folding and pairing the loops inside them.
-import ./loops { Folder, Step }
+// Aligns the allocations of one pair of rounds, by folding and pairing the loops inside them.
+import ./loops { Folder, Allocation }
 import ./matching { Link }
 import ./pairing { Key, Pairer }
 
-// Each level is another pass over the steps. Loops that nest deeper are matched by order alone.
+// Each level is another pass over the allocations. Loops that nest deeper are matched by order
+// alone.
 const max_loop_depth = 16
 
-// The steps from `start` up to `end`. For a round, the first is its head.
+// The allocations from `start` up to `end`. For a round, the first is its head.
 data Span { start: u32, end: u32 }
 
-// One trace's round, and the inner rounds or single steps that are about to be paired.
-pub type Side { pub steps: List<Step> = [], keys: List<Key> = [], spans: List<Span> = [] }
+// One trace's round, and the inner rounds or single allocations that are about to be paired.
+pub type Side {
+  pub allocations: List<Allocation> = [],
+  keys: List<Key> = [],
+  spans: List<Span> = [],
+}
 
 // One of these aligns many pairs in turn, so that its lists are only allocated once.
 pub type RoundAligner {
@@ -26,11 +31,11 @@ pub fn RoundAligner.new(path_count: Size, salt: u64) -> RoundAligner {
   RoundAligner { folder: Folder(path_count), pairer: Pairer(salt) }
 }
 
-// Adds links for the steps that have been put in each side, which begin with the same head.
+// Adds links for the allocations that have been put in each side, which begin with the same head.
 pub fn RoundAligner.align(edit self) {
   @align_rounds(
-    Span { start: 0, end: u32(@before.steps.size) },
-    Span { start: 0, end: u32(@after.steps.size) },
+    Span { start: 0, end: u32(@before.allocations.size) },
+    Span { start: 0, end: u32(@after.allocations.size) },
     1,
   )
 }
@@ -73,47 +78,47 @@ simd fn RoundAligner.align_bodies(edit self, before: Span, after: Span, depth: I
   @after.list_leftovers(after)
   @pairer.pair_up(@before.keys, @after.keys, (i, j) => {
     link(
-      edit @before.steps[@before.spans[i].start],
-      edit @after.steps[@after.spans[j].start],
+      edit @before.allocations[@before.spans[i].start],
+      edit @after.allocations[@after.spans[j].start],
       edit @links,
     )
   })
 }
 
 inline fn RoundAligner.link(edit self, before: u32, after: u32) {
-  link(edit @before.steps[before], edit @after.steps[after], edit @links)
+  link(edit @before.allocations[before], edit @after.allocations[after], edit @links)
 }
 
-inline fn link(edit before: Step, edit after: Step, edit links: List<Link>) {
+inline fn link(edit before: Allocation, edit after: Allocation, edit links: List<Link>) {
   before.is_linked = true
   after.is_linked = true
   links.push(Link { before: before.block, after: after.block })
 }
 
-inline fn have_same_paths(before: [Step], after: [Step]) -> Bool {
+inline fn have_same_paths(before: [Allocation], after: [Allocation]) -> Bool {
   if before.size != after.size { return false }
-  for position, step in before {
-    if step.path != after[position].path { return false }
+  for position, allocation in before {
+    if allocation.path != after[position].path { return false }
   }
 
   true
 }
 
-inline fn Side.part(self, span: Span) -> [Step] { @steps[span.start..span.end] }
+inline fn Side.part(self, span: Span) -> [Allocation] { @allocations[span.start..span.end] }
 
-// Cuts the steps at the heads that were last found. Steps before the first head are in no round. A
-// round's signature is the sum of its steps'.
+// Cuts the allocations at the heads that were last found. Allocations before the first head are in
+// no round. A round's signature is the sum of its allocations'.
 inline fn Side.list_rounds(edit self, span: Span, folder: Folder) {
   @make_room(span)
 
-  // It goes backward, and writes a round at every step, so that it doesn't have to branch.
+  // It goes backward, and writes a round at every allocation, so that it doesn't have to branch.
   var count = 0, end = span.end, signature: u32 = 0
   for position in reverse span.start..span.end {
-    step = @steps[position]
-    signature +%= step.signature
-    @keys[count] = Key { path: step.path, signature }
+    allocation = @allocations[position]
+    signature +%= allocation.signature
+    @keys[count] = Key { path: allocation.path, signature }
     @spans[count] = Span { start: position, end }
-    is_head = folder.is_head(step.path)
+    is_head = folder.is_head(allocation.path)
     count += Int(is_head)
     signature *= u32(not is_head)
     end -= (end - position) * u32(is_head)
@@ -128,10 +133,10 @@ inline fn Side.list_leftovers(edit self, span: Span) {
   @make_room(span)
   var count = 0
   for position in span.start..span.end {
-    step = @steps[position]
-    @keys[count] = Key { path: step.path, signature: step.signature }
+    allocation = @allocations[position]
+    @keys[count] = Key { path: allocation.path, signature: allocation.signature }
     @spans[count] = Span { start: position, end: position + 1 }
-    count += Int(not step.is_linked)
+    count += Int(not allocation.is_linked)
   }
 
   @keep(count)

@@ -15,8 +15,8 @@ pub fn split_buffers_with_same_steps(edit matching: Matching) {
 
   (before, after) = (matching.before, matching.after)
   (old_blocks, new_blocks) = parallel.both_complete(
-    () => before.by_path(before.blocks_of(paths)),
-    () => after.by_path(after.blocks_of(paths)),
+    () => before.list_by_path(before.blocks_of(paths)),
+    () => after.list_by_path(after.blocks_of(paths)),
   )
 
   alike = parallel.filter(paths.list(), path => {

@@ -147,7 +147,7 @@ pub fn Trace.buffers_of(self, paths: BitSet) -> BitSet {
 }
 
 // Lists some blocks in order, for each PathId.
-pub simd fn Trace.by_path(self, blocks: BitSet) -> List<List<BlockId>> {
+pub simd fn Trace.list_by_path(self, blocks: BitSet) -> List<List<BlockId>> {
   var lists = List.filled(@paths.size, List<BlockId>())
   blocks.each_in(0, @block_count(), id => lists[@path(id)].push(BlockId(id)))
   lists

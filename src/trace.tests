@@ -1,10 +1,10 @@
-import ./helpers { Step, parse_text, sketch, trace_text }
+import ./helpers { Event, parse_text, sketch, trace_text }
 
 fn path_names(trace: Trace) -> List<Text> {
   List.filled_by(trace.block_count(), id => trace.paths[trace.path(id)])
 }
 
-test "sharing the paths leaves each block with its own" (first: List<Step>, second: List<Step>) {
+test "sharing the paths leaves each block with its own" (first: List<Event>, second: List<Event>) {
   var before = parse_text(trace_text(first)), after = parse_text(trace_text(second))
   names = (path_names(before), path_names(after))
   share_paths(edit before, edit after)

@@ -14,8 +14,8 @@ import ./trace { BlockId, Trace }
 pub fn link_in_order(edit matching: Matching, changes: [PathChange]) -> BitSet {
   paths = matching.before.paths_where(path => changes[path].matched_by() is :order)
   (old_buffers, new_buffers) = parallel.both_complete(
-    () => matching.before.by_path(matching.before.buffers_of(paths)),
-    () => matching.after.by_path(matching.after.buffers_of(paths)),
+    () => matching.before.list_by_path(matching.before.buffers_of(paths)),
+    () => matching.after.list_by_path(matching.after.buffers_of(paths)),
   )
 
   var links = List<Link>(), mended = BitSet()

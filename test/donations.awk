@@ -15,16 +15,16 @@ function release(thread, address) {
   spares[++spare] = address
 }
 
-# Takes one step of a worker's donation, and returns whether that was the last.
-function advance(worker, step, number) {
-  if (step == 0) request[worker] = allocate(worker, 300 + number * 7919 % 2000, "serve;read_request")
-  else if (step == 1) session[worker] = allocate(worker, 200, "serve;open_session")
-  else if (step == 2) { if (is_new) allocate(worker, 24, "serve;donate;score_fraud") }
-  else if (step <= 7) { if (is_new || step <= 5) allocate(worker, 48, "serve;donate;audit") }
-  else if (step == 8) allocate(worker, 100 + number * 31 % 400 + 32 * is_new, "serve;donate;receipt")
-  else if (step == 9) { if (!is_new) release(worker, session[worker]) }
+# Does one stage of a worker's donation, and returns whether that was the last.
+function advance(worker, stage, number) {
+  if (stage == 0) request[worker] = allocate(worker, 300 + number * 7919 % 2000, "serve;read_request")
+  else if (stage == 1) session[worker] = allocate(worker, 200, "serve;open_session")
+  else if (stage == 2) { if (is_new) allocate(worker, 24, "serve;donate;score_fraud") }
+  else if (stage <= 7) { if (is_new || stage <= 5) allocate(worker, 48, "serve;donate;audit") }
+  else if (stage == 8) allocate(worker, 100 + number * 31 % 400 + 32 * is_new, "serve;donate;receipt")
+  else if (stage == 9) { if (!is_new) release(worker, session[worker]) }
   else release(worker, request[worker])
-  return step == 10
+  return stage == 10
 }
 
 BEGIN {
@@ -35,13 +35,13 @@ BEGIN {
   allocate("main", 65536, "load_config")
   while (finished < donations) {
     worker = "worker" int(rand() * workers)
-    if (!steps[worker]) {
+    if (!stages[worker]) {
       if (started == donations) continue
       numbers[worker] = started++
     }
 
-    if (advance(worker, steps[worker]++ + 0, numbers[worker])) {
-      steps[worker] = 0
+    if (advance(worker, stages[worker]++ + 0, numbers[worker])) {
+      stages[worker] = 0
       finished++
     }
   }

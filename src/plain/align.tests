@@ -3,19 +3,20 @@
 // Both traces are folded into loops, and their rounds are paired, whichever threads ran them. The
 // bodies of each pair are aligned in the same way. What's left over at each level is matched by
 // call path and order, so a block's partner comes from the innermost pair of rounds that has one to
-// spare. A level takes a few passes and sorts of its steps, and no step is compared with all the
+// spare. A level takes a few passes and sorts of its allocations, and none is compared with all the
 // others.
 //
 // A buffer's first step stands for it until the end, when its steps get its counterpart's.
 import ./landmarks { Landmarks }
-import ./loops { Folder, Round, Step }
+import ./loops { Folder, Round, Allocation }
 import ./matching { Matching, Side }
 import ./pairing { pair_up }
 import ./regrowth { follow_regrown_blocks }
 import ./trace { BlockId, Trace }
 import ./unchanged { drifting_paths, rematch_unchanged, unlink_misfits }
 
-// Each level is another pass over the steps. Loops that nest deeper are matched by order alone.
+// Each level is another pass over the allocations. Loops that nest deeper are matched by order
+// alone.
 const max_loop_depth = 16
 
 pub fn align(take before: Trace, take after: Trace) -> Matching {
@@ -30,12 +31,12 @@ pub fn align(take before: Trace, take after: Trace) -> Matching {
   split_buffers(edit after, unchanged)
   var matching = Matching(before, after)
   landmarks = Landmarks(matching.before.trace, matching.after.trace)
-  old_steps = steps_by_thread(matching.before.trace, matching.after.trace, landmarks)
-  new_steps = steps_by_thread(matching.after.trace, matching.before.trace, landmarks)
+  old_threads = allocations_by_thread(matching.before.trace, matching.after.trace, landmarks)
+  new_threads = allocations_by_thread(matching.after.trace, matching.before.trace, landmarks)
   var aligner = Aligner { folder: Folder(matching.paths().size), matching }
   aligner.align_threads(
-    old_steps.map(steps => steps[..]),
-    new_steps.map(steps => steps[..]),
+    old_threads.map(thread => thread[..]),
+    new_threads.map(thread => thread[..]),
     landmarks,
   )
   match_steps(edit aligner.matching, landmarks)
@@ -106,8 +107,8 @@ fn match_steps(edit matching: Matching, landmarks: Landmarks) {
   }
 }
 
-fn buffer_steps(trace: Trace, id: BlockId, landmarks: Landmarks) -> List<Step> {
-  trace.steps(id).map(block => Step {
+fn buffer_steps(trace: Trace, id: BlockId, landmarks: Landmarks) -> List<Allocation> {
+  trace.steps(id).map(block => Allocation {
     block,
     path: trace.blocks[block].path,
     signature: landmarks.signature(trace.blocks[block]),
@@ -115,13 +116,17 @@ fn buffer_steps(trace: Trace, id: BlockId, landmarks: Landmarks) -> List<Step> {
 }
 
 // Leaves out the call paths that the other trace lacks, since their blocks can't be matched.
-fn steps_by_thread(trace: Trace, other: Trace, landmarks: Landmarks) -> List<List<Step>> {
+fn allocations_by_thread(
+  trace: Trace,
+  other: Trace,
+  landmarks: Landmarks,
+) -> List<List<Allocation>> {
   other_counts = other.block_counts()
-  var threads = List.filled(trace.thread_count, List<Step>())
+  var threads = List.filled(trace.thread_count, List<Allocation>())
   for id, block in trace.blocks {
     if other_counts[block.path] > 0 and block.buffer == id {
       signature = landmarks.buffer_signature(trace, id)
-      threads[block.thread].push(Step { block: BlockId(id), path: block.path, signature })
+      threads[block.thread].push(Allocation { block: BlockId(id), path: block.path, signature })
     }
   }
 
@@ -130,7 +135,12 @@ fn steps_by_thread(trace: Trace, other: Trace, landmarks: Landmarks) -> List<Lis
 
 type Aligner { matching: Matching, folder: Folder }
 
-fn Aligner.align_threads(edit self, before: [[Step]], after: [[Step]], landmarks: Landmarks) {
+fn Aligner.align_threads(
+  edit self,
+  before: [[Allocation]],
+  after: [[Allocation]],
+  landmarks: Landmarks,
+) {
   @folder.find_loops(before, after)
   @pair_rounds(before, after, 1)
   mended = rematch_unchanged(edit @matching)
@@ -140,7 +150,7 @@ fn Aligner.align_threads(edit self, before: [[Step]], after: [[Step]], landmarks
 }
 
 // Pairs the rounds of the loops that were just found.
-fn Aligner.pair_rounds(edit self, before: [[Step]], after: [[Step]], depth: Int) {
+fn Aligner.pair_rounds(edit self, before: [[Allocation]], after: [[Allocation]], depth: Int) {
   old_rounds = @folder.rounds(before)
   new_rounds = @folder.rounds(after)
   pair_up(old_rounds, new_rounds, round => round.head, (a, b) => @align_rounds(a, b, depth))
@@ -154,7 +164,7 @@ fn Aligner.align_rounds(edit self, old_round: Round, new_round: Round, depth: In
 
   // Most rounds are the same in both builds.
   if have_same_paths(before, after) {
-    for position, step in before { @matching.link(step.block, after[position].block) }
+    for position, allocation in before { @matching.link(allocation.block, after[position].block) }
     return
   }
 
@@ -166,30 +176,35 @@ fn Aligner.align_rounds(edit self, old_round: Round, new_round: Round, depth: In
   @pair_leftovers([before], [after])
 }
 
-fn have_same_paths(before: [Step], after: [Step]) -> Bool {
+fn have_same_paths(before: [Allocation], after: [Allocation]) -> Bool {
   if before.size != after.size { return false }
-  for position, step in before {
-    if step.path != after[position].path { return false }
+  for position, allocation in before {
+    if allocation.path != after[position].path { return false }
   }
 
   true
 }
 
-fn Aligner.pair_leftovers(edit self, before: [[Step]], after: [[Step]]) {
-  old_steps = unmatched_steps(@matching.before, before)
-  new_steps = unmatched_steps(@matching.after, after)
-  pair_up(old_steps, new_steps, step => step, (a, b) => @matching.link(a.block, b.block))
+fn Aligner.pair_leftovers(edit self, before: [[Allocation]], after: [[Allocation]]) {
+  old_allocations = unmatched_allocations(@matching.before, before)
+  new_allocations = unmatched_allocations(@matching.after, after)
+  pair_up(
+    old_allocations,
+    new_allocations,
+    allocation => allocation,
+    (a, b) => @matching.link(a.block, b.block),
+  )
 }
 
 // Returns them in the order that they were allocated.
-fn unmatched_steps(side: Side, threads: [[Step]]) -> List<Step> {
-  var unmatched = List<Step>()
-  for steps in threads {
-    for step in steps {
-      if not side.is_matched(step.block) { unmatched.push(step) }
+fn unmatched_allocations(side: Side, threads: [[Allocation]]) -> List<Allocation> {
+  var unmatched = List<Allocation>()
+  for allocations in threads {
+    for allocation in allocations {
+      if not side.is_matched(allocation.block) { unmatched.push(allocation) }
     }
   }
 
-  if threads.size > 1 { unmatched.sort_by_int(step => step.block) }
+  if threads.size > 1 { unmatched.sort_by_int(allocation => allocation.block) }
   unmatched
 }

@@ -1,23 +1,25 @@
 // Pairs the items of two lists by a key, without comparing every item with every other.
-import ./loops { Step }
+import ./loops { Allocation }
 
 // Pairs items of the same call path in order: first those whose signatures agree, and then the
-// rest. Both lists have to be in the order of their steps.
+// rest. Both lists have to be in the order of their allocations.
 pub fn pair_up<T: Copy>(
   take before: List<T>,
   take after: List<T>,
-  step_of: fn(T) -> Step,
+  allocation_of: fn(T) -> Allocation,
   on_pair: fn(T, T),
 ) {
-  pair_by_key(edit before, edit after, item => path_and_signature(step_of(item)), on_pair)
+  pair_by_key(edit before, edit after, item => path_and_signature(allocation_of(item)), on_pair)
   if before.is_empty() or after.is_empty() { return }
 
-  before.sort_by_int(item => step_of(item).block)
-  after.sort_by_int(item => step_of(item).block)
-  pair_by_key(edit before, edit after, item => step_of(item).path, on_pair)
+  before.sort_by_int(item => allocation_of(item).block)
+  after.sort_by_int(item => allocation_of(item).block)
+  pair_by_key(edit before, edit after, item => allocation_of(item).path, on_pair)
 }
 
-fn path_and_signature(step: Step) -> Int { Int.wrap((u64(step.path) << 32) | u64(step.signature)) }
+fn path_and_signature(allocation: Allocation) -> Int {
+  Int.wrap((u64(allocation.path) << 32) | u64(allocation.signature))
+}
 
 // Pairs the first item that has a given key in `before` with the first in `after`, the second with
 // the second, and so on. The items that are left over stay in their lists, sorted by key.

@@ -4,10 +4,10 @@ import ./matching { Matching, Side }
 import ./trace { BlockId, PathId, Trace }
 
 // What one trace allocates from one call path.
-data Allocations { sizes: List<Int> = [], buffers: List<BlockId> = [], threads: Set<u32> = Set() }
+data PathBlocks { sizes: List<Int> = [], buffers: List<BlockId> = [], threads: Set<u32> = Set() }
 
-fn by_path(trace: Trace) -> List<Allocations> {
-  var all = List.filled(trace.paths.size, Allocations {})
+fn path_blocks(trace: Trace) -> List<PathBlocks> {
+  var all = List.filled(trace.paths.size, PathBlocks {})
   for id, block in trace.blocks {
     edit path = all[block.path]
     path.sizes.push(block.size)
@@ -21,8 +21,8 @@ fn by_path(trace: Trace) -> List<Allocations> {
 // Returns the call paths of one thread that had any wrong partner.
 pub fn rematch_unchanged(edit matching: Matching) -> Set<PathId> {
   var mended = Set<PathId>()
-  new_paths = by_path(matching.after.trace)
-  for path, was in by_path(matching.before.trace) {
+  new_paths = path_blocks(matching.after.trace)
+  for path, was in path_blocks(matching.before.trace) {
     now = new_paths[path]
     if was.buffers.size != now.buffers.size { continue }
 
@@ -48,8 +48,8 @@ pub fn drifting_paths(matching: Matching, mended: Set<PathId>) -> Set<PathId> {
   var drifting = Set<PathId>()
   old_places = places(matching.before.trace, mended)
   new_places = places(matching.after.trace, mended)
-  new_paths = by_path(matching.after.trace)
-  for path, was in by_path(matching.before.trace) {
+  new_paths = path_blocks(matching.after.trace)
+  for path, was in path_blocks(matching.before.trace) {
     now = new_paths[path]
     if was.threads.size != 1 or now.threads.size != 1 or was.buffers.size == now.buffers.size {
       continue
@@ -88,7 +88,7 @@ fn places(trace: Trace, mended: Set<PathId>) -> List<Int> {
 // the call path's pairs of unequal size is trusted.
 pub fn unlink_misfits(edit matching: Matching, landmarks: Landmarks) {
   (before, after) = (matching.before.trace, matching.after.trace)
-  for path, was in by_path(before) {
+  for path, was in path_blocks(before) {
     if not landmarks.has_few_resized(PathId(path)) { continue }
 
     var unequal = List<BlockId>(), do_all_agree = true
@@ -105,7 +105,7 @@ pub fn unlink_misfits(edit matching: Matching, landmarks: Landmarks) {
   }
 }
 
-fn rematch_by_size(edit matching: Matching, was: Allocations, now: Allocations) {
+fn rematch_by_size(edit matching: Matching, was: PathBlocks, now: PathBlocks) {
   misfits = was.buffers.filter(first => {
     matching.before.partner(first) is some(partner)
       and matching.before.trace.step_sizes(first) != matching.after.trace.step_sizes(partner)
@@ -129,6 +129,6 @@ fn rematch_by_size(edit matching: Matching, was: Allocations, now: Allocations) 
   for at, first in unmatched(matching.before, was) { matching.link(first, rest[at]) }
 }
 
-fn unmatched(side: Side, path: Allocations) -> List<BlockId> {
+fn unmatched(side: Side, path: PathBlocks) -> List<BlockId> {
   path.buffers.filter(first => not side.is_matched(first))
 }
