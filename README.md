@@ -273,7 +273,7 @@ The rules are:
   `No change matches.`, are only tested. (src/choice.stet, src/patterns.stet, src/report.stet)
 - **`--last` moves no byte to another cause.** Each cause's gains have the same total as without it,
   and so do its losses, counting the lines in "others". Cutting the call paths, which lines become
-  one, and their counts and examples are only tested. (src/functions.stet, src/report.stet)
+  one, and their counts and examples are only tested. (src/last_frames.stet, src/report.stet)
 - **The lines are ranked by the size of their effect,** and none in "others" is larger than one that's
   listed. The "not chosen" row isn't ranked. The order of ties, and how many lines are listed, are
   only tested. (src/report.stet)

@@ -1,4 +1,4 @@
-// Chooses the lines of the account that are about one part of the program.
+// For --only, this chooses the lines of the account that are about one part of the program.
 import ./account { Entry }
 import ./patterns { Patterns }
 

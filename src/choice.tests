@@ -1,8 +1,8 @@
 import random
 import ./align { align }
-import ./frames { FrameCount }
 import ./helpers { Few, parse_text }
 import ./jobs { any_traces, pick }
+import ./last_frames { FrameCount }
 import ./plain/options { Options }
 import ./plain/program as plain
 import ./report { report }

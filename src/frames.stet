@@ -1,17 +1,6 @@
-// A frame is a part of a call path between semicolons.
+// For --frames, this finds the frames that only one trace has. A frame is a part of a call path
+// between semicolons.
 import ./trace { Trace }
-
-pub type FrameCount = Int where it >= 1, "has to be at least 1"
-
-// Cuts a call path to its last `count` frames, if there's a count.
-pub fn last_frames(path: Str, count: FrameCount?) -> Str {
-  var callers = path
-  for _ in 0..(count else return path) {
-    callers = callers[..callers.bytes.find_last(';') else return path]
-  }
-
-  path[callers.size + 1..]
-}
 
 pub data Frame { text: Str, blocks: Int }
 

@@ -6,7 +6,7 @@ import cores
 import io
 import system
 import ./align { align }
-import ./frames { FrameCount }
+import ./last_frames { FrameCount }
 import ./patterns { Patterns }
 import ./reading { Source }
 import ./recorder { BadLine }

@@ -3,8 +3,8 @@ import printf
 import unicode
 import ./account { Cause, Entry }
 import ./choice { is_chosen }
-import ./frames { Frame, FrameCount, last_frames }
-import ./functions { word_total }
+import ./frames { Frame }
+import ./last_frames { FrameCount, add_up, last_frames, word_total }
 import ./matching { Matching }
 import ./patterns { Patterns, no_patterns }
 import ./trace { Trace }
@@ -94,7 +94,7 @@ pub fn report(
     if unchosen.sum(entry => entry.bytes) == 0 { return text }
   }
 
-  entries = if last is none { chosen } else { functions.add_up(chosen, paths) }
+  entries = if last is none { chosen } else { add_up(chosen, paths) }
   listed = entries.first_items(top)
   text.add("\n{account_table(matching, listed, entries[listed.size..], unchosen, paths)}")
   if listed.any(entry => entry.cause is :timing) { text.add("\n{timing_note}\n") }

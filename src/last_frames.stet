@@ -1,5 +1,18 @@
-// Adds up the account by function, once the blocks have been matched by their whole call paths.
+// For --last, this cuts call paths to their last frames, and adds up the lines that are then alike.
+// The blocks have already been matched by their whole call paths.
 import ./account { Cause, Entry }
+
+pub type FrameCount = Int where it >= 1, "has to be at least 1"
+
+// Cuts a call path to its last `count` frames, if there's a count.
+pub fn last_frames(path: Str, count: FrameCount?) -> Str {
+  var callers = path
+  for _ in 0..(count else return path) {
+    callers = callers[..callers.bytes.find_last(';') else return path]
+  }
+
+  path[callers.size + 1..]
+}
 
 // The bytes that are listed under one word, such as "larger" or "smaller".
 pub spec fn word_total(entries: [Entry], cause: Cause, is_gain: Bool) -> Int {

@@ -1,5 +1,4 @@
 import ./align { align }
-import ./frames { FrameCount, last_frames }
 import ./helpers { Few, parse_text }
 import ./jobs { any_traces }
 import ./plain/options { Options }
