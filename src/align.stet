@@ -3,13 +3,20 @@
 // Both traces are folded into loops, and their rounds are paired, whichever threads ran them. The
 // bodies of each pair are aligned in the same way. What's left over at each level is matched by
 // call path and order, so a block's partner comes from the innermost pair of rounds that has one to
-// spare. A level takes a few passes over its steps, and no step is compared with all the others.
-//
+// spare. A level takes a few passes over its allocations, and none is compared with all the others.
 // A buffer takes part in all that as one block, its first, however often it's reallocated.
 //
-// This module does the outermost rounds, rounds.stet does what's inside them, and leftovers.stet
-// the rest, once unchanged.stet has overruled the rounds for call paths that didn't change. Then
-// steps.stet follows each pair of buffers through their reallocs.
+// `align` has the stages, and says why they come in their order. Each has a module:
+// - splitting.stet splits buffers into single blocks, where both builds take the same steps.
+// - path_changes.stet says how far sizes decide each call path's partners, and landmarks.stet marks
+//   the blocks that can be recognized by theirs.
+// - lanes.stet follows the threads, and loops.stet finds their loops. This module pairs the
+//   outermost rounds, and rounds.stet what's inside them.
+// - unchanged.stet overrules the rounds for call paths that changed little or not at all.
+// - leftovers.stet matches the buffers that still have no partner.
+// - drift.stet finds the call paths whose partners are too far out of line to measure time by.
+// - steps.stet follows each pair of buffers through their reallocs.
+// - regrowth.stet moves a partner on to the extra step that's at the peak.
 import cores
 import parallel
 import ./drift { drifting_paths }
@@ -19,7 +26,7 @@ import ./leftovers { link_leftovers }
 import ./loops { Folder, Allocation }
 import ./matching { Link, Matching }
 import ./pairing { Key }
-import ./path_changes { compare_paths }
+import ./path_changes { PathChange, compare_paths }
 import ./regrowth { follow_regrown_blocks }
 import ./rounds { RoundAligner }
 import ./splitting { split_buffers_with_same_steps }
@@ -33,14 +40,14 @@ const usual_part_size = 1 << 15
 pub fn align(take before: Trace, take after: Trace, part_size: Size = usual_part_size) -> Matching {
   salt = u64(Random.below(Int.max_value()))
   var matching = Matching(before, after)
+
+  // Every later stage counts or follows buffers, so these have to be settled first.
   split_buffers_with_same_steps(edit matching)
+
+  // The rounds need both the landmarks and the lanes, which don't need each other.
   is_shared = shared_paths(matching)
   ((changes, landmarks), (old_lanes, new_lanes)) = parallel.both_complete(
-    () => {
-      found = compare_paths(matching)
-      lookup = Landmarks(matching, found)
-      (found, lookup)
-    },
+    () => changes_and_landmarks(matching),
     () => parallel.both_complete(
       () => Lanes(matching.before, is_shared),
       () => Lanes(matching.after, is_shared),
@@ -48,13 +55,27 @@ pub fn align(take before: Trace, take after: Trace, part_size: Size = usual_part
   )
 
   matching = link_rounds(matching, old_lanes, new_lanes, landmarks, salt, part_size)
+
+  // These two judge the pairs that the rounds made. They come before the leftovers, so that the
+  // buffers that they unlink are matched again.
   mended = link_in_order(edit matching, changes)
   unlink_misfits(edit matching, changes, landmarks, part_size)
   matching = link_leftovers(matching, is_shared, changes, landmarks, salt, part_size)
+
+  // Each buffer now has its counterpart. Drift looks for that at the buffer's first step, which may
+  // lose its partner once the steps are linked.
   matching.untimed_paths = drifting_paths(matching, changes, mended)
   link_steps(edit matching, landmarks, salt, part_size)
+
+  // Only now is it known which steps are the extra ones.
   follow_regrown_blocks(edit matching, part_size)
   matching
+}
+
+fn changes_and_landmarks(matching: Matching) -> (List<PathChange>, Landmarks) {
+  changes = compare_paths(matching)
+  landmarks = Landmarks(matching, changes)
+  (changes, landmarks)
 }
 
 fn shared_paths(matching: Matching) -> List<Bool> {

@@ -9,7 +9,7 @@ import ./matching { Matching }
 import ./path_changes { PathChange }
 import ./trace { BlockId, Trace }
 
-// Returns the call paths that are out of step with the `clock`'s, which are unchanged ones that the
+// Returns the call paths that are out of line with the `clock`'s, which are unchanged ones that the
 // rounds got wrong. Only the first step of each buffer may have been linked.
 pub fn drifting_paths(matching: Matching, changes: [PathChange], clock: BitSet) -> BitSet {
   var drifting = BitSet()
@@ -24,11 +24,11 @@ pub fn drifting_paths(matching: Matching, changes: [PathChange], clock: BitSet) 
   )
 
   for path, firsts in was.buffers {
-    is_out_of_step = firsts.any(first => {
+    is_out_of_line = firsts.any(first => {
       matching.partner(first) is some(partner) and was.places[first] != now.places[partner]
     })
 
-    if not is_out_of_step { continue }
+    if not is_out_of_line { continue }
 
     with_fewer = if firsts.size < now.buffers[path].size { was } else { now }
     if with_fewer.keeps_up_with(path) { drifting.add(path) }

@@ -141,7 +141,7 @@ fn plain_problem(text: [u8]) -> Text {
 // Its lines are usual, and fill the margins.
 const padding = "free t 1\n".repeat(20)
 
-test "a line among usual ones means what it does alone, and is refused as it used to be" (
+test "a line among usual ones means what it does alone, and gets the plain version's refusal" (
   seed: u32,
 ) {
   var rng = random.new(seed)

@@ -1,4 +1,4 @@
-// Which block of one trace stands for which block of the other. The search in align.stet can only
+// Which block of one trace stands for which block of the other. The search in align.tests can only
 // change that through this module, so however it goes wrong, it can't break the rules here.
 import ./trace { BlockId, PathId, Trace, share_paths }
 

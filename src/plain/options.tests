@@ -1,4 +1,4 @@
-// What the options do to a call path, from the ticket's words.
+// What the options do to a call path, as README.md describes them.
 import ./call_paths { is_in_name }
 
 pub data Options {

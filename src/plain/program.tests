@@ -1,5 +1,5 @@
-// This folder is the program as it was before it was tuned, for the tests to compare with. It
-// shares no code with the real one. To change an answer, change it in both.
+// This folder is the whole program, written plainly and with no care for speed, for the tests to
+// compare with. It shares no code with the real one. To change an answer, change it in both.
 import ./align { align }
 import ./options { Options }
 import ./parse { Parser, Problem }

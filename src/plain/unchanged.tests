@@ -42,7 +42,7 @@ pub fn rematch_unchanged(edit matching: Matching) -> Set<PathId> {
   mended
 }
 
-// Returns the call paths of one thread that are more or less frequent, and are matched out of step
+// Returns the call paths of one thread that are more or less frequent, and are matched out of line
 // with the mended ones, if those are frequent enough to measure time without them.
 pub fn drifting_paths(matching: Matching, mended: Set<PathId>) -> Set<PathId> {
   var drifting = Set<PathId>()
