@@ -1,15 +1,11 @@
 import ./align { align }
-import ./helpers { Event, Few, parse_text, plain_peak, sketch, trace_text }
+import ./helpers { Event, Few, explain_texts, parse_text, plain_peak, sketch, trace_text }
 
 fn summary(before: Str, after: Str) -> Text {
   matching = align(sketch(before), sketch(after))
   lines =
     explain(matching).map(entry => "{entry.label()} {matching.paths()[entry.path]} {entry.bytes}")
   lines.join(", ")
-}
-
-fn explain_texts(before: Str, after: Str) -> List<Entry> {
-  explain(align(parse_text(before), parse_text(after)))
 }
 
 test "each cause is named, and ranked by its bytes" {

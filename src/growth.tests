@@ -1,11 +1,8 @@
 // A buffer is compared with its counterpart, however many steps either took to grow.
 import random { Rng }
 import ./account { Entry, explain }
-import ./align { align }
-import ./helpers { parse_text, table_of }
+import ./helpers { expect_plain_report, explain_texts, matching_of, report_on, table_of }
 import ./jobs { pick }
-import ./plain/program as plain
-import ./report { report }
 import ./trace { Trace }
 
 // Writes the lines that grow a buffer from `main;grow`. Each step moves it to the next address.
@@ -26,10 +23,6 @@ fn grown(buffers: [List<Int>], are_freed: Bool = false) -> Text {
   }
 
   text
-}
-
-fn report_on(before: Str, after: Str) -> Text {
-  report(align(parse_text(before), parse_text(after)), 20)
 }
 
 test "reserving room in a buffer makes it larger" {
@@ -82,10 +75,6 @@ test "each buffer can take its own number of steps" {
       +28  in all
 
     """
-}
-
-fn explain_texts(before: Str, after: Str) -> List<Entry> {
-  explain(align(parse_text(before), parse_text(after)))
 }
 
 // There are so few sizes that the two builds' often coincide.
@@ -188,7 +177,7 @@ test "a leak beside the buffers is freed later, whatever their steps" (seed: u32
   // With the same steps, the other events have moved too, so there's more than the leak to list.
   if steps_in(before) == steps_in(after) { return }
 
-  matching = align(parse_text(before), parse_text(after))
+  matching = matching_of(before, after)
   leaked = other_bytes_at_peak(matching.after) - other_bytes_at_peak(matching.before)
   entries = explain(matching).filter(entry => entry.cause is :lifetime)
   expect entries.sum(entry => entry.bytes) == leaked
@@ -212,7 +201,7 @@ test "any buffers' report is the plain version's" (seed: u32) {
   others = if rng.chance(0.5) { any_surroundings(edit rng) } else { surroundings }
   text = with_any_steps(others, edit rng)
   after = if rng.chance(0.3) { text.replace("realloc t", "realloc u") } else { text }
-  expect report_on(before, after) == plain.output(before, after, 20)
+  expect_plain_report(before, after)
 }
 
 test "with the same steps among other blocks, the report is the plain version's" (seed: u32) {
@@ -224,7 +213,7 @@ test "with the same steps among other blocks, the report is the plain version's"
     after.add("{line}\n")
   }
 
-  expect report_on(before, after) == plain.output(before, after, 20)
+  expect_plain_report(before, after)
 }
 
 // Each of 1,000 requests doubles a buffer, by a realloc or by a free and an alloc.
@@ -287,8 +276,7 @@ test "nor is it with any of the reallocs, however many other blocks come or go" 
   before = with_any_reallocs(buffers, 0.0, rng.below(8), edit rng)
   after = with_any_reallocs(buffers, pick(edit rng, [0.5, 1.0]), rng.below(4), edit rng)
   for (first, second) in [(before, after), (after, before)] {
-    matching = align(parse_text(first), parse_text(second))
+    matching = expect_plain_report(first, second)
     expect explain(matching).all(entry => matching.paths()[entry.path] != "grow")
-    expect report(matching, 20) == plain.output(first, second, 20)
   }
 }

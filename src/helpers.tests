@@ -1,7 +1,13 @@
-// Short ways to write a trace in a test.
+// Short ways for a test to write a trace, run the program's parts on it and read what they print.
+import ./account { Entry, explain }
 import ./align { align }
 import ./batch { Batch }
+import ./last_frames { FrameCount }
+import ./matching { Matching }
 import ./parse { Parser }
+import ./patterns { Patterns }
+import ./plain/options { Options }
+import ./plain/program as plain
 import ./recorder { Recorder }
 import ./report { report }
 import ./rewrites { Rewrites, no_rewrites }
@@ -14,12 +20,56 @@ pub fn parse_text(text: [u8], rewrites: Rewrites = no_rewrites) -> Trace {
   recorder.finish()
 }
 
+// `options` are those of the command line, in the form that the plain program takes too.
+pub fn matching_of(before: Str, after: Str, options: Options = Options {}) -> Matching {
+  rewrites = Rewrites(options.renames, options.patterns)
+  align(parse_text(before, rewrites), parse_text(after, rewrites))
+}
+
+pub fn explain_texts(before: Str, after: Str) -> List<Entry> { explain(matching_of(before, after)) }
+
+pub fn report_on(before: Str, after: Str, top: Size = 20, options: Options = Options {}) -> Text {
+  report_with(matching_of(before, after, options), top, options)
+}
+
+fn report_with(matching: Matching, top: Size, options: Options) -> Text {
+  only = Patterns.parse(options.only) else panic("they're patterns")
+  report(matching, top, options.last.map(count => FrameCount(count)), only)
+}
+
 // Returns the report on two traces, without its heading or its note on timing.
 pub fn table_of(before: Str, after: Str) -> Text {
-  text = report(align(parse_text(before), parse_text(after)), 20)
+  text = report_on(before, after)
   parts = text.trim_end().split_text("\n\n").list()
   parts[1]
 }
+
+// Expects the plain program to print the same report. Returns the matching that's behind it.
+pub fn expect_plain_report(
+  before: Str,
+  after: Str,
+  top: Size = 20,
+  options: Options = Options {},
+) -> ignorable Matching {
+  matching = matching_of(before, after, options)
+  expect report_with(matching, top, options) == plain.output(before, after, top, options)
+  matching
+}
+
+// A row of the printed table. `cells` are those after the bytes, leaving out the empty ones.
+pub data Row { bytes: Int, cells: List<Text> }
+
+// Returns the rows under the table's headings, of which the last is "in all".
+pub fn printed_rows(text: Str) -> List<Row> {
+  text.lines().filter_map(line => {
+    cells = line.split_text("  ").map(cell => "{cell.trim()}").filter(cell => not cell.is_empty())
+    bytes = try (try cells.first()).replace(",", "").to_int()
+    Row { bytes, cells: copy cells[1..] }
+  })
+}
+
+// Writes a trace from its lines, which have commas between them.
+pub fn trace_of(lines: Str) -> Text { lines.split(',').map(line => "{line.trim()}\n").join("") }
 
 // One event of a generated trace. There are few threads, paths and sizes, so that they often recur.
 pub type Event = allocate(thread: Few, path: Few, size: Few) | free(choice: u8)

@@ -1,11 +1,8 @@
 // Where both builds peak at the same point of the job, a leak is never a matter of timing.
 import random { Rng }
 import ./account { Cause, explain }
-import ./align { align }
-import ./helpers { parse_text, table_of }
+import ./helpers { expect_plain_report, table_of }
 import ./jobs { pick }
-import ./plain/program as plain
-import ./report { report }
 
 // Another thread logs after the sessions are opened, or before if they leak.
 fn sessions(do_leak: Bool) -> Text {
@@ -110,14 +107,12 @@ test "no leak goes to timing, however the threads interleave" (seed: u32) {
   before = interleaved(buffers, false, edit rng) + endings.0
   after = interleaved(buffers, true, edit rng) + endings.1
   for (sign, first, second) in [(1, before, after), (-1, after, before)] {
-    matching = align(parse_text(first), parse_text(second))
+    matching = expect_plain_report(first, second)
     entries = explain(matching)
     for cause in Cause.all {
       expect entries.sum(entry => if entry.cause == cause { entry.bytes } else { 0 })
         == sign * leaked_bytes(buffers, cause)
     }
-
-    expect report(matching, 20) == plain.output(first, second, 20)
   }
 }
 
@@ -152,9 +147,8 @@ test "nor does a leak go to timing if it could be taken for another thread's blo
   before = racing_sessions(fates, false, edit rng)
   after = racing_sessions(fates, true, edit rng)
   for (sign, first, second) in [(1, before, after), (-1, after, before)] {
-    matching = align(parse_text(first), parse_text(second))
+    matching = expect_plain_report(first, second)
     expect explain(matching).sum(entry => if entry.cause is :lifetime { entry.bytes } else { 0 })
       == sign * 200 * fates.count(fate => fate is :leaked)
-    expect report(matching, 20) == plain.output(first, second, 20)
   }
 }

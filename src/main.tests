@@ -1,5 +1,6 @@
 // These tests run the real main on a simulated machine.
 import server/scenarios { CommandResult, run_command }
+import ./helpers { trace_of }
 
 fn with_traces(before: Str, after: Str, scene: fn()) {
   scenarios.run(main, autostart: false, files: [("old", before), ("new", after)], scene)
@@ -577,9 +578,6 @@ test "a pattern for --only can start with a dash" with scenarios {
 test "a wrong --only exits with 2" with scenarios {
   expect_wrong_use("--only {each("", "''", "'a;b'", "a --only ';'", "a --frames")}")
 }
-
-// Reads events that have commas between them.
-fn trace_of(events: Str) -> Text { events.split(',').map(event => "{event.trim()}\n").join("") }
 
 test "a larger batch frees its rows later, and resizes none" with scenarios {
   before = trace_of("""

@@ -1,14 +1,8 @@
 // Address 0 is null, and never holds a block.
 import random { Rng }
-import ./align { align }
-import ./helpers { parse_text }
+import ./helpers { expect_plain_report, parse_text, report_on }
 import ./jobs { job_traces, pick, untidy_trace }
 import ./plain/program as plain
-import ./report { report }
-
-fn report_on(before: Str, after: Str) -> Text {
-  report(align(parse_text(before), parse_text(after)), 1000)
-}
 
 test "allocations that failed are only counted" {
   before = "alloc t 10 40 main;load\nalloc t 20 8 main;save\n"
@@ -108,9 +102,10 @@ test "an allocation that failed changes nothing but the count of failures" (seed
   }
 
   note = if count == 0 { "" } else { "\n  Ignored {count.with_noun("allocation")} that failed." }
-  (heading, some(rest)) = report_on(before, after).cut_text("\n\n") else panic("it has a heading")
-  expect report_on(before, text) == "{heading}{note}\n\n{rest}"
-  expect report_on(text, before) == plain.output(text, before, 1000)
+  (heading, some(rest)) =
+    report_on(before, after, 1000).cut_text("\n\n") else panic("it has a heading")
+  expect report_on(before, text, 1000) == "{heading}{note}\n\n{rest}"
+  expect_plain_report(text, before, 1000)
 }
 
 test "any free can be written as a realloc to null, and null in any way" (seed: u32) {
@@ -148,7 +143,7 @@ test "a size may reach 2^63 only if the call failed, and 2^64 never" (offset: u3
   text = "{padding}{start} {address} {size} a\n{padding}"
   if size < i128(1) << (if address == "2" { 63 } else { 64 }) {
     expect parse_text(text).failed_allocations == Int(address != "2")
-    expect report_on(text, text) == plain.output(text, text, 1000)
+    expect_plain_report(text, text, 1000)
   } else {
     expect parse_text(text) fails :bad_size
     expect plain.read_trace(text) fails plain.BadLine { .. }

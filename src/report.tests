@@ -1,8 +1,9 @@
 import random
 import ./align { align }
-import ./helpers { Event, Few, parse_text, plain_peak, sketch, trace_text }
+import ./helpers {
+  Event, Few, expect_plain_report, plain_peak, printed_rows, report_on, sketch, trace_text,
+}
 import ./jobs { job_traces, sized_job_traces, untidy_trace }
-import ./plain/program as plain
 
 test "the whole report" {
   before = sketch("a9000 -a b10 b10 c70 d1")
@@ -26,14 +27,9 @@ test "the whole report" {
 }
 
 test "unknown frees are mentioned, and a path can't control the terminal" {
-  text = report(align(parse_text("free t 1\n"), parse_text("alloc t 1 8 a\u{1b}[2J\n")), 5)
+  text = report_on("free t 1\n", "alloc t 1 8 a\u{1b}[2J\n", 5)
   expect text.contains("0 bytes\n  Ignored 1 free where there was no block.\n")
   expect not text.contains("\u{1b}")
-}
-
-// Reads the first column of the table, which ends with the total.
-fn printed_bytes(text: Str) -> List<Int> {
-  text.lines().filter_map(line => (try line.words().first()).replace(",", "").to_int())
 }
 
 test "the printed lines add up to the change in the peak" (
@@ -41,9 +37,9 @@ test "the printed lines add up to the change in the peak" (
   second: List<Event>,
   top: Few,
 ) {
-  text = report(align(parse_text(trace_text(first)), parse_text(trace_text(second))), top * top)
+  text = report_on(trace_text(first), trace_text(second), top * top)
   change = plain_peak(second) - plain_peak(first)
-  var amounts = printed_bytes(text)
+  var amounts = printed_rows(text).map(row => row.bytes)
   if amounts.pop() is some(total) {
     expect total == change and amounts.sum() == change
   } else {
@@ -51,25 +47,20 @@ test "the printed lines add up to the change in the peak" (
   }
 }
 
-fn expect_plain_report(before: Str, after: Str) {
-  expect report(align(parse_text(before), parse_text(after)), 1000)
-    == plain.output(before, after, 1000)
-}
-
 test "a job's report is the plain version's" (seed: u32) {
   (before, after) = job_traces(seed, 60)
-  expect_plain_report(before, after)
-  expect_plain_report(after, before)
+  expect_plain_report(before, after, 1000)
+  expect_plain_report(after, before, 1000)
 }
 
 test "any two traces' report is the plain version's" (first: List<Event>, second: List<Event>) {
-  expect_plain_report(trace_text(first), trace_text(second))
+  expect_plain_report(trace_text(first), trace_text(second), 1000)
 }
 
 test "with reallocs, stray frees and bare frames, the report is the plain version's" (seed: u32) {
   var rng = random.new(seed)
   before = untidy_trace(edit rng)
-  expect_plain_report(before, untidy_trace(edit rng))
+  expect_plain_report(before, untidy_trace(edit rng), 1000)
 }
 
 // Every stage splits a job of this size into parts. With a thread for each request, it also has too
@@ -78,13 +69,11 @@ test "a large job's report is the plain version's" {
   set_time_limit(300s)
   starts_threads = each(false, true)
   (before, after) = sized_job_traces(1, 30_000, 200, starts_threads)
-  matching = align(parse_text(before), parse_text(after))
+  matching = expect_plain_report(before, after, 1000)
   expect matching.before.block_count() > 200_000 and after.count("realloc") > 1000
   expect if starts_threads {
     matching.before.sites.size > 1 << 16
   } else {
     1 < matching.before.thread_count <= 8
   }
-
-  expect report(matching, 1000) == plain.output(before, after, 1000)
 }

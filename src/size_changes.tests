@@ -1,12 +1,8 @@
 // When equal sizes decide which blocks are matched.
 import random { Rng }
 import ./account { Cause, explain }
-import ./align { align }
-import ./helpers { parse_text }
+import ./helpers { expect_plain_report }
 import ./jobs { pick }
-import ./matching { Matching }
-import ./plain/program as plain
-import ./report { report }
 
 // A request's body, which is freed at once or never.
 data Body { size: Int, is_freed: Bool }
@@ -31,12 +27,6 @@ fn raced(take bodies: List<Body>, edit rng: Rng) -> List<Body> {
   }
 
   bodies
-}
-
-fn checked_matching(before: Str, after: Str) -> Matching {
-  matching = align(parse_text(before), parse_text(after))
-  expect report(matching, 20) == plain.output(before, after, 20)
-  matching
 }
 
 test "if a few bodies grow and one is added, just those are listed" (seed: u32) {
@@ -67,8 +57,8 @@ test "if a few bodies grow and one is added, just those are listed" (seed: u32) 
   before = served(bodies, threads, has_misses, edit rng)
   after = served(changed, threads, has_misses, edit rng)
   for (sign, matching) in [
-    (1, checked_matching(before, after)),
-    (-1, checked_matching(after, before)),
+    (1, expect_plain_report(before, after)),
+    (-1, expect_plain_report(after, before)),
   ] {
     entries = explain(matching).sorted_by(entry => entry.cause.name)
     expect entries.map(
@@ -115,7 +105,7 @@ test "if every body grows, they're matched as if no sizes coincided" (seed: u32)
   partners = [16, 100_000].map(growth => {
     var same_threads = copy rng
     grown = later.map(body => Body { ..body, size: body.size + growth })
-    checked_matching(before, served(grown, threads, false, edit same_threads)).partners
+    expect_plain_report(before, served(grown, threads, false, edit same_threads)).partners
   })
 
   expect partners[0] == partners[1]
@@ -134,7 +124,7 @@ test "growth is seen even if an extra body takes the size that the smallest had"
   before = served(sizes.map(size => Body { size, is_freed: false }), 1, false, edit rng)
   grown = sizes.map(size => size + 16) + [16]
   after = served(grown.map(size => Body { size, is_freed: false }), 1, false, edit rng)
-  for matching in [checked_matching(before, after), checked_matching(after, before)] {
+  for matching in [expect_plain_report(before, after), expect_plain_report(after, before)] {
     expect List.filled_by(100, id => id).all(id => matching.partners[id] == id)
   }
 }

@@ -1,11 +1,8 @@
 // A call path that didn't change isn't listed as resized, whatever happens around it.
 import random { Rng }
 import ./account { explain }
-import ./align { align }
-import ./helpers { parse_text, table_of }
+import ./helpers { expect_plain_report, matching_of, table_of }
 import ./jobs { pick }
-import ./plain/program as plain
-import ./report { report }
 import ./trace { Trace }
 
 // All of these differ, for numbers below 9,000.
@@ -122,11 +119,10 @@ test "just the rows that live longer are freed later, whatever the two batch siz
   runs = 1 + rng.below(2)
   before = rows_in_batches(lives, 1 + rng.below(8), runs)
   after = rows_in_batches(longer, 1 + rng.below(8), runs)
-  matching = align(parse_text(before), parse_text(after))
+  matching = expect_plain_report(before, after)
   lines = explain(matching).filter(entry => matching.paths()[entry.path] == "row")
   expect lines.sum(entry => Int(entry.gain.blocks)) == runs * (longer.sum() - lives.sum())
   expect lines.all(entry => entry.loss.blocks == 0)
-  expect report(matching, 20) == plain.output(before, after, 20)
 }
 
 // The sizes of each buffer's steps. They may be all alike, or all different.
@@ -203,12 +199,10 @@ fn in_any_order(edit rng: Rng) -> (Text, Text) {
 }
 
 fn expect_only_lifetimes(before: Str, after: Str) {
-  matching = align(parse_text(before), parse_text(after))
+  matching = expect_plain_report(before, after)
   for entry in explain(matching) {
     expect matching.paths()[entry.path] != "same" or entry.cause is :lifetime | :timing
   }
-
-  expect report(matching, 20) == plain.output(before, after, 20)
 }
 
 test "the same steps in the same order are never resized, or more or less frequent" (seed: u32) {
@@ -230,7 +224,7 @@ fn blocks_of_same(trace: Trace) -> List<Int> {
 test "one thread's unchanged blocks are matched in order, even if they're all alike" (seed: u32) {
   var rng = random.new(seed)
   (before, after) = in_the_same_order((1, 1), edit rng)
-  matching = align(parse_text(before), parse_text(after))
+  matching = matching_of(before, after)
   expect blocks_of_same(matching.before).map(id => Int(matching.partners[id]))
     == blocks_of_same(matching.after)
 }
