@@ -135,7 +135,7 @@ test "changing only the buffers' steps lists nothing as freed later or earlier" 
 
 fn steps_in(text: Str) -> List<Str> { text.lines().filter(line => line.ends_with("main;grow")) }
 
-fn any_buffers(edit rng: Rng, count: Int) -> List<List<Int>> {
+fn growing_buffers(edit rng: Rng, count: Int) -> List<List<Int>> {
   List.filled_by(count, _ => any_steps(edit rng, true))
 }
 
@@ -144,8 +144,8 @@ fn last_sizes(buffers: [List<Int>]) -> Int { buffers.sum(sizes => sizes[sizes.si
 test "buffers that are kept are larger by just what their last steps are" (seed: u32) {
   var rng = random.new(seed)
   count = 1 + rng.below(8)
-  before = any_buffers(edit rng, count)
-  after = any_buffers(edit rng, count)
+  before = growing_buffers(edit rng, count)
+  after = growing_buffers(edit rng, count)
   summary = "alloc t 999 1 summary\n"
   entries = explain_texts(grown(before) + summary, grown(after) + summary)
   for entry in entries {
@@ -157,8 +157,8 @@ test "buffers that are kept are larger by just what their last steps are" (seed:
 test "an allocation between the buffers changes no line" (seed: u32) {
   var rng = random.new(seed)
   count = 1 + rng.below(8)
-  before = grown(any_buffers(edit rng, count), rng.chance(0.5))
-  after = grown(any_buffers(edit rng, count), rng.chance(0.5))
+  before = grown(growing_buffers(edit rng, count), rng.chance(0.5))
+  after = grown(growing_buffers(edit rng, count), rng.chance(0.5))
   expect table_of(before, after) == table_of(with_headers(before), with_headers(after))
 }
 
@@ -272,7 +272,7 @@ fn with_any_reallocs(
 
 test "nor is it with any of the reallocs, however many other blocks come or go" (seed: u32) {
   var rng = random.new(seed)
-  buffers = any_buffers(edit rng, 1 + rng.below(4))
+  buffers = growing_buffers(edit rng, 1 + rng.below(4))
   before = with_any_reallocs(buffers, 0.0, rng.below(8), edit rng)
   after = with_any_reallocs(buffers, pick(edit rng, [0.5, 1.0]), rng.below(4), edit rng)
   for (first, second) in [(before, after), (after, before)] {

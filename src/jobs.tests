@@ -208,7 +208,7 @@ pub fn with_frames(text: Str, replacement: fn(Str) -> Text) -> Text {
 }
 
 // Returns two traces in which many call paths end alike.
-pub fn any_traces(seed: u32) -> (Text, Text) {
+pub fn traces_that_end_alike(seed: u32) -> (Text, Text) {
   var rng = random.new(seed)
   if rng.chance(0.3) { return (untidy_trace(edit rng), untidy_trace(edit rng)) }
 

@@ -1,5 +1,5 @@
 import ./helpers { Few, expect_plain_report, parse_text, printed_rows, report_on, trace_of }
-import ./jobs { any_traces }
+import ./jobs { traces_that_end_alike }
 import ./plain/options { Options }
 
 test "a call path is cut to its last frames, even empty ones" {
@@ -49,7 +49,7 @@ test "the heading and the timing line are cut too" {
 const renames: List<(Text, Text)> = [("f1", "f2"), ("load", "main")]
 
 test "with any options, the report is the plain version's" (seed: u32, last: Few, top: Few) {
-  (before, after) = any_traces(seed)
+  (before, after) = traces_that_end_alike(seed)
   cut: Int? = if last > 0 { last } else { none }
   options = each(Options { last: cut }, Options { renames, patterns: ["g*", "f3*"], last: cut })
   expect_plain_report(before, after, top.pow(4), options)
@@ -63,7 +63,7 @@ fn bytes_by_cause(text: Str) -> Map<Text, Int> {
 }
 
 test "--last moves no byte to another cause, and the lines still add up" (seed: u32, last: Few) {
-  (before, after) = any_traces(seed)
+  (before, after) = traces_that_end_alike(seed)
   options = each(Options {}, Options { renames, patterns: ["s*"] })
   var sums = bytes_by_cause(report_on(before, after, 1000, Options { ..options, last: last + 1 }))
   expect sums == bytes_by_cause(report_on(before, after, 1000, options))
@@ -73,6 +73,6 @@ test "--last moves no byte to another cause, and the lines still add up" (seed: 
 }
 
 test "if no call path is cut, --last changes nothing" (seed: u32) {
-  (before, after) = any_traces(seed)
+  (before, after) = traces_that_end_alike(seed)
   expect report_on(before, after, 1000, Options { last: 1000 }) == report_on(before, after, 1000)
 }

@@ -67,7 +67,7 @@ fn any_null(edit rng: Rng) -> Text {
   pick(edit rng, ["0", "0x0", "(nil)", "0x0000000000000000", "0X0"])
 }
 
-fn any_traces(edit rng: Rng) -> (Text, Text) {
+fn job_or_untidy_traces(edit rng: Rng) -> (Text, Text) {
   if rng.chance(0.5) { return job_traces(u32(rng.below(1 << 32)), 10) }
 
   before = untidy_trace(edit rng)
@@ -90,7 +90,7 @@ fn any_failure(next_line: Str, edit rng: Rng) -> Text {
 
 test "an allocation that failed changes nothing but the count of failures" (seed: u32) {
   var rng = random.new(seed), text = "", count = 0
-  (before, after) = any_traces(edit rng)
+  (before, after) = job_or_untidy_traces(edit rng)
   chance = pick(edit rng, [0.02, 0.5])
   for line in after.lines() {
     while rng.chance(chance) {
@@ -110,7 +110,7 @@ test "an allocation that failed changes nothing but the count of failures" (seed
 
 test "any free can be written as a realloc to null, and null in any way" (seed: u32) {
   var rng = random.new(seed), text = ""
-  original = any_traces(edit rng).1
+  original = job_or_untidy_traces(edit rng).1
   chance = pick(edit rng, [0.0, 0.5])
   for line in original.lines() {
     var words: List<Text> = line.words().map(word => "{word}")

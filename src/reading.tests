@@ -5,7 +5,7 @@ import ./plain/program as plain
 
 with Fs, Disk, FileInfo, FileControl = FakeDisk.new()
 
-type Few = Int where 1 <= it <= 200
+type CutSize = Int where 1 <= it <= 200
 
 fn read_in_parts(text: [u8], sizes: Sizes) -> Trace {
   read_parts([source("trace", text)], 3, sizes)[0]
@@ -21,7 +21,7 @@ fn read_in_order(text: [u8]) -> Trace {
   read_stream(io.reader("trace"))
 }
 
-test "a trace is the same however it's cut up" (seed: u32, part: Few, piece: Few) {
+test "a trace is the same however it's cut up" (seed: u32, part: CutSize, piece: CutSize) {
   text = job_traces(seed, 20).1
   expect read_in_parts(text, Sizes { part: 5 * part, piece: 3 * piece }) == parse_text(text)
   expect read_in_order(text) == parse_text(text)
@@ -64,7 +64,7 @@ fn refusal(text: [u8], sizes: Sizes) -> plain.BadLine? {
 test "a trace is refused at its last line wherever it's cut, except between lines" (
   seed: u32,
   place: u16,
-  part: Few,
+  part: CutSize,
 ) {
   whole = job_traces(seed, 5).1.replace("\nfree", "\n\n # a note\nfree")
   text = each("", byte_order_mark) + whole.replace("\n", each("\n", "\r\n"))
@@ -95,7 +95,7 @@ test "a line can be longer than anything that's read at once" {
   expect read_in_order(text) == parse_text(text)
 }
 
-test "the first bad line is the plain version's" (seed: u32, part: Few, places: [u16; 3]) {
+test "the first bad line is the plain version's" (seed: u32, part: CutSize, places: [u16; 3]) {
   text = job_traces(seed, 20).1
   var lines: List<Text> = text.lines().map(line => "{line}")
   huge = "alloc t fffffffffffffff0 {Int.max_value()} a"

@@ -126,7 +126,7 @@ test "just the rows that live longer are freed later, whatever the two batch siz
 }
 
 // The sizes of each buffer's steps. They may be all alike, or all different.
-fn any_buffers(edit rng: Rng) -> List<List<Int>> {
+fn buffers_of_any_sizes(edit rng: Rng) -> List<List<Int>> {
   (least, spread) = (pick(edit rng, [0, 65_533, 1 << 40]), pick(edit rng, [1, 2, 5, 1000]))
   most_steps = pick(edit rng, [1, 1, 3])
   List.filled_by(1 + rng.below(30), _ => {
@@ -184,14 +184,14 @@ fn among_others(buffers: [List<Int>], turns: [Turn], threads: Int, edit rng: Rng
 }
 
 fn in_the_same_order(threads: (Int, Int), edit rng: Rng) -> (Text, Text) {
-  buffers = any_buffers(edit rng)
+  buffers = buffers_of_any_sizes(edit rng)
   turns = any_turns(buffers, edit rng)
   before = among_others(buffers, turns, threads.0, edit rng)
   (before, among_others(buffers, turns, threads.1, edit rng))
 }
 
 fn in_any_order(edit rng: Rng) -> (Text, Text) {
-  var buffers = any_buffers(edit rng)
+  var buffers = buffers_of_any_sizes(edit rng)
   before = among_others(buffers, any_turns(buffers, edit rng), 1 + rng.below(3), edit rng)
   rng.shuffle(edit buffers)
   after = among_others(buffers, any_turns(buffers, edit rng), 2 + rng.below(3), edit rng)
