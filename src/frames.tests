@@ -1,4 +1,7 @@
+// --frames, on its own and then through the command.
 import random
+import server/scenarios { CommandResult, run_command }
+import ./commands { expect_output, form_after, form_before }
 import ./helpers { parse_text }
 import ./jobs { untidy_trace }
 import ./plain/options { Options }
@@ -50,4 +53,34 @@ test "the frames are the plain version's" (seed: u32) {
   rewrites = Rewrites(options.renames, options.patterns)
   expect frames_report(parse_text(before, rewrites), parse_text(after, rewrites))
     == plain.frames_output(before, after, options)
+}
+
+test "--frames lists all the frames that one trace has, whatever --top says" with scenarios {
+  stdout = """
+    Before: 3 blocks on 1 thread, with a peak of 600 bytes in main;summary
+    After: 3 blocks on 1 thread, with a peak of 656 bytes in main;summary
+
+    Only before: parse_form(Form&) (1 block)
+    Only after: with_retry (2 blocks)
+    Only after: decode_form(Page&) (1 block)
+
+    """
+  expect_output(form_before, form_after, "--frames --top 1", stdout)
+}
+
+test "--frames comes after renames and skips, and leaves out failures" with scenarios {
+  stdout = """
+    Before: 3 blocks on 1 thread, with a peak of 600 bytes in main;summary
+    After: 3 blocks on 1 thread, with a peak of 656 bytes in main;summary
+      Ignored 1 allocation that failed.
+
+    No frame is in only one trace.
+
+    """
+  expect_output(
+    form_before,
+    "{form_after}alloc t (nil) 64 main;never\n",
+    "--rename parse_form=decode_form --rename Form=Page --rename unused=spare --skip 'with_*' --frames",
+    stdout,
+  )
 }

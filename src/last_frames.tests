@@ -1,3 +1,6 @@
+// --last, on its own and then through the command.
+import server/scenarios { CommandResult, run_command }
+import ./commands { expect_output, expect_wrong_use }
 import ./helpers { Few, expect_plain_report, parse_text, printed_rows, report_on, trace_of }
 import ./jobs { traces_that_end_alike }
 import ./plain/options { Options }
@@ -75,4 +78,68 @@ test "--last moves no byte to another cause, and the lines still add up" (seed: 
 test "if no call path is cut, --last changes nothing" (seed: u32) {
   (before, after) = traces_that_end_alike(seed)
   expect report_on(before, after, 1000, Options { last: 1000 }) == report_on(before, after, 1000)
+}
+
+test "--last adds up a shared function's lines, but keeps larger and smaller apart" with scenarios {
+  before = """
+    alloc t 10 10 main;read_name;string_new
+    alloc t 20 20 main;read_city;string_new
+    alloc t 30 30 main;read_city;string_new
+    alloc t 40 50 main;read_note;string_new
+    alloc t 50 5 string_new
+
+    """
+  after = """
+    alloc t 10 26 main;read_name;string_new
+    alloc t 20 36 main;read_city;string_new
+    alloc t 30 46 main;read_city;string_new
+    alloc t 40 43 main;read_note;string_new
+    alloc t 45 40 main;donate;score_fraud
+    alloc t 50 21 string_new
+
+    """
+  stdout = """
+    Before: 5 blocks on 1 thread, with a peak of 115 bytes in string_new
+    After: 6 blocks on 1 thread, with a peak of 212 bytes in string_new
+
+    Bytes  Cause    At peak  In the whole run                   Call path
+      +64  larger         4  4 larger, such as 20 -> 36 bytes   string_new (3 call paths)
+      +40  new            1  0 -> 1 block                       score_fraud
+       -7  smaller        1  1 smaller, such as 50 -> 43 bytes  string_new
+      +97  in all
+
+    """
+  expect_output(before, after, "--last 1", stdout)
+}
+
+test "--top and others count the lines that --last leaves" with scenarios {
+  before = """
+    alloc t 10 300 main;by_card;parse;copy;std::alloc
+    alloc t 20 9 main;log;open
+    alloc t 30 4 main;config;open
+
+    """
+  after = """
+    alloc t 10 200 main;by_bank;parse;copy;std::alloc
+    alloc t 15 150 main;by_wallet;parse;copy
+    alloc t 20 12 main;log;open
+    alloc t 30 6 main;config;open
+
+    """
+  stdout = """
+    Before: 3 blocks on 1 thread, with a peak of 313 bytes in config;open
+    After: 4 blocks on 1 thread, with a peak of 368 bytes in config;open
+
+    Bytes  Cause     At peak  In the whole run  Call path
+     +350  new             2  0 -> 2 blocks     parse;copy (2 call paths)
+     -300  gone            1  1 -> 0 blocks     parse;copy
+       +5  2 others
+      +55  in all
+
+    """
+  expect_output(before, after, "--skip 'std::*' --last 2 --top 2", stdout)
+}
+
+test "a wrong --last exits with 2" with scenarios {
+  expect_wrong_use("--last {each("", "0", "-1", "x", "1 --frames")}")
 }

@@ -1,10 +1,7 @@
 // These tests run the real main on a simulated machine.
 import server/scenarios { CommandResult, run_command }
+import ./commands { expect_output, expect_wrong_use, with_traces }
 import ./helpers { trace_of }
-
-fn with_traces(before: Str, after: Str, scene: fn()) {
-  scenarios.run(main, autostart: false, files: [("old", before), ("new", after)], scene)
-}
 
 test "traces that differ only in addresses show no change" with scenarios {
   with_traces(
@@ -76,240 +73,6 @@ test "a missing file or operand exits with 2" with scenarios {
       == CommandResult { exit_code: 2, stderr: "allocdiff: x: no such file or folder\n" }
     expect run_command("old").exit_code == 2
   })
-}
-
-test "--rename applies to both traces, from a file or in order" with scenarios {
-  // If a file is empty, both are read in order.
-  with_traces(each("", "alloc t 1 8 parse(Form&)\n"), "alloc t 1 9 decode(Form&)\n", () => {
-    stdout = run_command("--rename parse=decode old new --rename Form=Page --rename x=y").stdout
-    expect stdout.contains("decode(Page&)") and not stdout.contains("Form")
-    expect not stdout.contains("gone")
-  })
-}
-
-// The traces have bad lines, which would exit with 1 if they were read.
-fn expect_wrong_use(options: Str) {
-  with_traces("wrong\n", "wrong\n", () => {
-    result = run_command("old new {options}")
-    expect result.exit_code == 2 and result.stdout == "" and result.stderr != ""
-  })
-}
-
-test "a wrong --rename exits with 2" with scenarios {
-  renames =
-    each("", "a", "a=", "=b", "a=b=c", "a::b=c", "a=a", "a=b --rename a=c", "a=b --rename b=c")
-  expect_wrong_use("--rename {renames}")
-}
-
-test "a wrong --skip exits with 2" with scenarios {
-  expect_wrong_use("--skip {each("", "''", "'a;b'")}")
-}
-
-fn expect_output(before: Str, after: Str, options: Str, stdout: Str) {
-  with_traces(before, after, () => {
-    expect run_command("old new {options}") == CommandResult { stdout }
-  })
-}
-
-// The new build has a wrapper, two new names, a larger struct and a leak.
-const form_before = """
-  alloc t 10 100 main+0x1f;donate+0x8;parse_form(Form&)
-  alloc t 20 40 main+0x1f;donate+0x30;open_session
-  free t 20
-  alloc t 30 500 main+0x44;summary
-
-  """
-
-const form_after = """
-  alloc t 110 116 main+0x2a;with_retry+0x5;donate+0x8;decode_form(Page&)
-  alloc t 120 40 main+0x2a;with_retry+0x5;with_retry+0x19;donate+0x30;open_session
-  alloc t 130 500 main+0x50;summary
-
-  """
-
-test "renames and skips show what changed behind the frames" with scenarios {
-  stdout = """
-    Before: 3 blocks on 1 thread, with a peak of 600 bytes in main;summary
-    After: 3 blocks on 1 thread, with a peak of 656 bytes in main;summary
-
-    Bytes  Cause        At peak  In the whole run                    Call path
-      +40  freed later        1  1 freed later                       main;donate;open_session
-      +16  larger             1  1 larger, such as 100 -> 116 bytes  main;donate;decode_form(Page&)
-      +56  in all
-
-    """
-  expect_output(
-    form_before,
-    form_after,
-    "--rename parse_form=decode_form --rename Form=Page --skip with_retry",
-    stdout,
-  )
-}
-
-test "skips come after renames" with scenarios {
-  before = """
-    alloc t 10 8 main;load(Form&);FormData
-    alloc t 20 16 main;Form::check;save
-
-    """
-  after = """
-    alloc t 10 8 main;load(Page&);PageData
-    alloc t 20 16 main;save
-
-    """
-  stdout = """
-    Before: 2 blocks on 1 thread, with a peak of 24 bytes in main;save
-    After: 2 blocks on 1 thread, with a peak of 24 bytes in main;save
-
-    Bytes  Cause   At peak  In the whole run  Call path
-       +8  new           1  0 -> 1 block      main;load(Page&);PageData
-       -8  gone          1  1 -> 0 blocks     main;load(Page&);FormData
-        0  in all
-
-    """
-  expect_output(before, after, "--rename Form=Page --skip 'Page::*'", stdout)
-}
-
-test "call paths that end up alike are one for buffers too" with scenarios {
-  before = """
-    alloc t 10 16 main;add;std::make;operator new
-    realloc t 10 20 32 main;add;void std::grow<int>
-    realloc t 20 30 64 main;add;void std::grow<int>
-    alloc t 40 16 main;add;std::make;operator new
-    realloc t 40 50 32 main;add;void std::grow<int>
-    realloc t 50 60 64 main;add;void std::grow<int>
-    alloc t 70 8 0x4005d0;std::init
-
-    """
-  after = """
-    alloc t 10 100 main;add;std::reserve;operator new
-    alloc t 20 100 main;add;std::reserve;operator new
-    alloc t 30 12 0x7f0010;0x7f0200
-
-    """
-  stdout = """
-    Before: 7 blocks on 1 thread, with a peak of 136 bytes in (skipped)
-    After: 3 blocks on 1 thread, with a peak of 212 bytes in (skipped)
-
-    Bytes  Cause          At peak  In the whole run                   Call path
-      +72  larger               2  2 larger, such as 64 -> 100 bytes  main;add
-       +4  larger               1  1 larger, such as 8 -> 12 bytes    (skipped)
-        0  less frequent        0  6 -> 2 blocks                      main;add
-      +76  in all
-
-    """
-  expect_output(before, after, "--skip '*std::*' --skip 'operator new*' --skip '?'", stdout)
-}
-
-test "a pattern can start with a dash" with scenarios {
-  with_traces("alloc t 1 8 a\n", "alloc t 1 8 a;-[NSView draw]\n", () => {
-    expect run_command("--skip '-[NSView *]' old new").stdout.ends_with("\nNo change.\n")
-  })
-}
-
-test "a bad line is refused even if its frames are skipped" with scenarios {
-  with_traces(
-    "alloc t 1 8 a\n",
-    each("alloc t 1 8\n", "alloc t 1 8 a\0b\n", "alloc t 1 8 a"),
-    () => {
-      expect run_command("old new").exit_code == 1
-      expect run_command("old new --skip '*'") == run_command("old new")
-    },
-  )
-}
-
-test "--frames lists all the frames that one trace has, whatever --top says" with scenarios {
-  stdout = """
-    Before: 3 blocks on 1 thread, with a peak of 600 bytes in main;summary
-    After: 3 blocks on 1 thread, with a peak of 656 bytes in main;summary
-
-    Only before: parse_form(Form&) (1 block)
-    Only after: with_retry (2 blocks)
-    Only after: decode_form(Page&) (1 block)
-
-    """
-  expect_output(form_before, form_after, "--frames --top 1", stdout)
-}
-
-test "--frames comes after renames and skips, and leaves out failures" with scenarios {
-  stdout = """
-    Before: 3 blocks on 1 thread, with a peak of 600 bytes in main;summary
-    After: 3 blocks on 1 thread, with a peak of 656 bytes in main;summary
-      Ignored 1 allocation that failed.
-
-    No frame is in only one trace.
-
-    """
-  expect_output(
-    form_before,
-    "{form_after}alloc t (nil) 64 main;never\n",
-    "--rename parse_form=decode_form --rename Form=Page --rename unused=spare --skip 'with_*' --frames",
-    stdout,
-  )
-}
-
-test "--last adds up a shared function's lines, but keeps larger and smaller apart" with scenarios {
-  before = """
-    alloc t 10 10 main;read_name;string_new
-    alloc t 20 20 main;read_city;string_new
-    alloc t 30 30 main;read_city;string_new
-    alloc t 40 50 main;read_note;string_new
-    alloc t 50 5 string_new
-
-    """
-  after = """
-    alloc t 10 26 main;read_name;string_new
-    alloc t 20 36 main;read_city;string_new
-    alloc t 30 46 main;read_city;string_new
-    alloc t 40 43 main;read_note;string_new
-    alloc t 45 40 main;donate;score_fraud
-    alloc t 50 21 string_new
-
-    """
-  stdout = """
-    Before: 5 blocks on 1 thread, with a peak of 115 bytes in string_new
-    After: 6 blocks on 1 thread, with a peak of 212 bytes in string_new
-
-    Bytes  Cause    At peak  In the whole run                   Call path
-      +64  larger         4  4 larger, such as 20 -> 36 bytes   string_new (3 call paths)
-      +40  new            1  0 -> 1 block                       score_fraud
-       -7  smaller        1  1 smaller, such as 50 -> 43 bytes  string_new
-      +97  in all
-
-    """
-  expect_output(before, after, "--last 1", stdout)
-}
-
-test "--top and others count the lines that --last leaves" with scenarios {
-  before = """
-    alloc t 10 300 main;by_card;parse;copy;std::alloc
-    alloc t 20 9 main;log;open
-    alloc t 30 4 main;config;open
-
-    """
-  after = """
-    alloc t 10 200 main;by_bank;parse;copy;std::alloc
-    alloc t 15 150 main;by_wallet;parse;copy
-    alloc t 20 12 main;log;open
-    alloc t 30 6 main;config;open
-
-    """
-  stdout = """
-    Before: 3 blocks on 1 thread, with a peak of 313 bytes in config;open
-    After: 4 blocks on 1 thread, with a peak of 368 bytes in config;open
-
-    Bytes  Cause     At peak  In the whole run  Call path
-     +350  new             2  0 -> 2 blocks     parse;copy (2 call paths)
-     -300  gone            1  1 -> 0 blocks     parse;copy
-       +5  2 others
-      +55  in all
-
-    """
-  expect_output(before, after, "--skip 'std::*' --last 2 --top 2", stdout)
-}
-
-test "a wrong --last exits with 2" with scenarios {
-  expect_wrong_use("--last {each("", "0", "-1", "x", "1 --frames")}")
 }
 
 test "--only lists the lines that have a frame that matches in full" with scenarios {

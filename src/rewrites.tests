@@ -1,5 +1,8 @@
+// --rename and --skip, on their own and then through the command.
 import random { Rng }
+import server/scenarios { CommandResult, run_command }
 import ./align { align }
+import ./commands { expect_output, expect_wrong_use, form_after, form_before, with_traces }
 import ./helpers { parse_text }
 import ./jobs { job_traces, pick, with_frames }
 import ./plain/options { Options }
@@ -104,4 +107,114 @@ test "a call path is rewritten as the plain version does it" (seed: u32) {
   expected = plain.read_trace(text, options)
   expect List.filled_by(trace.block_count(), id => trace.paths[trace.path(id)])
     == expected.blocks.map(block => expected.paths[block.path])
+}
+
+test "--rename applies to both traces, from a file or in order" with scenarios {
+  // If a file is empty, both are read in order.
+  with_traces(each("", "alloc t 1 8 parse(Form&)\n"), "alloc t 1 9 decode(Form&)\n", () => {
+    stdout = run_command("--rename parse=decode old new --rename Form=Page --rename x=y").stdout
+    expect stdout.contains("decode(Page&)") and not stdout.contains("Form")
+    expect not stdout.contains("gone")
+  })
+}
+
+test "renames and skips show what changed behind the frames" with scenarios {
+  stdout = """
+    Before: 3 blocks on 1 thread, with a peak of 600 bytes in main;summary
+    After: 3 blocks on 1 thread, with a peak of 656 bytes in main;summary
+
+    Bytes  Cause        At peak  In the whole run                    Call path
+      +40  freed later        1  1 freed later                       main;donate;open_session
+      +16  larger             1  1 larger, such as 100 -> 116 bytes  main;donate;decode_form(Page&)
+      +56  in all
+
+    """
+  expect_output(
+    form_before,
+    form_after,
+    "--rename parse_form=decode_form --rename Form=Page --skip with_retry",
+    stdout,
+  )
+}
+
+test "skips come after renames" with scenarios {
+  before = """
+    alloc t 10 8 main;load(Form&);FormData
+    alloc t 20 16 main;Form::check;save
+
+    """
+  after = """
+    alloc t 10 8 main;load(Page&);PageData
+    alloc t 20 16 main;save
+
+    """
+  stdout = """
+    Before: 2 blocks on 1 thread, with a peak of 24 bytes in main;save
+    After: 2 blocks on 1 thread, with a peak of 24 bytes in main;save
+
+    Bytes  Cause   At peak  In the whole run  Call path
+       +8  new           1  0 -> 1 block      main;load(Page&);PageData
+       -8  gone          1  1 -> 0 blocks     main;load(Page&);FormData
+        0  in all
+
+    """
+  expect_output(before, after, "--rename Form=Page --skip 'Page::*'", stdout)
+}
+
+test "call paths that end up alike are one for buffers too" with scenarios {
+  before = """
+    alloc t 10 16 main;add;std::make;operator new
+    realloc t 10 20 32 main;add;void std::grow<int>
+    realloc t 20 30 64 main;add;void std::grow<int>
+    alloc t 40 16 main;add;std::make;operator new
+    realloc t 40 50 32 main;add;void std::grow<int>
+    realloc t 50 60 64 main;add;void std::grow<int>
+    alloc t 70 8 0x4005d0;std::init
+
+    """
+  after = """
+    alloc t 10 100 main;add;std::reserve;operator new
+    alloc t 20 100 main;add;std::reserve;operator new
+    alloc t 30 12 0x7f0010;0x7f0200
+
+    """
+  stdout = """
+    Before: 7 blocks on 1 thread, with a peak of 136 bytes in (skipped)
+    After: 3 blocks on 1 thread, with a peak of 212 bytes in (skipped)
+
+    Bytes  Cause          At peak  In the whole run                   Call path
+      +72  larger               2  2 larger, such as 64 -> 100 bytes  main;add
+       +4  larger               1  1 larger, such as 8 -> 12 bytes    (skipped)
+        0  less frequent        0  6 -> 2 blocks                      main;add
+      +76  in all
+
+    """
+  expect_output(before, after, "--skip '*std::*' --skip 'operator new*' --skip '?'", stdout)
+}
+
+test "a pattern can start with a dash" with scenarios {
+  with_traces("alloc t 1 8 a\n", "alloc t 1 8 a;-[NSView draw]\n", () => {
+    expect run_command("--skip '-[NSView *]' old new").stdout.ends_with("\nNo change.\n")
+  })
+}
+
+test "a bad line is refused even if its frames are skipped" with scenarios {
+  with_traces(
+    "alloc t 1 8 a\n",
+    each("alloc t 1 8\n", "alloc t 1 8 a\0b\n", "alloc t 1 8 a"),
+    () => {
+      expect run_command("old new").exit_code == 1
+      expect run_command("old new --skip '*'") == run_command("old new")
+    },
+  )
+}
+
+test "a wrong --rename exits with 2" with scenarios {
+  renames =
+    each("", "a", "a=", "=b", "a=b=c", "a::b=c", "a=a", "a=b --rename a=c", "a=b --rename b=c")
+  expect_wrong_use("--rename {renames}")
+}
+
+test "a wrong --skip exits with 2" with scenarios {
+  expect_wrong_use("--skip {each("", "''", "'a;b'")}")
 }
