@@ -1,6 +1,8 @@
 // Traces that differ only in addresses show no change, whatever their events and their addresses.
 import random { Rng }
+import server/scenarios { CommandResult, run_command }
 import ./align { align }
+import ./commands { with_traces }
 import ./helpers { parse_text }
 import ./jobs { job_traces, pick, untidy_trace }
 import ./report { report }
@@ -122,4 +124,21 @@ test "addresses that differ in any one bit hold different blocks" {
   text = "alloc t {first.hex(1)} 1 a\nalloc t {second.hex(1)} 2 a\nfree t {first.hex(1)}\nalloc t 6 4 a\n"
   trace = parse_text(padding + text + padding)
   expect trace.usage.peak_bytes == 6 and trace.unknown_frees == 0
+}
+
+test "traces that differ only in addresses show no change" with scenarios {
+  with_traces(
+    "alloc t 0x10 8 a+0x1\nfree t 0x10\n",
+    "alloc u 0x99 8 a+0x2\r\nfree u 0x99\r\n",
+    () => {
+      stdout = """
+        Before: 1 block on 1 thread, with a peak of 8 bytes in a
+        After: 1 block on 1 thread, with a peak of 8 bytes in a
+
+        No change.
+
+        """
+      expect run_command("old new") == CommandResult { stdout }
+    },
+  )
 }

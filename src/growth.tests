@@ -1,7 +1,9 @@
 // A buffer is compared with its counterpart, however many steps either took to grow.
 import random { Rng }
+import server/scenarios
 import ./account { Entry, explain }
-import ./helpers { expect_plain_report, explain_texts, matching_of, report_on, table_of }
+import ./commands { expect_output }
+import ./helpers { expect_plain_report, explain_texts, matching_of, report_on, table_of, trace_of }
 import ./jobs { pick }
 import ./trace { Trace }
 
@@ -279,4 +281,27 @@ test "nor is it with any of the reallocs, however many other blocks come or go" 
     matching = expect_plain_report(first, second)
     expect explain(matching).all(entry => matching.paths()[entry.path] != "grow")
   }
+}
+
+test "a free and an alloc in place of a realloc aren't listed beside a call path that's gone"
+    with scenarios {
+  before = trace_of("""
+    alloc t ff 8 scratch, free t ff, alloc t 1 300 grow, realloc t 1 1 600 grow,
+    alloc t ff 8 scratch, free t ff, alloc t 2 100 grow, realloc t 2 2 200 grow,
+    alloc t ff 8 scratch, free t ff, alloc t 3 500 grow, realloc t 3 3 1000 grow
+    """)
+  after = trace_of("""
+    alloc t 1 300 grow, free t 1, alloc t 1 600 grow, alloc t 2 100 grow, free t 2,
+    alloc t 2 200 grow, alloc t 3 500 grow, free t 3, alloc t 3 1000 grow
+    """)
+  stdout = """
+    Before: 9 blocks on 1 thread, with a peak of 1,800 bytes in grow
+    After: 6 blocks on 1 thread, with a peak of 1,800 bytes in grow
+
+    Bytes  Cause   At peak  In the whole run  Call path
+        0  gone          0  3 -> 0 blocks     scratch
+        0  in all
+
+    """
+  expect_output(before, after, "", stdout)
 }

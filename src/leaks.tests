@@ -1,7 +1,9 @@
 // Where both builds peak at the same point of the job, a leak is never a matter of timing.
 import random { Rng }
+import server/scenarios
 import ./account { Cause, explain }
-import ./helpers { expect_plain_report, table_of }
+import ./commands { expect_output }
+import ./helpers { expect_plain_report, table_of, trace_of }
 import ./jobs { pick }
 
 // Another thread logs after the sessions are opened, or before if they leak.
@@ -151,4 +153,26 @@ test "nor does a leak go to timing if it could be taken for another thread's blo
     expect explain(matching).sum(entry => if entry.cause is :lifetime { entry.bytes } else { 0 })
       == sign * 200 * fates.count(fate => fate is :leaked)
   }
+}
+
+test "a leak is freed later, though its thread runs later and blocks follow the peak"
+    with scenarios {
+  before = trace_of("""
+    alloc a 1 100 session, alloc a 2 200 session, alloc b 9 8 log, free b 9, free a 1,
+    free a 2, alloc b 5 5000 summary, free b 5, alloc b 6 8 bye
+    """)
+  after = trace_of("""
+    alloc b 9 8 log, free b 9, alloc a 1 100 session, alloc a 2 200 session,
+    alloc b 5 5000 summary, free b 5, alloc b 6 8 bye
+    """)
+  stdout = """
+    Before: 5 blocks on 2 threads, with a peak of 5,000 bytes in summary
+    After: 5 blocks on 2 threads, with a peak of 5,300 bytes in summary
+
+    Bytes  Cause        At peak  In the whole run  Call path
+     +300  freed later        2  2 freed later     session
+     +300  in all
+
+    """
+  expect_output(before, after, "", stdout)
 }

@@ -1,7 +1,9 @@
 // When equal sizes decide which blocks are matched.
 import random { Rng }
+import server/scenarios
 import ./account { Cause, explain }
-import ./helpers { expect_plain_report }
+import ./commands { expect_output }
+import ./helpers { expect_plain_report, trace_of }
 import ./jobs { pick }
 
 // A request's body, which is freed at once or never.
@@ -127,4 +129,48 @@ test "growth is seen even if an extra body takes the size that the smallest had"
   for matching in [expect_plain_report(before, after), expect_plain_report(after, before)] {
     expect List.filled_by(100, id => id).all(id => matching.partners[id] == id)
   }
+}
+
+test "an extra request and an extra byte get a line each" with scenarios {
+  var before = ""
+  for body in 1..=100 {
+    before.add("alloc t {body} {100 + body * 7919 % 9000} body\n")
+    if body % 2 == 1 { before.add("free t {body}\n") }
+  }
+
+  after = "alloc t ffff 50 body\n" + before.replace(" 9000 ", " 9001 ")
+  stdout = """
+    Before: 100 blocks on 1 thread, with a peak of 236,450 bytes in body
+    After: 101 blocks on 1 thread, with a peak of 236,501 bytes in body
+
+    Bytes  Cause          At peak  In the whole run                        Call path
+      +50  more frequent        1  100 -> 101 blocks                       body
+       +1  larger               1  1 larger, such as 9,000 -> 9,001 bytes  body
+      +51  in all
+
+    """
+  expect_output(before, after, "", stdout)
+}
+
+test "blocks that all grow by 16 bytes are all larger, though their sizes coincide" with scenarios {
+  before = trace_of("""
+    alloc t 1 32 name, free t 1, alloc t 2 16 name, alloc t 3 48 name, free t 3,
+    alloc t 4 32 name, alloc t 5 64 name, free t 5, alloc t 6 16 name, alloc t 7 48 name,
+    free t 7, alloc t 8 32 name, alloc t 99 1000 summary
+    """)
+  after = trace_of("""
+    alloc t 1 48 name, free t 1, alloc t 2 32 name, alloc t 3 64 name, free t 3,
+    alloc t 4 48 name, alloc t 5 80 name, free t 5, alloc t 6 32 name, alloc t 7 64 name,
+    free t 7, alloc t 8 48 name, alloc t 99 1000 summary
+    """)
+  stdout = """
+    Before: 9 blocks on 1 thread, with a peak of 1,096 bytes in summary
+    After: 9 blocks on 1 thread, with a peak of 1,160 bytes in summary
+
+    Bytes  Cause   At peak  In the whole run                  Call path
+      +64  larger        4  8 larger, such as 16 -> 32 bytes  name
+      +64  in all
+
+    """
+  expect_output(before, after, "", stdout)
 }

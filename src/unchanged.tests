@@ -1,7 +1,9 @@
 // A call path that didn't change isn't listed as resized, whatever happens around it.
 import random { Rng }
+import server/scenarios
 import ./account { explain }
-import ./helpers { expect_plain_report, matching_of, table_of }
+import ./commands { expect_output }
+import ./helpers { expect_plain_report, matching_of, table_of, trace_of }
 import ./jobs { pick }
 import ./trace { Trace }
 
@@ -227,4 +229,69 @@ test "one thread's unchanged blocks are matched in order, even if they're all al
   matching = matching_of(before, after)
   expect blocks_of_same(matching.before).map(id => Int(matching.partners[id]))
     == blocks_of_same(matching.after)
+}
+
+test "a larger batch frees its rows later, and resizes none" with scenarios {
+  before = trace_of("""
+    alloc t 1 64 batch, free t 1, alloc t 10 110 row, alloc t 11 120 row, free t 10,
+    free t 11, alloc t 1 64 batch, free t 1, alloc t 12 930 row, alloc t 13 940 row,
+    free t 12, free t 13, alloc t 1 64 batch, free t 1, alloc t 14 150 row,
+    alloc t 15 160 row, free t 14, free t 15, alloc t 1 64 batch, free t 1,
+    alloc t 16 170 row, alloc t 17 180 row, free t 16, free t 17
+    """)
+  after = trace_of("""
+    alloc t 1 64 batch, free t 1, alloc t 10 110 row, alloc t 11 120 row, alloc t 12 930 row,
+    alloc t 13 940 row, free t 10, free t 11, free t 12, free t 13, alloc t 1 64 batch,
+    free t 1, alloc t 14 150 row, alloc t 15 160 row, alloc t 16 170 row, alloc t 17 180 row,
+    free t 14, free t 15, free t 16, free t 17
+    """)
+  stdout = """
+    Before: 12 blocks on 1 thread, with a peak of 1,870 bytes in row
+    After: 10 blocks on 1 thread, with a peak of 2,100 bytes in row
+
+    Bytes  Cause          At peak  In the whole run  Call path
+     +230  freed later          2  4 freed later     row
+        0  less frequent        0  4 -> 2 blocks     batch
+     +230  in all
+
+    """
+  expect_output(before, after, "", stdout)
+}
+
+test "swapped statements are no change" with scenarios {
+  before = trace_of("""
+    alloc t 1 16 id, alloc t 2 300 name, alloc t 3 16 id, alloc t 4 100 name,
+    alloc t 5 16 id, alloc t 6 400 name, alloc t 7 16 id, alloc t 8 200 name
+    """)
+  after = trace_of("""
+    alloc t 2 300 name, alloc t 1 16 id, alloc t 4 100 name, alloc t 3 16 id,
+    alloc t 6 400 name, alloc t 5 16 id, alloc t 8 200 name, alloc t 7 16 id
+    """)
+  stdout = """
+    Before: 8 blocks on 1 thread, with a peak of 1,064 bytes in name
+    After: 8 blocks on 1 thread, with a peak of 1,064 bytes in id
+
+    No change.
+
+    """
+  expect_output(before, after, "", stdout)
+}
+
+test "the same requests on other workers are no change" with scenarios {
+  before = trace_of("""
+    alloc a 10 8 miss, alloc a 1 100 body, alloc a 2 200 body, alloc a 30 8 miss,
+    alloc a 3 300 body, alloc a 4 400 body
+    """)
+  after = trace_of("""
+    alloc a 10 8 miss, alloc a 1 100 body, alloc b 2 200 body, alloc b 30 8 miss,
+    alloc b 3 300 body, alloc a 4 400 body
+    """)
+  stdout = """
+    Before: 6 blocks on 1 thread, with a peak of 1,016 bytes in body
+    After: 6 blocks on 2 threads, with a peak of 1,016 bytes in body
+
+    No change.
+
+    """
+  expect_output(before, after, "", stdout)
 }
