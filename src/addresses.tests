@@ -3,7 +3,7 @@ import random { Rng }
 import server/scenarios { CommandResult, run_command }
 import ./align { align }
 import ./commands { with_traces }
-import ./helpers { parse_text }
+import ./helpers { Event, explain_texts, parse_text, trace_text }
 import ./jobs { job_traces, pick, untidy_trace }
 import ./report { report }
 
@@ -141,4 +141,8 @@ test "traces that differ only in addresses show no change" with scenarios {
       expect run_command("old new") == CommandResult { stdout }
     },
   )
+}
+
+test "in any events, only addresses make no change" (events: List<Event>, base: u32) {
+  expect explain_texts(trace_text(events), trace_text(events, Int(base) + 1, false)).is_empty()
 }

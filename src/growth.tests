@@ -3,7 +3,9 @@ import random { Rng }
 import server/scenarios
 import ./account { Entry, explain }
 import ./commands { expect_output }
-import ./helpers { expect_plain_report, explain_texts, matching_of, report_on, table_of, trace_of }
+import ./helpers {
+  expect_plain_report, explain_texts, matching_of, report_on, summary_of, table_of, trace_of,
+}
 import ./jobs { pick }
 import ./trace { Trace }
 
@@ -272,7 +274,7 @@ fn with_any_reallocs(
   lines.join("")
 }
 
-test "nor is it with any of the reallocs, however many other blocks come or go" (seed: u32) {
+test "a free and an alloc in place of any reallocs is no change, among any blocks" (seed: u32) {
   var rng = random.new(seed)
   buffers = growing_buffers(edit rng, 1 + rng.below(4))
   before = with_any_reallocs(buffers, 0.0, rng.below(8), edit rng)
@@ -304,4 +306,59 @@ test "a free and an alloc in place of a realloc aren't listed beside a call path
 
     """
   expect_output(before, after, "", stdout)
+}
+
+test "a buffer that doubles twice more is larger" {
+  before = "a1 -a a2 b1"
+  after = "a1 -a a2 b1 -a a4 -a a8"
+  expect summary_of(before, after) == "larger a 6, more frequent a 0"
+  expect summary_of(after, before) == "smaller a -6, less frequent a 0"
+}
+
+test "a buffer that's leaked is freed later, with the same steps or fewer" {
+  expect summary_of("a16 >a64 -a z900", "a16 >a64 z900") == "freed later a 64"
+  expect summary_of("a16 >a32 >a64 -a z900", "a64 z900") == "freed later a 64, less frequent a 0"
+}
+
+test "an extra buffer isn't matched with another's extra step" {
+  expect summary_of("a16 >a32 >a64", "a64 a64") == "more frequent a 64"
+}
+
+test "a block that's kept past a realloc is freed later, unless the steps may have moved instead" {
+  expect summary_of("a16 x50 -x >a900", "a16 x50 >a900 -x") == "freed later x 50"
+  expect summary_of("a16 x50 -x >a900", "a24 x50 >a900 -x") == "timing x 50, larger a 0"
+  expect summary_of("a16 x50 -x >a900", "a24 x50 >a900") == "freed later x 50, larger a 0"
+}
+
+test "a realloc that just comes later isn't a later free" {
+  expect summary_of("a16 x1 >a32 x1 x1", "a16 x1 x1 x1 >a32") == ""
+}
+
+test "a change to any of a call path's buffers may move the others' steps" {
+  expect summary_of("a16 a32 >a64 -a z900", "a24 a32 -a >a64 z900") == "larger a 0"
+}
+
+test "freeing and allocating in place of a realloc is no change" {
+  expect summary_of("a16 >a32 a16 >a32", "a16 -a a32 a16 >a32") == ""
+  expect summary_of("a16 >a32 b1", "a16 -a a32 b1") == ""
+}
+
+test "a leak is blamed though its partner lived through more of a buffer's steps" {
+  expect summary_of("a1 x50 >a2 >a3 -x z900", "a2 >a2 >a3 x50 z900")
+    == "freed later x 50, larger a 0"
+}
+
+test "reserving room isn't a longer life when threads race" {
+  before = "@1 a16 x1 >a32 -a @2 a16 x1 >a32 -a z900"
+  after = "@1 a100 x1 @2 a100 x1 @1 -a @2 -a z900"
+  expect summary_of(before, after) == "less frequent a 0, larger a 0"
+}
+
+test "an extra block that replaces none is more frequent" {
+  expect summary_of("a90 -a b50", "a90 -a b50 a90") == "more frequent a 90, timing a -40"
+}
+
+test "one block can't replace two" {
+  before = "a1 a1 -a -a"
+  expect summary_of(before, "{before} a8 -a") == "larger a 7, timing a -1, more frequent a 0"
 }

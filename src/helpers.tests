@@ -135,3 +135,11 @@ pub fn sketch(events: Str) -> Trace {
 
   parse_text(text)
 }
+
+// Gives the account of two sketches in short, as in "new c 90, larger a 5".
+pub fn summary_of(before: Str, after: Str) -> Text {
+  matching = align(sketch(before), sketch(after))
+  lines =
+    explain(matching).map(entry => "{entry.label()} {matching.paths()[entry.path]} {entry.bytes}")
+  lines.join(", ")
+}

@@ -1,9 +1,11 @@
 // Where both builds peak at the same point of the job, a leak is never a matter of timing.
 import random { Rng }
 import server/scenarios
-import ./account { Cause, explain }
+import ./account { Cause, Entry, explain }
 import ./commands { expect_output }
-import ./helpers { expect_plain_report, table_of, trace_of }
+import ./helpers {
+  Event, expect_plain_report, explain_texts, parse_text, summary_of, table_of, trace_of, trace_text,
+}
 import ./jobs { pick }
 
 // Another thread logs after the sessions are opened, or before if they leak.
@@ -143,7 +145,7 @@ fn racing_sessions(fates: [Fate], is_new: Bool, edit rng: Rng) -> Text {
   opens.join("") + early + "alloc t ffff 1000000 summary\n" + late
 }
 
-test "nor does a leak go to timing if it could be taken for another thread's block" (seed: u32) {
+test "no leak goes to timing, even if it could be taken for another thread's block" (seed: u32) {
   var rng = random.new(seed)
   fates = List.filled_by(1 + rng.below(5), _ => pick(edit rng, Fate.all)) + [Fate.leaked]
   before = racing_sessions(fates, false, edit rng)
@@ -175,4 +177,46 @@ test "a leak is freed later, though its thread runs later and blocks follow the 
 
     """
   expect_output(before, after, "", stdout)
+}
+
+test "a leak is freed later, even if the call path at the peak was renamed" {
+  expect summary_of("a10 -a b90", "a10 c90") == "new c 90, gone b -90, freed later a 10"
+  expect summary_of("a10 c90", "a10 -a b90") == "new b 90, gone c -90, freed earlier a -10"
+}
+
+test "a leak is freed later if both builds peak at their last block, even if it's that block" {
+  expect summary_of("a10 -a b90", "a10") == "gone b -90, freed later a 10"
+}
+
+test "a leak isn't blamed for a peak that would have held the block anyway" {
+  expect summary_of("a10 -a b90 c0", "a10 c0") == "gone b -90, timing a 10, freed later a 0"
+  expect summary_of("a10 b90 -a", "a10 c90") == "new c 90, gone b -90, freed later a 0"
+}
+
+// Each of the first frees is left out if its bit is set.
+fn without_frees(text: Str, leaks: u64) -> Text {
+  var result = "", bits = leaks
+  for line in text.lines() {
+    if line.starts_with("free") and replace(edit bits, bits >> 1) & 1 == 1 { continue }
+    result.add("{line}\n")
+  }
+
+  result
+}
+
+fn expect_only_lifetime(entries: [Entry], bytes: Int) {
+  expect entries.sum(entry => if entry.cause is :lifetime { entry.bytes } else { 0 }) == bytes
+  expect not entries.any(entry => entry.cause is :timing)
+}
+
+test "what leaks before the peak is all freed later, whatever call path reaches the peak" (
+  events: List<Event>,
+  leaks: u64,
+) {
+  text = trace_text(events, reuses_addresses: false)
+  before = text + "alloc t0 1 1000000 summary\n"
+  after = without_frees(text, leaks) + "alloc t0 1 1000000 {each("summary", "report;summary")}\n"
+  leaked = parse_text(after).usage.peak_bytes - parse_text(before).usage.peak_bytes
+  expect_only_lifetime(explain_texts(before, after), leaked)
+  expect_only_lifetime(explain_texts(after, before), -leaked)
 }

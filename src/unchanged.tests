@@ -213,7 +213,9 @@ test "the same steps in the same order are never resized, or more or less freque
   expect_only_lifetimes(before, after)
 }
 
-test "nor are the same buffers in any order, if either trace has several threads" (seed: u32) {
+test "the same buffers in any order are never resized, if either trace has several threads" (
+  seed: u32,
+) {
   var rng = random.new(seed)
   (before, after) = in_any_order(edit rng)
   expect_only_lifetimes(before, after)
