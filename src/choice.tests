@@ -2,7 +2,7 @@
 import random
 import server/scenarios { CommandResult, run_command }
 import ./commands { expect_output, expect_wrong_use, with_traces }
-import ./helpers { Few, expect_plain_report, parse_text, printed_rows, report_on }
+import ./helpers { Few, expect_plain_report, parse_text, printed_rows, report_on, trace_of }
 import ./jobs { pick, traces_that_end_alike }
 import ./plain/options { Options }
 
@@ -321,4 +321,27 @@ test "a pattern for --only can start with a dash" with scenarios {
 
 test "a wrong --only exits with 2" with scenarios {
   expect_wrong_use("--only {each("", "''", "'a;b'", "a --only ';'", "a --frames")}")
+}
+
+test "the row for what isn't chosen comes last, even if it's the largest" with scenarios {
+  before = trace_of("""
+    alloc t 1 10 main;donate;a, alloc t 2 10 main;donate;b, alloc t 3 900 main;boot,
+    alloc t 4 10 main;log
+    """)
+  after = trace_of("""
+    alloc t 1 35 main;donate;a, alloc t 2 7 main;donate;b, alloc t 3 400 main;boot,
+    alloc t 4 12 main;log
+    """)
+  stdout = """
+    Before: 4 blocks on 1 thread, with a peak of 930 bytes in main;log
+    After: 4 blocks on 1 thread, with a peak of 454 bytes in main;log
+
+    Bytes  Cause         At peak  In the whole run                  Call path
+      +25  larger              1  1 larger, such as 10 -> 35 bytes  main;donate;a
+       -3  1 other
+     -498  2 not chosen
+     -476  in all
+
+    """
+  expect_output(before, after, "--only donate --top 1", stdout)
 }

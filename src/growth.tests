@@ -362,3 +362,22 @@ test "one block can't replace two" {
   before = "a1 a1 -a -a"
   expect summary_of(before, "{before} a8 -a") == "larger a 7, timing a -1, more frequent a 0"
 }
+
+test "a block that's freed and allocated again to grow is larger" with scenarios {
+  before = trace_of("alloc t 1 16 grow, free t 1, alloc t 1 32 grow, alloc t 2 5 note")
+  after = trace_of("""
+    alloc t 1 16 grow, free t 1, alloc t 1 32 grow, alloc t 2 5 note, free t 1, alloc t 1 64 grow,
+    free t 1, alloc t 1 128 grow
+    """)
+  stdout = """
+    Before: 3 blocks on 1 thread, with a peak of 37 bytes in note
+    After: 5 blocks on 1 thread, with a peak of 133 bytes in grow
+
+    Bytes  Cause          At peak  In the whole run                   Call path
+      +96  larger               1  1 larger, such as 32 -> 128 bytes  grow
+        0  more frequent        0  2 -> 4 blocks                      grow
+      +96  in all
+
+    """
+  expect_output(before, after, "", stdout)
+}

@@ -220,3 +220,23 @@ test "what leaks before the peak is all freed later, whatever call path reaches 
   expect_only_lifetime(explain_texts(before, after), leaked)
   expect_only_lifetime(explain_texts(after, before), -leaked)
 }
+
+test "a leak that grew is larger too, though the call path at the peak was renamed" with scenarios {
+  before = trace_of("""
+    alloc a 1 100 cart, alloc b 9 8 log, free b 9, free a 1, alloc b 5 5000 summary
+    """)
+  after = trace_of("alloc b 9 8 log, free b 9, alloc a 1 116 cart, alloc b 5 5000 report")
+  stdout = """
+    Before: 3 blocks on 2 threads, with a peak of 5,000 bytes in summary
+    After: 3 blocks on 2 threads, with a peak of 5,116 bytes in report
+
+     Bytes  Cause        At peak  In the whole run                    Call path
+    +5,000  new                1  0 -> 1 block                        report
+    -5,000  gone               1  1 -> 0 blocks                       summary
+      +100  freed later        1  1 freed later                       cart
+       +16  larger             1  1 larger, such as 100 -> 116 bytes  cart
+      +116  in all
+
+    """
+  expect_output(before, after, "", stdout)
+}

@@ -1,7 +1,8 @@
 // The command's operands, exit codes and refusals. The tests of each option and of each rule of the
-// account are beside the module that has it, including those that run the command.
+// account are in its own file, even those that run the command. README.md says which.
 import server/scenarios { CommandResult, run_command }
-import ./commands { with_traces }
+import ./commands { expect_output, with_traces }
+import ./helpers { trace_of }
 
 test "the first trace is the old one" with scenarios {
   with_traces("alloc t 1 8 a\n", "alloc t 1 9 a\n", () => {
@@ -55,5 +56,33 @@ test "a missing file or operand exits with 2" with scenarios {
     expect run_command("old x")
       == CommandResult { exit_code: 2, stderr: "allocdiff: x: no such file or folder\n" }
     expect run_command("old").exit_code == 2
+  })
+}
+
+test "a trace may have a byte order mark, tabs and CR LF, and its first peak counts"
+    with scenarios {
+  before = "\u{feff}# recorded today\r\n\r\nalloc\tt\t0x10\t50\tload\r\nfree t 10\r\n"
+    + "  alloc  t  20  50  save\r\n"
+  after = trace_of("alloc u 7 50 load, free u 7, alloc u 7 42 save")
+  stdout = """
+    Before: 2 blocks on 1 thread, with a peak of 50 bytes in load
+    After: 2 blocks on 1 thread, with a peak of 50 bytes in load
+
+    Bytes  Cause    At peak  In the whole run                   Call path
+        0  smaller        0  1 smaller, such as 50 -> 42 bytes  save
+        0  in all
+
+    """
+  expect_output(before, after, "", stdout)
+}
+
+test "a lost free is named before a bad line that's nearer the start of the new trace"
+    with scenarios {
+  before = "# a free was lost\nalloc t 10 8 a\nalloc t 0x10 8 a\n"
+  with_traces(before, "alloc t 10 9223372036854775808 a\n", () => {
+    expect run_command("old new") == CommandResult {
+      exit_code: 1,
+      stderr: "allocdiff: old:3: the block that was last allocated at this address hasn't been freed\n",
+    }
   })
 }

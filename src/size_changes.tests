@@ -174,3 +174,23 @@ test "blocks that all grow by 16 bytes are all larger, though their sizes coinci
     """
   expect_output(before, after, "", stdout)
 }
+
+test "an inserted block is found among sizes on both sides of 2^16 and 2^32" with scenarios {
+  before = trace_of("""
+    alloc t 1 70000 body, alloc t 2 65535 body, alloc t 3 4294967296 body, alloc t 4 100 body
+    """)
+  after = trace_of("""
+    alloc t 9 65536 body, alloc t 1 70000 body, alloc t 2 65535 body, alloc t 3 4294967296 body,
+    alloc t 4 100 body
+    """)
+  stdout = """
+    Before: 4 blocks on 1 thread, with a peak of 4,295,102,931 bytes in body
+    After: 5 blocks on 1 thread, with a peak of 4,295,168,467 bytes in body
+
+      Bytes  Cause          At peak  In the whole run  Call path
+    +65,536  more frequent        1  4 -> 5 blocks     body
+    +65,536  in all
+
+    """
+  expect_output(before, after, "", stdout)
+}

@@ -297,3 +297,50 @@ test "the same requests on other workers are no change" with scenarios {
     """
   expect_output(before, after, "", stdout)
 }
+
+test "a batch's own blocks don't count as time when its rows pile up" with scenarios {
+  before = trace_of("""
+    alloc t 1 4 batch, free t 1, alloc t 10 10 row, free t 10, alloc t 1 4 batch, free t 1,
+    alloc t 11 20 row, free t 11, alloc t 1 4 batch, free t 1, alloc t 12 30 row, free t 12,
+    alloc t 1 4 batch, free t 1, alloc t 13 40 row, free t 13, alloc t 1 4 batch, free t 1,
+    alloc t 14 50 row, free t 14, alloc t 1 4 batch, free t 1, alloc t 15 60 row, free t 15,
+    alloc t 1 4 batch, free t 1, alloc t 16 70 row, free t 16, alloc t 1 4 batch, free t 1,
+    alloc t 17 80 row, free t 17, alloc t 1 4 batch, free t 1, alloc t 18 90 row, free t 18,
+    alloc t 1 4 batch, free t 1, alloc t 19 100 row, free t 19, alloc t 1 4 batch, free t 1,
+    alloc t 1a 110 row, free t 1a, alloc t 1 4 batch, free t 1, alloc t 1b 120 row, free t 1b
+    """)
+  after = trace_of("""
+    alloc t 1 4 batch, free t 1, alloc t 10 10 row, alloc t 11 20 row, alloc t 12 30 row, free t 10,
+    free t 11, free t 12, alloc t 1 4 batch, free t 1, alloc t 13 40 row, alloc t 14 50 row,
+    alloc t 15 60 row, free t 13, free t 14, free t 15, alloc t 1 4 batch, free t 1,
+    alloc t 16 70 row, alloc t 17 80 row, alloc t 18 90 row, free t 16, free t 17, free t 18,
+    alloc t 1 4 batch, free t 1, alloc t 19 100 row, alloc t 1a 110 row, alloc t 1b 120 row,
+    free t 19, free t 1a, free t 1b
+    """)
+  stdout = """
+    Before: 24 blocks on 1 thread, with a peak of 120 bytes in row
+    After: 16 blocks on 1 thread, with a peak of 330 bytes in row
+
+    Bytes  Cause          At peak  In the whole run  Call path
+     +210  freed later          2  8 freed later     row
+        0  less frequent        0  12 -> 4 blocks    batch
+     +210  in all
+
+    """
+  expect_output(before, after, "", stdout)
+}
+
+test "sizes that trade places are a change on one thread, but not on two" with scenarios {
+  before = trace_of("alloc a 1 10 row, alloc a 2 20 row, alloc a 3 100 job, alloc b 4 200 job")
+  after = trace_of("alloc a 1 20 row, alloc a 2 10 row, alloc a 3 200 job, alloc b 4 100 job")
+  stdout = """
+    Before: 4 blocks on 2 threads, with a peak of 330 bytes in job
+    After: 4 blocks on 2 threads, with a peak of 330 bytes in job
+
+    Bytes  Cause   At peak  In the whole run                             Call path
+        0  larger        2  1 larger, 1 smaller, such as 10 -> 20 bytes  row
+        0  in all
+
+    """
+  expect_output(before, after, "", stdout)
+}
